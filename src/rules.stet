@@ -1,0 +1,8 @@
+// What every change to the saved data has to keep true. `State.rules` names and enforces these.
+import server/saved_state { Tx }
+import ./state { State }
+
+// If an outsider could add themselves to a team, they could then declare it moved.
+pub fn members_run_teams(before: State, after: State, tx: Tx) -> Bool {
+  after.teams.all_old_rows(before.teams, team => team.member_ids.has(tx.user_id))
+}

@@ -1,0 +1,44 @@
+// These tests break each rule on purpose. The mutations never do, so nothing else would notice if
+// a rule were weakened or removed.
+import server/saved_state
+import ./roles { Role }
+import ./rows { Team }
+
+const start = Moment.epoch()
+
+// Olga is Platform, and Ann is Billing.
+fn sample() -> State {
+  var db = State {}
+  db.teams.put("platform", Team { name: "Platform", member_ids: ["olga"] })
+  db.teams.put("billing", Team { name: "Billing", member_ids: ["ann"] })
+  db
+}
+
+// Returns the name of the rule that stops `user_id` from making this edit, or "" if none does.
+fn broken_rule(
+  user_id: Str,
+  role: Role = :member,
+  now: Moment = start,
+  before: State = sample(),
+  make_edit: fn(edit State),
+) -> Text {
+  var after = copy before, tx = saved_state.fake_tx(user_id, now, role.rank())
+  make_edit(edit after)
+  saved_state.run_rules(before, after, edit tx)
+  if tx.broken_rule is some(rule) { "{rule.text()}" } else { "" }
+}
+
+test "only staff can set someone else's name" {
+  expect broken_rule("ann", db => db.names.put("ann", "Ann")) == ""
+  expect broken_rule("bo", role: :staff, db => db.names.put("ann", "Ann")) == ""
+  expect broken_rule("bo", db => db.names.put("ann", "Ann"))
+    == "only staff can set someone else's name"
+}
+
+test "only its members change a team" {
+  rule = "only its members change a team"
+  with_olga = Team { name: "Billing", member_ids: ["ann", "olga"] }
+  expect broken_rule("ann", db => db.teams.put("billing", with_olga)) == ""
+  expect broken_rule("olga", role: :admin, db => db.teams.put("billing", with_olga)) == rule
+  expect broken_rule("olga", db => db.teams.remove("billing")) == rule
+}

@@ -1,0 +1,32 @@
+// Teams, which own services and use them.
+import server/backend { Tx, User }
+import ./access
+import ./account
+import ./names
+import ./rows { Name, Team }
+import ./state { State }
+
+pub data ListedTeam { key id: Text, name: Text, members: List<Text>, is_mine: Bool }
+
+export query list(user: User, db: State) -> List<ListedTeam> {
+  listed = access.teams(db, user).map(((id, team)) => ListedTeam {
+    id,
+    name: team.name,
+    members: team.member_ids.map(member_id => account.name_of(db, member_id)),
+    is_mine: access.speaks_for(db, user, id),
+  })
+
+  listed.sorted_by(team => names.sort_key(team.name))
+}
+
+export mutation create(user: User, edit db: State, edit tx: Tx, name: Name) -> Text {
+  id = tx.new_id()
+  check_name(db, id, name)
+  db.teams.insert(id, Team { name, member_ids: [user.id] })
+  id
+}
+
+fn check_name(db: State, id: Str, name: Str) {
+  others = db.teams.all().to_list().filter(((other_id, _)) => other_id != id)
+  names.check_unused(name, others.map(((_, team)) => Text(team.name)))
+}
