@@ -1,0 +1,62 @@
+// How notice is counted. The server decides by these functions, and the page uses them to show a
+// team its deadline before it saves.
+
+pub type NoticeDays = Int where 1 <= it <= 730, "Choose from 1 to 730 days."
+
+pub const day = 24h
+
+// `arrivals` has an item for each capability that a team uses: when its replacement arrived, or
+// none if it's still missing.
+pub fn deadline(arrivals: [Moment?], days: NoticeDays) -> Moment? {
+  claim (result is none) == (arrivals.is_empty() or any arrival in arrivals { arrival is none })
+
+  // The team has all of its days with every replacement, and no more than that with the last.
+  claim if result is some(end) {
+    every arrival in arrivals { arrival is some(at) and at + 24h * days <= end }
+  }
+
+  claim if result is some(end) {
+    any arrival in arrivals { arrival is some(at) and at + 24h * days == end }
+  }
+
+  var latest: Moment? = none
+  for arrival in arrivals {
+    end = (try arrival) + day * days
+    latest = max(latest else end, end)
+  }
+
+  latest
+}
+
+// Where a team stands. `running` and `expired` have its deadline, and `moved` has when it said so.
+pub type Standing = waiting | running(Moment) | expired(Moment) | moved(Moment)
+
+pub fn standing(ends_at: Moment?, moved_at: Moment?, now: Moment) -> Standing {
+  if moved_at is some(at) { return :moved(at) }
+  end = ends_at else return :waiting
+  if now < end { :running(end) } else { :expired(end) }
+}
+
+// When a service may be shut down. There's no date while any team is waiting.
+pub type Outlook = no_date | not_before(Moment) | any_time
+
+pub fn outlook(standings: [Standing]) -> Outlook {
+  claim (result is :no_date) == (any team in standings { team is :waiting })
+  claim (result is :any_time) == (every team in standings { team is :expired(_) | :moved(_) })
+  claim if result is :not_before(date) {
+    standings.has(:running(date)) and every team in standings {
+      if team is :running(end) { end <= date }
+    }
+  }
+
+  var latest: Moment? = none
+  for team in standings {
+    if team is :waiting { return :no_date }
+    if team is :running(end) { latest = max(latest else end, end) }
+  }
+
+  if latest is some(date) { :not_before(date) } else { :any_time }
+}
+
+// A day that has begun still counts, so a clock that has just started shows the full promise.
+pub fn days_left(end: Moment, now: Moment) -> Int { max(0, (end - now).ms().ceil_div(day.ms())) }
