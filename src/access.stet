@@ -1,7 +1,9 @@
 // Who may do what. Queries and mutations get their rows from these functions, and don't test the
 // user themselves. Whoever is signed in may read the tracker, so reading takes just a User.
+import calls
 import server/backend { User }
-import ./rows { Team }
+import server/private_rows { Private }
+import ./rows { JoinRequest, Team }
 import ./state { State }
 
 // ## Teams
@@ -9,3 +11,24 @@ import ./state { State }
 pub fn teams(db: State, _: User) -> List<(Text, Team)> { db.teams.all().to_list() }
 
 pub fn speaks_for(db: State, user: User, team_id: Str) -> Bool { db.is_member(team_id, user.id) }
+
+pub fn team(db: State, _: User, id: Str) -> Team {
+  db.teams.get(id) else fail calls.not_found("There's no such team. It may have been disbanded.")
+}
+
+pub fn own_team(db: State, user: User, id: Str) -> Team {
+  found = team(db, user, id)
+  if not speaks_for(db, user, id) {
+    fail calls.forbidden("Only that team's members can do this.")
+  }
+
+  found
+}
+
+// Returns none unless the user is in the team that was asked.
+pub fn join_request(db: State, user: User, stored: Private<JoinRequest>) -> JoinRequest? {
+  claim if result is not none { db.is_member(stored.owner, user.id) }
+
+  if not speaks_for(db, user, stored.owner) { return none }
+  copy try stored.read(private_rows.read_as(stored.owner))
+}

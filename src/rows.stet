@@ -4,3 +4,6 @@ pub type Name = Text
   where not it.is_blank() and it.char_count() <= 60, "Enter a name of up to 60 characters."
 
 pub data Team { name: Name, member_ids: List<Text> } where not member_ids.is_empty()
+
+// Anyone can choose any name, so a team goes by the confirmed address of whoever asks to join.
+pub data JoinRequest { email: Text }

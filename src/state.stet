@@ -1,10 +1,11 @@
 // What the server saves, and the rules that it follows. Rows are held in memory, and each change is
 // synced to a log on disk before the reply is sent.
 import server/members
+import server/private_rows { Private }
 import server/saved_state
 import server/store
 import ./roles { Role }
-import ./rows { Team }
+import ./rows { JoinRequest, Team }
 import ./rules
 
 // A form shows the message that follows each `where`.
@@ -15,6 +16,9 @@ pub type State {
   // By user id. Show these to others, and not email addresses.
   pub names: store.Table<Text, UserName> = store.Table(),
   pub teams: store.Table<Text, Team> = store.Table(),  // by id
+
+  // By team and user. Each is private to its team.
+  pub join_requests: store.Table<(Text, Text), Private<JoinRequest>> = store.Table(),
 }
 
 pub State is store.Tables
@@ -41,7 +45,7 @@ pub State is saved_state.Stored {
   // nothing is saved. rules.stet spells each one out, and rules.tests breaks each on purpose.
   fn rules(before: State, after: State, edit tx: saved_state.Tx) {
     // A new table won't compile until it's listed here. Give it a rule, or write `name: _`.
-    State { names, teams: _ } = after
+    State { names, teams: _, join_requests: _ } = after
 
     only_own_name = names.all_changes(before.names, (member_id, _, _) => member_id == tx.user_id)
     tx.guard_rule(
@@ -52,6 +56,11 @@ pub State is saved_state.Stored {
     kept_teams =
       tx.keeps_rule("only its members change a team", rules.members_run_teams(before, after, tx))
     proved require kept_teams
+
+    tx.guard_rule(
+      "nobody asks to join for someone else",
+      rules.people_ask_for_themselves(before, after, tx),
+    )
   }
 }
 

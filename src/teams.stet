@@ -1,4 +1,5 @@
 // Teams, which own services and use them.
+import calls { Edit }
 import server/backend { Tx, User }
 import ./access
 import ./account
@@ -24,6 +25,24 @@ export mutation create(user: User, edit db: State, edit tx: Tx, name: Name) -> T
   check_name(db, id, name)
   db.teams.insert(id, Team { name, member_ids: [user.id] })
   id
+}
+
+export mutation rename(user: User, edit db: State, id: Text, change: Edit<Name>) -> Name {
+  team = access.own_team(db, user, id)
+  name = change.over(team.name)
+  check_name(db, id, name)
+  db.teams.put(id, Team { ..team, name })
+  name
+}
+
+// This is for a team that was started by mistake.
+export mutation disband(user: User, edit db: State, id: Text) {
+  if access.own_team(db, user, id).member_ids.size > 1 {
+    fail calls.invalid("The team has other members, so it can't be disbanded.")
+  }
+
+  for key in db.join_requests.all().under(id).keys() { db.join_requests.remove(key) }
+  db.teams.remove(id)
 }
 
 fn check_name(db: State, id: Str, name: Str) {

@@ -2,6 +2,7 @@ import test_tabs { css, open_tab }
 import server/scenarios
 import ./account { join_by_form, joined }
 import ./main { play }
+import ./scenes { lead }
 
 test "a newcomer starts a team, but not under a name that's in use" with scenarios, test_tabs {
   play(() => {
@@ -17,5 +18,19 @@ test "a newcomer starts a team, but not under a name that's in use" with scenari
     expect tab.texts(css("#my-teams strong")) == ["Billing"]
     expect tab.texts(css("#other-teams strong")) == ["Search"]
     expect tab.texts(css("#other-teams small")) == ["bo"]
+  })
+}
+
+test "a team is renamed, and then disbanded" with scenarios, test_tabs {
+  play(() => {
+    ann = lead("ann", "billing")
+    tab = ann.client.open_tab("/teams/{ann.team_id}")
+    tab.click("Rename")
+    tab.type("Team name", "Billing")
+    tab.click("Save")
+    expect tab.texts(css("h1")) == ["Billing"]
+    tab.click("Disband")
+    tab.click("Disband team")
+    expect tab.address() == "/teams" and tab.count(css("#my-teams li")) == 0
   })
 }

@@ -48,7 +48,7 @@ view TeamRow(team: ListedTeam) {
   <li>
     <Avatar name={team.name}/>
     <div>
-      <strong>{team.name}</strong>
+      <a href="/teams/{team.id}"><strong>{team.name}</strong></a>
       <small>{locale.list(team.members)}</small>
     </div>
   </li>

@@ -1,0 +1,28 @@
+// What the scenes share.
+import calls { ExportCall }
+import server/scenarios { TestClient }
+import ./account { joined }
+import ./membership
+import ./teams
+
+// Someone who is signed in, and the team that they started.
+pub data Lead { client: TestClient, team_id: Text }
+
+pub fn lead(name: Str, team: Str) -> Lead {
+  client = joined(name)
+  Lead { team_id: client.send(Server.teams.create(team)), client }
+}
+
+pub fn teammate(of: Lead, name: Str) -> Lead {
+  client = joined(name)
+  client.send(Server.membership.ask_to_join(of.team_id))
+  asking = of.client.send(Server.membership.roster(of.team_id)).applicants
+  of.client.send(Server.membership.let_in(of.team_id, asking[0].id))
+  Lead { client, team_id: of.team_id }
+}
+
+// Returns what the person is told, or "" if the call went through.
+pub fn refusal<T: Owned>(client: TestClient, call: ExportCall<T>) -> Text {
+  _ = client.send(call) catch error { return Text(error.message) }
+  ""
+}
