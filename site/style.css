@@ -14,3 +14,4 @@ fieldset[name=code] { display: contents }
 .account-link { display: flex; align-items: center; gap: 0.5rem; color: inherit; text-decoration: none }
 .form-dialog { width: 32rem }
 .hint { display: block; margin-top: 0.35rem; color: var(--muted-foreground) }
+.description { max-width: 48rem; white-space: pre-line; overflow-wrap: anywhere }

@@ -3,7 +3,7 @@
 import calls
 import server/backend { User }
 import server/private_rows { Private }
-import ./rows { JoinRequest, Team }
+import ./rows { JoinRequest, Service, Team }
 import ./state { State }
 
 // ## Teams
@@ -31,4 +31,22 @@ pub fn join_request(db: State, user: User, stored: Private<JoinRequest>) -> Join
 
   if not speaks_for(db, user, stored.owner) { return none }
   copy try stored.read(private_rows.read_as(stored.owner))
+}
+
+// ## Services
+
+pub fn services(db: State, _: User) -> List<(Text, Service)> { db.services.all().to_list() }
+
+pub fn service(db: State, _: User, id: Str) -> Service {
+  db.services.get(id)
+    else fail calls.not_found("There's no such service. It may have been deleted.")
+}
+
+pub fn own_service(db: State, user: User, id: Str) -> Service {
+  found = service(db, user, id)
+  if not speaks_for(db, user, found.owner_team_id) {
+    fail calls.forbidden("Only the team that owns this service can do this.")
+  }
+
+  found
 }

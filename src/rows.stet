@@ -1,9 +1,20 @@
 // The rows that the server saves. A form shows the message that follows each `where`.
+import ../share/notice { NoticeDays }
 
 pub type Name = Text
   where not it.is_blank() and it.char_count() <= 60, "Enter a name of up to 60 characters."
+
+pub type Description = Text where it.char_count() <= 500, "Keep this to 500 characters."
 
 pub data Team { name: Name, member_ids: List<Text> } where not member_ids.is_empty()
 
 // Anyone can choose any name, so a team goes by the confirmed address of whoever asks to join.
 pub data JoinRequest { email: Text }
+
+pub data Service {
+  owner_team_id: Text,
+  name: Name,
+  description: Description,
+  notice_days: NoticeDays,
+  announced_at: Moment,
+}

@@ -12,3 +12,19 @@ pub fn people_ask_for_themselves(before: State, after: State, tx: Tx) -> Bool {
     user_id == tx.user_id or (request is none and before.is_member(team_id, tx.user_id))
   })
 }
+
+pub fn owners_run_services(before: State, after: State, tx: Tx) -> Bool {
+  after.services.all_old_rows(before.services, it => before.is_member(it.owner_team_id, tx.user_id))
+    and after.services.all_new_values(
+      before.services,
+      it => it.owner_team_id,
+      id => before.is_member(id, tx.user_id),
+    )
+}
+
+pub fn notice_only_grows(before: State, after: State) -> Bool {
+  after.services.all_changes(before.services, (_, old_row, new_row) => {
+    (some(was), some(now)) = (old_row, new_row) else return true
+    was.notice_days <= now.notice_days
+  })
+}

@@ -2,15 +2,26 @@
 // a rule were weakened or removed.
 import server/saved_state
 import ./roles { Role }
-import ./rows { Team }
+import ./rows { Service, Team }
 
 const start = Moment.epoch()
 
-// Olga is Platform, and Ann is Billing.
+fn mailer() -> Service {
+  Service {
+    owner_team_id: "platform",
+    name: "Mailer",
+    description: "",
+    notice_days: 10,
+    announced_at: start,
+  }
+}
+
+// Olga is Platform, which owns Mailer, and Ann is Billing.
 fn sample() -> State {
   var db = State {}
   db.teams.put("platform", Team { name: "Platform", member_ids: ["olga"] })
   db.teams.put("billing", Team { name: "Billing", member_ids: ["ann"] })
+  db.services.put("mailer", mailer())
   db
 }
 
@@ -41,4 +52,28 @@ test "only its members change a team" {
   expect broken_rule("ann", db => db.teams.put("billing", with_olga)) == ""
   expect broken_rule("olga", role: :admin, db => db.teams.put("billing", with_olga)) == rule
   expect broken_rule("olga", db => db.teams.remove("billing")) == rule
+}
+
+test "only its owner changes a service" {
+  rule = "only its owner changes a service"
+  expect broken_rule("olga", db => db.services.put("other", mailer())) == ""
+  expect broken_rule("ann", db => db.services.put("other", mailer())) == rule
+  taken_over = Service { ..mailer(), owner_team_id: "billing" }
+  expect broken_rule("ann", role: :admin, db => db.services.put("mailer", taken_over)) == rule
+}
+
+test "notice is never shortened" {
+  expect broken_rule("olga", db => db.services.put("mailer", Service {
+    ..mailer(),
+    notice_days: 11,
+  })) == ""
+
+  expect broken_rule("olga", db => db.services.put("mailer", Service {
+    ..mailer(),
+    notice_days: 9,
+  })) == "notice is never shortened"
+}
+
+test "a service has an owner" {
+  expect broken_rule("olga", db => db.teams.remove("platform")) == "a service has an owner"
 }

@@ -1,8 +1,10 @@
 // What the scenes share.
 import calls { ExportCall }
+import test_tabs { BrowserTab }
 import server/scenarios { TestClient }
 import ./account { joined }
 import ./membership
+import ./services
 import ./teams
 
 // Someone who is signed in, and the team that they started.
@@ -19,6 +21,20 @@ pub fn teammate(of: Lead, name: Str) -> Lead {
   asking = of.client.send(Server.membership.roster(of.team_id)).applicants
   of.client.send(Server.membership.let_in(of.team_id, asking[0].id))
   Lead { client, team_id: of.team_id }
+}
+
+// A service that's being retired, and someone who owns it.
+pub data Retiring { id: Text, owner: Lead }
+
+// Olga, of Platform, announces Mailer with ten days of notice. A session lasts for thirty.
+pub fn announced() -> Retiring {
+  owner = lead("olga", "Platform")
+  details = services.Details { name: "Mailer", notice_days: 10 }
+  Retiring { id: owner.client.send(Server.services.announce(owner.team_id, details)), owner }
+}
+
+pub fn Retiring.open_as(self, person: Lead) -> BrowserTab {
+  person.client.open_tab("/services/{@id}")
 }
 
 // Returns what the person is told, or "" if the call went through.

@@ -4,8 +4,9 @@ import server/members
 import server/private_rows { Private }
 import server/saved_state
 import server/store
+import ./references
 import ./roles { Role }
-import ./rows { JoinRequest, Team }
+import ./rows { JoinRequest, Service, Team }
 import ./rules
 
 // A form shows the message that follows each `where`.
@@ -19,6 +20,8 @@ pub type State {
 
   // By team and user. Each is private to its team.
   pub join_requests: store.Table<(Text, Text), Private<JoinRequest>> = store.Table(),
+
+  pub services: store.Table<Text, Service> = store.Table(),  // by id
 }
 
 pub State is store.Tables
@@ -45,7 +48,7 @@ pub State is saved_state.Stored {
   // nothing is saved. rules.stet spells each one out, and rules.tests breaks each on purpose.
   fn rules(before: State, after: State, edit tx: saved_state.Tx) {
     // A new table won't compile until it's listed here. Give it a rule, or write `name: _`.
-    State { names, teams: _, join_requests: _ } = after
+    State { names, teams: _, join_requests: _, services: _ } = after
 
     only_own_name = names.all_changes(before.names, (member_id, _, _) => member_id == tx.user_id)
     tx.guard_rule(
@@ -61,6 +64,21 @@ pub State is saved_state.Stored {
       "nobody asks to join for someone else",
       rules.people_ask_for_themselves(before, after, tx),
     )
+
+    kept_owners = tx.keeps_rule(
+      "only its owner changes a service",
+      rules.owners_run_services(before, after, tx),
+    )
+    proved require kept_owners
+
+    kept_promise =
+      tx.keeps_rule("notice is never shortened", rules.notice_only_grows(before, after))
+    proved require kept_promise
+  }
+
+  // A start also tests these on the rows that another build saved.
+  fn invariants(before: State, after: State, edit checks: saved_state.Checks) {
+    checks.guard_rule("a service has an owner", references.services_have_owners(before, after))
   }
 }
 

@@ -4,6 +4,7 @@ import server/backend { Tx, User }
 import ./access
 import ./account
 import ./names
+import ./references
 import ./rows { Name, Team }
 import ./state { State }
 
@@ -39,6 +40,10 @@ export mutation rename(user: User, edit db: State, id: Text, change: Edit<Name>)
 export mutation disband(user: User, edit db: State, id: Text) {
   if access.own_team(db, user, id).member_ids.size > 1 {
     fail calls.invalid("The team has other members, so it can't be disbanded.")
+  }
+
+  if references.owns_a_service(db, id) {
+    fail calls.invalid("The team owns a service, so it can't be disbanded.")
   }
 
   for key in db.join_requests.all().under(id).keys() { db.join_requests.remove(key) }

@@ -7,6 +7,7 @@ import ./account_screen
 import ./overview_screen
 import ./people_screen
 import ./reset_screens
+import ./service_screen
 import ./team_screen
 import ./teams_screen
 import ./welcome { Welcome }

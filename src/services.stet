@@ -1,0 +1,88 @@
+// The services that are being retired, and the notice that each one promises.
+import calls { Edit }
+import server/backend { Tx, User }
+import ../share/notice { NoticeDays }
+import ./access
+import ./names
+import ./rows { Description, Name }
+import ./state { State }
+
+// What an owner types.
+pub data Details { name: Name, description: Description = "", notice_days: NoticeDays = 90 }
+
+pub data Service {
+  id: Text,
+  details: Details,
+  owner: Text,
+  owner_team_id: Text,
+  announced_at: Moment,
+  may_edit: Bool,
+}
+
+export query one(user: User, db: State, id: Text) -> Service {
+  shown(db, user, id, access.service(db, user, id))
+}
+
+pub fn shown(db: State, user: User, id: Str, saved: rows.Service) -> Service {
+  Service {
+    id,
+    details: details_of(saved),
+    owner: access.team(db, user, saved.owner_team_id).name,
+    owner_team_id: saved.owner_team_id,
+    announced_at: saved.announced_at,
+    may_edit: access.speaks_for(db, user, saved.owner_team_id),
+  }
+}
+
+fn details_of(saved: rows.Service) -> Details {
+  Details { name: saved.name, description: saved.description, notice_days: saved.notice_days }
+}
+
+export mutation announce(
+  user: User,
+  edit db: State,
+  edit tx: Tx,
+  owner_team_id: Text,
+  details: Details,
+) -> Text {
+  _ = access.own_team(db, user, owner_team_id)
+  Details { name, description, notice_days } = details
+  id = tx.new_id()
+  check_name(db, id, name)
+  db.services.insert(id, rows.Service {
+    owner_team_id,
+    name,
+    description,
+    notice_days,
+    announced_at: tx.now,
+  })
+
+  id
+}
+
+export mutation update(user: User, edit db: State, id: Text, change: Edit<Details>) -> Details {
+  saved = access.own_service(db, user, id)
+  details = change.over(details_of(saved))
+  Details { name, description, notice_days } = details
+  check_name(db, id, name)
+  if notice_days < saved.notice_days {
+    fail calls.invalid(
+      "Teams were promised {saved.notice_days.with_noun("day", "days")}, and that can't be shortened.",
+      field: "notice_days",
+    )
+  }
+
+  db.services.put(id, rows.Service { ..saved, name, description, notice_days })
+  details
+}
+
+// This is for a service that was announced by mistake.
+export mutation delete(user: User, edit db: State, id: Text) {
+  _ = access.own_service(db, user, id)
+  db.services.remove(id)
+}
+
+fn check_name(db: State, id: Str, name: Str) {
+  others = db.services.all().to_list().filter(((other_id, _)) => other_id != id)
+  names.check_unused(name, others.map(((_, service)) => Text(service.name)))
+}

@@ -1,0 +1,65 @@
+import test_tabs { css }
+import server/scenarios
+import ./main { play }
+import ./scenes { announced, lead, refusal }
+import ./teams
+
+test "an owner announces a service, with at least a day of notice" with scenarios, test_tabs {
+  play(() => {
+    tab = lead("olga", "Platform").client.open_tab("/")
+    tab.click("Retire a service")
+    tab.type("Service name", "Mailer")
+    tab.type("Days of notice", "0")
+    tab.click("Announce")
+    expect tab.is_visible("Choose from 1 to 730 days.")
+    tab.type("Days of notice", "45")
+    tab.click("Announce")
+    expect tab.texts(css("h1")) == ["Mailer"] and tab.texts(css("#promise")) == ["45 days"]
+    expect tab.is_visible("Owned by Platform · Announced Mar 1, 2027")
+  })
+}
+
+test "notice can be lengthened, but not shortened" with scenarios, test_tabs {
+  play(() => {
+    mailer = announced()
+    tab = mailer.open_as(mailer.owner)
+    tab.click("Manage the service")
+    tab.click("Edit details or notice")
+    tab.type("Days of notice", "9")
+    tab.click("Save")
+    expect tab.is_visible("Teams were promised 10 days, and that can't be shortened.")
+    tab.type("Days of notice", "11")
+    tab.click("Save")
+    expect tab.texts(css("#promise")) == ["11 days"]
+  })
+}
+
+test "a team can disband only once it has deleted its service" with scenarios, test_tabs {
+  play(() => {
+    mailer = announced()
+    disband = Server.teams.disband(mailer.owner.team_id)
+    expect refusal(mailer.owner.client, disband)
+      == "The team owns a service, so it can't be disbanded."
+    tab = mailer.open_as(mailer.owner)
+    tab.click("Manage the service")
+    tab.click("Delete the service")
+    tab.click("Delete")
+    expect tab.address() == "/" and refusal(mailer.owner.client, disband) == ""
+  })
+}
+
+test "nobody else can change a service, or announce one for its team" with scenarios, test_tabs {
+  play(() => {
+    (mailer, ann) = (announced(), lead("ann", "Billing"))
+    expect not mailer.open_as(ann).is_visible("Manage the service")
+    details = ann.client.send(Server.services.one(mailer.id)).details
+    refused = "Only the team that owns this service can do this."
+    expect refusal(ann.client, Server.services.update(mailer.id, Edit.of(details, details)))
+      == refused
+    expect refusal(ann.client, Server.services.delete(mailer.id)) == refused
+    expect refusal(ann.client, Server.services.announce(mailer.owner.team_id, details))
+      == "Only that team's members can do this."
+    expect refusal(ann.client, Server.services.announce(ann.team_id, details))
+      == "That name is already in use."
+  })
+}
