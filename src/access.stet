@@ -3,7 +3,7 @@
 import calls
 import server/backend { User }
 import server/private_rows { Private }
-import ./rows { JoinRequest, Service, Team }
+import ./rows { Capability, JoinRequest, Service, Team }
 import ./state { State }
 
 // ## Teams
@@ -49,4 +49,18 @@ pub fn own_service(db: State, user: User, id: Str) -> Service {
   }
 
   found
+}
+
+// ## Capabilities
+
+// Returns them with their ids, in the order that they were listed.
+pub fn capabilities(db: State, user: User, service_id: Str) -> List<(Text, Capability)> {
+  _ = service(db, user, service_id)
+  db.capabilities.all().under(service_id).map(row => (row.key().1, row.value()))
+}
+
+pub fn own_capability(db: State, user: User, service_id: Str, id: Str) -> Capability {
+  _ = own_service(db, user, service_id)
+  db.capabilities.get((service_id, id))
+    else fail calls.not_found("That capability has been removed.")
 }

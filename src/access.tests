@@ -16,7 +16,7 @@ test "each route keeps users apart" with scenarios {
     :shared("/_calls/reset/*"),
     :shared("/_calls/teams/list"),
     :shared("/_calls/membership/roster /_calls/membership/ask_to_join"),
-    :shared("/_calls/services/one"),
+    :shared("/_calls/services/one /_calls/capabilities/list"),
   ])
 }
 

@@ -1,10 +1,15 @@
 // The rows that the server saves. A form shows the message that follows each `where`.
+import time
 import ../share/notice { NoticeDays }
 
 pub type Name = Text
   where not it.is_blank() and it.char_count() <= 60, "Enter a name of up to 60 characters."
 
 pub type Description = Text where it.char_count() <= 500, "Keep this to 500 characters."
+
+pub type Link = Text
+  where (it.starts_with("https://") or it.starts_with("http://")) and it.size <= 2_000,
+    "Enter an address that begins with https:// or http://."
 
 pub data Team { name: Name, member_ids: List<Text> } where not member_ids.is_empty()
 
@@ -18,3 +23,13 @@ pub data Service {
   notice_days: NoticeDays,
   announced_at: Moment,
 }
+
+// One thing that a service does. `expected_on` is the owner's guess, and never starts a clock.
+pub data Capability {
+  name: Name,
+  description: Description = "",
+  expected_on: time.Date? = none,
+  replacement: Replacement? = none,
+}
+
+pub data Replacement { name: Name, guide: Link? = none, arrived_at: Moment }

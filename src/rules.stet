@@ -20,6 +20,9 @@ pub fn owners_run_services(before: State, after: State, tx: Tx) -> Bool {
       it => it.owner_team_id,
       id => before.is_member(id, tx.user_id),
     )
+    and after.capabilities.all_changes(before.capabilities, ((service_id, _), _, _) => {
+      before.services.get(service_id) is some(it) and before.is_member(it.owner_team_id, tx.user_id)
+    })
 }
 
 pub fn notice_only_grows(before: State, after: State) -> Bool {
@@ -27,4 +30,12 @@ pub fn notice_only_grows(before: State, after: State) -> Bool {
     (some(was), some(now)) = (old_row, new_row) else return true
     was.notice_days <= now.notice_days
   })
+}
+
+pub fn replacements_arrive_now(before: State, after: State, tx: Tx) -> Bool {
+  after.capabilities.all_new_values(
+    before.capabilities,
+    capability => capability.replacement?.arrived_at,
+    arrival => arrival is none or arrival == tx.now,
+  )
 }

@@ -2,7 +2,7 @@
 // a rule were weakened or removed.
 import server/saved_state
 import ./roles { Role }
-import ./rows { Service, Team }
+import ./rows { Capability, Replacement, Service, Team }
 
 const start = Moment.epoch()
 
@@ -16,12 +16,17 @@ fn mailer() -> Service {
   }
 }
 
+fn replaced_at(arrived_at: Moment) -> Capability {
+  Capability { name: "Send", replacement: Replacement { name: "Courier", arrived_at } }
+}
+
 // Olga is Platform, which owns Mailer, and Ann is Billing.
 fn sample() -> State {
   var db = State {}
   db.teams.put("platform", Team { name: "Platform", member_ids: ["olga"] })
   db.teams.put("billing", Team { name: "Billing", member_ids: ["ann"] })
   db.services.put("mailer", mailer())
+  db.capabilities.put(("mailer", "send"), replaced_at(start))
   db
 }
 
@@ -58,6 +63,10 @@ test "only its owner changes a service" {
   rule = "only its owner changes a service"
   expect broken_rule("olga", db => db.services.put("other", mailer())) == ""
   expect broken_rule("ann", db => db.services.put("other", mailer())) == rule
+  expect broken_rule("ann", db => db.capabilities.put(("mailer", "send"), Capability {
+    name: "Send",
+  })) == rule
+
   taken_over = Service { ..mailer(), owner_team_id: "billing" }
   expect broken_rule("ann", role: :admin, db => db.services.put("mailer", taken_over)) == rule
 }
@@ -76,4 +85,15 @@ test "notice is never shortened" {
 
 test "a service has an owner" {
   expect broken_rule("olga", db => db.teams.remove("platform")) == "a service has an owner"
+}
+
+test "a replacement is never backdated" {
+  (now, id) = (start + 48h, each("send", "other"))
+  expect broken_rule("olga", now: now, db => db.capabilities.put(("mailer", id), replaced_at(now)))
+    == ""
+  expect broken_rule(
+    "olga",
+    now: now,
+    db => db.capabilities.put(("mailer", id), replaced_at(now - 1s)),
+  ) == "a replacement is never backdated"
 }

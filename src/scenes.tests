@@ -3,6 +3,7 @@ import calls { ExportCall }
 import test_tabs { BrowserTab }
 import server/scenarios { TestClient }
 import ./account { joined }
+import ./capabilities { Capability, Directions }
 import ./membership
 import ./services
 import ./teams
@@ -31,6 +32,26 @@ pub fn announced() -> Retiring {
   owner = lead("olga", "Platform")
   details = services.Details { name: "Mailer", notice_days: 10 }
   Retiring { id: owner.client.send(Server.services.announce(owner.team_id, details)), owner }
+}
+
+// The same, with three capabilities and no replacements.
+pub fn listed() -> Retiring {
+  mailer = announced()
+  for name in ["Send", "Templates", "Bounces"] {
+    _ = mailer.owner.client.send(Server.capabilities.add(mailer.id, capabilities.Details { name }))
+  }
+
+  mailer
+}
+
+pub fn Retiring.capability(self, name: Str) -> Capability {
+  all = @owner.client.send(Server.capabilities.list(@id))
+  all.first_where(it => it.details.name == name) else panic("it isn't listed")
+}
+
+pub fn Retiring.replace(self, name: Str) {
+  directions = Directions { name: "New {name}" }
+  @owner.client.send(Server.capabilities.record_replacement(@id, @capability(name).id, directions))
 }
 
 pub fn Retiring.open_as(self, person: Lead) -> BrowserTab {

@@ -6,7 +6,7 @@ import server/saved_state
 import server/store
 import ./references
 import ./roles { Role }
-import ./rows { JoinRequest, Service, Team }
+import ./rows { Capability, JoinRequest, Service, Team }
 import ./rules
 
 // A form shows the message that follows each `where`.
@@ -22,6 +22,9 @@ pub type State {
   pub join_requests: store.Table<(Text, Text), Private<JoinRequest>> = store.Table(),
 
   pub services: store.Table<Text, Service> = store.Table(),  // by id
+
+  // By service and id.
+  pub capabilities: store.Table<(Text, Text), Capability> = store.Table(),
 }
 
 pub State is store.Tables
@@ -48,7 +51,7 @@ pub State is saved_state.Stored {
   // nothing is saved. rules.stet spells each one out, and rules.tests breaks each on purpose.
   fn rules(before: State, after: State, edit tx: saved_state.Tx) {
     // A new table won't compile until it's listed here. Give it a rule, or write `name: _`.
-    State { names, teams: _, join_requests: _, services: _ } = after
+    State { names, teams: _, join_requests: _, services: _, capabilities: _ } = after
 
     only_own_name = names.all_changes(before.names, (member_id, _, _) => member_id == tx.user_id)
     tx.guard_rule(
@@ -74,6 +77,12 @@ pub State is saved_state.Stored {
     kept_promise =
       tx.keeps_rule("notice is never shortened", rules.notice_only_grows(before, after))
     proved require kept_promise
+
+    kept_dates = tx.keeps_rule(
+      "a replacement is never backdated",
+      rules.replacements_arrive_now(before, after, tx),
+    )
+    proved require kept_dates
   }
 
   // A start also tests these on the rows that another build saved.

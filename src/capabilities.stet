@@ -1,0 +1,138 @@
+// What a service does, and what replaces each part of it.
+import calls { Edit, Seen }
+import time
+import server/backend { Tx, User }
+import ./access
+import ./names
+import ./rows { Description, Link, Name }
+import ./state { State }
+
+// What an owner types about a capability, and about its replacement. Neither has the time of
+// arrival, which only the server sets.
+pub data Details { name: Name, description: Description = "", expected_on: time.Date? = none }
+pub data Directions { name: Name, guide: Link? = none }
+
+pub data Replacement { directions: Directions, arrived_at: Moment }
+pub data Capability { key id: Text, service_id: Text, details: Details, replacement: Replacement? }
+
+export query list(user: User, db: State, service_id: Text) -> List<Capability> {
+  access.capabilities(db, user, service_id).map(((id, saved)) => shown(service_id, id, saved))
+}
+
+fn shown(service_id: Str, id: Str, saved: rows.Capability) -> Capability {
+  replacement = saved.replacement.map(it => Replacement {
+    directions: directions_of(it),
+    arrived_at: it.arrived_at,
+  })
+
+  Capability { id, service_id, details: details_of(saved), replacement }
+}
+
+fn details_of(saved: rows.Capability) -> Details {
+  Details { name: saved.name, description: saved.description, expected_on: saved.expected_on }
+}
+
+fn directions_of(saved: rows.Replacement) -> Directions {
+  Directions { name: saved.name, guide: saved.guide }
+}
+
+export mutation add(
+  user: User,
+  edit db: State,
+  edit tx: Tx,
+  service_id: Text,
+  details: Details,
+) -> Text {
+  _ = access.own_service(db, user, service_id)
+  Details { name, description, expected_on } = details
+  id = tx.new_id()
+  check_name(db, user, service_id, id, name)
+  db.capabilities.insert((service_id, id), rows.Capability { name, description, expected_on })
+  id
+}
+
+export mutation update(
+  user: User,
+  edit db: State,
+  service_id: Text,
+  id: Text,
+  change: Edit<Details>,
+) -> Details {
+  saved = access.own_capability(db, user, service_id, id)
+  details = change.over(details_of(saved))
+  Details { name, description, expected_on } = details
+  check_name(db, user, service_id, id, name)
+  db.capabilities.put((service_id, id), rows.Capability { ..saved, name, description, expected_on })
+  details
+}
+
+fn check_name(db: State, user: User, service_id: Str, id: Str, name: Str) {
+  others = access.capabilities(db, user, service_id).filter(((other_id, _)) => other_id != id)
+  names.check_unused(name, others.map(((_, capability)) => Text(capability.name)))
+}
+
+export mutation remove(user: User, edit db: State, seen: Seen<Capability>) {
+  Capability { service_id, id, .. } = seen.value
+  _ = unchanged(db, user, seen)
+  db.capabilities.remove((service_id, id))
+}
+
+// Returns the saved row, if it's the user's to change and is still as they saw it.
+fn unchanged(db: State, user: User, seen: Seen<Capability>) -> rows.Capability {
+  Capability { service_id, id, .. } = seen.value
+  saved = access.own_capability(db, user, service_id, id)
+  seen.check_unchanged(shown(service_id, id, saved))
+  saved
+}
+
+// ## Replacements
+
+export mutation record_replacement(
+  user: User,
+  edit db: State,
+  edit tx: Tx,
+  service_id: Text,
+  id: Text,
+  directions: Directions,
+) {
+  saved = access.own_capability(db, user, service_id, id)
+  if saved.replacement is not none {
+    fail calls.invalid("A replacement for this has already been recorded.")
+  }
+
+  replacement = rows.Replacement {
+    name: directions.name,
+    guide: directions.guide,
+    arrived_at: tx.now,
+  }
+
+  db.capabilities.put((service_id, id), rows.Capability { ..saved, replacement })
+}
+
+// This mends a name or a link, and leaves every clock as it is.
+export mutation correct_replacement(
+  user: User,
+  edit db: State,
+  service_id: Text,
+  id: Text,
+  change: Edit<Directions>,
+) -> Directions {
+  saved = access.own_capability(db, user, service_id, id)
+  recorded = replacement_of(saved)
+  directions = change.over(directions_of(recorded))
+  replacement = rows.Replacement { ..recorded, name: directions.name, guide: directions.guide }
+  db.capabilities.put((service_id, id), rows.Capability { ..saved, replacement })
+  directions
+}
+
+// This is for a replacement that wasn't ready after all. The teams that need it wait again.
+export mutation withdraw_replacement(user: User, edit db: State, seen: Seen<Capability>) {
+  Capability { service_id, id, .. } = seen.value
+  saved = unchanged(db, user, seen)
+  _ = replacement_of(saved)
+  db.capabilities.put((service_id, id), rows.Capability { ..saved, replacement: none })
+}
+
+fn replacement_of(saved: rows.Capability) -> rows.Replacement {
+  saved.replacement else fail calls.invalid("That replacement has already been withdrawn.")
+}
