@@ -3,7 +3,7 @@
 import calls
 import server/backend { User }
 import server/private_rows { Private }
-import ./rows { Capability, JoinRequest, Service, Team }
+import ./rows { Capability, JoinRequest, Registration, Service, Team }
 import ./state { State }
 
 // ## Teams
@@ -63,4 +63,19 @@ pub fn own_capability(db: State, user: User, service_id: Str, id: Str) -> Capabi
   _ = own_service(db, user, service_id)
   db.capabilities.get((service_id, id))
     else fail calls.not_found("That capability has been removed.")
+}
+
+// ## Registrations
+
+pub fn check_may_register(db: State, user: User, service_id: Str, team_id: Str) {
+  _ = own_team(db, user, team_id)
+  if service(db, user, service_id).owner_team_id == team_id {
+    fail calls.invalid("A team doesn't register with its own service.")
+  }
+}
+
+pub fn own_registration(db: State, user: User, service_id: Str, team_id: Str) -> Registration {
+  check_may_register(db, user, service_id, team_id)
+  db.registrations.get((service_id, team_id))
+    else fail calls.not_found("Your team isn't registered with this service.")
 }

@@ -1,10 +1,15 @@
+import calls { Edit, Seen }
 import server/access_test { Customer }
-import server/scenarios { anonymous }
+import server/scenarios { TestClient, anonymous }
 import server/two_worlds
 import ./account { joined, signed_in }
+import ./capabilities { Directions }
 import ./main { play }
 import ./people { invited }
-import ./scenes { lead }
+import ./registrations { Registration }
+import ./scenes { Lead, Retiring, lead }
+import ./services
+import ./teams
 import ./membership
 
 // This fails if a user can see or change what's another's, or use what's only for staff. It finds
@@ -17,6 +22,8 @@ test "each route keeps users apart" with scenarios {
     :shared("/_calls/teams/list"),
     :shared("/_calls/membership/roster /_calls/membership/ask_to_join"),
     :shared("/_calls/services/one /_calls/capabilities/list"),
+    :shared_input("/_calls/registrations/register", "service_id"),
+    :shared_input("/_calls/registrations/register", "uses"),
   ])
 }
 
@@ -60,6 +67,7 @@ fn set_up_users(name: Str) -> Customer {
   expect signed_out.post("/_calls/sign_out", "").status() == 204
   ((clerk, _), (leaver, leaver_id)) =
     (invited("clerk-{name}", :staff), invited("left-{name}", :staff))
+  use_everything(name, user)
   Customer {
     people: [user],
     staff: [copy admin, copy clerk],  // They may see every user's data.
@@ -67,4 +75,54 @@ fn set_up_users(name: Str) -> Customer {
     refused: [(signed_out, "/_calls/account/my_name"), (clerk, only_for_admins)],
     leavers: [(leaver, admin.new_call(Server.people.set_disabled(leaver_id, true)))],
   }
+}
+
+// The test learns from these calls what a working request looks like.
+fn use_everything(name: Str, user: TestClient) {
+  owner = Lead { client: user, team_id: user.send(Server.teams.create("{name} owners")) }
+  customer = Lead { client: user, team_id: user.send(Server.teams.create(name)) }
+  run_a_team(name, customer)
+
+  details = services.Details { name }
+  service = Retiring { id: user.send(Server.services.announce(owner.team_id, details)), owner }
+  _ = user.send(Server.services.update(service.id, Edit.of(details, details)))
+  list_a_capability(name, service)
+  register_and_move(name, service, customer)
+}
+
+fn run_a_team(name: Str, team: Lead) {
+  Lead { client, team_id } = team
+  _ = client.send(Server.teams.rename(team_id, Edit.of(Text(name), Text(name))))
+  for number in 1..=3 {
+    joined("{name}-{number}").send(Server.membership.ask_to_join(team_id))
+  }
+
+  asking = client.send(Server.membership.roster(team_id)).applicants
+  client.send(Server.membership.decline(team_id, asking[0].id))
+  client.send(Server.membership.let_in(team_id, asking[1].id))
+}
+
+fn list_a_capability(name: Str, service: Retiring) {
+  (client, details) = (copy service.owner.client, capabilities.Details { name })
+  _ = client.send(Server.capabilities.add(service.id, details))
+  client.send(Server.capabilities.remove(Seen.of(service.capability(name))))
+  id = client.send(Server.capabilities.add(service.id, details))
+  _ = client.send(Server.capabilities.update(service.id, id, Edit.of(details, details)))
+
+  service.replace(name)
+  directions = Directions { name: "New {name}" }
+  _ = client.send(
+    Server.capabilities.correct_replacement(service.id, id, Edit.of(directions, directions))
+  )
+  client.send(Server.capabilities.withdraw_replacement(Seen.of(service.capability(name))))
+}
+
+fn register_and_move(name: Str, service: Retiring, team: Lead) {
+  Lead { client, team_id } = team
+  client.send(Server.registrations.unregister(Seen.of(service.register(team, [name]))))
+  ticked = service.register(team, [name])
+  _ = client.send(
+    Server.registrations.change_uses(service.id, team_id, Edit.of(ticked.uses, ticked.uses))
+  )
+  client.send(Server.registrations.declare_moved(Seen.of(ticked)))
 }

@@ -4,6 +4,7 @@ import time
 import server/backend { Tx, User }
 import ./access
 import ./names
+import ./references
 import ./rows { Description, Link, Name }
 import ./state { State }
 
@@ -74,6 +75,10 @@ fn check_name(db: State, user: User, service_id: Str, id: Str, name: Str) {
 export mutation remove(user: User, edit db: State, seen: Seen<Capability>) {
   Capability { service_id, id, .. } = seen.value
   _ = unchanged(db, user, seen)
+  if references.is_ticked(db, service_id, id) {
+    fail calls.invalid("A team has ticked this capability, so it can't be removed.")
+  }
+
   db.capabilities.remove((service_id, id))
 }
 

@@ -6,6 +6,7 @@ import ./account_mail
 import ./capabilities
 import ./membership
 import ./people
+import ./registrations
 import ./reset
 import ./services
 import ./state { database }
@@ -24,6 +25,7 @@ pub fn add(edit router: backend.Router) {
   capabilities.add_routes(edit router)
   membership.add_routes(edit router)
   people.add_routes(edit router)
+  registrations.add_routes(edit router)
   reset.add_routes(edit router)
   services.add_routes(edit router)
   teams.add_routes(edit router)

@@ -33,3 +33,7 @@ pub data Capability {
 }
 
 pub data Replacement { name: Name, guide: Link? = none, arrived_at: Moment }
+
+// A team's word on one service. `uses` has the ids of the capabilities that it ticked.
+pub data Registration { uses: List<Text>, registered_at: Moment, moved_at: Moment? = none }
+  where not uses.is_empty()

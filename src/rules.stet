@@ -39,3 +39,10 @@ pub fn replacements_arrive_now(before: State, after: State, tx: Tx) -> Bool {
     arrival => arrival is none or arrival == tx.now,
   )
 }
+
+pub fn teams_speak_for_themselves(before: State, after: State, tx: Tx) -> Bool {
+  after.registrations.all_changes(
+    before.registrations,
+    ((_, team_id), _, _) => before.is_member(team_id, tx.user_id),
+  )
+}

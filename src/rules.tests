@@ -2,7 +2,7 @@
 // a rule were weakened or removed.
 import server/saved_state
 import ./roles { Role }
-import ./rows { Capability, Replacement, Service, Team }
+import ./rows { Capability, Registration, Replacement, Service, Team }
 
 const start = Moment.epoch()
 
@@ -20,13 +20,17 @@ fn replaced_at(arrived_at: Moment) -> Capability {
   Capability { name: "Send", replacement: Replacement { name: "Courier", arrived_at } }
 }
 
-// Olga is Platform, which owns Mailer, and Ann is Billing.
+fn using(id: Str) -> Registration { Registration { uses: [Text(id)], registered_at: start } }
+
+// Olga is Platform, which owns Mailer, and Ann is Billing, whose ten days of notice have just
+// begun.
 fn sample() -> State {
   var db = State {}
   db.teams.put("platform", Team { name: "Platform", member_ids: ["olga"] })
   db.teams.put("billing", Team { name: "Billing", member_ids: ["ann"] })
   db.services.put("mailer", mailer())
   db.capabilities.put(("mailer", "send"), replaced_at(start))
+  db.registrations.put(("mailer", "billing"), using("send"))
   db
 }
 
@@ -96,4 +100,30 @@ test "a replacement is never backdated" {
     now: now,
     db => db.capabilities.put(("mailer", id), replaced_at(now - 1s)),
   ) == "a replacement is never backdated"
+}
+
+test "only a team says what it uses, or that it has moved" {
+  rule = "only a team says what it uses, or that it has moved"
+  moved = Registration { ..using("send"), moved_at: start }
+  expect broken_rule("ann", db => db.registrations.put(("mailer", "billing"), moved)) == ""
+  expect broken_rule(
+    each("olga", ""),
+    role: :admin,
+    db => db.registrations.put(("mailer", "billing"), moved),
+  ) == rule
+  expect broken_rule("olga", db => db.registrations.remove(("mailer", "billing"))) == rule
+}
+
+test "a registration has a team and a service" {
+  rule = "a registration has a team and a service"
+  expect broken_rule("olga", db => db.services.remove("mailer")) == rule
+  expect broken_rule("ann", db => db.teams.remove("billing")) == rule
+  expect broken_rule("ann", db => db.registrations.put(("other", "billing"), using("send"))) == rule
+}
+
+test "a ticked capability is listed" {
+  rule = "a ticked capability is listed"
+  expect broken_rule("olga", db => db.capabilities.remove(("mailer", "send"))) == rule
+  expect broken_rule("ann", db => db.registrations.put(("mailer", "billing"), using("other")))
+    == rule
 }

@@ -5,6 +5,7 @@ import server/scenarios { TestClient }
 import ./account { joined }
 import ./capabilities { Capability, Directions }
 import ./membership
+import ./registrations { Registration }
 import ./services
 import ./teams
 
@@ -52,6 +53,12 @@ pub fn Retiring.capability(self, name: Str) -> Capability {
 pub fn Retiring.replace(self, name: Str) {
   directions = Directions { name: "New {name}" }
   @owner.client.send(Server.capabilities.record_replacement(@id, @capability(name).id, directions))
+}
+
+pub fn Retiring.register(self, person: Lead, names: [Str]) -> ignorable Registration {
+  uses = names.map(name => @capability(name).id)
+  person.client.send(Server.registrations.register(@id, person.team_id, uses))
+  Registration { service_id: @id, team_id: person.team_id, uses, moved_at: none }
 }
 
 pub fn Retiring.open_as(self, person: Lead) -> BrowserTab {

@@ -79,6 +79,10 @@ export mutation update(user: User, edit db: State, id: Text, change: Edit<Detail
 // This is for a service that was announced by mistake.
 export mutation delete(user: User, edit db: State, id: Text) {
   _ = access.own_service(db, user, id)
+  if db.registrations.count_under(id) > 0 {
+    fail calls.invalid("A team has registered with this service, so it can't be deleted.")
+  }
+
   for key in db.capabilities.all().under(id).keys() { db.capabilities.remove(key) }
   db.services.remove(id)
 }

@@ -6,7 +6,7 @@ import server/saved_state
 import server/store
 import ./references
 import ./roles { Role }
-import ./rows { Capability, JoinRequest, Service, Team }
+import ./rows { Capability, JoinRequest, Registration, Service, Team }
 import ./rules
 
 // A form shows the message that follows each `where`.
@@ -25,6 +25,9 @@ pub type State {
 
   // By service and id.
   pub capabilities: store.Table<(Text, Text), Capability> = store.Table(),
+
+  // By service and team.
+  pub registrations: store.Table<(Text, Text), Registration> = store.Table(),
 }
 
 pub State is store.Tables
@@ -51,7 +54,8 @@ pub State is saved_state.Stored {
   // nothing is saved. rules.stet spells each one out, and rules.tests breaks each on purpose.
   fn rules(before: State, after: State, edit tx: saved_state.Tx) {
     // A new table won't compile until it's listed here. Give it a rule, or write `name: _`.
-    State { names, teams: _, join_requests: _, services: _, capabilities: _ } = after
+    State { names, teams: _, join_requests: _, services: _, capabilities: _, registrations: _ } =
+      after
 
     only_own_name = names.all_changes(before.names, (member_id, _, _) => member_id == tx.user_id)
     tx.guard_rule(
@@ -83,11 +87,22 @@ pub State is saved_state.Stored {
       rules.replacements_arrive_now(before, after, tx),
     )
     proved require kept_dates
+
+    kept_voices = tx.keeps_rule(
+      "only a team says what it uses, or that it has moved",
+      rules.teams_speak_for_themselves(before, after, tx),
+    )
+    proved require kept_voices
   }
 
   // A start also tests these on the rows that another build saved.
   fn invariants(before: State, after: State, edit checks: saved_state.Checks) {
     checks.guard_rule("a service has an owner", references.services_have_owners(before, after))
+    checks.guard_rule(
+      "a registration has a team and a service",
+      references.registrations_are_attached(before, after),
+    )
+    checks.guard_rule("a ticked capability is listed", references.ticks_are_listed(before, after))
   }
 }
 

@@ -46,6 +46,10 @@ export mutation disband(user: User, edit db: State, id: Text) {
     fail calls.invalid("The team owns a service, so it can't be disbanded.")
   }
 
+  if references.uses_a_service(db, id) {
+    fail calls.invalid("The team is registered with a service, so it can't be disbanded.")
+  }
+
   for key in db.join_requests.all().under(id).keys() { db.join_requests.remove(key) }
   db.teams.remove(id)
 }

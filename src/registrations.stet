@@ -1,0 +1,92 @@
+// A team says which of a service's capabilities it uses, and later that it has moved.
+import calls { Edit, Seen }
+import server/backend { Tx, User }
+import ./access
+import ./rows
+import ./state { State }
+
+// `uses` has the ids of capabilities.
+pub data Registration { service_id: Text, team_id: Text, uses: List<Text>, moved_at: Moment? }
+
+pub fn shown(service_id: Str, team_id: Str, saved: rows.Registration) -> Registration {
+  Registration { service_id, team_id, uses: saved.uses, moved_at: saved.moved_at }
+}
+
+export mutation register(
+  user: User,
+  edit db: State,
+  edit tx: Tx,
+  service_id: Text,
+  team_id: Text,
+  uses: List<Text>,
+) {
+  access.check_may_register(db, user, service_id, team_id)
+  if db.registrations.has((service_id, team_id)) {
+    fail calls.invalid("Your team has already registered. Close this to see what it ticked.")
+  }
+
+  check_ticks(db, service_id, uses)
+  db.registrations.insert((service_id, team_id), rows.Registration { uses, registered_at: tx.now })
+}
+
+export mutation change_uses(
+  user: User,
+  edit db: State,
+  service_id: Text,
+  team_id: Text,
+  change: Edit<List<Text>>,
+) -> List<Text> {
+  saved = access.own_registration(db, user, service_id, team_id)
+  check_not_moved(saved)
+  uses = change.over(saved.uses)
+  check_ticks(db, service_id, uses)
+  db.registrations.put((service_id, team_id), rows.Registration { ..saved, uses })
+  uses
+}
+
+fn check_ticks(db: State, service_id: Str, uses: [Text]) {
+  if uses.is_empty() { fail calls.invalid("Tick at least one capability.") }
+  if Set.of(uses).size < uses.size { fail calls.invalid("Tick each capability only once.") }
+  if not uses.all(id => db.capabilities.has((service_id, id))) {
+    fail calls.invalid("A capability that you ticked has been removed.")
+  }
+}
+
+fn check_not_moved(saved: rows.Registration) {
+  if saved.moved_at is not none {
+    fail calls.invalid("Your team has already said that it has moved.")
+  }
+}
+
+export mutation declare_moved(user: User, edit db: State, edit tx: Tx, seen: Seen<Registration>) {
+  Registration { service_id, team_id, .. } = seen.value
+  saved = unchanged(db, user, seen)
+  check_not_moved(saved)
+  db.registrations.put((service_id, team_id), rows.Registration { ..saved, moved_at: tx.now })
+}
+
+// The team's deadline is what it would have been had it never said that it had moved.
+export mutation take_back_move(user: User, edit db: State, seen: Seen<Registration>) {
+  Registration { service_id, team_id, .. } = seen.value
+  saved = unchanged(db, user, seen)
+  if saved.moved_at is none {
+    fail calls.invalid("Your team hasn't said that it has moved.")
+  }
+
+  db.registrations.put((service_id, team_id), rows.Registration { ..saved, moved_at: none })
+}
+
+// This is for a team that turns out never to have used the service.
+export mutation unregister(user: User, edit db: State, seen: Seen<Registration>) {
+  Registration { service_id, team_id, .. } = seen.value
+  _ = unchanged(db, user, seen)
+  db.registrations.remove((service_id, team_id))
+}
+
+// Returns the saved row, if it's the user's to change and is still as they saw it.
+fn unchanged(db: State, user: User, seen: Seen<Registration>) -> rows.Registration {
+  Registration { service_id, team_id, .. } = seen.value
+  saved = access.own_registration(db, user, service_id, team_id)
+  seen.check_unchanged(shown(service_id, team_id, saved))
+  saved
+}
