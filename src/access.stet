@@ -67,6 +67,12 @@ pub fn own_capability(db: State, user: User, service_id: Str, id: Str) -> Capabi
 
 // ## Registrations
 
+// Returns them with their teams' ids.
+pub fn registrations(db: State, user: User, service_id: Str) -> List<(Text, Registration)> {
+  _ = service(db, user, service_id)
+  db.registrations.all().under(service_id).map(row => (row.key().1, row.value()))
+}
+
 pub fn check_may_register(db: State, user: User, service_id: Str, team_id: Str) {
   _ = own_team(db, user, team_id)
   if service(db, user, service_id).owner_team_id == team_id {

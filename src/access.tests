@@ -21,7 +21,7 @@ test "each route keeps users apart" with scenarios {
     :shared("/_calls/reset/*"),
     :shared("/_calls/teams/list"),
     :shared("/_calls/membership/roster /_calls/membership/ask_to_join"),
-    :shared("/_calls/services/one /_calls/capabilities/list"),
+    :shared("/_calls/board/one"),
     :shared_input("/_calls/registrations/register", "service_id"),
     :shared_input("/_calls/registrations/register", "uses"),
   ])
@@ -125,4 +125,5 @@ fn register_and_move(name: Str, service: Retiring, team: Lead) {
     Server.registrations.change_uses(service.id, team_id, Edit.of(ticked.uses, ticked.uses))
   )
   client.send(Server.registrations.declare_moved(Seen.of(ticked)))
+  client.send(Server.registrations.take_back_move(Seen.of(service.board().teams[0].registration)))
 }

@@ -16,7 +16,7 @@ pub data Directions { name: Name, guide: Link? = none }
 pub data Replacement { directions: Directions, arrived_at: Moment }
 pub data Capability { key id: Text, service_id: Text, details: Details, replacement: Replacement? }
 
-export query list(user: User, db: State, service_id: Text) -> List<Capability> {
+pub fn list(db: State, user: User, service_id: Str) -> List<Capability> {
   access.capabilities(db, user, service_id).map(((id, saved)) => shown(service_id, id, saved))
 }
 

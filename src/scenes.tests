@@ -1,8 +1,9 @@
 // What the scenes share.
-import calls { ExportCall }
+import calls { ExportCall, Seen }
 import test_tabs { BrowserTab }
-import server/scenarios { TestClient }
+import server/scenarios { TestClient, day, wait }
 import ./account { joined }
+import ./board { Board }
 import ./capabilities { Capability, Directions }
 import ./membership
 import ./registrations { Registration }
@@ -45,9 +46,10 @@ pub fn listed() -> Retiring {
   mailer
 }
 
+pub fn Retiring.board(self) -> Board { @owner.client.send(Server.board.one(@id)) }
+
 pub fn Retiring.capability(self, name: Str) -> Capability {
-  all = @owner.client.send(Server.capabilities.list(@id))
-  all.first_where(it => it.details.name == name) else panic("it isn't listed")
+  @board().capabilities.first_where(it => it.details.name == name) else panic("it isn't listed")
 }
 
 pub fn Retiring.replace(self, name: Str) {
@@ -63,6 +65,27 @@ pub fn Retiring.register(self, person: Lead, names: [Str]) -> ignorable Registra
 
 pub fn Retiring.open_as(self, person: Lead) -> BrowserTab {
   person.client.open_tab("/services/{@id}")
+}
+
+pub data Midway { mailer: Retiring, billing: Lead, search: Lead, growth: Lead, support: Lead }
+
+// It's March 5. Send was replaced on the 1st and Templates on the 4th, and Bounces hasn't been.
+// So Billing has until the 11th, and Search until the 14th. Growth is waiting, and Support has
+// moved.
+pub fn midway() -> Midway {
+  mailer = listed()
+  (billing, search) = (lead("ann", "Billing"), lead("bo", "Search"))
+  (growth, support) = (lead("cy", "Growth"), lead("di", "Support"))
+  mailer.register(growth, ["Send", "Bounces"])
+  mailer.register(search, ["Templates", "Send"])
+  ticked = mailer.register(support, ["Bounces"])
+  mailer.replace("Send")
+  wait(day * 3)
+  mailer.replace("Templates")
+  mailer.register(billing, ["Send"])
+  support.client.send(Server.registrations.declare_moved(Seen.of(ticked)))
+  wait(day)
+  Midway { mailer, billing, search, growth, support }
 }
 
 // Returns what the person is told, or "" if the call went through.

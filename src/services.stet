@@ -19,10 +19,6 @@ pub data Service {
   may_edit: Bool,
 }
 
-export query one(user: User, db: State, id: Text) -> Service {
-  shown(db, user, id, access.service(db, user, id))
-}
-
 pub fn shown(db: State, user: User, id: Str, saved: rows.Service) -> Service {
   Service {
     id,

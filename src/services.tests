@@ -3,6 +3,7 @@ import server/scenarios
 import ./main { play }
 import ./scenes { announced, lead, refusal }
 import ./teams
+import ./board
 
 test "an owner announces a service, with at least a day of notice" with scenarios, test_tabs {
   play(() => {
@@ -52,7 +53,7 @@ test "nobody else can change a service, or announce one for its team" with scena
   play(() => {
     (mailer, ann) = (announced(), lead("ann", "Billing"))
     expect not mailer.open_as(ann).is_visible("Manage the service")
-    details = ann.client.send(Server.services.one(mailer.id)).details
+    details = ann.client.send(Server.board.one(mailer.id)).service.details
     refused = "Only the team that owns this service can do this."
     expect refusal(ann.client, Server.services.update(mailer.id, Edit.of(details, details)))
       == refused

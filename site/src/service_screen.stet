@@ -7,9 +7,11 @@ import ../../src/services { Service }
 import ./layout { Shell }
 import ./service_forms { EditServiceDialog }
 import ./words
+import ../../src/board
 
 view ServiceScreen(id: Text) at "/services/{id}" in Shell {
-  live service = await Server.services.one(id)
+  live board = await Server.board.one(id)
+  live service = @board.service
 
   <title>{@service.details.name}</title>
   <header>

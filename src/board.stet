@@ -1,0 +1,115 @@
+// All that's shown about one service. It's a single query so that its parts always agree.
+import time
+import server/backend { Now, User }
+import ../share/notice { Outlook, Standing }
+import ./access
+import ./capabilities { Capability }
+import ./clocks
+import ./names
+import ./registrations { Registration }
+import ./services { Service }
+import ./state { State }
+
+// `unregistered` has the user's teams that could still register.
+pub data Board {
+  now: Moment,
+  service: Service,
+  capabilities: List<Capability>,
+  teams: List<TeamClock>,
+  outlook: Outlook,
+  holdups: List<Holdup>,
+  unregistered: List<TeamName>,
+}
+
+// `uses` and `waiting_for` have the names of capabilities.
+pub data TeamClock {
+  key id: Text,
+  name: Text,
+  is_mine: Bool,
+  registration: Registration,
+  registered_at: Moment,
+  standing: Standing,
+  uses: List<Text>,
+  waiting_for: List<Text>,
+}
+
+// A missing replacement, the teams that it holds still, and those that need nothing else.
+pub data Holdup { capability: Capability, holds: List<Text>, would_start: List<Text> }
+
+pub data TeamName { key id: Text, name: Text }
+
+export query one(user: User, db: State, now: Now, id: Text) -> Board { board(db, user, id, now) }
+
+pub fn board(db: State, user: User, id: Str, now: Moment) -> Board {
+  service = services.shown(db, user, id, access.service(db, user, id))
+  listed = capabilities.list(db, user, id)
+  teams = team_clocks(db, user, service, listed, now)
+  Board {
+    now,
+    outlook: clocks.outlook(db, id, service.details.notice_days, now),
+    holdups: holdups(listed, teams),
+    unregistered: unregistered(db, user, service),
+    service,
+    capabilities: listed,
+    teams,
+  }
+}
+
+fn team_clocks(
+  db: State,
+  user: User,
+  service: Service,
+  listed: [Capability],
+  now: Moment,
+) -> List<TeamClock> {
+  teams = access.registrations(db, user, service.id).map(((id, saved)) => {
+    used = listed.filter(it => saved.uses.has(it.id))
+    TeamClock {
+      id,
+      name: access.team(db, user, id).name,
+      is_mine: access.speaks_for(db, user, id),
+      registration: registrations.shown(service.id, id, saved),
+      registered_at: saved.registered_at,
+      standing: clocks.standing(db, service.id, service.details.notice_days, saved, now),
+      uses: names_of(used),
+      waiting_for: names_of(used.filter(it => it.replacement is none)),
+    }
+  })
+
+  teams.sorted_by(team => (urgency(team.standing), names.sort_key(team.name)))
+}
+
+fn names_of(listed: [Capability]) -> List<Text> { listed.map(it => Text(it.details.name)) }
+
+// The nearest deadline sorts first, then the teams that have none, and then those that have moved.
+pub fn urgency(standing: Standing) -> (Int, Int) {
+  match standing {
+    :expired(end) | :running(end) => (0, end.micros())
+    :waiting => (1, 0)
+    :moved(_) => (2, 0)
+  }
+}
+
+// The one that holds the most teams comes first.
+fn holdups(listed: [Capability], teams: [TeamClock]) -> List<Holdup> {
+  var found = List<Holdup>()
+  for capability in listed {
+    held =
+      teams.filter(team => team.standing is :waiting and team.registration.uses.has(capability.id))
+    if capability.replacement is not none or held.is_empty() { continue }
+    found.push(Holdup {
+      capability,
+      holds: held.map(team => team.name),
+      would_start: held.filter(team => team.waiting_for.size == 1).map(team => team.name),
+    })
+  }
+
+  found.sorted_by(holdup => -holdup.holds.size)
+}
+
+fn unregistered(db: State, user: User, service: Service) -> List<TeamName> {
+  access.teams(db, user)
+    .filter(((id, _)) => access.speaks_for(db, user, id) and id != service.owner_team_id)
+    .filter(((id, _)) => not db.registrations.has((service.id, id)))
+    .map(((id, team)) => TeamName { id, name: team.name })
+}
