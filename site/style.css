@@ -15,3 +15,17 @@ fieldset[name=code] { display: contents }
 .form-dialog { width: 32rem }
 .hint { display: block; margin-top: 0.35rem; color: var(--muted-foreground) }
 .description { max-width: 48rem; white-space: pre-line; overflow-wrap: anywhere }
+
+/* An icon in a circle, at the start of a row. Amber always means that a clock is held. */
+.mark {
+  display: grid;
+  flex: none;
+  place-items: center;
+  width: 2rem;
+  height: 2rem;
+  border-radius: 50%;
+  background: var(--secondary);
+  color: var(--muted-foreground);
+}
+.mark.held { background: var(--warning-soft); color: var(--warning) }
+.mark.done { background: var(--success-soft); color: var(--success) }

@@ -1,6 +1,7 @@
+import test_tabs { css }
 import server/scenarios { wait }
 import ./main { play }
-import ./scenes { lead, listed, refusal }
+import ./scenes { announced, lead, listed, midway, refusal }
 
 test "a replacement keeps its date when it's corrected, or recorded a second time" with scenarios {
   play(() => {
@@ -51,5 +52,82 @@ test "only the owner lists capabilities and records replacements" with scenarios
     correction = Edit.of(directions, Directions { name: "Mine" })
     expect refusal(ann, Server.capabilities.correct_replacement(mailer.id, send.id, correction))
       == refused
+  })
+}
+
+// ## Through the page
+
+test "an owner lists a capability, gives an estimate that passes, and removes it"
+    with scenarios, test_tabs {
+  play(() => {
+    mailer = announced()
+    tab = mailer.open_as(mailer.owner)
+    tab.click("Capabilities")
+    for name in ["Send", "send"] {
+      tab.type("New capability", name)
+      tab.click("Add capability")
+    }
+
+    expect tab.is_visible("That name is already in use.")
+    for (date, badge) in [
+      ("2027-03-01", "Expected Mar 1, 2027"),
+      ("2027-02-28", "Was expected Feb 28, 2027"),
+    ] {
+      tab.click("More for Send")
+      tab.click("Edit details or estimate")
+      tab.type("Replacement expected (optional)", date)
+      tab.click("Save")
+      expect tab.texts(css("#capabilities .badge")) == [badge]
+    }
+
+    tab.click("More for Send")
+    tab.click("Remove the capability")
+    tab.click("Remove")
+    expect tab.count(css("#capabilities li")) == 0
+  })
+}
+
+test "an owner records a replacement, corrects it and withdraws it" with scenarios, test_tabs {
+  play(() => {
+    mailer = midway().mailer
+    tab = mailer.open_as(mailer.owner)
+    expect tab.texts(css("#holdups small"))
+      == ["Holds Growth. It's the last one missing for Growth."]
+    tab.click(css("#holdups button"))
+    expect tab.is_visible("This starts 10 days of notice for Growth, from now.")
+    tab.type("What to use instead", "Curier")
+    tab.type("Migration guide (optional)", "javascript:alert(1)")
+    tab.click("Record as ready")
+    expect tab.is_visible("Enter an address that begins with https:// or http://.")
+    tab.type("Migration guide (optional)", "https://wiki.example/courier")
+    tab.click("Record as ready")
+    expect tab.count(css("#holdups")) == 0
+
+    tab.click("Capabilities")
+    tab.click("More for Bounces")
+    tab.click("Correct the replacement")
+    tab.type("What to use instead", "Courier")
+    tab.click("Save")
+    expect tab.attribute("Courier", "href") == "https://wiki.example/courier"
+
+    tab.click("More for Bounces")
+    expect not tab.is_visible("Remove the capability")
+    tab.click("Withdraw the replacement")
+    tab.click("Withdraw")
+    expect tab.texts(css("#holdups strong")) == ["Bounces"]
+  })
+}
+
+test "others see each capability's users and replacement, with no buttons"
+    with scenarios, test_tabs {
+  play(() => {
+    scene = midway()
+    tab = scene.mailer.open_as(scene.billing)
+    tab.click("Capabilities")
+    expect tab.texts(css("#capabilities .users"))
+      == ["Used by Billing, Search, and Growth", "Used by Search", "Used by Growth"]
+    expect tab.texts(css(".replaced-by small"))
+      == ["Ready since Mar 1, 2027", "Ready since Mar 4, 2027"]
+    expect tab.count(css("#capabilities button, #holdups button")) == 0
   })
 }

@@ -14,7 +14,7 @@ pub view AnnounceDialog(my_teams: [ListedTeam], on.close) {
       key={"new"}
       on.submit={
         id = await Server.services.announce(form)
-        router.push("/services/{id}")
+        router.push("/services/{id}?show=capabilities")
       }
     >
       <ServiceFields details={edit @draft}/>

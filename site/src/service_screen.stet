@@ -3,13 +3,20 @@ import icons { Icon }
 import router
 import widgets/dialog
 import widgets/menus
+import widgets/tabs
 import ../../src/services { Service }
+import ./capability_list { CapabilityList }
+import ./holdups { HoldupRow }
 import ./layout { Shell }
 import ./service_forms { EditServiceDialog }
 import ./words
 import ../../src/board
 
-view ServiceScreen(id: Text) at "/services/{id}" in Shell {
+table Part     | label: Str {
+  capabilities | "Capabilities"
+}
+
+view ServiceScreen(id: Text, edit show: Part = :capabilities) at "/services/{id}" in Shell {
   live board = await Server.board.one(id)
   live service = @board.service
 
@@ -28,6 +35,32 @@ view ServiceScreen(id: Text) at "/services/{id}" in Shell {
     <p class="description">{@service.details.description}</p>
   }
   <p id="promise">{words.days(@service.details.notice_days)}</p>
+  if not @board.holdups.is_empty() {
+    <section id="holdups">
+      <h2>"Holding clocks still"</h2>
+      <ul class="list">
+        for holdup in @board.holdups key holdup.capability.id {
+          <HoldupRow board={@board} holdup={holdup}/>
+        }
+      </ul>
+    </section>
+  }
+  <div class="stack">
+    <tabs.Tabs
+      id="parts"
+      aria-label="Details"
+      items={Part.all}
+      selected={@show}
+      on.select={@show = value}
+    >
+      view label(part) { {part.label} }
+    </tabs.Tabs>
+    <tabs.Panel id="parts" class="stack">
+      match @show {
+        :capabilities => <CapabilityList board={@board}/>
+      }
+    </tabs.Panel>
+  </div>
 }
 
 view OwnerMenu(service: Service) {

@@ -1,0 +1,1 @@
+.replaced-by { display: grid; text-align: end; overflow-wrap: anywhere }
