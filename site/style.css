@@ -16,7 +16,13 @@ fieldset[name=code] { display: contents }
 .hint { display: block; margin-top: 0.35rem; color: var(--muted-foreground) }
 .description { max-width: 48rem; white-space: pre-line; overflow-wrap: anywhere }
 
-/* An icon in a circle, at the start of a row. Amber always means that a clock is held. */
+/* Each standing has one color, on every screen. */
+.held { --ink: var(--warning); --wash: var(--warning-soft); --fill: var(--warning-mark) }
+.running { --ink: var(--primary-text); --wash: var(--selected); --fill: var(--chart-1) }
+.ended { --ink: var(--destructive); --wash: var(--destructive-soft); --fill: var(--destructive) }
+.done { --ink: var(--success); --wash: var(--success-soft); --fill: var(--success-mark) }
+
+/* An icon in a circle, at the start of a row. */
 .mark {
   display: grid;
   flex: none;
@@ -24,8 +30,6 @@ fieldset[name=code] { display: contents }
   width: 2rem;
   height: 2rem;
   border-radius: 50%;
-  background: var(--secondary);
-  color: var(--muted-foreground);
+  background: var(--wash, var(--secondary));
+  color: var(--ink, var(--muted-foreground));
 }
-.mark.held { background: var(--warning-soft); color: var(--warning) }
-.mark.done { background: var(--success-soft); color: var(--success) }

@@ -1,10 +1,11 @@
 import tasks
-import server/scenarios
+import test_tabs { css }
+import server/scenarios { day, wait }
 import ./account { signed_in }
 import ./capabilities
 import ./main { play }
 import ./membership
-import ./scenes { lead, listed, refusal, teammate }
+import ./scenes { lead, listed, midway, refusal, teammate }
 import ./services
 import ./teams
 
@@ -78,5 +79,75 @@ test "a team doesn't register with its own service" with scenarios {
   play(() => {
     mailer = listed()
     expect mailer.register(mailer.owner, ["Send"]) fails e and e.message.contains("its own service")
+  })
+}
+
+// ## Through the page
+
+test "a team sees its deadline as it ticks, and after each change" with scenarios, test_tabs {
+  play(() => {
+    tab = midway().mailer.open_as(lead("ed", "Mobile"))
+    tab.click("Tick what we use")
+    tab.click("Register")
+    expect tab.is_visible("Tick at least one capability.")
+    tab.click("Send")
+    expect tab.has_text(css("dialog"), "You'll have 6 days left, until Mar 11, 2027")
+    tab.click("Templates")
+    expect tab.has_text(css("dialog"), "You'll have 9 days left, until Mar 14, 2027")
+    tab.click("Register")
+    expect tab.texts(css(".my-clock h2")) == ["Mobile: 9 days left"]
+    expect tab.has_text(css(".my-clock"), "Move by Mar 14, 2027")
+
+    tab.click("More for Mobile")
+    tab.click("Change what we use")
+    tab.click("Bounces")
+    expect tab.has_text(css("dialog"), "You'll have no deadline")
+    tab.click("Save")
+    expect tab.texts(css(".my-clock h2")) == ["Mobile: no deadline"]
+    expect tab.is_visible("Your clock starts when there's a replacement for Bounces.")
+
+    tab.click("More for Mobile")
+    tab.click("We never used this")
+    tab.click("Take us off")
+    expect tab.texts(css(".my-clock h2")) == ["Does Mobile use this?"]
+  })
+}
+
+test "a late team is warned that notice has already run out" with scenarios, test_tabs {
+  play(() => {
+    mailer = midway().mailer
+    wait(day * 7)
+    tab = mailer.open_as(lead("ed", "Mobile"))
+    tab.click("Tick what we use")
+    tab.click("Send")
+    expect tab.has_text(css("dialog"), "Notice for these ran out on Mar 11, 2027")
+  })
+}
+
+test "a team that takes back its move has its old deadline" with scenarios, test_tabs {
+  play(() => {
+    scene = midway()
+    tab = scene.mailer.open_as(scene.billing)
+    tab.click("We've moved")
+    tab.click("Yes, we've moved")
+    expect tab.texts(css(".my-clock h2")) == ["Billing: moved"]
+    tab.click("We haven't after all")
+    expect tab.texts(css(".my-clock h2")) == ["Billing: 6 days left"]
+  })
+}
+
+test "a team registers despite a removed capability and a bad network" with scenarios, test_tabs {
+  play(() => {
+    mailer = listed()
+    tab = mailer.open_as(lead("ann", "Billing"))
+    for target in ["Tick what we use", "Send", "Bounces"] { tab.click(target) }
+    mailer.owner.client.send(Server.capabilities.remove(Seen.of(mailer.capability("Bounces"))))
+    wait(15s)
+    tab.set_network(each(:lost_request(1), :lost_reply(1), :repeat(5s)))
+    tab.click("Register")
+    wait(45s)
+    expect mailer.board().teams.map(team => team.uses.join(" ")) == ["Send"]
+    expect tab.is_visible("Billing: no deadline")
+      and not tab.screen().contains("already registered")
   })
 }

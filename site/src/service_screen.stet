@@ -8,6 +8,7 @@ import ../../src/services { Service }
 import ./capability_list { CapabilityList }
 import ./holdups { HoldupRow }
 import ./layout { Shell }
+import ./my_clocks { MyClocks }
 import ./service_forms { EditServiceDialog }
 import ./words
 import ../../src/board
@@ -35,6 +36,7 @@ view ServiceScreen(id: Text, edit show: Part = :capabilities) at "/services/{id}
     <p class="description">{@service.details.description}</p>
   }
   <p id="promise">{words.days(@service.details.notice_days)}</p>
+  <MyClocks board={@board}/>
   if not @board.holdups.is_empty() {
     <section id="holdups">
       <h2>"Holding clocks still"</h2>

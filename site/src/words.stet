@@ -1,6 +1,19 @@
 // How counts and dates are worded, so that every screen agrees.
 import locale
+import ../../share/notice { Standing }
 
 pub fn days(count: Int) -> Text { count.with_noun("day", "days") }
 
 pub fn date(at: Moment) -> Text { locale.moment_date(at) }
+
+// A deadline is an instant, so its time of day matters.
+pub fn deadline(at: Moment) -> Text { locale.date_time(at) }
+
+pub fn standing(of_team: Standing, now: Moment) -> Text {
+  match of_team {
+    :waiting => "No deadline"
+    :running(end) => "{days(notice.days_left(end, now))} left"
+    :expired(_) => "Notice ended"
+    :moved(_) => "Moved"
+  }
+}

@@ -1,0 +1,105 @@
+// Where each of the user's own teams stands with a service, and what it can do next.
+import calls
+import icons { Icon }
+import locale
+import widgets/dialog
+import widgets/menus
+import ../../src/board { Board, TeamClock, TeamName }
+import ../../src/registrations
+import ./standing { StandingMark, tone }
+import ./tick_forms { ChangeUsesDialog, RegisterDialog }
+import ./words
+
+pub view MyClocks(board: Board) {
+  for team in board.teams if team.is_mine { <MyClock board={board} team={team}/> }
+  if not board.capabilities.is_empty() {
+    for team in board.unregistered { <Invitation board={board} team={team}/> }
+  }
+}
+
+view Invitation(board: Board, team: TeamName) {
+  var is_ticking = false
+
+  <div class="my-clock">
+    <span class="mark"><Icon name={icons.list_checks}/></span>
+    <div class="words">
+      <h2>"Does {team.name} use this?"</h2>
+      <p>"Until you say so, nothing stops it from being shut down while you rely on it."</p>
+    </div>
+    <button class="primary" on.click={@is_ticking = true}>"Tick what we use"</button>
+  </div>
+  if @is_ticking {
+    <RegisterDialog board={board} team={team} on.close={@is_ticking = false}/>
+  }
+}
+
+view MyClock(board: Board, team: TeamClock) {
+  <div class="my-clock {tone(team.standing)}">
+    <StandingMark standing={team.standing}/>
+    <div class="words">
+      <h2>"{team.name}: {words.standing(team.standing, board.now).lower_ascii()}"</h2>
+      <p>{explanation(team)}</p>
+    </div>
+    <ClockButtons board={board} team={team}/>
+  </div>
+}
+
+pub fn explanation(team: TeamClock) -> Text {
+  match team.standing {
+    :waiting => "Your clock starts when there's a replacement for {locale.list(team.waiting_for)}."
+    :running(end) => "Everything you use has a replacement. Move by {words.deadline(end)}."
+    :expired(end) => "Your notice ran out on {words.deadline(end)}."
+    :moved(at) => "Your team said that it had moved on {words.date(at)}."
+  }
+}
+
+view ClockButtons(board: Board, team: TeamClock) {
+  live decision = calls.deciding_on(team.registration)
+  live warning: Text = "{board.service.details.name} can then be shut down without waiting for you."
+  var is_ticking = false
+
+  action declare_moved() {
+    skip if running
+
+    if await dialog.confirm(
+      "Has {team.name} moved?",
+      detail: @warning,
+      accept: "Yes, we've moved",
+    ) {
+      await Server.registrations.declare_moved(@decision.seen)
+    }
+  }
+
+  action unregister() {
+    skip if running
+
+    if await dialog.confirm(
+      "Take {team.name} off the list?",
+      detail: @warning,
+      accept: "Take us off",
+      is_destructive: true,
+    ) {
+      await Server.registrations.unregister(@decision.seen)
+    }
+  }
+
+  <div class="row">
+    if team.standing is :moved(_) {
+      <button on.click={await Server.registrations.take_back_move(@decision.seen)}>
+        "We haven't after all"
+      </button>
+    } else {
+      <button class.primary={team.standing is not :waiting} on.click={declare_moved()}>
+        "We've moved"
+      </button>
+      <menus.Menu class="icon" aria-label="More for {team.name}">
+        view label() { <Icon name={icons.ellipsis}/> }
+        <menus.MenuItem on.click={@is_ticking = true}>"Change what we use"</menus.MenuItem>
+        <menus.MenuItem on.click={unregister()}>"We never used this"</menus.MenuItem>
+      </menus.Menu>
+    }
+  </div>
+  if @is_ticking {
+    <ChangeUsesDialog board={board} team={team} on.close={@is_ticking = false}/>
+  }
+}

@@ -1,0 +1,87 @@
+// A team ticks the capabilities that it uses, and sees what its deadline would be.
+import editing { Draft }
+import ../../share/notice
+import ../../src/board { Board, TeamClock, TeamName }
+import ../../src/registrations
+import ./forms { FormButtons, FormDialog }
+import ./words
+
+pub view RegisterDialog(board: Board, team: TeamName, on.close) {
+  var draft = Draft<List<Text>>.blank()
+
+  <FormDialog title="What does {team.name} use?" on.close={on.close()}>
+    <form
+      edits={edit @draft}
+      key={team.id}
+      on.submit={
+        await Server.registrations.register(board.service.id, team.id, form)
+        on.close()
+      }
+    >
+      <Ticks board={board} uses={edit @draft}/>
+      <FormButtons submit="Register" on.cancel={on.close()}/>
+    </form>
+  </FormDialog>
+}
+
+pub view ChangeUsesDialog(board: Board, team: TeamClock, on.close) {
+  var draft = Draft.of(team.registration.uses)
+
+  <FormDialog title="What does {team.name} use?" on.close={on.close()}>
+    <form
+      edits={edit @draft}
+      key={team.id}
+      on.submit={
+        await Server.registrations.change_uses(board.service.id, team.id, form)
+        on.close()
+      }
+    >
+      <Ticks board={board} uses={edit @draft}/>
+      <FormButtons submit="Save" on.cancel={on.close()}/>
+    </form>
+  </FormDialog>
+}
+
+view Ticks(board: Board, edit uses: Draft<List<Text>>) {
+  live listed_ids = board.capabilities.map(capability => capability.id)
+
+  // A capability that the owner removes meanwhile has no box left to untick.
+  task forget_removed {
+    restart on @listed_ids
+
+    @uses.retain(id => @listed_ids.has(id.text()))
+  }
+
+  <div class="ticks" role="group" aria-label="Capabilities">
+    for capability in board.capabilities {
+      <div class="row">
+        <label>
+          <input type="checkbox" checked={edit @uses} value={capability.id}/>
+          {capability.details.name}
+        </label>
+        if capability.replacement is some(replacement) {
+          <span class="badge success end">"Replaced {words.date(replacement.arrived_at)}"</span>
+        } else {
+          <span class="badge warning end">"No replacement yet"</span>
+        }
+      </div>
+    }
+  </div>
+  <p class="alert" role="status">{preview(board, @uses.value() else [])}</p>
+}
+
+fn preview(board: Board, uses: [Text]) -> Text {
+  if uses.is_empty() {
+    return "Tick everything that you rely on, to see your deadline."
+  }
+
+  arrivals = board.capabilities.filter(it => uses.has(it.id)).map(it => it.replacement?.arrived_at)
+  end = notice.deadline(arrivals, board.service.details.notice_days)
+    else return "You'll have no deadline until all of these have a replacement."
+
+  if board.now < end {
+    "You'll have {words.days(notice.days_left(end, board.now))} left, until {words.deadline(end)}."
+  } else {
+    "Notice for these ran out on {words.date(end)}, so the service could be shut down at any time."
+  }
+}
