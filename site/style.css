@@ -33,3 +33,10 @@ fieldset[name=code] { display: contents }
   background: var(--wash, var(--secondary));
   color: var(--ink, var(--muted-foreground));
 }
+.badge.standing { background: var(--wash); color: var(--ink) }
+
+/* A table cell with a line of small print. */
+.two-lines { display: grid; justify-items: start; gap: 0.1rem }
+.two-lines a { color: inherit; font-weight: 600; text-decoration: none }
+.two-lines a:hover { text-decoration: underline }
+.two-lines small { color: var(--muted-foreground); font-weight: 400 }

@@ -1,4 +1,5 @@
 import calls { Seen }
+import test_tabs { BrowserTab, css }
 import server/scenarios { anonymous, day, kill, start, wait }
 import ./main { play }
 import ./scenes { lead, listed, midway }
@@ -60,5 +61,67 @@ test "holdups are ranked, and say which clocks each would start" with scenarios 
     found = mailer.board().holdups
       .map(it => "{it.capability.details.name}: {it.holds.join(" ")} / {it.would_start.join(" ")}")
     expect found == ["Bounces: Billing Search / Search", "Send: Billing / "]
+  })
+}
+
+// ## Through the page
+
+test "the screen shows each deadline and each total" with scenarios, test_tabs {
+  play(() => {
+    scene = midway()
+    tab = scene.mailer.open_as(scene.search)
+    expect tab.texts(css("#clocks a")) == ["Billing", "Search", "Growth", "Support"]
+    expect tab.texts(css("#clocks a + small"))
+      == ["Send", "Send, Templates", "Send, Bounces", "Bounces"]
+    expect tab.texts(css("#clocks .badge"))
+      == ["6 days left", "9 days left", "No deadline", "Moved"]
+    expect tab.texts(css(".deadline > :first-child"))
+      == ["Mar 11, 2027", "Mar 14, 2027", "Waiting for Bounces", "Moved Mar 4, 2027"]
+    expect tab.texts(css("#earliest dd")) == ["No date yet", "Mar 15, 2027 if all were ready today"]
+    expect tab.texts(css("#held dd")) == ["1", "1 replacement needed"]
+    expect tab.texts(css("#progress dd")) == ["1 of 4", "2 on notice, 0 past it"]
+  })
+}
+
+test "an open screen follows the clock, and other people's changes" with scenarios, test_tabs {
+  play(() => {
+    scene = midway()
+    wait(day * 6 - 1m)
+    tab = scene.mailer.open_as(scene.search)
+    expect tab.texts(css("#clocks .badge"))[0] == "1 day left"
+    scene.mailer.replace("Bounces")
+    wait(2m)
+    expect tab.texts(css("#clocks .badge"))
+      == ["Notice ended", "3 days left", "10 days left", "Moved"]
+    expect tab.texts(css("#earliest dd")) == ["Mar 21, 2027", "In 10 days, or when all have moved"]
+    expect tab.texts(css("#held dd")) == ["0", "0 replacements needed"]
+    expect tab.texts(css("#progress dd")) == ["1 of 4", "2 on notice, 1 past it"]
+  })
+}
+
+// Returns where each bar in a row begins and how long it is, in days of a 14-day scale.
+fn bars(tab: BrowserTab, row: Int) -> List<Text> {
+  selector = "#clocks tbody tr:nth-child({row}) rect"
+  List.filled_by(tab.count(css(selector)), i => {
+    bar = css("{selector}:nth-of-type({i + 1})")
+    "{tab.attribute(bar, "class") else ""} {in_days(tab, bar, "x")}+{in_days(tab, bar, "width")}"
+  })
+}
+
+fn in_days(tab: BrowserTab, target: Str, attribute: Str) -> Text {
+  percent = (tab.attribute(target, attribute) else "").replace("%", "").to_float() else never
+  (percent * 0.14).to_fixed(0)
+}
+
+test "the timeline draws each wait and each notice to scale" with scenarios, test_tabs {
+  play(() => {
+    scene = midway()
+    tab = scene.mailer.open_as(scene.search)
+    expect tab.is_visible("Mar 1, 2027 to Mar 15, 2027")
+    expect in_days(tab, css("#clocks tbody tr:first-child .today"), "x1") == "4"
+    expect bars(tab, 1) == ["bar running 0+10"]
+    expect bars(tab, 2) == ["bar held 0+3", "bar running 3+10"]
+    expect bars(tab, 3) == ["bar held 0+4", "bar owed 4+10"]
+    expect bars(tab, 4) == ["bar done 0+3"]
   })
 }

@@ -6,18 +6,21 @@ import widgets/menus
 import widgets/tabs
 import ../../src/services { Service }
 import ./capability_list { CapabilityList }
+import ./clock_table { ClockTable }
 import ./holdups { HoldupRow }
 import ./layout { Shell }
 import ./my_clocks { MyClocks }
 import ./service_forms { EditServiceDialog }
+import ./summary { Summary }
 import ./words
 import ../../src/board
 
 table Part     | label: Str {
+  teams        | "Deadlines"
   capabilities | "Capabilities"
 }
 
-view ServiceScreen(id: Text, edit show: Part = :capabilities) at "/services/{id}" in Shell {
+view ServiceScreen(id: Text, edit show: Part = :teams) at "/services/{id}" in Shell {
   live board = await Server.board.one(id)
   live service = @board.service
 
@@ -35,7 +38,7 @@ view ServiceScreen(id: Text, edit show: Part = :capabilities) at "/services/{id}
   if not @service.details.description.is_blank() {
     <p class="description">{@service.details.description}</p>
   }
-  <p id="promise">{words.days(@service.details.notice_days)}</p>
+  <Summary board={@board}/>
   <MyClocks board={@board}/>
   if not @board.holdups.is_empty() {
     <section id="holdups">
@@ -59,6 +62,7 @@ view ServiceScreen(id: Text, edit show: Part = :capabilities) at "/services/{id}
     </tabs.Tabs>
     <tabs.Panel id="parts" class="stack">
       match @show {
+        :teams => <ClockTable board={@board}/>
         :capabilities => <CapabilityList board={@board}/>
       }
     </tabs.Panel>

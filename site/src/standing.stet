@@ -1,6 +1,7 @@
 // The color and the icon that go with each standing.
 import icons { Icon }
 import ../../share/notice { Standing }
+import ./words
 
 pub table tone(standing: Standing) -> Literal {
   :waiting    => "held"
@@ -18,4 +19,8 @@ pub view StandingMark(standing: Standing) {
       :moved(_) => <Icon name={icons.check}/>
     }
   </span>
+}
+
+pub view StandingBadge(standing: Standing, now: Moment) {
+  <span class="badge standing {tone(standing)}">{words.standing(standing, now)}</span>
 }

@@ -1,0 +1,67 @@
+// Every team's deadline for one service.
+import fields
+import locale
+import extra/data_table
+import ../../src/board { Board, TeamClock }
+import ./standing { StandingBadge }
+import ./timeline { Legend, Scale, Timeline }
+import ./words
+
+// What the table sorts by. `place` is the team's position on the board, which is by urgency.
+data Row { id: Text, name: Text, place: Int, deadline: Moment? }
+
+Row is fields.Fields
+
+fn rows_of(board: Board) -> List<Row> {
+  List.filled_by(board.teams.size, place => {
+    team = board.teams[place]
+    deadline = if team.standing is :running(end) | :expired(end) { some(end) } else { none }
+    Row { id: team.id, name: team.name, place, deadline }
+  })
+}
+
+pub view ClockTable(board: Board) {
+  live scale = Scale(board)
+  live columns = [
+    data_table.column("name", "Team", cell_class: "wrap"),
+    data_table.column("standing", "Clock", cell_class: "card-top", has_data: false),
+    data_table.column("deadline", "Deadline", cell_class: "wrap"),
+    data_table.column("timeline", @scale.label(), cell_class: "wide-only", has_data: false),
+  ]
+  live table = data_table.table(rows_of(board), row => row.id, @columns)
+
+  <data_table.Table
+    table={@table}
+    label="Deadlines"
+    id="clocks"
+    empty="No team has registered yet. Send them this page's address."
+  >
+    view cell(row, field) {
+      team = board.teams.get(row.place) else return
+      match field {
+        "name" => <div class="two-lines">
+          <a href="/teams/{team.id}">{team.name}</a>
+          <small>{team.uses.join(", ")}</small>
+        </div>
+        "standing" => <StandingBadge standing={team.standing} now={board.now}/>
+        "deadline" => <Deadline team={team}/>
+        else => <Timeline board={board} team={team} scale={@scale}/>
+      }
+    }
+  </data_table.Table>
+  if @table.page_count > 1 { <data_table.Footer table={@table}/> }
+  if not board.teams.is_empty() { <Legend/> }
+}
+
+view Deadline(team: TeamClock) {
+  <div class="two-lines deadline">
+    match team.standing {
+      :waiting => <small>"Waiting for {locale.list(team.waiting_for)}"</small>
+      :running(end) | :expired(end) => {
+        <span>{words.date(end)}</span>
+        <small>{locale.moment_time(end)}</small>
+      }
+      :moved(at) => <small>"Moved {words.date(at)}"</small>
+    }
+  </div>
+}

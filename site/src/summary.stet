@@ -1,0 +1,58 @@
+// The four figures at the top of a service's screen.
+import ../../share/notice { Outlook }
+import ../../src/board { Board }
+import ./words
+
+pub view Summary(board: Board) {
+  live waiting = board.teams.count(team => team.standing is :waiting)
+  live running = board.teams.count(team => team.standing is :running(_))
+  live expired = board.teams.count(team => team.standing is :expired(_))
+
+  <dl class="stats">
+    <div id="earliest">
+      <dt>"Earliest shutdown"</dt>
+      <dd>{earliest_shutdown(board.outlook)}</dd>
+      <dd>{reason(board)}</dd>
+    </div>
+    <div>
+      <dt>"Notice for every team"</dt>
+      <dd id="promise">{words.days(board.service.details.notice_days)}</dd>
+      <dd>"From its last replacement"</dd>
+    </div>
+    <div id="held">
+      <dt>"Clocks held still"</dt>
+      <dd>"{@waiting}"</dd>
+      <dd class.warning={@waiting > 0}>
+        {board.holdups.size.with_noun("replacement needed", "replacements needed")}
+      </dd>
+    </div>
+    <div id="progress">
+      <dt>"Teams moved"</dt>
+      <dd>"{moved_count(board)} of {board.teams.size}"</dd>
+      <dd>"{@running} on notice, {@expired} past it"</dd>
+    </div>
+  </dl>
+}
+
+pub fn moved_count(board: Board) -> Int { board.teams.count(team => team.standing is :moved(_)) }
+
+pub fn earliest_shutdown(outlook: Outlook) -> Text {
+  match outlook {
+    :no_date => "No date yet"
+    :not_before(date) => words.date(date)
+    :any_time => "Any time"
+  }
+}
+
+fn reason(board: Board) -> Text {
+  match board.outlook {
+    :no_date => {
+      soonest = board.now + notice.day * board.service.details.notice_days
+      "{words.date(soonest)} if all were ready today"
+    }
+    :not_before(date) =>
+      "In {words.days(notice.days_left(date, board.now))}, or when all have moved"
+    :any_time if board.teams.is_empty() => "No team has registered"
+    :any_time => "No team has notice left"
+  }
+}
