@@ -42,9 +42,22 @@ pub fn service(db: State, _: User, id: Str) -> Service {
     else fail calls.not_found("There's no such service. It may have been deleted.")
 }
 
-pub fn own_service(db: State, user: User, id: Str) -> Service {
+fn running_service(db: State, user: User, id: Str) -> Service {
   found = service(db, user, id)
-  if not speaks_for(db, user, found.owner_team_id) {
+  if found.shut_down_at is not none {
+    fail calls.invalid("This service has already been shut down.")
+  }
+
+  found
+}
+
+pub fn may_edit(db: State, user: User, saved: Service) -> Bool {
+  saved.shut_down_at is none and speaks_for(db, user, saved.owner_team_id)
+}
+
+pub fn own_service(db: State, user: User, id: Str) -> Service {
+  found = running_service(db, user, id)
+  if not may_edit(db, user, found) {
     fail calls.forbidden("Only the team that owns this service can do this.")
   }
 
@@ -75,7 +88,7 @@ pub fn registrations(db: State, user: User, service_id: Str) -> List<(Text, Regi
 
 pub fn check_may_register(db: State, user: User, service_id: Str, team_id: Str) {
   _ = own_team(db, user, team_id)
-  if service(db, user, service_id).owner_team_id == team_id {
+  if running_service(db, user, service_id).owner_team_id == team_id {
     fail calls.invalid("A team doesn't register with its own service.")
   }
 }

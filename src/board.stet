@@ -10,7 +10,7 @@ import ./registrations { Registration }
 import ./services { Service }
 import ./state { State }
 
-// `unregistered` has the user's teams that could still register.
+// `now` stops at the shutdown. `unregistered` has the user's teams that could still register.
 pub data Board {
   now: Moment,
   service: Service,
@@ -40,8 +40,9 @@ pub data TeamName { key id: Text, name: Text }
 
 export query one(user: User, db: State, now: Now, id: Text) -> Board { board(db, user, id, now) }
 
-pub fn board(db: State, user: User, id: Str, now: Moment) -> Board {
+pub fn board(db: State, user: User, id: Str, today: Moment) -> Board {
   service = services.shown(db, user, id, access.service(db, user, id))
+  now = service.shut_down_at else today
   listed = capabilities.list(db, user, id)
   teams = team_clocks(db, user, service, listed, now)
   Board {
@@ -108,6 +109,7 @@ fn holdups(listed: [Capability], teams: [TeamClock]) -> List<Holdup> {
 }
 
 fn unregistered(db: State, user: User, service: Service) -> List<TeamName> {
+  if service.shut_down_at is not none { return [] }
   access.teams(db, user)
     .filter(((id, _)) => access.speaks_for(db, user, id) and id != service.owner_team_id)
     .filter(((id, _)) => not db.registrations.has((service.id, id)))

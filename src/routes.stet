@@ -10,6 +10,7 @@ import ./people
 import ./registrations
 import ./reset
 import ./services
+import ./shutdown
 import ./state { database }
 import ./teams
 
@@ -30,6 +31,7 @@ pub fn add(edit router: backend.Router) {
   registrations.add_routes(edit router)
   reset.add_routes(edit router)
   services.add_routes(edit router)
+  shutdown.add_routes(edit router)
   teams.add_routes(edit router)
   backend.add_sign_out(edit router, database)
   router.background(() => account_mail.send_codes(database))

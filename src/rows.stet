@@ -22,6 +22,7 @@ pub data Service {
   description: Description,
   notice_days: NoticeDays,
   announced_at: Moment,
+  shut_down_at: Moment? = none,
 }
 
 // One thing that a service does. `expected_on` is the owner's guess, and never starts a clock.

@@ -1,5 +1,7 @@
 // What every change to the saved data has to keep true. `State.rules` names and enforces these.
 import server/saved_state { Tx }
+import ../share/notice { NoticeDays }
+import ./rows { Registration }
 import ./state { State }
 
 // If an outsider could add themselves to a team, they could then declare it moved.
@@ -45,4 +47,44 @@ pub fn teams_speak_for_themselves(before: State, after: State, tx: Tx) -> Bool {
     before.registrations,
     ((_, team_id), _, _) => before.is_member(team_id, tx.user_id),
   )
+}
+
+// This is written without clocks.stet and notice.stet, so that a mistake in those can't pass it.
+pub fn shutdowns_are_fair(before: State, after: State, tx: Tx) -> Bool {
+  after.services.all_changes(before.services, (id, old_row, new_row) => {
+    service = new_row else return true
+    if service.shut_down_at is none or old_row?.shut_down_at is not none { return true }
+    teams = after.registrations.all().under(id).values()
+    service.shut_down_at == tx.now
+      and teams.all(team => may_cut_off(after, id, service.notice_days, team, tx.now))
+  })
+}
+
+pub fn may_cut_off(
+  db: State,
+  service_id: Str,
+  days: NoticeDays,
+  team: Registration,
+  now: Moment,
+) -> Bool {
+  team.moved_at is not none or team.uses.all(id => {
+    db.capabilities.get((service_id, id))?.replacement is some(it)
+      and it.arrived_at + 24h * days <= now
+  })
+}
+
+pub fn shutdowns_are_final(before: State, after: State) -> Bool {
+  after.services.all_old_rows(before.services, service => service.shut_down_at is none)
+    and after.capabilities.all_changes(
+      before.capabilities,
+      ((id, _), _, _) => not is_shut_down(before, id),
+    )
+    and after.registrations.all_changes(
+      before.registrations,
+      ((id, _), _, _) => not is_shut_down(before, id),
+    )
+}
+
+fn is_shut_down(db: State, service_id: Str) -> Bool {
+  db.services.get(service_id)?.shut_down_at is not none
 }

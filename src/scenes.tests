@@ -8,6 +8,7 @@ import ./capabilities { Capability, Directions }
 import ./membership
 import ./registrations { Registration }
 import ./services
+import ./shutdown
 import ./teams
 
 // Someone who is signed in, and the team that they started.
@@ -61,6 +62,11 @@ pub fn Retiring.register(self, person: Lead, names: [Str]) -> ignorable Registra
   uses = names.map(name => @capability(name).id)
   person.client.send(Server.registrations.register(@id, person.team_id, uses))
   Registration { service_id: @id, team_id: person.team_id, uses, moved_at: none }
+}
+
+// The call that the owner's page would make, if it showed these teams as being cut off.
+pub fn Retiring.shutting_down(self, cut_off: [Lead] = []) -> ExportCall<()> {
+  Server.shutdown.shut_down(@id, Seen.of(cut_off.map(it => it.team_id)))
 }
 
 pub fn Retiring.open_as(self, person: Lead) -> BrowserTab {

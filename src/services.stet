@@ -16,6 +16,7 @@ pub data Service {
   owner: Text,
   owner_team_id: Text,
   announced_at: Moment,
+  shut_down_at: Moment?,
   may_edit: Bool,
 }
 
@@ -26,7 +27,8 @@ pub fn shown(db: State, user: User, id: Str, saved: rows.Service) -> Service {
     owner: access.team(db, user, saved.owner_team_id).name,
     owner_team_id: saved.owner_team_id,
     announced_at: saved.announced_at,
-    may_edit: access.speaks_for(db, user, saved.owner_team_id),
+    shut_down_at: saved.shut_down_at,
+    may_edit: access.may_edit(db, user, saved),
   }
 }
 

@@ -93,6 +93,15 @@ pub State is saved_state.Stored {
       rules.teams_speak_for_themselves(before, after, tx),
     )
     proved require kept_voices
+
+    kept_notice = tx.keeps_rule(
+      "no team is cut off before its notice is over",
+      rules.shutdowns_are_fair(before, after, tx),
+    )
+    proved require kept_notice
+
+    kept_final = tx.keeps_rule("a shutdown is final", rules.shutdowns_are_final(before, after))
+    proved require kept_final
   }
 
   // A start also tests these on the rows that another build saved.

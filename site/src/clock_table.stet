@@ -50,7 +50,9 @@ pub view ClockTable(board: Board) {
     }
   </data_table.Table>
   if @table.page_count > 1 { <data_table.Footer table={@table}/> }
-  if not board.teams.is_empty() { <Legend/> }
+  if not board.teams.is_empty() {
+    <Legend is_shut_down={board.service.shut_down_at is not none}/>
+  }
 }
 
 view Deadline(team: TeamClock) {

@@ -11,6 +11,7 @@ import ./holdups { HoldupRow }
 import ./layout { Shell }
 import ./my_clocks { MyClocks }
 import ./service_forms { EditServiceDialog }
+import ./shutdown_dialog { ShutdownButton }
 import ./summary { Summary }
 import ./words
 import ../../src/board
@@ -33,13 +34,16 @@ view ServiceScreen(id: Text, edit show: Part = :teams) at "/services/{id}" in Sh
         " · Announced {words.date(@service.announced_at)}"
       </p>
     </hgroup>
-    if @service.may_edit { <OwnerMenu service={@service}/> }
+    if @service.may_edit {
+      <ShutdownButton board={@board}/>
+      <OwnerMenu service={@service} may_delete={@board.teams.is_empty()}/>
+    }
   </header>
   if not @service.details.description.is_blank() {
     <p class="description">{@service.details.description}</p>
   }
   <Summary board={@board}/>
-  <MyClocks board={@board}/>
+  if @service.shut_down_at is none { <MyClocks board={@board}/> }
   if not @board.holdups.is_empty() {
     <section id="holdups">
       <h2>"Holding clocks still"</h2>
@@ -69,7 +73,7 @@ view ServiceScreen(id: Text, edit show: Part = :teams) at "/services/{id}" in Sh
   </div>
 }
 
-view OwnerMenu(service: Service) {
+view OwnerMenu(service: Service, may_delete: Bool) {
   var is_editing = false
 
   action delete() {
@@ -88,7 +92,9 @@ view OwnerMenu(service: Service) {
   <menus.Menu class="icon" aria-label="Manage the service">
     view label() { <Icon name={icons.ellipsis}/> }
     <menus.MenuItem on.click={@is_editing = true}>"Edit details or notice"</menus.MenuItem>
-    <menus.MenuItem on.click={delete()}>"Delete the service"</menus.MenuItem>
+    if may_delete {
+      <menus.MenuItem on.click={delete()}>"Delete the service"</menus.MenuItem>
+    }
   </menus.Menu>
   if @is_editing {
     <EditServiceDialog service={service} on.close={@is_editing = false}/>

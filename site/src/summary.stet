@@ -10,9 +10,15 @@ pub view Summary(board: Board) {
 
   <dl class="stats">
     <div id="earliest">
-      <dt>"Earliest shutdown"</dt>
-      <dd>{earliest_shutdown(board.outlook)}</dd>
-      <dd>{reason(board)}</dd>
+      if board.service.shut_down_at is some(at) {
+        <dt>"Shut down"</dt>
+        <dd>{words.date(at)}</dd>
+        <dd>"This record is closed"</dd>
+      } else {
+        <dt>"Earliest shutdown"</dt>
+        <dd>{earliest_shutdown(board.outlook)}</dd>
+        <dd>{reason(board)}</dd>
+      }
     </div>
     <div>
       <dt>"Notice for every team"</dt>

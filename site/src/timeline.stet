@@ -56,14 +56,17 @@ pub view Timeline(board: Board, team: TeamClock, scale: Scale) {
 
 pub fn Scale.label(self) -> Text { "{words.date(@from)} to {words.date(@to)}" }
 
-pub view Legend() {
+pub view Legend(is_shut_down: Bool) {
   <p class="legend wide-only" aria-hidden="true">
     <LegendItem kind="held" label="Waiting for a replacement"/>
     <LegendItem kind="owed" label="Notice still owed"/>
     <LegendItem kind="running" label="On notice"/>
     <LegendItem kind="ended" label="Notice ended"/>
     <LegendItem kind="done" label="Until it moved"/>
-    <span><svg width="4" height="14"><line class="today" x1="2" x2="2" y2="14"/></svg>"Today"</span>
+    <span>
+      <svg width="4" height="14"><line class="today" x1="2" x2="2" y2="14"/></svg>
+      if is_shut_down { "Shutdown" } else { "Today" }
+    </span>
   </p>
 }
 

@@ -1,0 +1,66 @@
+// The owner's last step. It says who is in the way, or else who would be cut off.
+import calls
+import icons { Icon }
+import ../../src/board { Board, TeamClock }
+import ../../src/shutdown
+import ./forms { FormDialog }
+import ./standing { StandingBadge }
+import ./words
+
+pub view ShutdownButton(board: Board) {
+  var is_open = false
+
+  <button
+    class.danger={board.outlook is :any_time and not board.teams.is_empty()}
+    on.click={@is_open = true}
+  >
+    <Icon name={icons.power}/>"Shut down"
+  </button>
+  if @is_open {
+    <ShutdownDialog board={board} on.close={@is_open = false}/>
+  }
+}
+
+// The decision begins when this opens, since that's when the owner is shown the teams.
+view ShutdownDialog(board: Board, on.close) {
+  live cut_off = board.teams.filter(team => team.standing is :expired(_))
+  live protected = board.teams.filter(team => team.standing is :waiting | :running(_))
+  live decision = calls.deciding_on(@cut_off.map(team => team.id))
+
+  <FormDialog title="Shut down {board.service.details.name}?" on.close={on.close()}>
+    <form on.submit={await Server.shutdown.shut_down(board.service.id, @decision.seen)}>
+      if not @protected.is_empty() {
+        <p class="alert warning">"Not yet. These teams are still owed notice."</p>
+        <TeamList teams={@protected} now={board.now}/>
+      } else if not @cut_off.is_empty() {
+        <p class="alert danger">
+          "These teams have no notice left, but haven't said that they've moved. A shutdown can't be undone."
+        </p>
+        <TeamList teams={@cut_off} now={board.now}/>
+      } else if board.teams.is_empty() {
+        <p>
+          "No team has registered, so make sure that they've heard. A shutdown can't be undone."
+        </p>
+      } else {
+        <p>"Every team has moved. A shutdown can't be undone."</p>
+      }
+      <footer>
+        <button type="button" on.click={on.close()}>"Cancel"</button>
+        <button class="danger" disabled={not @protected.is_empty()}>"Shut down for good"</button>
+      </footer>
+    </form>
+  </FormDialog>
+}
+
+view TeamList(teams: [TeamClock], now: Moment) {
+  <ul class="list">
+    for team in teams {
+      <li>
+        <div>
+          <strong>{team.name}</strong><small>"Registered {words.date(team.registered_at)}"</small>
+        </div>
+        <StandingBadge standing={team.standing} now={now}/>
+      </li>
+    }
+  </ul>
+}

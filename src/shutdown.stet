@@ -1,0 +1,41 @@
+// Shutting a service down, once no team is owed any more notice.
+import calls { Seen }
+import server/backend { Tx, User }
+import ../share/notice
+import ./access
+import ./board { Board }
+import ./clocks
+import ./rows { Service }
+import ./state { State }
+
+// `remaining` has the ids of the teams that the owner was told would be cut off. So a team that
+// has registered since can't be cut off unseen, even if its notice has already run out.
+export mutation shut_down(
+  user: User,
+  edit db: State,
+  edit tx: Tx,
+  id: Text,
+  remaining: Seen<List<Text>>,
+) {
+  service = access.own_service(db, user, id)
+  shown = board.board(db, user, id, tx.now)
+  if clocks.outlook(db, id, service.notice_days, tx.now) is not :any_time {
+    fail calls.invalid("It can't be shut down yet. {objections(shown).join(" ")}")
+  }
+
+  remaining.check_unchanged(
+    shown.teams.filter(team => team.standing is :expired(_)).map(team => team.id),
+    message: "The teams that would be cut off have changed. Look at them again before you shut down.",
+  )
+  db.services.put(id, Service { ..service, shut_down_at: tx.now })
+}
+
+fn objections(shown: Board) -> List<Text> {
+  shown.teams.filter_map(team => match team.standing {
+    :waiting => some("{team.name} is waiting for a replacement.")
+    :running(end) => some(
+      "{team.name} has {notice.days_left(end, shown.now).with_noun("day", "days")} of notice left."
+    )
+    else => none
+  })
+}

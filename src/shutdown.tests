@@ -1,0 +1,111 @@
+import tasks
+import test_tabs { css }
+import server/scenarios { day, wait }
+import ./account { signed_in }
+import ./capabilities
+import ./main { play }
+import ./registrations
+import ./scenes { lead, listed, midway, refusal }
+import ./services
+
+test "a shutdown is refused until the last notice is over, and says who is in the way"
+    with scenarios {
+  play(() => {
+    scene = midway()
+    (mailer, olga) = (copy scene.mailer, copy scene.mailer.owner.client)
+    shut_down = mailer.shutting_down([scene.billing, scene.search, scene.growth])
+    expect refusal(olga, shut_down).contains("Billing has 6 days of notice left. Search has 9 days")
+    wait(day * 12)
+    expect refusal(olga, shut_down)
+      == "It can't be shut down yet. Growth is waiting for a replacement."
+    mailer.replace("Bounces")
+    wait(day * 10 - 1s)
+    expect refusal(olga, shut_down) == "It can't be shut down yet. Growth has 1 day of notice left."
+    wait(1s)
+    expect refusal(signed_in("admin"), shut_down)
+      == "Only the team that owns this service can do this."
+    expect refusal(olga, shut_down) == ""
+  })
+}
+
+test "when a team registers as the owner shuts down, just one of them succeeds" with scenarios {
+  play(() => {
+    (mailer, ann) = (listed(), lead("ann", "Billing"))
+    registering =
+      Server.registrations.register(mailer.id, ann.team_id, [mailer.capability("Send").id])
+    both = [ann.client.new_call(registering), mailer.owner.client.new_call(mailer.shutting_down())]
+    simulate(only: [], () => {
+      replies = tasks.map_index(2, i => both[i].send())
+      expect replies.count(reply => reply.status() == 200) == 1
+      expect mailer.board().teams.is_empty() == (mailer.board().service.shut_down_at is not none)
+    })
+  })
+}
+
+test "nothing changes after a shutdown" with scenarios {
+  play(() => {
+    (mailer, ann) = (listed(), lead("ann", "Billing"))
+    ann.client.send(Server.registrations.declare_moved(Seen.of(mailer.register(ann, ["Send"]))))
+    olga = copy mailer.owner.client
+    olga.send(mailer.shutting_down())
+    refusals = [
+      refusal(
+        ann.client,
+        Server.registrations.take_back_move(Seen.of(mailer.board().teams[0].registration)),
+      ),
+      refusal(olga, Server.capabilities.remove(Seen.of(mailer.capability("Bounces")))),
+      refusal(olga, Server.services.delete(mailer.id)),
+      refusal(olga, mailer.shutting_down()),
+    ]
+    expect refusals.all(message => message == "This service has already been shut down.")
+  })
+}
+
+// ## Through the page
+
+test "an owner sees who is owed notice, and later who will be cut off" with scenarios, test_tabs {
+  play(() => {
+    scene = midway()
+    mailer = copy scene.mailer
+    wait(day * 7)
+    early = mailer.open_as(mailer.owner)
+    early.click("Shut down")
+    expect early.texts(css("dialog strong")) == ["Search", "Growth"]
+      and early.is_disabled("Shut down for good")
+    early.close()
+
+    mailer.replace("Bounces")
+    wait(day * 10)
+    tab = mailer.open_as(mailer.owner)
+    tab.click("Shut down")
+    expect tab.texts(css("dialog strong")) == ["Billing", "Search", "Growth"]
+    tab.click("Shut down for good")
+    expect tab.texts(css("#earliest > *")) == ["Shut down", "Mar 22, 2027", "This record is closed"]
+    expect not tab.is_visible("Manage the service")
+    expect not mailer.open_as(scene.billing).is_visible("We've moved")
+  })
+}
+
+test "a team that registers after the owner opened the page stops the shutdown"
+    with scenarios, test_tabs {
+  play(() => {
+    (mailer, ann) = (listed(), lead("ann", "Billing"))
+    mailer.replace("Send")
+    wait(day * 11)
+    mailer.replace("Templates")
+    (used, told) = each(
+      ("Bounces", "Billing is waiting for a replacement."),
+      ("Templates", "Billing has 10 days of notice left."),
+      ("Send", "The teams that would be cut off have changed."),
+    )
+
+    // The page would follow the registration. So the owner clicks first, and Ann overtakes them.
+    tab = mailer.open_as(mailer.owner)
+    tab.click("Shut down")
+    tab.set_network(:late_request(2s))
+    tab.click("Shut down for good")
+    mailer.register(ann, [used])
+    wait(10s)
+    expect tab.has_text(css("dialog"), told) and mailer.board().service.shut_down_at is none
+  })
+}
