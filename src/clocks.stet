@@ -1,9 +1,14 @@
 // Reads each team's clock from the saved rows. No deadline is ever saved, so none can go stale.
 import ../share/notice { NoticeDays, Outlook, Standing }
 import ./rows { Registration }
+import ./rules
 import ./state { State }
 
 pub fn deadline(db: State, service_id: Str, days: NoticeDays, team: Registration) -> Moment? {
+  // No team is given a deadline while something that it uses has no replacement.
+  claim (result is none)
+    == (any id in team.uses { db.capabilities.row((service_id, id))?.replacement is none })
+
   arrivals = team.uses.map(id => db.capabilities.get((service_id, id))?.replacement?.arrived_at)
   notice.deadline(arrivals, days)
 }
@@ -19,6 +24,11 @@ pub fn standing(
 }
 
 pub fn outlook(db: State, service_id: Str, days: NoticeDays, now: Moment) -> Outlook {
+  // The rules would hold if every shutdown were refused, so this claims exactly when one isn't.
+  claim (result is :any_time) == (every team in db.registrations.all().under(service_id).values() {
+    rules.may_cut_off(db, service_id, days, team, now)
+  })
+
   teams = db.registrations.all().under(service_id).values()
   notice.outlook(teams.map(team => standing(db, service_id, days, team, now)))
 }

@@ -127,3 +127,31 @@ test "a ticked capability is listed" {
   expect broken_rule("ann", db => db.registrations.put(("mailer", "billing"), using("other")))
     == rule
 }
+
+fn shut_down(edit db: State, at: Moment) {
+  db.services.put("mailer", Service { ..mailer(), shut_down_at: at })
+}
+
+test "no team is cut off before its notice is over" {
+  (rule, end) = ("no team is cut off before its notice is over", start + 240h)
+  expect broken_rule("olga", now: end, db => shut_down(edit db, end)) == ""
+  expect broken_rule("olga", now: end - 1ms, db => shut_down(edit db, each(end - 1ms, end))) == rule
+
+  var waiting = sample()
+  waiting.capabilities.put(("mailer", "send"), Capability { name: "Send" })
+  expect broken_rule("olga", now: end, before: waiting, db => shut_down(edit db, end)) == rule
+}
+
+test "a shutdown is final" {
+  rule = "a shutdown is final"
+  var closed = sample()
+  shut_down(edit closed, start + 240h)
+  expect broken_rule("olga", before: closed, db => db.services.put("mailer", mailer())) == rule
+  expect broken_rule(
+    "olga",
+    before: closed,
+    db => db.capabilities.put(("mailer", "more"), Capability { name: "More" }),
+  ) == rule
+  expect broken_rule("ann", before: closed, db => db.registrations.remove(("mailer", "billing")))
+    == rule
+}
