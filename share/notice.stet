@@ -60,3 +60,5 @@ pub fn outlook(standings: [Standing]) -> Outlook {
 
 // A day that has begun still counts, so a clock that has just started shows the full promise.
 pub fn days_left(end: Moment, now: Moment) -> Int { max(0, (end - now).ms().ceil_div(day.ms())) }
+
+pub fn in_days(count: Int) -> Text { count.with_noun("day", "days") }

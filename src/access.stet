@@ -3,7 +3,8 @@
 import calls
 import server/backend { User }
 import server/private_rows { Private }
-import ./rows { Capability, JoinRequest, Registration, Service, Team }
+import server/store
+import ./rows { Capability, Event, JoinRequest, Registration, Service, Team }
 import ./state { State }
 
 // ## Teams
@@ -62,6 +63,15 @@ pub fn own_service(db: State, user: User, id: Str) -> Service {
   }
 
   found
+}
+
+// Returns the lines with their ids, newest first.
+pub fn history(db: State, user: User, service_id: Str, cursor: Str) -> store.Page<(Text, Event)> {
+  _ = service(db, user, service_id)
+  db.history.all()
+    .under(service_id)
+    .reversed()
+    .page(cursor, 30, ((_, id), event) => some((id, event)))
 }
 
 // ## Capabilities

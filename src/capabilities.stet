@@ -3,6 +3,7 @@ import calls { Edit, Seen }
 import time
 import server/backend { Tx, User }
 import ./access
+import ./history
 import ./names
 import ./references
 import ./rows { Description, Link, Name }
@@ -49,12 +50,14 @@ export mutation add(
   id = tx.new_id()
   check_name(db, user, service_id, id, name)
   db.capabilities.insert((service_id, id), rows.Capability { name, description, expected_on })
+  history.record(edit db, edit tx, service_id, "listed {name}")
   id
 }
 
 export mutation update(
   user: User,
   edit db: State,
+  edit tx: Tx,
   service_id: Text,
   id: Text,
   change: Edit<Details>,
@@ -64,6 +67,15 @@ export mutation update(
   Details { name, description, expected_on } = details
   check_name(db, user, service_id, id, name)
   db.capabilities.put((service_id, id), rows.Capability { ..saved, name, description, expected_on })
+  if name != saved.name {
+    history.record(edit db, edit tx, service_id, "renamed {saved.name} to {name}")
+  }
+
+  if expected_on != saved.expected_on {
+    estimate: Text = if expected_on is some(date) { "{date}" } else { "none" }
+    history.record(edit db, edit tx, service_id, "changed the estimate for {name} to {estimate}")
+  }
+
   details
 }
 
@@ -72,14 +84,15 @@ fn check_name(db: State, user: User, service_id: Str, id: Str, name: Str) {
   names.check_unused(name, others.map(((_, capability)) => Text(capability.name)))
 }
 
-export mutation remove(user: User, edit db: State, seen: Seen<Capability>) {
+export mutation remove(user: User, edit db: State, edit tx: Tx, seen: Seen<Capability>) {
   Capability { service_id, id, .. } = seen.value
-  _ = unchanged(db, user, seen)
+  saved = unchanged(db, user, seen)
   if references.is_ticked(db, service_id, id) {
     fail calls.invalid("A team has ticked this capability, so it can't be removed.")
   }
 
   db.capabilities.remove((service_id, id))
+  history.record(edit db, edit tx, service_id, "removed {saved.name}")
 }
 
 // Returns the saved row, if it's the user's to change and is still as they saw it.
@@ -112,12 +125,19 @@ export mutation record_replacement(
   }
 
   db.capabilities.put((service_id, id), rows.Capability { ..saved, replacement })
+  history.record(
+    edit db,
+    edit tx,
+    service_id,
+    "recorded that {directions.name} replaces {saved.name}",
+  )
 }
 
 // This mends a name or a link, and leaves every clock as it is.
 export mutation correct_replacement(
   user: User,
   edit db: State,
+  edit tx: Tx,
   service_id: Text,
   id: Text,
   change: Edit<Directions>,
@@ -127,15 +147,32 @@ export mutation correct_replacement(
   directions = change.over(directions_of(recorded))
   replacement = rows.Replacement { ..recorded, name: directions.name, guide: directions.guide }
   db.capabilities.put((service_id, id), rows.Capability { ..saved, replacement })
+  history.record(
+    edit db,
+    edit tx,
+    service_id,
+    "corrected the replacement for {saved.name} to {directions.name}",
+  )
   directions
 }
 
 // This is for a replacement that wasn't ready after all. The teams that need it wait again.
-export mutation withdraw_replacement(user: User, edit db: State, seen: Seen<Capability>) {
+export mutation withdraw_replacement(
+  user: User,
+  edit db: State,
+  edit tx: Tx,
+  seen: Seen<Capability>,
+) {
   Capability { service_id, id, .. } = seen.value
   saved = unchanged(db, user, seen)
-  _ = replacement_of(saved)
+  withdrawn = replacement_of(saved)
   db.capabilities.put((service_id, id), rows.Capability { ..saved, replacement: none })
+  history.record(
+    edit db,
+    edit tx,
+    service_id,
+    "withdrew {withdrawn.name} as the replacement for {saved.name}",
+  )
 }
 
 fn replacement_of(saved: rows.Capability) -> rows.Replacement {

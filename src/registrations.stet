@@ -2,6 +2,7 @@
 import calls { Edit, Seen }
 import server/backend { Tx, User }
 import ./access
+import ./history
 import ./rows
 import ./state { State }
 
@@ -27,11 +28,13 @@ export mutation register(
 
   check_ticks(db, service_id, uses)
   db.registrations.insert((service_id, team_id), rows.Registration { uses, registered_at: tx.now })
+  record(edit db, edit tx, service_id, team_id, "uses {names_of(db, service_id, uses)}")
 }
 
 export mutation change_uses(
   user: User,
   edit db: State,
+  edit tx: Tx,
   service_id: Text,
   team_id: Text,
   change: Edit<List<Text>>,
@@ -41,6 +44,7 @@ export mutation change_uses(
   uses = change.over(saved.uses)
   check_ticks(db, service_id, uses)
   db.registrations.put((service_id, team_id), rows.Registration { ..saved, uses })
+  record(edit db, edit tx, service_id, team_id, "now uses {names_of(db, service_id, uses)}")
   uses
 }
 
@@ -63,10 +67,11 @@ export mutation declare_moved(user: User, edit db: State, edit tx: Tx, seen: See
   saved = unchanged(db, user, seen)
   check_not_moved(saved)
   db.registrations.put((service_id, team_id), rows.Registration { ..saved, moved_at: tx.now })
+  record(edit db, edit tx, service_id, team_id, "has moved")
 }
 
 // The team's deadline is what it would have been had it never said that it had moved.
-export mutation take_back_move(user: User, edit db: State, seen: Seen<Registration>) {
+export mutation take_back_move(user: User, edit db: State, edit tx: Tx, seen: Seen<Registration>) {
   Registration { service_id, team_id, .. } = seen.value
   saved = unchanged(db, user, seen)
   if saved.moved_at is none {
@@ -74,13 +79,15 @@ export mutation take_back_move(user: User, edit db: State, seen: Seen<Registrati
   }
 
   db.registrations.put((service_id, team_id), rows.Registration { ..saved, moved_at: none })
+  record(edit db, edit tx, service_id, team_id, "hasn't moved after all")
 }
 
 // This is for a team that turns out never to have used the service.
-export mutation unregister(user: User, edit db: State, seen: Seen<Registration>) {
+export mutation unregister(user: User, edit db: State, edit tx: Tx, seen: Seen<Registration>) {
   Registration { service_id, team_id, .. } = seen.value
   _ = unchanged(db, user, seen)
   db.registrations.remove((service_id, team_id))
+  record(edit db, edit tx, service_id, team_id, "never used this service")
 }
 
 // Returns the saved row, if it's the user's to change and is still as they saw it.
@@ -89,4 +96,13 @@ fn unchanged(db: State, user: User, seen: Seen<Registration>) -> rows.Registrati
   saved = access.own_registration(db, user, service_id, team_id)
   seen.check_unchanged(shown(service_id, team_id, saved))
   saved
+}
+
+fn record(edit db: State, edit tx: Tx, service_id: Str, team_id: Str, statement: Str) {
+  team = db.teams.get(team_id) else panic("one of its members is making this change")
+  history.record(edit db, edit tx, service_id, "said that {team.name} {statement}")
+}
+
+fn names_of(db: State, service_id: Str, uses: [Text]) -> Text {
+  uses.filter_map(id => db.capabilities.get((service_id, id))).map(it => Text(it.name)).join(", ")
 }

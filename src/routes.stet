@@ -5,6 +5,7 @@ import ./account
 import ./account_mail
 import ./board
 import ./capabilities
+import ./history
 import ./membership
 import ./people
 import ./registrations
@@ -26,6 +27,7 @@ pub fn add(edit router: backend.Router) {
   account.add_routes(edit router)
   board.add_routes(edit router)
   capabilities.add_routes(edit router)
+  history.add_routes(edit router)
   membership.add_routes(edit router)
   people.add_routes(edit router)
   registrations.add_routes(edit router)

@@ -38,3 +38,7 @@ pub data Replacement { name: Name, guide: Link? = none, arrived_at: Moment }
 // A team's word on one service. `uses` has the ids of the capabilities that it ticked.
 pub data Registration { uses: List<Text>, registered_at: Moment, moved_at: Moment? = none }
   where not uses.is_empty()
+
+// A line of a service's history. `deed` follows the person's name, as in "listed Templates". It
+// keeps the names that things had at the time.
+pub data Event { at: Moment, actor_id: Text, deed: Text }

@@ -88,3 +88,11 @@ pub fn shutdowns_are_final(before: State, after: State) -> Bool {
 fn is_shut_down(db: State, service_id: Str) -> Bool {
   db.services.get(service_id)?.shut_down_at is not none
 }
+
+// A line is only added, by the person that it names, and only goes along with its service.
+pub fn history_is_honest(before: State, after: State, tx: Tx) -> Bool {
+  after.history.all_changes(before.history, ((service_id, _), old_row, new_row) => {
+    event = new_row else return not after.services.has(service_id)
+    old_row is none and event.at == tx.now and event.actor_id == tx.user_id
+  })
+}

@@ -1,8 +1,9 @@
 // The services that are being retired, and the notice that each one promises.
 import calls { Edit }
 import server/backend { Tx, User }
-import ../share/notice { NoticeDays }
+import ../share/notice { NoticeDays, in_days }
 import ./access
+import ./history
 import ./names
 import ./rows { Description, Name }
 import ./state { State }
@@ -55,22 +56,42 @@ export mutation announce(
     announced_at: tx.now,
   })
 
+  history.record(edit db, edit tx, id, "announced {name}, with {in_days(notice_days)} of notice")
   id
 }
 
-export mutation update(user: User, edit db: State, id: Text, change: Edit<Details>) -> Details {
+export mutation update(
+  user: User,
+  edit db: State,
+  edit tx: Tx,
+  id: Text,
+  change: Edit<Details>,
+) -> Details {
   saved = access.own_service(db, user, id)
   details = change.over(details_of(saved))
   Details { name, description, notice_days } = details
   check_name(db, id, name)
   if notice_days < saved.notice_days {
     fail calls.invalid(
-      "Teams were promised {saved.notice_days.with_noun("day", "days")}, and that can't be shortened.",
+      "Teams were promised {in_days(saved.notice_days)}, and that can't be shortened.",
       field: "notice_days",
     )
   }
 
   db.services.put(id, rows.Service { ..saved, name, description, notice_days })
+  if name != saved.name {
+    history.record(edit db, edit tx, id, "renamed {saved.name} to {name}")
+  }
+
+  if notice_days > saved.notice_days {
+    history.record(
+      edit db,
+      edit tx,
+      id,
+      "lengthened the notice from {saved.notice_days} to {notice_days} days",
+    )
+  }
+
   details
 }
 
@@ -82,6 +103,7 @@ export mutation delete(user: User, edit db: State, id: Text) {
   }
 
   for key in db.capabilities.all().under(id).keys() { db.capabilities.remove(key) }
+  for key in db.history.all().under(id).keys() { db.history.remove(key) }
   db.services.remove(id)
 }
 

@@ -1,7 +1,7 @@
 // Shutting a service down, once no team is owed any more notice.
 import calls { Seen }
 import server/backend { Tx, User }
-import ../share/notice
+import ../share/notice { days_left, in_days }
 import ./access
 import ./board { Board }
 import ./clocks
@@ -33,9 +33,7 @@ export mutation shut_down(
 fn objections(shown: Board) -> List<Text> {
   shown.teams.filter_map(team => match team.standing {
     :waiting => some("{team.name} is waiting for a replacement.")
-    :running(end) => some(
-      "{team.name} has {notice.days_left(end, shown.now).with_noun("day", "days")} of notice left."
-    )
+    :running(end) => some("{team.name} has {in_days(days_left(end, shown.now))} of notice left.")
     else => none
   })
 }

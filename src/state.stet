@@ -6,7 +6,7 @@ import server/saved_state
 import server/store
 import ./references
 import ./roles { Role }
-import ./rows { Capability, JoinRequest, Registration, Service, Team }
+import ./rows { Capability, Event, JoinRequest, Registration, Service, Team }
 import ./rules
 
 // A form shows the message that follows each `where`.
@@ -28,6 +28,9 @@ pub type State {
 
   // By service and team.
   pub registrations: store.Table<(Text, Text), Registration> = store.Table(),
+
+  // By service and id.
+  pub history: store.Table<(Text, Text), Event> = store.Table(),
 }
 
 pub State is store.Tables
@@ -54,8 +57,15 @@ pub State is saved_state.Stored {
   // nothing is saved. rules.stet spells each one out, and rules.tests breaks each on purpose.
   fn rules(before: State, after: State, edit tx: saved_state.Tx) {
     // A new table won't compile until it's listed here. Give it a rule, or write `name: _`.
-    State { names, teams: _, join_requests: _, services: _, capabilities: _, registrations: _ } =
-      after
+    State {
+      names,
+      teams: _,
+      join_requests: _,
+      services: _,
+      capabilities: _,
+      registrations: _,
+      history: _,
+    } = after
 
     only_own_name = names.all_changes(before.names, (member_id, _, _) => member_id == tx.user_id)
     tx.guard_rule(
@@ -102,6 +112,10 @@ pub State is saved_state.Stored {
 
     kept_final = tx.keeps_rule("a shutdown is final", rules.shutdowns_are_final(before, after))
     proved require kept_final
+
+    kept_history =
+      tx.keeps_rule("history is never rewritten", rules.history_is_honest(before, after, tx))
+    proved require kept_history
   }
 
   // A start also tests these on the rows that another build saved.

@@ -1,10 +1,10 @@
 // The owner's forms for a capability and for its replacement.
 import editing { Draft }
 import locale
+import ../../share/notice
 import ../../src/board { Board }
 import ../../src/capabilities { Capability, Directions }
 import ./forms { Field, FormButtons, FormDialog, LongField }
-import ./words
 
 pub view AddCapabilityForm(service_id: Text) {
   <form
@@ -86,7 +86,7 @@ view RecordDialog(board: Board, capability: Capability, on.close) {
         if @starting.is_empty() {
           "This won't start any team's clock yet."
         } else {
-          "This starts {words.days(board.service.details.notice_days)} of notice for {locale.list(@starting)}, from now."
+          "This starts {notice.in_days(board.service.details.notice_days)} of notice for {locale.list(@starting)}, from now."
         }
       </p>
       <FormButtons submit="Record as ready" on.cancel={on.close()}/>

@@ -7,6 +7,7 @@ import widgets/tabs
 import ../../src/services { Service }
 import ./capability_list { CapabilityList }
 import ./clock_table { ClockTable }
+import ./history_list { HistoryList }
 import ./holdups { HoldupRow }
 import ./layout { Shell }
 import ./my_clocks { MyClocks }
@@ -19,6 +20,7 @@ import ../../src/board
 table Part     | label: Str {
   teams        | "Deadlines"
   capabilities | "Capabilities"
+  history      | "History"
 }
 
 view ServiceScreen(id: Text, edit show: Part = :teams) at "/services/{id}" in Shell {
@@ -68,6 +70,7 @@ view ServiceScreen(id: Text, edit show: Part = :teams) at "/services/{id}" in Sh
       match @show {
         :teams => <ClockTable board={@board}/>
         :capabilities => <CapabilityList board={@board}/>
+        :history => <HistoryList service_id={id}/>
       }
     </tabs.Panel>
   </div>

@@ -22,7 +22,7 @@ pub view Summary(board: Board) {
     </div>
     <div>
       <dt>"Notice for every team"</dt>
-      <dd id="promise">{words.days(board.service.details.notice_days)}</dd>
+      <dd id="promise">{notice.in_days(board.service.details.notice_days)}</dd>
       <dd>"From its last replacement"</dd>
     </div>
     <div id="held">
@@ -56,8 +56,7 @@ fn reason(board: Board) -> Text {
       soonest = board.now + notice.day * board.service.details.notice_days
       "{words.date(soonest)} if all were ready today"
     }
-    :not_before(date) =>
-      "In {words.days(notice.days_left(date, board.now))}, or when all have moved"
+    :not_before(date) => "In {words.days_until(date, board.now)}, or when all have moved"
     :any_time if board.teams.is_empty() => "No team has registered"
     :any_time => "No team has notice left"
   }

@@ -80,7 +80,7 @@ fn preview(board: Board, uses: [Text]) -> Text {
     else return "You'll have no deadline until all of these have a replacement."
 
   if board.now < end {
-    "You'll have {words.days(notice.days_left(end, board.now))} left, until {words.deadline(end)}."
+    "You'll have {words.days_until(end, board.now)} left, until {words.deadline(end)}."
   } else {
     "Notice for these ran out on {words.date(end)}, so the service could be shut down at any time."
   }

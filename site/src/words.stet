@@ -2,7 +2,7 @@
 import locale
 import ../../share/notice { Standing }
 
-pub fn days(count: Int) -> Text { count.with_noun("day", "days") }
+pub fn days_until(end: Moment, now: Moment) -> Text { notice.in_days(notice.days_left(end, now)) }
 
 pub fn date(at: Moment) -> Text { locale.moment_date(at) }
 
@@ -12,7 +12,7 @@ pub fn deadline(at: Moment) -> Text { locale.date_time(at) }
 pub fn standing(of_team: Standing, now: Moment) -> Text {
   match of_team {
     :waiting => "No deadline"
-    :running(end) => "{days(notice.days_left(end, now))} left"
+    :running(end) => "{days_until(end, now)} left"
     :expired(_) => "Notice ended"
     :moved(_) => "Moved"
   }

@@ -1,0 +1,27 @@
+// Who did what to a service, and when. It settles any argument about when a clock started.
+import server/backend { Tx, User }
+import ./access
+import ./account
+import ./rows { Event }
+import ./state { State }
+
+pub data Line { key id: Text, at: Moment, actor: Text, deed: Text }
+
+// `next` is the cursor for the older lines, if there are any.
+pub data HistoryPage { lines: List<Line>, next: Text? }
+
+export query page(user: User, db: State, service_id: Text, cursor: Text) -> HistoryPage {
+  found = access.history(db, user, service_id, cursor)
+  lines = found.items.map(((id, event)) => Line {
+    id,
+    at: event.at,
+    actor: account.name_of(db, event.actor_id),
+    deed: event.deed,
+  })
+
+  HistoryPage { lines, next: found.next }
+}
+
+pub fn record(edit db: State, edit tx: Tx, service_id: Str, deed: Str) {
+  db.history.insert((service_id, tx.new_id()), Event { at: tx.now, actor_id: tx.user_id, deed })
+}
