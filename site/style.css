@@ -20,6 +20,7 @@ fieldset[name=code] { display: contents }
 .held { --ink: var(--warning); --wash: var(--warning-soft); --fill: var(--warning-mark) }
 .running { --ink: var(--primary-text); --wash: var(--selected); --fill: var(--chart-1) }
 .ended { --ink: var(--destructive); --wash: var(--destructive-soft); --fill: var(--destructive) }
+.quiet { --ink: var(--muted-foreground); --wash: var(--secondary) }
 .done { --ink: var(--success); --wash: var(--success-soft); --fill: var(--success-mark) }
 
 /* An icon in a circle, at the start of a row. */

@@ -13,6 +13,10 @@ pub fn teams(db: State, _: User) -> List<(Text, Team)> { db.teams.all().to_list(
 
 pub fn speaks_for(db: State, user: User, team_id: Str) -> Bool { db.is_member(team_id, user.id) }
 
+pub fn own_teams(db: State, user: User) -> List<(Text, Team)> {
+  db.teams.all_with_key(it => it.member, user.id).to_list()
+}
+
 pub fn team(db: State, _: User, id: Str) -> Team {
   db.teams.get(id) else fail calls.not_found("There's no such team. It may have been disbanded.")
 }

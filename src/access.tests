@@ -21,7 +21,7 @@ test "each route keeps users apart" with scenarios {
     :shared("/_calls/reset/*"),
     :shared("/_calls/teams/list"),
     :shared("/_calls/membership/roster /_calls/membership/ask_to_join"),
-    :shared("/_calls/board/one /_calls/history/page"),
+    :shared("/_calls/board/one /_calls/history/page /_calls/overview/mine"),
     :shared_input("/_calls/registrations/register", "service_id"),
     :shared_input("/_calls/registrations/register", "uses"),
   ])

@@ -110,8 +110,7 @@ fn holdups(listed: [Capability], teams: [TeamClock]) -> List<Holdup> {
 
 fn unregistered(db: State, user: User, service: Service) -> List<TeamName> {
   if service.shut_down_at is not none { return [] }
-  access.teams(db, user)
-    .filter(((id, _)) => access.speaks_for(db, user, id) and id != service.owner_team_id)
-    .filter(((id, _)) => not db.registrations.has((service.id, id)))
+  access.own_teams(db, user)
+    .filter(((id, _)) => id != service.owner_team_id and not db.registrations.has((service.id, id)))
     .map(((id, team)) => TeamName { id, name: team.name })
 }

@@ -7,6 +7,7 @@ import ./board
 import ./capabilities
 import ./history
 import ./membership
+import ./overview
 import ./people
 import ./registrations
 import ./reset
@@ -29,6 +30,7 @@ pub fn add(edit router: backend.Router) {
   capabilities.add_routes(edit router)
   history.add_routes(edit router)
   membership.add_routes(edit router)
+  overview.add_routes(edit router)
   people.add_routes(edit router)
   registrations.add_routes(edit router)
   reset.add_routes(edit router)

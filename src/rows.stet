@@ -1,5 +1,6 @@
 // The rows that the server saves. A form shows the message that follows each `where`.
 import time
+import server/store
 import ../share/notice { NoticeDays }
 
 pub type Name = Text
@@ -12,6 +13,14 @@ pub type Link = Text
     "Enter an address that begins with https:// or http://."
 
 pub data Team { name: Name, member_ids: List<Text> } where not member_ids.is_empty()
+
+pub data TeamIndexes { member: store.Index<Text> }
+
+pub TeamIndexes is store.Indexes<Text, Team> {
+  fn add_keys(edit self, _id: Text, team: Team) {
+    for id in team.member_ids { @member.add(id) }
+  }
+}
 
 // Anyone can choose any name, so a team goes by the confirmed address of whoever asks to join.
 pub data JoinRequest { email: Text }

@@ -6,7 +6,7 @@ import server/saved_state
 import server/store
 import ./references
 import ./roles { Role }
-import ./rows { Capability, Event, JoinRequest, Registration, Service, Team }
+import ./rows { Capability, Event, JoinRequest, Registration, Service, Team, TeamIndexes }
 import ./rules
 
 // A form shows the message that follows each `where`.
@@ -16,7 +16,7 @@ pub type UserName = Text
 pub type State {
   // By user id. Show these to others, and not email addresses.
   pub names: store.Table<Text, UserName> = store.Table(),
-  pub teams: store.Table<Text, Team> = store.Table(),  // by id
+  pub teams: store.Table<Text, Team, store.InMemory, TeamIndexes> = store.Table(),  // by id
 
   // By team and user. Each is private to its team.
   pub join_requests: store.Table<(Text, Text), Private<JoinRequest>> = store.Table(),

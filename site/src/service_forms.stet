@@ -1,11 +1,11 @@
 // Announcing that a service will be retired, and changing what was announced.
 import editing { Draft }
 import router
+import ../../src/board { TeamName }
 import ../../src/services { Details, Service }
-import ../../src/teams { ListedTeam }
 import ./forms { Field, FormButtons, FormDialog, LongField }
 
-pub view AnnounceDialog(my_teams: [ListedTeam], on.close) {
+pub view AnnounceDialog(my_teams: [TeamName], on.close) {
   var draft = Draft<Details>.blank()
 
   <FormDialog title="Announce a retirement" on.close={on.close()}>

@@ -7,6 +7,7 @@ pub view Summary(board: Board) {
   live waiting = board.teams.count(team => team.standing is :waiting)
   live running = board.teams.count(team => team.standing is :running(_))
   live expired = board.teams.count(team => team.standing is :expired(_))
+  live moved = board.teams.count(team => team.standing is :moved(_))
 
   <dl class="stats">
     <div id="earliest">
@@ -34,13 +35,11 @@ pub view Summary(board: Board) {
     </div>
     <div id="progress">
       <dt>"Teams moved"</dt>
-      <dd>"{moved_count(board)} of {board.teams.size}"</dd>
+      <dd>"{@moved} of {board.teams.size}"</dd>
       <dd>"{@running} on notice, {@expired} past it"</dd>
     </div>
   </dl>
 }
-
-pub fn moved_count(board: Board) -> Int { board.teams.count(team => team.standing is :moved(_)) }
 
 pub fn earliest_shutdown(outlook: Outlook) -> Text {
   match outlook {

@@ -1,0 +1,64 @@
+import test_tabs { css }
+import server/scenarios { day, wait }
+import ./account { joined }
+import ./capabilities
+import ./main { play }
+import ./scenes { Lead, Retiring, midway }
+import ./services
+
+fn small_service(owner: Lead, name: Str) -> Retiring {
+  id = owner.client.send(Server.services.announce(owner.team_id, services.Details {
+    name,
+    notice_days: 3,
+  }))
+
+  _ = owner.client.send(Server.capabilities.add(id, capabilities.Details { name: "Read" }))
+  Retiring { id, owner }
+}
+
+test "the overview has each service's stage, and my clocks with the nearest first"
+    with scenarios, test_tabs {
+  play(() => {
+    scene = midway()
+    (index, cache) =
+      (small_service(scene.search, "Old index"), small_service(scene.search, "Cache"))
+    _ = small_service(scene.search, "Crawler")
+    scene.search.client.send(cache.shutting_down())
+    index.register(scene.billing, ["Read"])
+    index.replace("Read")
+
+    tab = scene.billing.client.open_tab("/")
+    expect tab.texts(css("#my-clocks strong")) == ["Old index", "Mailer"]
+    expect tab.texts(css("#my-clocks .badge")) == ["3 days left", "6 days left"]
+    expect tab.texts(css("#services a")) == ["Crawler", "Mailer", "Old index", "Cache"]
+    expect tab.texts(css("#services .badge"))
+      == ["No teams yet", "Clocks held", "Counting down", "Shut down"]
+    expect tab.texts(css(".moved > *")) == ["0 of 0", "1 of 4", "1 waiting", "0 of 1", "0 of 0"]
+    expect tab.texts(css(".earliest"))
+      == ["Any time", "No date yet", "Mar 8, 2027", "Done Mar 5, 2027"]
+    tab.close()
+
+    wait(day * 3)
+    expect scene.search.client.open_tab("/").texts(css("#services .badge"))[2]
+      == "Clear to shut down"
+  })
+}
+
+test "only the owner owes a replacement, and a team that has moved has no clock"
+    with scenarios, test_tabs {
+  play(() => {
+    scene = midway()
+    owner = scene.mailer.owner.client.open_tab("/")
+    expect owner.texts(css("#owed strong, #owed small")) == ["Bounces", "Holds Growth"]
+    expect scene.support.client.open_tab("/").count(css("#owed, #my-clocks li")) == 0
+  })
+}
+
+test "a newcomer is led to their team, which is told that they've asked" with scenarios, test_tabs {
+  play(() => {
+    scene = midway()
+    tab = joined("ed").open_tab("/")
+    for target in ["Find your team", "Billing", "Ask to join"] { tab.click(target) }
+    expect scene.billing.client.open_tab("/").is_visible("1 person is asking to join Billing")
+  })
+}
