@@ -2,6 +2,7 @@
 import server/backend { Tx, User }
 import ./access
 import ./account
+import ./letters
 import ./rows { Event }
 import ./state { State }
 
@@ -22,6 +23,8 @@ export query page(user: User, db: State, service_id: Text, cursor: Text) -> Hist
   HistoryPage { lines, next: found.next }
 }
 
+// Whatever can move a deadline is recorded, so this is also where the teams are told.
 pub fn record(edit db: State, edit tx: Tx, service_id: Str, deed: Str) {
   db.history.insert((service_id, tx.new_id()), Event { at: tx.now, actor_id: tx.user_id, deed })
+  letters.tell_teams(edit db, edit tx, service_id)
 }

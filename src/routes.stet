@@ -1,11 +1,14 @@
 // The server's routes.
 import server/backend
 import server/http
+import server/jobs
 import ./account
 import ./account_mail
 import ./board
 import ./capabilities
 import ./history
+import ./letter_mail
+import ./letters
 import ./membership
 import ./overview
 import ./people
@@ -40,6 +43,10 @@ pub fn add(edit router: backend.Router) {
   backend.add_sign_out(edit router, database)
   router.background(() => account_mail.send_codes(database))
   router.background(() => account_mail.send_links(database))
+  router.background(() => letter_mail.send_letters())
+  router.background(
+    () => jobs.when_due(database, db => db.told.times(it => it.reminder), letters.remind)
+  )
 }
 
 // Says who sent each request.

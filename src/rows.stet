@@ -51,3 +51,12 @@ pub data Registration { uses: List<Text>, registered_at: Moment, moved_at: Momen
 // A line of a service's history. `deed` follows the person's name, as in "listed Templates". It
 // keeps the names that things had at the time.
 pub data Event { at: Moment, actor_id: Text, deed: Text }
+
+// The deadline that a team was last mailed, and when to remind it. No decision rests on this.
+pub data Told { deadline: Moment, remind_at: Moment? }
+
+pub data ToldIndexes { reminder: store.Due }
+
+pub ToldIndexes is store.Indexes<(Text, Text), Told> {
+  fn add_keys(edit self, _key: (Text, Text), told: Told) { @reminder.add(told.remind_at) }
+}

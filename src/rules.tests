@@ -2,7 +2,7 @@
 // a rule were weakened or removed.
 import server/saved_state
 import ./roles { Role }
-import ./rows { Capability, Registration, Replacement, Service, Team }
+import ./rows { Capability, Event, Registration, Replacement, Service, Team }
 
 const start = Moment.epoch()
 
@@ -154,4 +154,17 @@ test "a shutdown is final" {
   ) == rule
   expect broken_rule("ann", before: closed, db => db.registrations.remove(("mailer", "billing")))
     == rule
+}
+
+test "history is never rewritten" {
+  (rule, event) =
+    ("history is never rewritten", Event { at: start, actor_id: "olga", deed: "listed Send" })
+  expect broken_rule("olga", db => db.history.put(("mailer", "1"), event)) == ""
+  expect broken_rule("ann", db => db.history.put(("mailer", "1"), event)) == rule
+  expect broken_rule("olga", now: start + 1s, db => db.history.put(("mailer", "1"), event)) == rule
+
+  var written = sample()
+  written.history.put(("mailer", "1"), Event { ..event, deed: "listed Bounces" })
+  expect broken_rule("olga", before: written, db => db.history.put(("mailer", "1"), event)) == rule
+  expect broken_rule("olga", before: written, db => db.history.remove(("mailer", "1"))) == rule
 }

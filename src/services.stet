@@ -102,9 +102,9 @@ export mutation delete(user: User, edit db: State, id: Text) {
     fail calls.invalid("A team has registered with this service, so it can't be deleted.")
   }
 
-  for key in db.capabilities.all().under(id).keys() { db.capabilities.remove(key) }
-  for key in db.history.all().under(id).keys() { db.history.remove(key) }
   db.services.remove(id)
+  _ = db.capabilities.remove_range(:under(id))
+  _ = db.history.remove_range(:under(id))
 }
 
 fn check_name(db: State, id: Str, name: Str) {

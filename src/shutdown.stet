@@ -5,6 +5,7 @@ import ../share/notice { days_left, in_days }
 import ./access
 import ./board { Board }
 import ./clocks
+import ./history
 import ./rows { Service }
 import ./state { State }
 
@@ -28,6 +29,7 @@ export mutation shut_down(
     message: "The teams that would be cut off have changed. Look at them again before you shut down.",
   )
   db.services.put(id, Service { ..service, shut_down_at: tx.now })
+  history.record(edit db, edit tx, id, "shut down {service.name}")
 }
 
 fn objections(shown: Board) -> List<Text> {

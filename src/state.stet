@@ -6,7 +6,9 @@ import server/saved_state
 import server/store
 import ./references
 import ./roles { Role }
-import ./rows { Capability, Event, JoinRequest, Registration, Service, Team, TeamIndexes }
+import ./rows {
+  Capability, Event, JoinRequest, Registration, Service, Team, TeamIndexes, Told, ToldIndexes,
+}
 import ./rules
 
 // A form shows the message that follows each `where`.
@@ -28,6 +30,7 @@ pub type State {
 
   // By service and team.
   pub registrations: store.Table<(Text, Text), Registration> = store.Table(),
+  pub told: store.Table<(Text, Text), Told, store.InMemory, ToldIndexes> = store.Table(),
 
   // By service and id.
   pub history: store.Table<(Text, Text), Event> = store.Table(),
@@ -64,6 +67,7 @@ pub State is saved_state.Stored {
       services: _,
       capabilities: _,
       registrations: _,
+      told: _,
       history: _,
     } = after
 

@@ -1,0 +1,75 @@
+// Words the letters that letters.stet has queued, and sends them.
+import logging
+import smtp
+import time
+import server/jobs { Queue }
+import server/mail
+import ../share/notice { days_left, in_days }
+import ./clocks
+import ./letters { Letter, Outbox }
+import ./mail_settings { Mailer }
+import ./state { database, State }
+
+// Runs until the server stops.
+pub fn send_letters() {
+  (mailer, site_url) = {
+    (mail_settings.mailer(), mail_settings.site_url())
+  } catch e {
+    logging.warn("teams won't be mailed their deadlines: {e}")
+    return
+  }
+
+  Outbox {}.run_calls(database, :one_peer, job => send(mailer, site_url, job.value))
+}
+
+// If this fails, it's called again later.
+fn send(mailer: Mailer, site_url: Href, letter: Letter) {
+  member = database.members().get(letter.user_id) else return
+  if member.disabled { return }
+  address = smtp.Address.parse_international(member.name) else return
+  Wording { subject, body } = word(database.state(), letter, Clock.now()) else return
+  link: Href = "{site_url}/services/{letter.service_id}"
+  message = smtp.Mail {
+    sender: smtp.Mailbox { name: "Fair Notice", address: mailer.sender },
+    to: [smtp.Mailbox { name: "", address }],
+    subject,
+    text: "{subject}.\n\n{body}\n\n{link}\n",
+  }
+
+  with mail.Transport = mailer.relay { jobs.require_sent(mail.try_send("", message)) }
+}
+
+data Wording { subject: Text, body: Text }
+
+// Returns none if there's no longer anything to tell this person.
+fn word(db: State, letter: Letter, now: Moment) -> Wording? {
+  Letter { user_id, service_id, team_id } = letter
+  if not db.is_member(team_id, user_id) { return none }
+  (service, team) = (try db.services.get(service_id), try db.teams.get(team_id))
+  registration = try db.registrations.get((service_id, team_id))
+  match clocks.standing(db, service_id, service.notice_days, registration, now) {
+    :moved(_) => none
+    :waiting => Wording {
+      subject: "{team.name} no longer has a deadline for {service.name}",
+      body: "Something that you use has no replacement. You'll get your full notice once it has one.",
+    }
+    :running(end) => Wording {
+      subject: "{team.name} has {in_days(days_left(end, now))} to move off {service.name}",
+      body: "Everything that you use has a replacement. Please move by {in_utc(end)}.",
+    }
+    :expired(end) if service.shut_down_at is not none => Wording {
+      subject: "{service.name} has been shut down",
+      body: "Notice for {team.name} ran out on {in_utc(end)}.",
+    }
+    :expired(end) => Wording {
+      subject: "{team.name} has no notice left for {service.name}",
+      body: "It ran out on {in_utc(end)}, so the service could be shut down at any time.",
+    }
+  }
+}
+
+// The server doesn't know its readers' time zones.
+fn in_utc(at: Moment) -> Text {
+  minutes = (at - at.round_down(24h)) / 1m
+  "{time.date(at)} at {(minutes / 60).zero_pad(2)}:{(minutes % 60).zero_pad(2)} UTC"
+}

@@ -1,0 +1,63 @@
+// Decides when a team is mailed, since notice is only fair if the team hears of it.
+import json { Json }
+import server/jobs
+import server/saved_state { Tx }
+import ../share/notice { day }
+import ./clocks
+import ./rows { Told }
+import ./state { State }
+
+// A letter is worded as it's sent, so one that was delayed never gives an outdated deadline.
+pub data Letter { user_id: Text, service_id: Text, team_id: Text }
+
+pub Letter is Json { is_saved = true }
+
+pub data Outbox {}
+
+pub Outbox is jobs.Queue {
+  name = "letters"
+  Value = Letter
+}
+
+// Writes to each remaining team whose deadline isn't what it was last told, or that was cut off.
+pub fn tell_teams(edit db: State, edit tx: Tx, service_id: Str) {
+  service = db.services.get(service_id) else return
+  is_shut_down = service.shut_down_at is not none
+  for key in db.told.all().under(service_id).keys() {
+    if is_shut_down or not is_remaining(db, key) { db.told.remove(key) }
+  }
+
+  for (key, team) in db.registrations.all().under(service_id).to_list() {
+    if team.moved_at is not none { continue }
+    deadline = clocks.deadline(db, service_id, service.notice_days, team)
+    if is_shut_down {
+      write_to(db, edit tx, key)
+    } else if deadline != db.told.get(key)?.deadline {
+      tell(edit db, edit tx, key, deadline)
+    }
+  }
+}
+
+pub fn remind(edit db: State, edit tx: Tx, key: (Text, Text)) {
+  deadline = db.told.get(key)?.deadline
+  tell(edit db, edit tx, key, deadline)
+}
+
+fn is_remaining(db: State, key: (Text, Text)) -> Bool {
+  db.registrations.get(key) is some(team) and team.moved_at is none
+}
+
+fn tell(edit db: State, edit tx: Tx, key: (Text, Text), deadline: Moment?) {
+  write_to(db, edit tx, key)
+  end = deadline else return db.told.remove(key)
+  remind_at = [end - day * 7, end - day].first_where(at => at > tx.now)
+  db.told.put(key, Told { deadline: end, remind_at })
+}
+
+fn write_to(db: State, edit tx: Tx, key: (Text, Text)) {
+  (service_id, team_id) = key
+  team = db.teams.get(team_id) else panic("a registration has a team")
+  for user_id in team.member_ids {
+    Outbox {}.add(edit tx, service_id, Letter { user_id, service_id, team_id })
+  }
+}
