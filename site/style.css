@@ -41,3 +41,19 @@ fieldset[name=code] { display: contents }
 .two-lines a { color: inherit; font-weight: 600; text-decoration: none }
 .two-lines a:hover { text-decoration: underline }
 .two-lines small { color: var(--muted-foreground); font-weight: 400 }
+
+/* The look cuts a row's small print short, but here it holds deadlines and the names of teams. */
+.list small { overflow: visible; white-space: normal; overflow-wrap: anywhere }
+
+/* A mark, some words, and an aside that goes under them on a phone. */
+.list > .entry { display: grid; grid-template-columns: auto minmax(0, 1fr) auto; align-items: center; gap: 0.5rem 0.75rem }
+.entry > .row { --gap: 0.75rem }
+
+.flow section { border-top: 1px solid var(--border) }
+.stats { margin-block: 1.5rem }
+
+@media (max-width: 40rem) {
+  .list > .entry { grid-template-columns: auto minmax(0, 1fr); align-items: start }
+  .entry > :nth-child(3) { grid-column: 2; justify-self: start }
+  .stats dt + dd { font-size: 1.4rem }
+}

@@ -77,7 +77,7 @@ test "an owner lists a capability, gives an estimate that passes, and removes it
       tab.click("Edit details or estimate")
       tab.type("Replacement expected (optional)", date)
       tab.click("Save")
-      expect tab.texts(css("#capabilities .badge")) == [badge]
+      expect tab.texts(css("#capabilities .estimate")) == [badge]
     }
 
     tab.click("More for Send")

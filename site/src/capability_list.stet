@@ -32,7 +32,7 @@ view CapabilityRow(board: Board, capability: Capability) {
   live users = @ticked_by.filter(team => team.standing is not :moved(_)).map(team => team.name)
   live is_replaced = capability.replacement is not none
 
-  <li>
+  <li class="entry">
     <span class="mark" class.done={@is_replaced}>
       <Icon name={if @is_replaced { icons.check } else { icons.circle_dashed }}/>
     </span>
@@ -45,15 +45,17 @@ view CapabilityRow(board: Board, capability: Capability) {
         if @users.is_empty() { "No team uses this now" } else { "Used by {locale.list(@users)}" }
       </small>
     </div>
-    if capability.replacement is some(replacement) {
-      <ReplacedBy replacement={replacement}/>
-    } else {
-      <Expected capability={capability} now={board.now}/>
-      if board.service.may_edit { <RecordButton board={board} capability={capability}/> }
-    }
-    if board.service.may_edit {
-      <CapabilityMenu capability={capability} may_remove={@ticked_by.is_empty()}/>
-    }
+    <div class="row">
+      if capability.replacement is some(replacement) {
+        <ReplacedBy replacement={replacement}/>
+      } else {
+        <Expected capability={capability} now={board.now}/>
+        if board.service.may_edit { <RecordButton board={board} capability={capability}/> }
+      }
+      if board.service.may_edit {
+        <CapabilityMenu capability={capability} may_remove={@ticked_by.is_empty()}/>
+      }
+    </div>
   </li>
 }
 
@@ -75,12 +77,12 @@ view ReplacedBy(replacement: Replacement) {
 pub view Expected(capability: Capability, now: Moment) {
   if capability.details.expected_on is some(date) {
     if locale.local_date(now) is some(today) and date < today {
-      <span class="badge danger">"Was expected {locale.date(date)}"</span>
+      <span class="estimate badge danger">"Was expected {locale.date(date)}"</span>
     } else {
-      <span class="badge">"Expected {locale.date(date)}"</span>
+      <span class="estimate muted">"Expected {locale.date(date)}"</span>
     }
   } else {
-    <span class="badge">"No estimate"</span>
+    <span class="estimate muted">"No estimate yet"</span>
   }
 }
 

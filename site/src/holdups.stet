@@ -1,13 +1,13 @@
 // A missing replacement that teams are waiting for.
-import icons { Icon }
 import locale
 import ../../src/board { Board, Holdup }
 import ./capability_forms { RecordButton }
 import ./capability_list { Expected }
+import ./standing { StandingMark }
 
 pub view HoldupRow(board: Board, holdup: Holdup) {
-  <li>
-    <span class="mark held"><Icon name={icons.pause}/></span>
+  <li class="entry">
+    <StandingMark standing={:waiting}/>
     <div>
       <strong>{holdup.capability.details.name}</strong>
       <small>
@@ -17,9 +17,11 @@ pub view HoldupRow(board: Board, holdup: Holdup) {
         }
       </small>
     </div>
-    <Expected capability={holdup.capability} now={board.now}/>
-    if board.service.may_edit {
-      <RecordButton board={board} capability={holdup.capability}/>
-    }
+    <div class="row">
+      <Expected capability={holdup.capability} now={board.now}/>
+      if board.service.may_edit {
+        <RecordButton board={board} capability={holdup.capability}/>
+      }
+    </div>
   </li>
 }

@@ -3,7 +3,6 @@ import avatar { Avatar }
 import icons { Icon }
 import router
 import widgets/dialog
-import widgets/toasts
 import ../../src/account
 import ./sign_in { SignInAgain }
 
@@ -50,5 +49,4 @@ pub view Shell(children: view()) in Layout {
     <main class="flow" class.narrow={@section == "account"}>children()</main>
   </div>
   <dialog.ConfirmDialog/>
-  <toasts.ToastList/>
 }

@@ -9,5 +9,5 @@
   background: color-mix(in oklab, var(--wash, var(--muted)) 55%, var(--card));
 }
 .words { flex: 1 1 14rem; min-width: 0; overflow-wrap: anywhere }
-.words h2 { font-size: 1.15rem }
-.words p { margin-top: 0.15rem; color: var(--muted-foreground) }
+.words h2 { margin: 0; font-size: 1.15rem }
+.words p { max-width: none; margin: 0.15rem 0 0; color: var(--muted-foreground) }

@@ -62,7 +62,7 @@ view Clocks(clocks: [MyClock], now: Moment) {
     }
     <ul class="list">
       for it in clocks key (it.clock.registration.service_id, it.clock.id) {
-        <li>
+        <li class="entry">
           <StandingMark standing={it.clock.standing}/>
           <div>
             <a href="/services/{it.clock.registration.service_id}"><strong>{it.service}</strong></a>
@@ -82,7 +82,7 @@ view OwedReplacements(owed: [Owed], now: Moment) {
     <ul class="list">
       for it in owed key it.holdup.capability.id {
         capability = it.holdup.capability
-        <li>
+        <li class="entry">
           <StandingMark standing={:waiting}/>
           <div>
             <a href="/services/{capability.service_id}">

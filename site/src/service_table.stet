@@ -68,7 +68,14 @@ view Cell(service: Progress, field: Str) {
     "owner" => "{service.owner}"
     "stage" => <span class="badge standing {@stage.tone}">{@stage.label}</span>
     "moved" => <div class="two-lines moved">
-      <span>"{service.moved_count} of {service.team_count}"</span>
+      <span>
+        <progress
+          aria-hidden="true"
+          value={service.moved_count}
+          max={max(1, service.team_count)}
+        ></progress>
+        "{service.moved_count} of {service.team_count}"
+      </span>
       if service.waiting_count > 0 { <small>"{service.waiting_count} waiting"</small> }
     </div>
     else => <span class="earliest">

@@ -64,6 +64,9 @@ view Ticks(board: Board, edit uses: Draft<List<Text>>) {
         } else {
           <span class="badge warning end">"No replacement yet"</span>
         }
+        if not capability.details.description.is_blank() {
+          <small class="muted">{capability.details.description}</small>
+        }
       </div>
     }
   </div>

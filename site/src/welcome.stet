@@ -9,21 +9,21 @@ pub view Welcome() {
       <p class="pitch">"Your clock starts when you can actually move."</p>
       <ol class="list">
         <li>
-          <Icon name={icons.list_checks}/>
+          <span class="mark running"><Icon name={icons.list_checks}/></span>
           <div>
             "Tick what your team uses"
             <small>"The owner of an old service lists all that it does."</small>
           </div>
         </li>
         <li>
-          <Icon name={icons.pause}/>
+          <span class="mark held"><Icon name={icons.pause}/></span>
           <div>
             "No replacement, no deadline"
             <small>"Your clock stands still until everything you need is ready."</small>
           </div>
         </li>
         <li>
-          <Icon name={icons.scale}/>
+          <span class="mark done"><Icon name={icons.scale}/></span>
           <div>
             "The same days for every team"
             <small>"Nothing is shut down while you have notice left."</small>

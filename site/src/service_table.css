@@ -1,0 +1,2 @@
+.moved > span { display: flex; align-items: center; gap: 0.6rem }
+.moved progress { width: 5rem }
