@@ -23,7 +23,7 @@ export mutation register(
 ) {
   access.check_may_register(db, user, service_id, team_id)
   if db.registrations.has((service_id, team_id)) {
-    fail calls.invalid("Your team has already registered. Close this to see what it ticked.")
+    fail calls.invalid("Your team has already registered, so these ticks weren't saved.")
   }
 
   check_ticks(db, service_id, uses)

@@ -1,7 +1,7 @@
 import tasks
 import test_tabs { css }
 import server/scenarios { day, wait }
-import ./account { signed_in }
+import ./account { joined, signed_in }
 import ./capabilities
 import ./main { play }
 import ./membership
@@ -149,5 +149,13 @@ test "a team registers despite a removed capability and a bad network" with scen
     expect mailer.board().teams.map(team => team.uses.join(" ")) == ["Send"]
     expect tab.is_visible("Billing: no deadline")
       and not tab.screen().contains("already registered")
+  })
+}
+
+test "only someone with no team is sent to find one" with scenarios, test_tabs {
+  play(() => {
+    mailer = listed()
+    expect joined("ed").open_tab("/services/{mailer.id}").is_visible("Find your team")
+    expect not mailer.open_as(mailer.owner).is_visible("Find your team")
   })
 }

@@ -11,10 +11,26 @@ import ./tick_forms { ChangeUsesDialog, RegisterDialog }
 import ./words
 
 pub view MyClocks(board: Board) {
+  live has_team =
+    board.service.may_edit or not board.unregistered.is_empty() or board.teams.any(it => it.is_mine)
+
+  if not @has_team { <FindTeam/> }
   for team in board.teams if team.is_mine { <MyClock board={board} team={team}/> }
   if not board.capabilities.is_empty() {
     for team in board.unregistered { <Invitation board={board} team={team}/> }
   }
+}
+
+// A newcomer often arrives by a link from the service's owner.
+view FindTeam() {
+  <div class="my-clock">
+    <span class="mark"><Icon name={icons.users}/></span>
+    <div class="words">
+      <h2>"Does your team use this?"</h2>
+      <p>"Join your team or start it, and then come back to tick what it uses."</p>
+    </div>
+    <a class="button primary" href="/teams">"Find your team"</a>
+  </div>
 }
 
 view Invitation(board: Board, team: TeamName) {
