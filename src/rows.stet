@@ -3,8 +3,12 @@ import time
 import server/store
 import ../share/notice { NoticeDays }
 
+// A name goes in the subject of a mail, so it can't have a line break or another control character.
 pub type Name = Text
-  where not it.is_blank() and it.char_count() <= 60, "Enter a name of up to 60 characters."
+  where not it.is_blank()
+      and it.char_count() <= 60
+      and it.bytes.all(byte => byte >= ' ' and byte != 127),
+    "Enter a name of up to 60 characters, on one line."
 
 pub type Description = Text where it.char_count() <= 500, "Keep this to 500 characters."
 
