@@ -114,7 +114,7 @@ view CapabilityMenu(capability: Capability, may_remove: Bool) {
     }
   }
 
-  <menus.Menu class="icon ghost" aria-label="More for {@name}">
+  <menus.Menu class="more icon ghost" aria-label="More for {@name}">
     view label() { <Icon name={icons.ellipsis}/> }
     <menus.MenuItem on.click={@is_editing = true}>"Edit details or estimate"</menus.MenuItem>
     if capability.replacement is not none {

@@ -70,6 +70,7 @@ view Cell(service: Progress, field: Str) {
     "moved" => <div class="two-lines moved">
       <span>
         <progress
+          class="wide-only"
           aria-hidden="true"
           value={service.moved_count}
           max={max(1, service.team_count)}
