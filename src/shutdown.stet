@@ -21,7 +21,7 @@ export mutation shut_down(
   service = access.own_service(db, user, id)
   shown = board.board(db, user, id, tx.now)
   if clocks.outlook(db, id, service.notice_days, tx.now) is not :any_time {
-    fail calls.invalid("It can't be shut down yet. {objections(shown).join(" ")}")
+    fail calls.invalid(not_yet(objections(shown)))
   }
 
   remaining.check_unchanged(
@@ -30,6 +30,18 @@ export mutation shut_down(
   )
   db.services.put(id, Service { ..service, shut_down_at: tx.now })
   history.record(edit db, edit tx, id, "shut down {service.name}")
+}
+
+const most_named = 3
+
+fn not_yet(reasons: [Text]) -> Text {
+  named = min(reasons.size, most_named)
+  var text: Text = "It can't be shut down yet. {reasons[..named].join(" ")}"
+  if reasons.size > named {
+    text += " {(reasons.size - named).with_noun("more team is", "more teams are")} owed notice."
+  }
+
+  text
 }
 
 fn objections(shown: Board) -> List<Text> {
