@@ -88,6 +88,10 @@ fn use_everything(name: Str, user: TestClient) {
   _ = user.send(Server.services.update(service.id, Edit.of(details, details)))
   list_a_capability(name, service)
   register_and_move(name, service, customer)
+
+  unused =
+    user.send(Server.services.announce(owner.team_id, services.Details { name: "Old {name}" }))
+  user.send(Retiring { id: unused, owner }.shutting_down())
 }
 
 fn run_a_team(name: Str, team: Lead) {

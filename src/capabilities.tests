@@ -55,6 +55,24 @@ test "only the owner lists capabilities and records replacements" with scenarios
   })
 }
 
+test "a replacement is recorded once, even if the server crashes or its disk fails" with scenarios {
+  set_time_limit(2m)
+  play(() => {
+    mailer = listed()
+    olga = mailer.owner.client.with_header("idempotency-key", "first-replacement")
+    recording = Server.capabilities.record_replacement(
+      mailer.id,
+      mailer.capability("Send").id,
+      Directions { name: "Courier" },
+    )
+    _ = simulate(() => olga.post_call(recording))
+    olga.send(recording)
+    lines = mailer.owner.client.send(Server.history.page(mailer.id, "")).lines
+    expect lines.count(line => line.deed == "recorded that Courier replaces Send") == 1
+    expect mailer.capability("Send").replacement is not none
+  })
+}
+
 // ## Through the page
 
 test "an owner lists a capability, gives an estimate that passes, and removes it"
@@ -115,6 +133,11 @@ test "an owner records a replacement, corrects it and withdraws it" with scenari
     tab.click("Withdraw the replacement")
     tab.click("Withdraw")
     expect tab.texts(css("#holdups strong")) == ["Bounces"]
+    tab.click("History")
+    expect tab.texts(css(".deed"))[..2] == [
+      "olga withdrew Courier as the replacement for Bounces",
+      "olga corrected the replacement for Bounces to Courier",
+    ]
   })
 }
 

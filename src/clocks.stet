@@ -9,6 +9,21 @@ pub fn deadline(db: State, service_id: Str, days: NoticeDays, team: Registration
   claim (result is none)
     == (any id in team.uses { db.capabilities.row((service_id, id))?.replacement is none })
 
+  // Otherwise it has all of its days with every replacement, and no more than that with the last.
+  claim if result is some(end) {
+    every id in team.uses {
+      db.capabilities.row((service_id, id))?.replacement is some(it)
+        and it.arrived_at + 24h * days <= end
+    }
+  }
+
+  claim if result is some(end) {
+    any id in team.uses {
+      db.capabilities.row((service_id, id))?.replacement is some(it)
+        and it.arrived_at + 24h * days == end
+    }
+  }
+
   arrivals = team.uses.map(id => db.capabilities.get((service_id, id))?.replacement?.arrived_at)
   notice.deadline(arrivals, days)
 }
