@@ -125,3 +125,24 @@ test "the timeline draws each wait and each notice to scale" with scenarios, tes
     expect bars(tab, 4) == ["bar done 0+3"]
   })
 }
+
+test "the teams that a holdup holds aren't confused with those that it would start"
+    with scenarios, test_tabs {
+  play(() => {
+    mailer = listed()
+    mailer.register(lead("ann", "Billing"), ["Send", "Templates", "Bounces"])
+    mailer.register(lead("bo", "Search"), ["Bounces"])
+    tab = mailer.open_as(mailer.owner)
+    expect tab.texts(css("#held dd")) == ["2", "3 replacements needed"]
+    expect tab.texts(css("#holdups small")) == [
+      "Holds Billing and Search. It's the last one missing for Search.",
+      "Holds Billing.",
+      "Holds Billing.",
+    ]
+    tab.click("Record replacement for Bounces")
+    expect tab.is_visible("This starts 10 days of notice for Search, from now.")
+    tab.click("Cancel")
+    tab.click("Record replacement for Send")
+    expect tab.is_visible("This won't start any team's clock yet.")
+  })
+}

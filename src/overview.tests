@@ -48,8 +48,12 @@ test "only the owner owes a replacement, and a team that has moved has no clock"
     with scenarios, test_tabs {
   play(() => {
     scene = midway()
+    cache = small_service(scene.mailer.owner, "Cache")
+    cache.register(scene.billing, ["Read"])
+    cache.register(scene.search, ["Read"])
     owner = scene.mailer.owner.client.open_tab("/")
-    expect owner.texts(css("#owed strong, #owed small")) == ["Bounces", "Holds Growth"]
+    expect owner.texts(css("#owed strong, #owed small"))
+      == ["Read", "Holds Billing and Search", "Bounces", "Holds Growth"]
     expect scene.support.client.open_tab("/").count(css("#owed, #my-clocks li")) == 0
   })
 }

@@ -58,6 +58,9 @@ test "nothing changes after a shutdown" with scenarios {
       refusal(olga, mailer.shutting_down()),
     ]
     expect refusals.all(message => message == "This service has already been shut down.")
+    closed = mailer.board()
+    wait(day)
+    expect mailer.board() == closed
   })
 }
 
