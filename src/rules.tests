@@ -1,8 +1,9 @@
 // These tests break each rule on purpose. The mutations never do, so nothing else would notice if
 // a rule were weakened or removed.
+import server/private_rows { Private }
 import server/saved_state
 import ./roles { Role }
-import ./rows { Capability, Event, Registration, Replacement, Service, Team }
+import ./rows { Capability, Event, JoinRequest, Registration, Replacement, Service, Team }
 
 const start = Moment.epoch()
 
@@ -61,6 +62,13 @@ test "only its members change a team" {
   expect broken_rule("ann", db => db.teams.put("billing", with_olga)) == ""
   expect broken_rule("olga", role: :admin, db => db.teams.put("billing", with_olga)) == rule
   expect broken_rule("olga", db => db.teams.remove("billing")) == rule
+}
+
+test "nobody asks to join for someone else" {
+  request = Private("billing", JoinRequest { email: "bo@example.com" })
+  expect broken_rule("bo", db => db.join_requests.put(("billing", "bo"), request)) == ""
+  expect broken_rule("ann", db => db.join_requests.put(("billing", "bo"), request))
+    == "nobody asks to join for someone else"
 }
 
 test "only its owner changes a service" {
