@@ -145,6 +145,7 @@ export mutation correct_replacement(
   saved = access.own_capability(db, user, service_id, id)
   recorded = replacement_of(saved)
   directions = change.over(directions_of(recorded))
+  if directions == directions_of(recorded) { return directions }
   replacement = rows.Replacement { ..recorded, name: directions.name, guide: directions.guide }
   db.capabilities.put((service_id, id), rows.Capability { ..saved, replacement })
   history.record(

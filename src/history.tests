@@ -1,7 +1,9 @@
+import calls { Edit }
 import test_tabs { css }
 import server/scenarios
-import ./capabilities { Details }
+import ./capabilities { Details, Directions }
 import ./main { play }
+import ./registrations
 import ./scenes { announced, midway }
 
 test "the history says who did what and when, newest first" with scenarios, test_tabs {
@@ -38,5 +40,20 @@ test "older lines begin where the newer ones end" with scenarios, test_tabs {
     expect tab.texts(css(".deed")).last() == "olga listed 2"
     tab.click("Older")
     expect tab.texts(css(".deed"))[0] == "olga listed 1" and not tab.is_visible("Older")
+  })
+}
+
+test "saving a form as it was adds no line" with scenarios {
+  play(() => {
+    scenes.Midway { mailer, billing, .. } = midway()
+    (olga, id) = (copy mailer.owner.client, mailer.capability("Send").id)
+    before = olga.send(Server.history.page(mailer.id, ""))
+    same = Directions { name: "New Send" }
+    _ = olga.send(Server.capabilities.correct_replacement(mailer.id, id, Edit.of(same, same)))
+    uses: List<Text> = [id]
+    _ = billing.client.send(
+      Server.registrations.change_uses(mailer.id, billing.team_id, Edit.of(uses, uses))
+    )
+    expect olga.send(Server.history.page(mailer.id, "")) == before
   })
 }

@@ -42,6 +42,7 @@ export mutation change_uses(
   saved = access.own_registration(db, user, service_id, team_id)
   check_not_moved(saved)
   uses = change.over(saved.uses)
+  if uses == saved.uses { return uses }
   check_ticks(db, service_id, uses)
   db.registrations.put((service_id, team_id), rows.Registration { ..saved, uses })
   record(edit db, edit tx, service_id, team_id, "now uses {names_of(db, service_id, uses)}")
