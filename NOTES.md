@@ -4,6 +4,7 @@
 - **Should a team that registers late get a fresh notice period?** The spec counts notice from when a team's last needed replacement arrived, so today it doesn't: a team that registers long after that may have little notice left, or none. It's shown its deadline before it saves, and an owner can't shut down over it without having seen it. Counting from registration instead would let any team restart its own clock.
 - **May a team stop its own clock?** Today it can, by ticking a capability that has no replacement, since the spec gives such a team no deadline. The history shows who did so.
 - **May an owner backdate a replacement?** Today no. It arrives when it's recorded, since an earlier date would use up days that no team knew it had.
+- **Who rescues a team whose members have all left the company?** Today nobody, since an admin who could join a team could declare it moved. Its notice still runs out once its replacements are ready, but a service that it owns can't be changed.
 - **Who may create an account?** Today anyone who can reach the server and confirm an email address. Outside a private network, turn that off in share/joining.stet.
 
 ## Rules that always hold
@@ -26,3 +27,16 @@
 - A service isn't shut down while any team that hasn't moved is waiting for a replacement or has notice left, however recently that team registered.
 - After a shutdown, nothing about the service changes.
 - A service's history is never rewritten.
+
+## Other rules
+- Notice is from 1 to 730 days. A day is 24 hours, so a deadline is an instant. The page shows it in the reader's time zone, and mail in UTC. A day that has begun counts as a day left.
+- Lengthening the notice moves every team's deadline, even one that has passed.
+- Withdrawing a replacement takes away the deadline of each team that needs it. Their notice starts again in full when another is recorded.
+- Correcting a replacement's name or link moves no deadline, and nor does an estimate of when one is expected.
+- A team ticks at least one capability, and doesn't register with its own service.
+- A team may say that it has moved while it's still waiting. Until the shutdown it may take that back, which gives it no extra days.
+- A shutdown that would cut off teams whose notice is over names them first, and is refused if they've changed since.
+- A capability can be removed only while no team has it ticked, and a service deleted only while no team is registered. Teams that have moved count.
+- A person may be in several teams, and any member may remove another. The last member can't leave, but can disband a team that owns no service and is registered with none.
+- No two teams share a name, nor two services, nor two capabilities of one service. Case is ignored.
+- A remaining team's members are mailed when it gains, changes or loses a deadline, seven days and one day before that, and at the shutdown.
