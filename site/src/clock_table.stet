@@ -34,7 +34,13 @@ pub view ClockTable(board: Board) {
     table={@table}
     label="Deadlines"
     id="clocks"
-    empty="No team has registered yet. Send them this page's address."
+    empty={
+      if board.service.may_edit {
+        "No team has registered yet. Send them this page's address."
+      } else {
+        "No team has registered."
+      }
+    }
   >
     view cell(row, field) {
       team = board.teams.get(row.place) else return
