@@ -24,6 +24,12 @@ test "each route keeps users apart" with scenarios {
     :shared("/_calls/board/one /_calls/history/page /_calls/overview/mine"),
     :shared_input("/_calls/registrations/register", "service_id"),
     :shared_input("/_calls/registrations/register", "uses"),
+
+    // Two services may each have a capability of the same name.
+    :shared_input("/_calls/capabilities/add", "name"),
+
+    // The test repeats a request, and no two services can share a name. services.tests covers this.
+    :untested("/_calls/services/announce"),
   ])
 }
 
