@@ -1,10 +1,12 @@
-import calls { Edit }
+import calls { Edit, Seen }
 import test_tabs { css }
+import time
 import server/scenarios
 import ./capabilities { Details, Directions }
 import ./main { play }
 import ./registrations
-import ./scenes { announced, midway }
+import ./scenes { Retiring, announced, lead, listed, midway }
+import ./services
 
 test "the history says who did what and when, newest first" with scenarios, test_tabs {
   play(() => {
@@ -25,6 +27,51 @@ test "the history says who did what and when, newest first" with scenarios, test
       "olga announced Mailer, with 10 days of notice",
     ]
     expect tab.texts(css("#history small"))[2].starts_with("Mar 4, 2027")
+  })
+}
+
+// Returns the last `count` lines, oldest first.
+fn latest(mailer: Retiring, count: Size) -> List<Text> {
+  lines = mailer.owner.client.send(Server.history.page(mailer.id, "")).lines
+  lines[..count].reversed().map(line => "{line.actor} {line.deed}")
+}
+
+test "each thing that a team says has its line" with scenarios {
+  play(() => {
+    (mailer, ann) = (listed(), lead("ann", "Billing"))
+    mailer.register(ann, ["Send"])
+    mailer.change_uses(ann, ["Bounces", "Templates"])
+    ann.client.send(Server.registrations.declare_moved(mailer.seen_by(ann)))
+    ann.client.send(Server.registrations.take_back_move(mailer.seen_by(ann)))
+    ann.client.send(Server.registrations.unregister(mailer.seen_by(ann)))
+    expect latest(mailer, 5) == [
+      "ann said that Billing uses Send",
+      "ann said that Billing now uses Bounces, Templates",
+      "ann said that Billing has moved",
+      "ann said that Billing hasn't moved after all",
+      "ann said that Billing never used this service",
+    ]
+  })
+}
+
+test "a form that changes two things adds a line for each" with scenarios {
+  play(() => {
+    mailer = listed()
+    (olga, send) = (copy mailer.owner.client, mailer.capability("Send"))
+    lengthened = services.Details { name: "Postbox", notice_days: 15 }
+    _ = olga.send(
+      Server.services.update(mailer.id, Edit.of(mailer.board().service.details, lengthened))
+    )
+    estimated = Details { name: "Post", expected_on: time.Date.parse("2027-04-02") }
+    _ = olga.send(Server.capabilities.update(mailer.id, send.id, Edit.of(send.details, estimated)))
+    olga.send(Server.capabilities.remove(Seen.of(mailer.capability("Post"))))
+    expect latest(mailer, 5) == [
+      "olga renamed Mailer to Postbox",
+      "olga lengthened the notice from 10 to 15 days",
+      "olga renamed Send to Post",
+      "olga changed the estimate for Post to 2027-04-02",
+      "olga removed Post",
+    ]
   })
 }
 

@@ -1,7 +1,7 @@
 // What every change to the saved data has to keep true. `State.rules` names and enforces these.
 import server/saved_state { Tx }
 import ../share/notice { NoticeDays }
-import ./rows { Registration }
+import ./rows { Capability, Registration, Service }
 import ./state { State }
 
 // If an outsider could add themselves to a team, they could then declare it moved.
@@ -95,4 +95,30 @@ pub fn history_is_honest(before: State, after: State, tx: Tx) -> Bool {
     event = new_row else return not after.services.has(service_id)
     old_row is none and event.at == tx.now and event.actor_id == tx.user_id
   })
+}
+
+// Only a description can be changed without a line in the history, so no clock changes unseen.
+pub fn changes_are_recorded(before: State, after: State) -> Bool {
+  after.services.all_changes(before.services, (id, old_row, new_row) => {
+    is_recorded(before, after, id)
+      or (old_row is some(was)
+        and new_row is some(now)
+        and now == Service { ..was, description: now.description })
+  })
+    and after.capabilities.all_changes(before.capabilities, ((id, _), old_row, new_row) => {
+      is_recorded(before, after, id)
+        or (old_row is some(was)
+          and new_row is some(now)
+          and now == Capability { ..was, description: now.description })
+    })
+    and after.registrations.all_changes(
+      before.registrations,
+      ((id, _), _, _) => is_recorded(before, after, id),
+    )
+}
+
+// A service that's deleted takes its history with it.
+fn is_recorded(before: State, after: State, service_id: Str) -> Bool {
+  after.history.count_under(service_id) > before.history.count_under(service_id)
+    or not after.services.has(service_id)
 }

@@ -2,6 +2,7 @@
 // a rule were weakened or removed.
 import server/private_rows { Private }
 import server/saved_state
+import ./history
 import ./roles { Role }
 import ./rows { Capability, Event, JoinRequest, Registration, Replacement, Service, Team }
 
@@ -36,15 +37,18 @@ fn sample() -> State {
 }
 
 // Returns the name of the rule that stops `user_id` from making this edit, or "" if none does.
+// `recorded_in` is the service in whose history the edit is recorded, as a mutation's would be.
 fn broken_rule(
   user_id: Str,
   role: Role = :member,
   now: Moment = start,
   before: State = sample(),
+  recorded_in: Str? = none,
   make_edit: fn(edit State),
 ) -> Text {
   var after = copy before, tx = saved_state.fake_tx(user_id, now, role.rank())
   make_edit(edit after)
+  if recorded_in is some(id) { history.record(edit after, edit tx, id, "made an edit") }
   saved_state.run_rules(before, after, edit tx)
   if tx.broken_rule is some(rule) { "{rule.text()}" } else { "" }
 }
@@ -73,7 +77,7 @@ test "nobody asks to join for someone else" {
 
 test "only its owner changes a service" {
   rule = "only its owner changes a service"
-  expect broken_rule("olga", db => db.services.put("other", mailer())) == ""
+  expect broken_rule("olga", recorded_in: "other", db => db.services.put("other", mailer())) == ""
   expect broken_rule("ann", db => db.services.put("other", mailer())) == rule
   expect broken_rule("ann", db => db.capabilities.put(("mailer", "send"), Capability {
     name: "Send",
@@ -84,7 +88,7 @@ test "only its owner changes a service" {
 }
 
 test "notice is never shortened" {
-  expect broken_rule("olga", db => db.services.put("mailer", Service {
+  expect broken_rule("olga", recorded_in: "mailer", db => db.services.put("mailer", Service {
     ..mailer(),
     notice_days: 11,
   })) == ""
@@ -101,8 +105,12 @@ test "a service has an owner" {
 
 test "a replacement is never backdated" {
   (now, id) = (start + 48h, each("send", "other"))
-  expect broken_rule("olga", now: now, db => db.capabilities.put(("mailer", id), replaced_at(now)))
-    == ""
+  expect broken_rule(
+    "olga",
+    now: now,
+    recorded_in: "mailer",
+    db => db.capabilities.put(("mailer", id), replaced_at(now)),
+  ) == ""
   expect broken_rule(
     "olga",
     now: now,
@@ -113,7 +121,11 @@ test "a replacement is never backdated" {
 test "only a team says what it uses, or that it has moved" {
   rule = "only a team says what it uses, or that it has moved"
   moved = Registration { ..using("send"), moved_at: start }
-  expect broken_rule("ann", db => db.registrations.put(("mailer", "billing"), moved)) == ""
+  expect broken_rule(
+    "ann",
+    recorded_in: "mailer",
+    db => db.registrations.put(("mailer", "billing"), moved),
+  ) == ""
   expect broken_rule(
     each("olga", ""),
     role: :admin,
@@ -131,9 +143,16 @@ test "a registration has a team and a service" {
 
 test "a ticked capability is listed" {
   rule = "a ticked capability is listed"
-  expect broken_rule("olga", db => db.capabilities.remove(("mailer", "send"))) == rule
-  expect broken_rule("ann", db => db.registrations.put(("mailer", "billing"), using("other")))
-    == rule
+  expect broken_rule(
+    "olga",
+    recorded_in: "mailer",
+    db => db.capabilities.remove(("mailer", "send")),
+  ) == rule
+  expect broken_rule(
+    "ann",
+    recorded_in: "mailer",
+    db => db.registrations.put(("mailer", "billing"), using("other")),
+  ) == rule
 }
 
 fn shut_down(edit db: State, at: Moment) {
@@ -142,7 +161,7 @@ fn shut_down(edit db: State, at: Moment) {
 
 test "no team is cut off before its notice is over" {
   (rule, end) = ("no team is cut off before its notice is over", start + 240h)
-  expect broken_rule("olga", now: end, db => shut_down(edit db, end)) == ""
+  expect broken_rule("olga", now: end, recorded_in: "mailer", db => shut_down(edit db, end)) == ""
   expect broken_rule("olga", now: end - 1ms, db => shut_down(edit db, each(end - 1ms, end))) == rule
 
   var waiting = sample()
@@ -175,4 +194,23 @@ test "history is never rewritten" {
   written.history.put(("mailer", "1"), Event { ..event, deed: "listed Bounces" })
   expect broken_rule("olga", before: written, db => db.history.put(("mailer", "1"), event)) == rule
   expect broken_rule("olga", before: written, db => db.history.remove(("mailer", "1"))) == rule
+}
+
+test "each change is in the history, unless it's only to a description" {
+  rule = "each change is in the history"
+  send: (Text, Text) = ("mailer", "send")
+  billing: (Text, Text) = ("mailer", "billing")
+  moved = Registration { ..using("send"), moved_at: start }
+  expect broken_rule("ann", db => db.registrations.put(billing, moved)) == rule
+  expect broken_rule("ann", recorded_in: "other", db => db.registrations.remove(billing)) == rule
+  expect broken_rule("olga", db => db.capabilities.put(send, Capability { name: "Send" })) == rule
+  expect broken_rule("olga", db => db.services.put("other", mailer())) == rule
+
+  reworded = Service { ..mailer(), description: "It sends mail." }
+  lengthened = Service { ..reworded, notice_days: 11 }
+  expect broken_rule("olga", db => db.services.put("mailer", reworded)) == ""
+  expect broken_rule("olga", db => db.services.put("mailer", lengthened)) == rule
+
+  explained = Capability { ..replaced_at(start), description: "It sends one mail." }
+  expect broken_rule("olga", db => db.capabilities.put(send, explained)) == ""
 }

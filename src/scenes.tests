@@ -1,5 +1,5 @@
 // What the scenes share.
-import calls { ExportCall, Seen }
+import calls { Edit, ExportCall, Seen }
 import test_tabs { BrowserTab }
 import server/scenarios { TestClient, day, wait }
 import ./account { joined }
@@ -62,6 +62,18 @@ pub fn Retiring.register(self, person: Lead, names: [Str]) -> ignorable Registra
   uses = names.map(name => @capability(name).id)
   person.client.send(Server.registrations.register(@id, person.team_id, uses))
   Registration { service_id: @id, team_id: person.team_id, uses, moved_at: none }
+}
+
+// Their team's registration, as a page that's up to date would send it.
+pub fn Retiring.seen_by(self, person: Lead) -> Seen<Registration> {
+  teams = @board().teams
+  team = teams.first_where(it => it.id == person.team_id) else panic("it isn't registered")
+  Seen.of(team.registration)
+}
+
+pub fn Retiring.change_uses(self, person: Lead, names: [Str]) {
+  change = Edit.of(@seen_by(person).value.uses, names.map(name => @capability(name).id))
+  _ = person.client.send(Server.registrations.change_uses(@id, person.team_id, change))
 }
 
 // The call that the owner's page would make, if it showed these teams as being cut off.

@@ -120,6 +120,9 @@ pub State is saved_state.Stored {
     kept_history =
       tx.keeps_rule("history is never rewritten", rules.history_is_honest(before, after, tx))
     proved require kept_history
+
+    kept_record = tx.keeps_rule("each change is in the history", rules.changes_are_recorded(before, after))
+    proved require kept_record
   }
 
   // A start also tests these on the rows that another build saved.
