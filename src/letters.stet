@@ -19,15 +19,51 @@ pub Outbox is jobs.Queue {
   Value = Letter
 }
 
+// Whether a team was last told the deadline that it has. One that has gone has none.
+pub fn is_told(db: State, key: (Text, Text)) -> Bool {
+  service = db.services.get(key.0) else return true
+  told = db.told.get(key)?.deadline
+  team = db.registrations.get(key) else return told is none
+  if team.moved_at is not none or service.shut_down_at is not none { return told is none }
+  told == clocks.deadline(db, key.0, service.notice_days, team)
+}
+
 // Writes to each remaining team whose deadline isn't what it was last told, or that was cut off.
 pub fn tell_teams(edit db: State, edit tx: Tx, service_id: Str) {
+  claim identical(db, State { ..old db, told: db.told })
+  claim every team_id: Text { is_told(db, (service_id, team_id)) }
+
   service = db.services.get(service_id) else return
   is_shut_down = service.shut_down_at is not none
-  for key in db.told.all().under(service_id).keys() {
+  keys = db.told.all().under(service_id).keys()
+  for done, key in keys {
+    invariant identical(db, State { ..old db, told: db.told })
+    invariant every id: Text {
+      if db.told.row((service_id, id)) is not none
+          and (is_shut_down or not is_remaining(old db, (service_id, id))) {
+        keys[done..].has((service_id, id))
+      }
+    }
+
     if is_shut_down or not is_remaining(db, key) { db.told.remove(key) }
   }
 
-  for (key, team) in db.registrations.all().under(service_id).to_list() {
+  teams = db.registrations.all().under(service_id).to_list()
+  for done, (key, team) in teams {
+    invariant identical(db, State { ..old db, told: db.told })
+    invariant every id: Text {
+      if is_shut_down or not is_remaining(old db, (service_id, id)) {
+        db.told.row((service_id, id)) is none
+      }
+    }
+
+    invariant every i in 0..done {
+      if not is_shut_down and teams[i].1.moved_at is none {
+        db.told.row(teams[i].0)?.deadline
+          == clocks.deadline(old db, service_id, service.notice_days, teams[i].1)
+      }
+    }
+
     if team.moved_at is not none { continue }
     deadline = clocks.deadline(db, service_id, service.notice_days, team)
     if is_shut_down {
@@ -48,6 +84,9 @@ fn is_remaining(db: State, key: (Text, Text)) -> Bool {
 }
 
 fn tell(edit db: State, edit tx: Tx, key: (Text, Text), deadline: Moment?) {
+  claim identical(db, State { ..old db, told: db.told })
+  claim db.told.differs_only_at((old db).told, key) and db.told.row(key)?.deadline == deadline
+
   write_to(db, edit tx, key)
   end = deadline else return db.told.remove(key)
   remind_at = [end - day * 7, end - day].first_where(at => at > tx.now)

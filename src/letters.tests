@@ -3,7 +3,7 @@ import server/scenarios { Checkpoint, checkpoint, kill, last_as_reply, start, wa
 import ./capabilities
 import ./main { play }
 import ./registrations
-import ./scenes { lead, listed, teammate }
+import ./scenes { lead, listed, midway, teammate }
 import ./services
 
 // Returns the first line of each mail that they've been sent.
@@ -61,6 +61,28 @@ test "a team hears when its notice is lengthened, and when its clock stops" with
       "Billing has 15 days to move off Mailer.",
       "Billing no longer has a deadline for Mailer.",
     ]
+  })
+}
+
+test "a team hears when its own word changes its deadline, and no other team does" with scenarios {
+  play(() => {
+    scenes.Midway { mailer, billing, .. } = midway()
+    since = checkpoint()
+    for name in ["Templates", "Bounces", "Send"] {
+      mailer.change_uses(billing, [name])
+      wait(1m)
+    }
+
+    billing.client.send(Server.registrations.declare_moved(mailer.seen_by(billing)))
+    wait(day)
+    billing.client.send(Server.registrations.take_back_move(mailer.seen_by(billing)))
+    expect mail_to("ann", since) == [
+      "Billing has 9 days to move off Mailer.",
+      "Billing no longer has a deadline for Mailer.",
+      "Billing has 6 days to move off Mailer.",
+      "Billing has 5 days to move off Mailer.",
+    ]
+    expect since.outgoing_calls("MAIL").size == 4
   })
 }
 

@@ -1,6 +1,7 @@
 // What every change to the saved data has to keep true. `State.rules` names and enforces these.
 import server/saved_state { Tx }
 import ../share/notice { NoticeDays }
+import ./letters
 import ./rows { Capability, Registration, Service }
 import ./state { State }
 
@@ -121,4 +122,20 @@ pub fn changes_are_recorded(before: State, after: State) -> Bool {
 fn is_recorded(before: State, after: State, service_id: Str) -> Bool {
   after.history.count_under(service_id) > before.history.count_under(service_id)
     or not after.services.has(service_id)
+}
+
+// Whatever can move a team's deadline leaves that team told of the one that it now has.
+pub fn teams_are_told(before: State, after: State) -> Bool {
+  after.registrations.all_changes(before.registrations, (key, _, _) => letters.is_told(after, key))
+    and after.capabilities.all_changes(before.capabilities, ((id, _), was, now) => {
+      was?.replacement?.arrived_at == now?.replacement?.arrived_at or are_all_told(after, id)
+    })
+    and after.services.all_changes(before.services, (id, was, now) => {
+      (was?.notice_days == now?.notice_days and was?.shut_down_at == now?.shut_down_at)
+        or are_all_told(after, id)
+    })
+}
+
+fn are_all_told(db: State, service_id: Str) -> Bool {
+  db.registrations.all().under(service_id).keys().all(key => letters.is_told(db, key))
 }

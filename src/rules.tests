@@ -4,7 +4,7 @@ import server/private_rows { Private }
 import server/saved_state
 import ./history
 import ./roles { Role }
-import ./rows { Capability, Event, JoinRequest, Registration, Replacement, Service, Team }
+import ./rows { Capability, Event, JoinRequest, Registration, Replacement, Service, Team, Told }
 
 const start = Moment.epoch()
 
@@ -33,6 +33,7 @@ fn sample() -> State {
   db.services.put("mailer", mailer())
   db.capabilities.put(("mailer", "send"), replaced_at(start))
   db.registrations.put(("mailer", "billing"), using("send"))
+  db.told.put(("mailer", "billing"), Told { deadline: start + 240h, remind_at: none })
   db
 }
 
@@ -213,4 +214,27 @@ test "each change is in the history, unless it's only to a description" {
 
   explained = Capability { ..replaced_at(start), description: "It sends one mail." }
   expect broken_rule("olga", db => db.capabilities.put(send, explained)) == ""
+}
+
+// Adds a line to Mailer's history, and tells nobody.
+fn note_quietly(edit db: State, actor_id: Str) {
+  db.history.put(("mailer", "1"), Event { at: start, actor_id, deed: "made an edit" })
+}
+
+test "a team is told when its deadline changes" {
+  rule = "a team is told when its deadline changes"
+  expect broken_rule("olga", db => {
+    db.services.put("mailer", Service { ..mailer(), notice_days: 11 })
+    note_quietly(edit db, "olga")
+  }) == rule
+
+  expect broken_rule("olga", db => {
+    db.capabilities.put(("mailer", "send"), Capability { name: "Send" })
+    note_quietly(edit db, "olga")
+  }) == rule
+
+  expect broken_rule("ann", db => {
+    db.registrations.remove(("mailer", "billing"))
+    note_quietly(edit db, "ann")
+  }) == rule
 }

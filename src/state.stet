@@ -121,8 +121,13 @@ pub State is saved_state.Stored {
       tx.keeps_rule("history is never rewritten", rules.history_is_honest(before, after, tx))
     proved require kept_history
 
-    kept_record = tx.keeps_rule("each change is in the history", rules.changes_are_recorded(before, after))
+    kept_record =
+      tx.keeps_rule("each change is in the history", rules.changes_are_recorded(before, after))
     proved require kept_record
+
+    kept_told =
+      tx.keeps_rule("a team is told when its deadline changes", rules.teams_are_told(before, after))
+    proved require kept_told
   }
 
   // A start also tests these on the rows that another build saved.
