@@ -4,7 +4,7 @@ import smtp
 import time
 import server/jobs { Queue }
 import server/mail
-import ../share/notice { days_left, in_days }
+import ../share/notice { day, days_left, in_days }
 import ./clocks
 import ./letters { Letter, Outbox }
 import ./mail_settings { Mailer }
@@ -19,7 +19,9 @@ pub fn send_letters() {
     return
   }
 
-  Outbox {}.run_calls(database, :one_peer, job => send(mailer, site_url, job.value))
+  // A team's notice runs whether or not it has heard, so keep trying for as long as any can last.
+  options = jobs.Options { give_up: :after(day * 730) }
+  Outbox {}.run_calls(database, :one_peer, job => send(mailer, site_url, job.value), options: options)
 }
 
 // If this fails, it's called again later.

@@ -1,7 +1,11 @@
 import calls { Edit, Seen }
-import server/scenarios { Checkpoint, checkpoint, kill, last_as_reply, start, wait }
-import ./capabilities
+import time
+import server/scenarios { Checkpoint, checkpoint, kill, last_as_reply, set_peer, start, wait }
+import ./account { signed_in }
+import ./capabilities { Directions }
 import ./main { play }
+import ./membership
+import ./people
 import ./registrations
 import ./scenes { lead, listed, midway, teammate }
 import ./services
@@ -98,5 +102,97 @@ test "a team that has moved or unregistered hears no more" with scenarios {
     wait(day * 12)
     mailer.owner.client.send(mailer.shutting_down())
     expect mail_to("ann", since).size == 1
+  })
+}
+
+test "a correction or an estimate moves no deadline, and so sends no mail" with scenarios {
+  play(() => {
+    mailer = midway().mailer
+    (olga, send, since) = (copy mailer.owner.client, mailer.capability("Send"), checkpoint())
+    standings = mailer.board().teams.map(team => team.standing)
+    correction = Edit.of(Directions { name: "New Send" }, Directions { name: "Courier" })
+    _ = olga.send(Server.capabilities.correct_replacement(mailer.id, send.id, correction))
+    for it in mailer.board().capabilities {
+      estimated = capabilities.Details { ..it.details, expected_on: time.Date.parse("2027-03-02") }
+      _ = olga.send(Server.capabilities.update(mailer.id, it.id, Edit.of(it.details, estimated)))
+    }
+
+    wait(1m)
+    expect mailer.board().teams.map(team => team.standing) == standings
+    expect since.outgoing_calls("MAIL").is_empty()
+  })
+}
+
+test "a team that registers late gets only the reminders that are still ahead" with scenarios {
+  (days_late, expected) = each(
+    (5, "Billing has 5 days to move off Mailer. Billing has 1 day to move off Mailer."),
+    (9, "Billing has 1 day to move off Mailer."),
+    (10, "Billing has no notice left for Mailer."),
+  )
+  play(() => {
+    (mailer, ann, since) = (listed(), lead("ann", "Billing"), checkpoint())
+    wait(5h + 7m)
+    mailer.replace("Send")
+    wait(day * days_late)
+    mailer.register(ann, ["Send"])
+    wait(day * 6)
+    expect mail_to("ann", since).join(" ") == expected
+    last = last_as_reply(since.outgoing_calls("MAIL"))
+    expect last.contains("2027-03-11 at 14:07 UTC")
+    expect last.contains("https://app.example/services/{mailer.id}")
+  })
+}
+
+// ## Letters that are delayed
+
+test "a delayed letter doesn't go to someone who has since left or been disabled" with scenarios {
+  play(() => {
+    (mailer, ann) = (listed(), lead("ann", "Billing"))
+    for name in ["bo", "cy"] { _ = teammate(ann, name) }
+    members = ann.client.send(Server.membership.roster(ann.team_id)).members
+    since = checkpoint()
+    set_peer("smtp", :down)
+    mailer.register(ann, ["Send"])
+    mailer.replace("Send")
+    expect mail_to("ann", since).is_empty()
+
+    ann.client.send(Server.membership.remove(ann.team_id, members[1].id))
+    signed_in("admin").send(Server.people.set_disabled(members[2].id, true))
+    set_peer("smtp", :ok)
+    wait(15m)
+    expect mail_to("ann", since) == ["Billing has 10 days to move off Mailer."]
+    expect since.outgoing_calls("MAIL").size == 1
+  })
+}
+
+test "a delayed letter outlasts a restart, and says what's true when it's sent" with scenarios {
+  play(() => {
+    (mailer, ann, bo) = (listed(), lead("ann", "Billing"), lead("bo", "Search"))
+    since = checkpoint()
+    set_peer("smtp", :down)
+    mailer.replace("Send")
+    mailer.register(ann, ["Send"])
+    mailer.register(bo, ["Send"])
+    bo.client.send(Server.registrations.declare_moved(mailer.seen_by(bo)))
+    kill()
+    start([])
+    wait(day * 2)
+    set_peer("smtp", :ok)
+    wait(15m)
+    expect mail_to("ann", since) == ["Billing has 8 days to move off Mailer."]
+    expect mail_to("bo", since).is_empty()
+  })
+}
+
+test "a letter outlasts an outage of the relay that goes on for days" with scenarios {
+  play(() => {
+    (mailer, ann, since) = (listed(notice_days: 90), lead("ann", "Billing"), checkpoint())
+    set_peer("smtp", :down)
+    mailer.register(ann, ["Send"])
+    mailer.replace("Send")
+    wait(day * 5)
+    set_peer("smtp", :ok)
+    wait(15m)
+    expect mail_to("ann", since) == ["Billing has 85 days to move off Mailer."]
   })
 }

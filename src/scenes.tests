@@ -2,6 +2,7 @@
 import calls { Edit, ExportCall, Seen }
 import test_tabs { BrowserTab }
 import server/scenarios { TestClient, day, wait }
+import ../share/notice { NoticeDays }
 import ./account { joined }
 import ./board { Board }
 import ./capabilities { Capability, Directions }
@@ -30,16 +31,16 @@ pub fn teammate(of: Lead, name: Str) -> Lead {
 // A service that's being retired, and someone who owns it.
 pub data Retiring { id: Text, owner: Lead }
 
-// Olga, of Platform, announces Mailer with ten days of notice. A session lasts for thirty.
-pub fn announced() -> Retiring {
+// Olga, of Platform, announces Mailer. The usual notice is short, since a session lasts for 30 days.
+pub fn announced(notice_days: NoticeDays = 10) -> Retiring {
   owner = lead("olga", "Platform")
-  details = services.Details { name: "Mailer", notice_days: 10 }
+  details = services.Details { name: "Mailer", notice_days }
   Retiring { id: owner.client.send(Server.services.announce(owner.team_id, details)), owner }
 }
 
 // The same, with three capabilities and no replacements.
-pub fn listed() -> Retiring {
-  mailer = announced()
+pub fn listed(notice_days: NoticeDays = 10) -> Retiring {
+  mailer = announced(notice_days: notice_days)
   for name in ["Send", "Templates", "Bounces"] {
     _ = mailer.owner.client.send(Server.capabilities.add(mailer.id, capabilities.Details { name }))
   }
