@@ -126,6 +126,33 @@ test "the timeline draws each wait and each notice to scale" with scenarios, tes
   })
 }
 
+// The other scenes all promise ten days, so they wouldn't notice a figure that ignored the promise.
+test "every figure counts the days that were promised" with scenarios, test_tabs {
+  play(() => {
+    (mailer, ann) = (listed(notice_days: 12), lead("ann", "Billing"))
+    mailer.register(lead("cy", "Growth"), ["Bounces"])
+    wait(day)
+    mailer.replace("Send")
+    wait(day)
+
+    tab = mailer.open_as(ann)
+    for target in ["Tick what we use", "Send"] { tab.click(target) }
+    expect tab.has_text(css("dialog"), "You'll have 11 days left, until Mar 14, 2027")
+    tab.click("Register")
+    expect tab.texts(css(".my-clock h2")) == ["Billing: 11 days left"]
+    expect tab.texts(css("#earliest dd")) == ["No date yet", "Mar 15, 2027 if all were ready today"]
+    expect tab.is_visible("Mar 1, 2027 to Mar 15, 2027")
+    expect bars(tab, 1) == ["bar running 1+12"]
+    expect bars(tab, 2) == ["bar held 0+2", "bar owed 2+12"]
+
+    owner = mailer.open_as(mailer.owner)
+    owner.click("Record replacement for Bounces")
+    expect owner.is_visible("This starts 12 days of notice for Growth, from now.")
+    owner.visit("/")
+    expect owner.is_visible("12 days of notice")
+  })
+}
+
 test "the teams that a holdup holds aren't confused with those that it would start"
     with scenarios, test_tabs {
   play(() => {

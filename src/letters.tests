@@ -48,15 +48,11 @@ test "each member hears when the clock starts, is reminded twice, and hears of t
 test "a team hears when its notice is lengthened, and when its clock stops" with scenarios {
   play(() => {
     (mailer, ann, since) = (listed(), lead("ann", "Billing"), checkpoint())
-    (olga, details) = (copy mailer.owner.client, mailer.board().service.details)
+    olga = copy mailer.owner.client
     mailer.replace("Send")
     mailer.register(ann, ["Send"])
     wait(1m)
-    _ = olga.send(Server.services.update(mailer.id, Edit.of(details, services.Details {
-      ..details,
-      notice_days: 15,
-    })))
-
+    mailer.lengthen(15)
     wait(1m)
     olga.send(Server.capabilities.withdraw_replacement(Seen.of(mailer.capability("Send"))))
     wait(day * 20)

@@ -124,6 +124,22 @@ test "a late team is warned that notice has already run out" with scenarios, tes
   })
 }
 
+test "an open preview follows the promise, and shows the deadline that's then saved"
+    with scenarios, test_tabs {
+  play(() => {
+    scenes.Midway { mailer, growth, .. } = midway()
+    wait(day * 7)
+    tab = mailer.open_as(growth)
+    for target in ["More for Growth", "Change what we use", "Bounces"] { tab.click(target) }
+    expect tab.has_text(css("dialog"), "Notice for these ran out on Mar 11, 2027")
+    mailer.lengthen(45)
+    wait(15s)
+    expect tab.has_text(css("dialog"), "You'll have 34 days left, until Apr 15, 2027")
+    tab.click("Save")
+    expect tab.has_text(css(".my-clock"), "Move by Apr 15, 2027")
+  })
+}
+
 test "a team that takes back its move has its old deadline" with scenarios, test_tabs {
   play(() => {
     scene = midway()

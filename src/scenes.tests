@@ -54,6 +54,12 @@ pub fn Retiring.capability(self, name: Str) -> Capability {
   @board().capabilities.first_where(it => it.details.name == name) else panic("it isn't listed")
 }
 
+pub fn Retiring.lengthen(self, notice_days: NoticeDays) {
+  details = @board().service.details
+  change = Edit.of(details, services.Details { ..details, notice_days })
+  _ = @owner.client.send(Server.services.update(@id, change))
+}
+
 pub fn Retiring.replace(self, name: Str) {
   directions = Directions { name: "New {name}" }
   @owner.client.send(Server.capabilities.record_replacement(@id, @capability(name).id, directions))
