@@ -10,6 +10,26 @@ pub fn members_run_teams(before: State, after: State, tx: Tx) -> Bool {
   after.teams.all_old_rows(before.teams, team => team.member_ids.has(tx.user_id))
 }
 
+// A request lets someone in just once, so nobody who has left can be put back with their old one.
+pub fn people_choose_their_teams(before: State, after: State, tx: Tx) -> Bool {
+  after.teams.all_changes(before.teams, (team_id, old_row, new_row) => {
+    team = new_row else return true
+    was = old_row else return team.member_ids.all(id => id == tx.user_id)
+    team.member_ids.all(id => {
+      was.member_ids.has(id)
+        or (before.join_requests.has((team_id, id)) and not after.join_requests.has((team_id, id)))
+    })
+  })
+}
+
+// A request's owner decides who can read it.
+pub fn requests_go_to_their_team(before: State, after: State) -> Bool {
+  after.join_requests.all_changes(before.join_requests, ((team_id, _), _, new_row) => {
+    request = new_row else return true
+    request.owner == team_id
+  })
+}
+
 pub fn people_ask_for_themselves(before: State, after: State, tx: Tx) -> Bool {
   after.join_requests.all_changes(before.join_requests, ((team_id, user_id), _, request) => {
     user_id == tx.user_id or (request is none and before.is_member(team_id, tx.user_id))

@@ -61,12 +61,54 @@ test "only staff can set someone else's name" {
     == "only staff can set someone else's name"
 }
 
+// Olga has asked to join Billing.
+fn asked() -> State {
+  var db = sample()
+  db.join_requests.put(("billing", "olga"), Private("billing", JoinRequest {
+    email: "olga@example.com",
+  }))
+
+  db
+}
+
+fn set_members(edit db: State, team_id: Str, member_ids: List<Text>) {
+  db.teams.put(team_id, Team { name: "Billing", member_ids })
+}
+
+fn let_olga_in(edit db: State) {
+  set_members(edit db, "billing", ["ann", "olga"])
+  db.join_requests.remove(("billing", "olga"))
+}
+
 test "only its members change a team" {
   rule = "only its members change a team"
-  with_olga = Team { name: "Billing", member_ids: ["ann", "olga"] }
-  expect broken_rule("ann", db => db.teams.put("billing", with_olga)) == ""
-  expect broken_rule("olga", role: :admin, db => db.teams.put("billing", with_olga)) == rule
+  expect broken_rule("ann", before: asked(), let_olga_in) == ""
+  expect broken_rule("olga", role: :admin, before: asked(), let_olga_in) == rule
   expect broken_rule("olga", db => db.teams.remove("billing")) == rule
+}
+
+test "nobody is put in a team without asking" {
+  rule = "nobody is put in a team without asking"
+  expect broken_rule("ann", let_olga_in) == rule
+  expect broken_rule("ann", db => set_members(edit db, "new", ["ann"])) == ""
+  expect broken_rule("ann", before: asked(), db => set_members(edit db, "new", ["ann", "olga"]))
+    == rule
+
+  // This leaves the request open, to be used again.
+  expect broken_rule("ann", before: asked(), db => set_members(edit db, "billing", ["ann", "olga"]))
+    == rule
+}
+
+test "a request belongs to the team that was asked" {
+  request = Private("platform", JoinRequest { email: "bo@example.com" })
+  expect broken_rule("bo", db => db.join_requests.put(("billing", "bo"), request))
+    == "a request belongs to the team that was asked"
+}
+
+test "only the team or whoever asked can close a request" {
+  (user_id, rule) = each(("ann", ""), ("olga", ""), ("bo", "nobody asks to join for someone else"))
+  expect broken_rule(user_id, before: asked(), db => db.join_requests.remove(("billing", "olga")))
+    == rule
 }
 
 test "nobody asks to join for someone else" {

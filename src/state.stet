@@ -81,10 +81,23 @@ pub State is saved_state.Stored {
       tx.keeps_rule("only its members change a team", rules.members_run_teams(before, after, tx))
     proved require kept_teams
 
-    tx.guard_rule(
+    kept_choice = tx.keeps_rule(
+      "nobody is put in a team without asking",
+      rules.people_choose_their_teams(before, after, tx),
+    )
+    proved require kept_choice
+
+    kept_private = tx.keeps_rule(
+      "a request belongs to the team that was asked",
+      rules.requests_go_to_their_team(before, after),
+    )
+    proved require kept_private
+
+    kept_requests = tx.keeps_rule(
       "nobody asks to join for someone else",
       rules.people_ask_for_themselves(before, after, tx),
     )
+    proved require kept_requests
 
     kept_owners = tx.keeps_rule(
       "only its owner changes a service",
