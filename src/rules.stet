@@ -104,6 +104,7 @@ pub fn shutdowns_are_final(before: State, after: State) -> Bool {
       before.registrations,
       ((id, _), _, _) => not is_shut_down(before, id),
     )
+    and after.history.all_changes(before.history, ((id, _), _, _) => not is_shut_down(before, id))
 }
 
 fn is_shut_down(db: State, service_id: Str) -> Bool {

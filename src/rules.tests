@@ -224,6 +224,7 @@ test "a shutdown is final" {
   ) == rule
   expect broken_rule("ann", before: closed, db => db.registrations.remove(("mailer", "billing")))
     == rule
+  expect broken_rule("olga", before: closed, db => note_quietly(edit db, "olga")) == rule
 }
 
 test "history is never rewritten" {

@@ -145,12 +145,17 @@ pub State is saved_state.Stored {
 
   // A start also tests these on the rows that another build saved.
   fn invariants(before: State, after: State, edit checks: saved_state.Checks) {
-    checks.guard_rule("a service has an owner", references.services_have_owners(before, after))
-    checks.guard_rule(
+    kept_owners = checks.keeps_rule("a service has an owner", references.services_have_owners(before, after))
+    proved require kept_owners
+
+    kept_attached = checks.keeps_rule(
       "a registration has a team and a service",
       references.registrations_are_attached(before, after),
     )
-    checks.guard_rule("a ticked capability is listed", references.ticks_are_listed(before, after))
+    proved require kept_attached
+
+    kept_ticks = checks.keeps_rule("a ticked capability is listed", references.ticks_are_listed(before, after))
+    proved require kept_ticks
   }
 }
 
