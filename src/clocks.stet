@@ -1,5 +1,6 @@
 // Reads each team's clock from the saved rows. No deadline is ever saved, so none can go stale.
 import ../share/notice { NoticeDays, Outlook, Standing }
+import ./promises
 import ./rows { Registration }
 import ./rules
 import ./state { State }
@@ -35,6 +36,8 @@ pub fn standing(
   team: Registration,
   now: Moment,
 ) -> Standing {
+  claim promises.is_standing(db, service_id, days, team, now, result)
+
   notice.standing(deadline(db, service_id, days, team), team.moved_at, now)
 }
 
@@ -43,6 +46,8 @@ pub fn outlook(db: State, service_id: Str, days: NoticeDays, now: Moment) -> Out
   claim (result is :any_time) == (every team in db.registrations.all().under(service_id).values() {
     rules.may_cut_off(db, service_id, days, team, now)
   })
+
+  claim promises.is_outlook(db, service_id, days, now, result)
 
   teams = db.registrations.all().under(service_id).values()
   notice.outlook(teams.map(team => standing(db, service_id, days, team, now)))

@@ -21,7 +21,12 @@ pub fn send_letters() {
 
   // A team's notice runs whether or not it has heard, so keep trying for as long as any can last.
   options = jobs.Options { give_up: :after(day * 730) }
-  Outbox {}.run_calls(database, :one_peer, job => send(mailer, site_url, job.value), options: options)
+  Outbox {}.run_calls(
+    database,
+    :one_peer,
+    job => send(mailer, site_url, job.value),
+    options: options,
+  )
 }
 
 // If this fails, it's called again later.

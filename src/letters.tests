@@ -8,7 +8,6 @@ import ./membership
 import ./people
 import ./registrations
 import ./scenes { lead, listed, midway, teammate }
-import ./services
 
 // Returns the first line of each mail that they've been sent.
 fn mail_to(name: Str, since: Checkpoint) -> List<Text> {

@@ -27,7 +27,8 @@ pub fn registrations_are_attached(before: State, after: State) -> Bool {
 pub fn ticks_are_listed(before: State, after: State) -> Bool {
   after.registrations.all_changes(before.registrations, ((service_id, _), old_row, new_row) => {
     registration = new_row else return true
-    old_row?.uses == registration.uses or registration.uses.all(id => after.capabilities.has((service_id, id)))
+    old_row?.uses == registration.uses
+      or registration.uses.all(id => after.capabilities.has((service_id, id)))
   })
     and after.capabilities.all_changes(before.capabilities, ((service_id, id), _, row) => {
       row is not none or not is_ticked(after, service_id, id)

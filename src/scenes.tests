@@ -31,7 +31,8 @@ pub fn teammate(of: Lead, name: Str) -> Lead {
 // A service that's being retired, and someone who owns it.
 pub data Retiring { id: Text, owner: Lead }
 
-// Olga, of Platform, announces Mailer. The usual notice is short, since a session lasts for 30 days.
+// Olga, of Platform, announces Mailer. The usual notice is short, since a session lasts for 30
+// days.
 pub fn announced(notice_days: NoticeDays = 10) -> Retiring {
   owner = lead("olga", "Platform")
   details = services.Details { name: "Mailer", notice_days }

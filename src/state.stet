@@ -145,7 +145,8 @@ pub State is saved_state.Stored {
 
   // A start also tests these on the rows that another build saved.
   fn invariants(before: State, after: State, edit checks: saved_state.Checks) {
-    kept_owners = checks.keeps_rule("a service has an owner", references.services_have_owners(before, after))
+    kept_owners =
+      checks.keeps_rule("a service has an owner", references.services_have_owners(before, after))
     proved require kept_owners
 
     kept_attached = checks.keeps_rule(
@@ -154,7 +155,8 @@ pub State is saved_state.Stored {
     )
     proved require kept_attached
 
-    kept_ticks = checks.keeps_rule("a ticked capability is listed", references.ticks_are_listed(before, after))
+    kept_ticks =
+      checks.keeps_rule("a ticked capability is listed", references.ticks_are_listed(before, after))
     proved require kept_ticks
   }
 }
