@@ -96,8 +96,21 @@ pub fn own_capability(db: State, user: User, service_id: Str, id: Str) -> Capabi
 
 // Returns them with their teams' ids.
 pub fn registrations(db: State, user: User, service_id: Str) -> List<(Text, Registration)> {
+  claim if succeeds { result.size == db.registrations.count_under(service_id) }
+  claim if succeeds {
+    every (id, team) in result { db.registrations.row((service_id, id)) == team }
+  }
+
+  claim if succeeds {
+    every id: Text {
+      if db.registrations.row((service_id, id)) is not none {
+        any found in result { found.0 == id }
+      }
+    }
+  }
+
   _ = service(db, user, service_id)
-  db.registrations.all().under(service_id).map(row => (row.key().1, row.value()))
+  db.registrations.all().under(service_id).to_list().map((((_, id), team)) => (id, team))
 }
 
 pub fn check_may_register(db: State, user: User, service_id: Str, team_id: Str) {

@@ -6,6 +6,7 @@ import ./access
 import ./capabilities { Capability }
 import ./clocks
 import ./names
+import ./promises
 import ./registrations { Registration }
 import ./services { Service }
 import ./state { State }
@@ -38,9 +39,15 @@ pub data Holdup { capability: Capability, holds: List<Text>, would_start: List<T
 
 pub data TeamName { key id: Text, name: Text }
 
-export query one(user: User, db: State, now: Now, id: Text) -> Board { board(db, user, id, now) }
+export query one(user: User, db: State, now: Now, id: Text) -> Board {
+  claim if succeeds { promises.is_board(db, id, now, result) }
+
+  board(db, user, id, now)
+}
 
 pub fn board(db: State, user: User, id: Str, today: Moment) -> Board {
+  claim if succeeds { promises.is_board(db, id, today, result) }
+
   service = services.shown(db, user, id, access.service(db, user, id))
   now = service.shut_down_at else today
   listed = capabilities.list(db, user, id)
@@ -63,6 +70,10 @@ fn team_clocks(
   listed: [Capability],
   now: Moment,
 ) -> List<TeamClock> {
+  claim if succeeds {
+    promises.are_clocks(db, service.id, service.details.notice_days, now, result)
+  }
+
   teams = access.registrations(db, user, service.id).map(((id, saved)) => {
     used = listed.filter(it => saved.uses.has(it.id))
     TeamClock {

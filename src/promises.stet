@@ -1,6 +1,7 @@
 // What SPEC.md says that the app shows, in terms of the saved rows. Claims hold clocks.stet and
 // board.stet to this, so it calls neither of them, nor notice.stet.
 import ../share/notice { NoticeDays, Outlook, Standing }
+import ./board { Board, TeamClock }
 import ./rows { Registration }
 import ./rules
 import ./state { State }
@@ -61,4 +62,35 @@ pub spec fn is_outlook(
     }) and (every team in teams { rules.may_cut_off(db, service_id, days, team, date) })
     :any_time => every team in teams { rules.may_cut_off(db, service_id, days, team, now) }
   }
+}
+
+// Every registered team is listed, under its own name and with its own standing.
+pub spec fn are_clocks(
+  db: State,
+  service_id: Str,
+  days: NoticeDays,
+  now: Moment,
+  clocks: [TeamClock],
+) -> Bool {
+  clocks.size == db.registrations.count_under(service_id)
+    and (every id: Text {
+      if db.registrations.row((service_id, id)) is not none {
+        any clock in clocks { clock.id == id }
+      }
+    })
+    and (every clock in clocks {
+      db.registrations.row((service_id, clock.id)) is some(team)
+        and db.teams.row(clock.id) is some(named)
+        and clock.name == named.name
+        and clock.registration.uses == team.uses
+        and is_standing(db, service_id, days, team, now, clock.standing)
+    })
+}
+
+pub spec fn is_board(db: State, service_id: Str, today: Moment, shown: Board) -> Bool {
+  service = db.services.row(service_id) else return false
+  shown.now == (service.shut_down_at else today)
+    and shown.service.details.notice_days == service.notice_days
+    and are_clocks(db, service_id, service.notice_days, shown.now, shown.teams)
+    and is_outlook(db, service_id, service.notice_days, shown.now, shown.outlook)
 }
