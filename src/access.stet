@@ -82,8 +82,26 @@ pub fn history(db: State, user: User, service_id: Str, cursor: Str) -> store.Pag
 
 // Returns them with their ids, in the order that they were listed.
 pub fn capabilities(db: State, user: User, service_id: Str) -> List<(Text, Capability)> {
+  claim if succeeds {
+    every j in 0..result.size {
+      every i in 0..j { result[i].0 != result[j].0 }
+    }
+  }
+
+  claim if succeeds {
+    every (id, saved) in result { db.capabilities.row((service_id, id)) == saved }
+  }
+
+  claim if succeeds {
+    every id: Text {
+      if db.capabilities.row((service_id, id)) is not none {
+        any found in result { found.0 == id }
+      }
+    }
+  }
+
   _ = service(db, user, service_id)
-  db.capabilities.all().under(service_id).map(row => (row.key().1, row.value()))
+  db.capabilities.all().under(service_id).to_list().map((((_, id), saved)) => (id, saved))
 }
 
 pub fn own_capability(db: State, user: User, service_id: Str, id: Str) -> Capability {
@@ -96,7 +114,7 @@ pub fn own_capability(db: State, user: User, service_id: Str, id: Str) -> Capabi
 
 // Returns them with their teams' ids.
 pub fn registrations(db: State, user: User, service_id: Str) -> List<(Text, Registration)> {
-  claim if succeeds { result.size == db.registrations.count_under(service_id) }
+  claim if succeeds { result.size == db.registrations.count_in(:under(service_id)) }
   claim if succeeds {
     every (id, team) in result { db.registrations.row((service_id, id)) == team }
   }

@@ -1,13 +1,16 @@
 // All that's shown about one service. It's a single query so that its parts always agree.
+part proofs/board
+
 import time
 import server/backend { Now, User }
-import ../share/notice { Outlook, Standing }
+import ../share/notice { NoticeDays, Outlook, Standing }
 import ./access
 import ./capabilities { Capability }
 import ./clocks
 import ./names
 import ./promises
 import ./registrations { Registration }
+import ./rows
 import ./services { Service }
 import ./state { State }
 
@@ -52,10 +55,12 @@ pub fn board(db: State, user: User, id: Str, today: Moment) -> Board {
   now = service.shut_down_at else today
   listed = capabilities.list(db, user, id)
   teams = team_clocks(db, user, service, listed, now)
+  holding = holdups(listed, teams)
+  proof holdups_match_rows(db, id, service.details.notice_days, now, listed, teams, holding)
   Board {
     now,
     outlook: clocks.outlook(db, id, service.details.notice_days, now),
-    holdups: holdups(listed, teams),
+    holdups: holding,
     unregistered: unregistered(db, user, service),
     service,
     capabilities: listed,
@@ -71,24 +76,39 @@ fn team_clocks(
   now: Moment,
 ) -> List<TeamClock> {
   claim if succeeds {
-    promises.are_clocks(db, service.id, service.details.notice_days, now, result)
+    promises.are_clocks(db, service.id, service.details.notice_days, now, listed, result)
   }
 
-  teams = access.registrations(db, user, service.id).map(((id, saved)) => {
-    used = listed.filter(it => saved.uses.has(it.id))
-    TeamClock {
-      id,
-      name: access.team(db, user, id).name,
-      is_mine: access.speaks_for(db, user, id),
-      registration: registrations.shown(service.id, id, saved),
-      registered_at: saved.registered_at,
-      standing: clocks.standing(db, service.id, service.details.notice_days, saved, now),
-      uses: names_of(used),
-      waiting_for: names_of(used.filter(it => it.replacement is none)),
-    }
-  })
+  access.registrations(db, user, service.id)
+    .map(((id, saved)) => team_clock(db, user, service, listed, now, id, saved))
+    .sorted_by(team => (urgency(team.standing), names.sort_key(team.name)))
+}
 
-  teams.sorted_by(team => (urgency(team.standing), names.sort_key(team.name)))
+fn team_clock(
+  db: State,
+  user: User,
+  service: Service,
+  listed: [Capability],
+  now: Moment,
+  id: Str,
+  saved: rows.Registration,
+) -> TeamClock {
+  proved require db.registrations.row((service.id, id)) == saved
+  claim if succeeds {
+    result.id == id
+      and promises.is_clock(db, service.id, service.details.notice_days, now, listed, result)
+  }
+
+  TeamClock {
+    id,
+    name: access.team(db, user, id).name,
+    is_mine: access.speaks_for(db, user, id),
+    registration: registrations.shown(service.id, id, saved),
+    registered_at: saved.registered_at,
+    standing: clocks.standing(db, service.id, service.details.notice_days, saved, now),
+    uses: names_of(listed.filter(it => saved.uses.has(it.id))),
+    waiting_for: names_of(listed.filter(it => it.replacement is none and saved.uses.has(it.id))),
+  }
 }
 
 fn names_of(listed: [Capability]) -> List<Text> { listed.map(it => Text(it.details.name)) }
@@ -104,10 +124,16 @@ pub fn urgency(standing: Standing) -> (Int, Int) {
 
 // The one that holds the most teams comes first.
 fn holdups(listed: [Capability], teams: [TeamClock]) -> List<Holdup> {
+  claim every holdup in result { listed.has(holdup.capability) and lists_teams(holdup, teams) }
+  claim every capability in listed {
+    if capability.replacement is none and any team in teams { is_waiting_with(team, capability) } {
+      any holdup in result { holdup.capability.id == capability.id }
+    }
+  }
+
   var found = List<Holdup>()
   for capability in listed {
-    held =
-      teams.filter(team => team.standing is :waiting and team.registration.uses.has(capability.id))
+    held = teams.filter(team => is_waiting_with(team, capability))
     if capability.replacement is not none or held.is_empty() { continue }
     found.push(Holdup {
       capability,
@@ -117,6 +143,10 @@ fn holdups(listed: [Capability], teams: [TeamClock]) -> List<Holdup> {
   }
 
   found.sorted_by(holdup => -holdup.holds.size)
+}
+
+fn is_waiting_with(team: TeamClock, capability: Capability) -> Bool {
+  team.standing is :waiting and team.registration.uses.has(capability.id)
 }
 
 fn unregistered(db: State, user: User, service: Service) -> List<TeamName> {

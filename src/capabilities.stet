@@ -5,6 +5,7 @@ import server/backend { Tx, User }
 import ./access
 import ./history
 import ./names
+import ./promises
 import ./references
 import ./rows { Description, Link, Name }
 import ./state { State }
@@ -18,6 +19,8 @@ pub data Replacement { directions: Directions, arrived_at: Moment }
 pub data Capability { key id: Text, service_id: Text, details: Details, replacement: Replacement? }
 
 pub fn list(db: State, user: User, service_id: Str) -> List<Capability> {
+  claim if succeeds { promises.are_capabilities(db, service_id, result) }
+
   access.capabilities(db, user, service_id).map(((id, saved)) => shown(service_id, id, saved))
 }
 

@@ -1,7 +1,8 @@
 // What SPEC.md says that the app shows, in terms of the saved rows. Claims hold clocks.stet and
 // board.stet to this, so it calls neither of them, nor notice.stet.
 import ../share/notice { NoticeDays, Outlook, Standing }
-import ./board { Board, TeamClock }
+import ./board { Board, Holdup, TeamClock }
+import ./capabilities { Capability }
 import ./rows { Registration }
 import ./rules
 import ./state { State }
@@ -64,26 +65,97 @@ pub spec fn is_outlook(
   }
 }
 
-// Every registered team is listed, under its own name and with its own standing.
+// The team is shown under its own name, with its own ticks and its own standing.
+pub spec fn is_clock(
+  db: State,
+  service_id: Str,
+  days: NoticeDays,
+  now: Moment,
+  listed: [Capability],
+  clock: TeamClock,
+) -> Bool {
+  team = db.registrations.row((service_id, clock.id)) else return false
+  missing = listed.filter(it => clock.registration.uses.has(it.id) and it.replacement is none)
+  db.teams.row(clock.id) is some(named)
+    and clock.name == named.name
+    and clock.registration.uses == team.uses
+    and is_standing(db, service_id, days, team, now, clock.standing)
+    and clock.waiting_for == missing.map(it => Text(it.details.name))
+}
+
+// Every registered team is there once.
 pub spec fn are_clocks(
   db: State,
   service_id: Str,
   days: NoticeDays,
   now: Moment,
+  listed: [Capability],
   clocks: [TeamClock],
 ) -> Bool {
-  clocks.size == db.registrations.count_under(service_id)
+  clocks.size == db.registrations.count_in(:under(service_id))
     and (every id: Text {
       if db.registrations.row((service_id, id)) is not none {
         any clock in clocks { clock.id == id }
       }
     })
-    and (every clock in clocks {
-      db.registrations.row((service_id, clock.id)) is some(team)
-        and db.teams.row(clock.id) is some(named)
-        and clock.name == named.name
-        and clock.registration.uses == team.uses
-        and is_standing(db, service_id, days, team, now, clock.standing)
+    and (every clock in clocks { is_clock(db, service_id, days, now, listed, clock) })
+}
+
+// Each of the service's capabilities is there once, with the time that its replacement arrived.
+pub spec fn are_capabilities(db: State, service_id: Str, listed: [Capability]) -> Bool {
+  (every id: Text {
+    if db.capabilities.row((service_id, id)) is not none {
+      any it in listed { it.id == id }
+    }
+  })
+    and (every j in 0..listed.size {
+      every i in 0..j { listed[i].id != listed[j].id }
+    })
+    and (every it in listed {
+      db.capabilities.row((service_id, it.id)) is some(saved)
+        and it.details.name == saved.name
+        and it.replacement?.arrived_at == saved.replacement?.arrived_at
+    })
+}
+
+// The team has yet to move, and uses this capability, which has no replacement.
+pub spec fn is_held_by(db: State, service_id: Str, team_id: Str, capability_id: Str) -> Bool {
+  db.registrations.row((service_id, team_id)) is some(team)
+    and team.moved_at is none
+    and team.uses.has(capability_id)
+    and db.capabilities.row((service_id, capability_id)) is some(it)
+    and it.replacement is none
+}
+
+pub spec fn is_held_only_by(db: State, service_id: Str, team_id: Str, capability_id: Str) -> Bool {
+  every id: Text {
+    is_held_by(db, service_id, team_id, id) == (id == capability_id)
+  }
+}
+
+pub spec fn is_holdup(db: State, service_id: Str, clocks: [TeamClock], holdup: Holdup) -> Bool {
+  id = holdup.capability.id
+  held = clocks.filter(team => is_held_by(db, service_id, team.id, id))
+  not held.is_empty()
+    and holdup.holds == held.map(team => team.name)
+    and holdup.would_start
+      == held.filter(team => is_held_only_by(db, service_id, team.id, id)).map(team => team.name)
+}
+
+// Whatever holds a clock still is listed, and nothing else is.
+pub spec fn are_holdups(
+  db: State,
+  service_id: Str,
+  clocks: [TeamClock],
+  holdups: [Holdup],
+) -> Bool {
+  (every holdup in holdups { is_holdup(db, service_id, clocks, holdup) })
+    and (every team in clocks {
+      every id: Text {
+        if is_held_by(db, service_id, team.id, id) {
+          any holdup in holdups { holdup.capability.id == id }
+        }
+      }
     })
 }
 
@@ -91,6 +163,8 @@ pub spec fn is_board(db: State, service_id: Str, today: Moment, shown: Board) ->
   service = db.services.row(service_id) else return false
   shown.now == (service.shut_down_at else today)
     and shown.service.details.notice_days == service.notice_days
-    and are_clocks(db, service_id, service.notice_days, shown.now, shown.teams)
+    and are_clocks(db, service_id, service.notice_days, shown.now, shown.capabilities, shown.teams)
     and is_outlook(db, service_id, service.notice_days, shown.now, shown.outlook)
+    and are_capabilities(db, service_id, shown.capabilities)
+    and are_holdups(db, service_id, shown.teams, shown.holdups)
 }
