@@ -50,5 +50,9 @@ pub fn outlook(db: State, service_id: Str, days: NoticeDays, now: Moment) -> Out
   claim promises.is_outlook(db, service_id, days, now, result)
 
   teams = db.registrations.all().under(service_id).values()
+  prove every id: Text {
+    if db.registrations.row((service_id, id)) is some(team) { teams.has(team) }
+  }
+
   notice.outlook(teams.map(team => standing(db, service_id, days, team, now)))
 }

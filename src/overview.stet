@@ -5,6 +5,7 @@ import ./access
 import ./board { Board, Holdup, TeamClock, TeamName }
 import ./membership
 import ./names
+import ./promises
 import ./state { State }
 
 // `clocks` are those of the user's teams that have yet to move. `owed` has the replacements that
@@ -34,6 +35,19 @@ pub data Progress {
 }
 
 export query mine(user: User, db: State, now: Now) -> Overview {
+  claim if succeeds {
+    every it in result.services {
+      db.services.row(it.id) is some(saved)
+        and promises.is_outlook(
+          db,
+          it.id,
+          saved.notice_days,
+          saved.shut_down_at else now,
+          it.outlook,
+        )
+    }
+  }
+
   boards = access.services(db, user).map(((id, _)) => board.board(db, user, id, now))
   open = boards.filter(it => it.service.shut_down_at is none)
   Overview {

@@ -55,13 +55,31 @@ pub spec fn is_outlook(
   now: Moment,
   outlook: Outlook,
 ) -> Bool {
-  teams = db.registrations.all().under(service_id).values()
   match outlook {
-    :no_date => any team in teams { is_standing(db, service_id, days, team, now, :waiting) }
-    :not_before(date) => (any team in teams {
-      is_standing(db, service_id, days, team, now, :running(date))
-    }) and (every team in teams { rules.may_cut_off(db, service_id, days, team, date) })
-    :any_time => every team in teams { rules.may_cut_off(db, service_id, days, team, now) }
+    :no_date => any_team_is(db, service_id, days, now, :waiting)
+    :not_before(date) => any_team_is(db, service_id, days, now, :running(date))
+      and is_clear(db, service_id, days, date)
+    :any_time => is_clear(db, service_id, days, now)
+  }
+}
+
+spec fn any_team_is(
+  db: State,
+  service_id: Str,
+  days: NoticeDays,
+  now: Moment,
+  standing: Standing,
+) -> Bool {
+  any team in db.registrations.all().under(service_id).values() {
+    is_standing(db, service_id, days, team, now, standing)
+  }
+}
+
+spec fn is_clear(db: State, service_id: Str, days: NoticeDays, at: Moment) -> Bool {
+  every id: Text {
+    if db.registrations.row((service_id, id)) is some(team) {
+      rules.may_cut_off(db, service_id, days, team, at)
+    }
   }
 }
 

@@ -7,6 +7,7 @@ import ./board { Board }
 import ./clocks
 import ./history
 import ./rows { Service }
+import ./rules
 import ./state { State }
 
 // `remaining` has the ids of the teams that the owner was told would be cut off. So a team that
@@ -18,16 +19,30 @@ export mutation shut_down(
   id: Text,
   remaining: Seen<List<Text>>,
 ) {
+  claim if succeeds {
+    every team_id: Text {
+      remaining.value.has(team_id)
+        == (db.registrations.row((id, team_id)) is some(team) and team.moved_at is none)
+    }
+  }
+
   service = access.own_service(db, user, id)
   shown = board.board(db, user, id, tx.now)
   if clocks.outlook(db, id, service.notice_days, tx.now) is not :any_time {
     fail calls.invalid(not_yet(objections(shown)))
   }
 
+  prove every it in shown.teams {
+    db.registrations.row((id, it.id)) is some(team)
+      and rules.may_cut_off(db, id, service.notice_days, team, tx.now)
+  }
+
+  prove every team in shown.teams { team.standing is :expired(_) | :moved(_) }
   remaining.check_unchanged(
     shown.teams.filter(team => team.standing is :expired(_)).map(team => team.id),
     message: "The teams that would be cut off have changed. Look at them again before you shut down.",
   )
+  prove every team in shown.teams { team.standing is :moved(_) or remaining.value.has(team.id) }
   db.services.put(id, Service { ..service, shut_down_at: tx.now })
   history.record(edit db, edit tx, id, "shut down {service.name}")
 }
