@@ -25,11 +25,13 @@ test "each route keeps users apart" with scenarios {
     :shared_input("/_calls/registrations/register", "service_id"),
     :shared_input("/_calls/registrations/register", "uses"),
 
-    // Two services may each have a capability of the same name.
-    :shared_input("/_calls/capabilities/add", "name"),
-
-    // The test repeats a request, and no two services can share a name. services.tests covers this.
-    :untested("/_calls/services/announce"),
+    // A name is free text, and refers to no row. If the test tried other people's values in these,
+    // it would use up names that have to be unique, and its later requests would all be refused.
+    :shared_input(
+      "/_calls/capabilities/add /_calls/services/announce /_calls/services/update",
+      "name",
+    ),
+    :shared_input("/_calls/teams/rename", "now"),
   ])
 }
 
@@ -130,7 +132,8 @@ fn list_a_capability(name: Str, service: Retiring) {
 fn register_and_move(name: Str, service: Retiring, team: Lead) {
   Lead { client, team_id } = team
   client.send(Server.registrations.unregister(Seen.of(service.register(team, [name]))))
-  ticked = service.register(team, [name])
+  _ = client.send(Server.capabilities.add(service.id, capabilities.Details { name: "More {name}" }))
+  ticked = service.register(team, [name, "More {name}"])
   _ = client.send(
     Server.registrations.change_uses(service.id, team_id, Edit.of(ticked.uses, ticked.uses))
   )
