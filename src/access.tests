@@ -7,10 +7,13 @@ import ./capabilities { Directions }
 import ./main { play }
 import ./people { invited }
 import ./registrations { Registration }
-import ./scenes { Lead, Retiring, lead }
+import ./scenes { Lead, Retiring, lead, listed }
 import ./services
 import ./teams
 import ./membership
+import ./overview
+import ./board
+import ./history
 
 // This fails if a user can see or change what's another's, or use what's only for staff. It finds
 // each export by itself. What's meant for everyone who is signed in is listed here.
@@ -47,18 +50,45 @@ test "only staff can tell what a member's email address is" with scenarios {
       () => admin.post_call(Server.people.invite("Ann", "ann@example.com", :member)),
       () => admin.post_call(Server.people.invite("Ann", "amy@example.com", :member)),
     )
+
+    // Bo tries the routes that take a person, with one of the two addresses.
+    team_id = bo.send(Server.teams.create("Search"))
+    _ = bo.post_call(Server.membership.let_in(team_id, "ann@example.com"))
+    _ = bo.post_call(Server.membership.decline(team_id, "ann@example.com"))
   })
 }
 
 test "only a team can tell who has asked to join it" with scenarios {
   set_time_limit(5m)
   two_worlds.run(play, worlds => {
-    (ann, bo, cy) = (lead("ann", "Billing"), joined("bo"), lead("cy", "Search"))
+    (mailer, ann) = (listed(), lead("ann", "Billing"))
+    ((bo, bo_id), (cy, _)) = (invited("bo"), invited("cy", :admin))
+    mailer.register(ann, ["Send"])
     _ = worlds.secretly(
       owner: ann.client,
-      outsiders: [cy.client, anonymous()],
+      outsiders: [cy, anonymous()],
       () => bo.post_call(Server.membership.ask_to_join(ann.team_id)),
     )
+
+    // An admin knows Bo's id, and could learn something from how these are refused.
+    _ = cy.post_call(Server.membership.let_in(ann.team_id, bo_id))
+    _ = cy.post_call(Server.membership.decline(ann.team_id, bo_id))
+    _ = cy.post_call(Server.people.withdraw(bo_id))
+    cy.send(Server.membership.ask_to_join(ann.team_id))
+  })
+}
+
+test "a visitor can read nothing, even what's shared among those who are signed in" with scenarios {
+  play(() => {
+    (mailer, visitor) = (listed(), anonymous())
+    replies = [
+      visitor.post_call(Server.overview.mine()),
+      visitor.post_call(Server.board.one(mailer.id)),
+      visitor.post_call(Server.history.page(mailer.id, "")),
+      visitor.post_call(Server.teams.list()),
+      visitor.post_call(Server.membership.roster(mailer.owner.team_id)),
+    ]
+    expect replies.all(reply => reply.status() == 401)
   })
 }
 

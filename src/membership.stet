@@ -35,6 +35,10 @@ export query roster(user: User, db: State, team_id: Text) -> Roster {
 }
 
 pub fn applicants(db: State, user: User, team_id: Str) -> List<Applicant> {
+  claim every it in result {
+    db.join_requests.row((team_id, it.id)) is some(stored) and db.is_member(stored.owner, user.id)
+  }
+
   db.join_requests.all().under(team_id).to_list().filter_map((((_, id), stored)) => {
     request = try access.join_request(db, user, stored)
     some(Applicant { id, name: account.name_of(db, id), email: request.email })
