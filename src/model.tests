@@ -1,0 +1,269 @@
+// Plays generated actions on the real server and on a plain model of SPEC.md and NOTES.md. The
+// proofs would pass a server that refused too much, or saved something other than it was asked to.
+import calls { Edit, Seen }
+import server/scenarios { checkpoint, day, kill, start, wait }
+import ./capabilities { Directions }
+import ./history
+import ./main { play }
+import ./overview
+import ./registrations { Registration }
+import ./scenes { Lead, Retiring, lead, listed }
+import ./services
+
+type Team = billing | search
+type Part = send | templates | bounces
+
+type Action =
+  | register(Team, Part, Part)
+  | change_uses(Team, Part, Part)
+  | declare_moved(Team)
+  | take_back_move(Team)
+  | unregister(Team)
+  | replace(Part)
+  | withdraw(Part)
+  | lengthen
+  | shut_down
+
+type Step = act(Action) | next_day | restart
+
+// There are few enough that the history fits on a page, and no session ends.
+type Steps = List<Step> where 12 <= it.size <= 20
+
+fn ticks(first: Part, second: Part) -> List<Part> {
+  Part.all.filter(it => it == first or it == second)
+}
+
+// ## The model, which counts whole days from the announcement
+
+data Word { uses: List<Part>, has_moved: Bool = false }
+
+data Model {
+  today: Int = 0,
+  days: Int = 2,
+  arrivals: Map<Part, Int> = Map(),
+  words: Map<Team, Word> = Map(),
+  is_shut_down: Bool = false,
+}
+
+// Returns whether the action is allowed.
+fn Model.act(edit self, action: Action) -> Bool {
+  if @is_shut_down { return false }
+  match action {
+    :register(team, a, b) if not @words.has(team) => @words[team] = Word { uses: ticks(a, b) }
+    :change_uses(team, a, b) if @remains(team) => @words[team] = Word { uses: ticks(a, b) }
+    :declare_moved(team) if @remains(team) => @words[team] = Word {
+      uses: @uses(team),
+      has_moved: true,
+    }
+    :take_back_move(team) if @words.has(team) and not @remains(team) => @words[team] = Word {
+      uses: @uses(team),
+    }
+    :unregister(team) if @words.has(team) => _ = @words.swap_remove(team)
+    :replace(part) if not @arrivals.has(part) => @arrivals[part] = @today
+    :withdraw(part) if @arrivals.has(part) => _ = @arrivals.swap_remove(part)
+    :lengthen => @days += 1
+    :shut_down if @earliest_shutdown() == @today => @is_shut_down = true
+    else => return false
+  }
+
+  true
+}
+
+fn Model.uses(self, team: Team) -> List<Part> { @words.get(team)?.uses else [] }
+
+fn Model.remains(self, team: Team) -> Bool { @words.get(team)?.has_moved == false }
+
+fn Model.missing(self, team: Team) -> List<Part> {
+  @uses(team).filter(part => not @arrivals.has(part))
+}
+
+fn Model.deadline(self, team: Team) -> Int? {
+  if not @remains(team) or not @missing(team).is_empty() { return none }
+  (try @uses(team).filter_map(part => copy @arrivals.get(part)).max()) + @days
+}
+
+fn Model.earliest_shutdown(self) -> Int? {
+  var earliest = @today
+  for team in Team.all {
+    if @remains(team) { earliest = max(earliest, try @deadline(team)) }
+  }
+
+  earliest
+}
+
+fn Model.is_mailed(self, before: Model, team: Team) -> Bool {
+  is_reminded = @today != before.today and @deadline(team) is some(end) and end - @today is 1 | 7
+  is_news = @deadline(team) != before.deadline(team) or @is_shut_down != before.is_shut_down
+  @remains(team) and (is_reminded or is_news)
+}
+
+// ## The server
+
+data Company { mailer: Retiring, leads: List<Lead> }
+
+const part_names: [Str] = ["Send", "Templates", "Bounces"]
+
+fn Company.capability(self, part: Part) -> capabilities.Capability {
+  @mailer.capability(part_names[Int(part)])
+}
+
+fn Company.ids(self, parts: [Part]) -> List<Text> { parts.map(part => @capability(part).id) }
+
+// A team that isn't registered sends a made-up one.
+fn Company.registration(self, team: Team) -> Registration {
+  team_id = @leads[Int(team)].team_id
+  @mailer.board().teams.first_where(it => it.id == team_id)?.registration
+    else Registration { service_id: @mailer.id, team_id, uses: [], moved_at: none }
+}
+
+// Returns the reply's status.
+fn Company.act(self, action: Action, model: Model) -> Int {
+  (id, olga) = (copy @mailer.id, copy @mailer.owner.client)
+  reply = match action {
+    :register(team, a, b) => {
+      Lead { client, team_id } = @leads[Int(team)]
+      client.post_call(Server.registrations.register(id, team_id, @ids(ticks(a, b))))
+    }
+    :change_uses(team, a, b) => {
+      Lead { client, team_id } = @leads[Int(team)]
+      change = Edit.of(@registration(team).uses, @ids(ticks(a, b)))
+      client.post_call(Server.registrations.change_uses(id, team_id, change))
+    }
+    :declare_moved(team) | :take_back_move(team) | :unregister(team) => {
+      seen = Seen.of(@registration(team))
+      @leads[Int(team)].client.post_call(match action {
+        :declare_moved(_) => Server.registrations.declare_moved(seen)
+        :take_back_move(_) => Server.registrations.take_back_move(seen)
+        else => Server.registrations.unregister(seen)
+      })
+    }
+    :replace(part) => {
+      directions = Directions { name: "Courier" }
+      olga.post_call(Server.capabilities.record_replacement(id, @capability(part).id, directions))
+    }
+    :withdraw(part) =>
+      olga.post_call(Server.capabilities.withdraw_replacement(Seen.of(@capability(part))))
+    :lengthen => {
+      was = @mailer.board().service.details
+      longer = services.Details { ..was, notice_days: was.notice_days + 1 }
+      olga.post_call(Server.services.update(id, Edit.of(was, longer)))
+    }
+    :shut_down => {
+      cut_off = Team.all.filter(team => model.remains(team)).map(team => @leads[Int(team)])
+      olga.post_call(@mailer.shutting_down(cut_off))
+    }
+  }
+
+  reply.status()
+}
+
+fn Company.expect_to_show(self, model: Model) {
+  board = @mailer.board()
+  began = board.service.announced_at
+  earliest: Int? = match board.outlook {
+    :no_date => none
+    :not_before(date) => (date - began) / day
+    :any_time => (board.now - began) / day
+  }
+
+  expect earliest == model.earliest_shutdown()
+  expect board.teams.size == model.words.size
+  for team in Team.all {
+    shown = board.teams.first_where(it => it.name == team.name)
+    deadline = if shown?.standing is some(:running(end) | :expired(end)) {
+      some((end - began) / day)
+    } else {
+      none
+    }
+
+    expect deadline == model.deadline(team)
+    expect (shown?.waiting_for else [])
+      == model.missing(team).map(part => Text(part_names[Int(part)]))
+
+    clocks = @leads[Int(team)].client.send(Server.overview.mine()).clocks
+    expect clocks.size == Int(model.remains(team) and not model.is_shut_down)
+    expect clocks.all(it => it.clock.standing == shown?.standing)
+  }
+
+  for part in Part.all {
+    holdups = board.holdups.filter(it => it.capability.details.name == part_names[Int(part)])
+    held = Team.all.filter(team => model.remains(team) and model.missing(team).has(part))
+    expect holdups.flat_map(it => it.holds) == held.map(team => Text(team.name))
+  }
+}
+
+// So that most runs have a clock to change, one is running and the other is held when they begin.
+const opening: List<Step> = [
+  :act(:register(:billing, :send, :send)),
+  :act(:register(:search, :send, :templates)),
+  :act(:replace(:send)),
+  :next_day,
+]
+
+fn compare(steps: [Step]) {
+  var model = Model {}
+  company = Company {
+    mailer: listed(notice_days: 2),
+    leads: Team.all.map(team => lead(team.name, team.name)),
+  }
+
+  history_page = Server.history.page(company.mailer.id, "")
+  for step in opening + steps {
+    (before, since) = (copy model, checkpoint())
+    lines_before = company.leads[0].client.send(history_page).lines.size
+    match step {
+      :act(action) => {
+        status = company.act(action, before)
+        if model.act(action) { expect status == 200 } else { expect status is 400 | 404 }
+      }
+      :next_day => {
+        wait(day, jumps: 2)
+        if not model.is_shut_down { model.today += 1 }
+      }
+      :restart => {
+        kill()
+        start([])
+      }
+    }
+
+    wait(3s)
+    company.expect_to_show(model)
+    new_lines = company.leads[0].client.send(history_page).lines.size - lines_before
+    expect new_lines == Int(step is :act(_) and model != before)
+    for team in Team.all {
+      expect since.outgoing_calls("MAIL {team.name}@example.com").size
+        == Int(model.is_mailed(before, team))
+    }
+  }
+}
+
+test "the server allows, shows, records and mails what a plain model does" (steps: Steps)
+    with scenarios {
+  set_time_limit(2m)
+  play(() => compare(steps))
+}
+
+// Generated steps seldom get as far as a shutdown.
+test "the server follows the model through each action, and past a shutdown" with scenarios {
+  play(() => compare([
+    :act(:declare_moved(:search)),
+    :act(:shut_down),
+    :act(:change_uses(:search, :send, :send)),
+    :act(:declare_moved(:search)),
+    :act(:take_back_move(:search)),
+    :act(:take_back_move(:search)),
+    :act(:change_uses(:search, :templates, :bounces)),
+    :act(:replace(:templates)),
+    :act(:withdraw(:templates)),
+    :act(:withdraw(:templates)),
+    :act(:unregister(:search)),
+    :next_day,
+    :act(:lengthen),
+    :act(:shut_down),
+    :next_day,
+    :act(:shut_down),
+    :restart,
+    :act(:register(:search, :bounces, :bounces)),
+    :next_day,
+  ]))
+}
