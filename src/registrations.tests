@@ -44,6 +44,10 @@ test "a team has to tick capabilities that are listed, once each" with scenarios
       send,
       "gone",
     ])) == "A capability that you ticked has been removed."
+
+    uses = mailer.register(ann, ["Send"]).uses
+    twice = Server.registrations.change_uses(mailer.id, ann.team_id, Edit.of(uses, uses + uses))
+    expect refusal(ann.client, twice) == "Tick each capability only once."
   })
 }
 
@@ -57,6 +61,21 @@ test "of two teammates who register at once, the second is told" with scenarios 
       i => both[i].post_call(Server.registrations.register(mailer.id, ann.team_id, [ids[i]])),
     )
     expect replies.count(reply => reply.contains("already registered")) == 1
+  })
+}
+
+test "a page that's behind can't undo or overrule a teammate's ticks" with scenarios {
+  play(() => {
+    (mailer, ann) = (listed(), lead("ann", "Billing"))
+    stale = mailer.register(ann, ["Send"])
+    mailer.change_uses(teammate(ann, "bo"), ["Send", "Bounces"])
+    change = Edit.of(stale.uses, stale.uses)
+    replies = [
+      ann.client.post_call(Server.registrations.change_uses(mailer.id, ann.team_id, change)),
+      ann.client.post_call(Server.registrations.declare_moved(Seen.of(stale))),
+      ann.client.post_call(Server.registrations.unregister(Seen.of(stale))),
+    ]
+    expect replies.all(reply => reply.text_at("code") == "changed_elsewhere")
   })
 }
 
@@ -121,6 +140,9 @@ test "a late team is warned that notice has already run out" with scenarios, tes
     tab.click("Tick what we use")
     tab.click("Send")
     expect tab.has_text(css("dialog"), "Notice for these ran out on Mar 11, 2027")
+    tab.click("Register")
+    expect tab.texts(css(".my-clock h2")) == ["Mobile: notice ended"]
+    expect tab.has_text(css(".my-clock"), "Your notice ran out on Mar 11, 2027")
   })
 }
 

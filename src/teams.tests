@@ -2,6 +2,7 @@ import test_tabs { css, open_tab }
 import server/scenarios
 import ./account { join_by_form, joined }
 import ./main { play }
+import ./membership
 import ./scenes { lead }
 
 test "a newcomer starts a team, but not under a name that's in use" with scenarios, test_tabs {
@@ -32,5 +33,16 @@ test "a team is renamed, and then disbanded" with scenarios, test_tabs {
     tab.click("Disband")
     tab.click("Disband team")
     expect tab.address() == "/teams" and tab.count(css("#my-teams li")) == 0
+  })
+}
+
+test "a disbanded team's requests go with it, and another team's stay" with scenarios {
+  play(() => {
+    (ann, bo, cy) = (lead("ann", "Billing"), lead("bo", "Search"), joined("cy"))
+    cy.send(Server.membership.ask_to_join(ann.team_id))
+    cy.send(Server.membership.ask_to_join(bo.team_id))
+    ann.client.send(Server.teams.disband(ann.team_id))
+    expect scenarios.stored_rows("join_requests").size == 1
+    expect cy.send(Server.membership.roster(bo.team_id)).have_asked
   })
 }

@@ -1,0 +1,30 @@
+import calls { Edit }
+import server/scenarios
+import ./capabilities
+import ./main { play }
+import ./rows { Name }
+import ./scenes { lead, listed, refusal }
+import ./services
+import ./teams
+
+test "nothing can be renamed to a name that's in use, though its own can change case"
+    with scenarios {
+  play(() => {
+    (mailer, _) = (listed(), lead("ann", "Équipe"))
+    (olga, team_id) = (copy mailer.owner.client, copy mailer.owner.team_id)
+    _ = olga.send(Server.services.announce(team_id, services.Details { name: "Cache" }))
+    (service, send) = (mailer.board().service.details, mailer.capability("Send"))
+    for (team_name, service_name, capability_name, expected) in [
+      ("équipe", "CACHE", "bounces ", "That name is already in use."),
+      ("PLATFORM", "MAILER", "SEND", ""),
+    ] {
+      of_team: Edit<Name> = Edit.of("Platform", Text(team_name))
+      of_service = Edit.of(service, services.Details { ..service, name: service_name })
+      of_capability = Edit.of(send.details, capabilities.Details { name: capability_name })
+      expect refusal(olga, Server.teams.rename(team_id, of_team)) == expected
+      expect refusal(olga, Server.services.update(mailer.id, of_service)) == expected
+      expect refusal(olga, Server.capabilities.update(mailer.id, send.id, of_capability))
+        == expected
+    }
+  })
+}
