@@ -37,7 +37,7 @@ pub fn tell_teams(edit db: State, edit tx: Tx, service_id: Str) {
   is_shut_down = service.shut_down_at is not none
   keys = db.told.all().under(service_id).keys()
   for done, key in keys {
-    invariant identical(db, State { ..old db, told: db.told })
+    // Any row that has to go is still to come.
     invariant every id: Text {
       if db.told.row((service_id, id)) is not none
           and (is_shut_down or not is_remaining(old db, (service_id, id))) {
@@ -50,13 +50,13 @@ pub fn tell_teams(edit db: State, edit tx: Tx, service_id: Str) {
 
   teams = db.registrations.all().under(service_id).to_list()
   for done, (key, team) in teams {
-    invariant identical(db, State { ..old db, told: db.told })
     invariant every id: Text {
       if is_shut_down or not is_remaining(old db, (service_id, id)) {
         db.told.row((service_id, id)) is none
       }
     }
 
+    // Each remaining team so far has been told its deadline.
     invariant every i in 0..done {
       if not is_shut_down and teams[i].1.moved_at is none {
         db.told.row(teams[i].0)?.deadline

@@ -35,11 +35,6 @@ pub fn request_changes_no_roster(
   after = outcome(() => membership.roster(outsider, db, team_id))
   prove if before is :replied(roster) { roster.applicants.is_empty() }
   prove if after is :replied(roster) { roster.applicants.is_empty() }
-  prove if before is :replied(a) and after is :replied(b) { a.have_asked == b.have_asked }
-  prove if before is :replied(a) and after is :replied(b) {
-    every i in 0..a.members.size { identical(a.members[i], b.members[i]) }
-  }
 
-  prove if before is :replied(a) and after is :replied(b) { identical(a.members, b.members) }
   proof_only(identical(before, after))
 }

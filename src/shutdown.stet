@@ -32,6 +32,7 @@ export mutation shut_down(
     fail calls.invalid(not_yet(objections(shown)))
   }
 
+  // The way is clear, so the teams whose notice has ended are all those that remain.
   prove every it in shown.teams {
     db.registrations.row((id, it.id)) is some(team)
       and rules.may_cut_off(db, id, service.notice_days, team, tx.now)

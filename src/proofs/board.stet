@@ -84,14 +84,11 @@ proof fn waits_for_one(
 
   uses = team.registration.uses
   at = listed.find(missing) else return
+  // No capability is listed twice, so leaving this one out lowers the count by just one.
   count_differs_at(
     listed,
     at,
     it => uses.has(it.id) and it.replacement is none,
     it => uses.has(it.id) and it.replacement is none and it.id != missing.id,
   )
-  count_range(listed, it => uses.has(it.id) and it.replacement is none and it.id != missing.id)
-  prove every it in listed {
-    promises.is_held_by(db, id, team.id, it.id) == (uses.has(it.id) and it.replacement is none)
-  }
 }
