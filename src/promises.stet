@@ -185,4 +185,5 @@ pub spec fn is_board(db: State, service_id: Str, today: Moment, shown: Board) ->
     and is_outlook(db, service_id, service.notice_days, shown.now, shown.outlook)
     and are_capabilities(db, service_id, shown.capabilities)
     and are_holdups(db, service_id, shown.teams, shown.holdups)
+    and every holdup in shown.holdups { shown.capabilities.has(holdup.capability) }
 }

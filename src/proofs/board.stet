@@ -84,6 +84,7 @@ proof fn waits_for_one(
 
   uses = team.registration.uses
   at = listed.find(missing) else return
+
   // No capability is listed twice, so leaving this one out lowers the count by just one.
   count_differs_at(
     listed,
