@@ -1,13 +1,13 @@
 // Shutting a service down, once no team is owed any more notice.
 import calls { Seen }
 import server/backend { Tx, User }
-import ../share/notice { days_left, in_days }
+import ../share/notice { NoticeDays, days_left, in_days }
 import ./access
 import ./board { Board }
 import ./clocks
 import ./history
+import ./promises
 import ./rows { Service }
-import ./rules
 import ./state { State }
 
 // `remaining` has the ids of the teams that the owner was told would be cut off. So a team that
@@ -32,13 +32,7 @@ export mutation shut_down(
     fail calls.invalid(not_yet(objections(shown)))
   }
 
-  // The way is clear, so the teams whose notice has ended are all those that remain.
-  prove every it in shown.teams {
-    db.registrations.row((id, it.id)) is some(team)
-      and rules.may_cut_off(db, id, service.notice_days, team, tx.now)
-  }
-
-  prove every team in shown.teams { team.standing is :expired(_) | :moved(_) }
+  proof none_is_owed_notice(db, id, service.notice_days, tx.now, shown)
   remaining.check_unchanged(
     shown.teams.filter(team => team.standing is :expired(_)).map(team => team.id),
     message: "The teams that would be cut off have changed. Look at them again before you shut down.",
@@ -46,6 +40,13 @@ export mutation shut_down(
   prove every team in shown.teams { team.standing is :moved(_) or remaining.value.has(team.id) }
   db.services.put(id, Service { ..service, shut_down_at: tx.now })
   history.record(edit db, edit tx, id, "shut down {service.name}")
+}
+
+// Once the way is clear, the teams whose notice has ended are all those that remain.
+proof fn none_is_owed_notice(db: State, id: Str, days: NoticeDays, now: Moment, shown: Board) {
+  require promises.is_outlook(db, id, days, now, :any_time)
+  require promises.are_clocks(db, id, days, now, shown.capabilities, shown.teams)
+  claim every team in shown.teams { team.standing is :expired(_) | :moved(_) }
 }
 
 const most_named = 3
