@@ -12,6 +12,7 @@
 - A visitor sees nothing until they sign in.
 - Anyone signed in sees every service, team, deadline and history, and may start a team or ask to join one.
 - Only a team's members change the team or let someone into it. Only they see who has asked to join, with that person's email address.
+- Nobody is put in a team that they didn't start or ask to join.
 - A service is owned by a team. Only its members change the service, list its capabilities, record replacements and shut it down.
 - Only a team's own members say what it uses, or that it has moved. Neither the service's owner nor an admin can.
 - Staff and admins manage accounts, and have no other powers.
@@ -26,7 +27,7 @@
 ### Shutdown
 - A service isn't shut down while any team that hasn't moved is waiting for a replacement or has notice left, however recently that team registered.
 - After a shutdown, nothing about the service changes.
-- A service's history is never rewritten.
+- A service's history is never rewritten, and has a line for each change to the service, its capabilities or its registrations, other than to a description.
 
 ## Other rules
 - Notice is from 1 to 730 days. A day is 24 hours, so a deadline is an instant. The page shows it in the reader's time zone, and mail in UTC. A day that has begun counts as a day left.
