@@ -191,3 +191,16 @@ test "a letter outlasts an outage of the relay that goes on for days" with scena
     expect mail_to("ann", since) == ["Billing has 85 days to move off Mailer."]
   })
 }
+
+test "a letter that the relay refuses is sent once the relay takes it" with scenarios {
+  play(() => {
+    (mailer, ann, since) = (listed(), lead("ann", "Billing"), checkpoint())
+    set_peer("smtp", :status(550))
+    mailer.register(ann, ["Send"])
+    mailer.replace("Send")
+    expect mail_to("ann", since).is_empty()
+    set_peer("smtp", :ok)
+    wait(15m)
+    expect mail_to("ann", since) == ["Billing has 10 days to move off Mailer."]
+  })
+}
