@@ -1,6 +1,8 @@
 import calls { Edit, Seen }
 import time
-import server/scenarios { Checkpoint, checkpoint, kill, last_as_reply, set_peer, start, wait }
+import server/scenarios {
+  Checkpoint, PeerResponse, checkpoint, kill, last_as_reply, set_peer, start, wait,
+}
 import ./account { signed_in }
 import ./capabilities { Directions }
 import ./main { play }
@@ -201,6 +203,27 @@ test "a letter that the relay refuses is sent once the relay takes it" with scen
     expect mail_to("ann", since).is_empty()
     set_peer("smtp", :ok)
     wait(15m)
+    expect mail_to("ann", since) == ["Billing has 10 days to move off Mailer."]
+  })
+}
+
+const error_codes: [Int] = [
+  421, 450, 451, 452, 500, 501, 503, 530, 535, 550, 551, 552, 553, 554, 556,
+]
+
+test "whatever goes wrong with the relay, the letter is sent once that's over" with scenarios {
+  var troubles: List<PeerResponse> = [:down, :drop, :stall]
+  for code in error_codes { troubles.push(:status(code)) }
+  trouble = troubles[each(0..troubles.size)]
+  play(() => {
+    (mailer, ann) = (listed(), lead("ann", "Billing"))
+    set_peer("smtp", trouble)
+    mailer.register(ann, ["Send"])
+    mailer.replace("Send")
+    wait(1h)
+    since = checkpoint()
+    set_peer("smtp", :ok)
+    wait(30m)
     expect mail_to("ann", since) == ["Billing has 10 days to move off Mailer."]
   })
 }
