@@ -1,8 +1,9 @@
 // Words the letters that letters.stet has queued, and sends them.
+import error
 import logging
 import smtp
 import time
-import server/jobs { Queue }
+import server/jobs { Job, Queue }
 import server/mail
 import ../share/notice { day, days_left, in_days }
 import ./clocks
@@ -19,18 +20,26 @@ pub fn send_letters() {
     return
   }
 
-  // A team's notice runs whether or not it has heard, so keep trying for as long as any can last.
-  options = jobs.Options { give_up: :after(day * 730) }
+  // With a time limit here, the queue would give up at once on a letter that the relay refuses.
+  options = jobs.Options { give_up: :not_ever }
   Outbox {}.run_calls(
     database,
     :one_peer,
-    job => send(mailer, site_url, job.value),
+    job => send(mailer, site_url, job),
     options: options,
   )
 }
 
+// A team's notice runs whether or not it has heard, so keep trying for as long as any can last.
+const longest_wait = day * 730
+
 // If this fails, it's called again later.
-fn send(mailer: Mailer, site_url: Href, letter: Letter) {
+fn send(mailer: Mailer, site_url: Href, job: Job<Letter>) {
+  if Clock.now() - job.added_at > longest_wait {
+    fail jobs.give_up(error.other("the letter couldn't be sent for two years"))
+  }
+
+  letter = job.value
   member = database.members().get(letter.user_id) else return
   if member.disabled { return }
   address = smtp.Address.parse_international(member.name) else return

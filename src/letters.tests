@@ -227,3 +227,20 @@ test "whatever goes wrong with the relay, the letter is sent once that's over" w
     expect mail_to("ann", since) == ["Billing has 10 days to move off Mailer."]
   })
 }
+
+test "a letter is given up after two years, and no sooner" with scenarios {
+  (days, letter_count) = each((729, 1), (731, 0))
+  play(() => {
+    (mailer, ann, since) = (listed(notice_days: 1), lead("ann", "Billing"), checkpoint())
+    set_peer("smtp", :status(550))
+    mailer.register(ann, ["Send"])
+    mailer.replace("Send")
+    wait(1m)
+    kill()
+    wait(day * days)
+    set_peer("smtp", :ok)
+    start([])
+    expect mail_to("ann", since).size == letter_count
+    expect since.was_logged("gave up") == (letter_count == 0)
+  })
+}
