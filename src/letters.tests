@@ -244,3 +244,16 @@ test "a letter is given up after two years, and no sooner" with scenarios {
     expect since.was_logged("gave up") == (letter_count == 0)
   })
 }
+
+test "reminders that fall due in an outage don't arrive as copies of one letter" with scenarios {
+  play(() => {
+    (mailer, ann, since) = (listed(), lead("ann", "Billing"), checkpoint())
+    set_peer("smtp", :down)
+    mailer.register(ann, ["Send"])
+    mailer.replace("Send")
+    wait(day * 9 + 1h)
+    set_peer("smtp", :ok)
+    wait(15m)
+    expect mail_to("ann", since) == ["Billing has 1 day to move off Mailer."]
+  })
+}
