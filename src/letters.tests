@@ -9,7 +9,8 @@ import ./main { play }
 import ./membership
 import ./people
 import ./registrations
-import ./scenes { lead, listed, midway, teammate }
+import ./scenes { Lead, lead, listed, midway, small_service, teammate }
+import ./teams
 
 // Returns the first line of each mail that they've been sent.
 fn mail_to(name: Str, since: Checkpoint) -> List<Text> {
@@ -255,5 +256,70 @@ test "reminders that fall due in an outage don't arrive as copies of one letter"
     set_peer("smtp", :ok)
     wait(15m)
     expect mail_to("ann", since) == ["Billing has 1 day to move off Mailer."]
+  })
+}
+
+type News = lengthened | replaced_again | moved_and_back | next_day | restarted
+type Outage = List<News> where 1 <= it.size <= 6
+
+test "whatever happens in an outage, each member gets one letter about each clock" (outage: Outage)
+    with scenarios {
+  set_time_limit(2m)
+  play(() => {
+    (mailer, ann) = (listed(notice_days: 8), lead("ann", "Billing"))
+    search = Lead { client: ann.client, team_id: ann.client.send(Server.teams.create("Search")) }
+    cache = small_service(mailer.owner, "Cache")
+    _ = teammate(ann, "bo")
+    since = checkpoint()
+    set_peer("smtp", :down)
+    mailer.register(ann, ["Send"])
+    mailer.register(search, ["Send"])
+    cache.register(ann, ["Read"])
+    mailer.replace("Send")
+    cache.replace("Read")
+    for news in outage {
+      match news {
+        :lengthened => mailer.lengthen(mailer.board().service.details.notice_days + 1)
+        :replaced_again => {
+          mailer.withdraw("Send")
+          mailer.replace("Send")
+        }
+        :moved_and_back => {
+          ann.client.send(Server.registrations.declare_moved(mailer.seen_by(ann)))
+          ann.client.send(Server.registrations.take_back_move(mailer.seen_by(ann)))
+        }
+        :next_day => wait(day, jumps: 2)
+        :restarted => {
+          kill()
+          start([])
+        }
+      }
+    }
+
+    set_peer("smtp", :ok)
+    wait(30m)
+    expect clocks_told_to("ann", since) == ["Billing Cache.", "Billing Mailer.", "Search Mailer."]
+    expect clocks_told_to("bo", since) == ["Billing Cache.", "Billing Mailer."]
+  })
+}
+
+// Until a shutdown, a letter's first line begins with the team and ends with the service.
+fn clocks_told_to(name: Str, since: Checkpoint) -> List<Text> {
+  mail_to(name, since)
+    .map(line => Text("{line.cut(' ').0} {line.cut_last(' ').1 else ""}"))
+    .sorted()
+}
+
+test "a change that's made as a letter is being sent gets a letter too" with scenarios {
+  play(() => {
+    (mailer, ann, since) = (listed(), lead("ann", "Billing"), checkpoint())
+    set_peer("smtp", :slow(5s))
+    mailer.register(ann, ["Send"])
+    mailer.replace("Send")
+    wait(2s)
+    mailer.lengthen(15)
+    wait(5m)
+    expect mail_to("ann", since)
+      == ["Billing has 10 days to move off Mailer.", "Billing has 15 days to move off Mailer."]
   })
 }

@@ -1,20 +1,8 @@
 import test_tabs { css }
 import server/scenarios { day, wait }
 import ./account { joined }
-import ./capabilities
 import ./main { play }
-import ./scenes { Lead, Retiring, midway }
-import ./services
-
-fn small_service(owner: Lead, name: Str) -> Retiring {
-  id = owner.client.send(Server.services.announce(owner.team_id, services.Details {
-    name,
-    notice_days: 3,
-  }))
-
-  _ = owner.client.send(Server.capabilities.add(id, capabilities.Details { name: "Read" }))
-  Retiring { id, owner }
-}
+import ./scenes { midway, small_service }
 
 test "the overview has each service's stage, and my clocks with the nearest first"
     with scenarios, test_tabs {

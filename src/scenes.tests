@@ -49,6 +49,17 @@ pub fn listed(notice_days: NoticeDays = 10) -> Retiring {
   mailer
 }
 
+// It gives three days of notice, and its one capability is Read.
+pub fn small_service(owner: Lead, name: Str) -> Retiring {
+  id = owner.client.send(Server.services.announce(owner.team_id, services.Details {
+    name,
+    notice_days: 3,
+  }))
+
+  _ = owner.client.send(Server.capabilities.add(id, capabilities.Details { name: "Read" }))
+  Retiring { id, owner }
+}
+
 pub fn Retiring.board(self) -> Board { @owner.client.send(Server.board.one(@id)) }
 
 pub fn Retiring.capability(self, name: Str) -> Capability {
@@ -64,6 +75,10 @@ pub fn Retiring.lengthen(self, notice_days: NoticeDays) {
 pub fn Retiring.replace(self, name: Str) {
   directions = Directions { name: "New {name}" }
   @owner.client.send(Server.capabilities.record_replacement(@id, @capability(name).id, directions))
+}
+
+pub fn Retiring.withdraw(self, name: Str) {
+  @owner.client.send(Server.capabilities.withdraw_replacement(Seen.of(@capability(name))))
 }
 
 pub fn Retiring.register(self, person: Lead, names: [Str]) -> ignorable Registration {
