@@ -97,6 +97,9 @@ fn write_to(db: State, edit tx: Tx, key: (Text, Text)) {
   (service_id, team_id) = key
   team = db.teams.get(team_id) else panic("a registration has a team")
   for user_id in team.member_ids {
-    Outbox {}.add(edit tx, service_id, Letter { user_id, service_id, team_id })
+    // One that's still waiting would say the same, so this takes its place.
+    slot: Text = "{service_id}/{team_id}/{user_id}"
+    Outbox {}.remove_for(edit tx, slot)
+    Outbox {}.add(edit tx, slot, Letter { user_id, service_id, team_id })
   }
 }
