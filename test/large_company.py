@@ -3,12 +3,15 @@
 import http.client
 import json
 import os
+import re
 import subprocess
 import tempfile
 import time
 import uuid
+from pathlib import Path
 
 SERVICES, CAPABILITIES, TEAMS = 20, 30, 150
+LARGEST_SERVICES = 12
 EMAIL, PASSWORD = "admin@example.com", uuid.uuid4().hex
 
 
@@ -24,7 +27,7 @@ class Client:
             except ConnectionRefusedError:
                 time.sleep(0.1)
 
-    def call(self, export, status=200, **arguments):
+    def post(self, export, **arguments):
         headers = {
             "content-type": "application/json",
             "origin": os.environ["URL"],
@@ -33,10 +36,13 @@ class Client:
         }
         self.connection.request("POST", f"/_calls/{export}", json.dumps(arguments), headers)
         reply = self.connection.getresponse()
-        body = reply.read()
-        assert reply.status == status, (export, reply.status, body)
         self.cookie = reply.getheader("set-cookie", self.cookie).split(";")[0]
-        return json.loads(body)
+        return reply.status, json.loads(reply.read())
+
+    def call(self, export, status=200, **arguments):
+        reply_status, result = self.post(export, **arguments)
+        assert reply_status == status, (export, reply_status, result)
+        return result
 
     def timed(self, export, **arguments):
         start = time.monotonic()
@@ -59,9 +65,7 @@ def add_service(client, name, owner, teams):
     return service
 
 
-def check(client):
-    client.wait_for_server()
-    client.call("account/sign_in", email=EMAIL, password=PASSWORD)
+def check_company(client):
     owner, *teams = [client.call("teams/create", name=f"Team {n}") for n in range(TEAMS + 1)]
     services = [add_service(client, f"Service {n}", owner, teams) for n in range(SERVICES)]
 
@@ -73,11 +77,58 @@ def check(client):
     assert refusal["message"].endswith(f"{TEAMS - 3} more teams are owed notice."), refusal
 
 
-with tempfile.TemporaryDirectory() as folder:
-    settings = dict(os.environ, DATA=f"{folder}/data", ADMIN_EMAIL=EMAIL, ADMIN_PASSWORD=PASSWORD)
-    quiet = subprocess.DEVNULL
-    with subprocess.Popen([os.environ["PROGRAM"]], env=settings, stdout=quiet, stderr=quiet) as server:
+def longest_name(start):
+    return start.ljust(60, "\N{PACKAGE}")
+
+
+def add_largest_service(client, name, owner, teams):
+    """It has as many capabilities as the server accepts, up to 3,000, and every team uses them all."""
+    service = client.call("services/announce", owner_team_id=owner, details={"name": name})
+    ids = []
+    for n in range(3000):
+        status, id = client.post("capabilities/add", service_id=service, details={"name": longest_name(f"{n}")})
+        if status != 200:
+            break
+        ids.append(id)
+    assert len(ids) >= 200, len(ids)
+    for team in teams:
+        client.call("registrations/register", service_id=service, team_id=team, uses=ids)
+    return service, ids
+
+
+def check_bystander(client, bystander):
+    """One account fills the server. Someone else, who uses each service, still gets their screens."""
+    owner, *teams = [client.call("teams/create", name=longest_name(f"{n}")) for n in range(TEAMS + 1)]
+    team = bystander.call("teams/create", name="Bystanders")
+    for n in range(LARGEST_SERVICES):
+        service, ids = add_largest_service(client, f"Huge {n}", owner, teams)
+        bystander.call("registrations/register", service_id=service, team_id=team, uses=ids[:1])
+        if n == 0:
+            assert len(bystander.timed("board/one", id=service)["teams"]) == TEAMS + 1
+    assert len(bystander.timed("overview/mine")["clocks"]) == LARGEST_SERVICES
+
+
+def join(log):
+    """The server has no relay, so it prints the code that it would mail."""
+    client, person = Client(), {"name": "Bo", "email": "bo@example.com", "password": PASSWORD}
+    client.post("account/join", **person)
+    for _ in range(300):
+        if code := re.search(r'"Your code to join"\n.* (\S+)\n', log.read_text()):
+            client.call("account/join", code=code[1], **person)
+            return client
+        time.sleep(0.1)
+    raise AssertionError("no code was printed")
+
+
+with tempfile.TemporaryDirectory() as folder, open(f"{folder}/log", "w") as log:
+    settings = dict(os.environ, DATA=f"{folder}/data", SMTP="log", ADMIN_EMAIL=EMAIL, ADMIN_PASSWORD=PASSWORD)
+    with subprocess.Popen([os.environ["PROGRAM"]], env=settings, stdout=log, stderr=log) as server:
         try:
-            check(Client())
+            admin = Client()
+            admin.wait_for_server()
+            admin.call("account/sign_in", email=EMAIL, password=PASSWORD)
+            bystander = join(Path(log.name))
+            check_company(admin)
+            check_bystander(admin, bystander)
         finally:
             server.kill()
