@@ -48,6 +48,11 @@ export query mine(user: User, db: State, now: Now) -> Overview {
     }
   }
 
+  // Everyone loads this screen, so it mustn't pay for the whole board of someone else's service.
+  claim before board.board(_, _, id, _) {
+    db.services.row(id) is some(saved) and db.is_member(saved.owner_team_id, user.id)
+  }
+
   boards = access.services(db, user).map(((id, _)) => board.board(db, user, id, now))
   open = boards.filter(it => it.service.shut_down_at is none)
   Overview {

@@ -38,6 +38,9 @@ pub data Service {
   shut_down_at: Moment? = none,
 }
 
+// A service's board compares each capability with each of a team's ticks, so there can't be many.
+pub const most_capabilities = 200
+
 // One thing that a service does. `expected_on` is the owner's guess, and never starts a clock.
 pub data Capability {
   name: Name,

@@ -2,7 +2,7 @@
 import server/saved_state { Tx }
 import ../share/notice { NoticeDays }
 import ./letters
-import ./rows { Capability, Registration, Service }
+import ./rows { Capability, Registration, Service, most_capabilities }
 import ./state { State }
 
 // If an outsider could add themselves to a team, they could then declare it moved.
@@ -46,6 +46,13 @@ pub fn owners_run_services(before: State, after: State, tx: Tx) -> Bool {
     and after.capabilities.all_changes(before.capabilities, ((service_id, _), _, _) => {
       before.services.get(service_id) is some(it) and before.is_member(it.owner_team_id, tx.user_id)
     })
+}
+
+// A service that another build let past the limit can still have its capabilities edited.
+pub fn capabilities_are_few(before: State, after: State) -> Bool {
+  after.capabilities.all_changes(before.capabilities, ((service_id, _), old_row, _) => {
+    old_row is not none or after.capabilities.count_under(service_id) <= most_capabilities
+  })
 }
 
 pub fn notice_only_grows(before: State, after: State) -> Bool {

@@ -130,6 +130,27 @@ test "only its owner changes a service" {
   expect broken_rule("ann", role: :admin, db => db.services.put("mailer", taken_over)) == rule
 }
 
+test "a service's capabilities are limited, though one that has too many can be edited" {
+  (count, rule) = each(
+    (199, ""),
+    (200, "a service's capabilities are limited"),
+    (201, "a service's capabilities are limited"),
+  )
+  var full = sample()
+  for n in 1..count {
+    full.capabilities.put(("mailer", "{n}"), Capability { name: "Old" })
+  }
+
+  for (id, expected) in [("new", rule), ("1", "")] {
+    expect broken_rule(
+      "olga",
+      before: full,
+      recorded_in: "mailer",
+      db => db.capabilities.put(("mailer", id), Capability { name: "New" }),
+    ) == expected
+  }
+}
+
 test "notice is never shortened" {
   expect broken_rule("olga", recorded_in: "mailer", db => db.services.put("mailer", Service {
     ..mailer(),

@@ -105,6 +105,9 @@ pub State is saved_state.Stored {
     )
     proved require kept_owners
 
+    kept_few = tx.keeps_rule("a service's capabilities are limited", rules.capabilities_are_few(before, after))
+    proved require kept_few
+
     kept_promise =
       tx.keeps_rule("notice is never shortened", rules.notice_only_grows(before, after))
     proved require kept_promise
