@@ -34,6 +34,7 @@
 - Lengthening the notice moves every team's deadline, even one that has passed.
 - Withdrawing a replacement takes away the deadline of each team that needs it. Their notice starts again in full when another is recorded.
 - Correcting a replacement's name or link moves no deadline, and nor does an estimate of when one is expected.
+- A service lists up to 200 capabilities.
 - A team ticks at least one capability, and doesn't register with its own service.
 - A team may say that it has moved while it's still waiting. Until the shutdown it may take that back, which gives it no extra days.
 - A shutdown that would cut off teams whose notice is over names them first, and is refused if they've changed since.

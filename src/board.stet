@@ -68,6 +68,16 @@ pub fn board(db: State, user: User, id: Str, today: Moment) -> Board {
   }
 }
 
+// These are the clocks of the user's own teams, without the cost of the whole board.
+pub fn own_clocks(db: State, user: User, service_id: Str, now: Moment) -> List<TeamClock> {
+  service = services.shown(db, user, service_id, access.service(db, user, service_id))
+  listed = capabilities.list(db, user, service_id)
+  access.registrations(db, user, service_id)
+    .filter(((id, _)) => access.speaks_for(db, user, id))
+    .map(((id, saved)) => team_clock(db, user, service, listed, now, id, saved))
+    .sorted_by(team => names.sort_key(team.name))
+}
+
 fn team_clocks(
   db: State,
   user: User,

@@ -7,7 +7,7 @@ import ./history
 import ./names
 import ./promises
 import ./references
-import ./rows { Description, Link, Name }
+import ./rows { Description, Link, Name, most_capabilities }
 import ./state { State }
 
 // What an owner types about a capability, and about its replacement. Neither has the time of
@@ -49,6 +49,10 @@ export mutation add(
   details: Details,
 ) -> Text {
   _ = access.own_service(db, user, service_id)
+  if db.capabilities.count_under(service_id) >= most_capabilities {
+    fail calls.invalid("A service can list up to {most_capabilities} capabilities.")
+  }
+
   Details { name, description, expected_on } = details
   id = tx.new_id()
   check_name(db, user, service_id, id, name)

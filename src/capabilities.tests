@@ -73,6 +73,18 @@ test "a replacement is recorded once, even if the server crashes or its disk fai
   })
 }
 
+test "a service can list 200 capabilities, and is told why it can't list more" with scenarios {
+  set_time_limit(2m)
+  play(() => {
+    mailer = announced()
+    for number in 1..=201 {
+      expect refusal(mailer.owner.client, Server.capabilities.add(mailer.id, Details {
+        name: "{number}",
+      })) == if number <= 200 { "" } else { "A service can list up to 200 capabilities." }
+    }
+  })
+}
+
 // ## Through the page
 
 test "an owner lists a capability, gives an estimate that passes, and removes it"

@@ -22,12 +22,7 @@ pub fn send_letters() {
 
   // With a time limit here, the queue would give up at once on a letter that the relay refuses.
   options = jobs.Options { give_up: :not_ever }
-  Outbox {}.run_calls(
-    database,
-    :one_peer,
-    job => send(mailer, site_url, job),
-    options: options,
-  )
+  Outbox {}.run_calls(database, :one_peer, job => send(mailer, site_url, job), options: options)
 }
 
 // A team's notice runs whether or not it has heard, so keep trying for as long as any can last.

@@ -2,10 +2,12 @@
 import server/backend { Now, User }
 import ../share/notice { Outlook }
 import ./access
-import ./board { Board, Holdup, TeamClock, TeamName }
+import ./board { Holdup, TeamClock, TeamName }
+import ./clocks
 import ./membership
 import ./names
 import ./promises
+import ./rows { Service }
 import ./state { State }
 
 // `clocks` are those of the user's teams that have yet to move. `owed` has the replacements that
@@ -36,16 +38,7 @@ pub data Progress {
 
 export query mine(user: User, db: State, now: Now) -> Overview {
   claim if succeeds {
-    every it in result.services {
-      db.services.row(it.id) is some(saved)
-        and promises.is_outlook(
-          db,
-          it.id,
-          saved.notice_days,
-          saved.shut_down_at else now,
-          it.outlook,
-        )
-    }
+    every it in result.services { promises.is_progress(db, now, it) }
   }
 
   // Everyone loads this screen, so it mustn't pay for the whole board of someone else's service.
@@ -53,14 +46,19 @@ export query mine(user: User, db: State, now: Now) -> Overview {
     db.services.row(id) is some(saved) and db.is_member(saved.owner_team_id, user.id)
   }
 
-  boards = access.services(db, user).map(((id, _)) => board.board(db, user, id, now))
-  open = boards.filter(it => it.service.shut_down_at is none)
+  services = access.services(db, user)
+  open = services.filter(((_, saved)) => saved.shut_down_at is none)
   Overview {
     now,
     my_teams: my_teams(db, user),
-    clocks: open.flat_map(my_clocks).sorted_by(it => board.urgency(it.clock.standing)),
-    owed: open.flat_map(owed).sorted_by(it => -it.holdup.holds.size),
-    services: boards.map(progress)
+    clocks: open
+      .flat_map(((id, saved)) => my_clocks(db, user, id, saved, now))
+      .sorted_by(it => board.urgency(it.clock.standing)),
+    owed: open
+      .flat_map(((id, saved)) => owed(db, user, id, saved, now))
+      .sorted_by(it => -it.holdup.holds.size),
+    services: services
+      .map(((id, saved)) => progress(db, user, id, saved, now))
       .sorted_by(it => (it.shut_down_at is not none, names.sort_key(it.name))),
   }
 }
@@ -72,26 +70,32 @@ fn my_teams(db: State, user: User) -> List<MyTeam> {
   })
 }
 
-fn my_clocks(shown: Board) -> List<MyClock> {
-  remaining = shown.teams.filter(team => team.is_mine and team.standing is not :moved(_))
-  remaining.map(clock => MyClock { service: shown.service.details.name, clock })
+fn my_clocks(db: State, user: User, id: Str, saved: Service, now: Moment) -> List<MyClock> {
+  remaining = board.own_clocks(db, user, id, now).filter(team => team.standing is not :moved(_))
+  remaining.map(clock => MyClock { service: saved.name, clock })
 }
 
-fn owed(shown: Board) -> List<Owed> {
-  if not shown.service.may_edit { return [] }
-  shown.holdups.map(holdup => Owed { service: shown.service.details.name, holdup })
+fn owed(db: State, user: User, id: Str, saved: Service, now: Moment) -> List<Owed> {
+  if not access.may_edit(db, user, saved) { return [] }
+  board.board(db, user, id, now).holdups.map(holdup => Owed { service: saved.name, holdup })
 }
 
-fn progress(shown: Board) -> Progress {
+fn progress(db: State, user: User, id: Str, saved: Service, today: Moment) -> Progress {
+  proved require db.services.row(id) == saved
+  claim if succeeds { promises.is_progress(db, today, result) }
+
+  now = saved.shut_down_at else today
+  standings = access.registrations(db, user, id)
+    .map(((_, team)) => clocks.standing(db, id, saved.notice_days, team, now))
   Progress {
-    id: shown.service.id,
-    name: shown.service.details.name,
-    owner: shown.service.owner,
-    notice_days: shown.service.details.notice_days,
-    outlook: shown.outlook,
-    shut_down_at: shown.service.shut_down_at,
-    team_count: shown.teams.size,
-    moved_count: shown.teams.count(team => team.standing is :moved(_)),
-    waiting_count: shown.teams.count(team => team.standing is :waiting),
+    id,
+    name: saved.name,
+    owner: access.team(db, user, saved.owner_team_id).name,
+    notice_days: saved.notice_days,
+    outlook: clocks.outlook(db, id, saved.notice_days, now),
+    shut_down_at: saved.shut_down_at,
+    team_count: standings.size,
+    moved_count: standings.count(it => it is :moved(_)),
+    waiting_count: standings.count(it => it is :waiting),
   }
 }

@@ -3,6 +3,7 @@
 import ../share/notice { NoticeDays, Outlook, Standing }
 import ./board { Board, Holdup, TeamClock }
 import ./capabilities { Capability }
+import ./overview { Progress }
 import ./rows { Registration }
 import ./rules
 import ./state { State }
@@ -186,4 +187,9 @@ pub spec fn is_board(db: State, service_id: Str, today: Moment, shown: Board) ->
     and are_capabilities(db, service_id, shown.capabilities)
     and are_holdups(db, service_id, shown.teams, shown.holdups)
     and every holdup in shown.holdups { shown.capabilities.has(holdup.capability) }
+}
+
+pub spec fn is_progress(db: State, today: Moment, shown: Progress) -> Bool {
+  service = db.services.row(shown.id) else return false
+  is_outlook(db, shown.id, service.notice_days, service.shut_down_at else today, shown.outlook)
 }

@@ -105,7 +105,10 @@ pub State is saved_state.Stored {
     )
     proved require kept_owners
 
-    kept_few = tx.keeps_rule("a service's capabilities are limited", rules.capabilities_are_few(before, after))
+    kept_few = tx.keeps_rule(
+      "a service's capabilities are limited",
+      rules.capabilities_are_few(before, after),
+    )
     proved require kept_few
 
     kept_promise =
