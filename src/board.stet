@@ -70,6 +70,14 @@ pub fn board(db: State, user: User, id: Str, today: Moment) -> Board {
 
 // These are the clocks of the user's own teams, without the cost of the whole board.
 pub fn own_clocks(db: State, user: User, service_id: Str, now: Moment) -> List<TeamClock> {
+  claim if succeeds {
+    every clock in result {
+      db.services.row(service_id) is some(saved)
+        and db.registrations.row((service_id, clock.id)) is some(team)
+        and promises.is_standing(db, service_id, saved.notice_days, team, now, clock.standing)
+    }
+  }
+
   service = services.shown(db, user, service_id, access.service(db, user, service_id))
   listed = capabilities.list(db, user, service_id)
   access.registrations(db, user, service_id)

@@ -32,6 +32,9 @@ pub fn is_told(db: State, key: (Text, Text)) -> Bool {
 pub fn tell_teams(edit db: State, edit tx: Tx, service_id: Str) {
   claim identical(db, State { ..old db, told: db.told })
   claim every team_id: Text { is_told(db, (service_id, team_id)) }
+  claim every other: (Text, Text) {
+    if other.0 != service_id { db.told.row(other) == (old db).told.row(other) }
+  }
 
   service = db.services.get(service_id) else return
   is_shut_down = service.shut_down_at is not none
@@ -86,6 +89,7 @@ fn is_remaining(db: State, key: (Text, Text)) -> Bool {
 fn tell(edit db: State, edit tx: Tx, key: (Text, Text), deadline: Moment?) {
   claim identical(db, State { ..old db, told: db.told })
   claim db.told.differs_only_at((old db).told, key) and db.told.row(key)?.deadline == deadline
+  claim write_to(key: key) called
 
   write_to(db, edit tx, key)
   end = deadline else return db.told.remove(key)
@@ -94,12 +98,18 @@ fn tell(edit db: State, edit tx: Tx, key: (Text, Text), deadline: Moment?) {
 }
 
 fn write_to(db: State, edit tx: Tx, key: (Text, Text)) {
+  claim db.teams.row(key.1) is some(found) and every id in found.member_ids {
+    queue(letter: Letter { user_id: id, service_id: key.0, team_id: key.1 }) called
+  }
+
   (service_id, team_id) = key
   team = db.teams.get(team_id) else panic("a registration has a team")
-  for user_id in team.member_ids {
-    // One that's still waiting would say the same, so this takes its place.
-    slot: Text = "{service_id}/{team_id}/{user_id}"
-    Outbox {}.remove_for(edit tx, slot)
-    Outbox {}.add(edit tx, slot, Letter { user_id, service_id, team_id })
-  }
+  for user_id in team.member_ids { queue(edit tx, Letter { user_id, service_id, team_id }) }
+}
+
+// One that's still waiting would say the same, so this takes its place.
+fn queue(edit tx: Tx, letter: Letter) {
+  slot: Text = "{letter.service_id}/{letter.team_id}/{letter.user_id}"
+  Outbox {}.remove_for(edit tx, slot)
+  Outbox {}.add(edit tx, slot, letter)
 }

@@ -41,6 +41,14 @@ export query mine(user: User, db: State, now: Now) -> Overview {
     every it in result.services { promises.is_progress(db, now, it) }
   }
 
+  claim if succeeds {
+    result.services.size == db.services.count_in(:all) and every id: Text {
+      if db.services.row(id) is not none {
+        any it in result.services { it.id == id }
+      }
+    }
+  }
+
   // Everyone loads this screen, so it mustn't pay for the whole board of someone else's service.
   claim before board.board(_, _, id, _) {
     db.services.row(id) is some(saved) and db.is_member(saved.owner_team_id, user.id)
@@ -82,7 +90,7 @@ fn owed(db: State, user: User, id: Str, saved: Service, now: Moment) -> List<Owe
 
 fn progress(db: State, user: User, id: Str, saved: Service, today: Moment) -> Progress {
   proved require db.services.row(id) == saved
-  claim if succeeds { promises.is_progress(db, today, result) }
+  claim if succeeds { result.id == id and promises.is_progress(db, today, result) }
 
   now = saved.shut_down_at else today
   standings = access.registrations(db, user, id)

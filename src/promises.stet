@@ -84,7 +84,8 @@ spec fn is_clear(db: State, service_id: Str, days: NoticeDays, at: Moment) -> Bo
   }
 }
 
-// The team is shown under its own name, with its own ticks and its own standing.
+// The team is shown under its own name, with its own ticks and its own standing. Its buttons send
+// `registration` back, so that has to name the same team.
 pub spec fn is_clock(
   db: State,
   service_id: Str,
@@ -97,6 +98,8 @@ pub spec fn is_clock(
   missing = listed.filter(it => clock.registration.uses.has(it.id) and it.replacement is none)
   db.teams.row(clock.id) is some(named)
     and clock.name == named.name
+    and clock.registration.service_id == service_id
+    and clock.registration.team_id == clock.id
     and clock.registration.uses == team.uses
     and is_standing(db, service_id, days, team, now, clock.standing)
     and clock.waiting_for == missing.map(it => Text(it.details.name))
@@ -191,5 +194,13 @@ pub spec fn is_board(db: State, service_id: Str, today: Moment, shown: Board) ->
 
 pub spec fn is_progress(db: State, today: Moment, shown: Progress) -> Bool {
   service = db.services.row(shown.id) else return false
-  is_outlook(db, shown.id, service.notice_days, service.shut_down_at else today, shown.outlook)
+  shown.name == service.name
+    and shown.notice_days == service.notice_days
+    and is_outlook(
+      db,
+      shown.id,
+      service.notice_days,
+      service.shut_down_at else today,
+      shown.outlook,
+    )
 }

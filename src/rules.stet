@@ -152,9 +152,13 @@ fn is_recorded(before: State, after: State, service_id: Str) -> Bool {
     or not after.services.has(service_id)
 }
 
-// Whatever can move a team's deadline leaves that team told of the one that it now has.
+// Whatever can move a team's deadline leaves that team told of the one that it now has. Its
+// reminders hang on that row, so nothing else may remove it or change its deadline.
 pub fn teams_are_told(before: State, after: State) -> Bool {
   after.registrations.all_changes(before.registrations, (key, _, _) => letters.is_told(after, key))
+    and after.told.all_changes(before.told, (key, was, now) => {
+      was?.deadline == now?.deadline or letters.is_told(after, key)
+    })
     and after.capabilities.all_changes(before.capabilities, ((id, _), was, now) => {
       was?.replacement?.arrived_at == now?.replacement?.arrived_at or are_all_told(after, id)
     })

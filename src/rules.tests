@@ -301,4 +301,6 @@ test "a team is told when its deadline changes" {
     db.registrations.remove(("mailer", "billing"))
     note_quietly(edit db, "ann")
   }) == rule
+
+  expect broken_rule("", db => db.told.remove(("mailer", "billing"))) == rule
 }
