@@ -4,6 +4,7 @@ import test_tabs { css }
 import server/scenarios { becomes_true }
 import ./account { joined, signed_in }
 import ./main { play }
+import ./people
 import ./scenes { lead, refusal, teammate }
 import ./teams
 
@@ -69,5 +70,16 @@ test "when the last two members leave at once, one has to stay" with scenarios {
       tasks.map_index(2, i => both[i].post_call(Server.membership.remove(id, members[i].id)))
     expect replies.count(reply => reply.contains("last member")) == 1
     expect ann.client.send(Server.membership.roster(id)).members.size == 1
+  })
+}
+
+test "the last member who can sign in can't leave" with scenarios {
+  play(() => {
+    ann = lead("ann", "Billing")
+    _ = teammate(ann, "bo")
+    members = ann.client.send(Server.membership.roster(ann.team_id)).members
+    signed_in("admin").send(Server.people.set_disabled(members[1].id, true))
+    expect refusal(ann.client, Server.membership.remove(ann.team_id, members[0].id))
+      == "You're the team's last member who can sign in. Let someone else in before you leave."
   })
 }
