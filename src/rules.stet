@@ -10,6 +10,14 @@ pub fn members_run_teams(before: State, after: State, tx: Tx) -> Bool {
   after.teams.all_old_rows(before.teams, team => team.member_ids.has(tx.user_id))
 }
 
+// Nobody else can speak for a team or let anyone into it, so one that's abandoned stays so.
+pub fn no_team_is_abandoned(before: State, after: State, tx: Tx) -> Bool {
+  after.teams.all_changes(before.teams, (_, _, new_row) => {
+    team = new_row else return true
+    team.member_ids.any(id => id == tx.user_id or tx.members.get(id)?.disabled == false)
+  })
+}
+
 // A request lets someone in just once, so nobody who has left can be put back with their old one.
 pub fn people_choose_their_teams(before: State, after: State, tx: Tx) -> Bool {
   after.teams.all_changes(before.teams, (team_id, old_row, new_row) => {

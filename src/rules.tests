@@ -87,6 +87,14 @@ test "only its members change a team" {
   expect broken_rule("olga", db => db.teams.remove("billing")) == rule
 }
 
+test "a team is left with someone who can sign in" {
+  var pair = sample()
+  set_members(edit pair, "billing", ["ann", "gone"])
+  expect broken_rule("ann", before: pair, db => set_members(edit db, "billing", ["ann"])) == ""
+  expect broken_rule("ann", before: pair, db => set_members(edit db, "billing", ["gone"]))
+    == "a team is left with someone who can sign in"
+}
+
 test "nobody is put in a team without asking" {
   rule = "nobody is put in a team without asking"
   expect broken_rule("ann", let_olga_in) == rule
