@@ -13,6 +13,7 @@
 - Anyone signed in sees every service, team, deadline and history, and may start a team or ask to join one.
 - Only a team's members change the team or let someone into it. Only they see who has asked to join, with that person's email address.
 - Nobody is put in a team that they didn't start or ask to join.
+- Nobody can leave a team unless someone who can sign in stays in it.
 - A service is owned by a team. Only its members change the service, list its capabilities, record replacements and shut it down.
 - Only a team's own members say what it uses, or that it has moved. Neither the service's owner nor an admin can.
 - Staff and admins manage accounts, and have no other powers.
@@ -39,7 +40,7 @@
 - A team may say that it has moved while it's still waiting. Until the shutdown it may take that back, which gives it no extra days.
 - A shutdown that would cut off teams whose notice is over names them first, and is refused if they've changed since.
 - A capability can be removed only while no team has it ticked, and a service deleted only while no team is registered. Teams that have moved count.
-- A person may be in several teams, and any member may remove another. The last member can't leave, but can disband a team that owns no service and is registered with none.
+- A person may be in several teams, and any member may remove another. The last member can disband a team that owns no service and is registered with none.
 - No two teams share a name, nor two services, nor two capabilities of one service. Case is ignored.
 - A remaining team's members are mailed when it gains, changes or loses a deadline, seven days and one day before that, and at the shutdown.
 - A letter waits for as long as the mail relay is down or refuses it, up to two years, and says what's true when it's sent. A newer one to the same person about the same clock takes its place. It's dropped if its reader has since left the team or been disabled, or if the team has moved.

@@ -78,11 +78,13 @@ fn close_request(edit db: State, team_id: Str, person_id: Str) {
 }
 
 // A member leaves by removing themselves.
-export mutation remove(user: User, edit db: State, team_id: Text, person_id: Text) {
+export mutation remove(user: User, edit db: State, edit tx: Tx, team_id: Text, person_id: Text) {
   team = access.own_team(db, user, team_id)
   member_ids = team.member_ids.filter(id => id != person_id)
-  if member_ids.is_empty() {
-    fail calls.invalid("You're the team's last member. Let someone else in before you leave.")
+  if not member_ids.any(id => id == user.id or tx.members.get(id)?.disabled == false) {
+    fail calls.invalid(
+      "You're the team's last member who can sign in. Let someone else in before you leave."
+    )
   }
 
   db.teams.put(team_id, Team { ..team, member_ids })
