@@ -28,3 +28,10 @@ test "nothing can be renamed to a name that's in use, though its own can change 
     }
   })
 }
+
+test "a name is in use if it only differs by a second space" with scenarios {
+  play(() => {
+    ann = lead("ann", "Big Data").client
+    expect refusal(ann, Server.teams.create("Big  Data")) == "That name is already in use."
+  })
+}
