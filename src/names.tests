@@ -3,7 +3,7 @@ import server/scenarios
 import ./capabilities
 import ./main { play }
 import ./rows { Name }
-import ./scenes { lead, listed, refusal }
+import ./scenes { Lead, announced, lead, listed, refusal }
 import ./services
 import ./teams
 
@@ -33,5 +33,45 @@ test "a name is in use if it only differs by a second space" with scenarios {
   play(() => {
     ann = lead("ann", "Big Data").client
     expect refusal(ann, Server.teams.create("Big  Data")) == "That name is already in use."
+  })
+}
+
+// A page draws each of these as one space, and none of the marks at all.
+const gaps: [Str] = [" ", "  ", "\u{a0}", "\u{2009}", "\u{202f}", " \u{200b} "]
+
+const marks: [Str] = [
+  "",
+  "\u{ad}",
+  "\u{200b}",
+  "\u{200d}",
+  "\u{200e}",
+  "\u{2060}",
+  "\u{fe0f}",
+  "\u{feff}",
+]
+
+type Place = Int where 0 <= it <= 3
+
+test "no team, service or capability gets a name that's drawn like another's" (
+  gap: u8,
+  mark: u8,
+  at: Place,
+) with scenarios {
+  disguised: Text =
+    "{"Old"[..at]}{marks[Int(mark) % marks.size]}{"Old"[at..]}{gaps[Int(gap) % gaps.size]}mail"
+  play(() => {
+    mailer = announced()
+    Lead { client, team_id } = mailer.owner
+    for (name, expected) in [
+      ("Old mail", ""),
+      (disguised[..], "That name is already in use."),
+      ("Oldmail", ""),
+    ] {
+      expect refusal(client, Server.teams.create(name)) == expected
+      expect refusal(client, Server.services.announce(team_id, services.Details { name }))
+        == expected
+      expect refusal(client, Server.capabilities.add(mailer.id, capabilities.Details { name }))
+        == expected
+    }
   })
 }
