@@ -41,6 +41,6 @@
 - A shutdown that would cut off teams whose notice is over names them first, and is refused if they've changed since.
 - A capability can be removed only while no team has it ticked, and a service deleted only while no team is registered. Teams that have moved count.
 - A person may be in several teams, and any member may remove another. The last member can disband a team that owns no service and is registered with none.
-- No two teams share a name, nor two services, nor two capabilities of one service. Case is ignored.
+- No two teams share a name, nor two services, nor two capabilities of one service. Case, spacing between words and invisible characters are ignored.
 - A remaining team's members are mailed when it gains, changes or loses a deadline, seven days and one day before that, and at the shutdown.
 - A letter waits for as long as the mail relay is down or refuses it, up to two years, and says what's true when it's sent. A newer one to the same person about the same clock takes its place. It's dropped if its reader has since left the team or been disabled, or if the team has moved.

@@ -87,8 +87,8 @@ export mutation update(
 }
 
 fn check_name(db: State, user: User, service_id: Str, id: Str, name: Str) {
-  others = access.capabilities(db, user, service_id).filter(((other_id, _)) => other_id != id)
-  names.check_unused(name, others.map(((_, capability)) => Text(capability.name)))
+  saved = access.capabilities(db, user, service_id)
+  names.check_unused(id, name, saved.map(((key, capability)) => (key, Text(capability.name))))
 }
 
 export mutation remove(user: User, edit db: State, edit tx: Tx, seen: Seen<Capability>) {

@@ -2,11 +2,18 @@
 import calls
 import unicode
 
-pub fn check_unused(name: Str, taken: [Text]) {
-  if taken.any(other => sort_key(other) == sort_key(name)) {
+// `saved` has the id and the name of each of that kind. One may always keep the name that it has,
+// so that two which another build told apart can still be edited.
+pub fn check_unused(id: Str, name: Str, saved: [(Text, Text)]) {
+  wanted = sort_key(name)
+  holders = saved.filter(((_, other)) => sort_key(other) == wanted).map(((holder, _)) => holder)
+  if not holders.is_empty() and not holders.has(id) {
     fail calls.invalid("That name is already in use.", field: "name")
   }
 }
 
-// This ignores case, and any spaces around the name.
-pub fn sort_key(name: Str) -> Text { unicode.name_key(name) }
+// This ignores case, how the words are spaced, and any characters that can't be seen.
+pub fn sort_key(name: Str) -> Text {
+  visible = unicode.split_where(name, unicode.is_default_ignorable).join("")
+  unicode.name_key(unicode.words(visible).join(" "))
+}

@@ -75,3 +75,9 @@ test "no team, service or capability gets a name that's drawn like another's" (
     }
   })
 }
+
+test "two names that are already alike can each be kept, but not taken by a third" {
+  saved: List<(Text, Text)> = [("a", "Big Data"), ("b", "Big  Data"), ("c", "Search")]
+  check_unused(each("a", "b"), "Big  Data", saved)
+  expect check_unused(each("c", "new"), "Big  Data", saved) fails e and e.kind is :invalid
+}

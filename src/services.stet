@@ -108,6 +108,6 @@ export mutation delete(user: User, edit db: State, id: Text) {
 }
 
 fn check_name(db: State, id: Str, name: Str) {
-  others = db.services.all().to_list().filter(((other_id, _)) => other_id != id)
-  names.check_unused(name, others.map(((_, service)) => Text(service.name)))
+  saved = db.services.all().to_list()
+  names.check_unused(id, name, saved.map(((key, service)) => (key, Text(service.name))))
 }

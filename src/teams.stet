@@ -55,6 +55,6 @@ export mutation disband(user: User, edit db: State, id: Text) {
 }
 
 fn check_name(db: State, id: Str, name: Str) {
-  others = db.teams.all().to_list().filter(((other_id, _)) => other_id != id)
-  names.check_unused(name, others.map(((_, team)) => Text(team.name)))
+  saved = db.teams.all().to_list()
+  names.check_unused(id, name, saved.map(((key, team)) => (key, Text(team.name))))
 }
