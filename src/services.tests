@@ -1,7 +1,8 @@
 import test_tabs { css }
 import server/scenarios
+import ./capabilities
 import ./main { play }
-import ./scenes { announced, lead, refusal }
+import ./scenes { announced, lead, refusal, teammate }
 import ./teams
 import ./board
 
@@ -46,6 +47,21 @@ test "a team can disband only once it has deleted its service" with scenarios, t
     tab.click("Delete the service")
     tab.click("Delete")
     expect tab.address() == "/" and refusal(mailer.owner.client, disband) == ""
+  })
+}
+
+test "a service isn't deleted along with capabilities that the owner hasn't seen"
+    with scenarios, test_tabs {
+  play(() => {
+    mailer = announced()
+    (bo, tab) = (teammate(mailer.owner, "bo").client, mailer.open_as(mailer.owner))
+    for target in ["Manage the service", "Delete the service"] { tab.click(target) }
+    _ = bo.send(Server.capabilities.add(mailer.id, capabilities.Details { name: "Send" }))
+    tab.click("Delete")
+    expect refusal(bo, Server.board.one(mailer.id)) == ""
+
+    for target in ["Manage the service", "Delete the service", "Delete"] { tab.click(target) }
+    expect tab.address() == "/"
   })
 }
 
