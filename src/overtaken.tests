@@ -1,0 +1,72 @@
+// Someone has a dialog open when another person changes what it's about.
+import calls { Edit }
+import test_tabs
+import server/scenarios { wait }
+import ./capabilities { Details, Directions }
+import ./main { play }
+import ./scenes { Lead, Retiring, lead, listed }
+
+type Change = list_more | describe | replace | correct | lengthen | tick_more
+
+fn Change.make(self, mailer: Retiring, ann: Lead) {
+  (olga, send) = (copy mailer.owner.client, mailer.capability("Send"))
+  match self {
+    :list_more => _ = olga.send(Server.capabilities.add(mailer.id, Details { name: "Queue" }))
+    :describe => {
+      change = Edit.of(send.details, Details { ..send.details, description: "One at a time" })
+      _ = olga.send(Server.capabilities.update(mailer.id, send.id, change))
+    }
+    :replace => mailer.replace("Bounces")
+    :correct => {
+      change = Edit.of(Directions { name: "New Send" }, Directions { name: "Courier" })
+      _ = olga.send(Server.capabilities.correct_replacement(mailer.id, send.id, change))
+    }
+    :lengthen => mailer.lengthen(15)
+    :tick_more => mailer.change_uses(ann, ["Send", "Bounces"])
+  }
+}
+
+// ## Decisions
+
+// The last of `presses` confirms it.
+table Decision | is_owners: Bool | presses: Str {
+  delete       | true            | "Manage the service, Delete the service, Delete"
+  remove       | true            | "Capabilities, More for Send, Remove the capability, Remove"
+  withdraw     | true            | "Capabilities, More for Send, Withdraw the replacement, Withdraw"
+  unregister   | false           | "More for Billing, We never used this, Take us off"
+}
+
+// Whether going ahead would erase what that change saved.
+table Decision.erases(self, change: Change) -> Bool {
+  :delete     | :list_more or :describe or :replace or :correct or :lengthen => true
+  :remove     | :describe or :correct => true
+  :withdraw   | :correct              => true
+  :unregister | :tick_more            => true
+  _           | _                     => false
+}
+
+test "no decision erases what was saved after it was asked about" with scenarios, test_tabs {
+  decision = Decision.all[each(0..Decision.all.size)]
+  changes = Change.all.filter(it => decision.erases(it))
+  (change, has_page_heard) = (changes[each(0..changes.size)], each(false, true))
+  play(() => {
+    (mailer, ann) = (listed(), lead("ann", "Billing"))
+    mailer.replace("Send")
+    if not decision.is_owners { mailer.register(ann, ["Send"]) }
+    tab = mailer.open_as(if decision.is_owners { mailer.owner } else { ann })
+    presses = decision.presses.split_text(", ").list()
+    confirm = presses.last() else never
+    for target in presses[..presses.size - 1] { tab.click(target) }
+    if not has_page_heard {
+      tab.set_network(:late_request(5s))
+      tab.click(confirm)
+    }
+
+    change.make(mailer, ann)
+    saved = scenarios.stored_rows("history")
+    wait(15s)
+    if has_page_heard { tab.click(confirm) }
+    expect scenarios.stored_rows("history") == saved
+    expect tab.screen().contains("changed")
+  })
+}
