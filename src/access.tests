@@ -127,6 +127,10 @@ fn use_everything(name: Str, user: TestClient) {
   list_a_capability(name, service)
   register_and_move(name, service, customer)
 
+  mistake =
+    user.send(Server.services.announce(owner.team_id, services.Details { name: "Wrong {name}" }))
+  user.send(Retiring { id: mistake, owner }.deleting())
+
   unused =
     user.send(Server.services.announce(owner.team_id, services.Details { name: "Old {name}" }))
   user.send(Retiring { id: unused, owner }.shutting_down())

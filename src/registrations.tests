@@ -6,7 +6,6 @@ import ./capabilities
 import ./main { play }
 import ./membership
 import ./scenes { lead, listed, midway, refusal, teammate }
-import ./services
 import ./teams
 
 test "neither the owner, an admin nor a former member can speak for a team" with scenarios {
@@ -87,7 +86,7 @@ test "nothing that a registration rests on can be removed" with scenarios {
       mailer.owner.client,
       Server.capabilities.remove(Seen.of(mailer.capability("Send"))),
     ) == "A team has ticked this capability, so it can't be removed."
-    expect refusal(mailer.owner.client, Server.services.delete(mailer.id))
+    expect refusal(mailer.owner.client, mailer.deleting())
       == "A team has registered with this service, so it can't be deleted."
     expect refusal(ann.client, Server.teams.disband(ann.team_id))
       == "The team is registered with a service, so it can't be disbanded."

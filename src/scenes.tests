@@ -104,6 +104,15 @@ pub fn Retiring.shutting_down(self, cut_off: [Lead] = []) -> ExportCall<()> {
   Server.shutdown.shut_down(@id, Seen.of(cut_off.map(it => it.team_id)))
 }
 
+pub fn Retiring.deleting(self) -> ExportCall<()> {
+  shown = @board()
+  Server.services.delete(Seen.of(services.Announcement {
+    id: @id,
+    details: shown.service.details,
+    capabilities: shown.capabilities,
+  }))
+}
+
 pub fn Retiring.open_as(self, person: Lead) -> BrowserTab {
   person.client.open_tab("/services/{@id}")
 }

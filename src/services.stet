@@ -1,8 +1,9 @@
 // The services that are being retired, and the notice that each one promises.
-import calls { Edit }
+import calls { Edit, Seen }
 import server/backend { Tx, User }
 import ../share/notice { NoticeDays, in_days }
 import ./access
+import ./capabilities { Capability }
 import ./history
 import ./names
 import ./rows { Description, Name }
@@ -95,13 +96,18 @@ export mutation update(
   details
 }
 
+// All that an owner has entered about a service.
+pub data Announcement { id: Text, details: Details, capabilities: List<Capability> }
+
 // This is for a service that was announced by mistake.
-export mutation delete(user: User, edit db: State, id: Text) {
-  _ = access.own_service(db, user, id)
+export mutation delete(user: User, edit db: State, seen: Seen<Announcement>) {
+  id = seen.value.id
+  details = details_of(access.own_service(db, user, id))
   if db.registrations.count_under(id) > 0 {
     fail calls.invalid("A team has registered with this service, so it can't be deleted.")
   }
 
+  seen.check_unchanged(Announcement { id, details, capabilities: capabilities.list(db, user, id) })
   db.services.remove(id)
   _ = db.capabilities.remove_range(:under(id))
   _ = db.history.remove_range(:under(id))

@@ -73,7 +73,7 @@ test "nobody else can change a service, or announce one for its team" with scena
     refused = "Only the team that owns this service can do this."
     expect refusal(ann.client, Server.services.update(mailer.id, Edit.of(details, details)))
       == refused
-    expect refusal(ann.client, Server.services.delete(mailer.id)) == refused
+    expect refusal(ann.client, mailer.deleting()) == refused
     expect refusal(ann.client, Server.services.announce(mailer.owner.team_id, details))
       == "Only that team's members can do this."
     expect refusal(ann.client, Server.services.announce(ann.team_id, details))

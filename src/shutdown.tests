@@ -6,7 +6,6 @@ import ./capabilities
 import ./main { play }
 import ./registrations
 import ./scenes { lead, listed, midway, refusal }
-import ./services
 
 test "a shutdown is refused until the last notice is over, and says who is in the way"
     with scenarios {
@@ -54,7 +53,7 @@ test "nothing changes after a shutdown" with scenarios {
         Server.registrations.take_back_move(Seen.of(mailer.board().teams[0].registration)),
       ),
       refusal(olga, Server.capabilities.remove(Seen.of(mailer.capability("Bounces")))),
-      refusal(olga, Server.services.delete(mailer.id)),
+      refusal(olga, mailer.deleting()),
       refusal(olga, mailer.shutting_down()),
     ]
     expect refusals.all(message => message == "This service has already been shut down.")

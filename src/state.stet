@@ -81,7 +81,10 @@ pub State is saved_state.Stored {
       tx.keeps_rule("only its members change a team", rules.members_run_teams(before, after, tx))
     proved require kept_teams
 
-    kept_someone = tx.keeps_rule("a team is left with someone who can sign in", rules.no_team_is_abandoned(before, after, tx))
+    kept_someone = tx.keeps_rule(
+      "a team is left with someone who can sign in",
+      rules.no_team_is_abandoned(before, after, tx),
+    )
     proved require kept_someone
 
     kept_choice = tx.keeps_rule(

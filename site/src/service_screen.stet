@@ -1,10 +1,12 @@
 // Everything about one service.
+import calls
 import icons { Icon }
 import router
 import widgets/dialog
 import widgets/menus
 import widgets/tabs
-import ../../src/services { Service }
+import ../../src/board { Board }
+import ../../src/services { Announcement }
 import ./capability_list { CapabilityList }
 import ./clock_table { ClockTable }
 import ./history_list { HistoryList }
@@ -15,7 +17,6 @@ import ./service_forms { EditServiceDialog }
 import ./shutdown_dialog { ShutdownButton }
 import ./summary { Summary }
 import ./words
-import ../../src/board
 
 table Part     | label: Str {
   teams        | "Deadlines"
@@ -38,7 +39,7 @@ view ServiceScreen(id: Text, edit show: Part = :teams) at "/services/{id}" in Sh
     </hgroup>
     if @service.may_edit {
       <ShutdownButton board={@board}/>
-      <OwnerMenu service={@service} may_delete={@board.teams.is_empty()}/>
+      <OwnerMenu board={@board}/>
     }
   </header>
   if not @service.details.description.is_blank() {
@@ -76,18 +77,25 @@ view ServiceScreen(id: Text, edit show: Part = :teams) at "/services/{id}" in Sh
   </div>
 }
 
-view OwnerMenu(service: Service, may_delete: Bool) {
+view OwnerMenu(board: Board) {
+  live service = board.service
+  live decision = calls.deciding_on(Announcement {
+    id: @service.id,
+    details: @service.details,
+    capabilities: board.capabilities,
+  })
+
   var is_editing = false
 
   action delete() {
     skip if running
 
     if await dialog.confirm(
-      "Delete {service.details.name}?",
+      "Delete {@service.details.name}?",
       accept: "Delete",
       is_destructive: true,
     ) {
-      await Server.services.delete(service.id)
+      await Server.services.delete(@decision.seen)
       router.replace("/")
     }
   }
@@ -95,11 +103,11 @@ view OwnerMenu(service: Service, may_delete: Bool) {
   <menus.Menu class="icon" aria-label="Manage the service">
     view label() { <Icon name={icons.ellipsis}/> }
     <menus.MenuItem on.click={@is_editing = true}>"Edit details or notice"</menus.MenuItem>
-    if may_delete {
+    if board.teams.is_empty() {
       <menus.MenuItem on.click={delete()}>"Delete the service"</menus.MenuItem>
     }
   </menus.Menu>
   if @is_editing {
-    <EditServiceDialog service={service} on.close={@is_editing = false}/>
+    <EditServiceDialog service={@service} on.close={@is_editing = false}/>
   }
 }
