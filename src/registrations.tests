@@ -189,6 +189,20 @@ test "a team registers despite a removed capability and a bad network" with scen
   })
 }
 
+test "someone who is ticking as a teammate registers keeps their ticks, and is told"
+    with scenarios, test_tabs {
+  play(() => {
+    (mailer, ann) = (listed(), lead("ann", "Billing"))
+    (bo, tab) = (teammate(ann, "bo"), mailer.open_as(ann))
+    for target in ["Tick what we use", "Bounces"] { tab.click(target) }
+    mailer.register(bo, ["Send"])
+    wait(15s)
+    expect tab.is_visible("What does Billing use?") and tab.is_checked("Bounces")
+    tab.click("Register")
+    expect tab.is_visible("Your team has already registered, so these ticks weren't saved.")
+  })
+}
+
 test "only someone with no team is sent to find one" with scenarios, test_tabs {
   play(() => {
     mailer = listed()
