@@ -1,12 +1,22 @@
 // Someone has a dialog open when another person changes what it's about.
 import calls { Edit }
-import test_tabs
+import test_tabs { css }
 import server/scenarios { wait }
 import ./capabilities { Details, Directions }
 import ./main { play }
+import ./registrations
 import ./scenes { Lead, Retiring, lead, listed }
 
-type Change = list_more | describe | replace | correct | lengthen | tick_more
+type Change =
+  | list_more
+  | describe
+  | replace
+  | correct
+  | withdraw
+  | lengthen
+  | register
+  | tick_more
+  | declare_moved
 
 fn Change.make(self, mailer: Retiring, ann: Lead) {
   (olga, send) = (copy mailer.owner.client, mailer.capability("Send"))
@@ -16,13 +26,16 @@ fn Change.make(self, mailer: Retiring, ann: Lead) {
       change = Edit.of(send.details, Details { ..send.details, description: "One at a time" })
       _ = olga.send(Server.capabilities.update(mailer.id, send.id, change))
     }
-    :replace => mailer.replace("Bounces")
+    :replace => for name in ["Templates", "Bounces"] { mailer.replace(name) }
     :correct => {
       change = Edit.of(Directions { name: "New Send" }, Directions { name: "Courier" })
       _ = olga.send(Server.capabilities.correct_replacement(mailer.id, send.id, change))
     }
+    :withdraw => mailer.withdraw("Send")
     :lengthen => mailer.lengthen(15)
+    :register => mailer.register(ann, ["Send"])
     :tick_more => mailer.change_uses(ann, ["Send", "Bounces"])
+    :declare_moved => ann.client.send(Server.registrations.declare_moved(mailer.seen_by(ann)))
   }
 }
 
@@ -68,5 +81,45 @@ test "no decision erases what was saved after it was asked about" with scenarios
     if has_page_heard { tab.click(confirm) }
     expect scenarios.stored_rows("history") == saved
     expect tab.screen().contains("changed")
+  })
+}
+
+// ## Forms
+
+// A form with no `field` has ticks.
+table Form      | field: Str            | presses: Str {
+  register      | ""                    | "Tick what we use"
+  change_uses   | ""                    | "More for Search, Change what we use"
+  service       | "Service name"        | "Manage the service, Edit details or notice"
+  capability    | "Name"                | "Capabilities, More for Send, Edit details or estimate"
+  record_held   | "What to use instead" | "Record replacement for Bounces"
+  record_listed | "What to use instead" | "Capabilities, Record replacement for Templates"
+  correct       | "What to use instead" | "Capabilities, More for Send, Correct the replacement"
+}
+
+test "each form keeps what's in it through everyone else's changes" with scenarios, test_tabs {
+  form = Form.all[each(0..Form.all.size)]
+  play(() => {
+    (mailer, ann, bo) = (listed(), lead("ann", "Billing"), lead("bo", "Search"))
+    mailer.replace("Send")
+    mailer.register(bo, ["Bounces"])
+    tab = mailer.open_as(match form {
+      :register => ann
+      :change_uses => bo
+      else => mailer.owner
+    })
+
+    for target in form.presses.split_text(", ") { tab.click(target) }
+    if form.field == "" { tab.click("Templates") } else { tab.type(form.field, "Typed") }
+    for change in Change.all {
+      change.make(mailer, if change is :register { ann } else { bo })
+      wait(15s)
+      expect tab.count(css("dialog form")) == 1
+      expect if form.field == "" {
+        tab.is_checked("Templates")
+      } else {
+        tab.value(form.field) == "Typed"
+      }
+    }
   })
 }
