@@ -52,22 +52,17 @@ pub view EditCapabilityDialog(capability: Capability, on.close) {
   </FormDialog>
 }
 
-pub view RecordButton(board: Board, capability: Capability) {
-  var is_open = false
-
+pub view RecordButton(capability: Capability, on.record) {
   <button
     class="small"
     aria-label="Record replacement for {capability.details.name}"
-    on.click={@is_open = true}
+    on.click={on.record()}
   >
     "Record replacement"
   </button>
-  if @is_open {
-    <RecordDialog board={board} capability={capability} on.close={@is_open = false}/>
-  }
 }
 
-view RecordDialog(board: Board, capability: Capability, on.close) {
+pub view RecordDialog(board: Board, capability: Capability, on.close) {
   live starting =
     board.holdups.filter(it => it.capability.id == capability.id).flat_map(it => it.would_start)
   var draft = Draft<Directions>.blank()

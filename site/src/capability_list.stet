@@ -5,13 +5,14 @@ import locale
 import widgets/dialog
 import widgets/menus
 import ../../src/board { Board }
-import ../../src/capabilities { Capability, Replacement }
+import ../../src/capabilities { Capability, Directions, Replacement }
 import ./capability_forms {
   AddCapabilityForm, CorrectionDialog, EditCapabilityDialog, RecordButton,
 }
 import ./words
 
-pub view CapabilityList(board: Board) {
+// `on.record` is given the id of the capability whose replacement is ready.
+pub view CapabilityList(board: Board, on.record: Text) {
   if board.capabilities.is_empty() {
     <p class="empty">
       if board.service.may_edit {
@@ -22,12 +23,14 @@ pub view CapabilityList(board: Board) {
     </p>
   }
   <ul id="capabilities" class="list">
-    for capability in board.capabilities { <CapabilityRow board={board} capability={capability}/> }
+    for capability in board.capabilities {
+      <CapabilityRow board={board} capability={capability} on.record={on.record(capability.id)}/>
+    }
   </ul>
   if board.service.may_edit { <AddCapabilityForm service_id={board.service.id}/> }
 }
 
-view CapabilityRow(board: Board, capability: Capability) {
+view CapabilityRow(board: Board, capability: Capability, on.record) {
   live ticked_by = board.teams.filter(team => team.registration.uses.has(capability.id))
   live users = @ticked_by.filter(team => team.standing is not :moved(_)).map(team => team.name)
   live is_replaced = capability.replacement is not none
@@ -50,7 +53,9 @@ view CapabilityRow(board: Board, capability: Capability) {
         <ReplacedBy replacement={replacement}/>
       } else {
         <Expected capability={capability} now={board.now}/>
-        if board.service.may_edit { <RecordButton board={board} capability={capability}/> }
+        if board.service.may_edit {
+          <RecordButton capability={capability} on.record={on.record()}/>
+        }
       }
       if board.service.may_edit {
         <CapabilityMenu capability={capability} may_remove={@ticked_by.is_empty()}/>
@@ -90,7 +95,9 @@ view CapabilityMenu(capability: Capability, may_remove: Bool) {
   live name = capability.details.name
   live decision = calls.deciding_on(capability)
   var is_editing = false
-  var is_correcting = false
+
+  // These stand in if the replacement is withdrawn while it's being corrected.
+  var correcting: Directions? = none
 
   action withdraw() {
     skip if running
@@ -117,8 +124,10 @@ view CapabilityMenu(capability: Capability, may_remove: Bool) {
   <menus.Menu class="more icon ghost" aria-label="More for {@name}">
     view label() { <Icon name={icons.ellipsis}/> }
     <menus.MenuItem on.click={@is_editing = true}>"Edit details or estimate"</menus.MenuItem>
-    if capability.replacement is not none {
-      <menus.MenuItem on.click={@is_correcting = true}>"Correct the replacement"</menus.MenuItem>
+    if capability.replacement is some(replacement) {
+      <menus.MenuItem on.click={@correcting = replacement.directions}>
+        "Correct the replacement"
+      </menus.MenuItem>
       <menus.MenuItem on.click={withdraw()}>"Withdraw the replacement"</menus.MenuItem>
     }
     if may_remove {
@@ -128,11 +137,11 @@ view CapabilityMenu(capability: Capability, may_remove: Bool) {
   if @is_editing {
     <EditCapabilityDialog capability={capability} on.close={@is_editing = false}/>
   }
-  if @is_correcting and capability.replacement is some(replacement) {
+  if @correcting is some(at_first) {
     <CorrectionDialog
       capability={capability}
-      directions={replacement.directions}
-      on.close={@is_correcting = false}
+      directions={capability.replacement?.directions else at_first}
+      on.close={@correcting = none}
     />
   }
 }

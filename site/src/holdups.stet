@@ -5,7 +5,7 @@ import ./capability_forms { RecordButton }
 import ./capability_list { Expected }
 import ./standing { StandingMark }
 
-pub view HoldupRow(board: Board, holdup: Holdup) {
+pub view HoldupRow(board: Board, holdup: Holdup, on.record) {
   <li class="entry">
     <StandingMark standing={:waiting}/>
     <div>
@@ -20,7 +20,7 @@ pub view HoldupRow(board: Board, holdup: Holdup) {
     <div class="row">
       <Expected capability={holdup.capability} now={board.now}/>
       if board.service.may_edit {
-        <RecordButton board={board} capability={holdup.capability}/>
+        <RecordButton capability={holdup.capability} on.record={on.record()}/>
       }
     </div>
   </li>

@@ -14,10 +14,18 @@ pub view MyClocks(board: Board) {
   live has_team =
     board.service.may_edit or not board.unregistered.is_empty() or board.teams.any(it => it.is_mine)
 
+  // This is kept here so that the ticks aren't lost if a teammate registers first.
+  var registering: TeamName? = none
+
   if not @has_team { <FindTeam/> }
   for team in board.teams if team.is_mine { <MyClock board={board} team={team}/> }
   if not board.capabilities.is_empty() {
-    for team in board.unregistered { <Invitation board={board} team={team}/> }
+    for team in board.unregistered {
+      <Invitation team={team} on.accept={@registering = team}/>
+    }
+  }
+  if @registering is some(team) {
+    <RegisterDialog board={board} team={team} on.close={@registering = none}/>
   }
 }
 
@@ -33,20 +41,15 @@ view FindTeam() {
   </div>
 }
 
-view Invitation(board: Board, team: TeamName) {
-  var is_ticking = false
-
+view Invitation(team: TeamName, on.accept) {
   <div class="my-clock">
     <span class="mark"><Icon name={icons.list_checks}/></span>
     <div class="words">
       <h2>"Does {team.name} use this?"</h2>
       <p>"Until you say so, nothing stops it from being shut down while you rely on it."</p>
     </div>
-    <button class="primary" on.click={@is_ticking = true}>"Tick what we use"</button>
+    <button class="primary" on.click={on.accept()}>"Tick what we use"</button>
   </div>
-  if @is_ticking {
-    <RegisterDialog board={board} team={team} on.close={@is_ticking = false}/>
-  }
 }
 
 view MyClock(board: Board, team: TeamClock) {

@@ -7,6 +7,7 @@ import widgets/menus
 import widgets/tabs
 import ../../src/board { Board }
 import ../../src/services { Announcement }
+import ./capability_forms { RecordDialog }
 import ./capability_list { CapabilityList }
 import ./clock_table { ClockTable }
 import ./history_list { HistoryList }
@@ -27,6 +28,10 @@ table Part     | label: Str {
 view ServiceScreen(id: Text, edit show: Part = :teams) at "/services/{id}" in Shell {
   live board = await Server.board.one(id)
   live service = @board.service
+
+  // The dialog belongs to the screen, since someone else's change can take away its button.
+  var recording_id: Text? = none
+  live recording = @board.capabilities.first_where(it => it.id == @recording_id)
 
   <title>{@service.details.name}</title>
   <header>
@@ -52,7 +57,11 @@ view ServiceScreen(id: Text, edit show: Part = :teams) at "/services/{id}" in Sh
       <h2>"Holding clocks still"</h2>
       <ul class="list">
         for holdup in @board.holdups key holdup.capability.id {
-          <HoldupRow board={@board} holdup={holdup}/>
+          <HoldupRow
+            board={@board}
+            holdup={holdup}
+            on.record={@recording_id = holdup.capability.id}
+          />
         }
       </ul>
     </section>
@@ -70,11 +79,14 @@ view ServiceScreen(id: Text, edit show: Part = :teams) at "/services/{id}" in Sh
     <tabs.Panel id="parts" class="stack">
       match @show {
         :teams => <ClockTable board={@board}/>
-        :capabilities => <CapabilityList board={@board}/>
+        :capabilities => <CapabilityList board={@board} on.record={@recording_id = value}/>
         :history => <HistoryList service_id={id}/>
       }
     </tabs.Panel>
   </div>
+  if @service.may_edit and @recording is some(capability) {
+    <RecordDialog board={@board} capability={capability} on.close={@recording_id = none}/>
+  }
 }
 
 view OwnerMenu(board: Board) {
