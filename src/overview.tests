@@ -2,7 +2,7 @@ import test_tabs { css }
 import server/scenarios { day, wait }
 import ./account { joined }
 import ./main { play }
-import ./scenes { midway, small_service }
+import ./scenes { lead, midway, small_service }
 
 test "the overview has each service's stage, and my clocks with the nearest first"
     with scenarios, test_tabs {
@@ -52,5 +52,18 @@ test "a newcomer is led to their team, which is told that they've asked" with sc
     tab = joined("ed").open_tab("/")
     for target in ["Find your team", "Billing", "Ask to join"] { tab.click(target) }
     expect scene.billing.client.open_tab("/").is_visible("1 person is asking to join Billing")
+  })
+}
+
+test "a service that can go at any time sorts before one that has to wait"
+    with scenarios, test_tabs {
+  play(() => {
+    (olga, ann) = (lead("olga", "Platform"), lead("ann", "Billing"))
+    (cache, _) = (small_service(olga, "Cache"), small_service(olga, "Crawler"))
+    cache.register(ann, ["Read"])
+    cache.replace("Read")
+    tab = ann.client.open_tab("/")
+    tab.click(css("th button", text: "Earliest shutdown"))
+    expect tab.texts(css(".earliest")) == ["Any time", "Mar 4, 2027"]
   })
 }
