@@ -67,3 +67,34 @@ test "a service that can go at any time sorts before one that has to wait"
     expect tab.texts(css(".earliest")) == ["Any time", "Mar 4, 2027"]
   })
 }
+
+// These are in order of time.
+table Prospect | shown_as: Str {
+  gone         | "Done Mar 1, 2027"
+  clear        | "Any time"
+  soon         | "Mar 4, 2027"
+  later        | "Apr 10, 2027"
+  held         | "No date yet"
+}
+
+type Prospects = List<Prospect> where 2 <= it.size <= 6
+
+test "any services sort by when they can be shut down" (prospects: Prospects)
+    with scenarios, test_tabs {
+  set_time_limit(2m)
+  play(() => {
+    (olga, ann) = (lead("olga", "Platform"), lead("ann", "Billing"))
+    for i, prospect in prospects {
+      service = small_service(olga, "Service {i}")
+      if prospect is :soon | :later | :held { service.register(ann, ["Read"]) }
+      if prospect is :soon | :later { service.replace("Read") }
+      if prospect is :later { service.lengthen(40) }
+      if prospect is :gone { olga.client.send(service.shutting_down()) }
+    }
+
+    tab = ann.client.open_tab("/")
+    tab.click(css("th button", text: "Earliest shutdown"))
+    expect tab.texts(css(".earliest"))
+      == prospects.sorted_by(it => Int(it)).map(it => Text(it.shown_as))
+  })
+}
