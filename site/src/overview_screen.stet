@@ -45,7 +45,7 @@ view OverviewScreen() at "/" in Shell {
   }
   <section>
     <h2>"All services"</h2>
-    <ServiceTable services={@mine.services}/>
+    <ServiceTable services={@mine.services} now={@mine.now}/>
   </section>
   if @is_announcing {
     <AnnounceDialog my_teams={@mine.my_teams.map(it => it.team)} on.close={@is_announcing = false}/>

@@ -28,14 +28,19 @@ data Row { id: Text, place: Int, name: Text, owner: Text, stage: Text, earliest:
 
 Row is fields.Fields
 
-fn Row.new(place: Int, service: Progress) -> Row {
+fn Row.new(place: Int, service: Progress, now: Moment) -> Row {
   Progress { id, name, owner, .. } = service
-  earliest = if service.outlook is :not_before(date) { some(date) } else { none }
+  earliest: Moment? = match service.outlook {
+    :any_time => service.shut_down_at else now
+    :not_before(date) => date
+    :no_date => none
+  }
+
   Row { id, place, name, owner, stage: stage_of(service).label, earliest }
 }
 
-pub view ServiceTable(services: [Progress]) {
-  live rows = List.filled_by(services.size, place => Row(place, services[place]))
+pub view ServiceTable(services: [Progress], now: Moment) {
+  live rows = List.filled_by(services.size, place => Row(place, services[place], now))
   live columns = [
     data_table.column("name", "Service", cell_class: "wrap"),
     data_table.column("owner", "Owner", filter: true),
