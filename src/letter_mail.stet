@@ -37,7 +37,8 @@ fn send(mailer: Mailer, site_url: Href, job: Job<Letter>) {
   letter = job.value
   member = database.members().get(letter.user_id) else return
   if member.disabled { return }
-  address = smtp.Address.parse_international(member.name) else return
+  address = smtp.Address.parse_international(member.name)
+    else fail jobs.give_up(error.other("the member's address isn't valid"))
   Wording { subject, body } = word(database.state(), letter, Clock.now()) else return
   link: Href = "{site_url}/services/{letter.service_id}"
   message = smtp.Mail {

@@ -105,5 +105,6 @@ fn record(edit db: State, edit tx: Tx, service_id: Str, team_id: Str, statement:
 }
 
 fn names_of(db: State, service_id: Str, uses: [Text]) -> Text {
-  uses.filter_map(id => db.capabilities.get((service_id, id))).map(it => Text(it.name)).join(", ")
+  ticked = uses.map(id => db.capabilities.get((service_id, id)) else panic("the ticks were checked"))
+  ticked.map(it => Text(it.name)).join(", ")
 }

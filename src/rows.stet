@@ -3,7 +3,7 @@ import time
 import server/store
 import ../share/notice { NoticeDays }
 
-// A name goes in the subject of a mail, so it can't have a line break or another control character.
+// A name goes in the subject of a mail, so it can't have any of ASCII's control characters.
 pub type Name = Text
   where not it.is_blank()
       and it.char_count() <= 60
