@@ -12,19 +12,20 @@ It needs no settings. Create an account with the code that's printed, start a te
 
 ## What's proved
 No mutation or job can break these, including one that's added later (src/rules.stet and src/references.stet). Each is also checked on every change.
-- A service is shut down only when every registered team has said that it has moved, or has had the promised days with each replacement that it needs.
-- Only a team's members can change what it uses, or say that it has moved. Only they can change who is in it.
+- A service is shut down only when every registered team has said that it has moved, or has had the promised days with each replacement that it needs. Those count from when it was recorded, even if the owner has since changed its name or link.
+- Only a team's members can change its ticks, or say that it has moved, though the owner can rename what it ticked. Only they can change who is in it, and nobody can leave it without a member who can sign in. Staff can still disable them all.
 - Nobody is put in a team unless they started it or asked to join, and a request works only once. Nobody can ask for someone else.
 - Only the owning team's members can change a service, its capabilities or their replacements.
+- No capability is added to a service that has 200.
 - Notice is never shortened, and a replacement is never backdated.
 - A registration's team, service and ticked capabilities can't be removed, and nor can a team that owns a service.
 - After a shutdown, the service, its capabilities, its registrations and its history never change.
 - Each change to a service, a capability or a registration adds a line to the history, unless it only edits a description or deletes the service. A line has its real author and time, is never edited, and goes only with its service. Its words are only tested.
-- Whenever a team's deadline changes, the new one is saved as what that team was told. That a letter goes out with it is only tested.
+- Whenever a team's deadline changes, the new one is saved as what that team was told, and nothing else changes that. The function that saves it today is proved to write a letter to each member. Queueing and sending those is only tested.
 
 These are proved of the server's replies, whatever rows are saved. src/promises.stet spells out the first three, which are about the query behind a service's screen.
 - Every registered team is listed once. One that hasn't moved has no deadline exactly when something that it uses has no replacement. Otherwise its deadline is the promised days after the last of them arrived, and it has notice left until then.
-- The earliest shutdown has no date while any team is waiting. Otherwise it's the last deadline that's still ahead, or any time if there's none. That also goes for each service that the overview lists. The rest of the overview is only tested.
+- The earliest shutdown has no date while any team is waiting. Otherwise it's the last deadline that's still ahead, or any time if there's none. The overview lists every service once, with its own name and that same date. The rest of the overview is only tested.
 - The holdups are exactly the missing replacements that remaining teams use. Each names just the teams that it holds, and those for which it's the last one missing.
 - A shutdown goes through only if its request names exactly the teams that haven't moved. That the page shows the owner those teams is only tested.
 - A team's page gives an outsider the same reply or refusal whether or not someone else has asked to join that team (src/privacy.stet). The other routes are only tested for that.
@@ -34,12 +35,12 @@ The proofs stop at the server's replies, and don't show that an allowed request 
 ## What's only tested
 - Everything on the page, including the preview of a deadline and the order of each list, and signing in.
 - That allowed requests go through and save what was asked for. src/model.tests plays generated actions on the server and on a plain model, and compares the refusals, clocks and holdups, and how many lines of history and letters each step adds.
-- The mail: who gets it, what it says, the reminders, and letters that an outage delays. The relay is simulated.
+- The mail: who gets it, what it says, the reminders, and letters that the relay delays or refuses. The relay is simulated.
 - That names are unique, and that a team doesn't register with its own service.
 - That a visitor can read nothing, and that no route lets one user act for another. src/access.tests generates requests for every route.
 - That no route tells an outsider who has asked to join a team, or someone's email address. Those tests compare outsiders' replies with the secret and without it. The tracker's other rows are meant for everyone who is signed in.
 - Screens that are out of date, people acting at once, lost replies, crashes and restarts.
-- Size. test/large_company.py runs 20 services with 150 teams each through the built server.
+- Size. test/large_company.py runs 20 services with 150 teams each through the built server. Then one account adds 12 more, in which 150 teams tick 200 capabilities each, and someone else opens their screens.
 
 That only staff can set someone else's name isn't proved, but is checked on every change.
 

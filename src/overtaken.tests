@@ -18,7 +18,7 @@ type Change =
   | tick_more
   | declare_moved
 
-fn Change.make(self, mailer: Retiring, ann: Lead) {
+fn Change.make(self, mailer: Retiring, team: Lead) {
   (olga, send) = (copy mailer.owner.client, mailer.capability("Send"))
   match self {
     :list_more => _ = olga.send(Server.capabilities.add(mailer.id, Details { name: "Queue" }))
@@ -33,9 +33,9 @@ fn Change.make(self, mailer: Retiring, ann: Lead) {
     }
     :withdraw => mailer.withdraw("Send")
     :lengthen => mailer.lengthen(15)
-    :register => mailer.register(ann, ["Send"])
-    :tick_more => mailer.change_uses(ann, ["Send", "Bounces"])
-    :declare_moved => ann.client.send(Server.registrations.declare_moved(mailer.seen_by(ann)))
+    :register => mailer.register(team, ["Send"])
+    :tick_more => mailer.change_uses(team, ["Send", "Bounces"])
+    :declare_moved => team.client.send(Server.registrations.declare_moved(mailer.seen_by(team)))
   }
 }
 
@@ -97,7 +97,7 @@ table Form      | field: Str            | presses: Str {
   correct       | "What to use instead" | "Capabilities, More for Send, Correct the replacement"
 }
 
-test "each form keeps what's in it through everyone else's changes" with scenarios, test_tabs {
+test "each form keeps what's in it while others change the service" with scenarios, test_tabs {
   form = Form.all[each(0..Form.all.size)]
   play(() => {
     (mailer, ann, bo) = (listed(), lead("ann", "Billing"), lead("bo", "Search"))

@@ -105,6 +105,7 @@ fn record(edit db: State, edit tx: Tx, service_id: Str, team_id: Str, statement:
 }
 
 fn names_of(db: State, service_id: Str, uses: [Text]) -> Text {
-  ticked = uses.map(id => db.capabilities.get((service_id, id)) else panic("the ticks were checked"))
+  ticked =
+    uses.map(id => db.capabilities.get((service_id, id)) else panic("the ticks were checked"))
   ticked.map(it => Text(it.name)).join(", ")
 }
