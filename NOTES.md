@@ -3,12 +3,6 @@
 ## Open questions
 - **May an owner change what a replacement or a capability is, once clocks are running?** Today a correction can name a wholly different replacement, and a capability that teams have ticked can be renamed or described anew. No deadline moves and nobody is mailed, so the service can be shut down the same day. The history shows a new name, but not a new description. The server can't tell these from mending a typo. The alternatives are to mail the teams each time, or to restart their clocks.
 - **May a service be shut down before anyone has had time to register?** Today yes, even in the minute that it's announced, after a warning. Nobody is mailed of an announcement or of a newly listed capability, and a team can't tick what the owner hasn't listed. The alternative is to wait the promised days from the announcement too.
-- **Should a team that registers late get a fresh notice period?** The spec counts notice from when a team's last needed replacement arrived, so today it doesn't: a team that registers long after that may have little notice left, or none. It's shown its deadline before it saves, and an owner can't shut down over it without having seen it. Counting from registration instead would let any team restart its own clock.
-- **May a team stop its own clock?** Today it can, by ticking a capability that has no replacement, since the spec gives such a team no deadline. That works even after its notice has run out, and for a team that anyone has just started, which the owner can't take off the list. The history shows who did so.
-- **May an owner backdate a replacement?** Today no. It arrives when it's recorded, since an earlier date would use up days that no team knew it had.
-- **Who rescues a team whose members have all left the company?** Today nobody, since an admin who could join a team could declare it moved. Its notice still runs out once its replacements are ready, but a service that it owns can't be changed. Staff can bring that about by disabling its members, and the team is then cut off without a single letter.
-- **Should there be a limit on what one account can save?** Today only a service's capabilities are limited. Someone can add teams, services and history until everyone's overview is slow or the server is full, and disabling them removes none of it. They can also take another team's name first, or imitate it in another alphabet. The alternatives are quotas, or letting an admin remove such rows.
-- **Who may create an account?** Today anyone who can reach the server and confirm an email address. Outside a private network, turn that off in share/joining.stet.
 
 ## Rules that always hold
 ### Who may see and do what
@@ -19,13 +13,13 @@
 - Nobody can leave a team unless someone who can sign in stays in it.
 - A service is owned by a team. Only its members change the service, list its capabilities, record replacements and shut it down.
 - Only a team's own members say what it uses, or that it has moved. Neither the service's owner nor an admin can.
-- Staff and admins manage accounts, and have no other powers.
+- Staff and admins manage accounts, and have no other powers. None speaks for a team, even one whose members have all gone.
 
 ### Notice
 - Every team that uses a service is promised the same number of days, and that number never goes down.
 - A team has no deadline while any capability that it uses lacks a replacement.
-- Otherwise its deadline is the promised number of days after the last of its replacements arrived.
-- A replacement is never backdated.
+- Otherwise its deadline is the promised number of days after the last of its replacements arrived, whenever it registered. So a late team may have little notice left, or none.
+- A replacement arrives when it's recorded. Nothing is backdated.
 - A team's registration is never lost because the owner removed a capability or the service.
 
 ### Shutdown
@@ -40,6 +34,7 @@
 - Correcting a replacement's name or link moves no deadline, and nor does an estimate of when one is expected.
 - A service lists up to 200 capabilities.
 - A team ticks at least one capability, and doesn't register with its own service.
+- A team may stop its own clock by ticking a capability that has no replacement, even after its notice has run out.
 - A team may say that it has moved while it's still waiting. Until the shutdown it may take that back, which gives it no extra days.
 - A shutdown that would cut off teams whose notice is over names them first, and is refused if they've changed since.
 - A capability can be removed only while no team has it ticked, and a service deleted only while no team is registered. Teams that have moved count. Either is refused if what would go has changed since the owner saw it.

@@ -44,6 +44,12 @@ The proofs stop at the server's replies, and don't show that an allowed request 
 
 That only staff can set someone else's name isn't proved, but is checked on every change.
 
+## Limits
+- This is a tool for colleagues, and by default anyone who can reach it may join.
+- A service lists up to 200 capabilities, and there's no other quota. One account can add teams, services and history until the server is slow or full, and no admin can remove them.
+- Someone can take another team's name first, or imitate it, as in another alphabet.
+- Nobody can act for a team whose members are all disabled. Its notice still runs out, and a service that it owns can't be changed.
+
 ## Reading the code
 Start with share/notice.stet, which counts notice. In src/, rows.stet and state.stet have the data, rules.stet has the rules, promises.stet says what the screens have to be told, and access.stet says who may do what. Most other files there export what the screens in site/src/ call.
 
