@@ -72,9 +72,16 @@ pub fn Retiring.lengthen(self, notice_days: NoticeDays) {
   _ = @owner.client.send(Server.services.update(@id, change))
 }
 
-pub fn Retiring.replace(self, name: Str) {
-  directions = Directions { name: "New {name}" }
+pub fn Retiring.replace(self, name: Str) { @replace_with(name, Directions { name: "New {name}" }) }
+
+pub fn Retiring.replace_with(self, name: Str, directions: Directions) {
   @owner.client.send(Server.capabilities.record_replacement(@id, @capability(name).id, directions))
+}
+
+pub fn Retiring.correct(self, name: Str, directions: Directions) {
+  shown = @capability(name)
+  change = Edit.of(shown.replacement?.directions else panic("it isn't replaced"), directions)
+  _ = @owner.client.send(Server.capabilities.correct_replacement(@id, shown.id, change))
 }
 
 pub fn Retiring.withdraw(self, name: Str) {
@@ -97,6 +104,10 @@ pub fn Retiring.seen_by(self, person: Lead) -> Seen<Registration> {
 pub fn Retiring.change_uses(self, person: Lead, names: [Str]) {
   change = Edit.of(@seen_by(person).value.uses, names.map(name => @capability(name).id))
   _ = person.client.send(Server.registrations.change_uses(@id, person.team_id, change))
+}
+
+pub fn Retiring.declare_moved(self, person: Lead) {
+  person.client.send(Server.registrations.declare_moved(@seen_by(person)))
 }
 
 // The call that the owner's page would make, if it showed these teams as being cut off.
@@ -135,6 +146,25 @@ pub fn midway() -> Midway {
   mailer.register(billing, ["Send"])
   support.client.send(Server.registrations.declare_moved(Seen.of(ticked)))
   wait(day)
+  Midway { mailer, billing, search, growth, support }
+}
+
+// It's March 5. On the 3rd, Postbox replaced Send and Stencil replaced Templates. So Billing, which
+// uses Send, and Search, which uses Templates, have until the 13th. Growth uses Send and waits for
+// Bounces. Support used Send, and has moved.
+pub fn on_postbox() -> Midway {
+  mailer = listed()
+  (billing, search) = (lead("ann", "Billing"), lead("bo", "Search"))
+  (growth, support) = (lead("cy", "Growth"), lead("di", "Support"))
+  mailer.register(billing, ["Send"])
+  mailer.register(search, ["Templates"])
+  mailer.register(growth, ["Send", "Bounces"])
+  mailer.register(support, ["Send"])
+  mailer.declare_moved(support)
+  wait(day * 2)
+  mailer.replace_with("Send", Directions { name: "Postbox" })
+  mailer.replace_with("Templates", Directions { name: "Stencil" })
+  wait(day * 2)
   Midway { mailer, billing, search, growth, support }
 }
 

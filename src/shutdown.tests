@@ -1,11 +1,11 @@
 import tasks
 import test_tabs { css }
-import server/scenarios { day, wait }
+import server/scenarios { checkpoint, day, last_as_reply, wait }
 import ./account { signed_in }
-import ./capabilities
+import ./capabilities { Directions }
 import ./main { play }
 import ./registrations
-import ./scenes { lead, listed, midway, refusal }
+import ./scenes { lead, listed, midway, on_postbox, refusal, teammate }
 
 test "a shutdown is refused until the last notice is over, and says who is in the way"
     with scenarios {
@@ -111,5 +111,29 @@ test "a team that registers after the owner opened the page stops the shutdown"
     mailer.register(ann, [used])
     wait(10s)
     expect tab.has_text(css("dialog"), told) and mailer.board().service.shut_down_at is none
+  })
+}
+
+test "a replacement that's swapped as the owner shuts down gives its teams their notice again"
+    with scenarios, test_tabs {
+  play(() => {
+    scenes.Midway { mailer, growth, .. } = on_postbox()
+    as_pat = scenes.Retiring { id: mailer.id, owner: teammate(mailer.owner, "pat") }
+    mailer.declare_moved(growth)
+    wait(day * 9)
+
+    (tab, since) = (mailer.open_as(mailer.owner), checkpoint())
+    tab.click("Shut down")
+    tab.set_network(:late_request(2s))
+    tab.click("Shut down for good")
+    as_pat.correct("Send", Directions { name: "Courier" })
+    wait(20s)
+    expect mailer.board().service.shut_down_at is none
+    expect tab.has_text(css("dialog"), "Billing has 10 days of notice left.")
+    expect tab.texts(css("#clocks a"))[..2] == ["Search", "Billing"]
+    expect tab.texts(css(".deadline > span")) == ["Mar 13, 2027", "Mar 24, 2027"]
+    expect tab.texts(css("#earliest dd"))[0] == "Mar 24, 2027"
+    expect since.outgoing_calls("MAIL").size == 1
+    expect last_as_reply(since.outgoing_calls("MAIL ann@example.com")).contains("2027-03-24")
   })
 }
