@@ -12,6 +12,8 @@ pub fn check_unused(id: Str, name: Str, saved: [(Text, Text)]) {
   }
 }
 
+pub fn are_alike(one: Str, other: Str) -> Bool { sort_key(one) == sort_key(other) }
+
 // This ignores case, how the words are spaced, and any characters that can't be seen.
 pub fn sort_key(name: Str) -> Text {
   visible = unicode.split_where(name, unicode.is_default_ignorable).join("")

@@ -2,6 +2,7 @@
 import server/saved_state { Tx }
 import ../share/notice { NoticeDays }
 import ./letters
+import ./names
 import ./rows { Capability, Registration, Service, most_capabilities }
 import ./state { State }
 
@@ -76,6 +77,15 @@ pub fn replacements_arrive_now(before: State, after: State, tx: Tx) -> Bool {
     capability => capability.replacement?.arrived_at,
     arrival => arrival is none or arrival == tx.now,
   )
+}
+
+// Notice counts from `arrived_at`, so a replacement must have had its name ever since.
+pub fn replacements_keep_their_names(before: State, after: State, tx: Tx) -> Bool {
+  after.capabilities.all_changes(before.capabilities, (_, old_row, new_row) => {
+    now = new_row?.replacement else return true
+    now.arrived_at == tx.now
+      or (old_row?.replacement is some(was) and names.are_alike(was.name, now.name))
+  })
 }
 
 pub fn teams_speak_for_themselves(before: State, after: State, tx: Tx) -> Bool {

@@ -190,6 +190,22 @@ test "a replacement is never backdated" {
   ) == "a replacement is never backdated"
 }
 
+test "a replacement with a new name arrives anew" {
+  now = start + 48h
+  (name, arrived_at, rule) = each(
+    ("Postbox", start, "a replacement with a new name arrives anew"),
+    ("Postbox", now, ""),
+    (" COURIER", start, ""),
+  )
+  renamed = Capability { name: "Send", replacement: Replacement { name, arrived_at } }
+  expect broken_rule(
+    "olga",
+    now: now,
+    recorded_in: "mailer",
+    db => db.capabilities.put(("mailer", "send"), renamed),
+  ) == rule
+}
+
 test "only a team says what it uses, or that it has moved" {
   rule = "only a team says what it uses, or that it has moved"
   moved = Registration { ..using("send"), moved_at: start }

@@ -127,6 +127,12 @@ pub State is saved_state.Stored {
     )
     proved require kept_dates
 
+    kept_names = tx.keeps_rule(
+      "a replacement with a new name arrives anew",
+      rules.replacements_keep_their_names(before, after, tx),
+    )
+    proved require kept_names
+
     kept_voices = tx.keeps_rule(
       "only a team says what it uses, or that it has moved",
       rules.teams_speak_for_themselves(before, after, tx),
