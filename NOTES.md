@@ -20,10 +20,12 @@
 - A team has no deadline while any capability that it uses lacks a replacement.
 - Otherwise its deadline is the promised number of days after the last of its replacements arrived, whenever it registered. So a late team may have little notice left, or none.
 - A replacement arrives when it's recorded. Nothing is backdated.
+- A replacement that gets a different name is a new one, and arrives at that moment. Case, spacing between words and invisible characters don't make a name different.
 - A team's registration is never lost because the owner removed a capability or the service.
 
 ### Shutdown
 - A service isn't shut down while any team that hasn't moved is waiting for a replacement or has notice left, however recently that team registered.
+- So no remaining team is cut off before it has had the promised days with each replacement that it needs, under the name that the replacement has at the shutdown.
 - After a shutdown, nothing about the service changes.
 - A service's history is never rewritten, and has a line for each change to the service, its capabilities or its registrations, other than to a description.
 
@@ -31,7 +33,8 @@
 - Notice is from 1 to 730 days. A day is 24 hours, so a deadline is an instant. The page shows it in the reader's time zone, and mail in UTC. A day that has begun counts as a day left.
 - Lengthening the notice moves every team's deadline, even one that has passed.
 - Withdrawing a replacement takes away the deadline of each team that needs it. Their notice starts again in full when another is recorded.
-- Correcting a replacement's name or link moves no deadline, and nor does an estimate of when one is expected.
+- Correcting a replacement's link moves no deadline, and nor does an estimate of when one is expected.
+- The form warns that a new name for a replacement restarts the clocks, and the history gives both names.
 - A service lists up to 200 capabilities.
 - A team ticks at least one capability, and doesn't register with its own service.
 - A team may stop its own clock by ticking a capability that has no replacement, even after its notice has run out.

@@ -140,7 +140,7 @@ export mutation record_replacement(
   )
 }
 
-// This mends a name or a link, and leaves every clock as it is.
+// Nobody can tell a typo from a swap, so a different name makes it a new replacement.
 export mutation correct_replacement(
   user: User,
   edit db: State,
@@ -153,14 +153,18 @@ export mutation correct_replacement(
   recorded = replacement_of(saved)
   directions = change.over(directions_of(recorded))
   if directions == directions_of(recorded) { return directions }
-  replacement = rows.Replacement { ..recorded, name: directions.name, guide: directions.guide }
+  Directions { name, guide } = directions
+  is_new = not names.are_alike(recorded.name, name)
+  arrived_at = if is_new { tx.now } else { recorded.arrived_at }
+  replacement = rows.Replacement { name, guide, arrived_at }
   db.capabilities.put((service_id, id), rows.Capability { ..saved, replacement })
-  history.record(
-    edit db,
-    edit tx,
-    service_id,
-    "corrected the replacement for {saved.name} to {directions.name}",
-  )
+  deed: Text = if is_new {
+    "changed the replacement for {saved.name} from {recorded.name} to {name}"
+  } else {
+    "corrected the replacement for {saved.name} to {name}"
+  }
+
+  history.record(edit db, edit tx, service_id, deed)
   directions
 }
 

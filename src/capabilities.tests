@@ -3,14 +3,15 @@ import server/scenarios { wait }
 import ./main { play }
 import ./scenes { announced, lead, listed, midway, refusal }
 
-test "a replacement keeps its date when it's corrected, or recorded a second time" with scenarios {
+test "a replacement keeps its date when it's respelled, or recorded a second time" with scenarios {
+  name: Name = each("NEW send", " New \u{a0}Send ", "New Se\u{200b}nd")
   play(() => {
     mailer = listed()
     mailer.replace("Send")
     (olga, id) = (copy mailer.owner.client, mailer.capability("Send").id)
     first = mailer.capability("Send").replacement else never
     wait(48h)
-    directions = Directions { name: "Courier" }
+    directions = Directions { name }
     expect refusal(olga, Server.capabilities.record_replacement(mailer.id, id, directions))
       == "A replacement for this has already been recorded."
     _ = olga.send(
@@ -137,6 +138,10 @@ test "an owner records a replacement, corrects it and withdraws it" with scenari
     tab.click("More for Bounces")
     tab.click("Correct the replacement")
     tab.type("What to use instead", "Courier")
+    expect tab.has_text(
+      css("dialog"),
+      "A new name restarts the clocks of the teams that use Bounces",
+    )
     tab.click("Save")
     expect tab.attribute("Courier", "href") == "https://wiki.example/courier"
 
@@ -148,7 +153,7 @@ test "an owner records a replacement, corrects it and withdraws it" with scenari
     tab.click("History")
     expect tab.texts(css(".deed"))[..2] == [
       "olga withdrew Courier as the replacement for Bounces",
-      "olga corrected the replacement for Bounces to Courier",
+      "olga changed the replacement for Bounces from Curier to Courier",
     ]
   })
 }

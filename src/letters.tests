@@ -103,12 +103,12 @@ test "a team that has moved or unregistered hears no more" with scenarios {
   })
 }
 
-test "a correction or an estimate moves no deadline, and so sends no mail" with scenarios {
+test "a change of case or an estimate moves no deadline, and so sends no mail" with scenarios {
   play(() => {
     mailer = midway().mailer
     (olga, send, since) = (copy mailer.owner.client, mailer.capability("Send"), checkpoint())
     standings = mailer.board().teams.map(team => team.standing)
-    correction = Edit.of(Directions { name: "New Send" }, Directions { name: "Courier" })
+    correction = Edit.of(Directions { name: "New Send" }, Directions { name: "NEW SEND" })
     _ = olga.send(Server.capabilities.correct_replacement(mailer.id, send.id, correction))
     for it in mailer.board().capabilities {
       estimated = capabilities.Details { ..it.details, expected_on: time.Date.parse("2027-03-02") }

@@ -12,6 +12,7 @@ import ./services
 
 type Team = billing | search
 type Part = send | templates | bounces
+type Correction = name | spacing
 
 type Action =
   | register(Team, Part, Part)
@@ -20,6 +21,7 @@ type Action =
   | take_back_move(Team)
   | unregister(Team)
   | replace(Part)
+  | correct(Part, Correction)
   | withdraw(Part)
   | lengthen
   | shut_down
@@ -37,10 +39,14 @@ fn ticks(first: Part, second: Part) -> List<Part> {
 
 data Word { uses: List<Part>, has_moved: Bool = false }
 
+// `turn` tells apart two that came on the same day, since their deadlines are seconds apart.
+data Arrival { day: Int, turn: Int }
+
 data Model {
   today: Int = 0,
   days: Int = 2,
-  arrivals: Map<Part, Int> = Map(),
+  turns: Int = 0,  // how many times a replacement has been recorded or corrected
+  arrivals: Map<Part, Arrival> = Map(),
   words: Map<Team, Word> = Map(),
   is_shut_down: Bool = false,
 }
@@ -59,7 +65,9 @@ fn Model.act(edit self, action: Action) -> Bool {
       uses: @uses(team),
     }
     :unregister(team) if @words.has(team) => _ = @words.swap_remove(team)
-    :replace(part) if not @arrivals.has(part) => @arrivals[part] = @today
+    :replace(part) if not @arrivals.has(part) => @arrive(part)
+    :correct(part, :name) if @arrivals.has(part) => @arrive(part)
+    :correct(part, _) if @arrivals.has(part) => @turns += 1
     :withdraw(part) if @arrivals.has(part) => _ = @arrivals.swap_remove(part)
     :lengthen => @days += 1
     :shut_down if @earliest_shutdown() == @today => @is_shut_down = true
@@ -67,6 +75,11 @@ fn Model.act(edit self, action: Action) -> Bool {
   }
 
   true
+}
+
+fn Model.arrive(edit self, part: Part) {
+  @turns += 1
+  @arrivals[part] = Arrival { day: @today, turn: @turns }
 }
 
 fn Model.uses(self, team: Team) -> List<Part> { @words.get(team)?.uses else [] }
@@ -77,10 +90,12 @@ fn Model.missing(self, team: Team) -> List<Part> {
   @uses(team).filter(part => not @arrivals.has(part))
 }
 
-fn Model.deadline(self, team: Team) -> Int? {
+fn Model.start(self, team: Team) -> Arrival? {
   if not @remains(team) or not @missing(team).is_empty() { return none }
-  (try @uses(team).filter_map(part => copy @arrivals.get(part)).max()) + @days
+  copy @uses(team).filter_map(part => copy @arrivals.get(part)).max_by(it => it.turn)
 }
+
+fn Model.deadline(self, team: Team) -> Int? { (try @start(team)).day + @days }
 
 fn Model.earliest_shutdown(self) -> Int? {
   var earliest = @today
@@ -93,7 +108,9 @@ fn Model.earliest_shutdown(self) -> Int? {
 
 fn Model.is_mailed(self, before: Model, team: Team) -> Bool {
   is_reminded = @today != before.today and @deadline(team) is some(end) and end - @today is 1 | 7
-  is_news = @deadline(team) != before.deadline(team) or @is_shut_down != before.is_shut_down
+  is_news = @start(team) != before.start(team)
+    or @deadline(team) != before.deadline(team)
+    or @is_shut_down != before.is_shut_down
   @remains(team) and (is_reminded or is_news)
 }
 
@@ -140,6 +157,16 @@ fn Company.act(self, action: Action, model: Model) -> Int {
     :replace(part) => {
       directions = Directions { name: "Courier" }
       olga.post_call(Server.capabilities.record_replacement(id, @capability(part).id, directions))
+    }
+    :correct(part, correction) => {
+      shown = @capability(part)
+      was = shown.replacement?.directions else Directions { name: "Courier" }
+      corrected = match correction {
+        :name => Directions { ..was, name: "{was.name}2" }
+        :spacing => Directions { ..was, name: " {was.name}" }
+      }
+
+      olga.post_call(Server.capabilities.correct_replacement(id, shown.id, Edit.of(was, corrected)))
     }
     :withdraw(part) =>
       olga.post_call(Server.capabilities.withdraw_replacement(Seen.of(@capability(part))))
@@ -254,6 +281,11 @@ test "the server follows the model through each action, and past a shutdown" wit
     :act(:take_back_move(:search)),
     :act(:change_uses(:search, :templates, :bounces)),
     :act(:replace(:templates)),
+    :act(:correct(:templates, :name)),
+    :act(:correct(:bounces, :name)),
+    :act(:replace(:bounces)),
+    :act(:correct(:templates, :spacing)),
+    :act(:correct(:templates, :name)),
     :act(:withdraw(:templates)),
     :act(:withdraw(:templates)),
     :act(:unregister(:search)),

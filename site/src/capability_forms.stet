@@ -102,8 +102,8 @@ pub view CorrectionDialog(capability: Capability, directions: Directions, on.clo
       }
     >
       <DirectionFields directions={edit @draft}/>
-      <p class="muted">
-        "Clocks keep running. If teams now have to move to something else, withdraw the replacement instead."
+      <p class="alert warning">
+        "A new name restarts the clocks of the teams that use {capability.details.name}, even if it only mends a typo. Changing its case, its spacing or the link doesn't."
       </p>
       <FormButtons submit="Save" on.cancel={on.close()}/>
     </form>
