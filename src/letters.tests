@@ -4,12 +4,12 @@ import server/scenarios {
   Checkpoint, PeerResponse, checkpoint, kill, last_as_reply, set_peer, start, wait,
 }
 import ./account { signed_in }
-import ./capabilities { Directions }
+import ./capabilities { Details, Directions }
 import ./main { play }
 import ./membership
 import ./people
 import ./registrations
-import ./scenes { Lead, lead, listed, midway, small_service, teammate }
+import ./scenes { Lead, lead, listed, midway, on_postbox, small_service, teammate }
 import ./teams
 
 // Returns the first line of each mail that they've been sent.
@@ -141,7 +141,84 @@ test "a team that registers late gets only the reminders that are still ahead" w
   })
 }
 
+// ## Changes that move no deadline
+
+// Returns the whole text of each mail that they've been sent.
+fn letters_to(name: Str, since: Checkpoint) -> List<Text> {
+  wait(20s)
+  since.outgoing_calls("MAIL {name}@example.com").map(mail => Text(last_as_reply([mail]).body))
+}
+
+test "a new link is mailed to each remaining team that ticked the capability" with scenarios {
+  play(() => {
+    scenes.Midway { mailer, billing, .. } = on_postbox()
+    _ = teammate(billing, "ed")
+    (standings, since) = (mailer.board().teams.map(team => team.standing), checkpoint())
+    mailer.correct("Send", Directions { name: "PostBox" })
+    wait(1m)
+    expect since.outgoing_calls("MAIL").is_empty()
+
+    mailer.correct("Send", Directions { name: "PostBox", guide: "https://wiki.example/postbox" })
+    for name in ["ann", "ed", "cy"] {
+      expect letters_to(name, since) is [letter]
+        and letter.contains("- Send\n")
+        and letter.contains("That moves no deadline.")
+        and not letter.contains("no longer")
+    }
+
+    expect since.outgoing_calls("MAIL").size == 3
+    expect mailer.board().teams.map(team => team.standing) == standings
+  })
+}
+
+test "a new description is recorded and mailed, and an estimate is only recorded" with scenarios {
+  play(() => {
+    mailer = on_postbox().mailer
+    (standings, since) = (mailer.board().teams.map(team => team.standing), checkpoint())
+    earlier = mailer.history()
+    for _ in 0..2 {
+      mailer.update("Send", Details { name: "Send", description: "One at a time" })
+      expect mail_to("ann", since) == ["Something that Billing uses has changed in Mailer."]
+      expect mail_to("cy", since) == ["Something that Growth uses has changed in Mailer."]
+    }
+
+    mailer.update("Bounces", Details {
+      name: "Bounces",
+      expected_on: time.Date.parse("2027-04-02"),
+    })
+
+    wait(1m)
+    expect since.outgoing_calls("MAIL").size == 2
+    expect mailer.board().teams.map(team => team.standing) == standings
+    expect mailer.history()[..2]
+      == ["changed the estimate for Bounces to 2027-04-02", "changed the description of Send"]
+    expect mailer.history()[2..] == earlier
+  })
+}
+
 // ## Letters that are delayed
+
+test "one letter gives both a new deadline and a change that came before it" with scenarios {
+  play(() => {
+    scenes.Midway { mailer, billing, .. } = on_postbox()
+    _ = teammate(billing, "ed")
+    since = checkpoint()
+    set_peer("smtp", :down)
+    for page in 1..=3 {
+      mailer.correct("Send", Directions { name: "Postbox", guide: "https://wiki.example/{page}" })
+    }
+
+    mailer.lengthen(15)
+    wait(1h)
+    set_peer("smtp", :ok)
+    wait(15m)
+    for name in ["ann", "ed"] {
+      expect letters_to(name, since) is [letter]
+        and letter.contains("2027-03-18")
+        and letter.split_text("- Send\n").list().size == 2
+    }
+  })
+}
 
 test "a delayed letter doesn't go to someone who has since left or been disabled" with scenarios {
   play(() => {

@@ -11,6 +11,7 @@ import ./registrations { Registration }
 import ./services
 import ./shutdown
 import ./teams
+import ./history
 
 // Someone who is signed in, and the team that they started.
 pub data Lead { client: TestClient, team_id: Text }
@@ -82,6 +83,15 @@ pub fn Retiring.correct(self, name: Str, directions: Directions) {
   shown = @capability(name)
   change = Edit.of(shown.replacement?.directions else panic("it isn't replaced"), directions)
   _ = @owner.client.send(Server.capabilities.correct_replacement(@id, shown.id, change))
+}
+
+pub fn Retiring.update(self, name: Str, details: capabilities.Details) {
+  shown = @capability(name)
+  _ = @owner.client.send(Server.capabilities.update(@id, shown.id, Edit.of(shown.details, details)))
+}
+
+pub fn Retiring.history(self) -> List<Text> {
+  @owner.client.send(Server.history.page(@id, "")).lines.map(line => line.deed)
 }
 
 pub fn Retiring.withdraw(self, name: Str) {
