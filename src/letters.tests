@@ -380,6 +380,52 @@ test "whatever happens in an outage, each member gets one letter about each cloc
   })
 }
 
+type Happening = relinked | described | renamed | replaced_or_withdrawn | restarted
+type Happenings = List<Happening> where 1 <= it.size <= 6
+
+test "whatever happens in an outage, the one letter has all of the news and no other" (
+  happenings: Happenings,
+) with scenarios {
+  set_time_limit(2m)
+  play(() => {
+    scenes.Midway { mailer, .. } = on_postbox()
+    since = checkpoint()
+    set_peer("smtp", :down)
+    var bounces = Details { name: "Bounces" }
+    for i, happening in happenings {
+      name = copy bounces.name
+      match happening {
+        :relinked =>
+          mailer.correct("Send", Directions { name: "Postbox", guide: "https://wiki.example/{i}" })
+        :described => bounces.description = "Version {i}"
+        :renamed => bounces.name = "Returns {i}"
+        :replaced_or_withdrawn if mailer.capability(name).replacement is none =>
+          mailer.replace(name)
+        :replaced_or_withdrawn => mailer.withdraw(name)
+        :restarted => {
+          kill()
+          start([])
+        }
+      }
+
+      mailer.update(name, bounces)
+    }
+
+    set_peer("smtp", :ok)
+    wait(30m)
+    sent = letters_to("cy", since)
+    expect sent.size == Int(happenings.any(it => it is not :restarted))
+
+    letter = sent.join("")
+    flips = happenings.count(it => it is :replaced_or_withdrawn)
+    expect letter.contains("Please move by 2027-03-15") == (flips % 2 == 1)
+    expect letter.contains("no longer has a deadline") == (flips > 0 and flips % 2 == 0)
+    expect letter.contains("- Send\n") == happenings.has(:relinked)
+    expect letter.contains("- Bounces") == happenings.any(it => it is :described | :renamed)
+    expect letter.contains("- Bounces, now called {bounces.name}\n") == happenings.has(:renamed)
+  })
+}
+
 // Until a shutdown, a letter's first line begins with the team and ends with the service.
 fn clocks_told_to(name: Str, since: Checkpoint) -> List<Text> {
   mail_to(name, since)

@@ -12,7 +12,8 @@ import ./services
 
 type Team = billing | search
 type Part = send | templates | bounces
-type Correction = name | spacing
+type Correction = name | spacing | link
+type Detail = name | description
 
 type Action =
   | register(Team, Part, Part)
@@ -23,6 +24,7 @@ type Action =
   | replace(Part)
   | correct(Part, Correction)
   | withdraw(Part)
+  | reword(Part, Detail)
   | lengthen
   | shut_down
 
@@ -45,7 +47,7 @@ data Arrival { day: Int, turn: Int }
 data Model {
   today: Int = 0,
   days: Int = 2,
-  turns: Int = 0,  // how many times a replacement has been recorded or corrected
+  turns: Int = 0,  // how many times the owner has recorded, corrected or reworded something
   arrivals: Map<Part, Arrival> = Map(),
   words: Map<Team, Word> = Map(),
   is_shut_down: Bool = false,
@@ -69,6 +71,7 @@ fn Model.act(edit self, action: Action) -> Bool {
     :correct(part, :name) if @arrivals.has(part) => @arrive(part)
     :correct(part, _) if @arrivals.has(part) => @turns += 1
     :withdraw(part) if @arrivals.has(part) => _ = @arrivals.swap_remove(part)
+    :reword(_, _) => @turns += 1
     :lengthen => @days += 1
     :shut_down if @earliest_shutdown() == @today => @is_shut_down = true
     else => return false
@@ -106,22 +109,21 @@ fn Model.earliest_shutdown(self) -> Int? {
   earliest
 }
 
-fn Model.is_mailed(self, before: Model, team: Team) -> Bool {
+fn Model.is_mailed(self, before: Model, step: Step, team: Team) -> Bool {
   is_reminded = @today != before.today and @deadline(team) is some(end) and end - @today is 1 | 7
   is_news = @start(team) != before.start(team)
     or @deadline(team) != before.deadline(team)
     or @is_shut_down != before.is_shut_down
-  @remains(team) and (is_reminded or is_news)
+  is_revised = step is :act(:correct(part, :link) | :reword(part, _)) and @uses(team).has(part)
+  @remains(team) and (is_reminded or is_news or is_revised)
 }
 
 // ## The server
 
 data Company { mailer: Retiring, leads: List<Lead> }
 
-const part_names: [Str] = ["Send", "Templates", "Bounces"]
-
 fn Company.capability(self, part: Part) -> capabilities.Capability {
-  @mailer.capability(part_names[Int(part)])
+  @mailer.board().capabilities[Int(part)]
 }
 
 fn Company.ids(self, parts: [Part]) -> List<Text> { parts.map(part => @capability(part).id) }
@@ -164,12 +166,23 @@ fn Company.act(self, action: Action, model: Model) -> Int {
       corrected = match correction {
         :name => Directions { ..was, name: "{was.name}2" }
         :spacing => Directions { ..was, name: " {was.name}" }
+        :link => Directions { ..was, guide: "{was.guide else "https://wiki.example"}/next" }
       }
 
       olga.post_call(Server.capabilities.correct_replacement(id, shown.id, Edit.of(was, corrected)))
     }
     :withdraw(part) =>
       olga.post_call(Server.capabilities.withdraw_replacement(Seen.of(@capability(part))))
+    :reword(part, detail) => {
+      shown = @capability(part)
+      was = shown.details
+      reworded = match detail {
+        :name => capabilities.Details { ..was, name: "{was.name}2" }
+        :description => capabilities.Details { ..was, description: "{was.description} More." }
+      }
+
+      olga.post_call(Server.capabilities.update(id, shown.id, Edit.of(was, reworded)))
+    }
     :lengthen => {
       was = @mailer.board().service.details
       longer = services.Details { ..was, notice_days: was.notice_days + 1 }
@@ -205,7 +218,7 @@ fn Company.expect_to_show(self, model: Model) {
 
     expect deadline == model.deadline(team)
     expect (shown?.waiting_for else [])
-      == model.missing(team).map(part => Text(part_names[Int(part)]))
+      == model.missing(team).map(part => Text(board.capabilities[Int(part)].details.name))
 
     clocks = @leads[Int(team)].client.send(Server.overview.mine()).clocks
     expect clocks.size == Int(model.remains(team) and not model.is_shut_down)
@@ -213,7 +226,7 @@ fn Company.expect_to_show(self, model: Model) {
   }
 
   for part in Part.all {
-    holdups = board.holdups.filter(it => it.capability.details.name == part_names[Int(part)])
+    holdups = board.holdups.filter(it => it.capability == board.capabilities[Int(part)])
     held = Team.all.filter(team => model.remains(team) and model.missing(team).has(part))
     expect holdups.flat_map(it => it.holds) == held.map(team => Text(team.name))
   }
@@ -259,7 +272,7 @@ fn compare(steps: [Step]) {
     expect new_lines == Int(step is :act(_) and model != before)
     for team in Team.all {
       expect since.outgoing_calls("MAIL {team.name}@example.com").size
-        == Int(model.is_mailed(before, team))
+        == Int(model.is_mailed(before, step, team))
     }
   }
 }
@@ -283,6 +296,9 @@ test "the server follows the model through each action, and past a shutdown" wit
     :act(:replace(:templates)),
     :act(:correct(:templates, :name)),
     :act(:correct(:bounces, :name)),
+    :act(:correct(:templates, :link)),
+    :act(:reword(:bounces, :name)),
+    :act(:reword(:send, :description)),
     :act(:replace(:bounces)),
     :act(:correct(:templates, :spacing)),
     :act(:correct(:templates, :name)),

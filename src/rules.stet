@@ -3,7 +3,7 @@ import server/saved_state { Tx }
 import ../share/notice { NoticeDays }
 import ./letters
 import ./names
-import ./rows { Capability, Registration, Service, most_capabilities }
+import ./rows { Registration, Service, most_capabilities }
 import ./state { State }
 
 // If an outsider could add themselves to a team, they could then declare it moved.
@@ -144,7 +144,7 @@ pub fn history_is_honest(before: State, after: State, tx: Tx) -> Bool {
   })
 }
 
-// Only a description can be changed without a line in the history, so no clock changes unseen.
+// Only a service's own description can be changed without a line in the history.
 pub fn changes_are_recorded(before: State, after: State) -> Bool {
   after.services.all_changes(before.services, (id, old_row, new_row) => {
     is_recorded(before, after, id)
@@ -153,10 +153,7 @@ pub fn changes_are_recorded(before: State, after: State) -> Bool {
         and now == Service { ..was, description: now.description })
   })
     and after.capabilities.all_changes(before.capabilities, ((id, _), old_row, new_row) => {
-      is_recorded(before, after, id)
-        or (old_row is some(was)
-          and new_row is some(now)
-          and now == Capability { ..was, description: now.description })
+      is_recorded(before, after, id) or old_row == new_row
     })
     and after.registrations.all_changes(
       before.registrations,

@@ -285,7 +285,7 @@ test "history is never rewritten" {
   expect broken_rule("olga", before: written, db => db.history.remove(("mailer", "1"))) == rule
 }
 
-test "each change is in the history, unless it's only to a description" {
+test "each change is in the history, unless it's only to a service's description" {
   rule = "each change is in the history"
   send: (Text, Text) = ("mailer", "send")
   billing: (Text, Text) = ("mailer", "billing")
@@ -301,7 +301,7 @@ test "each change is in the history, unless it's only to a description" {
   expect broken_rule("olga", db => db.services.put("mailer", lengthened)) == rule
 
   explained = Capability { ..replaced_at(start), description: "It sends one mail." }
-  expect broken_rule("olga", db => db.capabilities.put(send, explained)) == ""
+  expect broken_rule("olga", db => db.capabilities.put(send, explained)) == rule
 }
 
 // Adds a line to Mailer's history, and tells nobody.
