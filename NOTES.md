@@ -1,7 +1,6 @@
 # Notes
 
 ## Open questions
-- **May an owner change what a replacement or a capability is, once clocks are running?** Today a correction can name a wholly different replacement, and a capability that teams have ticked can be renamed or described anew. No deadline moves and nobody is mailed, so the service can be shut down the same day. The history shows a new name, but not a new description. The server can't tell these from mending a typo. The alternatives are to mail the teams each time, or to restart their clocks.
 - **May a service be shut down before anyone has had time to register?** Today yes, even in the minute that it's announced, after a warning. Nobody is mailed of an announcement or of a newly listed capability, and a team can't tick what the owner hasn't listed. The alternative is to wait the promised days from the announcement too.
 
 ## Rules that always hold
@@ -27,13 +26,14 @@
 - A service isn't shut down while any team that hasn't moved is waiting for a replacement or has notice left, however recently that team registered.
 - So no remaining team is cut off before it has had the promised days with each replacement that it needs, under the name that the replacement has at the shutdown.
 - After a shutdown, nothing about the service changes.
-- A service's history is never rewritten, and has a line for each change to the service, its capabilities or its registrations, other than to a description.
+- A service's history is never rewritten, and has a line for each change to the service, its capabilities or its registrations, other than to the service's own description.
 
 ## Other rules
 - Notice is from 1 to 730 days. A day is 24 hours, so a deadline is an instant. The page shows it in the reader's time zone, and mail in UTC. A day that has begun counts as a day left.
 - Lengthening the notice moves every team's deadline, even one that has passed.
 - Withdrawing a replacement takes away the deadline of each team that needs it. Their notice starts again in full when another is recorded.
-- Correcting a replacement's link moves no deadline, and nor does an estimate of when one is expected.
+- Changing only a replacement's link, or a capability's name or description, moves no deadline. Each remaining team that ticked it is mailed, even if it's waiting. The letter names the capability, by both names if it was renamed, however slightly.
+- An estimate, or a change to the case or spacing of a replacement's name, moves no deadline and sends no mail. Saving a form unchanged does nothing.
 - The form warns that a new name for a replacement restarts the clocks, and the history gives both names.
 - A service lists up to 200 capabilities.
 - A team ticks at least one capability, and doesn't register with its own service.
@@ -44,4 +44,4 @@
 - A person may be in several teams, and any member may remove another. The last member can disband a team that owns no service and is registered with none.
 - No two teams share a name, nor two services, nor two capabilities of one service. Case, spacing between words and invisible characters are ignored.
 - A remaining team's members are mailed when it gains, changes or loses a deadline, seven days and one day before that, and at the shutdown.
-- A letter waits for as long as the mail relay is down or refuses it, up to two years, and says what's true when it's sent. A newer one to the same person about the same clock takes its place. It's dropped if its reader has since left the team or been disabled, or if the team has moved.
+- A letter waits for as long as the mail relay is down or refuses it, up to two years, and says what's true when it's sent. A newer one to the same person about the same clock takes its place, and carries the news of both. It leaves out a capability that the team has since unticked. It's dropped if its reader has since left the team or been disabled, or if the team has moved.

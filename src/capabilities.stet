@@ -4,6 +4,7 @@ import time
 import server/backend { Tx, User }
 import ./access
 import ./history
+import ./letters { Revision }
 import ./names
 import ./promises
 import ./references
@@ -78,9 +79,18 @@ export mutation update(
     history.record(edit db, edit tx, service_id, "renamed {saved.name} to {name}")
   }
 
+  if description != saved.description {
+    history.record(edit db, edit tx, service_id, "changed the description of {name}")
+  }
+
   if expected_on != saved.expected_on {
     estimate: Text = if expected_on is some(date) { "{date}" } else { "none" }
     history.record(edit db, edit tx, service_id, "changed the estimate for {name} to {estimate}")
+  }
+
+  if name != saved.name or description != saved.description {
+    revision = Revision { capability_id: id, known_as: saved.name }
+    letters.tell_of_revision(db, edit tx, service_id, revision)
   }
 
   details
@@ -165,6 +175,11 @@ export mutation correct_replacement(
   }
 
   history.record(edit db, edit tx, service_id, deed)
+  if not is_new and guide != recorded.guide {
+    revision = Revision { capability_id: id, known_as: saved.name }
+    letters.tell_of_revision(db, edit tx, service_id, revision)
+  }
+
   directions
 }
 

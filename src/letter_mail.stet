@@ -5,10 +5,11 @@ import smtp
 import time
 import server/jobs { Job, Queue }
 import server/mail
-import ../share/notice { day, days_left, in_days }
+import ../share/notice { Standing, day, days_left, in_days }
 import ./clocks
-import ./letters { Letter, Outbox }
+import ./letters { Letter, Outbox, Revision }
 import ./mail_settings { Mailer }
+import ./rows { Service, Team }
 import ./state { database, State }
 
 // Runs until the server stops.
@@ -55,11 +56,42 @@ data Wording { subject: Text, body: Text }
 
 // Returns none if there's no longer anything to tell this person.
 fn word(db: State, letter: Letter, now: Moment) -> Wording? {
-  Letter { user_id, service_id, team_id } = letter
+  Letter { user_id, service_id, team_id, news } = letter
   if not db.is_member(team_id, user_id) { return none }
   (service, team) = (try db.services.get(service_id), try db.teams.get(team_id))
   registration = try db.registrations.get((service_id, team_id))
-  match clocks.standing(db, service_id, service.notice_days, registration, now) {
+  standing = clocks.standing(db, service_id, service.notice_days, registration, now)
+  of_clock = try word_clock(service, team, standing, now)
+  revisions = news.revisions.filter(it => registration.uses.has(it.capability_id))
+  if revisions.is_empty() {
+    return if news.is_of_clock { of_clock } else { none }
+  }
+
+  revised = word_revisions(db, service_id, revisions)
+  if news.is_of_clock {
+    return Wording { ..of_clock, body: "{of_clock.body}\n\n{revised}" }
+  }
+
+  Wording {
+    subject: "Something that {team.name} uses has changed in {service.name}",
+    body: "{revised}\n\nThat moves no deadline.",
+  }
+}
+
+fn word_revisions(db: State, service_id: Str, revisions: [Revision]) -> Text {
+  var text: Text = "The name, the description or the replacement's link has changed for:"
+  for it in revisions {
+    capability = db.capabilities.get((service_id, it.capability_id))
+      else panic("a ticked capability is listed")
+    text += "\n- {it.known_as}"
+    if capability.name != it.known_as { text += ", now called {capability.name}" }
+  }
+
+  text
+}
+
+fn word_clock(service: Service, team: Team, standing: Standing, now: Moment) -> Wording? {
+  match standing {
     :moved(_) => none
     :waiting => Wording {
       subject: "{team.name} no longer has a deadline for {service.name}",

@@ -8,9 +8,15 @@ import ./rows { Told }
 import ./state { State }
 
 // A letter is worded as it's sent, so one that was delayed never gives an outdated deadline.
-pub data Letter { user_id: Text, service_id: Text, team_id: Text }
+pub data Letter { user_id: Text, service_id: Text, team_id: Text, news: News = News {} }
 
 pub Letter is Json { is_saved = true }
+
+// Why a letter is sent. News of the clock is a change of deadline, a reminder or the shutdown.
+pub data News { is_of_clock: Bool = true, revisions: List<Revision> = [] }
+
+// A capability whose name, description or link has changed, under the name that the team knew.
+pub data Revision { capability_id: Text, known_as: Text }
 
 pub data Outbox {}
 
@@ -70,12 +76,29 @@ pub fn tell_teams(edit db: State, edit tx: Tx, service_id: Str) {
     if team.moved_at is not none { continue }
     deadline = clocks.deadline(db, service_id, service.notice_days, team)
     if is_shut_down {
-      write_to(db, edit tx, key)
+      write_to(db, edit tx, key, News { is_of_clock: true })
     } else if deadline != db.told.get(key)?.deadline {
       tell(edit db, edit tx, key, deadline)
     }
   }
 }
+
+// Writes to each remaining team that ticked the capability, whether or not it has a deadline.
+pub fn tell_of_revision(db: State, edit tx: Tx, service_id: Str, revision: Revision) {
+  claim every (key, team) in db.registrations.all().under(service_id).to_list() {
+    if team.moved_at is none and team.uses.has(revision.capability_id) {
+      write_to(key: key, news: news_of(revision)) called
+    }
+  }
+
+  for (key, team) in db.registrations.all().under(service_id).to_list() {
+    if team.moved_at is none and team.uses.has(revision.capability_id) {
+      write_to(db, edit tx, key, news_of(revision))
+    }
+  }
+}
+
+fn news_of(revision: Revision) -> News { News { is_of_clock: false, revisions: [revision] } }
 
 pub fn remind(edit db: State, edit tx: Tx, key: (Text, Text)) {
   deadline = db.told.get(key)?.deadline
@@ -91,25 +114,45 @@ fn tell(edit db: State, edit tx: Tx, key: (Text, Text), deadline: Moment?) {
   claim db.told.differs_only_at((old db).told, key) and db.told.row(key)?.deadline == deadline
   claim write_to(key: key) called
 
-  write_to(db, edit tx, key)
+  write_to(db, edit tx, key, News { is_of_clock: true })
   end = deadline else return db.told.remove(key)
   remind_at = [end - day * 7, end - day].first_where(at => at > tx.now)
   db.told.put(key, Told { deadline: end, remind_at })
 }
 
-fn write_to(db: State, edit tx: Tx, key: (Text, Text)) {
+fn write_to(db: State, edit tx: Tx, key: (Text, Text), news: News) {
   claim db.teams.row(key.1) is some(found) and every id in found.member_ids {
-    queue(letter: Letter { user_id: id, service_id: key.0, team_id: key.1 }) called
+    queue(letter: Letter { user_id: id, service_id: key.0, team_id: key.1, news }) called
   }
 
   (service_id, team_id) = key
   team = db.teams.get(team_id) else panic("a registration has a team")
-  for user_id in team.member_ids { queue(edit tx, Letter { user_id, service_id, team_id }) }
+  for user_id in team.member_ids {
+    queue(edit tx, Letter { user_id, service_id, team_id, news: copy news })
+  }
 }
 
-// One that's still waiting would say the same, so this takes its place.
+// This takes the place of one that's still waiting, and carries its news too.
 fn queue(edit tx: Tx, letter: Letter) {
   slot: Text = "{letter.service_id}/{letter.team_id}/{letter.user_id}"
+  waiting = Outbox {}.first_for(tx, slot) catch _ { panic("this build can read any saved letter") }
+  news = if waiting is some(job) { combined(job.value.news, letter.news) } else { letter.news }
   Outbox {}.remove_for(edit tx, slot)
-  Outbox {}.add(edit tx, slot, letter)
+  Outbox {}.add(edit tx, slot, Letter { ..letter, news })
+}
+
+fn combined(earlier: News, later: News) -> News {
+  claim result.is_of_clock == (earlier.is_of_clock or later.is_of_clock)
+  claim every it in earlier.revisions { result.revisions.has(it) }
+  claim every it in later.revisions {
+    any kept in result.revisions { kept.capability_id == it.capability_id }
+  }
+
+  fresh = later.revisions.filter(
+    it => earlier.revisions.all(was => was.capability_id != it.capability_id)
+  )
+  News {
+    is_of_clock: earlier.is_of_clock or later.is_of_clock,
+    revisions: earlier.revisions + fresh,
+  }
 }

@@ -336,8 +336,8 @@ test "reminders that fall due in an outage don't arrive as copies of one letter"
   })
 }
 
-type News = lengthened | replaced_again | moved_and_back | next_day | restarted
-type Outage = List<News> where 1 <= it.size <= 6
+type ClockEvent = lengthened | replaced_again | moved_and_back | next_day | restarted
+type Outage = List<ClockEvent> where 1 <= it.size <= 6
 
 test "whatever happens in an outage, each member gets one letter about each clock" (outage: Outage)
     with scenarios {
