@@ -137,3 +137,54 @@ test "a replacement that's swapped as the owner shuts down gives its teams their
     expect last_as_reply(since.outgoing_calls("MAIL ann@example.com")).contains("2027-03-24")
   })
 }
+
+// ## Notice from the announcement
+
+test "a service that no team has registered with runs for the promised days"
+    with scenarios, test_tabs {
+  play(() => {
+    mailer = listed()
+    olga = copy mailer.owner.client
+    wait(day * 10 - 1m)
+    expect refusal(olga, mailer.shutting_down())
+      == "It can't be shut down yet. The notice from its announcement runs until 2027-03-11 at 09:00 UTC."
+
+    tab = olga.open_tab("/")
+    expect tab.texts(css("#services .badge, .earliest")) == ["No teams yet", "Mar 11, 2027"]
+    tab.click("Mailer")
+    expect tab.texts(css("#earliest dd")) == ["Mar 11, 2027", "10 days from the announcement"]
+    tab.click("Shut down")
+    expect tab.has_text(
+      css("dialog"),
+      "Not yet. The notice from its announcement runs until Mar 11, 2027",
+    )
+    expect tab.is_disabled("Shut down for good")
+
+    wait(2m)
+    tab.click("Shut down for good")
+    expect tab.texts(css("#earliest > *"))[..2] == ["Shut down", "Mar 11, 2027"]
+  })
+}
+
+test "the announcement holds a service that every team has left, and longer notice moves that"
+    with scenarios, test_tabs {
+  play(() => {
+    (mailer, ann) = (listed(), lead("ann", "Billing"))
+    wait(day)
+    mailer.register(ann, ["Send"])
+    mailer.replace("Send")
+    tab = mailer.open_as(mailer.owner)
+    expect tab.texts(css("#earliest dd"))
+      == ["Mar 12, 2027", "In 10 days, or Mar 11, 2027 if all move"]
+
+    mailer.declare_moved(ann)
+    tab.reload()
+    expect tab.texts(css("#earliest dd")) == ["Mar 11, 2027", "10 days from the announcement"]
+    mailer.lengthen(15)
+    tab.reload()
+    expect tab.texts(css("#earliest dd")) == ["Mar 16, 2027", "15 days from the announcement"]
+    expect refusal(mailer.owner.client, mailer.shutting_down()).contains("until 2027-03-16")
+    tab.visit("/")
+    expect tab.texts(css("#services .badge, .earliest")) == ["Counting down", "Mar 16, 2027"]
+  })
+}
