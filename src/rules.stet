@@ -119,6 +119,16 @@ pub fn may_cut_off(
   })
 }
 
+// A team that has yet to register is owed the promised days too.
+pub fn announcements_give_notice(before: State, after: State, tx: Tx) -> Bool {
+  after.services.all_new_values(before.services, it => it.announced_at, at => at == tx.now)
+    and after.services.all_changes(before.services, (_, _, new_row) => {
+      service = new_row else return true
+      at = service.shut_down_at else return true
+      service.announced_at + 24h * service.notice_days <= at
+    })
+}
+
 pub fn shutdowns_are_final(before: State, after: State) -> Bool {
   after.services.all_old_rows(before.services, service => service.shut_down_at is none)
     and after.capabilities.all_changes(

@@ -257,6 +257,24 @@ test "no team is cut off before its notice is over" {
   expect broken_rule("olga", now: end, before: waiting, db => shut_down(edit db, end)) == rule
 }
 
+test "a service runs for the promised days after it's announced" {
+  (rule, end) = ("a service runs for the promised days after it's announced", start + 240h)
+  var unused = sample()
+  unused.registrations.remove(("mailer", "billing"))
+  for (now, expected) in [(start, rule), (end - 1ms, rule), (end, "")] {
+    expect broken_rule(
+      "olga",
+      now: now,
+      before: unused,
+      recorded_in: "mailer",
+      db => shut_down(edit db, now),
+    ) == expected
+  }
+
+  backdated = Service { ..mailer(), announced_at: start - 240h }
+  expect broken_rule("olga", db => db.services.put(each("mailer", "other"), backdated)) == rule
+}
+
 test "a shutdown is final" {
   rule = "a shutdown is final"
   var closed = sample()

@@ -145,6 +145,12 @@ pub State is saved_state.Stored {
     )
     proved require kept_notice
 
+    kept_running = tx.keeps_rule(
+      "a service runs for the promised days after it's announced",
+      rules.announcements_give_notice(before, after, tx),
+    )
+    proved require kept_running
+
     kept_final = tx.keeps_rule("a shutdown is final", rules.shutdowns_are_final(before, after))
     proved require kept_final
 
