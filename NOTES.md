@@ -1,7 +1,6 @@
 # Notes
 
 ## Open questions
-- **May a service be shut down before anyone has had time to register?** Today yes, even in the minute that it's announced, after a warning. Nobody is mailed of an announcement or of a newly listed capability, and a team can't tick what the owner hasn't listed. The alternative is to wait the promised days from the announcement too.
 
 ## Rules that always hold
 ### Who may see and do what
@@ -23,14 +22,16 @@
 - A team's registration is never lost because the owner removed a capability or the service.
 
 ### Shutdown
+- No service is shut down before the promised days have passed since its announcement, even if no team has registered or all have moved.
 - A service isn't shut down while any team that hasn't moved is waiting for a replacement or has notice left, however recently that team registered.
 - So no remaining team is cut off before it has had the promised days with each replacement that it needs, under the name that the replacement has at the shutdown.
 - After a shutdown, nothing about the service changes.
 - A service's history is never rewritten, and has a line for each change to the service, its capabilities or its registrations, other than to the service's own description.
 
 ## Other rules
-- Notice is from 1 to 730 days. A day is 24 hours, so a deadline is an instant. The page shows it in the reader's time zone, and mail in UTC. A day that has begun counts as a day left.
-- Lengthening the notice moves every team's deadline, even one that has passed.
+- Notice is from 1 to 730 days. A day is 24 hours, so a deadline is an instant. The page shows it in the reader's time zone, and mail and refusals in UTC. A day that has begun counts as a day left.
+- Lengthening the notice moves every team's deadline and the end of the announcement's notice, even one that has passed.
+- The earliest shutdown is the later of that end and the remaining teams' last deadline, and has no date while a team waits. When the announcement is what holds it, the dialog and the refusal say so, with the date.
 - Withdrawing a replacement takes away the deadline of each team that needs it. Their notice starts again in full when another is recorded.
 - Changing only a replacement's link, or a capability's name or description, moves no deadline. Each remaining team that ticked it is mailed, even if it's waiting. The letter names the capability, by both names if it was renamed, however slightly.
 - An estimate, or a change to the case or spacing of a replacement's name, moves no deadline and sends no mail. Saving a form unchanged does nothing.
@@ -40,7 +41,7 @@
 - A team may stop its own clock by ticking a capability that has no replacement, even after its notice has run out.
 - A team may say that it has moved while it's still waiting. Until the shutdown it may take that back, which gives it no extra days.
 - A shutdown that would cut off teams whose notice is over names them first, and is refused if they've changed since.
-- A capability can be removed only while no team has it ticked, and a service deleted only while no team is registered. Teams that have moved count. Either is refused if what would go has changed since the owner saw it.
+- A capability can be removed only while no team has it ticked, and a service deleted only while no team is registered, however new it is. Teams that have moved count. Either is refused if what would go has changed since the owner saw it.
 - A person may be in several teams, and any member may remove another. The last member can disband a team that owns no service and is registered with none.
 - No two teams share a name, nor two services, nor two capabilities of one service. Case, spacing between words and invisible characters are ignored.
 - A remaining team's members are mailed when it gains, changes or loses a deadline, seven days and one day before that, and at the shutdown.

@@ -1,5 +1,6 @@
 // How notice is counted. The server decides by these functions, and the page uses them to show a
 // team its deadline before it saves.
+import time
 
 pub type NoticeDays = Int where 1 <= it <= 730, "Choose from 1 to 730 days."
 
@@ -58,7 +59,18 @@ pub fn outlook(standings: [Standing]) -> Outlook {
   if latest is some(date) { :not_before(date) } else { :any_time }
 }
 
+// A team that has yet to register is owed the promised days from the announcement.
+pub fn announcement_end(announced_at: Moment, days: NoticeDays) -> Moment {
+  announced_at + day * days
+}
+
 // A day that has begun still counts, so a clock that has just started shows the full promise.
 pub fn days_left(end: Moment, now: Moment) -> Int { max(0, (end - now).ms().ceil_div(day.ms())) }
 
 pub fn in_days(count: Int) -> Text { count.with_noun("day", "days") }
+
+// The server doesn't know its readers' time zones.
+pub fn in_utc(at: Moment) -> Text {
+  minutes = (at - at.round_down(24h)) / 1m
+  "{time.date(at)} at {(minutes / 60).zero_pad(2)}:{(minutes % 60).zero_pad(2)} UTC"
+}

@@ -1,6 +1,6 @@
 import calls { Edit, Seen }
 import server/access_test { Customer }
-import server/scenarios { TestClient, anonymous }
+import server/scenarios { TestClient, anonymous, day, wait }
 import server/two_worlds
 import ./account { joined, signed_in }
 import ./capabilities { Directions }
@@ -131,8 +131,12 @@ fn use_everything(name: Str, user: TestClient) {
     user.send(Server.services.announce(owner.team_id, services.Details { name: "Wrong {name}" }))
   user.send(Retiring { id: mistake, owner }.deleting())
 
-  unused =
-    user.send(Server.services.announce(owner.team_id, services.Details { name: "Old {name}" }))
+  unused = user.send(Server.services.announce(owner.team_id, services.Details {
+    name: "Old {name}",
+    notice_days: 1,
+  }))
+
+  wait(day, jumps: 1)
   user.send(Retiring { id: unused, owner }.shutting_down())
 }
 

@@ -51,7 +51,8 @@ export query one(user: User, db: State, now: Now, id: Text) -> Board {
 pub fn board(db: State, user: User, id: Str, today: Moment) -> Board {
   claim if succeeds { promises.is_board(db, id, today, result) }
 
-  service = services.shown(db, user, id, access.service(db, user, id))
+  saved = access.service(db, user, id)
+  service = services.shown(db, user, id, saved)
   now = service.shut_down_at else today
   listed = capabilities.list(db, user, id)
   teams = team_clocks(db, user, service, listed, now)
@@ -59,7 +60,7 @@ pub fn board(db: State, user: User, id: Str, today: Moment) -> Board {
   proof holdups_match_rows(db, id, service.details.notice_days, now, listed, teams, holding)
   Board {
     now,
-    outlook: clocks.outlook(db, id, service.details.notice_days, now),
+    outlook: clocks.outlook(db, id, saved, now),
     holdups: holding,
     unregistered: unregistered(db, user, service),
     service,

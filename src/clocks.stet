@@ -1,7 +1,7 @@
 // Reads each team's clock from the saved rows. No deadline is ever saved, so none can go stale.
 import ../share/notice { NoticeDays, Outlook, Standing }
 import ./promises
-import ./rows { Registration }
+import ./rows { Registration, Service }
 import ./rules
 import ./state { State }
 
@@ -41,18 +41,30 @@ pub fn standing(
   notice.standing(deadline(db, service_id, days, team), team.moved_at, now)
 }
 
-pub fn outlook(db: State, service_id: Str, days: NoticeDays, now: Moment) -> Outlook {
+pub fn outlook(db: State, service_id: Str, service: Service, now: Moment) -> Outlook {
   // The rules would hold if every shutdown were refused, so this claims exactly when one isn't.
-  claim (result is :any_time) == (every team in db.registrations.all().under(service_id).values() {
-    rules.may_cut_off(db, service_id, days, team, now)
-  })
+  claim (result is :any_time)
+    == (promises.is_announcement_over(service, now)
+      and every team in db.registrations.all().under(service_id).values() {
+        rules.may_cut_off(db, service_id, service.notice_days, team, now)
+      })
 
-  claim promises.is_outlook(db, service_id, days, now, result)
+  claim promises.is_outlook(db, service_id, service, now, result)
 
+  days = service.notice_days
   teams = db.registrations.all().under(service_id).values()
   prove every id: Text {
     if db.registrations.row((service_id, id)) is some(team) { teams.has(team) }
   }
 
-  notice.outlook(teams.map(team => standing(db, service_id, days, team, now)))
+  of_teams = notice.outlook(teams.map(team => standing(db, service_id, days, team, now)))
+  end = notice.announcement_end(service.announced_at, days)
+
+  // Another build may have shut it down sooner, and that stands.
+  if end <= now or service.shut_down_at is not none { return of_teams }
+  match of_teams {
+    :no_date => :no_date
+    :not_before(date) => :not_before(max(date, end))
+    :any_time => :not_before(end)
+  }
 }

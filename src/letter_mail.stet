@@ -2,10 +2,9 @@
 import error
 import logging
 import smtp
-import time
 import server/jobs { Job, Queue }
 import server/mail
-import ../share/notice { Standing, day, days_left, in_days }
+import ../share/notice { Standing, day, days_left, in_days, in_utc }
 import ./clocks
 import ./letters { Letter, Outbox, Revision }
 import ./mail_settings { Mailer }
@@ -110,10 +109,4 @@ fn word_clock(service: Service, team: Team, standing: Standing, now: Moment) -> 
       body: "It ran out on {in_utc(end)}, so the service could be shut down at any time.",
     }
   }
-}
-
-// The server doesn't know its readers' time zones.
-fn in_utc(at: Moment) -> Text {
-  minutes = (at - at.round_down(24h)) / 1m
-  "{time.date(at)} at {(minutes / 60).zero_pad(2)}:{(minutes % 60).zero_pad(2)} UTC"
 }

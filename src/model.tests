@@ -101,7 +101,7 @@ fn Model.start(self, team: Team) -> Arrival? {
 fn Model.deadline(self, team: Team) -> Int? { (try @start(team)).day + @days }
 
 fn Model.earliest_shutdown(self) -> Int? {
-  var earliest = @today
+  var earliest = max(@today, @days)
   for team in Team.all {
     if @remains(team) { earliest = max(earliest, try @deadline(team)) }
   }
@@ -313,5 +313,18 @@ test "the server follows the model through each action, and past a shutdown" wit
     :restart,
     :act(:register(:search, :bounces, :bounces)),
     :next_day,
+  ]))
+}
+
+test "the server follows the model while only the announcement holds the service" with scenarios {
+  play(() => compare([
+    :act(:declare_moved(:billing)),
+    :act(:unregister(:search)),
+    :act(:shut_down),
+    :next_day,
+    :act(:lengthen),
+    :act(:shut_down),
+    :next_day,
+    :act(:shut_down),
   ]))
 }

@@ -100,7 +100,7 @@ fn progress(db: State, user: User, id: Str, saved: Service, today: Moment) -> Pr
     name: saved.name,
     owner: access.team(db, user, saved.owner_team_id).name,
     notice_days: saved.notice_days,
-    outlook: clocks.outlook(db, id, saved.notice_days, now),
+    outlook: clocks.outlook(db, id, saved, now),
     shut_down_at: saved.shut_down_at,
     team_count: standings.size,
     moved_count: standings.count(it => it is :moved(_)),

@@ -8,8 +8,10 @@ test "the overview has each service's stage, and my clocks with the nearest firs
     with scenarios, test_tabs {
   play(() => {
     scene = midway()
-    (index, cache) =
-      (small_service(scene.search, "Old index"), small_service(scene.search, "Cache"))
+    cache = small_service(scene.search, "Cache")
+    scene.mailer.lengthen(13)
+    wait(day * 3)
+    index = small_service(scene.search, "Old index")
     _ = small_service(scene.search, "Crawler")
     scene.search.client.send(cache.shutting_down())
     index.register(scene.billing, ["Read"])
@@ -23,7 +25,7 @@ test "the overview has each service's stage, and my clocks with the nearest firs
       == ["No teams yet", "Clocks held", "Counting down", "Shut down"]
     expect tab.texts(css(".moved > *")) == ["0 of 0", "1 of 4", "1 waiting", "0 of 1", "0 of 0"]
     expect tab.texts(css(".earliest"))
-      == ["Any time", "No date yet", "Mar 8, 2027", "Done Mar 5, 2027"]
+      == ["Mar 11, 2027", "No date yet", "Mar 11, 2027", "Done Mar 8, 2027"]
     tab.close()
 
     wait(day * 3)
@@ -60,20 +62,22 @@ test "a service that can go at any time sorts before one that has to wait"
   play(() => {
     (olga, ann) = (lead("olga", "Platform"), lead("ann", "Billing"))
     (cache, _) = (small_service(olga, "Cache"), small_service(olga, "Crawler"))
+    wait(day * 3)
     cache.register(ann, ["Read"])
     cache.replace("Read")
     tab = ann.client.open_tab("/")
     tab.click(css("th button", text: "Earliest shutdown"))
-    expect tab.texts(css(".earliest")) == ["Any time", "Mar 4, 2027"]
+    expect tab.texts(css(".earliest")) == ["Any time", "Mar 7, 2027"]
   })
 }
 
 // These are in order of time.
 table Prospect | shown_as: Str {
-  gone         | "Done Mar 1, 2027"
+  gone         | "Done Mar 4, 2027"
   clear        | "Any time"
-  soon         | "Mar 4, 2027"
-  later        | "Apr 10, 2027"
+  soon         | "Mar 7, 2027"
+  announced    | "Mar 21, 2027"
+  later        | "Apr 13, 2027"
   held         | "No date yet"
 }
 
@@ -84,8 +88,11 @@ test "any services sort by when they can be shut down" (prospects: Prospects)
   set_time_limit(2m)
   play(() => {
     (olga, ann) = (lead("olga", "Platform"), lead("ann", "Billing"))
+    services = List.filled_by(prospects.size, i => small_service(olga, "Service {i}"))
+    wait(day * 3, jumps: 2)
     for i, prospect in prospects {
-      service = small_service(olga, "Service {i}")
+      service = services[i]
+      if prospect is :announced { service.lengthen(20) }
       if prospect is :soon | :later | :held { service.register(ann, ["Read"]) }
       if prospect is :soon | :later { service.replace("Read") }
       if prospect is :later { service.lengthen(40) }

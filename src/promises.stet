@@ -4,7 +4,7 @@ import ../share/notice { NoticeDays, Outlook, Standing }
 import ./board { Board, Holdup, TeamClock }
 import ./capabilities { Capability }
 import ./overview { Progress }
-import ./rows { Registration }
+import ./rows { Registration, Service }
 import ./rules
 import ./state { State }
 
@@ -48,19 +48,26 @@ pub spec fn is_standing(
   }
 }
 
-// The earliest shutdown is a team's deadline, and by then every team may be cut off.
+pub spec fn is_announcement_over(service: Service, at: Moment) -> Bool {
+  service.shut_down_at is not none or service.announced_at + 24h * service.notice_days <= at
+}
+
+// The earliest shutdown is the end of a team's notice or the announcement's, and all are over by
+// then.
 pub spec fn is_outlook(
   db: State,
   service_id: Str,
-  days: NoticeDays,
+  service: Service,
   now: Moment,
   outlook: Outlook,
 ) -> Bool {
+  days = service.notice_days
   match outlook {
     :no_date => any_team_is(db, service_id, days, now, :waiting)
-    :not_before(date) => any_team_is(db, service_id, days, now, :running(date))
-      and is_clear(db, service_id, days, date)
-    :any_time => is_clear(db, service_id, days, now)
+    :not_before(date) => is_clear(db, service_id, service, date)
+      and (any_team_is(db, service_id, days, now, :running(date))
+        or (date == service.announced_at + 24h * days and not is_announcement_over(service, now)))
+    :any_time => is_clear(db, service_id, service, now)
   }
 }
 
@@ -76,10 +83,10 @@ spec fn any_team_is(
   }
 }
 
-spec fn is_clear(db: State, service_id: Str, days: NoticeDays, at: Moment) -> Bool {
-  every id: Text {
+spec fn is_clear(db: State, service_id: Str, service: Service, at: Moment) -> Bool {
+  is_announcement_over(service, at) and every id: Text {
     if db.registrations.row((service_id, id)) is some(team) {
-      rules.may_cut_off(db, service_id, days, team, at)
+      rules.may_cut_off(db, service_id, service.notice_days, team, at)
     }
   }
 }
@@ -186,7 +193,7 @@ pub spec fn is_board(db: State, service_id: Str, today: Moment, shown: Board) ->
   shown.now == (service.shut_down_at else today)
     and shown.service.details.notice_days == service.notice_days
     and are_clocks(db, service_id, service.notice_days, shown.now, shown.capabilities, shown.teams)
-    and is_outlook(db, service_id, service.notice_days, shown.now, shown.outlook)
+    and is_outlook(db, service_id, service, shown.now, shown.outlook)
     and are_capabilities(db, service_id, shown.capabilities)
     and are_holdups(db, service_id, shown.teams, shown.holdups)
     and every holdup in shown.holdups { shown.capabilities.has(holdup.capability) }
@@ -196,11 +203,5 @@ pub spec fn is_progress(db: State, today: Moment, shown: Progress) -> Bool {
   service = db.services.row(shown.id) else return false
   shown.name == service.name
     and shown.notice_days == service.notice_days
-    and is_outlook(
-      db,
-      shown.id,
-      service.notice_days,
-      service.shut_down_at else today,
-      shown.outlook,
-    )
+    and is_outlook(db, shown.id, service, service.shut_down_at else today, shown.outlook)
 }

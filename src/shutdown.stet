@@ -1,7 +1,7 @@
 // Shutting a service down, once no team is owed any more notice.
 import calls { Seen }
 import server/backend { Tx, User }
-import ../share/notice { NoticeDays, days_left, in_days }
+import ../share/notice { days_left, in_days, in_utc }
 import ./access
 import ./board { Board }
 import ./clocks
@@ -28,11 +28,11 @@ export mutation shut_down(
 
   service = access.own_service(db, user, id)
   shown = board.board(db, user, id, tx.now)
-  if clocks.outlook(db, id, service.notice_days, tx.now) is not :any_time {
+  if clocks.outlook(db, id, service, tx.now) is not :any_time {
     fail calls.invalid(not_yet(objections(shown)))
   }
 
-  proof none_is_owed_notice(db, id, service.notice_days, tx.now, shown)
+  proof none_is_owed_notice(db, id, service, tx.now, shown)
   remaining.check_unchanged(
     shown.teams.filter(team => team.standing is :expired(_)).map(team => team.id),
     message: "The teams that would be cut off have changed. Look at them again before you shut down.",
@@ -43,9 +43,9 @@ export mutation shut_down(
 }
 
 // Once the way is clear, the teams whose notice has ended are all those that remain.
-proof fn none_is_owed_notice(db: State, id: Str, days: NoticeDays, now: Moment, shown: Board) {
-  require promises.is_outlook(db, id, days, now, :any_time)
-  require promises.are_clocks(db, id, days, now, shown.capabilities, shown.teams)
+proof fn none_is_owed_notice(db: State, id: Str, service: Service, now: Moment, shown: Board) {
+  require promises.is_outlook(db, id, service, now, :any_time)
+  require promises.are_clocks(db, id, service.notice_days, now, shown.capabilities, shown.teams)
   claim every team in shown.teams { team.standing is :expired(_) | :moved(_) }
 }
 
@@ -62,6 +62,12 @@ fn not_yet(reasons: [Text]) -> Text {
 }
 
 fn objections(shown: Board) -> List<Text> {
+  announcement_end =
+    notice.announcement_end(shown.service.announced_at, shown.service.details.notice_days)
+  if shown.outlook == :not_before(announcement_end) {
+    return ["The notice from its announcement runs until {in_utc(announcement_end)}."]
+  }
+
   shown.teams.filter_map(team => match team.standing {
     :waiting => some("{team.name} is waiting for a replacement.")
     :running(end) => some("{team.name} has {in_days(days_left(end, shown.now))} of notice left.")

@@ -30,6 +30,7 @@ test "a shutdown is refused until the last notice is over, and says who is in th
 test "when a team registers as the owner shuts down, just one of them succeeds" with scenarios {
   play(() => {
     (mailer, ann) = (listed(), lead("ann", "Billing"))
+    wait(day * 10, jumps: 2)
     registering =
       Server.registrations.register(mailer.id, ann.team_id, [mailer.capability("Send").id])
     both = [ann.client.new_call(registering), mailer.owner.client.new_call(mailer.shutting_down())]
@@ -46,6 +47,7 @@ test "nothing changes after a shutdown" with scenarios {
     (mailer, ann) = (listed(), lead("ann", "Billing"))
     ann.client.send(Server.registrations.declare_moved(Seen.of(mailer.register(ann, ["Send"]))))
     olga = copy mailer.owner.client
+    wait(day * 10)
     olga.send(mailer.shutting_down())
     refusals = [
       refusal(
@@ -187,4 +189,21 @@ test "the announcement holds a service that every team has left, and longer noti
     tab.visit("/")
     expect tab.texts(css("#services .badge, .earliest")) == ["Counting down", "Mar 16, 2027"]
   })
+}
+
+test "a service that another build shut down sooner stays as it was" {
+  (start, olga) = (Moment.epoch(), backend.fake_user("olga"))
+  var db = State {}
+  db.teams.put("platform", rows.Team { name: "Platform", member_ids: ["olga"] })
+  db.services.put("mailer", Service {
+    owner_team_id: "platform",
+    name: "Mailer",
+    description: "",
+    notice_days: 10,
+    announced_at: start,
+    shut_down_at: start + 1m,
+  })
+
+  shown = board.board(db, olga, "mailer", start + day)
+  expect shown.service.shut_down_at == start + 1m and shown.outlook is :any_time
 }

@@ -46,7 +46,7 @@ view Invitation(team: TeamName, on.accept) {
     <span class="mark"><Icon name={icons.list_checks}/></span>
     <div class="words">
       <h2>"Does {team.name} use this?"</h2>
-      <p>"Until you say so, nothing stops it from being shut down while you rely on it."</p>
+      <p>"Until you say so, it could be shut down while you still rely on it."</p>
     </div>
     <button class="primary" on.click={on.accept()}>"Tick what we use"</button>
   </div>

@@ -16,10 +16,11 @@ table Stage | label: Str           | tone: Literal {
 
 fn stage_of(service: Progress) -> Stage {
   if service.shut_down_at is not none { return :gone }
+  if service.team_count == 0 { return :announced }
   match service.outlook {
     :no_date => :held
     :not_before(_) => :counting
-    :any_time => if service.team_count == 0 { :announced } else { :clear }
+    :any_time => :clear
   }
 }
 

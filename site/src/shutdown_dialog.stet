@@ -1,4 +1,4 @@
-// The owner's last step. It says who is in the way, or else who would be cut off.
+// The owner's last step. It says what is in the way, or else who would be cut off.
 import calls
 import icons { Icon }
 import ../../src/board { Board, TeamClock }
@@ -32,6 +32,10 @@ view ShutdownDialog(board: Board, on.close) {
       if not @protected.is_empty() {
         <p class="alert warning">"Not yet. These teams are still owed notice."</p>
         <TeamList teams={@protected} now={board.now}/>
+      } else if board.outlook is :not_before(date) {
+        <p class="alert warning">
+          "Not yet. The notice from its announcement runs until {words.deadline(date)}, so that every team has time to register."
+        </p>
       } else if not @cut_off.is_empty() {
         <p class="alert danger">
           "These teams have no notice left, but haven't said that they've moved. A shutdown can't be undone."
@@ -46,7 +50,9 @@ view ShutdownDialog(board: Board, on.close) {
       }
       <footer>
         <button type="button" on.click={on.close()}>"Cancel"</button>
-        <button class="danger" disabled={not @protected.is_empty()}>"Shut down for good"</button>
+        <button class="danger" disabled={board.outlook is not :any_time}>
+          "Shut down for good"
+        </button>
       </footer>
     </form>
   </FormDialog>

@@ -49,12 +49,20 @@ pub fn earliest_shutdown(outlook: Outlook) -> Text {
   }
 }
 
+fn announcement_end(board: Board) -> Moment {
+  notice.announcement_end(board.service.announced_at, board.service.details.notice_days)
+}
+
 fn reason(board: Board) -> Text {
   match board.outlook {
     :no_date => {
       soonest = board.now + notice.day * board.service.details.notice_days
       "{words.date(soonest)} if all were ready today"
     }
+    :not_before(date) if date == announcement_end(board) =>
+      "{notice.in_days(board.service.details.notice_days)} from the announcement"
+    :not_before(date) if board.now < announcement_end(board) =>
+      "In {words.days_until(date, board.now)}, or {words.date(announcement_end(board))} if all move"
     :not_before(date) => "In {words.days_until(date, board.now)}, or when all have moved"
     :any_time if board.teams.is_empty() => "No team has registered"
     :any_time => "No team has notice left"
