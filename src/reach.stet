@@ -1,0 +1,1 @@
+// Which teams no letter can reach.

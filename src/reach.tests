@@ -1,0 +1,52 @@
+import test_tabs { css }
+import server/scenarios { day, wait }
+import ./account { signed_in }
+import ./main { play }
+import ./membership
+import ./people
+import ./scenes { Lead, on_postbox, teammate }
+
+const mark = "Nobody in this team can be reached"
+
+fn set_disabled(team: Lead, name: Str, is_disabled: Bool) {
+  admin = signed_in("admin")
+  members = admin.send(Server.membership.roster(team.team_id)).members
+  member = members.first_where(it => it.name == name) else panic("they aren't in the team")
+  admin.send(Server.people.set_disabled(member.id, is_disabled))
+}
+
+test "a team is marked while its only member is disabled, and its clock runs on"
+    with scenarios, test_tabs {
+  play(() => {
+    scenes.Midway { mailer, billing, search, .. } = on_postbox()
+    _ = teammate(search, "ed")
+    set_disabled(search, "bo", true)
+    set_disabled(billing, "ann", true)
+    tab = mailer.open_as(mailer.owner)
+    expect tab.texts(css("#clocks a, #clocks .out-of-reach"))
+      == ["Billing", mark, "Search", "Growth", "Support"]
+    expect tab.texts(css(".deadline > span"))[0] == "Mar 13, 2027"
+    tab.click("Shut down")
+    expect tab.texts(css("dialog strong, dialog .out-of-reach"))
+      == ["Billing", mark, "Search", "Growth"]
+
+    set_disabled(billing, "ann", false)
+    wait(5s)
+    expect not tab.screen().contains(mark) and tab.count(css(".out-of-reach")) == 0
+  })
+}
+
+test "an owner is told who can't be reached, and may still cut them off" with scenarios, test_tabs {
+  play(() => {
+    scenes.Midway { mailer, billing, growth, .. } = on_postbox()
+    mailer.declare_moved(growth)
+    wait(day * 9)
+    tab = mailer.open_as(mailer.owner)
+    tab.click("Shut down")
+    set_disabled(billing, "ann", true)
+    wait(5s)
+    expect tab.texts(css("dialog strong, dialog .out-of-reach")) == ["Billing", mark, "Search"]
+    tab.click("Shut down for good")
+    expect tab.is_visible("This record is closed") and not tab.is_visible(mark)
+  })
+}
