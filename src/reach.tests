@@ -1,10 +1,11 @@
 import test_tabs { css }
-import server/scenarios { day, wait }
+import server/scenarios { checkpoint, day, wait }
 import ./account { signed_in }
+import ./capabilities { Details }
 import ./main { play }
 import ./membership
 import ./people
-import ./scenes { Lead, on_postbox, teammate }
+import ./scenes { Lead, lead, listed, on_postbox, teammate }
 
 const mark = "Nobody in this team can be reached"
 
@@ -48,5 +49,41 @@ test "an owner is told who can't be reached, and may still cut them off" with sc
     expect tab.texts(css("dialog strong, dialog .out-of-reach")) == ["Billing", mark, "Search"]
     tab.click("Shut down for good")
     expect tab.is_visible("This record is closed") and not tab.is_visible(mark)
+  })
+}
+
+type Stage = on_notice | waiting | moved
+data Plight { stage: Stage, is_lead_disabled: Bool, is_mate_disabled: Bool }
+type Plights = List<Plight> where 2 <= it.size <= 4
+
+test "a remaining team is marked exactly when a letter reaches none of its members" (
+  plights: Plights,
+) with scenarios, test_tabs {
+  set_time_limit(2m)
+  play(() => {
+    mailer = listed()
+    mailer.replace("Send")
+    for i, plight in plights {
+      team = lead("lead{i}", "Team {i}")
+      _ = teammate(team, "mate{i}")
+      mailer.register(team, ["Send"])
+      if plight.stage is :waiting { mailer.change_uses(team, ["Send", "Bounces"]) }
+      if plight.stage is :moved { mailer.declare_moved(team) }
+      if plight.is_lead_disabled { set_disabled(team, "lead{i}", true) }
+      if plight.is_mate_disabled { set_disabled(team, "mate{i}", true) }
+    }
+
+    wait(1m)
+    since = checkpoint()
+    mailer.update("Send", Details { name: "Send", description: "Every team ticked this." })
+    wait(1m)
+    rows = mailer.open_as(mailer.owner).texts(css("#clocks tbody tr"))
+    for i, plight in plights {
+      has_heard = ["lead", "mate"].any(
+        name => not since.outgoing_calls("MAIL {name}{i}@example.com").is_empty()
+      )
+      row = rows.first_where(it => it.contains("Team {i}")) else never
+      expect row.contains(mark) == (plight.stage is not :moved and not has_heard)
+    }
   })
 }
