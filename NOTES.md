@@ -41,6 +41,7 @@
 - A team may stop its own clock by ticking a capability that has no replacement, even after its notice has run out.
 - A team may say that it has moved while it's still waiting. Until the shutdown it may take that back, which gives it no extra days.
 - A shutdown that would cut off teams whose notice is over names them first, and is refused if they've changed since.
+- A remaining team whose members are all disabled is marked "Nobody in this team can be reached", on the service's screen and in the shutdown dialog, until the shutdown. Anyone signed in sees the mark. It blocks nothing, and the team's clock runs on.
 - A capability can be removed only while no team has it ticked, and a service deleted only while no team is registered, however new it is. Teams that have moved count. Either is refused if what would go has changed since the owner saw it.
 - A person may be in several teams, and any member may remove another. The last member can disband a team that owns no service and is registered with none.
 - No two teams share a name, nor two services, nor two capabilities of one service. Case, spacing between words and invisible characters are ignored.

@@ -45,6 +45,9 @@ fieldset[name=code] { display: contents }
 /* The look cuts a row's small print short, but here it holds deadlines and the names of teams. */
 .list small { overflow: visible; white-space: normal; overflow-wrap: anywhere }
 
+small.out-of-reach { color: var(--destructive); font-weight: 500 }
+.out-of-reach svg { margin-inline-end: 0.3em; vertical-align: -0.15em }
+
 /* A mark, some words, and an aside that goes under them on a phone. */
 .list > .entry { display: grid; grid-template-columns: auto minmax(0, 1fr) auto; align-items: center; gap: 0.5rem 0.75rem }
 .entry > .row { --gap: 0.75rem }

@@ -14,6 +14,7 @@ import ./membership
 import ./overview
 import ./board
 import ./history
+import ./reach
 
 // This fails if a user can see or change what's another's, or use what's only for staff. It finds
 // each export by itself. What's meant for everyone who is signed in is listed here.
@@ -25,6 +26,7 @@ test "each route keeps users apart" with scenarios {
     :shared("/_calls/teams/list"),
     :shared("/_calls/membership/roster /_calls/membership/ask_to_join"),
     :shared("/_calls/board/one /_calls/history/page /_calls/overview/mine"),
+    :shared("/_calls/reach/out_of_reach"),
     :shared_input("/_calls/registrations/register", "service_id"),
     :shared_input("/_calls/registrations/register", "uses"),
 
@@ -85,6 +87,7 @@ test "a visitor can read nothing, even what's shared among those who are signed 
       visitor.post_call(Server.overview.mine()),
       visitor.post_call(Server.board.one(mailer.id)),
       visitor.post_call(Server.history.page(mailer.id, "")),
+      visitor.post_call(Server.reach.out_of_reach(mailer.id)),
       visitor.post_call(Server.teams.list()),
       visitor.post_call(Server.membership.roster(mailer.owner.team_id)),
     ]

@@ -1,1 +1,23 @@
-// Which teams no letter can reach.
+// Which teams no letter can reach. This isn't part of the board, since a query that reads the
+// accounts is run again every two seconds, and the board is too large for that.
+import server/backend { Request, User }
+import ./access
+import ./rows { Team }
+import ./state { database, State }
+
+// Returns the ids of a service's remaining teams whose members are all disabled.
+export query out_of_reach(request: Request, user: User, service_id: Text) -> List<Text> {
+  teams = database.read(request, db => remaining_teams(db, user, service_id))
+  accounts = database.members()
+  teams
+    .filter(((_, team)) => not team.member_ids.any(id => accounts.get(id)?.disabled == false))
+    .map(((id, _)) => id)
+}
+
+// None remains after a shutdown, so a closed record doesn't change as people leave the company.
+fn remaining_teams(db: State, user: User, service_id: Str) -> List<(Text, Team)> {
+  if access.service(db, user, service_id).shut_down_at is not none { return [] }
+  access.registrations(db, user, service_id)
+    .filter(((_, saved)) => saved.moved_at is none)
+    .map(((id, _)) => (id, access.team(db, user, id)))
+}

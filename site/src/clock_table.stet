@@ -3,7 +3,7 @@ import fields
 import locale
 import extra/data_table
 import ../../src/board { Board, TeamClock }
-import ./standing { StandingBadge }
+import ./standing { OutOfReach, StandingBadge }
 import ./timeline { Legend, Scale, Timeline }
 import ./words
 
@@ -20,7 +20,8 @@ fn rows_of(board: Board) -> List<Row> {
   })
 }
 
-pub view ClockTable(board: Board) {
+// `out_of_reach` has the ids of teams.
+pub view ClockTable(board: Board, out_of_reach: [Text]) {
   live scale = Scale(board)
   live columns = [
     data_table.column("name", "Team", cell_class: "wrap"),
@@ -48,6 +49,7 @@ pub view ClockTable(board: Board) {
         "name" => <div class="two-lines">
           <a href="/teams/{team.id}">{team.name}</a>
           <small>{team.uses.join(", ")}</small>
+          if out_of_reach.has(team.id) { <OutOfReach/> }
         </div>
         "standing" => <StandingBadge standing={team.standing} now={board.now}/>
         "deadline" => <Deadline team={team}/>

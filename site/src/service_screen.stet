@@ -6,6 +6,7 @@ import widgets/dialog
 import widgets/menus
 import widgets/tabs
 import ../../src/board { Board }
+import ../../src/reach
 import ../../src/services { Announcement }
 import ./capability_forms { RecordDialog }
 import ./capability_list { CapabilityList }
@@ -27,6 +28,7 @@ table Part     | label: Str {
 
 view ServiceScreen(id: Text, edit show: Part = :teams) at "/services/{id}" in Shell {
   live board = await Server.board.one(id)
+  live out_of_reach = await Server.reach.out_of_reach(id)
   live service = @board.service
 
   // The dialog belongs to the screen, since someone else's change can take away its button.
@@ -43,7 +45,7 @@ view ServiceScreen(id: Text, edit show: Part = :teams) at "/services/{id}" in Sh
       </p>
     </hgroup>
     if @service.may_edit {
-      <ShutdownButton board={@board}/>
+      <ShutdownButton board={@board} out_of_reach={@out_of_reach}/>
       <OwnerMenu board={@board}/>
     }
   </header>
@@ -78,7 +80,7 @@ view ServiceScreen(id: Text, edit show: Part = :teams) at "/services/{id}" in Sh
     </tabs.Tabs>
     <tabs.Panel id="parts" class="stack">
       match @show {
-        :teams => <ClockTable board={@board}/>
+        :teams => <ClockTable board={@board} out_of_reach={@out_of_reach}/>
         :capabilities => <CapabilityList board={@board} on.record={@recording_id = value}/>
         :history => <HistoryList service_id={id}/>
       }

@@ -4,10 +4,11 @@ import icons { Icon }
 import ../../src/board { Board, TeamClock }
 import ../../src/shutdown
 import ./forms { FormDialog }
-import ./standing { StandingBadge }
+import ./standing { OutOfReach, StandingBadge }
 import ./words
 
-pub view ShutdownButton(board: Board) {
+// `out_of_reach` has the ids of teams.
+pub view ShutdownButton(board: Board, out_of_reach: [Text]) {
   var is_open = false
 
   <button
@@ -17,12 +18,12 @@ pub view ShutdownButton(board: Board) {
     <Icon name={icons.power}/>"Shut down"
   </button>
   if @is_open {
-    <ShutdownDialog board={board} on.close={@is_open = false}/>
+    <ShutdownDialog board={board} out_of_reach={out_of_reach} on.close={@is_open = false}/>
   }
 }
 
 // The decision begins when this opens, since that's when the owner is shown the teams.
-view ShutdownDialog(board: Board, on.close) {
+view ShutdownDialog(board: Board, out_of_reach: [Text], on.close) {
   live cut_off = board.teams.filter(team => team.standing is :expired(_))
   live protected = board.teams.filter(team => team.standing is :waiting | :running(_))
   live decision = calls.deciding_on(@cut_off.map(team => team.id))
@@ -31,7 +32,7 @@ view ShutdownDialog(board: Board, on.close) {
     <form on.submit={await Server.shutdown.shut_down(board.service.id, @decision.seen)}>
       if not @protected.is_empty() {
         <p class="alert warning">"Not yet. These teams are still owed notice."</p>
-        <TeamList teams={@protected} now={board.now}/>
+        <TeamList teams={@protected} out_of_reach={out_of_reach} now={board.now}/>
       } else if board.outlook is :not_before(date) {
         <p class="alert warning">
           "Not yet. The notice from its announcement runs until {words.deadline(date)}, so that every team has time to register."
@@ -40,7 +41,7 @@ view ShutdownDialog(board: Board, on.close) {
         <p class="alert danger">
           "These teams have no notice left, but haven't said that they've moved. A shutdown can't be undone."
         </p>
-        <TeamList teams={@cut_off} now={board.now}/>
+        <TeamList teams={@cut_off} out_of_reach={out_of_reach} now={board.now}/>
       } else if board.teams.is_empty() {
         <p>
           "No team has registered, so make sure that they've heard. A shutdown can't be undone."
@@ -58,12 +59,13 @@ view ShutdownDialog(board: Board, on.close) {
   </FormDialog>
 }
 
-view TeamList(teams: [TeamClock], now: Moment) {
+view TeamList(teams: [TeamClock], out_of_reach: [Text], now: Moment) {
   <ul class="list">
     for team in teams {
       <li>
         <div>
           <strong>{team.name}</strong><small>"Registered {words.date(team.registered_at)}"</small>
+          if out_of_reach.has(team.id) { <OutOfReach/> }
         </div>
         <StandingBadge standing={team.standing} now={now}/>
       </li>

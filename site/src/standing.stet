@@ -24,3 +24,9 @@ pub view StandingMark(standing: Standing) {
 pub view StandingBadge(standing: Standing, now: Moment) {
   <span class="badge standing {tone(standing)}">{words.standing(standing, now)}</span>
 }
+
+pub view OutOfReach() {
+  <small class="out-of-reach">
+    <Icon name={icons.mail_x}/>"Nobody in this team can be reached"
+  </small>
+}
