@@ -2,7 +2,8 @@ import calls { Seen }
 import test_tabs { BrowserTab, css }
 import server/scenarios { anonymous, day, kill, start, wait }
 import ./main { play }
-import ./scenes { lead, listed, midway }
+import ./scenes { Lead, Retiring, lead, listed, midway }
+import ./teams
 
 fn summary(shown: Board) -> List<Text> {
   shown.teams.map(team => match team.standing {
@@ -171,5 +172,49 @@ test "the teams that a holdup holds aren't confused with those that it would sta
     tab.click("Cancel")
     tab.click("Record replacement for Send")
     expect tab.is_visible("This won't start any team's clock yet.")
+  })
+}
+
+// ## Holdups with many teams
+
+fn team_name(number: Int) -> Text { "Team {number.zero_pad(2)}" }
+
+// Every team ticks Bounces. `needs_send` says of each whether it ticks Send too.
+fn crowded(needs_send: [Bool]) -> Retiring {
+  (mailer, ann) = (listed(), lead("ann", "Billing").client)
+  for number, is_needed in needs_send {
+    team = Lead { client: copy ann, team_id: ann.send(Server.teams.create(team_name(number))) }
+    mailer.register(team, ["Bounces", "Send"][..1 + Int(is_needed)])
+  }
+
+  mailer
+}
+
+// Returns the number of each team that's named there, as often as it's named.
+fn teams_named(tab: BrowserTab, selector: Str) -> List<Int> {
+  tab.texts(css(selector))
+    .join(" ")
+    .split_text("Team ")
+    .list()[1..]
+    .map(rest => rest[..2].to_int() else never)
+}
+
+test "a holdup of forty teams gives its counts and five names, until the rest are asked for"
+    with scenarios, test_tabs {
+  set_time_limit(2m)
+  play(() => {
+    mailer = crowded(List.filled_by(40, number => number < 10))
+    (tab, bounces) = (mailer.open_as(mailer.owner), "#holdups li:first-child")
+    expect teams_named(tab, bounces).size == 5
+    expect tab.texts(css("#holdups .counts")) == [
+      "Holds 40 clocks, and is the last one missing for 30.",
+      "Holds 10 clocks, and is the last one missing for 0.",
+    ]
+
+    tab.click(css("{bounces} button", text: "Show all 40"))
+    expect teams_named(tab, "{bounces} .only") == List.filled_by(30, i => i + 10)
+    expect teams_named(tab, bounces).size == 40
+    tab.click("Show fewer")
+    expect teams_named(tab, bounces).size == 5
   })
 }
