@@ -218,3 +218,27 @@ test "a holdup of forty teams gives its counts and five names, until the rest ar
     expect teams_named(tab, bounces).size == 5
   })
 }
+
+type Crowd = List<Bool> where 1 <= it.size <= 9
+
+test "on any screen, a holdup names up to five teams, and each of them once when asked" (
+  crowd: Crowd,
+) with scenarios, test_tabs {
+  set_time_limit(2m)
+  play(() => {
+    // The first needs only Bounces, which is therefore the first holdup.
+    needs_send = [false] + crowd
+    (mailer, everyone) = (crowded(needs_send), List.filled_by(needs_send.size, i => i))
+    tab = mailer.open_as(mailer.owner)
+    for (address, list) in [("/services/{mailer.id}", "#holdups"), ("/", "#owed")] {
+      tab.visit(address)
+      bounces = "{list} li:first-child"
+      expect teams_named(tab, bounces).size == min(5, everyone.size)
+      if everyone.size > 5 {
+        tab.click(css("{bounces} button", text: "Show all {everyone.size}"))
+      }
+
+      expect teams_named(tab, bounces).sorted() == everyone
+    }
+  })
+}
