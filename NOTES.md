@@ -37,6 +37,7 @@
 - An estimate, or a change to the case or spacing of a replacement's name, moves no deadline and sends no mail. Saving a form unchanged does nothing.
 - The form warns that a new name for a replacement restarts the clocks, and the history gives both names.
 - A service lists up to 200 capabilities.
+- A holdup says how many clocks it holds, and for how many it's the last one missing. It names at most five teams until the reader asks for the rest, on the overview too.
 - A team ticks at least one capability, and doesn't register with its own service.
 - A team may stop its own clock by ticking a capability that has no replacement, even after its notice has run out.
 - A team may say that it has moved while it's still waiting. Until the shutdown it may take that back, which gives it no extra days.

@@ -163,9 +163,13 @@ test "the teams that a holdup holds aren't confused with those that it would sta
     tab = mailer.open_as(mailer.owner)
     expect tab.texts(css("#held dd")) == ["2", "3 replacements needed"]
     expect tab.texts(css("#holdups small")) == [
-      "Holds Billing and Search. It's the last one missing for Search.",
-      "Holds Billing.",
-      "Holds Billing.",
+      "Holds 2 clocks, and is the last one missing for 1.",
+      "Waiting only for this: Search",
+      "Waiting for others too: Billing",
+      "Holds 1 clock, and is the last one missing for 0.",
+      "Waiting for others too: Billing",
+      "Holds 1 clock, and is the last one missing for 0.",
+      "Waiting for others too: Billing",
     ]
     tab.click("Record replacement for Bounces")
     expect tab.is_visible("This starts 10 days of notice for Search, from now.")

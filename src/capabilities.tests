@@ -123,7 +123,7 @@ test "an owner records a replacement, corrects it and withdraws it" with scenari
     mailer = midway().mailer
     tab = mailer.open_as(mailer.owner)
     expect tab.texts(css("#holdups small"))
-      == ["Holds Growth. It's the last one missing for Growth."]
+      == ["Holds 1 clock, and is the last one missing for 1.", "Waiting only for this: Growth"]
     tab.click(css("#holdups button"))
     expect tab.is_visible("This starts 10 days of notice for Growth, from now.")
     tab.type("What to use instead", "Curier")

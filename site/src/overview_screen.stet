@@ -3,6 +3,7 @@ import icons { Icon }
 import locale
 import ../../src/overview { MyClock, Owed }
 import ./capability_list { Expected }
+import ./holdups { FewNames }
 import ./layout { Shell }
 import ./my_clocks { explanation }
 import ./service_forms { AnnounceDialog }
@@ -89,7 +90,9 @@ view OwedReplacements(owed: [Owed], now: Moment) {
               <strong>{capability.details.name}</strong>
             </a>
             <span class="muted">" in {it.service}"</span>
-            <small>"Holds {locale.list(it.holdup.holds)}"</small>
+            <FewNames names={it.holdup.holds} prefix="Holds ">
+              <small>"Holds {locale.list(it.holdup.holds)}"</small>
+            </FewNames>
           </div>
           <Expected capability={capability} now={now}/>
         </li>
