@@ -18,7 +18,7 @@
 - A team has no deadline while any capability that it uses lacks a replacement.
 - Otherwise its deadline is the promised number of days after the last of its replacements arrived, whenever it registered. So a late team may have little notice left, or none.
 - A replacement arrives when it's recorded. Nothing is backdated.
-- A replacement that gets a different name is a new one, and arrives at that moment. Case, spacing between words and invisible characters don't make a name different.
+- A replacement that gets a different name is a new one, and arrives at that moment. Case, spacing and invisible characters don't make its name different, so "Post box" is still "Postbox".
 - A team's registration is never lost because the owner removed a capability or the service.
 
 ### Shutdown

@@ -12,7 +12,10 @@ pub fn check_unused(id: Str, name: Str, saved: [(Text, Text)]) {
   }
 }
 
-pub fn are_alike(one: Str, other: Str) -> Bool { sort_key(one) == sort_key(other) }
+// Whether two names for a replacement count as one. Here "Post box" is "Postbox" too.
+pub fn are_alike(one: Str, other: Str) -> Bool {
+  sort_key(one).replace(" ", "") == sort_key(other).replace(" ", "")
+}
 
 // This ignores case, how the words are spaced, and any characters that can't be seen.
 pub fn sort_key(name: Str) -> Text {

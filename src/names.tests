@@ -81,3 +81,8 @@ test "two names that are already alike can each be kept, but not taken by a thir
   check_unused(each("a", "b"), "Big  Data", saved)
   expect check_unused(each("c", "new"), "Big  Data", saved) fails e and e.kind is :invalid
 }
+
+test "only case, spacing and invisible characters leave a replacement's name the same" {
+  expect are_alike("Postbox", each("PostBox", " Post  box ", "Post\u{a0}box", "Post\u{200b}box"))
+  expect not are_alike("Postbox", each("Courier", "Postbox 2", "Post-box", "Pöstbox", "Postbo"))
+}
