@@ -42,6 +42,10 @@ fn directions_of(saved: rows.Replacement) -> Directions {
   Directions { name: saved.name, guide: saved.guide }
 }
 
+fn revision_of(id: Str, saved: rows.Capability) -> Revision {
+  Revision { capability_id: id, known_as: saved.name }
+}
+
 export mutation add(
   user: User,
   edit db: State,
@@ -70,6 +74,12 @@ export mutation update(
   id: Text,
   change: Edit<Details>,
 ) -> Details {
+  claim if succeeds and (old db).capabilities.row((service_id, id)) is some(was) {
+    if result.name != was.name or result.description != was.description {
+      letters.tell_of_revision(service_id: service_id, revision: revision_of(id, was)) called
+    }
+  }
+
   saved = access.own_capability(db, user, service_id, id)
   details = change.over(details_of(saved))
   Details { name, description, expected_on } = details
@@ -89,8 +99,7 @@ export mutation update(
   }
 
   if name != saved.name or description != saved.description {
-    revision = Revision { capability_id: id, known_as: saved.name }
-    letters.tell_of_revision(db, edit tx, service_id, revision)
+    letters.tell_of_revision(db, edit tx, service_id, revision_of(id, saved))
   }
 
   details
@@ -159,6 +168,12 @@ export mutation correct_replacement(
   id: Text,
   change: Edit<Directions>,
 ) -> Directions {
+  claim if succeeds and (old db).capabilities.row((service_id, id)) is some(was) {
+    if was.replacement is some(it) and names.are_alike(it.name, result.name) and result.guide != it.guide {
+      letters.tell_of_revision(service_id: service_id, revision: revision_of(id, was)) called
+    }
+  }
+
   saved = access.own_capability(db, user, service_id, id)
   recorded = replacement_of(saved)
   directions = change.over(directions_of(recorded))
@@ -176,8 +191,7 @@ export mutation correct_replacement(
 
   history.record(edit db, edit tx, service_id, deed)
   if not is_new and guide != recorded.guide {
-    revision = Revision { capability_id: id, known_as: saved.name }
-    letters.tell_of_revision(db, edit tx, service_id, revision)
+    letters.tell_of_revision(db, edit tx, service_id, revision_of(id, saved))
   }
 
   directions

@@ -1,4 +1,5 @@
 import calls { Edit, Seen }
+import json
 import time
 import server/scenarios {
   Checkpoint, PeerResponse, checkpoint, kill, last_as_reply, set_peer, start, wait,
@@ -238,6 +239,29 @@ test "a delayed letter doesn't go to someone who has since left or been disabled
     expect mail_to("ann", since) == ["Billing has 10 days to move off Mailer."]
     expect since.outgoing_calls("MAIL").size == 1
   })
+}
+
+test "a delayed letter leaves out a capability that the team has since unticked" with scenarios {
+  play(() => {
+    (mailer, ann, bo) = (listed(), lead("ann", "Billing"), lead("bo", "Search"))
+    mailer.register(ann, ["Send", "Bounces"])
+    mailer.register(bo, ["Templates", "Bounces"])
+    since = checkpoint()
+    set_peer("smtp", :down)
+    for name in ["Send", "Bounces"] { mailer.update(name, Details { name, description: "New" }) }
+    mailer.change_uses(ann, ["Send"])
+    mailer.change_uses(bo, ["Templates"])
+    mailer.owner.client.send(Server.capabilities.remove(Seen.of(mailer.capability("Bounces"))))
+    set_peer("smtp", :ok)
+    wait(15m)
+    expect letters_to("ann", since) is [letter] and letter.contains("for:\n- Send\n\n")
+    expect letters_to("bo", since).is_empty()
+  })
+}
+
+test "a letter that was saved without its news is about the clock" {
+  letter = json.decode<Letter>(`{"user_id": "ann", "service_id": "mailer", "team_id": "billing"}`)
+  expect letter.news == News { is_of_clock: true, revisions: [] }
 }
 
 test "a delayed letter outlasts a restart, and says what's true when it's sent" with scenarios {

@@ -106,6 +106,19 @@ def check_bystander(client, bystander):
         if n == 0:
             assert len(bystander.timed("board/one", id=service)["teams"]) == TEAMS + 1
     assert len(bystander.timed("overview/mine")["clocks"]) == LARGEST_SERVICES
+    check_revisions(client, service, ids)
+
+
+def check_revisions(client, service, ids):
+    """Each change is to something that every team has ticked."""
+    assert client.timed("reach/out_of_reach", service_id=service) == []
+    was, now = {"name": longest_name("0")}, {"name": longest_name("Renamed"), "description": "\N{PACKAGE}" * 500}
+    client.timed("capabilities/update", service_id=service, id=ids[0], change={"was": was, "now": now})
+    was = {"name": "Postbox"}
+    client.call("capabilities/record_replacement", service_id=service, id=ids[0], directions=was)
+    for now in [{"name": "Postbox", "guide": "https://".ljust(2000, "x")}, {"name": longest_name("Courier")}]:
+        client.timed("capabilities/correct_replacement", service_id=service, id=ids[0], change={"was": was, "now": now})
+        was = now
 
 
 def join(log):
