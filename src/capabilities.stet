@@ -4,7 +4,7 @@ import time
 import server/backend { Tx, User }
 import ./access
 import ./history
-import ./letters { Revision }
+import ./letters
 import ./names
 import ./promises
 import ./references
@@ -42,10 +42,6 @@ fn directions_of(saved: rows.Replacement) -> Directions {
   Directions { name: saved.name, guide: saved.guide }
 }
 
-fn revision_of(id: Str, saved: rows.Capability) -> Revision {
-  Revision { capability_id: id, known_as: saved.name }
-}
-
 export mutation add(
   user: User,
   edit db: State,
@@ -76,7 +72,7 @@ export mutation update(
 ) -> Details {
   claim if succeeds and (old db).capabilities.row((service_id, id)) is some(was) {
     if result.name != was.name or result.description != was.description {
-      letters.tell_of_revision(service_id: service_id, revision: revision_of(id, was)) called
+      letters.tell_of_revision(service_id: service_id, capability_id: id, known_as: was.name) called
     }
   }
 
@@ -99,7 +95,7 @@ export mutation update(
   }
 
   if name != saved.name or description != saved.description {
-    letters.tell_of_revision(db, edit tx, service_id, revision_of(id, saved))
+    letters.tell_of_revision(db, edit tx, service_id, id, saved.name)
   }
 
   details
@@ -170,7 +166,7 @@ export mutation correct_replacement(
 ) -> Directions {
   claim if succeeds and (old db).capabilities.row((service_id, id)) is some(was) {
     if was.replacement is some(it) and names.are_alike(it.name, result.name) and result.guide != it.guide {
-      letters.tell_of_revision(service_id: service_id, revision: revision_of(id, was)) called
+      letters.tell_of_revision(service_id: service_id, capability_id: id, known_as: was.name) called
     }
   }
 
@@ -191,7 +187,7 @@ export mutation correct_replacement(
 
   history.record(edit db, edit tx, service_id, deed)
   if not is_new and guide != recorded.guide {
-    letters.tell_of_revision(db, edit tx, service_id, revision_of(id, saved))
+    letters.tell_of_revision(db, edit tx, service_id, id, saved.name)
   }
 
   directions

@@ -84,21 +84,22 @@ pub fn tell_teams(edit db: State, edit tx: Tx, service_id: Str) {
 }
 
 // Writes to each remaining team that ticked the capability, whether or not it has a deadline.
-pub fn tell_of_revision(db: State, edit tx: Tx, service_id: Str, revision: Revision) {
+pub fn tell_of_revision(
+  db: State,
+  edit tx: Tx,
+  service_id: Str,
+  capability_id: Text,
+  known_as: Text,
+) {
   claim every (key, team) in db.registrations.all().under(service_id).to_list() {
-    if team.moved_at is none and team.uses.has(revision.capability_id) {
-      write_to(key: key, news: news_of(revision)) called
-    }
+    if team.moved_at is none and team.uses.has(capability_id) { write_to(key: key) called }
   }
 
+  news = News { is_of_clock: false, revisions: [Revision { capability_id, known_as }] }
   for (key, team) in db.registrations.all().under(service_id).to_list() {
-    if team.moved_at is none and team.uses.has(revision.capability_id) {
-      write_to(db, edit tx, key, news_of(revision))
-    }
+    if team.moved_at is none and team.uses.has(capability_id) { write_to(db, edit tx, key, news) }
   }
 }
-
-fn news_of(revision: Revision) -> News { News { is_of_clock: false, revisions: [revision] } }
 
 pub fn remind(edit db: State, edit tx: Tx, key: (Text, Text)) {
   deadline = db.told.get(key)?.deadline

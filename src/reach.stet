@@ -1,5 +1,5 @@
-// Which teams no letter can reach. This isn't part of the board, since a query that reads the
-// accounts is run again every two seconds, and the board is too large for that.
+// Which teams no letter can reach. This isn't part of the board, since a query that takes `db`
+// can't read the accounts.
 import server/backend { Request, User }
 import ./access
 import ./rows { Team }
