@@ -1,6 +1,9 @@
 # Notes
 
 ## Open questions
+- **Should a waiting team be mailed when a replacement gets a new name?** Today no, even if the link changes with it, since letters follow as for any arrival and that team has no deadline to move. It is mailed when only the link changes.
+- **Should someone who is enabled again be sent what they missed?** Today no. Their team's mark goes at once, and they hear at the next change or reminder, if there is one.
+- **What of a replacement that an earlier build renamed?** It keeps its saved date and so may give its teams fewer days under the new name. The history shows such corrections, and an owner can restart the clocks by withdrawing the replacement and recording it again.
 
 ## Rules that always hold
 ### Who may see and do what
