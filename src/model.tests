@@ -114,7 +114,9 @@ fn Model.is_mailed(self, before: Model, step: Step, team: Team) -> Bool {
   is_news = @start(team) != before.start(team)
     or @deadline(team) != before.deadline(team)
     or @is_shut_down != before.is_shut_down
-  is_revised = step is :act(:correct(part, :link) | :reword(part, _)) and @uses(team).has(part)
+  is_revised = self != before
+    and step is :act(:correct(part, :link) | :reword(part, _))
+    and @uses(team).has(part)
   @remains(team) and (is_reminded or is_news or is_revised)
 }
 
@@ -296,6 +298,7 @@ test "the server follows the model through each action, and past a shutdown" wit
     :act(:replace(:templates)),
     :act(:correct(:templates, :name)),
     :act(:correct(:bounces, :name)),
+    :act(:correct(:bounces, :link)),
     :act(:correct(:templates, :link)),
     :act(:reword(:bounces, :name)),
     :act(:reword(:send, :description)),
