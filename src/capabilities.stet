@@ -165,7 +165,9 @@ export mutation correct_replacement(
   change: Edit<Directions>,
 ) -> Directions {
   claim if succeeds and (old db).capabilities.row((service_id, id)) is some(was) {
-    if was.replacement is some(it) and names.are_alike(it.name, result.name) and result.guide != it.guide {
+    if was.replacement is some(it)
+        and names.are_alike(it.name, result.name)
+        and result.guide != it.guide {
       letters.tell_of_revision(service_id: service_id, capability_id: id, known_as: was.name) called
     }
   }
