@@ -1,19 +1,18 @@
 # Notes
 
 ## Open questions
-- **Should a waiting team be mailed when a replacement gets a new name?** Today no, even if the link changes with it, since letters follow as for any arrival and that team has no deadline to move. It is mailed when only the link changes.
-- **Should someone who is enabled again be sent what they missed?** Today no. Their team's mark goes at once, and they hear at the next change or reminder, if there is one.
-- **What of a replacement that an earlier build renamed?** It keeps its saved date and so may give its teams fewer days under the new name. The history shows such corrections, and an owner can restart the clocks by withdrawing the replacement and recording it again.
+- **May an owner remove a service's last capability while a team is silent?** Today yes, as before. The team then has nothing to tick and can only say no, and its answer date stands.
+- **Should a waiting team hear when a replacement is withdrawn, and another is recorded?** Today no, since it has no deadline to move and no replacement got a new name. Yet it too may be halfway to the old one.
 
 ## Rules that always hold
 ### Who may see and do what
 - A visitor sees nothing until they sign in.
-- Anyone signed in sees every service, team, deadline and history, and may start a team or ask to join one.
+- Anyone signed in sees every service, team, deadline, question, answer and history, and may start a team or ask to join one.
 - Only a team's members change the team or let someone into it. Only they see who has asked to join, with that person's email address.
 - Nobody is put in a team that they didn't start or ask to join.
 - Nobody can leave a team unless someone who can sign in stays in it.
-- A service is owned by a team. Only its members change the service, list its capabilities, record replacements and shut it down.
-- Only a team's own members say what it uses, or that it has moved. Neither the service's owner nor an admin can.
+- A service is owned by a team. Only its members change the service, list its capabilities, record replacements, ask teams whether they use it, and shut it down.
+- Only a team's own members say what it uses, that it has moved, or that it doesn't use a service. Neither the service's owner nor an admin can.
 - Staff and admins manage accounts, and have no other powers. None speaks for a team, even one whose members have all gone.
 
 ### Notice
@@ -24,30 +23,42 @@
 - A replacement that gets a different name is a new one, and arrives at that moment. Case, spacing and invisible characters don't make its name different, so "Post box" is still "Postbox".
 - A team's registration is never lost because the owner removed a capability or the service.
 
+### Questions
+- A team's answer date is the promised number of days after it was asked. A question is never backdated, repeated or withdrawn, and goes only with its service. Until then the team can't be disbanded.
+- An asked team is silent until it registers or says no. It may still register after saying no, and if it unregisters it has said no.
+
 ### Shutdown
 - No service is shut down before the promised days have passed since its announcement, even if no team has registered or all have moved.
 - A service isn't shut down while any team that hasn't moved is waiting for a replacement or has notice left, however recently that team registered.
 - So no remaining team is cut off before it has had the promised days with each replacement that it needs, under the name that the replacement has at the shutdown.
+- No asked team is cut off before its answer date, unless it stands as moved or as having said no. Registering doesn't lift that hold, and the hold doesn't change the team's deadline.
+- No silent team is cut off unless the shutdown named it.
 - After a shutdown, nothing about the service changes.
-- A service's history is never rewritten, and has a line for each change to the service, its capabilities or its registrations, other than to the service's own description.
+- A service's history is never rewritten, and has a line for each change to the service, its capabilities, its registrations or its questions and their answers, other than to the service's own description.
 
 ## Other rules
 - Notice is from 1 to 730 days. A day is 24 hours, so a deadline is an instant. The page shows it in the reader's time zone, and mail and refusals in UTC. A day that has begun counts as a day left.
-- Lengthening the notice moves every team's deadline and the end of the announcement's notice, even one that has passed.
-- The earliest shutdown is the later of that end and the remaining teams' last deadline, and has no date while a team waits. When the announcement is what holds it, the dialog and the refusal say so, with the date.
+- Lengthening the notice moves every team's deadline, every answer date and the end of the announcement's notice, even one that has passed.
+- The earliest shutdown is the latest of that end, the remaining teams' deadlines and the asked teams' holds, and has no date while a team waits. When the announcement or a hold is what stops it, the dialog and the refusal say so, with the date and any team. A refusal gives three reasons at most, with the longest holds first.
 - Withdrawing a replacement takes away the deadline of each team that needs it. Their notice starts again in full when another is recorded.
 - Changing only a replacement's link, or a capability's name or description, moves no deadline. Each remaining team that ticked it is mailed, even if it's waiting. The letter names the capability, by both names if it was renamed, however slightly.
 - An estimate, or a change to the case or spacing of a replacement's name, moves no deadline and sends no mail. Saving a form unchanged does nothing.
-- The form warns that a new name for a replacement restarts the clocks, and the history gives both names.
+- The form warns that a new name for a replacement restarts the clocks, and the history gives both names. Each remaining team that ticked the capability is mailed, even if it's waiting. The letter names the capability and its new replacement, or says that this has since been withdrawn.
 - A service lists up to 200 capabilities.
 - A holdup says how many clocks it holds, and for how many it's the last one missing. It names at most five teams until the reader asks for the rest, on the overview too.
 - A team ticks at least one capability, and doesn't register with its own service.
 - A team may stop its own clock by ticking a capability that has no replacement, even after its notice has run out.
 - A team may say that it has moved while it's still waiting. Until the shutdown it may take that back, which gives it no extra days.
-- A shutdown that would cut off teams whose notice is over names them first, and is refused if they've changed since.
-- A remaining team whose members are all disabled is marked "Nobody in this team can be reached", on the service's screen and in the shutdown dialog, until the shutdown. Anyone signed in sees the mark. It blocks nothing, and the team's clock runs on.
-- A capability can be removed only while no team has it ticked, and a service deleted only while no team is registered, however new it is. Teams that have moved count. Either is refused if what would go has changed since the owner saw it.
-- A person may be in several teams, and any member may remove another. The last member can disband a team that owns no service and is registered with none.
+- Owners can ask teams once the service lists a capability. A team that's already asked or registered is skipped. A request that includes the owning team, or one that's gone, is refused whole.
+- Only a silent team can say no. It can answer after its answer date too, until the shutdown.
+- The service's screen counts the silent teams, and a tab lists every asked team, with the silent ones first. The overview counts them for each service. Holdups and "Teams moved" count only registered teams.
+- A silent team's members see the question, its date and both answers on their overview and on the service's screen.
+- While a team's hold outlasts its deadline, its letters, its clock and the preview of its ticks give both dates, and never say that the service could go at any time.
+- A shutdown first names the teams that it would cut off: those whose notice is over, and those that never answered. It's refused if either list has changed since, even if a team has only gone from one to the other.
+- A remaining or silent team whose members are all disabled is marked "Nobody in this team can be reached", on the service's screen and in the shutdown dialog, until the shutdown. Anyone signed in sees the mark. It blocks nothing, and the team's clock runs on.
+- A capability can be removed only while no team has it ticked, and a service deleted only while no team is registered, however new it is. Teams that have moved count, and questions don't. Either is refused if what would go has changed since the owner saw it, which includes who has been asked.
+- A person may be in several teams, and any member may remove another. The last member can disband a team that owns no service, is registered with none and has been asked about none.
 - No two teams share a name, nor two services, nor two capabilities of one service. Case, spacing between words and invisible characters are ignored.
 - A remaining team's members are mailed when it gains, changes or loses a deadline, seven days and one day before that, and at the shutdown.
-- A letter waits for as long as the mail relay is down or refuses it, up to two years, and says what's true when it's sent. A newer one to the same person about the same clock takes its place, and carries the news of both. It leaves out a capability that the team has since unticked. It's dropped if its reader has since left the team or been disabled, or if the team has moved.
+- A silent team's members are mailed when it's asked, when its answer date moves, seven days and one day before that, and at the shutdown. Before the shutdown, each letter names the service, its owner and the date. A team that has answered is chased no more.
+- A letter waits for as long as the mail relay is down or refuses it, up to two years, and says what's true when it's sent. A newer one to the same person about the same team and service takes its place, and carries the news of both. It leaves out a capability that the team has since unticked. It's dropped if its reader has since left the team or been disabled, or if the team has moved or said no.

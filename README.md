@@ -54,6 +54,8 @@ That only staff can set someone else's name isn't proved, but is checked on ever
 - A service lists up to 200 capabilities, and there's no other quota. One account can add teams, services and history until the server is slow or full, and no admin can remove them.
 - Someone can take another team's name first, or imitate it, as in another alphabet.
 - Nobody can act for a team whose members are all disabled. Its notice still runs out, and a service that it owns can't be changed.
+- Someone who is enabled again isn't sent the letters that they missed. They hear at the next change or reminder, if there is one.
+- A replacement that an earlier build renamed keeps its date, and so may give its teams fewer days under the new name. The history shows such corrections, and an owner can restart the clocks by withdrawing the replacement and recording it again.
 - A team is marked as out of reach only by its accounts. An address that refuses mail, or that nobody reads, isn't noticed.
 
 ## Reading the code
