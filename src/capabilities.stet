@@ -172,6 +172,12 @@ export mutation correct_replacement(
     }
   }
 
+  claim if succeeds and (old db).capabilities.row((service_id, id))?.replacement is some(it) {
+    if not names.are_alike(it.name, result.name) {
+      letters.tell_of_swap(service_id: service_id, capability_id: id) called
+    }
+  }
+
   saved = access.own_capability(db, user, service_id, id)
   recorded = replacement_of(saved)
   directions = change.over(directions_of(recorded))
@@ -188,7 +194,9 @@ export mutation correct_replacement(
   }
 
   history.record(edit db, edit tx, service_id, deed)
-  if not is_new and guide != recorded.guide {
+  if is_new {
+    letters.tell_of_swap(db, edit tx, service_id, id)
+  } else if guide != recorded.guide {
     letters.tell_of_revision(db, edit tx, service_id, id, saved.name)
   }
 

@@ -62,19 +62,34 @@ fn word(db: State, letter: Letter, now: Moment) -> Wording? {
   standing = clocks.standing(db, service_id, service.notice_days, registration, now)
   of_clock = try word_clock(service, team, standing, now)
   revisions = news.revisions.filter(it => registration.uses.has(it.capability_id))
-  if revisions.is_empty() {
-    return if news.is_of_clock { of_clock } else { none }
-  }
-
-  revised = word_revisions(db, service_id, revisions)
+  swaps = news.swaps.filter(id => registration.uses.has(id))
+  var changes = List<Text>()
+  if not swaps.is_empty() { changes.push(word_swaps(db, service_id, swaps)) }
+  if not revisions.is_empty() { changes.push(word_revisions(db, service_id, revisions)) }
   if news.is_of_clock {
-    return Wording { ..of_clock, body: "{of_clock.body}\n\n{revised}" }
+    return Wording { ..of_clock, body: ([of_clock.body] + changes).join("\n\n") }
   }
 
+  if changes.is_empty() { return none }
+  changes.push(if swaps.is_empty() { "That moves no deadline." } else { of_clock.body })
   Wording {
     subject: "Something that {team.name} uses has changed in {service.name}",
-    body: "{revised}\n\nThat moves no deadline.",
+    body: changes.join("\n\n"),
   }
+}
+
+fn word_swaps(db: State, service_id: Str, capability_ids: [Text]) -> Text {
+  var text: Text = "The replacement has changed for:"
+  for id in capability_ids {
+    capability = db.capabilities.get((service_id, id)) else panic("a ticked capability is listed")
+    text += if capability.replacement is some(it) {
+      "\n- {capability.name}, now replaced by {it.name}"
+    } else {
+      "\n- {capability.name}, whose replacement has since been withdrawn"
+    }
+  }
+
+  text
 }
 
 fn word_revisions(db: State, service_id: Str, revisions: [Revision]) -> Text {

@@ -13,7 +13,8 @@ pub data Letter { user_id: Text, service_id: Text, team_id: Text, news: News = N
 pub Letter is Json { is_saved = true }
 
 // Why a letter is sent. News of the clock is a change of deadline, a reminder or the shutdown.
-pub data News { is_of_clock: Bool = true, revisions: List<Revision> = [] }
+// `swaps` has the ids of capabilities whose replacements have new names.
+pub data News { is_of_clock: Bool = true, revisions: List<Revision> = [], swaps: List<Text> = [] }
 
 // A capability whose name, description or link has changed, under the name that the team knew.
 pub data Revision { capability_id: Text, known_as: Text }
@@ -83,7 +84,6 @@ pub fn tell_teams(edit db: State, edit tx: Tx, service_id: Str) {
   }
 }
 
-// Writes to each remaining team that ticked the capability, whether or not it has a deadline.
 pub fn tell_of_revision(
   db: State,
   edit tx: Tx,
@@ -91,11 +91,25 @@ pub fn tell_of_revision(
   capability_id: Text,
   known_as: Text,
 ) {
+  claim tell_users(service_id: service_id, capability_id: capability_id) called
+
+  news = News { is_of_clock: false, revisions: [Revision { capability_id, known_as }] }
+  tell_users(db, edit tx, service_id, capability_id, news)
+}
+
+pub fn tell_of_swap(db: State, edit tx: Tx, service_id: Str, capability_id: Text) {
+  claim tell_users(service_id: service_id, capability_id: capability_id) called
+
+  news = News { is_of_clock: false, swaps: [capability_id] }
+  tell_users(db, edit tx, service_id, capability_id, news)
+}
+
+// Writes to each remaining team that ticked the capability, whether or not it has a deadline.
+fn tell_users(db: State, edit tx: Tx, service_id: Str, capability_id: Text, news: News) {
   claim every (key, team) in db.registrations.all().under(service_id).to_list() {
     if team.moved_at is none and team.uses.has(capability_id) { write_to(key: key) called }
   }
 
-  news = News { is_of_clock: false, revisions: [Revision { capability_id, known_as }] }
   for (key, team) in db.registrations.all().under(service_id).to_list() {
     if team.moved_at is none and team.uses.has(capability_id) { write_to(db, edit tx, key, news) }
   }
@@ -149,11 +163,15 @@ fn combined(earlier: News, later: News) -> News {
     any kept in result.revisions { kept.capability_id == it.capability_id }
   }
 
+  claim every id in earlier.swaps { result.swaps.has(id) }
+  claim every id in later.swaps { result.swaps.has(id) }
+
   fresh = later.revisions.filter(
     it => earlier.revisions.all(was => was.capability_id != it.capability_id)
   )
   News {
     is_of_clock: earlier.is_of_clock or later.is_of_clock,
     revisions: earlier.revisions + fresh,
+    swaps: earlier.swaps + later.swaps.filter(id => not earlier.swaps.has(id)),
   }
 }

@@ -10,7 +10,7 @@ import ./main { play }
 import ./membership
 import ./people
 import ./registrations
-import ./scenes { Lead, lead, listed, midway, on_postbox, small_service, teammate }
+import ./scenes { Lead, lead, listed, midway, on_postbox, small_service, teammate, with_postbox }
 import ./teams
 
 // Returns the first line of each mail that they've been sent.
@@ -194,6 +194,53 @@ test "a new description is recorded and mailed, and an estimate is only recorded
     expect mailer.history()[..2]
       == ["changed the estimate for Bounces to 2027-04-02", "changed the description of Send"]
     expect mailer.history()[2..] == earlier
+  })
+}
+
+// ## A replacement with a new name
+
+test "a new name for a replacement is mailed to each team that ticked it, waiting or not"
+    with scenarios {
+  play(() => {
+    (mailer, ann, cy) = (with_postbox(), lead("ann", "Billing"), lead("cy", "Growth"))
+    _ = (teammate(ann, "bo"), teammate(cy, "di"))
+    mailer.register(ann, ["Send"])
+    mailer.register(cy, ["Send", "Bounces"])
+    mailer.register(lead("ed", "Search"), ["Bounces"])
+    wait(day * 4)
+    since = checkpoint()
+    mailer.correct("Send", Directions { name: "Courier" })
+    for name in ["ann", "bo", "cy", "di"] {
+      expect letters_to(name, since) is [letter]
+        and letter.contains("- Send, now replaced by Courier\n")
+        and letter.contains("2027-03-15") == (name is "ann" | "bo")
+        and not letter.contains("no longer")
+    }
+
+    expect since.outgoing_calls("MAIL").size == 4
+  })
+}
+
+test "a delayed letter gives the replacement that there is when it's sent" with scenarios {
+  (is_withdrawn, line) = each(
+    (false, "for:\n- Send, now replaced by Pigeon\n\n"),
+    (true, "for:\n- Send, whose replacement has since been withdrawn\n\n"),
+  )
+  play(() => {
+    scenes.Midway { mailer, billing, .. } = on_postbox()
+    since = checkpoint()
+    set_peer("smtp", :down)
+    for name in ["Courier", "Pigeon"] { mailer.correct("Send", Directions { name }) }
+    mailer.update("Bounces", Details { name: "Returns" })
+    mailer.change_uses(billing, ["Templates"])
+    if is_withdrawn { mailer.withdraw("Send") }
+    set_peer("smtp", :ok)
+    wait(15m)
+    expect letters_to("cy", since) is [letter]
+      and letter.contains(line)
+      and letter.contains("- Bounces, now called Returns")
+      and not letter.contains("no longer")
+    expect letters_to("ann", since) is [unticked] and not unticked.contains("Send")
   })
 }
 

@@ -115,7 +115,7 @@ fn Model.is_mailed(self, before: Model, step: Step, team: Team) -> Bool {
     or @deadline(team) != before.deadline(team)
     or @is_shut_down != before.is_shut_down
   is_revised = self != before
-    and step is :act(:correct(part, :link) | :reword(part, _))
+    and step is :act(:correct(part, :name | :link) | :reword(part, _))
     and @uses(team).has(part)
   @remains(team) and (is_reminded or is_news or is_revised)
 }

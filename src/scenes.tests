@@ -50,6 +50,17 @@ pub fn listed(notice_days: NoticeDays = 10) -> Retiring {
   mailer
 }
 
+// Mailer lists Send and Bounces, and Postbox has just replaced Send.
+pub fn with_postbox() -> Retiring {
+  mailer = announced()
+  for name in ["Send", "Bounces"] {
+    _ = mailer.owner.client.send(Server.capabilities.add(mailer.id, capabilities.Details { name }))
+  }
+
+  mailer.replace_with("Send", Directions { name: "Postbox" })
+  mailer
+}
+
 // It gives three days of notice, and its one capability is Read.
 pub fn small_service(owner: Lead, name: Str) -> Retiring {
   id = owner.client.send(Server.services.announce(owner.team_id, services.Details {
