@@ -64,6 +64,9 @@ pub fn announcement_end(announced_at: Moment, days: NoticeDays) -> Moment {
   announced_at + day * days
 }
 
+// A team that's asked whether it uses a service has the promised days to answer.
+pub fn answer_date(asked_at: Moment, days: NoticeDays) -> Moment { asked_at + day * days }
+
 // A day that has begun still counts, so a clock that has just started shows the full promise.
 pub fn days_left(end: Moment, now: Moment) -> Int { max(0, (end - now).ms().ceil_div(day.ms())) }
 

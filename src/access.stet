@@ -4,7 +4,7 @@ import calls
 import server/backend { User }
 import server/private_rows { Private }
 import server/store
-import ./rows { Capability, Event, JoinRequest, Registration, Service, Team }
+import ./rows { Capability, Event, JoinRequest, Question, Registration, Service, Team }
 import ./state { State }
 
 // ## Teams
@@ -142,4 +142,19 @@ pub fn own_registration(db: State, user: User, service_id: Str, team_id: Str) ->
   check_may_register(db, user, service_id, team_id)
   db.registrations.get((service_id, team_id))
     else fail calls.not_found("Your team isn't registered with this service.")
+}
+
+// ## Questions
+
+// Returns them with their teams' ids.
+pub fn questions(db: State, user: User, service_id: Str) -> List<(Text, Question)> {
+  _ = service(db, user, service_id)
+  db.questions.all().under(service_id).to_list().map((((_, id), saved)) => (id, saved))
+}
+
+pub fn own_question(db: State, user: User, service_id: Str, team_id: Str) -> Question {
+  _ = own_team(db, user, team_id)
+  _ = running_service(db, user, service_id)
+  db.questions.get((service_id, team_id))
+    else fail calls.not_found("Your team hasn't been asked about this service.")
 }

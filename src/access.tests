@@ -7,7 +7,7 @@ import ./capabilities { Directions }
 import ./main { play }
 import ./people { invited }
 import ./registrations { Registration }
-import ./scenes { Lead, Retiring, lead, listed }
+import ./scenes { Lead, Retiring, lead, listed, small_service }
 import ./services
 import ./teams
 import ./membership
@@ -15,6 +15,7 @@ import ./overview
 import ./board
 import ./history
 import ./reach
+import ./questions
 
 // This fails if a user can see or change what's another's, or use what's only for staff. It finds
 // each export by itself. What's meant for everyone who is signed in is listed here.
@@ -29,6 +30,7 @@ test "each route keeps users apart" with scenarios {
     :shared("/_calls/reach/out_of_reach"),
     :shared_input("/_calls/registrations/register", "service_id"),
     :shared_input("/_calls/registrations/register", "uses"),
+    :shared_input("/_calls/questions/ask", "team_ids"),
 
     // A name is free text, and refers to no row. If the test tried other people's values in these,
     // it would use up names that have to be unique, and its later requests would all be refused.
@@ -57,6 +59,8 @@ test "only staff can tell what a member's email address is" with scenarios {
     team_id = bo.send(Server.teams.create("Search"))
     _ = bo.post_call(Server.membership.let_in(team_id, "ann@example.com"))
     _ = bo.post_call(Server.membership.decline(team_id, "ann@example.com"))
+    cache = small_service(Lead { client: copy bo, team_id }, "Cache")
+    _ = bo.post_call(Server.questions.ask(cache.id, ["ann@example.com"]))
   })
 }
 
@@ -128,6 +132,8 @@ fn use_everything(name: Str, user: TestClient) {
   service = Retiring { id: user.send(Server.services.announce(owner.team_id, details)), owner }
   _ = user.send(Server.services.update(service.id, Edit.of(details, details)))
   list_a_capability(name, service)
+  service.ask([customer])
+  service.say_no(customer)
   register_and_move(name, service, customer)
 
   mistake =

@@ -9,6 +9,7 @@ import ./capabilities { Capability }
 import ./clocks
 import ./names
 import ./promises
+import ./questions { Question }
 import ./registrations { Registration }
 import ./rows
 import ./services { Service }
@@ -20,6 +21,7 @@ pub data Board {
   service: Service,
   capabilities: List<Capability>,
   teams: List<TeamClock>,
+  questions: List<Question>,
   outlook: Outlook,
   holdups: List<Holdup>,
   unregistered: List<TeamName>,
@@ -62,6 +64,7 @@ pub fn board(db: State, user: User, id: Str, today: Moment) -> Board {
     now,
     outlook: clocks.outlook(db, id, saved, now),
     holdups: holding,
+    questions: questions.list(db, user, id, saved.notice_days),
     unregistered: unregistered(db, user, service),
     service,
     capabilities: listed,

@@ -14,6 +14,7 @@ type Change =
   | correct
   | withdraw
   | lengthen
+  | ask
   | register
   | tick_more
   | declare_moved
@@ -33,6 +34,7 @@ fn Change.make(self, mailer: Retiring, team: Lead) {
     }
     :withdraw => mailer.withdraw("Send")
     :lengthen => mailer.lengthen(15)
+    :ask => mailer.ask([lead("pat", "Payroll")])
     :register => mailer.register(team, ["Send"])
     :tick_more => mailer.change_uses(team, ["Send", "Bounces"])
     :declare_moved => team.client.send(Server.registrations.declare_moved(mailer.seen_by(team)))
@@ -51,7 +53,7 @@ table Decision | is_owners: Bool | presses: Str {
 
 // Whether going ahead would erase what that change saved.
 table Decision.erases(self, change: Change) -> Bool {
-  :delete     | :list_more or :describe or :replace or :correct or :lengthen => true
+  :delete     | :list_more or :describe or :replace or :correct or :lengthen or :ask => true
   :remove     | :describe or :correct => true
   :withdraw   | :correct              => true
   :unregister | :tick_more            => true

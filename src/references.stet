@@ -24,6 +24,20 @@ pub fn registrations_are_attached(before: State, after: State) -> Bool {
     )
 }
 
+pub fn questions_are_attached(before: State, after: State) -> Bool {
+  after.questions.all_changes(before.questions, ((service_id, team_id), _, row) => {
+    row is none or (after.services.has(service_id) and after.teams.has(team_id))
+  })
+    and after.services.all_changes(
+      before.services,
+      (id, _, service) => service is not none or after.questions.count_under(id) == 0,
+    )
+    and after.teams.all_changes(
+      before.teams,
+      (id, _, team) => team is not none or not was_asked(after, id),
+    )
+}
+
 pub fn ticks_are_listed(before: State, after: State) -> Bool {
   after.registrations.all_changes(before.registrations, ((service_id, _), old_row, new_row) => {
     registration = new_row else return true
@@ -41,6 +55,10 @@ pub fn owns_a_service(db: State, team_id: Str) -> Bool {
 
 pub fn uses_a_service(db: State, team_id: Str) -> Bool {
   db.registrations.all().keys().any(((_, id)) => id == team_id)
+}
+
+pub fn was_asked(db: State, team_id: Str) -> Bool {
+  db.questions.all().keys().any(((_, id)) => id == team_id)
 }
 
 pub fn is_ticked(db: State, service_id: Str, capability_id: Str) -> Bool {

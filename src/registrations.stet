@@ -83,11 +83,15 @@ export mutation take_back_move(user: User, edit db: State, edit tx: Tx, seen: Se
   record(edit db, edit tx, service_id, team_id, "hasn't moved after all")
 }
 
-// This is for a team that turns out never to have used the service.
+// This is for a team that turns out never to have used the service. If it was asked, that's a no.
 export mutation unregister(user: User, edit db: State, edit tx: Tx, seen: Seen<Registration>) {
   Registration { service_id, team_id, .. } = seen.value
   _ = unchanged(db, user, seen)
   db.registrations.remove((service_id, team_id))
+  if db.questions.get((service_id, team_id)) is some(question) {
+    db.questions.put((service_id, team_id), rows.Question { ..question, said_no_at: tx.now })
+  }
+
   record(edit db, edit tx, service_id, team_id, "never used this service")
 }
 

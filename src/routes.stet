@@ -12,6 +12,7 @@ import ./letters
 import ./membership
 import ./overview
 import ./people
+import ./questions
 import ./reach
 import ./registrations
 import ./reset
@@ -36,6 +37,7 @@ pub fn add(edit router: backend.Router) {
   membership.add_routes(edit router)
   overview.add_routes(edit router)
   people.add_routes(edit router)
+  questions.add_routes(edit router)
   reach.add_routes(edit router)
   registrations.add_routes(edit router)
   reset.add_routes(edit router)

@@ -55,6 +55,10 @@ pub data Replacement { name: Name, guide: Link? = none, arrived_at: Moment }
 pub data Registration { uses: List<Text>, registered_at: Moment, moved_at: Moment? = none }
   where not uses.is_empty()
 
+// The owner has asked a team whether it uses a service. While the team is registered, that's its
+// answer, whatever it said before.
+pub data Question { asked_at: Moment, said_no_at: Moment? = none }
+
 // A line of a service's history. `deed` follows the person's name, as in "listed Templates". It
 // keeps the names that things had at the time.
 pub data Event { at: Moment, actor_id: Text, deed: Text }

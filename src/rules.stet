@@ -95,6 +95,32 @@ pub fn teams_speak_for_themselves(before: State, after: State, tx: Tx) -> Bool {
   )
 }
 
+// An answer date counts from `asked_at`, so that's never backdated, changed or removed.
+pub fn owners_ask_once(before: State, after: State, tx: Tx) -> Bool {
+  after.questions.all_changes(before.questions, ((service_id, team_id), old_row, new_row) => {
+    question = new_row else return not after.services.has(service_id)
+    if old_row is some(was) { return question.asked_at == was.asked_at }
+    question.asked_at == tx.now
+      and before.services.get(service_id) is some(service)
+      and before.is_member(service.owner_team_id, tx.user_id)
+      and team_id != service.owner_team_id
+  })
+}
+
+// The other way to answer is to register, which `teams_speak_for_themselves` covers. An asked team
+// that unregisters has said no, so none that has answered is ever silent again.
+pub fn teams_answer_for_themselves(before: State, after: State, tx: Tx) -> Bool {
+  after.questions.all_changes(before.questions, ((_, team_id), old_row, new_row) => {
+    question = new_row else return true
+    question.said_no_at == old_row?.said_no_at
+      or (question.said_no_at == tx.now and before.is_member(team_id, tx.user_id))
+  })
+    and after.registrations.all_changes(before.registrations, (key, old_row, new_row) => {
+      question = after.questions.get(key) else return true
+      old_row is none or new_row is not none or question.said_no_at == tx.now
+    })
+}
+
 // This is written without clocks.stet and notice.stet, so that a mistake in those can't pass it.
 pub fn shutdowns_are_fair(before: State, after: State, tx: Tx) -> Bool {
   after.services.all_changes(before.services, (id, old_row, new_row) => {
@@ -139,6 +165,10 @@ pub fn shutdowns_are_final(before: State, after: State) -> Bool {
       before.registrations,
       ((id, _), _, _) => not is_shut_down(before, id),
     )
+    and after.questions.all_changes(
+      before.questions,
+      ((id, _), _, _) => not is_shut_down(before, id),
+    )
     and after.history.all_changes(before.history, ((id, _), _, _) => not is_shut_down(before, id))
 }
 
@@ -167,6 +197,10 @@ pub fn changes_are_recorded(before: State, after: State) -> Bool {
     })
     and after.registrations.all_changes(
       before.registrations,
+      ((id, _), _, _) => is_recorded(before, after, id),
+    )
+    and after.questions.all_changes(
+      before.questions,
       ((id, _), _, _) => is_recorded(before, after, id),
     )
 }

@@ -4,7 +4,9 @@ import server/private_rows { Private }
 import server/saved_state
 import ./history
 import ./roles { Role }
-import ./rows { Capability, Event, JoinRequest, Registration, Replacement, Service, Team, Told }
+import ./rows {
+  Capability, Event, JoinRequest, Question, Registration, Replacement, Service, Team, Told,
+}
 
 const start = Moment.epoch()
 
@@ -243,6 +245,66 @@ test "a ticked capability is listed" {
   ) == rule
 }
 
+// Search, which is Bo, has been asked about Mailer.
+fn questioned(asked_at: Moment = start) -> State {
+  var db = sample()
+  db.teams.put("search", Team { name: "Search", member_ids: ["bo"] })
+  db.questions.put(("mailer", "search"), Question { asked_at })
+  db
+}
+
+test "only its owner asks about a service, and the question stands" {
+  (rule, now) = ("only its owner asks about a service, and the question stands", start + 48h)
+  (user_id, team_id, asked_at, expected) = each(
+    ("olga", "billing", now, ""),
+    ("ann", "billing", now, rule),
+    ("olga", "platform", now, rule),
+    ("olga", "billing", now - 1ms, rule),
+    ("olga", "search", now, rule),
+  )
+  expect broken_rule(
+    user_id,
+    role: :admin,
+    now: now,
+    before: questioned(),
+    recorded_in: "mailer",
+    db => db.questions.put(("mailer", team_id), Question { asked_at }),
+  ) == expected
+  expect broken_rule(user_id, before: questioned(), db => db.questions.remove(("mailer", "search")))
+    == rule
+}
+
+test "only a team answers for itself" {
+  (rule, no) = ("only a team answers for itself", Question { asked_at: start, said_no_at: start })
+  (user_id, expected) = each(("bo", ""), ("olga", rule), ("ann", rule))
+  expect broken_rule(
+    user_id,
+    role: :admin,
+    before: questioned(),
+    recorded_in: "mailer",
+    db => db.questions.put(("mailer", "search"), no),
+  ) == expected
+  expect broken_rule("olga", db => db.questions.put(("mailer", "billing"), no)) == rule
+
+  var registered = questioned()
+  registered.registrations.put(("mailer", "search"), using("send"))
+  expect broken_rule("bo", before: registered, db => db.registrations.remove(("mailer", "search")))
+    == rule
+}
+
+test "a question has a team and a service" {
+  (rule, question) = ("a question has a team and a service", Question { asked_at: start })
+  var unused = questioned()
+  unused.registrations.remove(("mailer", "billing"))
+  expect broken_rule("olga", before: unused, db => db.services.remove("mailer")) == rule
+  expect broken_rule("bo", before: unused, db => db.teams.remove("search")) == rule
+  expect broken_rule(
+    "olga",
+    recorded_in: "mailer",
+    db => db.questions.put(("mailer", "gone"), question),
+  ) == rule
+}
+
 fn shut_down(edit db: State, at: Moment) {
   db.services.put("mailer", Service { ..mailer(), shut_down_at: at })
 }
@@ -287,6 +349,11 @@ test "a shutdown is final" {
   ) == rule
   expect broken_rule("ann", before: closed, db => db.registrations.remove(("mailer", "billing")))
     == rule
+  expect broken_rule(
+    "olga",
+    before: closed,
+    db => db.questions.put(("mailer", "billing"), Question { asked_at: start }),
+  ) == rule
   expect broken_rule("olga", before: closed, db => note_quietly(edit db, "olga")) == rule
 }
 
@@ -312,6 +379,7 @@ test "each change is in the history, unless it's only to a service's description
   expect broken_rule("ann", recorded_in: "other", db => db.registrations.remove(billing)) == rule
   expect broken_rule("olga", db => db.capabilities.put(send, Capability { name: "Send" })) == rule
   expect broken_rule("olga", db => db.services.put("other", mailer())) == rule
+  expect broken_rule("olga", db => db.questions.put(billing, Question { asked_at: start })) == rule
 
   reworded = Service { ..mailer(), description: "It sends mail." }
   lengthened = Service { ..reworded, notice_days: 11 }

@@ -7,6 +7,7 @@ import ./account { joined }
 import ./board { Board }
 import ./capabilities { Capability, Directions }
 import ./membership
+import ./questions
 import ./registrations { Registration }
 import ./services
 import ./shutdown
@@ -131,6 +132,18 @@ pub fn Retiring.declare_moved(self, person: Lead) {
   person.client.send(Server.registrations.declare_moved(@seen_by(person)))
 }
 
+pub fn Retiring.unregister(self, person: Lead) {
+  person.client.send(Server.registrations.unregister(@seen_by(person)))
+}
+
+pub fn Retiring.ask(self, asked: [Lead]) {
+  @owner.client.send(Server.questions.ask(@id, asked.map(it => it.team_id)))
+}
+
+pub fn Retiring.say_no(self, person: Lead) {
+  person.client.send(Server.questions.say_no(@id, person.team_id))
+}
+
 // The call that the owner's page would make, if it showed these teams as being cut off.
 pub fn Retiring.shutting_down(self, cut_off: [Lead] = []) -> ExportCall<()> {
   Server.shutdown.shut_down(@id, Seen.of(cut_off.map(it => it.team_id)))
@@ -142,6 +155,7 @@ pub fn Retiring.deleting(self) -> ExportCall<()> {
     id: @id,
     details: shown.service.details,
     capabilities: shown.capabilities,
+    asked: shown.questions.map(it => it.id).sorted(),
   }))
 }
 
@@ -186,6 +200,15 @@ pub fn on_postbox() -> Midway {
   mailer.replace_with("Send", Directions { name: "Postbox" })
   mailer.replace_with("Templates", Directions { name: "Stencil" })
   wait(day * 2)
+  Midway { mailer, billing, search, growth, support }
+}
+
+// It's March 5, and no team has registered or been asked. Postbox replaced Send on the 1st.
+pub fn unasked() -> Midway {
+  mailer = with_postbox()
+  (billing, search) = (lead("ann", "Billing"), lead("bo", "Search"))
+  (growth, support) = (lead("cy", "Growth"), lead("di", "Support"))
+  wait(day * 4)
   Midway { mailer, billing, search, growth, support }
 }
 

@@ -7,7 +7,7 @@ import server/store
 import ./references
 import ./roles { Role }
 import ./rows {
-  Capability, Event, JoinRequest, Registration, Service, Team, TeamIndexes, Told, ToldIndexes,
+  Capability, Event, JoinRequest, Question, Registration, Service, Team, TeamIndexes, Told, ToldIndexes,
 }
 import ./rules
 
@@ -30,6 +30,7 @@ pub type State {
 
   // By service and team.
   pub registrations: store.Table<(Text, Text), Registration> = store.Table(),
+  pub questions: store.Table<(Text, Text), Question> = store.Table(),
   pub told: store.Table<(Text, Text), Told, store.InMemory, ToldIndexes> = store.Table(),
 
   // By service and id.
@@ -67,6 +68,7 @@ pub State is saved_state.Stored {
       services: _,
       capabilities: _,
       registrations: _,
+      questions: _,
       told: _,
       history: _,
     } = after
@@ -139,6 +141,18 @@ pub State is saved_state.Stored {
     )
     proved require kept_voices
 
+    kept_questions = tx.keeps_rule(
+      "only its owner asks about a service, and the question stands",
+      rules.owners_ask_once(before, after, tx),
+    )
+    proved require kept_questions
+
+    kept_answers = tx.keeps_rule(
+      "only a team answers for itself",
+      rules.teams_answer_for_themselves(before, after, tx),
+    )
+    proved require kept_answers
+
     kept_notice = tx.keeps_rule(
       "no team is cut off before its notice is over",
       rules.shutdowns_are_fair(before, after, tx),
@@ -178,6 +192,12 @@ pub State is saved_state.Stored {
       references.registrations_are_attached(before, after),
     )
     proved require kept_attached
+
+    kept_asked = checks.keeps_rule(
+      "a question has a team and a service",
+      references.questions_are_attached(before, after),
+    )
+    proved require kept_asked
 
     kept_ticks =
       checks.keeps_rule("a ticked capability is listed", references.ticks_are_listed(before, after))

@@ -50,6 +50,10 @@ export mutation disband(user: User, edit db: State, id: Text) {
     fail calls.invalid("The team is registered with a service, so it can't be disbanded.")
   }
 
+  if references.was_asked(db, id) {
+    fail calls.invalid("The team has been asked about a service, so it can't be disbanded.")
+  }
+
   for key in db.join_requests.all().under(id).keys() { db.join_requests.remove(key) }
   db.teams.remove(id)
 }

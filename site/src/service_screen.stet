@@ -97,6 +97,7 @@ view OwnerMenu(board: Board) {
     id: @service.id,
     details: @service.details,
     capabilities: board.capabilities,
+    asked: board.questions.map(it => it.id).sorted(),
   })
 
   var is_editing = false

@@ -1,0 +1,123 @@
+import tasks
+import time
+import server/scenarios { checkpoint, day, kill, start, wait }
+import ./account { signed_in }
+import ./main { play }
+import ./scenes { Retiring, announced, lead, refusal, teammate, unasked }
+import ./teams
+import ./registrations
+
+fn answers(mailer: Retiring) -> List<Text> {
+  mailer.board().questions.map(it => match it.answer {
+    :silent => "{it.name} has until {time.date(it.answer_date)}"
+    :registered(at) => "{it.name} registered {time.date(at)}"
+    :moved(at) => "{it.name} moved {time.date(at)}"
+    :said_no(at) => "{it.name} said no {time.date(at)}"
+  })
+}
+
+test "a team is asked once, and one that's registered isn't asked" with scenarios {
+  play(() => {
+    scenes.Midway { mailer, billing, search, growth, support } = unasked()
+    mailer.register(growth, ["Send"])
+    mailer.ask([search, billing, growth, search])
+    wait(day)
+    mailer.ask([billing, support])
+    mailer.ask([])
+    kill()
+    start([])
+    expect answers(mailer) == [
+      "Billing has until 2027-03-15",
+      "Search has until 2027-03-15",
+      "Support has until 2027-03-16",
+    ]
+    expect mailer.history()[..4] == [
+      "asked Support whether it uses this service",
+      "asked Billing whether it uses this service",
+      "asked Search whether it uses this service",
+      "said that Growth uses Send",
+    ]
+  })
+}
+
+test "a team can register after saying no, and has said no again if it unregisters" with scenarios {
+  play(() => {
+    scenes.Midway { mailer, billing, search, .. } = unasked()
+    mailer.ask([billing, search])
+    mailer.say_no(billing)
+    expect answers(mailer) == ["Search has until 2027-03-15", "Billing said no 2027-03-05"]
+    expect mailer.history()[0] == "said that Billing doesn't use this service"
+    expect mailer.say_no(billing) fails e and e.message.contains("already said")
+
+    wait(day)
+    mailer.ask([billing])
+    mailer.register(billing, ["Send"])
+    expect answers(mailer)[1] == "Billing registered 2027-03-06"
+    expect mailer.say_no(billing) fails e and e.message.contains("already registered")
+    wait(day)
+    mailer.unregister(billing)
+    expect answers(mailer)[1] == "Billing said no 2027-03-07"
+  })
+}
+
+test "only the owner asks, only the team answers, and a refusal leaves no trace" with scenarios {
+  play(() => {
+    scenes.Midway { mailer, billing, search, growth, .. } = unasked()
+    olga = copy mailer.owner.client
+    mailer.ask([billing])
+    growth.client.send(Server.teams.disband(growth.team_id))
+    (lines, since) = (mailer.history(), checkpoint())
+    for outsider in [copy olga, signed_in("admin"), copy search.client] {
+      expect refusal(outsider, Server.questions.say_no(mailer.id, billing.team_id))
+        == "Only that team's members can do this."
+    }
+
+    expect refusal(billing.client, Server.questions.ask(mailer.id, [search.team_id]))
+      == "Only the team that owns this service can do this."
+    expect mailer.ask([search, mailer.owner]) fails e and e.message.contains("its own service")
+    expect mailer.ask([search, growth]) fails e and e.message.contains("no such team")
+    expect mailer.say_no(search) fails e and e.message.contains("hasn't been asked")
+    wait(1m)
+    expect answers(mailer) == ["Billing has until 2027-03-15"] and mailer.history() == lines
+    expect since.outgoing_calls("MAIL bo@example.com").is_empty()
+  })
+}
+
+test "no team is asked until the service lists a capability" with scenarios {
+  play(() => {
+    (mailer, ann) = (announced(), lead("ann", "Billing"))
+    expect mailer.ask([ann]) fails e and e.message.starts_with("List a capability first")
+  })
+}
+
+test "an asked team can't be disbanded until the service is deleted" with scenarios {
+  play(() => {
+    scenes.Midway { mailer, billing, search, .. } = unasked()
+    mailer.ask([billing, search])
+    mailer.say_no(search)
+    for team in [billing, search] {
+      expect refusal(team.client, Server.teams.disband(team.team_id))
+        == "The team has been asked about a service, so it can't be disbanded."
+    }
+
+    mailer.owner.client.send(mailer.deleting())
+    expect scenarios.stored_rows("questions").is_empty()
+    for team in [billing, search] { team.client.send(Server.teams.disband(team.team_id)) }
+  })
+}
+
+test "if one teammate registers as another says no, the team is registered" with scenarios {
+  play(() => {
+    scenes.Midway { mailer, billing, .. } = unasked()
+    mailer.ask([billing])
+    uses = [mailer.capability("Send").id]
+    both = [
+      teammate(billing, "ed").client.new_call(Server.questions.say_no(mailer.id, billing.team_id)),
+      billing.client.new_call(Server.registrations.register(mailer.id, billing.team_id, uses)),
+    ]
+    simulate(only: [], () => {
+      _ = tasks.map_index(2, i => both[i].send())
+      expect answers(mailer) == ["Billing registered 2027-03-05"]
+    })
+  })
+}
