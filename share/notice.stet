@@ -67,6 +67,12 @@ pub fn announcement_end(announced_at: Moment, days: NoticeDays) -> Moment {
 // A team that's asked whether it uses a service has the promised days to answer.
 pub fn answer_date(asked_at: Moment, days: NoticeDays) -> Moment { asked_at + day * days }
 
+// Returns the end of a team's hold on the shutdown, while that's ahead and later than its deadline.
+pub fn outlasting(hold: Moment?, ends_at: Moment, now: Moment) -> Moment? {
+  end = try hold
+  if end > ends_at and end > now { end } else { none }
+}
+
 // A day that has begun still counts, so a clock that has just started shows the full promise.
 pub fn days_left(end: Moment, now: Moment) -> Int { max(0, (end - now).ms().ceil_div(day.ms())) }
 

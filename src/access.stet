@@ -152,6 +152,11 @@ pub fn questions(db: State, user: User, service_id: Str) -> List<(Text, Question
   db.questions.all().under(service_id).to_list().map((((_, id), saved)) => (id, saved))
 }
 
+// Returns their ids.
+pub fn silent_teams(db: State, user: User, service_id: Str) -> List<Text> {
+  questions(db, user, service_id).map(((id, _)) => id).filter(id => db.is_silent((service_id, id)))
+}
+
 pub fn own_question(db: State, user: User, service_id: Str, team_id: Str) -> Question {
   _ = own_team(db, user, team_id)
   _ = running_service(db, user, service_id)

@@ -27,7 +27,8 @@ pub data Board {
   unregistered: List<TeamName>,
 }
 
-// `uses` and `waiting_for` have the names of capabilities.
+// `uses` and `waiting_for` have the names of capabilities. `held_until` is the team's answer date,
+// while that holds the shutdown past its deadline.
 pub data TeamClock {
   key id: Text,
   name: Text,
@@ -35,6 +36,7 @@ pub data TeamClock {
   registration: Registration,
   registered_at: Moment,
   standing: Standing,
+  held_until: Moment?,
   uses: List<Text>,
   waiting_for: List<Text>,
 }
@@ -121,13 +123,16 @@ fn team_clock(
       and promises.is_clock(db, service.id, service.details.notice_days, now, listed, result)
   }
 
+  days = service.details.notice_days
+  standing = clocks.standing(db, service.id, days, saved, now)
   TeamClock {
     id,
     name: access.team(db, user, id).name,
     is_mine: access.speaks_for(db, user, id),
     registration: registrations.shown(service.id, id, saved),
     registered_at: saved.registered_at,
-    standing: clocks.standing(db, service.id, service.details.notice_days, saved, now),
+    standing,
+    held_until: clocks.held_until(db, (service.id, id), days, standing, now),
     uses: names_of(listed.filter(it => saved.uses.has(it.id))),
     waiting_for: names_of(listed.filter(it => it.replacement is none and saved.uses.has(it.id))),
   }

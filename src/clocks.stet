@@ -41,10 +41,41 @@ pub fn standing(
   notice.standing(deadline(db, service_id, days, team), team.moved_at, now)
 }
 
+// An asked team holds the shutdown until its answer date, unless it has moved or said no.
+fn hold(db: State, key: (Text, Text), days: NoticeDays) -> Moment? {
+  claim result == promises.hold(db, key, days)
+
+  question = try db.questions.get(key)
+  lifted_at =
+    if db.registrations.get(key) is some(team) { team.moved_at } else { question.said_no_at }
+  if lifted_at is none { notice.answer_date(question.asked_at, days) } else { none }
+}
+
+// The second date that a registered team is given, while its hold outlasts its deadline.
+pub fn held_until(
+  db: State,
+  key: (Text, Text),
+  days: NoticeDays,
+  of_team: Standing,
+  now: Moment,
+) -> Moment? {
+  (:running(end) | :expired(end)) = of_team else return none
+  notice.outlasting(hold(db, key, days), end, now)
+}
+
+// When the announcement's notice and every hold are over.
+fn last_hold(db: State, service_id: Str, service: Service) -> Moment {
+  days = service.notice_days
+  announced = notice.announcement_end(service.announced_at, days)
+  holds = db.questions.all().under(service_id).keys().filter_map(key => hold(db, key, days))
+  max(announced, holds.max() else announced)
+}
+
 pub fn outlook(db: State, service_id: Str, service: Service, now: Moment) -> Outlook {
   // The rules would hold if every shutdown were refused, so this claims exactly when one isn't.
   claim (result is :any_time)
     == (promises.is_announcement_over(service, now)
+      and promises.are_holds_over(db, service_id, service, now)
       and every team in db.registrations.all().under(service_id).values() {
         rules.may_cut_off(db, service_id, service.notice_days, team, now)
       })
@@ -58,7 +89,7 @@ pub fn outlook(db: State, service_id: Str, service: Service, now: Moment) -> Out
   }
 
   of_teams = notice.outlook(teams.map(team => standing(db, service_id, days, team, now)))
-  end = notice.announcement_end(service.announced_at, days)
+  end = last_hold(db, service_id, service)
 
   // Another build may have shut it down sooner, and that stands.
   if end <= now or service.shut_down_at is not none { return of_teams }

@@ -52,8 +52,31 @@ pub spec fn is_announcement_over(service: Service, at: Moment) -> Bool {
   service.shut_down_at is not none or service.announced_at + 24h * service.notice_days <= at
 }
 
-// The earliest shutdown is the end of a team's notice or the announcement's, and all are over by
-// then.
+pub spec fn is_silent(db: State, key: (Text, Text)) -> Bool {
+  db.questions.row(key) is some(it) and it.said_no_at is none and db.registrations.row(key) is none
+}
+
+// An asked team holds the shutdown for the promised days, except while it stands as moved or as
+// having said no.
+pub spec fn hold(db: State, key: (Text, Text), days: NoticeDays) -> Moment? {
+  question = db.questions.row(key) else return none
+  has_moved = db.registrations.row(key)?.moved_at is not none
+  has_said_no = db.registrations.row(key) is none and question.said_no_at is not none
+  if has_moved or has_said_no { none } else { some(question.asked_at + 24h * days) }
+}
+
+pub spec fn are_holds_over(db: State, service_id: Str, service: Service, at: Moment) -> Bool {
+  service.shut_down_at is not none or every id: Text {
+    if hold(db, (service_id, id), service.notice_days) is some(end) { end <= at }
+  }
+}
+
+pub spec fn is_a_hold(db: State, service_id: Str, days: NoticeDays, end: Moment) -> Bool {
+  any id: Text { hold(db, (service_id, id), days) == end }
+}
+
+// The earliest shutdown is the end of a team's notice, a hold or the announcement's notice, and all
+// are over by then.
 pub spec fn is_outlook(
   db: State,
   service_id: Str,
@@ -66,6 +89,7 @@ pub spec fn is_outlook(
     :no_date => any_team_is(db, service_id, days, now, :waiting)
     :not_before(date) => is_clear(db, service_id, service, date)
       and (any_team_is(db, service_id, days, now, :running(date))
+        or (now < date and is_a_hold(db, service_id, days, date))
         or (date == service.announced_at + 24h * days and not is_announcement_over(service, now)))
     :any_time => is_clear(db, service_id, service, now)
   }
@@ -84,7 +108,7 @@ spec fn any_team_is(
 }
 
 spec fn is_clear(db: State, service_id: Str, service: Service, at: Moment) -> Bool {
-  is_announcement_over(service, at) and every id: Text {
+  is_announcement_over(service, at) and are_holds_over(db, service_id, service, at) and every id: Text {
     if db.registrations.row((service_id, id)) is some(team) {
       rules.may_cut_off(db, service_id, service.notice_days, team, at)
     }

@@ -5,9 +5,9 @@ import ./access
 import ./rows { Team }
 import ./state { database, State }
 
-// Returns the ids of a service's remaining teams whose members are all disabled.
+// Returns the ids of a service's remaining and silent teams whose members are all disabled.
 export query out_of_reach(request: Request, user: User, service_id: Text) -> List<Text> {
-  teams = database.read(request, db => remaining_teams(db, user, service_id))
+  teams = database.read(request, db => teams_at_risk(db, user, service_id))
   accounts = database.members()
   teams
     .filter(((_, team)) => not team.member_ids.any(id => accounts.get(id)?.disabled == false))
@@ -15,9 +15,10 @@ export query out_of_reach(request: Request, user: User, service_id: Text) -> Lis
 }
 
 // None remains after a shutdown, so a closed record doesn't change as people leave the company.
-fn remaining_teams(db: State, user: User, service_id: Str) -> List<(Text, Team)> {
+fn teams_at_risk(db: State, user: User, service_id: Str) -> List<(Text, Team)> {
   if access.service(db, user, service_id).shut_down_at is not none { return [] }
-  access.registrations(db, user, service_id)
+  remaining = access.registrations(db, user, service_id)
     .filter(((_, saved)) => saved.moved_at is none)
-    .map(((id, _)) => (id, access.team(db, user, id)))
+    .map(((id, _)) => id)
+  (remaining + access.silent_teams(db, user, service_id)).map(id => (id, access.team(db, user, id)))
 }

@@ -145,6 +145,20 @@ pub fn may_cut_off(
   })
 }
 
+// This too is written without clocks.stet and notice.stet.
+pub fn shutdowns_wait_for_answers(before: State, after: State, tx: Tx) -> Bool {
+  after.services.all_changes(before.services, (id, old_row, new_row) => {
+    service = new_row else return true
+    if service.shut_down_at is none or old_row?.shut_down_at is not none { return true }
+    after.questions.all().under(id).to_list().all(((key, question)) => {
+      registration = after.registrations.get(key)
+      question.asked_at + 24h * service.notice_days <= tx.now
+        or registration?.moved_at is not none
+        or (registration is none and question.said_no_at is not none)
+    })
+  })
+}
+
 // A team that has yet to register is owed the promised days too.
 pub fn announcements_give_notice(before: State, after: State, tx: Tx) -> Bool {
   after.services.all_new_values(before.services, it => it.announced_at, at => at == tx.now)

@@ -246,10 +246,10 @@ test "a ticked capability is listed" {
 }
 
 // Search, which is Bo, has been asked about Mailer.
-fn questioned(asked_at: Moment = start) -> State {
+fn questioned() -> State {
   var db = sample()
   db.teams.put("search", Team { name: "Search", member_ids: ["bo"] })
-  db.questions.put(("mailer", "search"), Question { asked_at })
+  db.questions.put(("mailer", "search"), Question { asked_at: start })
   db
 }
 
@@ -317,6 +317,30 @@ test "no team is cut off before its notice is over" {
   var waiting = sample()
   waiting.capabilities.put(("mailer", "send"), Capability { name: "Send" })
   expect broken_rule("olga", now: end, before: waiting, db => shut_down(edit db, end)) == rule
+}
+
+test "no asked team is cut off before its answer date" {
+  (rule, end) = ("no asked team is cut off before its answer date", start + 288h)
+  moved = Registration { ..using("send"), moved_at: start }
+  (registration, said_no_at, expected): (Registration?, Moment?, Str) = each(
+    (none, none, rule),
+    (using("send"), none, rule),
+    (using("send"), start, rule),
+    (moved, none, ""),
+    (none, start, ""),
+  )
+  var db = questioned()
+  db.questions.put(("mailer", "search"), Question { asked_at: start + 48h, said_no_at })
+  if registration is some(it) { db.registrations.put(("mailer", "search"), it) }
+  for now in [end - 1ms, end] {
+    expect broken_rule(
+      "olga",
+      now: now,
+      before: db,
+      recorded_in: "mailer",
+      after => shut_down(edit after, now),
+    ) == if now < end { expected } else { "" }
+  }
 }
 
 test "a service runs for the promised days after it's announced" {

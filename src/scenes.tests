@@ -1,5 +1,6 @@
 // What the scenes share.
 import calls { Edit, ExportCall, Seen }
+import time
 import test_tabs { BrowserTab }
 import server/scenarios { TestClient, day, wait }
 import ../share/notice { NoticeDays }
@@ -75,6 +76,21 @@ pub fn small_service(owner: Lead, name: Str) -> Retiring {
 
 pub fn Retiring.board(self) -> Board { @owner.client.send(Server.board.one(@id)) }
 
+pub fn Retiring.earliest(self) -> Text {
+  match @board().outlook {
+    :no_date => "no date"
+    :not_before(date) => "{time.date(date)}"
+    :any_time => "any time"
+  }
+}
+
+pub fn Retiring.deadlines(self) -> List<Text> {
+  @board().teams.filter_map(team => match team.standing {
+    :running(end) | :expired(end) => some("{team.name} {time.date(end)}")
+    else => none
+  })
+}
+
 pub fn Retiring.capability(self, name: Str) -> Capability {
   @board().capabilities.first_where(it => it.details.name == name) else panic("it isn't listed")
 }
@@ -145,8 +161,8 @@ pub fn Retiring.say_no(self, person: Lead) {
 }
 
 // The call that the owner's page would make, if it showed these teams as being cut off.
-pub fn Retiring.shutting_down(self, cut_off: [Lead] = []) -> ExportCall<()> {
-  Server.shutdown.shut_down(@id, Seen.of(cut_off.map(it => it.team_id)))
+pub fn Retiring.shutting_down(self, cut_off: [Lead] = [], silent: [Lead] = []) -> ExportCall<()> {
+  Server.shutdown.shut_down(@id, Seen.of(shutdown.CutOff { remaining: cut_off.map(it => it.team_id), silent: silent.map(it => it.team_id) }))
 }
 
 pub fn Retiring.deleting(self) -> ExportCall<()> {

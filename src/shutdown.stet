@@ -10,19 +10,22 @@ import ./promises
 import ./rows { Service }
 import ./state { State }
 
-// `remaining` has the ids of the teams that the owner was told would be cut off. So a team that
-// has registered since can't be cut off unseen, even if its notice has already run out.
-export mutation shut_down(
-  user: User,
-  edit db: State,
-  edit tx: Tx,
-  id: Text,
-  remaining: Seen<List<Text>>,
-) {
+// The ids of the teams whose notice is over, and of those that never answered.
+pub data CutOff { remaining: List<Text>, silent: List<Text> }
+
+// `named` has the teams that the owner was told would be cut off. So a team that has registered
+// since can't be cut off unseen, or as if it had never answered, even if its notice has run out.
+export mutation shut_down(user: User, edit db: State, edit tx: Tx, id: Text, named: Seen<CutOff>) {
   claim if succeeds {
     every team_id: Text {
-      remaining.value.has(team_id)
+      named.value.remaining.has(team_id)
         == (db.registrations.row((id, team_id)) is some(team) and team.moved_at is none)
+    }
+  }
+
+  claim if succeeds {
+    every team_id: Text {
+      named.value.silent.has(team_id) == promises.is_silent(db, (id, team_id))
     }
   }
 
@@ -33,11 +36,17 @@ export mutation shut_down(
   }
 
   proof none_is_owed_notice(db, id, service, tx.now, shown)
-  remaining.check_unchanged(
-    shown.teams.filter(team => team.standing is :expired(_)).map(team => team.id),
+  named.check_unchanged(
+    CutOff {
+      remaining: shown.teams.filter(team => team.standing is :expired(_)).map(team => team.id),
+      silent: shown.questions.filter(it => it.answer is :silent).map(it => it.id),
+    },
     message: "The teams that would be cut off have changed. Look at them again before you shut down.",
   )
-  prove every team in shown.teams { team.standing is :moved(_) or remaining.value.has(team.id) }
+  prove every team in shown.teams {
+    team.standing is :moved(_) or named.value.remaining.has(team.id)
+  }
+
   db.services.put(id, Service { ..service, shut_down_at: tx.now })
   history.record(edit db, edit tx, id, "shut down {service.name}")
 }
@@ -65,12 +74,25 @@ fn objections(shown: Board) -> List<Text> {
   announcement_end =
     notice.announcement_end(shown.service.announced_at, shown.service.details.notice_days)
   if shown.outlook == :not_before(announcement_end) {
-    return ["The notice from its announcement runs until {in_utc(announcement_end)}."]
+    reason: Text = "The notice from its announcement runs until {in_utc(announcement_end)}."
+    return [reason] + holds(shown)
   }
 
-  shown.teams.filter_map(team => match team.standing {
+  holds(shown) + shown.teams.filter_map(team => match team.standing {
     :waiting => some("{team.name} is waiting for a replacement.")
-    :running(end) => some("{team.name} has {in_days(days_left(end, shown.now))} of notice left.")
+    :running(end) if team.held_until is none =>
+      some("{team.name} has {in_days(days_left(end, shown.now))} of notice left.")
     else => none
   })
+}
+
+// The longest comes first, since only a few are named.
+fn holds(shown: Board) -> List<Text> {
+  silent = shown.questions
+    .filter(it => it.answer is :silent and shown.now < it.answer_date)
+    .map(it => (it.name, it.answer_date))
+  registered = shown.teams.filter_map(team => some((team.name, try team.held_until)))
+  (silent + registered)
+    .sorted_by(((_, end)) => -end.micros())
+    .map(((name, end)) => Text("{name} was asked, and holds it until {in_utc(end)}."))
 }

@@ -5,7 +5,8 @@ import ./account { signed_in }
 import ./capabilities { Directions }
 import ./main { play }
 import ./registrations
-import ./scenes { lead, listed, midway, on_postbox, refusal, teammate }
+import ./scenes { lead, listed, midway, on_postbox, refusal, teammate, unasked, with_postbox }
+import ./questions
 
 test "a shutdown is refused until the last notice is over, and says who is in the way"
     with scenarios {
@@ -206,4 +207,128 @@ test "a service that another build shut down sooner stays as it was" {
 
   shown = board.board(db, olga, "mailer", start + day)
   expect shown.service.shut_down_at == start + 1m and shown.outlook is :any_time
+}
+
+// ## Teams that were asked
+
+test "registering doesn't lift a hold, and moving or saying no does" with scenarios {
+  play(() => {
+    scenes.Midway { mailer, billing, search, .. } = unasked()
+    mailer.ask([billing, search])
+    wait(day)
+    mailer.say_no(search)
+    mailer.register(billing, ["Send"])
+    expect mailer.deadlines() == ["Billing 2027-03-11"] and mailer.earliest() == "2027-03-15"
+    expect mailer.board().questions.all(it => it.answer is not :silent)
+    expect refusal(mailer.owner.client, mailer.shutting_down([billing]))
+      == "It can't be shut down yet. Billing was asked, and holds it until 2027-03-15 at 09:00 UTC."
+
+    wait(day)
+    mailer.declare_moved(billing)
+    expect mailer.earliest() == "2027-03-11"
+    mailer.register(search, ["Send"])
+    expect mailer.deadlines() == ["Search 2027-03-11"] and mailer.earliest() == "2027-03-15"
+  })
+}
+
+test "a team that's asked as the owner shuts down holds it for the promised days"
+    with scenarios, test_tabs {
+  play(() => {
+    (mailer, payroll) = (with_postbox(), lead("ann", "Payroll"))
+    as_pat = scenes.Retiring { id: mailer.id, owner: teammate(mailer.owner, "pat") }
+    wait(day * 11)
+    tab = mailer.open_as(mailer.owner)
+    tab.click("Shut down")
+    tab.set_network(:late_request(2s))
+    tab.click("Shut down for good")
+    as_pat.ask([payroll])
+    wait(10s)
+    expect tab.has_text(
+      css("dialog"),
+      "Payroll was asked, and holds it until 2027-03-22 at 09:00 UTC.",
+    )
+    expect tab.texts(css("dialog strong, dialog .badge")) == ["Payroll", "No answer yet"]
+    expect tab.has_text(css("dialog .hold"), "Holds the shutdown until Mar 22, 2027")
+    expect tab.texts(css("#earliest dd"))
+      == ["Mar 22, 2027", "In 10 days, unless teams move or say no"]
+    tab.close()
+
+    wait(day)
+    mailer.register(payroll, ["Send"])
+    later = mailer.open_as(mailer.owner)
+    later.click("Shut down")
+    expect later.texts(css("dialog strong")) == ["Payroll"]
+      and later.is_disabled("Shut down for good")
+    expect later.has_text(css("dialog .hold"), "Holds the shutdown until Mar 22, 2027")
+    later.close()
+
+    wait(day * 9 - 1m)
+    expect refusal(mailer.owner.client, mailer.shutting_down([payroll]))
+      .contains("until 2027-03-22")
+    wait(1m)
+    expect refusal(mailer.owner.client, mailer.shutting_down([payroll])) == ""
+  })
+}
+
+test "a silent team is cut off only by a shutdown that names it" with scenarios, test_tabs {
+  play(() => {
+    scenes.Midway { mailer, billing, search, growth, .. } = unasked()
+    mailer.register(billing, ["Send"])
+    mailer.ask([growth])
+    wait(day * 10)
+    expect refusal(mailer.owner.client, mailer.shutting_down([billing])).contains("have changed")
+    tab = mailer.open_as(mailer.owner)
+    tab.click("Shut down")
+    expect tab.texts(css("dialog strong, dialog .badge"))
+      == ["Billing", "Notice ended", "Growth", "Never answered"]
+    tab.click("Shut down for good")
+    expect tab.is_visible("This record is closed")
+
+    closed = "This service has already been shut down."
+    expect mailer.say_no(growth) fails e and e.message == closed
+    expect mailer.register(growth, ["Send"]) fails e and e.message == closed
+    expect mailer.ask([search]) fails e and e.message == closed
+  })
+}
+
+test "a team that answers late isn't cut off as if it never had" with scenarios {
+  play(() => {
+    scenes.Midway { mailer, growth, .. } = unasked()
+    mailer.ask([growth])
+    wait(day * 10)
+    if each(true, false) { mailer.register(growth, ["Send"]) } else { mailer.say_no(growth) }
+    expect refusal(mailer.owner.client, mailer.shutting_down(silent: [growth]))
+      .contains("have changed")
+  })
+}
+
+test "a refusal names the longest hold, however many teams are in the way" with scenarios {
+  play(() => {
+    scenes.Midway { mailer, billing, search, growth, support } = unasked()
+    mailer.register(billing, ["Send"])
+    mailer.ask([search, growth])
+    wait(day)
+    mailer.ask([support])
+    told = refusal(mailer.owner.client, mailer.shutting_down())
+    expect told.contains("yet. Support was asked, and holds it until 2027-03-16")
+    expect told.ends_with("1 more team is owed notice.")
+  })
+}
+
+test "when one owner asks as another shuts down, just one of them succeeds" with scenarios {
+  play(() => {
+    (mailer, ann) = (with_postbox(), lead("ann", "Billing"))
+    pat = teammate(mailer.owner, "pat").client
+    wait(day * 10, jumps: 2)
+    both = [
+      pat.new_call(Server.questions.ask(mailer.id, [ann.team_id])),
+      mailer.owner.client.new_call(mailer.shutting_down()),
+    ]
+    simulate(only: [], () => {
+      replies = tasks.map_index(2, i => both[i].send())
+      expect replies.count(reply => reply.status() == 200) == 1
+      expect mailer.board().questions.is_empty()
+        == (mailer.board().service.shut_down_at is not none)
+    })
+  })
 }

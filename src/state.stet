@@ -4,6 +4,7 @@ import server/members
 import server/private_rows { Private }
 import server/saved_state
 import server/store
+import ./promises
 import ./references
 import ./roles { Role }
 import ./rows {
@@ -159,6 +160,12 @@ pub State is saved_state.Stored {
     )
     proved require kept_notice
 
+    kept_holds = tx.keeps_rule(
+      "no asked team is cut off before its answer date",
+      rules.shutdowns_wait_for_answers(before, after, tx),
+    )
+    proved require kept_holds
+
     kept_running = tx.keeps_rule(
       "a service runs for the promised days after it's announced",
       rules.announcements_give_notice(before, after, tx),
@@ -210,4 +217,11 @@ pub fn State.is_member(self, team_id: Str, user_id: Str) -> Bool {
   claim result == (@teams.row(team_id) is some(team) and team.member_ids.has(user_id))
 
   @teams.get(team_id)?.member_ids.has(user_id) else false
+}
+
+// Whether a team has been asked about a service, and has yet to answer.
+pub fn State.is_silent(self, key: (Text, Text)) -> Bool {
+  claim result == promises.is_silent(self, key)
+
+  @questions.get(key) is some(it) and it.said_no_at is none and not @registrations.has(key)
 }

@@ -13,6 +13,7 @@ from pathlib import Path
 SERVICES, CAPABILITIES, TEAMS = 20, 30, 150
 LARGEST_SERVICES = 12
 EMAIL, PASSWORD = "admin@example.com", uuid.uuid4().hex
+NOBODY = {"remaining": [], "silent": []}
 
 
 class Client:
@@ -73,7 +74,7 @@ def check_company(client):
     assert [len(holdup["holds"]) for holdup in board["holdups"]] == [TEAMS // 3]
     overview = client.timed("overview/mine")
     assert [service["waiting_count"] for service in overview["services"]] == [TEAMS // 3] * SERVICES
-    refusal = client.timed("shutdown/shut_down", status=400, id=services[0], remaining=[])
+    refusal = client.timed("shutdown/shut_down", status=400, id=services[0], named=NOBODY)
     assert refusal["message"].endswith(f"{TEAMS - 3} more teams are owed notice."), refusal
 
 

@@ -2,17 +2,19 @@
 import calls
 import icons { Icon }
 import ../../src/board { Board, TeamClock }
-import ../../src/shutdown
+import ../../src/questions { Question }
+import ../../src/shutdown { CutOff }
 import ./forms { FormDialog }
-import ./standing { OutOfReach, StandingBadge }
+import ./standing { AnswerBadge, Hold, OutOfReach, StandingBadge }
 import ./words
 
 // `out_of_reach` has the ids of teams.
 pub view ShutdownButton(board: Board, out_of_reach: [Text]) {
+  live has_teams = not board.teams.is_empty() or board.questions.any(it => it.answer is :silent)
   var is_open = false
 
   <button
-    class.danger={board.outlook is :any_time and not board.teams.is_empty()}
+    class.danger={board.outlook is :any_time and @has_teams}
     on.click={@is_open = true}
   >
     <Icon name={icons.power}/>"Shut down"
@@ -25,23 +27,35 @@ pub view ShutdownButton(board: Board, out_of_reach: [Text]) {
 // The decision begins when this opens, since that's when the owner is shown the teams.
 view ShutdownDialog(board: Board, out_of_reach: [Text], on.close) {
   live cut_off = board.teams.filter(team => team.standing is :expired(_))
-  live protected = board.teams.filter(team => team.standing is :waiting | :running(_))
-  live decision = calls.deciding_on(@cut_off.map(team => team.id))
+  live protected = board.teams.filter(
+    team => team.standing is :waiting | :running(_) or team.held_until is not none
+  )
+  live silent = board.questions.filter(it => it.answer is :silent)
+  live overdue = @silent.filter(it => it.answer_date <= board.now)
+  live answering = @silent.filter(it => board.now < it.answer_date)
+  live decision = calls.deciding_on(CutOff {
+    remaining: @cut_off.map(team => team.id),
+    silent: @overdue.map(it => it.id),
+  })
 
   <FormDialog title="Shut down {board.service.details.name}?" on.close={on.close()}>
     <form on.submit={await Server.shutdown.shut_down(board.service.id, @decision.seen)}>
-      if not @protected.is_empty() {
+      if not @protected.is_empty() or not @answering.is_empty() {
         <p class="alert warning">"Not yet. These teams are still owed notice."</p>
-        <TeamList teams={@protected} out_of_reach={out_of_reach} now={board.now}/>
+        <TeamList teams={@protected} silent={@answering} out_of_reach={out_of_reach} now={board.now}/>
       } else if board.outlook is :not_before(date) {
         <p class="alert warning">
           "Not yet. The notice from its announcement runs until {words.deadline(date)}, so that every team has time to register."
         </p>
-      } else if not @cut_off.is_empty() {
+      } else if not @cut_off.is_empty() or not @overdue.is_empty() {
         <p class="alert danger">
-          "These teams have no notice left, but haven't said that they've moved. A shutdown can't be undone."
+          if @overdue.is_empty() {
+            "These teams have no notice left, but haven't said that they've moved. A shutdown can't be undone."
+          } else {
+            "These teams have no time left, and may still use it. A shutdown can't be undone."
+          }
         </p>
-        <TeamList teams={@cut_off} out_of_reach={out_of_reach} now={board.now}/>
+        <TeamList teams={@cut_off} silent={@overdue} out_of_reach={out_of_reach} now={board.now}/>
       } else if board.teams.is_empty() {
         <p>
           "No team has registered, so make sure that they've heard. A shutdown can't be undone."
@@ -59,15 +73,26 @@ view ShutdownDialog(board: Board, out_of_reach: [Text], on.close) {
   </FormDialog>
 }
 
-view TeamList(teams: [TeamClock], out_of_reach: [Text], now: Moment) {
+view TeamList(teams: [TeamClock], silent: [Question], out_of_reach: [Text], now: Moment) {
   <ul class="list">
     for team in teams {
       <li>
         <div>
           <strong>{team.name}</strong><small>"Registered {words.date(team.registered_at)}"</small>
+          if team.held_until is some(end) { <Hold end={end}/> }
           if out_of_reach.has(team.id) { <OutOfReach/> }
         </div>
         <StandingBadge standing={team.standing} now={now}/>
+      </li>
+    }
+    for question in silent {
+      <li>
+        <div>
+          <strong>{question.name}</strong><small>"Asked {words.date(question.asked_at)}"</small>
+          if now < question.answer_date { <Hold end={question.answer_date}/> }
+          if out_of_reach.has(question.id) { <OutOfReach/> }
+        </div>
+        <AnswerBadge question={question} now={now}/>
       </li>
     }
   </ul>

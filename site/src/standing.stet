@@ -1,6 +1,7 @@
-// The color and the icon that go with each standing.
+// The color and the icon that go with each standing, and with each answer.
 import icons { Icon }
 import ../../share/notice { Standing }
+import ../../src/questions { Answer, Question }
 import ./words
 
 pub table tone(standing: Standing) -> Literal {
@@ -23,6 +24,26 @@ pub view StandingMark(standing: Standing) {
 
 pub view StandingBadge(standing: Standing, now: Moment) {
   <span class="badge standing {tone(standing)}">{words.standing(standing, now)}</span>
+}
+
+table answer_tone(answer: Answer, is_overdue: Bool) -> Literal {
+  :silent        | false => "held"
+  :silent        | true  => "ended"
+  :registered(_) | _     => "running"
+  :moved(_)      | _     => "done"
+  :said_no(_)    | _     => "quiet"
+}
+
+pub view AnswerBadge(question: Question, now: Moment) {
+  live is_overdue = question.answer_date <= now
+
+  <span class="badge standing {answer_tone(question.answer, @is_overdue)}">
+    {words.answer(question.answer, @is_overdue)}
+  </span>
+}
+
+pub view Hold(end: Moment) {
+  <small class="hold">"Holds the shutdown until {words.deadline(end)}"</small>
 }
 
 pub view OutOfReach() {

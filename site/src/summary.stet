@@ -53,6 +53,11 @@ fn announcement_end(board: Board) -> Moment {
   notice.announcement_end(board.service.announced_at, board.service.details.notice_days)
 }
 
+// Whether it would take more than every registered team's moving to lift the holds.
+fn is_held(board: Board) -> Bool {
+  board.questions.any(it => it.answer is :silent and board.now < it.answer_date)
+}
+
 fn reason(board: Board) -> Text {
   match board.outlook {
     :no_date => {
@@ -61,9 +66,12 @@ fn reason(board: Board) -> Text {
     }
     :not_before(date) if date == announcement_end(board) =>
       "{notice.in_days(board.service.details.notice_days)} from the announcement"
+    :not_before(date) if is_held(board) =>
+      "In {words.days_until(date, board.now)}, unless teams move or say no"
     :not_before(date) if board.now < announcement_end(board) =>
       "In {words.days_until(date, board.now)}, or {words.date(announcement_end(board))} if all move"
     :not_before(date) => "In {words.days_until(date, board.now)}, or when all have moved"
+    :any_time if board.questions.any(it => it.answer is :silent) => "No team has time left"
     :any_time if board.teams.is_empty() => "No team has registered"
     :any_time => "No team has notice left"
   }

@@ -1,6 +1,7 @@
 // How counts and dates are worded, so that every screen agrees.
 import locale
 import ../../share/notice { Standing }
+import ../../src/questions { Answer }
 
 pub fn days_until(end: Moment, now: Moment) -> Text { notice.in_days(notice.days_left(end, now)) }
 
@@ -16,4 +17,12 @@ pub fn standing(of_team: Standing, now: Moment) -> Text {
     :expired(_) => "Notice ended"
     :moved(_) => "Moved"
   }
+}
+
+pub table answer(of_team: Answer, is_overdue: Bool) -> Str {
+  :silent        | false => "No answer yet"
+  :silent        | true  => "Never answered"
+  :registered(_) | _     => "Uses it"
+  :moved(_)      | _     => "Moved"
+  :said_no(_)    | _     => "Doesn't use it"
 }
