@@ -23,18 +23,23 @@ export query page(user: User, db: State, service_id: Text, cursor: Text) -> Hist
   HistoryPage { lines, next: found.next }
 }
 
-// Whatever can move a deadline is recorded, so this is also where the teams are told.
+// Whatever can move a deadline or an answer date is recorded, so this is also where the teams are told.
 pub fn record(edit db: State, edit tx: Tx, service_id: Str, deed: Str) {
   add_line(edit db, edit tx, service_id, deed)
-  letters.tell_teams(edit db, edit tx, service_id)
+  tell(edit db, edit tx, service_id)
 }
 
 // Telling the teams reads every clock, so this does that just once.
 pub fn record_each(edit db: State, edit tx: Tx, service_id: Str, deeds: [Text]) {
   for deed in deeds { add_line(edit db, edit tx, service_id, deed) }
-  letters.tell_teams(edit db, edit tx, service_id)
+  tell(edit db, edit tx, service_id)
 }
 
 fn add_line(edit db: State, edit tx: Tx, service_id: Str, deed: Str) {
   db.history.insert((service_id, tx.new_id()), Event { at: tx.now, actor_id: tx.user_id, deed })
+}
+
+fn tell(edit db: State, edit tx: Tx, service_id: Str) {
+  letters.tell_teams(edit db, edit tx, service_id)
+  letters.chase_teams(edit db, edit tx, service_id)
 }

@@ -58,9 +58,12 @@ fn word(db: State, letter: Letter, now: Moment) -> Wording? {
   Letter { user_id, service_id, team_id, news } = letter
   if not db.is_member(team_id, user_id) { return none }
   (service, team) = (try db.services.get(service_id), try db.teams.get(team_id))
-  registration = try db.registrations.get((service_id, team_id))
+  key = (service_id, team_id)
+  if news.is_of_question and db.is_silent(key) { return word_question(db, key, service, team, now) }
+  registration = try db.registrations.get(key)
   standing = clocks.standing(db, service_id, service.notice_days, registration, now)
-  of_clock = try word_clock(service, team, standing, now)
+  held_until = clocks.held_until(db, key, service.notice_days, standing, now)
+  of_clock = try word_clock(service, team, standing, held_until, now)
   revisions = news.revisions.filter(it => registration.uses.has(it.capability_id))
   swaps = news.swaps.filter(id => registration.uses.has(id))
   var changes = List<Text>()
@@ -71,10 +74,34 @@ fn word(db: State, letter: Letter, now: Moment) -> Wording? {
   }
 
   if changes.is_empty() { return none }
-  changes.push(if swaps.is_empty() { "That moves no deadline." } else { of_clock.body })
+  if swaps.is_empty() { changes.push("That moves no deadline.") }
+  if not swaps.is_empty() or held_until is not none { changes.push(of_clock.body) }
   Wording {
     subject: "Something that {team.name} uses has changed in {service.name}",
     body: changes.join("\n\n"),
+  }
+}
+
+fn word_question(db: State, key: (Text, Text), service: Service, team: Team, now: Moment) -> Wording {
+  question = db.questions.get(key) else panic("a silent team was asked")
+  owner = db.teams.get(service.owner_team_id) else panic("a service has an owner")
+  end = notice.answer_date(question.asked_at, service.notice_days)
+  asking = "{owner.name} is retiring {service.name}, and has asked whether you use it."
+  if service.shut_down_at is not none {
+    Wording {
+      subject: "{service.name} has been shut down",
+      body: "{team.name} never answered whether it uses it. Its time ran out on {in_utc(end)}.",
+    }
+  } else if now < end {
+    Wording {
+      subject: "{team.name} has {in_days(days_left(end, now))} to say whether it uses {service.name}",
+      body: "{asking} Please answer by {in_utc(end)}: tick what you use, or say that you don't use it.",
+    }
+  } else {
+    Wording {
+      subject: "{team.name} hasn't said whether it uses {service.name}",
+      body: "{asking} Your answer was due by {in_utc(end)}, so the service could be shut down without it.",
+    }
   }
 }
 
@@ -104,7 +131,13 @@ fn word_revisions(db: State, service_id: Str, revisions: [Revision]) -> Text {
   text
 }
 
-fn word_clock(service: Service, team: Team, standing: Standing, now: Moment) -> Wording? {
+fn word_clock(service: Service, team: Team, standing: Standing, held_until: Moment?, now: Moment) -> Wording? {
+  hold: Text = if held_until is some(date) {
+    " Since your team was asked, {service.name} won't be shut down before {in_utc(date)}."
+  } else {
+    ""
+  }
+
   match standing {
     :moved(_) => none
     :waiting => Wording {
@@ -113,7 +146,7 @@ fn word_clock(service: Service, team: Team, standing: Standing, now: Moment) -> 
     }
     :running(end) => Wording {
       subject: "{team.name} has {in_days(days_left(end, now))} to move off {service.name}",
-      body: "Everything that you use has a replacement. Please move by {in_utc(end)}.",
+      body: "Everything that you use has a replacement. Please move by {in_utc(end)}.{hold}",
     }
     :expired(end) if service.shut_down_at is not none => Wording {
       subject: "{service.name} has been shut down",
@@ -121,7 +154,11 @@ fn word_clock(service: Service, team: Team, standing: Standing, now: Moment) -> 
     }
     :expired(end) => Wording {
       subject: "{team.name} has no notice left for {service.name}",
-      body: "It ran out on {in_utc(end)}, so the service could be shut down at any time.",
+      body: if held_until is none {
+        "It ran out on {in_utc(end)}, so the service could be shut down at any time."
+      } else {
+        "Your notice ran out on {in_utc(end)}.{hold}"
+      },
     }
   }
 }

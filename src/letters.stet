@@ -13,8 +13,14 @@ pub data Letter { user_id: Text, service_id: Text, team_id: Text, news: News = N
 pub Letter is Json { is_saved = true }
 
 // Why a letter is sent. News of the clock is a change of deadline, a reminder or the shutdown.
-// `swaps` has the ids of capabilities whose replacements have new names.
-pub data News { is_of_clock: Bool = true, revisions: List<Revision> = [], swaps: List<Text> = [] }
+// News of a question is the same for an answer date, and lapses when the team answers. `swaps` has
+// the ids of capabilities whose replacements have new names.
+pub data News {
+  is_of_clock: Bool = true,
+  is_of_question: Bool = false,
+  revisions: List<Revision> = [],
+  swaps: List<Text> = [],
+}
 
 // A capability whose name, description or link has changed, under the name that the team knew.
 pub data Revision { capability_id: Text, known_as: Text }
@@ -131,9 +137,56 @@ fn tell(edit db: State, edit tx: Tx, key: (Text, Text), deadline: Moment?) {
 
   write_to(db, edit tx, key, News { is_of_clock: true })
   end = deadline else return db.told.remove(key)
-  remind_at = [end - day * 7, end - day].first_where(at => at > tx.now)
-  db.told.put(key, Told { deadline: end, remind_at })
+  db.told.put(key, with_reminder(end, tx.now))
 }
+
+fn with_reminder(end: Moment, now: Moment) -> Told {
+  Told { deadline: end, remind_at: [end - day * 7, end - day].first_where(at => at > now) }
+}
+
+// ## Silent teams
+
+// Whether an asked team was last told its answer date, if it's silent, and otherwise nothing.
+pub fn is_chased(db: State, key: (Text, Text)) -> Bool {
+  not db.questions.has(key) or db.chased.get(key)?.deadline == awaited_by(db, key)
+}
+
+// No answer is awaited after a shutdown.
+fn awaited_by(db: State, key: (Text, Text)) -> Moment? {
+  (service, question) = (try db.services.get(key.0), try db.questions.get(key))
+  if service.shut_down_at is not none or not db.is_silent(key) { return none }
+  notice.answer_date(question.asked_at, service.notice_days)
+}
+
+// Writes to each silent team whose answer date isn't what it was last told, or that was cut off.
+pub fn chase_teams(edit db: State, edit tx: Tx, service_id: Str) {
+  claim identical(db, State { ..old db, chased: db.chased })
+  claim every team_id: Text { is_chased(db, (service_id, team_id)) }
+  claim every other: (Text, Text) {
+    if other.0 != service_id { db.chased.row(other) == (old db).chased.row(other) }
+  }
+
+  keys = db.questions.all().under(service_id).keys()
+  for key in keys {
+    if not is_chased(db, key) { chase(edit db, edit tx, key) }
+  }
+}
+
+// This is also the reminder.
+pub fn chase(edit db: State, edit tx: Tx, key: (Text, Text)) {
+  claim identical(db, State { ..old db, chased: db.chased })
+  claim db.chased.differs_only_at((old db).chased, key) and is_chased(db, key)
+  claim if db.is_silent(key) { write_to(key: key) called } else { write_to never called }
+
+  if db.is_silent(key) {
+    write_to(db, edit tx, key, News { is_of_clock: false, is_of_question: true })
+  }
+
+  end = awaited_by(db, key) else return db.chased.remove(key)
+  db.chased.put(key, with_reminder(end, tx.now))
+}
+
+// ## The queue
 
 fn write_to(db: State, edit tx: Tx, key: (Text, Text), news: News) {
   claim db.teams.row(key.1) is some(found) and every id in found.member_ids {
@@ -141,7 +194,7 @@ fn write_to(db: State, edit tx: Tx, key: (Text, Text), news: News) {
   }
 
   (service_id, team_id) = key
-  team = db.teams.get(team_id) else panic("a registration has a team")
+  team = db.teams.get(team_id) else panic("a registration or a question has a team")
   for user_id in team.member_ids {
     queue(edit tx, Letter { user_id, service_id, team_id, news: copy news })
   }
@@ -158,6 +211,7 @@ fn queue(edit tx: Tx, letter: Letter) {
 
 fn combined(earlier: News, later: News) -> News {
   claim result.is_of_clock == (earlier.is_of_clock or later.is_of_clock)
+  claim result.is_of_question == (earlier.is_of_question or later.is_of_question)
   claim every it in earlier.revisions { result.revisions.has(it) }
   claim every it in later.revisions {
     any kept in result.revisions { kept.capability_id == it.capability_id }
@@ -171,6 +225,7 @@ fn combined(earlier: News, later: News) -> News {
   )
   News {
     is_of_clock: earlier.is_of_clock or later.is_of_clock,
+    is_of_question: earlier.is_of_question or later.is_of_question,
     revisions: earlier.revisions + fresh,
     swaps: earlier.swaps + later.swaps.filter(id => not earlier.swaps.has(id)),
   }

@@ -10,7 +10,9 @@ import ./main { play }
 import ./membership
 import ./people
 import ./registrations
-import ./scenes { Lead, lead, listed, midway, on_postbox, small_service, teammate, with_postbox }
+import ./scenes {
+  Lead, lead, listed, midway, on_postbox, small_service, teammate, unasked, with_postbox,
+}
 import ./teams
 
 // Returns the first line of each mail that they've been sent.
@@ -515,5 +517,140 @@ test "a change that's made as a letter is being sent gets a letter too" with sce
     wait(5m)
     expect mail_to("ann", since)
       == ["Billing has 10 days to move off Mailer.", "Billing has 15 days to move off Mailer."]
+  })
+}
+
+// ## Teams that were asked
+
+test "each member of an asked team gets one letter, with the service, its owner and the date"
+    with scenarios {
+  play(() => {
+    scenes.Midway { mailer, billing, search, growth, support } = unasked()
+    _ = teammate(billing, "ed")
+    since = checkpoint()
+    mailer.ask([billing, search, growth])
+    wait(day)
+    mailer.ask([billing, support])
+    for name in ["ann", "ed", "bo", "cy", "di"] {
+      expect letters_to(name, since) is [letter]
+        and letter.contains("Platform is retiring Mailer")
+        and letter.contains(
+          if name == "di" { "by 2027-03-16 at 09:00" } else { "by 2027-03-15 at 09:00" }
+        )
+    }
+  })
+}
+
+test "a silent team is reminded twice, and hears of the shutdown" with scenarios {
+  play(() => {
+    scenes.Midway { mailer, growth, .. } = unasked()
+    mailer.ask([growth])
+    wait(1m)
+    kill()
+    start([])
+    var reminded_on = List<Int>()
+    for date in 6..=15 {
+      since = checkpoint()
+      wait(day, jumps: 2)
+      for letter in letters_to("cy", since) {
+        expect letter.contains("Platform is retiring Mailer") and letter.contains("by 2027-03-15")
+        reminded_on.push(date)
+      }
+    }
+
+    expect reminded_on == [8, 14]
+    before_shutdown = checkpoint()
+    mailer.owner.client.send(mailer.shutting_down(silent: [growth]))
+    wait(day * 2)
+    expect mail_to("cy", before_shutdown) == ["Mailer has been shut down."]
+  })
+}
+
+test "a silent team hears when its date moves, and no more once it has answered" with scenarios {
+  play(() => {
+    scenes.Midway { mailer, search, growth, .. } = unasked()
+    mailer.ask([search, growth])
+    wait(day)
+    mailer.say_no(search)
+    since = checkpoint()
+    mailer.lengthen(15)
+    expect letters_to("cy", since) is [letter] and letter.contains("by 2027-03-20")
+    mailer.register(growth, ["Bounces"])
+    wait(day * 15)
+    expect since.outgoing_calls("MAIL").size == 1 and mailer.earliest() == "no date"
+  })
+}
+
+test "while a hold outlasts a team's deadline, each of its letters gives both dates"
+    with scenarios {
+  play(() => {
+    (mailer, payroll) = (with_postbox(), lead("ann", "Payroll"))
+    wait(day * 11)
+    mailer.ask([payroll])
+    wait(day)
+    since = checkpoint()
+    mailer.register(payroll, ["Send"])
+    wait(1m)
+    mailer.update("Send", Details { name: "Send", description: "One at a time" })
+    sent = letters_to("ann", since)
+    expect sent.size == 2
+    for letter in sent {
+      expect letter.contains("notice ran out on 2027-03-11")
+        and letter.contains("Mailer won't be shut down before 2027-03-22")
+        and not letter.contains("any time")
+    }
+  })
+}
+
+test "a delayed letter doesn't ask a team that has answered" with scenarios {
+  play(() => {
+    scenes.Midway { mailer, billing, search, growth, .. } = unasked()
+    _ = teammate(billing, "ed")
+    since = checkpoint()
+    set_peer("smtp", :down)
+    mailer.ask([billing, search, growth])
+    mailer.say_no(search)
+    mailer.register(billing, ["Send"])
+    mailer.register(growth, ["Bounces"])
+    wait(1h)
+    set_peer("smtp", :ok)
+    wait(15m)
+    for name in ["ann", "ed"] {
+      expect letters_to(name, since) is [letter]
+        and letter.contains("move by 2027-03-11")
+        and letter.contains("before 2027-03-15")
+        and not letter.contains("answer")
+    }
+
+    expect since.outgoing_calls("MAIL").size == 2
+    mailer.unregister(billing)
+    mailer.unregister(growth)
+    expect mailer.earliest() == "2027-03-11"
+    expect mailer.board().questions.all(it => it.answer is :said_no(_))
+    disband = Server.teams.disband(growth.team_id)
+    expect growth.client.send(disband) fails e and e.message.contains("has been asked")
+    mailer.owner.client.send(mailer.deleting())
+    growth.client.send(disband)
+  })
+}
+
+test "a question that's delayed past its date arrives once, and not after a deletion"
+    with scenarios {
+  is_deleted = each(false, true)
+  play(() => {
+    scenes.Midway { mailer, billing, .. } = unasked()
+    since = checkpoint()
+    set_peer("smtp", :down)
+    mailer.ask([billing])
+    mailer.lengthen(11)
+    if is_deleted { mailer.owner.client.send(mailer.deleting()) }
+    wait(day * 11)
+    set_peer("smtp", :ok)
+    wait(15m)
+    sent = letters_to("ann", since)
+    expect sent.size == Int(not is_deleted)
+    expect sent.all(
+      it => it.contains("Platform is retiring Mailer") and it.contains("was due by 2027-03-16")
+    )
   })
 }

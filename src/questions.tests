@@ -102,6 +102,7 @@ test "an asked team can't be disbanded until the service is deleted" with scenar
 
     mailer.owner.client.send(mailer.deleting())
     expect scenarios.stored_rows("questions").is_empty()
+      and scenarios.stored_rows("chased").is_empty()
     for team in [billing, search] { team.client.send(Server.teams.disband(team.team_id)) }
   })
 }

@@ -51,6 +51,9 @@ pub fn add(edit router: backend.Router) {
   router.background(
     () => jobs.when_due(database, db => db.told.times(it => it.reminder), letters.remind)
   )
+  router.background(
+    () => jobs.when_due(database, db => db.chased.times(it => it.reminder), letters.chase)
+  )
 }
 
 // Says who sent each request.

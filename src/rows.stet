@@ -63,7 +63,8 @@ pub data Question { asked_at: Moment, said_no_at: Moment? = none }
 // keeps the names that things had at the time.
 pub data Event { at: Moment, actor_id: Text, deed: Text }
 
-// The deadline that a team was last mailed, and when to remind it. No decision rests on this.
+// The deadline or answer date that a team was last mailed, and when to remind it. No decision rests
+// on this.
 pub data Told { deadline: Moment, remind_at: Moment? }
 
 pub data ToldIndexes { reminder: store.Due }

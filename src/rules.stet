@@ -244,3 +244,19 @@ pub fn teams_are_told(before: State, after: State) -> Bool {
 fn are_all_told(db: State, service_id: Str) -> Bool {
   db.registrations.all().under(service_id).keys().all(key => letters.is_told(db, key))
 }
+
+// The same goes for a silent team's answer date. A team that has answered has none to be told.
+pub fn silent_teams_are_chased(before: State, after: State) -> Bool {
+  after.questions.all_changes(before.questions, (key, _, _) => letters.is_chased(after, key))
+    and after.registrations.all_changes(
+      before.registrations,
+      (key, _, _) => letters.is_chased(after, key),
+    )
+    and after.chased.all_changes(before.chased, (key, was, now) => {
+      was?.deadline == now?.deadline or letters.is_chased(after, key)
+    })
+    and after.services.all_changes(before.services, (id, was, now) => {
+      (was?.notice_days == now?.notice_days and was?.shut_down_at == now?.shut_down_at)
+        or after.questions.all().under(id).keys().all(key => letters.is_chased(after, key))
+    })
+}

@@ -250,6 +250,7 @@ fn questioned() -> State {
   var db = sample()
   db.teams.put("search", Team { name: "Search", member_ids: ["bo"] })
   db.questions.put(("mailer", "search"), Question { asked_at: start })
+  db.chased.put(("mailer", "search"), Told { deadline: start + 240h, remind_at: none })
   db
 }
 
@@ -296,13 +297,14 @@ test "a question has a team and a service" {
   (rule, question) = ("a question has a team and a service", Question { asked_at: start })
   var unused = questioned()
   unused.registrations.remove(("mailer", "billing"))
+  unused.chased.remove(("mailer", "search"))
   expect broken_rule("olga", before: unused, db => db.services.remove("mailer")) == rule
   expect broken_rule("bo", before: unused, db => db.teams.remove("search")) == rule
-  expect broken_rule(
-    "olga",
-    recorded_in: "mailer",
-    db => db.questions.put(("mailer", "gone"), question),
-  ) == rule
+  expect broken_rule("olga", db => {
+    db.questions.put(("mailer", "gone"), question)
+    db.chased.put(("mailer", "gone"), Told { deadline: start + 240h, remind_at: none })
+    note_quietly(edit db, "olga")
+  }) == rule
 }
 
 fn shut_down(edit db: State, at: Moment) {
@@ -437,4 +439,28 @@ test "a team is told when its deadline changes" {
   }) == rule
 
   expect broken_rule("", db => db.told.remove(("mailer", "billing"))) == rule
+}
+
+test "a silent team is told its answer date" {
+  rule = "a silent team is told its answer date"
+  search: (Text, Text) = ("mailer", "search")
+  var unused = questioned()
+  unused.registrations.remove(("mailer", "billing"))
+  unused.told.remove(("mailer", "billing"))
+  expect broken_rule("olga", before: unused, db => {
+    db.questions.put(("mailer", "billing"), Question { asked_at: start })
+    note_quietly(edit db, "olga")
+  }) == rule
+
+  expect broken_rule("olga", before: unused, db => {
+    db.services.put("mailer", Service { ..mailer(), notice_days: 11 })
+    note_quietly(edit db, "olga")
+  }) == rule
+
+  expect broken_rule("bo", before: unused, db => {
+    db.registrations.put(search, Registration { ..using("send"), moved_at: start })
+    note_quietly(edit db, "bo")
+  }) == rule
+
+  expect broken_rule("", before: unused, db => db.chased.remove(search)) == rule
 }

@@ -111,6 +111,7 @@ export mutation delete(user: User, edit db: State, seen: Seen<Announcement>) {
   db.services.remove(id)
   _ = db.capabilities.remove_range(:under(id))
   _ = db.questions.remove_range(:under(id))
+  _ = db.chased.remove_range(:under(id))
   _ = db.history.remove_range(:under(id))
 }
 

@@ -29,10 +29,11 @@ pub type State {
   // By service and id.
   pub capabilities: store.Table<(Text, Text), Capability> = store.Table(),
 
-  // By service and team.
+  // By service and team. `told` is for teams that have a deadline, and `chased` for silent ones.
   pub registrations: store.Table<(Text, Text), Registration> = store.Table(),
   pub questions: store.Table<(Text, Text), Question> = store.Table(),
   pub told: store.Table<(Text, Text), Told, store.InMemory, ToldIndexes> = store.Table(),
+  pub chased: store.Table<(Text, Text), Told, store.InMemory, ToldIndexes> = store.Table(),
 
   // By service and id.
   pub history: store.Table<(Text, Text), Event> = store.Table(),
@@ -71,6 +72,7 @@ pub State is saved_state.Stored {
       registrations: _,
       questions: _,
       told: _,
+      chased: _,
       history: _,
     } = after
 
@@ -186,6 +188,12 @@ pub State is saved_state.Stored {
     kept_told =
       tx.keeps_rule("a team is told when its deadline changes", rules.teams_are_told(before, after))
     proved require kept_told
+
+    kept_chased = tx.keeps_rule(
+      "a silent team is told its answer date",
+      rules.silent_teams_are_chased(before, after),
+    )
+    proved require kept_chased
   }
 
   // A start also tests these on the rows that another build saved.
