@@ -34,6 +34,7 @@ pub data Progress {
   team_count: Int,
   moved_count: Int,
   waiting_count: Int,
+  silent_count: Int,
 }
 
 export query mine(user: User, db: State, now: Now) -> Overview {
@@ -105,5 +106,6 @@ fn progress(db: State, user: User, id: Str, saved: Service, today: Moment) -> Pr
     team_count: standings.size,
     moved_count: standings.count(it => it is :moved(_)),
     waiting_count: standings.count(it => it is :waiting),
+    silent_count: access.silent_teams(db, user, id).size,
   }
 }

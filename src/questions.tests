@@ -1,4 +1,5 @@
 import tasks
+import test_tabs { css }
 import time
 import server/scenarios { checkpoint, day, kill, start, wait }
 import ./account { signed_in }
@@ -120,5 +121,85 @@ test "if one teammate registers as another says no, the team is registered" with
       _ = tasks.map_index(2, i => both[i].send())
       expect answers(mailer) == ["Billing registered 2027-03-05"]
     })
+  })
+}
+
+// ## Through the page
+
+test "an owner searches for teams and asks them, and everyone sees who is silent"
+    with scenarios, test_tabs {
+  play(() => {
+    scenes.Midway { mailer, billing, search, support, .. } = unasked()
+    tab = mailer.open_as(mailer.owner)
+    tab.click("Ask teams")
+    expect tab.is_visible("Pick all 4")
+    expect tab.is_disabled("Ask 0 teams") and tab.has_text(css("dialog"), "until Mar 15, 2027")
+    for typed in ["bill", "SEAR", "grow"] {
+      tab.type("Teams to ask", typed)
+      tab.click(css("[role=option]"))
+    }
+
+    tab.type("Teams to ask", "nobody")
+    tab.press_in("Teams to ask", "enter")
+    expect mailer.board().questions.is_empty()
+    tab.click("Ask 3 teams")
+    expect tab.texts(css("#silent dd")) == ["3", "Of 3 asked"]
+    expect tab.texts(css("#earliest dd"))[0] == "Mar 15, 2027"
+    expect tab.texts(css("#progress dd"))[0] == "0 of 0"
+    tab.visit("/")
+    expect tab.texts(css(".moved > *, .silent, .earliest")) == ["0 of 0", "3", "Mar 15, 2027"]
+    tab.close()
+
+    wait(day)
+    mailer.ask([billing, support])
+    mailer.register(billing, ["Send"])
+    mailer.say_no(search)
+    other = mailer.open_as(lead("ed", "Mobile"))
+    expect not other.is_visible("Ask teams")
+    expect other.texts(css("#silent dd")) == ["2", "Of 4 asked"]
+    expect other.texts(css("#earliest dd"))[0] == "Mar 16, 2027"
+    other.click("Asked")
+    expect other.texts(css("#questions a")) == ["Growth", "Support", "Billing", "Search"]
+    expect other.texts(css("#questions .badge"))
+      == ["No answer yet", "No answer yet", "Uses it", "Doesn't use it"]
+    expect other.texts(css(".asked"))
+      == ["Mar 5, 2027", "Mar 6, 2027", "Mar 5, 2027", "Mar 5, 2027"]
+    expect other.texts(css(".answer-date > :first-child"))
+      == ["Mar 15, 2027", "Mar 16, 2027", "Registered Mar 6, 2027", "Said no Mar 6, 2027"]
+    other.visit("/")
+    expect other.texts(css(".moved > *, .silent, .earliest")) == ["0 of 1", "2", "Mar 16, 2027"]
+  })
+}
+
+test "an owner asks all the teams that are left, and none is named above the deadlines"
+    with scenarios, test_tabs {
+  set_time_limit(2m)
+  play(() => {
+    scenes.Midway { mailer, billing, search, .. } = unasked()
+    for number in 0..60 {
+      _ = billing.client.send(Server.teams.create("Team {number}"))
+    }
+
+    mailer.register(billing, ["Send"])
+    mailer.ask([search])
+    tab = mailer.open_as(mailer.owner)
+    for target in ["Ask teams", "Pick all 62", "Ask 62 teams"] { tab.click(target) }
+    expect tab.texts(css("#silent dd")) == ["63", "Of 63 asked"]
+    expect tab.texts(css("#clocks a")) == ["Billing"] and not tab.screen().contains("Team 0")
+    tab.click("Ask teams")
+    expect tab.is_visible("Every other team has been asked, or has registered.")
+  })
+}
+
+test "the screen still shows who never answered, after the shutdown" with scenarios, test_tabs {
+  play(() => {
+    scenes.Midway { mailer, growth, .. } = unasked()
+    mailer.ask([growth])
+    wait(day * 10)
+    mailer.owner.client.send(mailer.shutting_down(silent: [growth]))
+    tab = mailer.open_as(growth)
+    tab.click("Asked")
+    expect tab.texts(css("#questions a, #questions .badge")) == ["Growth", "Never answered"]
+    expect tab.count(css(".my-clock")) == 0
   })
 }

@@ -5,7 +5,7 @@ import ./capabilities { Details }
 import ./main { play }
 import ./membership
 import ./people
-import ./scenes { Lead, lead, listed, on_postbox, teammate }
+import ./scenes { Lead, lead, listed, on_postbox, teammate, unasked }
 
 const mark = "Nobody in this team can be reached"
 
@@ -49,6 +49,26 @@ test "an owner is told who can't be reached, and may still cut them off" with sc
     expect tab.texts(css("dialog strong, dialog .out-of-reach")) == ["Billing", mark, "Search"]
     tab.click("Shut down for good")
     expect tab.is_visible("This record is closed") and not tab.is_visible(mark)
+  })
+}
+
+test "a silent team is marked too, and one that said no isn't" with scenarios, test_tabs {
+  play(() => {
+    scenes.Midway { mailer, billing, search, growth, .. } = unasked()
+    mailer.ask([billing, search, growth])
+    mailer.say_no(search)
+    set_disabled(search, "bo", true)
+    set_disabled(growth, "cy", true)
+    tab = mailer.open_as(mailer.owner)
+    tab.click("Asked")
+    expect tab.texts(css("#questions a, #questions .out-of-reach"))
+      == ["Billing", "Growth", mark, "Search"]
+    tab.click("Shut down")
+    expect tab.texts(css("dialog strong, dialog .out-of-reach")) == ["Billing", "Growth", mark]
+
+    set_disabled(growth, "cy", false)
+    wait(5s)
+    expect tab.count(css(".out-of-reach")) == 0
   })
 }
 

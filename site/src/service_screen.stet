@@ -8,6 +8,7 @@ import widgets/tabs
 import ../../src/board { Board }
 import ../../src/reach
 import ../../src/services { Announcement }
+import ./ask_dialog { AskButton }
 import ./capability_forms { RecordDialog }
 import ./capability_list { CapabilityList }
 import ./clock_table { ClockTable }
@@ -15,6 +16,7 @@ import ./history_list { HistoryList }
 import ./holdups { HoldupRow }
 import ./layout { Shell }
 import ./my_clocks { MyClocks }
+import ./question_table { QuestionTable }
 import ./service_forms { EditServiceDialog }
 import ./shutdown_dialog { ShutdownButton }
 import ./summary { Summary }
@@ -22,6 +24,7 @@ import ./words
 
 table Part     | label: Str {
   teams        | "Deadlines"
+  questions    | "Asked"
   capabilities | "Capabilities"
   history      | "History"
 }
@@ -45,6 +48,7 @@ view ServiceScreen(id: Text, edit show: Part = :teams) at "/services/{id}" in Sh
       </p>
     </hgroup>
     if @service.may_edit {
+      <AskButton board={@board}/>
       <ShutdownButton board={@board} out_of_reach={@out_of_reach}/>
       <OwnerMenu board={@board}/>
     }
@@ -81,6 +85,7 @@ view ServiceScreen(id: Text, edit show: Part = :teams) at "/services/{id}" in Sh
     <tabs.Panel id="parts" class="stack">
       match @show {
         :teams => <ClockTable board={@board} out_of_reach={@out_of_reach}/>
+        :questions => <QuestionTable board={@board} out_of_reach={@out_of_reach}/>
         :capabilities => <CapabilityList board={@board} on.record={@recording_id = value}/>
         :history => <HistoryList service_id={id}/>
       }

@@ -25,7 +25,7 @@ fn stage_of(service: Progress) -> Stage {
 }
 
 // What the table searches and sorts by. `place` is the service's position in the list.
-data Row { id: Text, place: Int, name: Text, owner: Text, stage: Text, earliest: Moment? }
+data Row { id: Text, place: Int, name: Text, owner: Text, stage: Text, silent: Int, earliest: Moment? }
 
 Row is fields.Fields
 
@@ -37,7 +37,7 @@ fn Row.new(place: Int, service: Progress, now: Moment) -> Row {
     :no_date => none
   }
 
-  Row { id, place, name, owner, stage: stage_of(service).label, earliest }
+  Row { id, place, name, owner, stage: stage_of(service).label, silent: service.silent_count, earliest }
 }
 
 pub view ServiceTable(services: [Progress], now: Moment) {
@@ -47,6 +47,7 @@ pub view ServiceTable(services: [Progress], now: Moment) {
     data_table.column("owner", "Owner", filter: true),
     data_table.column("stage", "Stage", filter: true, cell_class: "card-top"),
     data_table.column("moved", "Teams moved", has_data: false),
+    data_table.column("silent", "Silent teams", searchable: false),
     data_table.column("earliest", "Earliest shutdown"),
   ]
   live table = data_table.table(@rows, row => row.id, @columns)
@@ -85,6 +86,7 @@ view Cell(service: Progress, field: Str) {
       </span>
       if service.waiting_count > 0 { <small>"{service.waiting_count} waiting"</small> }
     </div>
+    "silent" => <span class="silent">"{service.silent_count}"</span>
     else => <span class="earliest">
       if service.shut_down_at is some(at) {
         "Done {words.date(at)}"

@@ -1,4 +1,4 @@
-// The four figures at the top of a service's screen.
+// The figures at the top of a service's screen.
 import ../../share/notice { Outlook }
 import ../../src/board { Board }
 import ./words
@@ -8,6 +8,7 @@ pub view Summary(board: Board) {
   live running = board.teams.count(team => team.standing is :running(_))
   live expired = board.teams.count(team => team.standing is :expired(_))
   live moved = board.teams.count(team => team.standing is :moved(_))
+  live silent = board.questions.count(it => it.answer is :silent)
 
   <dl class="stats">
     <div id="earliest">
@@ -38,6 +39,13 @@ pub view Summary(board: Board) {
       <dd>"{@moved} of {board.teams.size}"</dd>
       <dd>"{@running} on notice, {@expired} past it"</dd>
     </div>
+    if not board.questions.is_empty() {
+      <div id="silent">
+        <dt>"Silent teams"</dt>
+        <dd>"{@silent}"</dd>
+        <dd class.warning={@silent > 0}>"Of {board.questions.size} asked"</dd>
+      </div>
+    }
   </dl>
 }
 
