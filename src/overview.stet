@@ -7,20 +7,23 @@ import ./clocks
 import ./membership
 import ./names
 import ./promises
+import ./questions { Question }
 import ./rows { Service }
 import ./state { State }
 
-// `clocks` are those of the user's teams that have yet to move. `owed` has the replacements that
-// other teams are waiting for from theirs.
+// `questions` and `clocks` are those of the user's teams that have yet to answer or to move. `owed`
+// has the replacements that other teams are waiting for from theirs.
 pub data Overview {
   now: Moment,
   my_teams: List<MyTeam>,
+  questions: List<MyQuestion>,
   clocks: List<MyClock>,
   owed: List<Owed>,
   services: List<Progress>,
 }
 
 pub data MyTeam { team: TeamName, asking_to_join: Int }
+pub data MyQuestion { service_id: Text, service: Text, owner: Text, question: Question }
 pub data MyClock { service: Text, clock: TeamClock }
 pub data Owed { service: Text, holdup: Holdup }
 
@@ -60,6 +63,9 @@ export query mine(user: User, db: State, now: Now) -> Overview {
   Overview {
     now,
     my_teams: my_teams(db, user),
+    questions: open
+      .flat_map(((id, saved)) => my_questions(db, user, id, saved))
+      .sorted_by(it => (it.question.answer_date, names.sort_key(it.question.name))),
     clocks: open
       .flat_map(((id, saved)) => my_clocks(db, user, id, saved, now))
       .sorted_by(it => board.urgency(it.clock.standing)),
@@ -77,6 +83,12 @@ fn my_teams(db: State, user: User) -> List<MyTeam> {
     team: TeamName { id, name: team.name },
     asking_to_join: membership.applicants(db, user, id).size,
   })
+}
+
+fn my_questions(db: State, user: User, id: Str, saved: Service) -> List<MyQuestion> {
+  owner = access.team(db, user, saved.owner_team_id).name
+  questions.awaiting(db, user, id, saved.notice_days)
+    .map(question => MyQuestion { service_id: id, service: saved.name, owner, question })
 }
 
 fn my_clocks(db: State, user: User, id: Str, saved: Service, now: Moment) -> List<MyClock> {

@@ -28,6 +28,13 @@ pub fn list(db: State, user: User, service_id: Str, days: NoticeDays) -> List<Qu
     .sorted_by(it => (it.answer is not :silent, it.answer_date, names.sort_key(it.name)))
 }
 
+// These are the questions that the user's own teams have yet to answer.
+pub fn awaiting(db: State, user: User, service_id: Str, days: NoticeDays) -> List<Question> {
+  access.questions(db, user, service_id)
+    .filter(((id, _)) => access.speaks_for(db, user, id) and db.is_silent((service_id, id)))
+    .map(((id, saved)) => shown(db, user, service_id, days, id, saved))
+}
+
 fn shown(
   db: State,
   user: User,

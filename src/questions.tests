@@ -4,7 +4,7 @@ import time
 import server/scenarios { checkpoint, day, kill, start, wait }
 import ./account { signed_in }
 import ./main { play }
-import ./scenes { Retiring, announced, lead, refusal, teammate, unasked }
+import ./scenes { Retiring, announced, lead, refusal, teammate, unasked, with_postbox }
 import ./teams
 import ./registrations
 
@@ -201,5 +201,69 @@ test "the screen still shows who never answered, after the shutdown" with scenar
     tab.click("Asked")
     expect tab.texts(css("#questions a, #questions .badge")) == ["Growth", "Never answered"]
     expect tab.count(css(".my-clock")) == 0
+  })
+}
+
+test "a silent team sees the question on either screen, and gives either answer there"
+    with scenarios, test_tabs {
+  (is_on_overview, says_no) = (each(true, false), each(true, false))
+  play(() => {
+    scenes.Midway { mailer, billing, search, growth, .. } = unasked()
+    mailer.ask([billing, search])
+    expect growth.client.open_tab("/").count(css("#my-questions")) == 0
+    mate = teammate(billing, "ed")
+    tab = if is_on_overview { mate.client.open_tab("/") } else { mailer.open_as(mate) }
+    card = css(if is_on_overview { "#my-questions li" } else { ".my-clock" })
+    expect tab.count(card) == 1 and tab.has_text(card, "Does Billing use")
+    expect tab.has_text(card, "Platform asked on Mar 5, 2027. Please answer by Mar 15, 2027")
+    if says_no {
+      for target in ["We don't use this", "We don't use it"] { tab.click(target) }
+      expect answers(mailer)[1] == "Billing said no 2027-03-05"
+    } else {
+      for target in ["Tick what we use", "Send", "Register"] { tab.click(target) }
+      expect answers(mailer)[1] == "Billing registered 2027-03-05"
+      expect tab.screen().contains("Move by Mar 11, 2027")
+      expect tab.screen().contains("Mailer won't be shut down before Mar 15, 2027")
+    }
+
+    expect not tab.screen().contains("Please answer") and tab.count(css("dialog")) == 0
+  })
+}
+
+test "a held team is shown both dates, until the hold is over" with scenarios, test_tabs {
+  play(() => {
+    (mailer, payroll) = (with_postbox(), lead("ann", "Payroll"))
+    wait(day * 11)
+    mailer.ask([payroll])
+    mailer.say_no(payroll)
+    wait(day)
+    tab = mailer.open_as(payroll)
+    expect tab.is_visible("Payroll has said that it doesn't use this")
+    for target in ["Tick what we use", "Send"] { tab.click(target) }
+    hold = "Mailer won't be shut down before Mar 22, 2027"
+    expect tab.has_text(css("dialog"), "ran out on Mar 11, 2027")
+      and tab.has_text(css("dialog"), hold)
+    expect not tab.has_text(css("dialog"), "any time")
+    tab.click("Register")
+    expect tab.has_text(css(".my-clock"), "Your notice ran out on Mar 11, 2027")
+    expect tab.has_text(css(".my-clock"), hold)
+    expect tab.has_text(css(".deadline"), "Holds the shutdown until Mar 22, 2027")
+    tab.close()
+
+    wait(day * 9)
+    later = mailer.open_as(payroll)
+    expect not later.screen().contains(hold) and later.texts(css("#earliest dd"))[0] == "Any time"
+  })
+}
+
+test "a silent team can still answer after its date" with scenarios, test_tabs {
+  play(() => {
+    scenes.Midway { mailer, billing, .. } = unasked()
+    mailer.ask([billing])
+    wait(day * 11)
+    tab = billing.client.open_tab("/")
+    expect tab.has_text(css("#my-questions"), "Platform asked for an answer by Mar 15, 2027")
+    for target in ["We don't use this", "We don't use it"] { tab.click(target) }
+    expect answers(mailer) == ["Billing said no 2027-03-16"]
   })
 }

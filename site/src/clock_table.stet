@@ -3,7 +3,7 @@ import fields
 import locale
 import extra/data_table
 import ../../src/board { Board, TeamClock }
-import ./standing { OutOfReach, StandingBadge }
+import ./standing { Hold, OutOfReach, StandingBadge }
 import ./timeline { Legend, Scale, Timeline }
 import ./words
 
@@ -70,6 +70,7 @@ view Deadline(team: TeamClock) {
       :running(end) | :expired(end) => {
         <span>{words.date(end)}</span>
         <small>{locale.moment_time(end)}</small>
+        if team.held_until is some(date) { <Hold end={date}/> }
       }
       :moved(at) => <small>"Moved {words.date(at)}"</small>
     }

@@ -5,7 +5,9 @@ import locale
 import widgets/dialog
 import widgets/menus
 import ../../src/board { Board, TeamClock, TeamName }
+import ../../src/questions { Question }
 import ../../src/registrations
+import ./my_questions { AnswerButtons, QuestionMark, request }
 import ./standing { StandingMark, tone }
 import ./tick_forms { ChangeUsesDialog, RegisterDialog }
 import ./words
@@ -19,9 +21,12 @@ pub view MyClocks(board: Board) {
 
   if not @has_team { <FindTeam/> }
   for team in board.teams if team.is_mine { <MyClock board={board} team={team}/> }
-  if not board.capabilities.is_empty() {
-    for team in board.unregistered {
-      <Invitation team={team} on.accept={@registering = team}/>
+  for team in board.unregistered {
+    question = board.questions.first_where(it => it.id == team.id)
+    if question is some(asked) and asked.answer is :silent {
+      <OpenQuestion board={board} question={asked} on.tick={@registering = team}/>
+    } else if not board.capabilities.is_empty() {
+      <Invitation team={team} has_said_no={question is not none} on.accept={@registering = team}/>
     }
   }
   if @registering is some(team) {
@@ -41,14 +46,35 @@ view FindTeam() {
   </div>
 }
 
-view Invitation(team: TeamName, on.accept) {
+view Invitation(team: TeamName, has_said_no: Bool, on.accept) {
   <div class="my-clock">
     <span class="mark"><Icon name={icons.list_checks}/></span>
     <div class="words">
-      <h2>"Does {team.name} use this?"</h2>
-      <p>"Until you say so, it could be shut down while you still rely on it."</p>
+      if has_said_no {
+        <h2>"{team.name} has said that it doesn't use this"</h2>
+        <p>"If that turns out to be wrong, you can still register."</p>
+      } else {
+        <h2>"Does {team.name} use this?"</h2>
+        <p>"Until you say so, it could be shut down while you still rely on it."</p>
+      }
     </div>
-    <button class="primary" on.click={on.accept()}>"Tick what we use"</button>
+    <button class.primary={not has_said_no} on.click={on.accept()}>"Tick what we use"</button>
+  </div>
+}
+
+view OpenQuestion(board: Board, question: Question, on.tick) {
+  <div class="my-clock held">
+    <QuestionMark/>
+    <div class="words">
+      <h2>"Does {question.name} use this?"</h2>
+      <p>{request(board.service.owner, question, board.now)}</p>
+    </div>
+    <AnswerButtons
+      service_id={board.service.id}
+      service={board.service.details.name}
+      question={question}
+      on.tick={on.tick()}
+    />
   </div>
 }
 
@@ -57,17 +83,18 @@ view MyClock(board: Board, team: TeamClock) {
     <StandingMark standing={team.standing}/>
     <div class="words">
       <h2>"{team.name}: {words.standing(team.standing, board.now).lower_ascii()}"</h2>
-      <p>{explanation(team)}</p>
+      <p>{explanation(board.service.details.name, team)}</p>
     </div>
     <ClockButtons board={board} team={team}/>
   </div>
 }
 
-pub fn explanation(team: TeamClock) -> Text {
+pub fn explanation(service: Str, team: TeamClock) -> Text {
+  hold = words.hold(service, team.held_until)
   match team.standing {
     :waiting => "Your clock starts when there's a replacement for {locale.list(team.waiting_for)}."
-    :running(end) => "Everything you use has a replacement. Move by {words.deadline(end)}."
-    :expired(end) => "Your notice ran out on {words.deadline(end)}."
+    :running(end) => "Everything you use has a replacement. Move by {words.deadline(end)}.{hold}"
+    :expired(end) => "Your notice ran out on {words.deadline(end)}.{hold}"
     :moved(at) => "Your team said that it had moved on {words.date(at)}."
   }
 }

@@ -6,6 +6,7 @@ import ./capability_list { Expected }
 import ./holdups { FewNames }
 import ./layout { Shell }
 import ./my_clocks { explanation }
+import ./my_questions { MyQuestions }
 import ./service_forms { AnnounceDialog }
 import ./service_table { ServiceTable }
 import ./standing { StandingBadge, StandingMark }
@@ -39,6 +40,7 @@ view OverviewScreen() at "/" in Shell {
       <a class="button primary" href="/teams">"Find your team"</a>
     </div>
   } else {
+    <MyQuestions asked={@mine.questions} now={@mine.now}/>
     <div class="columns">
       <Clocks clocks={@mine.clocks} now={@mine.now}/>
       if not @mine.owed.is_empty() { <OwedReplacements owed={@mine.owed} now={@mine.now}/> }
@@ -68,7 +70,7 @@ view Clocks(clocks: [MyClock], now: Moment) {
           <div>
             <a href="/services/{it.clock.registration.service_id}"><strong>{it.service}</strong></a>
             <span class="muted">" for {it.clock.name}"</span>
-            <small>{explanation(it.clock)}</small>
+            <small>{explanation(it.service, it.clock)}</small>
           </div>
           <StandingBadge standing={it.clock.standing} now={now}/>
         </li>

@@ -18,7 +18,7 @@ pub view RegisterDialog(board: Board, team: TeamName, on.close) {
         on.close()
       }
     >
-      <Ticks board={board} uses={edit @draft}/>
+      <Ticks board={board} team_id={team.id} uses={edit @draft}/>
       <FormButtons submit="Register" on.cancel={on.close()}/>
     </form>
   </FormDialog>
@@ -36,13 +36,13 @@ pub view ChangeUsesDialog(board: Board, team: TeamClock, on.close) {
         on.close()
       }
     >
-      <Ticks board={board} uses={edit @draft}/>
+      <Ticks board={board} team_id={team.id} uses={edit @draft}/>
       <FormButtons submit="Save" on.cancel={on.close()}/>
     </form>
   </FormDialog>
 }
 
-view Ticks(board: Board, edit uses: Draft<List<Text>>) {
+view Ticks(board: Board, team_id: Text, edit uses: Draft<List<Text>>) {
   live listed_ids = board.capabilities.map(capability => capability.id)
 
   // A capability that the owner removes meanwhile has no box left to untick.
@@ -70,10 +70,10 @@ view Ticks(board: Board, edit uses: Draft<List<Text>>) {
       </div>
     }
   </div>
-  <p class="alert" role="status">{preview(board, @uses.value() else [])}</p>
+  <p class="alert" role="status">{preview(board, team_id, @uses.value() else [])}</p>
 }
 
-fn preview(board: Board, uses: [Text]) -> Text {
+fn preview(board: Board, team_id: Str, uses: [Text]) -> Text {
   if uses.is_empty() {
     return "Tick everything that you rely on, to see your deadline."
   }
@@ -82,8 +82,14 @@ fn preview(board: Board, uses: [Text]) -> Text {
   end = notice.deadline(arrivals, board.service.details.notice_days)
     else return "You'll have no deadline until all of these have a replacement."
 
+  // An asked team that saves these ticks has its hold, even if it had said no.
+  answer_date = board.questions.first_where(it => it.id == team_id)?.answer_date
+  held_until = notice.outlasting(answer_date, end, board.now)
+  hold = words.hold(board.service.details.name, held_until)
   if board.now < end {
-    "You'll have {words.days_until(end, board.now)} left, until {words.deadline(end)}."
+    "You'll have {words.days_until(end, board.now)} left, until {words.deadline(end)}.{hold}"
+  } else if held_until is not none {
+    "Notice for these ran out on {words.date(end)}.{hold}"
   } else {
     "Notice for these ran out on {words.date(end)}, so the service could be shut down at any time."
   }

@@ -10,6 +10,12 @@ pub fn date(at: Moment) -> Text { locale.moment_date(at) }
 // A deadline is an instant, so its time of day matters.
 pub fn deadline(at: Moment) -> Text { locale.date_time(at) }
 
+// This follows a sentence about a team's deadline, and is empty unless its hold outlasts that.
+pub fn hold(service: Str, held_until: Moment?) -> Text {
+  end = held_until else return ""
+  " Since your team was asked, {service} won't be shut down before {deadline(end)}."
+}
+
 pub fn standing(of_team: Standing, now: Moment) -> Text {
   match of_team {
     :waiting => "No deadline"
