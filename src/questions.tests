@@ -191,6 +191,18 @@ test "an owner asks all the teams that are left, and none is named above the dea
   })
 }
 
+test "a picked team that's disbanded drops out of the request" with scenarios, test_tabs {
+  play(() => {
+    scenes.Midway { mailer, growth, .. } = unasked()
+    tab = mailer.open_as(mailer.owner)
+    for target in ["Ask teams", "Pick all 4"] { tab.click(target) }
+    growth.client.send(Server.teams.disband(growth.team_id))
+    wait(15s)
+    tab.click("Ask 3 teams")
+    expect mailer.board().questions.map(it => it.name) == ["Billing", "Search", "Support"]
+  })
+}
+
 test "the screen still shows who never answered, after the shutdown" with scenarios, test_tabs {
   play(() => {
     scenes.Midway { mailer, growth, .. } = unasked()

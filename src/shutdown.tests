@@ -281,6 +281,7 @@ test "a silent team is cut off only by a shutdown that names it" with scenarios,
     tab.click("Shut down")
     expect tab.texts(css("dialog strong, dialog .badge"))
       == ["Billing", "Notice ended", "Growth", "Never answered"]
+    expect tab.has_text(css("dialog"), "This would cut off 2 teams, of which 1 never answered.")
     tab.click("Shut down for good")
     expect tab.is_visible("This record is closed")
 

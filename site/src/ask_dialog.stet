@@ -32,6 +32,11 @@ view AskDialog(board: Board, on.close) {
   live listed = Server.teams.list()
   live candidates = @listed.map(all => not_yet_asked(board, all))
   live found = @candidates.map(all => all.filter(it => text_search.contains(it.label, @search)))
+
+  // One that has been disbanded meanwhile would have the whole request refused.
+  live open_ids = Set.of((@candidates else []).map(it => it.value))
+  live chosen = @picked.filter(it => @open_ids.has(it.value))
+
   live answer_date = notice.answer_date(board.now, board.service.details.notice_days)
 
   <FormDialog title="Who might use {board.service.details.name}?" on.close={on.close()}>
@@ -42,7 +47,7 @@ view AskDialog(board: Board, on.close) {
           aria-label="Teams to ask"
           placeholder="Search by name"
           autofocus
-          chosen={@picked}
+          chosen={@chosen}
           options={@found}
           no_options="No such team is left to ask"
           on.search={@search = value}
@@ -56,7 +61,7 @@ view AskDialog(board: Board, on.close) {
           } else {
             <button class="small" on.click={@picked = all}>"Pick all {all.size}"</button>
           }
-          if not @picked.is_empty() {
+          if not @chosen.is_empty() {
             <button class="small ghost" on.click={@picked = []}>"Clear"</button>
           }
         </div>
@@ -64,7 +69,7 @@ view AskDialog(board: Board, on.close) {
     </div>
     <form
       on.submit={
-        await Server.questions.ask(board.service.id, @picked.map(it => it.value))
+        await Server.questions.ask(board.service.id, @chosen.map(it => it.value))
         on.close()
       }
     >
@@ -73,8 +78,8 @@ view AskDialog(board: Board, on.close) {
       </p>
       <footer>
         <button type="button" on.click={on.close()}>"Cancel"</button>
-        <button class="primary" disabled={@picked.is_empty()}>
-          "Ask {@picked.size.with_noun("team", "teams")}"
+        <button class="primary" disabled={@chosen.is_empty()}>
+          "Ask {@chosen.size.with_noun("team", "teams")}"
         </button>
       </footer>
     </form>

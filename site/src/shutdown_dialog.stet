@@ -52,7 +52,7 @@ view ShutdownDialog(board: Board, out_of_reach: [Text], on.close) {
           if @overdue.is_empty() {
             "These teams have no notice left, but haven't said that they've moved. A shutdown can't be undone."
           } else {
-            "These teams have no time left, and may still use it. A shutdown can't be undone."
+            "This would cut off {(@cut_off.size + @overdue.size).with_noun("team", "teams")}, of which {@overdue.size} never answered. A shutdown can't be undone."
           }
         </p>
         <TeamList teams={@cut_off} silent={@overdue} out_of_reach={out_of_reach} now={board.now}/>
@@ -74,7 +74,7 @@ view ShutdownDialog(board: Board, out_of_reach: [Text], on.close) {
 }
 
 view TeamList(teams: [TeamClock], silent: [Question], out_of_reach: [Text], now: Moment) {
-  <ul class="list">
+  <ul class="list named">
     for team in teams {
       <li>
         <div>
