@@ -6,11 +6,12 @@ import ./capabilities { Directions }
 import ./history
 import ./main { play }
 import ./overview
+import ./questions
 import ./registrations { Registration }
 import ./scenes { Lead, Retiring, lead, listed }
 import ./services
 
-type Team = billing | search
+type Team = billing | growth | search
 type Part = send | templates | bounces
 type Correction = name | spacing | link
 type Detail = name | description
@@ -21,6 +22,8 @@ type Action =
   | declare_moved(Team)
   | take_back_move(Team)
   | unregister(Team)
+  | ask(Team)
+  | say_no(Team)
   | replace(Part)
   | correct(Part, Correction)
   | withdraw(Part)
@@ -41,15 +44,18 @@ fn ticks(first: Part, second: Part) -> List<Part> {
 
 data Word { uses: List<Part>, has_moved: Bool = false }
 
-// `turn` tells apart two that came on the same day, since their deadlines are seconds apart.
+// When a replacement or a question came. `turn` tells apart two that came on the same day, since
+// their deadlines are seconds apart.
 data Arrival { day: Int, turn: Int }
 
 data Model {
   today: Int = 0,
   days: Int = 2,
-  turns: Int = 0,  // how many times the owner has recorded, corrected or reworded something
+  turns: Int = 0,  // how many times the owner has recorded, corrected, reworded or asked something
   arrivals: Map<Part, Arrival> = Map(),
   words: Map<Team, Word> = Map(),
+  asked: Map<Team, Arrival> = Map(),
+  answered: Set<Team> = Set(),  // the asked teams that have ever registered or said no
   is_shut_down: Bool = false,
 }
 
@@ -57,7 +63,10 @@ data Model {
 fn Model.act(edit self, action: Action) -> Bool {
   if @is_shut_down { return false }
   match action {
-    :register(team, a, b) if not @words.has(team) => @words[team] = Word { uses: ticks(a, b) }
+    :register(team, a, b) if not @words.has(team) => {
+      @words[team] = Word { uses: ticks(a, b) }
+      if @asked.has(team) { _ = @answered.add(team) }
+    }
     :change_uses(team, a, b) if @remains(team) => @words[team] = Word { uses: ticks(a, b) }
     :declare_moved(team) if @remains(team) => @words[team] = Word {
       uses: @uses(team),
@@ -67,6 +76,11 @@ fn Model.act(edit self, action: Action) -> Bool {
       uses: @uses(team),
     }
     :unregister(team) if @words.has(team) => _ = @words.swap_remove(team)
+    :ask(team) => if not @asked.has(team) and not @words.has(team) {
+      @turns += 1
+      @asked[team] = Arrival { day: @today, turn: @turns }
+    }
+    :say_no(team) if @is_silent(team) => _ = @answered.add(team)
     :replace(part) if not @arrivals.has(part) => @arrive(part)
     :correct(part, :name) if @arrivals.has(part) => @arrive(part)
     :correct(part, _) if @arrivals.has(part) => @turns += 1
@@ -100,16 +114,34 @@ fn Model.start(self, team: Team) -> Arrival? {
 
 fn Model.deadline(self, team: Team) -> Int? { (try @start(team)).day + @days }
 
+fn Model.is_silent(self, team: Team) -> Bool { @asked.has(team) and not @answered.has(team) }
+
+fn Model.hold(self, team: Team) -> Int? {
+  if @is_silent(team) or @remains(team) { (try @asked.get(team)).day + @days } else { none }
+}
+
+fn Model.held_until(self, team: Team) -> Int? {
+  end = try @hold(team)
+  if @today < end and (try @start(team)).turn < (try @asked.get(team)).turn { end } else { none }
+}
+
 fn Model.earliest_shutdown(self) -> Int? {
   var earliest = max(@today, @days)
   for team in Team.all {
     if @remains(team) { earliest = max(earliest, try @deadline(team)) }
+    if @hold(team) is some(end) { earliest = max(earliest, end) }
   }
 
   earliest
 }
 
 fn Model.is_mailed(self, before: Model, step: Step, team: Team) -> Bool {
+  if @is_silent(team) {
+    return @hold(team) != before.hold(team)
+      or @is_shut_down != before.is_shut_down
+      or (@today != before.today and @hold(team) is some(date) and date - @today is 1 | 7)
+  }
+
   is_reminded = @today != before.today and @deadline(team) is some(end) and end - @today is 1 | 7
   is_news = @start(team) != before.start(team)
     or @deadline(team) != before.deadline(team)
@@ -158,6 +190,11 @@ fn Company.act(self, action: Action, model: Model) -> Int {
         else => Server.registrations.unregister(seen)
       })
     }
+    :ask(team) => olga.post_call(Server.questions.ask(id, [@leads[Int(team)].team_id]))
+    :say_no(team) => {
+      Lead { client, team_id } = @leads[Int(team)]
+      client.post_call(Server.questions.say_no(id, team_id))
+    }
     :replace(part) => {
       directions = Directions { name: "Courier" }
       olga.post_call(Server.capabilities.record_replacement(id, @capability(part).id, directions))
@@ -191,8 +228,14 @@ fn Company.act(self, action: Action, model: Model) -> Int {
       olga.post_call(Server.services.update(id, Edit.of(was, longer)))
     }
     :shut_down => {
-      cut_off = Team.all.filter(team => model.remains(team)).map(team => @leads[Int(team)])
-      olga.post_call(@mailer.shutting_down(cut_off))
+      // The dialog lists each kind in the order that their time ran out.
+      cut_off = Team.all
+        .filter(team => model.remains(team))
+        .sorted_by(team => model.start(team)?.turn else 0)
+        .map(team => @leads[Int(team)])
+      silent =
+        model.asked.keys().filter(team => model.is_silent(team)).map(team => @leads[Int(team)])
+      olga.post_call(@mailer.shutting_down(cut_off, silent: silent))
     }
   }
 
@@ -222,7 +265,18 @@ fn Company.expect_to_show(self, model: Model) {
     expect (shown?.waiting_for else [])
       == model.missing(team).map(part => Text(board.capabilities[Int(part)].details.name))
 
-    clocks = @leads[Int(team)].client.send(Server.overview.mine()).clocks
+    expect shown?.held_until.map(end => (end - began) / day) == model.held_until(team)
+    question = board.questions.first_where(it => it.name == team.name)
+    expect question.map(it => (it.answer_date - began) / day)
+      == model.asked.get(team).map(it => it.day + model.days)
+    expect (question?.answer is some(:silent)) == model.is_silent(team)
+    expect (question?.answer is some(:said_no(_)))
+      == (model.answered.has(team) and not model.words.has(team))
+
+    mine = @leads[Int(team)].client.send(Server.overview.mine())
+    expect mine.questions.size == Int(model.is_silent(team) and not model.is_shut_down)
+    expect mine.services[0].silent_count == Team.all.count(it => model.is_silent(it))
+    clocks = mine.clocks
     expect clocks.size == Int(model.remains(team) and not model.is_shut_down)
     expect clocks.all(it => it.clock.standing == shown?.standing)
   }
@@ -282,7 +336,8 @@ fn compare(steps: [Step]) {
 test "the server allows, shows, records and mails what a plain model does" (steps: Steps)
     with scenarios {
   set_time_limit(2m)
-  play(() => compare(steps))
+  asking: List<Step> = if each(true, false) { [:act(:ask(:growth))] } else { [] }
+  play(() => compare(asking + steps))
 }
 
 // Generated steps seldom get as far as a shutdown.
@@ -329,5 +384,33 @@ test "the server follows the model while only the announcement holds the service
     :act(:shut_down),
     :next_day,
     :act(:shut_down),
+  ]))
+}
+
+test "the server follows the model through each answer, and cuts off a silent team" with scenarios {
+  play(() => compare([
+    :act(:say_no(:growth)),
+    :act(:ask(:billing)),
+    :act(:unregister(:search)),
+    :act(:ask(:search)),
+    :act(:ask(:growth)),
+    :act(:ask(:growth)),
+    :act(:say_no(:search)),
+    :act(:say_no(:search)),
+    :act(:register(:search, :send, :send)),
+    :act(:say_no(:search)),
+    :next_day,
+    :act(:shut_down),
+    :act(:lengthen),
+    :act(:declare_moved(:search)),
+    :act(:take_back_move(:search)),
+    :act(:unregister(:search)),
+    :restart,
+    :next_day,
+    :act(:shut_down),
+    :next_day,
+    :act(:shut_down),
+    :act(:say_no(:growth)),
+    :act(:ask(:search)),
   ]))
 }
