@@ -12,6 +12,7 @@ from pathlib import Path
 
 SERVICES, CAPABILITIES, TEAMS = 20, 30, 150
 LARGEST_SERVICES = 12
+ASKED_TEAMS = 1200
 EMAIL, PASSWORD = "admin@example.com", uuid.uuid4().hex
 NOBODY = {"remaining": [], "silent": []}
 
@@ -122,6 +123,31 @@ def check_revisions(client, service, ids):
         was = now
 
 
+def check_questions(client, bystander):
+    """An owner asks every team at once, and some of them answer."""
+    owner, *teams = [client.call("teams/create", name=f"Asked {n}") for n in range(ASKED_TEAMS + 1)]
+    details = {"name": "Asking", "description": "", "notice_days": 90}
+    service = client.call("services/announce", owner_team_id=owner, details=details)
+    uses = [client.call("capabilities/add", service_id=service, details={"name": "Send"})]
+    client.timed("questions/ask", service_id=service, team_ids=teams)
+    client.timed("questions/say_no", service_id=service, team_id=teams[0])
+    client.timed("registrations/register", service_id=service, team_id=teams[1], uses=uses)
+    client.timed("registrations/unregister", seen={"service_id": service, "team_id": teams[1], "uses": uses})
+    longer = dict(details, notice_days=91)
+    client.timed("services/update", id=service, change={"was": details, "now": longer})
+
+    board = bystander.timed("board/one", id=service)
+    assert len(board["questions"]) == ASKED_TEAMS
+    assert bystander.timed("reach/out_of_reach", service_id=service) == []
+    assert sum(it["silent_count"] for it in bystander.timed("overview/mine")["services"]) == ASKED_TEAMS - 2
+    refusal = client.timed("shutdown/shut_down", status=400, id=service, named=NOBODY)
+    assert refusal["message"].endswith(f"{ASKED_TEAMS - 5:,} more teams are owed notice."), refusal
+    client.timed("teams/disband", status=400, id=teams[-1])
+    seen = {"id": service, "details": longer, "capabilities": board["capabilities"], "asked": sorted(teams)}
+    client.timed("services/delete", seen=seen)
+    client.timed("teams/disband", id=teams[-1])
+
+
 def join(log):
     """The server has no relay, so it prints the code that it would mail."""
     client, person = Client(), {"name": "Bo", "email": "bo@example.com", "password": PASSWORD}
@@ -144,5 +170,6 @@ with tempfile.TemporaryDirectory() as folder, open(f"{folder}/log", "w") as log:
             bystander = join(Path(log.name))
             check_company(admin)
             check_bystander(admin, bystander)
+            check_questions(admin, bystander)
         finally:
             server.kill()
