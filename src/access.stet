@@ -148,6 +148,19 @@ pub fn own_registration(db: State, user: User, service_id: Str, team_id: Str) ->
 
 // Returns them with their teams' ids.
 pub fn questions(db: State, user: User, service_id: Str) -> List<(Text, Question)> {
+  claim if succeeds { result.size == db.questions.count_in(:under(service_id)) }
+  claim if succeeds {
+    every (id, saved) in result { db.questions.row((service_id, id)) == saved }
+  }
+
+  claim if succeeds {
+    every id: Text {
+      if db.questions.row((service_id, id)) is not none {
+        any found in result { found.0 == id }
+      }
+    }
+  }
+
   _ = service(db, user, service_id)
   db.questions.all().under(service_id).to_list().map((((_, id), saved)) => (id, saved))
 }

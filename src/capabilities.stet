@@ -173,7 +173,7 @@ export mutation correct_replacement(
   }
 
   claim if succeeds and (old db).capabilities.row((service_id, id))?.replacement is some(it) {
-    if not names.are_alike(it.name, result.name) {
+    if result.name != it.name and not names.are_alike(it.name, result.name) {
       letters.tell_of_swap(service_id: service_id, capability_id: id) called
     }
   }

@@ -46,8 +46,12 @@ fn hold(db: State, key: (Text, Text), days: NoticeDays) -> Moment? {
   claim result == promises.hold(db, key, days)
 
   question = try db.questions.get(key)
-  lifted_at =
-    if db.registrations.get(key) is some(team) { team.moved_at } else { question.said_no_at }
+  lifted_at = if db.registrations.get(key) is some(team) {
+    team.moved_at
+  } else {
+    question.said_no_at
+  }
+
   if lifted_at is none { notice.answer_date(question.asked_at, days) } else { none }
 }
 
@@ -59,12 +63,29 @@ pub fn held_until(
   of_team: Standing,
   now: Moment,
 ) -> Moment? {
+  claim result
+    == if of_team is :running(end) | :expired(end)
+        and promises.hold(db, key, days) is some(date)
+        and date > max(end, now) {
+          some(date)
+        } else {
+          none
+        }
+
   (:running(end) | :expired(end)) = of_team else return none
   notice.outlasting(hold(db, key, days), end, now)
 }
 
 // When the announcement's notice and every hold are over.
 fn last_hold(db: State, service_id: Str, service: Service) -> Moment {
+  claim service.announced_at + 24h * service.notice_days <= result
+  claim every id: Text {
+    if promises.hold(db, (service_id, id), service.notice_days) is some(end) { end <= result }
+  }
+
+  claim result == service.announced_at + 24h * service.notice_days
+    or promises.is_a_hold(db, service_id, service.notice_days, result)
+
   days = service.notice_days
   announced = notice.announcement_end(service.announced_at, days)
   holds = db.questions.all().under(service_id).keys().filter_map(key => hold(db, key, days))

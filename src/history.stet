@@ -23,7 +23,8 @@ export query page(user: User, db: State, service_id: Text, cursor: Text) -> Hist
   HistoryPage { lines, next: found.next }
 }
 
-// Whatever can move a deadline or an answer date is recorded, so this is also where the teams are told.
+// Whatever can move a deadline or an answer date is recorded, so this is also where the teams are
+// told.
 pub fn record(edit db: State, edit tx: Tx, service_id: Str, deed: Str) {
   add_line(edit db, edit tx, service_id, deed)
   tell(edit db, edit tx, service_id)
@@ -31,7 +32,13 @@ pub fn record(edit db: State, edit tx: Tx, service_id: Str, deed: Str) {
 
 // Telling the teams reads every clock, so this does that just once.
 pub fn record_each(edit db: State, edit tx: Tx, service_id: Str, deeds: [Text]) {
-  for deed in deeds { add_line(edit db, edit tx, service_id, deed) }
+  for done, deed in deeds {
+    invariant db.history.count_in(:under(service_id))
+      == (old db).history.count_in(:under(service_id)) + done
+
+    add_line(edit db, edit tx, service_id, deed)
+  }
+
   tell(edit db, edit tx, service_id)
 }
 

@@ -82,7 +82,13 @@ fn word(db: State, letter: Letter, now: Moment) -> Wording? {
   }
 }
 
-fn word_question(db: State, key: (Text, Text), service: Service, team: Team, now: Moment) -> Wording {
+fn word_question(
+  db: State,
+  key: (Text, Text),
+  service: Service,
+  team: Team,
+  now: Moment,
+) -> Wording {
   question = db.questions.get(key) else panic("a silent team was asked")
   owner = db.teams.get(service.owner_team_id) else panic("a service has an owner")
   end = notice.answer_date(question.asked_at, service.notice_days)
@@ -131,7 +137,13 @@ fn word_revisions(db: State, service_id: Str, revisions: [Revision]) -> Text {
   text
 }
 
-fn word_clock(service: Service, team: Team, standing: Standing, held_until: Moment?, now: Moment) -> Wording? {
+fn word_clock(
+  service: Service,
+  team: Team,
+  standing: Standing,
+  held_until: Moment?,
+  now: Moment,
+) -> Wording? {
   hold: Text = if held_until is some(date) {
     " Since your team was asked, {service.name} won't be shut down before {in_utc(date)}."
   } else {

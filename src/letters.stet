@@ -167,7 +167,9 @@ pub fn chase_teams(edit db: State, edit tx: Tx, service_id: Str) {
   }
 
   keys = db.questions.all().under(service_id).keys()
-  for key in keys {
+  for done, key in keys {
+    invariant every i in 0..done { is_chased(db, keys[i]) }
+
     if not is_chased(db, key) { chase(edit db, edit tx, key) }
   }
 }

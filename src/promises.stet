@@ -4,6 +4,7 @@ import ../share/notice { NoticeDays, Outlook, Standing }
 import ./board { Board, Holdup, TeamClock }
 import ./capabilities { Capability }
 import ./overview { Progress }
+import ./questions { Question }
 import ./rows { Registration, Service }
 import ./rules
 import ./state { State }
@@ -108,11 +109,13 @@ spec fn any_team_is(
 }
 
 spec fn is_clear(db: State, service_id: Str, service: Service, at: Moment) -> Bool {
-  is_announcement_over(service, at) and are_holds_over(db, service_id, service, at) and every id: Text {
-    if db.registrations.row((service_id, id)) is some(team) {
-      rules.may_cut_off(db, service_id, service.notice_days, team, at)
+  is_announcement_over(service, at)
+    and are_holds_over(db, service_id, service, at)
+    and every id: Text {
+      if db.registrations.row((service_id, id)) is some(team) {
+        rules.may_cut_off(db, service_id, service.notice_days, team, at)
+      }
     }
-  }
 }
 
 // The team is shown under its own name, with its own ticks and its own standing. Its buttons send
@@ -152,6 +155,38 @@ pub spec fn are_clocks(
       }
     })
     and (every clock in clocks { is_clock(db, service_id, days, now, listed, clock) })
+}
+
+// The team is shown under its own name, with its own dates and its own answer.
+pub spec fn is_question(db: State, service_id: Str, days: NoticeDays, shown: Question) -> Bool {
+  saved = db.questions.row((service_id, shown.id)) else return false
+  team = db.registrations.row((service_id, shown.id))
+  db.teams.row(shown.id) is some(named)
+    and shown.name == named.name
+    and shown.asked_at == saved.asked_at
+    and shown.answer_date == saved.asked_at + 24h * days
+    and match shown.answer {
+      :silent => is_silent(db, (service_id, shown.id))
+      :registered(at) => team?.registered_at == at and team?.moved_at is none
+      :moved(at) => team?.moved_at == at
+      :said_no(at) => team is none and saved.said_no_at == at
+    }
+}
+
+// Every asked team is there once.
+pub spec fn are_questions(
+  db: State,
+  service_id: Str,
+  days: NoticeDays,
+  listed: [Question],
+) -> Bool {
+  listed.size == db.questions.count_in(:under(service_id))
+    and (every id: Text {
+      if db.questions.row((service_id, id)) is not none {
+        any it in listed { it.id == id }
+      }
+    })
+    and (every it in listed { is_question(db, service_id, days, it) })
 }
 
 // Each of the service's capabilities is there once, with the time that its replacement arrived.
@@ -217,6 +252,7 @@ pub spec fn is_board(db: State, service_id: Str, today: Moment, shown: Board) ->
   shown.now == (service.shut_down_at else today)
     and shown.service.details.notice_days == service.notice_days
     and are_clocks(db, service_id, service.notice_days, shown.now, shown.capabilities, shown.teams)
+    and are_questions(db, service_id, service.notice_days, shown.questions)
     and is_outlook(db, service_id, service, shown.now, shown.outlook)
     and are_capabilities(db, service_id, shown.capabilities)
     and are_holdups(db, service_id, shown.teams, shown.holdups)

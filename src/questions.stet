@@ -5,6 +5,7 @@ import ../share/notice { NoticeDays }
 import ./access
 import ./history
 import ./names
+import ./promises
 import ./rows
 import ./state { State }
 
@@ -23,6 +24,8 @@ pub data Question {
 
 // The silent teams come first, with the nearest date at the top.
 pub fn list(db: State, user: User, service_id: Str, days: NoticeDays) -> List<Question> {
+  claim if succeeds { promises.are_questions(db, service_id, days, result) }
+
   access.questions(db, user, service_id)
     .map(((id, saved)) => shown(db, user, service_id, days, id, saved))
     .sorted_by(it => (it.answer is not :silent, it.answer_date, names.sort_key(it.name)))
@@ -43,6 +46,11 @@ fn shown(
   id: Str,
   saved: rows.Question,
 ) -> Question {
+  proved require db.questions.row((service_id, id)) == saved
+  claim if succeeds {
+    result.id == id and promises.is_question(db, service_id, days, result)
+  }
+
   Question {
     id,
     name: access.team(db, user, id).name,
@@ -79,6 +87,11 @@ export mutation ask(
 
   var deeds = List<Text>()
   for id in team_ids {
+    invariant not deeds.is_empty() or identical(db.questions, (old db).questions)
+    invariant every key: (Text, Text) {
+      if key.0 != service_id { db.questions.row(key) == (old db).questions.row(key) }
+    }
+
     team = access.team(db, user, id)
     if db.questions.has((service_id, id)) or db.registrations.has((service_id, id)) { continue }
     db.questions.insert((service_id, id), rows.Question { asked_at: tx.now })

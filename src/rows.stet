@@ -72,3 +72,10 @@ pub data ToldIndexes { reminder: store.Due }
 pub ToldIndexes is store.Indexes<(Text, Text), Told> {
   fn add_keys(edit self, _key: (Text, Text), told: Told) { @reminder.add(told.remind_at) }
 }
+
+// Check can only see that each table's reminders are run if it has its own record of indexes.
+pub data ChasedIndexes { reminder: store.Due }
+
+pub ChasedIndexes is store.Indexes<(Text, Text), Told> {
+  fn add_keys(edit self, _key: (Text, Text), told: Told) { @reminder.add(told.remind_at) }
+}

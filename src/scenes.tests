@@ -1,7 +1,7 @@
 // What the scenes share.
 import calls { Edit, ExportCall, Seen }
-import time
 import test_tabs { BrowserTab }
+import time
 import server/scenarios { TestClient, day, wait }
 import ../share/notice { NoticeDays }
 import ./account { joined }
@@ -162,7 +162,10 @@ pub fn Retiring.say_no(self, person: Lead) {
 
 // The call that the owner's page would make, if it showed these teams as being cut off.
 pub fn Retiring.shutting_down(self, cut_off: [Lead] = [], silent: [Lead] = []) -> ExportCall<()> {
-  Server.shutdown.shut_down(@id, Seen.of(shutdown.CutOff { remaining: cut_off.map(it => it.team_id), silent: silent.map(it => it.team_id) }))
+  Server.shutdown.shut_down(@id, Seen.of(shutdown.CutOff {
+    remaining: cut_off.map(it => it.team_id),
+    silent: silent.map(it => it.team_id),
+  }))
 }
 
 pub fn Retiring.deleting(self) -> ExportCall<()> {

@@ -97,7 +97,12 @@ export mutation update(
 }
 
 // All that an owner has entered about a service. `asked` has the ids of teams, in order.
-pub data Announcement { id: Text, details: Details, capabilities: List<Capability>, asked: List<Text> }
+pub data Announcement {
+  id: Text,
+  details: Details,
+  capabilities: List<Capability>,
+  asked: List<Text>,
+}
 
 // This is for a service that was announced by mistake.
 export mutation delete(user: User, edit db: State, seen: Seen<Announcement>) {
@@ -107,7 +112,13 @@ export mutation delete(user: User, edit db: State, seen: Seen<Announcement>) {
     fail calls.invalid("A team has registered with this service, so it can't be deleted.")
   }
 
-  seen.check_unchanged(Announcement { id, details, capabilities: capabilities.list(db, user, id), asked: access.questions(db, user, id).map(((team_id, _)) => team_id) })
+  seen.check_unchanged(Announcement {
+    id,
+    details,
+    capabilities: capabilities.list(db, user, id),
+    asked: access.questions(db, user, id).map(((team_id, _)) => team_id),
+  })
+
   db.services.remove(id)
   _ = db.capabilities.remove_range(:under(id))
   _ = db.questions.remove_range(:under(id))

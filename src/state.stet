@@ -8,7 +8,8 @@ import ./promises
 import ./references
 import ./roles { Role }
 import ./rows {
-  Capability, Event, JoinRequest, Question, Registration, Service, Team, TeamIndexes, Told, ToldIndexes,
+  Capability, ChasedIndexes, Event, JoinRequest, Question, Registration, Service, Team, TeamIndexes,
+  Told, ToldIndexes,
 }
 import ./rules
 
@@ -33,7 +34,7 @@ pub type State {
   pub registrations: store.Table<(Text, Text), Registration> = store.Table(),
   pub questions: store.Table<(Text, Text), Question> = store.Table(),
   pub told: store.Table<(Text, Text), Told, store.InMemory, ToldIndexes> = store.Table(),
-  pub chased: store.Table<(Text, Text), Told, store.InMemory, ToldIndexes> = store.Table(),
+  pub chased: store.Table<(Text, Text), Told, store.InMemory, ChasedIndexes> = store.Table(),
 
   // By service and id.
   pub history: store.Table<(Text, Text), Event> = store.Table(),

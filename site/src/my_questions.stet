@@ -44,7 +44,9 @@ view TickDialog(asked: MyQuestion, on.close) {
   live found = Server.board.one(asked.service_id)
   live team = TeamName { id: asked.question.id, name: asked.question.name }
 
-  if @found is some(board) { <RegisterDialog board={board} team={@team} on.close={on.close()}/> }
+  if @found is some(board) {
+    <RegisterDialog board={board} team={@team} on.close={on.close()}/>
+  }
 }
 
 pub view QuestionMark() {

@@ -29,7 +29,12 @@ pub view QuestionTable(board: Board, out_of_reach: [Text]) {
   ]
   live table = data_table.table(rows_of(board), row => row.id, @columns)
 
-  <data_table.Table table={@table} label="Teams asked" id="questions" empty="No team has been asked.">
+  <data_table.Table
+    table={@table}
+    label="Teams asked"
+    id="questions"
+    empty="No team has been asked."
+  >
     view cell(row, field) {
       question = board.questions.get(row.place) else return
       match field {

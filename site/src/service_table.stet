@@ -25,7 +25,15 @@ fn stage_of(service: Progress) -> Stage {
 }
 
 // What the table searches and sorts by. `place` is the service's position in the list.
-data Row { id: Text, place: Int, name: Text, owner: Text, stage: Text, silent: Int, earliest: Moment? }
+data Row {
+  id: Text,
+  place: Int,
+  name: Text,
+  owner: Text,
+  stage: Text,
+  silent: Int,
+  earliest: Moment?,
+}
 
 Row is fields.Fields
 
@@ -37,7 +45,15 @@ fn Row.new(place: Int, service: Progress, now: Moment) -> Row {
     :no_date => none
   }
 
-  Row { id, place, name, owner, stage: stage_of(service).label, silent: service.silent_count, earliest }
+  Row {
+    id,
+    place,
+    name,
+    owner,
+    stage: stage_of(service).label,
+    silent: service.silent_count,
+    earliest,
+  }
 }
 
 pub view ServiceTable(services: [Progress], now: Moment) {

@@ -13,10 +13,7 @@ pub view ShutdownButton(board: Board, out_of_reach: [Text]) {
   live has_teams = not board.teams.is_empty() or board.questions.any(it => it.answer is :silent)
   var is_open = false
 
-  <button
-    class.danger={board.outlook is :any_time and @has_teams}
-    on.click={@is_open = true}
-  >
+  <button class.danger={board.outlook is :any_time and @has_teams} on.click={@is_open = true}>
     <Icon name={icons.power}/>"Shut down"
   </button>
   if @is_open {
@@ -42,7 +39,12 @@ view ShutdownDialog(board: Board, out_of_reach: [Text], on.close) {
     <form on.submit={await Server.shutdown.shut_down(board.service.id, @decision.seen)}>
       if not @protected.is_empty() or not @answering.is_empty() {
         <p class="alert warning">"Not yet. These teams are still owed notice."</p>
-        <TeamList teams={@protected} silent={@answering} out_of_reach={out_of_reach} now={board.now}/>
+        <TeamList
+          teams={@protected}
+          silent={@answering}
+          out_of_reach={out_of_reach}
+          now={board.now}
+        />
       } else if board.outlook is :not_before(date) {
         <p class="alert warning">
           "Not yet. The notice from its announcement runs until {words.deadline(date)}, so that every team has time to register."
