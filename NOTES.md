@@ -1,8 +1,8 @@
 # Notes
 
 ## Open questions
-- **May an owner remove a service's last capability while a team is silent?** Today yes, as before. The team then has nothing to tick and can only say no, and its answer date stands.
-- **Should a waiting team hear when a replacement is withdrawn, and another is recorded?** Today no, since it has no deadline to move and no replacement got a new name. Yet it too may be halfway to the old one.
+- **May a shutdown be dated before a later change that harmed nobody?** Today no, since nothing about a service changes after its shutdown. So if a team whose notice is over says on Sunday that it has moved, Saturday night is refused, and the refusal gives Sunday's time. Allowing it means saving what each team was owed before it changed its ticks or unregistered.
+- **What should an owner record who really did switch a service off too soon?** Today that time is refused, since the notice rules outrank it. They can only record a later one, which the letters then give.
 
 ## Rules that always hold
 ### Who may see and do what
@@ -26,35 +26,40 @@
 ### Questions
 - A team's answer date is the promised number of days after it was asked. A question is never backdated, repeated or withdrawn, and goes only with its service. Until then the team can't be disbanded.
 - An asked team is silent until it registers or says no. It may still register after saying no, and if it unregisters it has said no.
+- A silent team has something to tick. So no team is asked before the service lists a capability, and the last one can't be removed while any team is silent, even past its answer date.
 
 ### Shutdown
+- A shutdown's time is when the owner says that the service was switched off, or else when they record it. It's never in the future, and is never edited. The rules below hold at that time, as well as when it's recorded.
 - No service is shut down before the promised days have passed since its announcement, even if no team has registered or all have moved.
 - A service isn't shut down while any team that hasn't moved is waiting for a replacement or has notice left, however recently that team registered.
 - So no remaining team is cut off before it has had the promised days with each replacement that it needs, under the name that the replacement has at the shutdown.
 - No asked team is cut off before its answer date, unless it stands as moved or as having said no. Registering doesn't lift that hold, and the hold doesn't change the team's deadline.
 - No silent team is cut off unless the shutdown named it.
-- After a shutdown, nothing about the service changes.
+- After a shutdown, nothing about the service changes. So its time is never before an earlier line of the service's history.
+- The history shows who recorded a shutdown, and when they really did.
 - A service's history is never rewritten, and has a line for each change to the service, its capabilities, its registrations or its questions and their answers, other than to the service's own description.
 
 ## Other rules
 - Notice is from 1 to 730 days. A day is 24 hours, so a deadline is an instant. The page shows it in the reader's time zone, and mail and refusals in UTC. A day that has begun counts as a day left.
 - Lengthening the notice moves every team's deadline, every answer date and the end of the announcement's notice, even one that has passed.
 - The earliest shutdown is the latest of that end, the remaining teams' deadlines and the asked teams' holds, and has no date while a team waits. When the announcement or a hold is what stops it, the dialog and the refusal say so, with the date and any team. A refusal gives three reasons at most, with the longest holds first.
-- Withdrawing a replacement takes away the deadline of each team that needs it. Their notice starts again in full when another is recorded.
+- Withdrawing a replacement takes away the deadline of each team that needs it. Their notice starts again in full when another is recorded. Each remaining team that ticked the capability is mailed, even if it was already waiting. The letter names the capability, and says that its replacement was withdrawn, or gives the one that has been recorded since.
 - Changing only a replacement's link, or a capability's name or description, moves no deadline. Each remaining team that ticked it is mailed, even if it's waiting. The letter names the capability, by both names if it was renamed, however slightly.
 - An estimate, or a change to the case or spacing of a replacement's name, moves no deadline and sends no mail. Saving a form unchanged does nothing.
-- The form warns that a new name for a replacement restarts the clocks, and the history gives both names. Each remaining team that ticked the capability is mailed, even if it's waiting. The letter names the capability and its new replacement, or says that this has since been withdrawn.
+- The form warns that a new name for a replacement restarts the clocks, and the history gives both names. Each remaining team that ticked the capability is mailed, even if it's waiting. The letter names the capability and its new replacement, or says that this was withdrawn.
 - A service lists up to 200 capabilities.
 - A holdup says how many clocks it holds, and for how many it's the last one missing. It names at most five teams until the reader asks for the rest, on the overview too.
 - A team ticks at least one capability, and doesn't register with its own service.
 - A team may stop its own clock by ticking a capability that has no replacement, even after its notice has run out.
 - A team may say that it has moved while it's still waiting. Until the shutdown it may take that back, which gives it no extra days.
-- Owners can ask teams once the service lists a capability. A team that's already asked or registered is skipped. A request that includes the owning team, or one that's gone, is refused whole.
+- When owners ask teams, one that's already asked or registered is skipped. A request that includes the owning team, or one that's gone, is refused whole.
 - Only a silent team can say no. It can answer after its answer date too, until the shutdown.
 - The service's screen counts the silent teams, and a tab lists every asked team, with the silent ones first. The overview counts them for each service. Holdups and "Teams moved" count only registered teams.
 - A silent team's members see the question, its date and both answers on their overview and on the service's screen.
 - While a team's hold outlasts its deadline, its letters, its clock and the preview of its ticks give both dates, and never say that the service could go at any time.
 - A shutdown first names the teams that it would cut off: those whose notice is over, and those that never answered. It's refused if either list has changed since, even if a team has only gone from one to the other.
+- The owner types a shutdown's time to the minute, in their own time zone. It stands for that whole minute, so a deadline's own minute is accepted, and the shutdown is then dated at the deadline. A time that's too early is refused with the last thing that was in the way, and when that was.
+- The service's screen gives the shutdown's time to the minute, its timeline ends there, and the overview shows its date and sorts by it. Each shutdown letter goes when it's recorded, and gives that time in UTC. So does the history's line, if the owner gave one.
 - A remaining or silent team whose members are all disabled is marked "Nobody in this team can be reached", on the service's screen and in the shutdown dialog, until the shutdown. Anyone signed in sees the mark. It blocks nothing, and the team's clock runs on.
 - A capability can be removed only while no team has it ticked, and a service deleted only while no team is registered, however new it is. Teams that have moved count, and questions don't. Either is refused if what would go has changed since the owner saw it, which includes who has been asked.
 - A person may be in several teams, and any member may remove another. The last member can disband a team that owns no service, is registered with none and has been asked about none.
