@@ -113,8 +113,19 @@ export mutation remove(user: User, edit db: State, edit tx: Tx, seen: Seen<Capab
     fail calls.invalid("A team has ticked this capability, so it can't be removed.")
   }
 
+  if db.capabilities.count_under(service_id) == 1 { check_none_is_silent(db, user, service_id) }
   db.capabilities.remove((service_id, id))
   history.record(edit db, edit tx, service_id, "removed {saved.name}")
+}
+
+fn check_none_is_silent(db: State, user: User, service_id: Str) {
+  who: Text = match access.silent_teams(db, user, service_id) {
+    [] => return
+    [id] => "{access.team(db, user, id).name} has yet to answer, and needs"
+    ids => "{ids.size.with_commas()} teams have yet to answer, and need"
+  }
+
+  fail calls.invalid("{who} something to tick. So the last capability can't be removed.")
 }
 
 // Returns the saved row, if it's the user's to change and is still as they saw it.

@@ -1,7 +1,9 @@
+import tasks
 import test_tabs { css }
-import server/scenarios { wait }
+import server/scenarios { day, wait }
 import ./main { play }
-import ./scenes { announced, lead, listed, midway, refusal }
+import ./questions
+import ./scenes { announced, lead, listed, midway, refusal, small_service, teammate }
 
 test "a replacement keeps its date when it's respelled, or recorded a second time" with scenarios {
   name: Name = each("NEW send", " New \u{a0}Send ", "New Se\u{200b}nd")
@@ -86,7 +88,63 @@ test "a service can list 200 capabilities, and is told why it can't list more" w
   })
 }
 
+test "the last capability stays until every team has answered, however late they are"
+    with scenarios {
+  play(() => {
+    (olga, ann, cy) = (lead("olga", "Platform"), lead("ann", "Billing"), lead("cy", "Growth"))
+    reader = small_service(olga, "Reader")
+    reader.ask([ann, cy])
+    wait(day * 4)
+    remove = Server.capabilities.remove(Seen.of(reader.capability("Read")))
+    expect refusal(olga.client, remove)
+      == "2 teams have yet to answer, and need something to tick. So the last capability can't be removed."
+    reader.say_no(cy)
+    expect refusal(olga.client, remove).starts_with("Billing has yet to answer")
+    expect refusal(olga.client, reader.deleting()) == ""
+  })
+}
+
+test "when one owner asks as another removes the last capability, just one of them succeeds"
+    with scenarios {
+  play(() => {
+    (olga, cy) = (lead("olga", "Platform"), lead("cy", "Growth"))
+    reader = small_service(olga, "Reader")
+    both = [
+      teammate(olga, "pat").client.new_call(Server.questions.ask(reader.id, [cy.team_id])),
+      olga.client.new_call(Server.capabilities.remove(Seen.of(reader.capability("Read")))),
+    ]
+    simulate(only: [], () => {
+      replies = tasks.map_index(2, i => both[i].send())
+      expect replies.map(reply => reply.status()).sorted() == [200, 400]
+      expect reader.board().questions.size == reader.board().capabilities.size
+    })
+  })
+}
+
 // ## Through the page
+
+test "an owner is told that the last capability stays while a team is silent"
+    with scenarios, test_tabs {
+  play(() => {
+    (olga, growth) = (lead("olga", "Platform"), lead("cy", "Growth"))
+    reader = small_service(olga, "Reader")
+    _ = olga.client.send(Server.capabilities.add(reader.id, Details { name: "Write" }))
+    reader.ask([growth])
+    tab = reader.open_as(olga)
+    tab.click("Capabilities")
+    for name in ["Write", "Read"] {
+      for target in ["More for {name}", "Remove the capability", "Remove"] { tab.click(target) }
+      expect tab.texts(css("#capabilities strong")) == ["Read"]
+    }
+
+    expect tab.is_visible(
+      "Growth has yet to answer, and needs something to tick. So the last capability can't be removed."
+    )
+    reader.say_no(growth)
+    for target in ["More for Read", "Remove the capability", "Remove"] { tab.click(target) }
+    expect tab.count(css("#capabilities li")) == 0
+  })
+}
 
 test "an owner lists a capability, gives an estimate that passes, and removes it"
     with scenarios, test_tabs {

@@ -121,6 +121,18 @@ pub fn teams_answer_for_themselves(before: State, after: State, tx: Tx) -> Bool 
     })
 }
 
+// With nothing listed, a team that does use the service could only answer no.
+pub fn silent_teams_can_tick(before: State, after: State) -> Bool {
+  after.questions.all_changes(before.questions, ((service_id, _), old_row, _) => {
+    old_row is not none or after.capabilities.count_under(service_id) > 0
+  })
+    and after.capabilities.all_changes(before.capabilities, ((service_id, _), _, new_row) => {
+      new_row is not none
+        or after.capabilities.count_under(service_id) > 0
+        or after.questions.all().under(service_id).keys().all(key => not after.is_silent(key))
+    })
+}
+
 // This is written without clocks.stet and notice.stet, so that a mistake in those can't pass it.
 pub fn shutdowns_are_fair(before: State, after: State, tx: Tx) -> Bool {
   after.services.all_changes(before.services, (id, old_row, new_row) => {

@@ -293,6 +293,32 @@ test "only a team answers for itself" {
     == rule
 }
 
+test "a silent team has something to tick" {
+  rule = "a silent team has something to tick"
+  var unused = questioned()
+  unused.registrations.remove(("mailer", "billing"))
+  unused.told.remove(("mailer", "billing"))
+  var answered = copy unused, longer = copy unused, empty = copy unused
+  answered.questions.put(("mailer", "search"), Question { asked_at: start, said_no_at: start })
+  longer.capabilities.put(("mailer", "more"), Capability { name: "More" })
+  for (before, expected) in [(unused, rule), (answered, ""), (longer, "")] {
+    expect broken_rule(
+      "olga",
+      before: before,
+      recorded_in: "mailer",
+      db => db.capabilities.remove(("mailer", "send")),
+    ) == expected
+  }
+
+  empty.capabilities.remove(("mailer", "send"))
+  expect broken_rule(
+    "olga",
+    before: empty,
+    recorded_in: "mailer",
+    db => db.questions.put(("mailer", "billing"), Question { asked_at: start }),
+  ) == rule
+}
+
 test "a question has a team and a service" {
   (rule, question) = ("a question has a team and a service", Question { asked_at: start })
   var unused = questioned()

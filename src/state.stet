@@ -195,6 +195,12 @@ pub State is saved_state.Stored {
       rules.silent_teams_are_chased(before, after),
     )
     proved require kept_chased
+
+    kept_listed = tx.keeps_rule(
+      "a silent team has something to tick",
+      rules.silent_teams_can_tick(before, after),
+    )
+    proved require kept_listed
   }
 
   // A start also tests these on the rows that another build saved.
