@@ -221,6 +221,10 @@ export mutation withdraw_replacement(
   edit tx: Tx,
   seen: Seen<Capability>,
 ) {
+  claim if succeeds {
+    letters.tell_of_swap(service_id: seen.value.service_id, capability_id: seen.value.id) called
+  }
+
   Capability { service_id, id, .. } = seen.value
   saved = unchanged(db, user, seen)
   withdrawn = replacement_of(saved)
@@ -231,6 +235,7 @@ export mutation withdraw_replacement(
     service_id,
     "withdrew {withdrawn.name} as the replacement for {saved.name}",
   )
+  letters.tell_of_swap(db, edit tx, service_id, id)
 }
 
 fn replacement_of(saved: rows.Capability) -> rows.Replacement {

@@ -118,7 +118,7 @@ fn word_swaps(db: State, service_id: Str, capability_ids: [Text]) -> Text {
     text += if capability.replacement is some(it) {
       "\n- {capability.name}, now replaced by {it.name}"
     } else {
-      "\n- {capability.name}, whose replacement has since been withdrawn"
+      "\n- {capability.name}, whose replacement was withdrawn"
     }
   }
 

@@ -14,7 +14,7 @@ pub Letter is Json { is_saved = true }
 
 // Why a letter is sent. News of the clock is a change of deadline, a reminder or the shutdown.
 // News of a question is the same for an answer date, and lapses when the team answers. `swaps` has
-// the ids of capabilities whose replacements have new names.
+// the ids of capabilities whose replacements have new names, or were withdrawn.
 pub data News {
   is_of_clock: Bool = true,
   is_of_question: Bool = false,

@@ -226,7 +226,7 @@ test "a new name for a replacement is mailed to each team that ticked it, waitin
 test "a delayed letter gives the replacement that there is when it's sent" with scenarios {
   (is_withdrawn, line) = each(
     (false, "for:\n- Send, now replaced by Pigeon\n\n"),
-    (true, "for:\n- Send, whose replacement has since been withdrawn\n\n"),
+    (true, "for:\n- Send, whose replacement was withdrawn\n\n"),
   )
   play(() => {
     scenes.Midway { mailer, billing, .. } = on_postbox()
@@ -243,6 +243,51 @@ test "a delayed letter gives the replacement that there is when it's sent" with 
       and letter.contains("- Bounces, now called Returns")
       and not letter.contains("no longer")
     expect letters_to("ann", since) is [unticked] and not unticked.contains("Send")
+  })
+}
+
+// ## A replacement that's withdrawn
+
+test "a withdrawal is mailed to each remaining team that ticked the capability, waiting or not"
+    with scenarios {
+  play(() => {
+    scenes.Midway { mailer, billing, search, growth, support } = unasked()
+    _ = (teammate(billing, "ed"), teammate(growth, "flo"))
+    mailer.register(billing, ["Send"])
+    mailer.register(growth, ["Send", "Bounces"])
+    mailer.register(search, ["Send"])
+    mailer.declare_moved(search)
+    mailer.register(support, ["Bounces"])
+    wait(1m)
+    since = checkpoint()
+    mailer.withdraw("Send")
+    for name in ["ann", "ed", "cy", "flo"] {
+      expect letters_to(name, since) is [letter]
+        and letter.contains("- Send, whose replacement was withdrawn\n")
+        and letter.contains("no longer has a deadline") == (name is "ann" | "ed")
+    }
+
+    expect since.outgoing_calls("MAIL").size == 4
+    mailer.replace("Send")
+    expect mail_to("ann", since)[1..] == ["Billing has 10 days to move off Mailer."]
+    expect since.outgoing_calls("MAIL").size == 6
+  })
+}
+
+test "a delayed letter about a withdrawal gives the replacement that has been recorded since"
+    with scenarios {
+  play(() => {
+    (mailer, since) = (on_postbox().mailer, checkpoint())
+    set_peer("smtp", :down)
+    mailer.withdraw("Send")
+    mailer.replace_with("Send", Directions { name: "Courier" })
+    set_peer("smtp", :ok)
+    wait(15m)
+    for name in ["ann", "cy"] {
+      expect letters_to(name, since) is [letter]
+        and letter.contains("- Send, now replaced by Courier\n")
+        and not letter.contains("no longer")
+    }
   })
 }
 
@@ -494,7 +539,11 @@ test "whatever happens in an outage, the one letter has all of the news and no o
     expect letter.contains("Please move by 2027-03-15") == (flips % 2 == 1)
     expect letter.contains("no longer has a deadline") == (flips > 0 and flips % 2 == 0)
     expect letter.contains("- Send\n") == happenings.has(:relinked)
-    expect letter.contains("- Bounces") == happenings.any(it => it is :described | :renamed)
+    expect letter.contains("has changed for:\n- {bounces.name}, whose replacement was withdrawn\n")
+      == (flips > 0 and flips % 2 == 0)
+    expect letter.contains("- {bounces.name}, now replaced by") == (flips > 1 and flips % 2 == 1)
+    expect (letter.contains("- Bounces\n") or letter.contains("- Bounces, now called"))
+      == happenings.any(it => it is :described | :renamed)
     expect letter.contains("- Bounces, now called {bounces.name}\n") == happenings.has(:renamed)
   })
 }

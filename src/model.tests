@@ -147,7 +147,7 @@ fn Model.is_mailed(self, before: Model, step: Step, team: Team) -> Bool {
     or @deadline(team) != before.deadline(team)
     or @is_shut_down != before.is_shut_down
   is_revised = self != before
-    and step is :act(:correct(part, :name | :link) | :reword(part, _))
+    and step is :act(:correct(part, :name | :link) | :reword(part, _) | :withdraw(part))
     and @uses(team).has(part)
   @remains(team) and (is_reminded or is_news or is_revised)
 }
@@ -357,6 +357,8 @@ test "the server follows the model through each action, and past a shutdown" wit
     :act(:correct(:templates, :link)),
     :act(:reword(:bounces, :name)),
     :act(:reword(:send, :description)),
+    :act(:withdraw(:templates)),
+    :act(:replace(:templates)),
     :act(:replace(:bounces)),
     :act(:correct(:templates, :spacing)),
     :act(:correct(:templates, :name)),
