@@ -35,7 +35,7 @@ pub data Service {
   description: Description,
   notice_days: NoticeDays,
   announced_at: Moment,
-  shut_down_at: Moment? = none,
+  shut_down_at: Moment? = none,  // when it was switched off, which may be before that was recorded
 }
 
 // A service's board compares each capability with each of a team's ticks, so there can't be many.

@@ -137,10 +137,10 @@ pub fn silent_teams_can_tick(before: State, after: State) -> Bool {
 pub fn shutdowns_are_fair(before: State, after: State, tx: Tx) -> Bool {
   after.services.all_changes(before.services, (id, old_row, new_row) => {
     service = new_row else return true
-    if service.shut_down_at is none or old_row?.shut_down_at is not none { return true }
+    at = service.shut_down_at else return true
+    if old_row?.shut_down_at is not none { return true }
     teams = after.registrations.all().under(id).values()
-    service.shut_down_at == tx.now
-      and teams.all(team => may_cut_off(after, id, service.notice_days, team, tx.now))
+    at <= tx.now and teams.all(team => may_cut_off(after, id, service.notice_days, team, at))
   })
 }
 
@@ -158,13 +158,14 @@ pub fn may_cut_off(
 }
 
 // This too is written without clocks.stet and notice.stet.
-pub fn shutdowns_wait_for_answers(before: State, after: State, tx: Tx) -> Bool {
+pub fn shutdowns_wait_for_answers(before: State, after: State) -> Bool {
   after.services.all_changes(before.services, (id, old_row, new_row) => {
     service = new_row else return true
-    if service.shut_down_at is none or old_row?.shut_down_at is not none { return true }
+    at = service.shut_down_at else return true
+    if old_row?.shut_down_at is not none { return true }
     after.questions.all().under(id).to_list().all(((key, question)) => {
       registration = after.registrations.get(key)
-      question.asked_at + 24h * service.notice_days <= tx.now
+      question.asked_at + 24h * service.notice_days <= at
         or registration?.moved_at is not none
         or (registration is none and question.said_no_at is not none)
     })
@@ -179,6 +180,19 @@ pub fn announcements_give_notice(before: State, after: State, tx: Tx) -> Bool {
       at = service.shut_down_at else return true
       service.announced_at + 24h * service.notice_days <= at
     })
+}
+
+// The rules above read today's rows. Each change to those is in the history, so this makes them the
+// rows of the shutdown's time too. Otherwise a team that moved on Sunday would count on Saturday.
+pub fn shutdowns_come_last(before: State, after: State, tx: Tx) -> Bool {
+  after.services.all_changes(before.services, (id, old_row, new_row) => {
+    at = new_row?.shut_down_at else return true
+    if old_row?.shut_down_at is not none or at == tx.now { return true }
+    before.history.all().under(id).values().all(event => event.at <= at)
+      and after.registrations.all_changes(before.registrations, (key, _, _) => key.0 != id)
+      and after.questions.all_changes(before.questions, (key, _, _) => key.0 != id)
+      and after.capabilities.all_changes(before.capabilities, (key, _, _) => key.0 != id)
+  })
 }
 
 pub fn shutdowns_are_final(before: State, after: State) -> Bool {

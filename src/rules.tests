@@ -389,11 +389,58 @@ test "a service runs for the promised days after it's announced" {
   expect broken_rule("olga", db => db.services.put(each("mailer", "other"), backdated)) == rule
 }
 
+// Returns the rule that stops Olga from recording, on the 20th day, a shutdown at that time.
+fn broken_by_dating(before: State, at: Moment) -> Text {
+  broken_rule(
+    "olga",
+    now: start + 480h,
+    before: before,
+    recorded_in: "mailer",
+    db => shut_down(edit db, at),
+  )
+}
+
+test "a shutdown is judged at its own time, which is never in the future" {
+  var held = questioned(), unused = sample()
+  held.questions.put(("mailer", "search"), Question { asked_at: start + 48h })
+  unused.registrations.remove(("mailer", "billing"))
+  for (db, earliest, rule) in [
+    (sample(), start + 240h, "no team is cut off before its notice is over"),
+    (held, start + 288h, "no asked team is cut off before its answer date"),
+    (unused, start + 240h, "a service runs for the promised days after it's announced"),
+  ] {
+    expect broken_by_dating(db, earliest - 1ms) == rule
+    expect broken_by_dating(db, earliest) == ""
+    expect broken_by_dating(db, start + 480h + 1ms)
+      == "no team is cut off before its notice is over"
+  }
+}
+
+test "a shutdown isn't dated before another change" {
+  (rule, at) = ("a shutdown isn't dated before another change", start + 300h)
+  var changed = questioned()
+  changed.history.put(("mailer", "1"), Event { at, actor_id: "olga", deed: "listed Send" })
+  expect broken_by_dating(changed, at) == "" and broken_by_dating(changed, at - 1ms) == rule
+
+  // Olga is in every team, and makes the other change along with the shutdown.
+  for team_id in ["billing", "search"] { set_members(edit changed, team_id, ["olga"]) }
+  (now, other_change) = (start + 480h, each(0..3))
+  expect broken_rule("olga", now: now, before: changed, recorded_in: "mailer", db => {
+    shut_down(edit db, at)
+    match other_change {
+      0 => db.registrations.remove(("mailer", "billing"))
+      1 => db.questions.put(("mailer", "search"), Question { asked_at: start, said_no_at: now })
+      else => db.capabilities.put(("mailer", "more"), Capability { name: "More" })
+    }
+  }) == rule
+}
+
 test "a shutdown is final" {
   rule = "a shutdown is final"
   var closed = sample()
   shut_down(edit closed, start + 240h)
   expect broken_rule("olga", before: closed, db => db.services.put("mailer", mailer())) == rule
+  expect broken_by_dating(closed, start + 300h) == rule
   expect broken_rule(
     "olga",
     before: closed,

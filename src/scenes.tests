@@ -161,11 +161,18 @@ pub fn Retiring.say_no(self, person: Lead) {
 }
 
 // The call that the owner's page would make, if it showed these teams as being cut off.
-pub fn Retiring.shutting_down(self, cut_off: [Lead] = [], silent: [Lead] = []) -> ExportCall<()> {
-  Server.shutdown.shut_down(@id, Seen.of(shutdown.CutOff {
+pub fn Retiring.shutting_down(
+  self,
+  cut_off: [Lead] = [],
+  silent: [Lead] = [],
+  at: Moment? = none,
+) -> ExportCall<()> {
+  named = shutdown.CutOff {
     remaining: cut_off.map(it => it.team_id),
     silent: silent.map(it => it.team_id),
-  }))
+  }
+
+  Server.shutdown.shut_down(@id, Seen.of(named), at)
 }
 
 pub fn Retiring.deleting(self) -> ExportCall<()> {

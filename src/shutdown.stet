@@ -3,6 +3,7 @@ import calls { Seen }
 import server/backend { Tx, User }
 import ../share/notice { days_left, in_days, in_utc }
 import ./access
+import ./account
 import ./board { Board }
 import ./clocks
 import ./history
@@ -15,7 +16,23 @@ pub data CutOff { remaining: List<Text>, silent: List<Text> }
 
 // `named` has the teams that the owner was told would be cut off. So a team that has registered
 // since can't be cut off unseen, or as if it had never answered, even if its notice has run out.
-export mutation shut_down(user: User, edit db: State, edit tx: Tx, id: Text, named: Seen<CutOff>) {
+export mutation shut_down(
+  user: User,
+  edit db: State,
+  edit tx: Tx,
+  id: Text,
+  named: Seen<CutOff>,
+  switched_off_at: Moment?,
+) {
+  claim if succeeds {
+    db.services.row(id)?.shut_down_at is some(at)
+      and if switched_off_at is some(given) {
+        given <= at and at.round_down(1m) <= given
+      } else {
+        at == tx.now
+      }
+  }
+
   claim if succeeds {
     every team_id: Text {
       named.value.remaining.has(team_id)
@@ -36,6 +53,12 @@ export mutation shut_down(user: User, edit db: State, edit tx: Tx, id: Text, nam
   }
 
   proof none_is_owed_notice(db, id, service, tx.now, shown)
+  at = if switched_off_at is some(given) {
+    checked_time(db, id, service, shown, given)
+  } else {
+    tx.now
+  }
+
   named.check_unchanged(
     CutOff {
       remaining: shown.teams.filter(team => team.standing is :expired(_)).map(team => team.id),
@@ -47,8 +70,10 @@ export mutation shut_down(user: User, edit db: State, edit tx: Tx, id: Text, nam
     team.standing is :moved(_) or named.value.remaining.has(team.id)
   }
 
-  db.services.put(id, Service { ..service, shut_down_at: tx.now })
-  history.record(edit db, edit tx, id, "shut down {service.name}")
+  db.services.put(id, Service { ..service, shut_down_at: at })
+  var deed: Text = "shut down {service.name}"
+  if switched_off_at is not none { deed += ", which was switched off on {in_utc(at)}" }
+  history.record(edit db, edit tx, id, deed)
 }
 
 // Once the way is clear, the teams whose notice has ended are all those that remain.
@@ -95,4 +120,40 @@ fn holds(shown: Board) -> List<Text> {
   (silent + registered)
     .sorted_by(((_, end)) => -end.micros())
     .map(((name, end)) => Text("{name} was asked, and holds it until {in_utc(end)}."))
+}
+
+// ## A time that the owner gives
+
+// Returns the first instant of the given minute at which the service could have been shut down.
+// Deadlines have seconds that nobody is shown, so a deadline's own minute mustn't be refused.
+fn checked_time(db: State, id: Str, service: Service, shown: Board, given: Moment) -> Moment {
+  if given > shown.now { fail wrong_time("That time is in the future.") }
+
+  // The rows say what teams have been owed since the last change, but not what they were before it.
+  last = db.history.all().under(id).values().max_by(event => event.at)
+  since = max(given, last?.at else given)
+  at = if clocks.outlook(db, id, service, since) is :not_before(date) { date } else { since }
+  if at.round_down(1m) <= given and at <= shown.now { return at }
+  reason: Text = if last is some(event) and event.at == at {
+    "Nothing changes after a shutdown, and on {in_utc(at)} {account.name_of(db, event.actor_id)} {event.deed}."
+  } else {
+    owed_until(shown, at)
+  }
+
+  fail wrong_time("That time is too early. {reason}")
+}
+
+fn wrong_time(reason: Str) -> calls.CallError { calls.invalid(reason, field: "switched_off_at") }
+
+fn owed_until(shown: Board, end: Moment) -> Text {
+  if shown.teams.first_where(team => team.standing == :expired(end)) is some(team) {
+    return "{team.name} had notice until {in_utc(end)}."
+  }
+
+  holding = shown.questions.filter(it => it.answer is :silent | :registered(_))
+  if holding.first_where(it => it.answer_date == end) is some(asked) {
+    return "{asked.name} was asked, and held it until {in_utc(end)}."
+  }
+
+  "The notice from its announcement ran until {in_utc(end)}."
 }

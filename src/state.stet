@@ -165,7 +165,7 @@ pub State is saved_state.Stored {
 
     kept_holds = tx.keeps_rule(
       "no asked team is cut off before its answer date",
-      rules.shutdowns_wait_for_answers(before, after, tx),
+      rules.shutdowns_wait_for_answers(before, after),
     )
     proved require kept_holds
 
@@ -174,6 +174,12 @@ pub State is saved_state.Stored {
       rules.announcements_give_notice(before, after, tx),
     )
     proved require kept_running
+
+    kept_order = tx.keeps_rule(
+      "a shutdown isn't dated before another change",
+      rules.shutdowns_come_last(before, after, tx),
+    )
+    proved require kept_order
 
     kept_final = tx.keeps_rule("a shutdown is final", rules.shutdowns_are_final(before, after))
     proved require kept_final

@@ -36,7 +36,7 @@ view ShutdownDialog(board: Board, out_of_reach: [Text], on.close) {
   })
 
   <FormDialog title="Shut down {board.service.details.name}?" on.close={on.close()}>
-    <form on.submit={await Server.shutdown.shut_down(board.service.id, @decision.seen)}>
+    <form on.submit={await Server.shutdown.shut_down(board.service.id, @decision.seen, none)}>
       if not @protected.is_empty() or not @answering.is_empty() {
         <p class="alert warning">"Not yet. These teams are still owed notice."</p>
         <TeamList
