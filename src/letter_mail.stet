@@ -93,11 +93,12 @@ fn word_question(
   owner = db.teams.get(service.owner_team_id) else panic("a service has an owner")
   end = notice.answer_date(question.asked_at, service.notice_days)
   asking = "{owner.name} is retiring {service.name}, and has asked whether you use it."
-  if service.shut_down_at is not none {
-    Wording {
-      subject: "{service.name} has been shut down",
-      body: "{team.name} never answered whether it uses it. Its time ran out on {in_utc(end)}.",
-    }
+  if service.shut_down_at is some(at) {
+    word_shutdown(
+      service,
+      at,
+      "{team.name} never answered whether it uses it. Its time to answer ran out on {in_utc(end)}.",
+    )
   } else if now < end {
     Wording {
       subject: "{team.name} has {in_days(days_left(end, now))} to say whether it uses {service.name}",
@@ -108,6 +109,13 @@ fn word_question(
       subject: "{team.name} hasn't said whether it uses {service.name}",
       body: "{asking} Your answer was due by {in_utc(end)}, so the service could be shut down without it.",
     }
+  }
+}
+
+fn word_shutdown(service: Service, at: Moment, of_team: Str) -> Wording {
+  Wording {
+    subject: "{service.name} has been shut down",
+    body: "It was switched off on {in_utc(at)}. {of_team}",
   }
 }
 
@@ -160,10 +168,8 @@ fn word_clock(
       subject: "{team.name} has {in_days(days_left(end, now))} to move off {service.name}",
       body: "Everything that you use has a replacement. Please move by {in_utc(end)}.{hold}",
     }
-    :expired(end) if service.shut_down_at is not none => Wording {
-      subject: "{service.name} has been shut down",
-      body: "Notice for {team.name} ran out on {in_utc(end)}.",
-    }
+    :expired(end) if service.shut_down_at is some(at) =>
+      word_shutdown(service, at, "Notice for {team.name} ran out on {in_utc(end)}.")
     :expired(end) => Wording {
       subject: "{team.name} has no notice left for {service.name}",
       body: if held_until is none {

@@ -147,7 +147,7 @@ test "a team that registers late gets only the reminders that are still ahead" w
 // ## Changes that move no deadline
 
 // Returns the whole text of each mail that they've been sent.
-fn letters_to(name: Str, since: Checkpoint) -> List<Text> {
+pub fn letters_to(name: Str, since: Checkpoint) -> List<Text> {
   wait(20s)
   since.outgoing_calls("MAIL {name}@example.com").map(mail => Text(last_as_reply([mail]).body))
 }

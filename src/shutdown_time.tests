@@ -1,7 +1,8 @@
 // A shutdown that's recorded after the service was switched off.
 import tasks
 import time
-import server/scenarios { checkpoint, day, wait }
+import server/scenarios { checkpoint, day, kill, set_peer, start, wait }
+import ./letters { letters_to }
 import ./main { play }
 import ./scenes { Lead, Retiring, lead, refusal, teammate, with_postbox }
 import ./history
@@ -144,5 +145,39 @@ test "when two owners give different times at once, just one of them is kept" wi
       expect statuses.sorted() == [200, 400]
       expect mailer.board().service.shut_down_at == times[statuses.find(200) else never]
     })
+  })
+}
+
+// ## The letters
+
+test "remaining and silent teams are told the shutdown's time, even by a letter that's delayed"
+    with scenarios {
+  is_delayed = each(false, true)
+  play(() => {
+    ((mailer, billing), growth) = (billed(), lead("cy", "Growth"))
+    _ = teammate(billing, "bo")
+    wait(day)
+    mailer.ask([growth])
+    wait(day * 13)
+    (olga, saturday, since) = (copy mailer.owner.client, march(13, "22:00"), checkpoint())
+    expect refusal(olga, mailer.shutting_down([billing], at: saturday)).contains("have changed")
+    if is_delayed { set_peer("smtp", :down) }
+    olga.send(mailer.shutting_down([billing], silent: [growth], at: saturday))
+    if is_delayed {
+      kill()
+      wait(day)
+      set_peer("smtp", :ok)
+      start([])
+    }
+
+    for (name, ran_out) in [
+      ("ann", "Notice for Billing ran out on 2027-03-11"),
+      ("bo", "Notice for Billing ran out on 2027-03-11"),
+      ("cy", "Its time to answer ran out on 2027-03-12"),
+    ] {
+      expect letters_to(name, since) is [letter]
+        and letter.contains("It was switched off on 2027-03-13 at 22:00 UTC.")
+        and letter.contains(ran_out)
+    }
   })
 }
