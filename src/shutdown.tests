@@ -85,7 +85,8 @@ test "an owner sees who is owed notice, and later who will be cut off" with scen
     tab.click("Shut down")
     expect tab.texts(css("dialog strong")) == ["Billing", "Search", "Growth"]
     tab.click("Shut down for good")
-    expect tab.texts(css("#earliest > *")) == ["Shut down", "Mar 22, 2027", "This record is closed"]
+    expect tab.texts(css("#earliest > *"))
+      == ["Shut down", "Mar 22, 2027", "At 9:00 AM", "This record is closed"]
     tab.click("History")
     expect tab.texts(css(".deed"))[0] == "olga shut down Mailer"
     expect not tab.is_visible("Manage the service")

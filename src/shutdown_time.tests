@@ -1,10 +1,11 @@
 // A shutdown that's recorded after the service was switched off.
 import tasks
+import test_tabs { css, open_blank_tab }
 import time
 import server/scenarios { checkpoint, day, kill, set_peer, start, wait }
 import ./letters { letters_to }
 import ./main { play }
-import ./scenes { Lead, Retiring, lead, refusal, teammate, with_postbox }
+import ./scenes { Lead, Retiring, lead, refusal, small_service, teammate, with_postbox }
 import ./history
 
 // A time in March 2027, in UTC.
@@ -179,5 +180,115 @@ test "remaining and silent teams are told the shutdown's time, even by a letter 
         and letter.contains("It was switched off on 2027-03-13 at 22:00 UTC.")
         and letter.contains(ran_out)
     }
+  })
+}
+
+// ## Through the page
+
+const time_field = "When it was switched off (optional)"
+
+test "the screen, the timeline and the overview give the owner's time, and the history gives both"
+    with scenarios, test_tabs {
+  play(() => {
+    mailer = billed().0
+    cache = small_service(mailer.owner, "Cache")
+    wait(day * 13)
+    mailer.owner.client.send(cache.shutting_down())
+    wait(day)
+    tab = mailer.open_as(mailer.owner)
+    tab.click("Shut down")
+    tab.type(time_field, "2027-03-13T22:00")
+    expect tab.texts(css("dialog strong")) == ["Billing"]
+    tab.click("Shut down for good")
+    expect tab.texts(css("#earliest dd"))[..2] == ["Mar 13, 2027", "At 10:00 PM"]
+    expect tab.is_visible("Mar 1, 2027 to Mar 13, 2027")
+    expect tab.attribute(css("#clocks .today"), "x1") == "100%"
+
+    tab.click("History")
+    expect tab.texts(css("#history .deed, #history small"))[..2] == [
+      "olga shut down Mailer, which was switched off on 2027-03-13 at 22:00 UTC",
+      "Mar 15, 2027, 9:00 AM",
+    ]
+    tab.visit("/")
+    tab.click(css("th button", text: "Earliest shutdown"))
+    expect tab.texts(css(".earliest")) == ["Done Mar 13, 2027", "Done Mar 14, 2027"]
+  })
+}
+
+test "with no time given, a shutdown is dated when it's recorded" with scenarios, test_tabs {
+  play(() => {
+    mailer = billed().0
+    wait(day * 14)
+    (tab, since) = (mailer.open_as(mailer.owner), checkpoint())
+    tab.click("Shut down")
+    expect tab.is_focused("Cancel")
+    wait(5m)
+    tab.click("Shut down for good")
+    expect tab.texts(css("#earliest dd"))[..2] == ["Mar 15, 2027", "At 9:05 AM"]
+    expect letters_to("ann", since) is [letter] and letter.contains("on 2027-03-15 at 09:05 UTC")
+    expect mailer.history()[0] == "shut down Mailer"
+  })
+}
+
+test "a time that's refused stays in the dialog, to be corrected" with scenarios, test_tabs {
+  (typed, told) = each(
+    ("2027-03-15T10:00", "That time is in the future."),
+    (
+      "2027-03-10T22:00",
+      "That time is too early. Billing had notice until 2027-03-11 at 09:00 UTC.",
+    ),
+  )
+  play(() => {
+    mailer = billed().0
+    wait(day * 14)
+    (tab, history, since) = (mailer.open_as(mailer.owner), mailer.history(), checkpoint())
+    tab.click("Shut down")
+    tab.type(time_field, typed)
+    tab.click("Shut down for good")
+    expect tab.texts(css("dialog .field-error")) == [told] and tab.value(time_field) == typed
+    expect mailer.board().service.shut_down_at is none and mailer.history() == history
+    expect letters_to("ann", since).is_empty()
+
+    tab.type(time_field, "2027-03-15T08:00")
+    tab.click("Shut down for good")
+    expect tab.texts(css("#earliest dd"))[..2] == ["Mar 15, 2027", "At 8:00 AM"]
+  })
+}
+
+test "the time stays in the dialog when a team registers as it's being sent"
+    with scenarios, test_tabs {
+  play(() => {
+    (mailer, growth) = (billed().0, lead("cy", "Growth"))
+    wait(day * 14)
+    tab = mailer.open_as(mailer.owner)
+    tab.click("Shut down")
+    tab.type(time_field, "2027-03-13T22:00")
+    tab.set_network(:late_request(2s))
+    tab.click("Shut down for good")
+    mailer.register(growth, [each("Send", "Bounces")])
+    wait(10s)
+    expect mailer.board().service.shut_down_at is none
+    expect tab.texts(css("dialog strong")).has("Growth")
+    expect tab.value(time_field) == "2027-03-13T22:00"
+  })
+}
+
+// In the second case, Berlin's clocks go forward between the shutdown and its recording.
+test "an owner types and reads the time in their own zone" with scenarios, test_tabs {
+  date = each(13, 27)
+  play(() => {
+    mailer = billed().0
+    wait(day * (date + 1))
+    since = checkpoint()
+    mailer.owner.client.open_tab("/", browser: "berlin").close()
+    tab = open_blank_tab(browser: "berlin")
+    tab.set_time_zone("Europe/Berlin")
+    tab.visit("/services/{mailer.id}")
+    tab.click("Shut down")
+    tab.type(time_field, "2027-03-{date}T23:00")
+    tab.click("Shut down for good")
+    expect tab.texts(css("#earliest dd"))[..2] == ["Mar {date}, 2027", "At 11:00 PM"]
+    expect letters_to("ann", since) is [letter] and letter.contains("2027-03-{date} at 22:00 UTC")
+    expect mailer.history()[0].ends_with("2027-03-{date} at 22:00 UTC")
   })
 }

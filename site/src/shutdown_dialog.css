@@ -1,2 +1,2 @@
 /* The dialog opens at its buttons, so a long list would push its warning out of sight. */
-.named { max-height: 50vh; overflow-y: auto }
+.named { max-height: clamp(6rem, 100vh - 30rem, 50vh); overflow-y: auto }

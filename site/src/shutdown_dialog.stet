@@ -4,7 +4,7 @@ import icons { Icon }
 import ../../src/board { Board, TeamClock }
 import ../../src/questions { Question }
 import ../../src/shutdown { CutOff }
-import ./forms { FormDialog }
+import ./forms { Field, FormDialog }
 import ./standing { AnswerBadge, Hold, OutOfReach, StandingBadge }
 import ./words
 
@@ -36,7 +36,7 @@ view ShutdownDialog(board: Board, out_of_reach: [Text], on.close) {
   })
 
   <FormDialog title="Shut down {board.service.details.name}?" on.close={on.close()}>
-    <form on.submit={await Server.shutdown.shut_down(board.service.id, @decision.seen, none)}>
+    <form on.submit={await Server.shutdown.shut_down(board.service.id, @decision.seen, form)}>
       if not @protected.is_empty() or not @answering.is_empty() {
         <p class="alert warning">"Not yet. These teams are still owed notice."</p>
         <TeamList
@@ -65,8 +65,16 @@ view ShutdownDialog(board: Board, out_of_reach: [Text], on.close) {
       } else {
         <p>"Every team has moved. A shutdown can't be undone."</p>
       }
+      <Field
+        label="When it was switched off (optional)"
+        hint="Use your own time zone, or leave this blank if it was just now. It can't be changed afterwards."
+        name="switched_off_at"
+        type="datetime-local"
+        disabled={board.outlook is not :any_time}
+      />
       <footer>
-        <button type="button" on.click={on.close()}>"Cancel"</button>
+        // If the field began with the focus, a stray Enter would shut the service down.
+        <button type="button" autofocus on.click={on.close()}>"Cancel"</button>
         <button class="danger" disabled={board.outlook is not :any_time}>
           "Shut down for good"
         </button>

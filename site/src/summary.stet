@@ -1,4 +1,5 @@
 // The figures at the top of a service's screen.
+import locale
 import ../../share/notice { Outlook }
 import ../../src/board { Board }
 import ./words
@@ -15,6 +16,7 @@ pub view Summary(board: Board) {
       if board.service.shut_down_at is some(at) {
         <dt>"Shut down"</dt>
         <dd>{words.date(at)}</dd>
+        <dd>"At {locale.moment_time(at)}"</dd>
         <dd>"This record is closed"</dd>
       } else {
         <dt>"Earliest shutdown"</dt>
