@@ -15,6 +15,7 @@ type Team = billing | growth | search
 type Part = send | templates | bounces
 type Correction = name | spacing | link
 type Detail = name | description
+type NightsAgo = Int where 0 <= it <= 2  // 0 is tonight, which is still to come.
 
 type Action =
   | register(Team, Part, Part)
@@ -30,6 +31,7 @@ type Action =
   | reword(Part, Detail)
   | lengthen
   | shut_down
+  | shut_down_at(NightsAgo)
 
 type Step = act(Action) | next_day | restart
 
@@ -56,12 +58,14 @@ data Model {
   words: Map<Team, Word> = Map(),
   asked: Map<Team, Arrival> = Map(),
   answered: Set<Team> = Set(),  // the asked teams that have ever registered or said no
+  clear_nights: Int = 0,  // since the last change, the nights when it could have been shut down
   is_shut_down: Bool = false,
 }
 
 // Returns whether the action is allowed.
 fn Model.act(edit self, action: Action) -> Bool {
   if @is_shut_down { return false }
+  before = copy self
   match action {
     :register(team, a, b) if not @words.has(team) => {
       @words[team] = Word { uses: ticks(a, b) }
@@ -88,10 +92,21 @@ fn Model.act(edit self, action: Action) -> Bool {
     :reword(_, _) => @turns += 1
     :lengthen => @days += 1
     :shut_down if @earliest_shutdown() == @today => @is_shut_down = true
+    :shut_down_at(nights) if 1 <= nights <= @clear_nights => {
+      @is_shut_down = true
+      @today -= nights
+    }
     else => return false
   }
 
+  if self != before { @clear_nights = 0 }
   true
+}
+
+fn Model.pass_night(edit self) {
+  if @is_shut_down { return }
+  if @earliest_shutdown() == @today { @clear_nights += 1 }
+  @today += 1
 }
 
 fn Model.arrive(edit self, part: Part) {
@@ -227,7 +242,7 @@ fn Company.act(self, action: Action, model: Model) -> Int {
       longer = services.Details { ..was, notice_days: was.notice_days + 1 }
       olga.post_call(Server.services.update(id, Edit.of(was, longer)))
     }
-    :shut_down => {
+    :shut_down | :shut_down_at(_) => {
       // The dialog lists each kind in the order that their time ran out.
       cut_off = Team.all
         .filter(team => model.remains(team))
@@ -235,7 +250,14 @@ fn Company.act(self, action: Action, model: Model) -> Int {
         .map(team => @leads[Int(team)])
       silent =
         model.asked.keys().filter(team => model.is_silent(team)).map(team => @leads[Int(team)])
-      olga.post_call(@mailer.shutting_down(cut_off, silent: silent))
+      first_night = @mailer.board().service.announced_at + 13h
+      at: Moment? = if action is :shut_down_at(nights) {
+        first_night + day * (model.today - nights)
+      } else {
+        none
+      }
+
+      olga.post_call(@mailer.shutting_down(cut_off, silent: silent, at: at))
     }
   }
 
@@ -314,7 +336,7 @@ fn compare(steps: [Step]) {
       }
       :next_day => {
         wait(day, jumps: 2)
-        if not model.is_shut_down { model.today += 1 }
+        model.pass_night()
       }
       :restart => {
         kill()
@@ -414,5 +436,27 @@ test "the server follows the model through each answer, and cuts off a silent te
     :act(:shut_down),
     :act(:say_no(:growth)),
     :act(:ask(:search)),
+  ]))
+}
+
+test "the server follows the model through shutdowns that are recorded late" with scenarios {
+  play(() => compare([
+    :act(:ask(:growth)),
+    :next_day,
+    :next_day,
+    :act(:declare_moved(:search)),
+    :act(:shut_down_at(1)),
+    :next_day,
+    :act(:shut_down_at(0)),
+    :act(:shut_down_at(2)),
+    :act(:reword(:send, :name)),
+    :act(:shut_down_at(1)),
+    :next_day,
+    :restart,
+    :next_day,
+    :act(:ask(:growth)),
+    :act(:shut_down_at(2)),
+    :act(:shut_down_at(1)),
+    :next_day,
   ]))
 }
