@@ -115,10 +115,16 @@ export mutation remove(user: User, edit db: State, edit tx: Tx, seen: Seen<Capab
 
   if db.capabilities.count_under(service_id) == 1 { check_none_is_silent(db, user, service_id) }
   db.capabilities.remove((service_id, id))
+  prove db.capabilities.count_in(:under(service_id)) > 0
+    or every team_id: Text { not promises.is_silent(db, (service_id, team_id)) }
   history.record(edit db, edit tx, service_id, "removed {saved.name}")
 }
 
 fn check_none_is_silent(db: State, user: User, service_id: Str) {
+  claim if succeeds {
+    every team_id: Text { not promises.is_silent(db, (service_id, team_id)) }
+  }
+
   who: Text = match access.silent_teams(db, user, service_id) {
     [] => return
     [id] => "{access.team(db, user, id).name} has yet to answer, and needs"

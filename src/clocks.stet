@@ -2,7 +2,6 @@
 import ../share/notice { NoticeDays, Outlook, Standing }
 import ./promises
 import ./rows { Registration, Service }
-import ./rules
 import ./state { State }
 
 pub fn deadline(db: State, service_id: Str, days: NoticeDays, team: Registration) -> Moment? {
@@ -94,13 +93,8 @@ fn last_hold(db: State, service_id: Str, service: Service) -> Moment {
 
 pub fn outlook(db: State, service_id: Str, service: Service, now: Moment) -> Outlook {
   // The rules would hold if every shutdown were refused, so this claims exactly when one isn't.
-  claim (result is :any_time)
-    == (promises.is_announcement_over(service, now)
-      and promises.are_holds_over(db, service_id, service, now)
-      and every team in db.registrations.all().under(service_id).values() {
-        rules.may_cut_off(db, service_id, service.notice_days, team, now)
-      })
-
+  claim (result is :any_time) == promises.may_shut_down(db, service_id, service, now)
+  claim if result is :not_before(date) { promises.may_shut_down(db, service_id, service, date) }
   claim promises.is_outlook(db, service_id, service, now, result)
 
   days = service.notice_days
@@ -118,5 +112,20 @@ pub fn outlook(db: State, service_id: Str, service: Service, now: Moment) -> Out
     :no_date => :no_date
     :not_before(date) => :not_before(max(date, end))
     :any_time => :not_before(end)
+  }
+}
+
+// The first moment, from `since` on, at which nobody is owed notice. It's none while a team waits.
+pub fn clear_from(db: State, service_id: Str, service: Service, since: Moment) -> Moment? {
+  claim if result is some(at) {
+    since <= at and promises.may_shut_down(db, service_id, service, at)
+  }
+
+  claim if promises.may_shut_down(db, service_id, service, since) { result == since }
+
+  match outlook(db, service_id, service, since) {
+    :no_date => none
+    :not_before(date) => date
+    :any_time => since
   }
 }

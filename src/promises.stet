@@ -118,6 +118,19 @@ spec fn is_clear(db: State, service_id: Str, service: Service, at: Moment) -> Bo
     }
 }
 
+// This is `is_clear` over a walk of the teams, which is how the rules put it.
+pub spec fn may_shut_down(db: State, service_id: Str, service: Service, at: Moment) -> Bool {
+  is_announcement_over(service, at)
+    and are_holds_over(db, service_id, service, at)
+    and every team in db.registrations.all().under(service_id).values() {
+      rules.may_cut_off(db, service_id, service.notice_days, team, at)
+    }
+}
+
+pub spec fn is_unchanged_since(db: State, service_id: Str, at: Moment) -> Bool {
+  every event in db.history.all().under(service_id).values() { event.at <= at }
+}
+
 // The team is shown under its own name, with its own ticks and its own standing. Its buttons send
 // `registration` back, so that has to name the same team.
 pub spec fn is_clock(

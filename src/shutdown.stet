@@ -53,12 +53,7 @@ export mutation shut_down(
   }
 
   proof none_is_owed_notice(db, id, service, tx.now, shown)
-  at = if switched_off_at is some(given) {
-    checked_time(db, id, service, shown, given)
-  } else {
-    tx.now
-  }
-
+  at = shutdown_time(db, id, service, shown, switched_off_at)
   named.check_unchanged(
     CutOff {
       remaining: shown.teams.filter(team => team.standing is :expired(_)).map(team => team.id),
@@ -71,9 +66,12 @@ export mutation shut_down(
   }
 
   db.services.put(id, Service { ..service, shut_down_at: at })
-  var deed: Text = "shut down {service.name}"
-  if switched_off_at is not none { deed += ", which was switched off on {in_utc(at)}" }
-  history.record(edit db, edit tx, id, deed)
+  history.record(edit db, edit tx, id, deed(service.name, switched_off_at))
+}
+
+fn deed(service: Str, switched_off_at: Moment?) -> Text {
+  at = switched_off_at else return "shut down {service}"
+  "shut down {service}, which was switched off on {in_utc(at)}"
 }
 
 // Once the way is clear, the teams whose notice has ended are all those that remain.
@@ -126,13 +124,36 @@ fn holds(shown: Board) -> List<Text> {
 
 // Returns the first instant of the given minute at which the service could have been shut down.
 // Deadlines have seconds that nobody is shown, so a deadline's own minute mustn't be refused.
-fn checked_time(db: State, id: Str, service: Service, shown: Board, given: Moment) -> Moment {
+fn shutdown_time(
+  db: State,
+  id: Str,
+  service: Service,
+  shown: Board,
+  switched_off_at: Moment?,
+) -> Moment {
+  proved require promises.may_shut_down(db, id, service, shown.now)
+  claim if succeeds { promises.may_shut_down(db, id, service, result) }
+  claim if switched_off_at is none { succeeds and result == shown.now }
+  claim if succeeds and switched_off_at is some(given) {
+    result.round_down(1m) <= given <= result <= shown.now
+      and promises.is_unchanged_since(db, id, result)
+  }
+
+  // The rules would hold if every time were refused.
+  claim if switched_off_at is some(given)
+      and given <= shown.now
+      and promises.may_shut_down(db, id, service, given)
+      and promises.is_unchanged_since(db, id, given) {
+    succeeds and result == given
+  }
+
+  given = switched_off_at else return shown.now
   if given > shown.now { fail wrong_time("That time is in the future.") }
 
   // The rows say what teams have been owed since the last change, but not what they were before it.
   last = db.history.all().under(id).values().max_by(event => event.at)
   since = max(given, last?.at else given)
-  at = if clocks.outlook(db, id, service, since) is :not_before(date) { date } else { since }
+  at = clocks.clear_from(db, id, service, since) else panic("the caller found no team waiting")
   if at.round_down(1m) <= given and at <= shown.now { return at }
   reason: Text = if last is some(event) and event.at == at {
     "Nothing changes after a shutdown, and on {in_utc(at)} {account.name_of(db, event.actor_id)} {event.deed}."
