@@ -121,6 +121,8 @@ def check_revisions(client, service, ids):
     for now in [{"name": "Postbox", "guide": "https://".ljust(2000, "x")}, {"name": longest_name("Courier")}]:
         client.timed("capabilities/correct_replacement", service_id=service, id=ids[0], change={"was": was, "now": now})
         was = now
+    seen = client.call("board/one", id=service)["capabilities"][0]
+    client.timed("capabilities/withdraw_replacement", seen=seen)
 
 
 def check_questions(client, bystander):
@@ -142,6 +144,8 @@ def check_questions(client, bystander):
     assert sum(it["silent_count"] for it in bystander.timed("overview/mine")["services"]) == ASKED_TEAMS - 2
     refusal = client.timed("shutdown/shut_down", status=400, id=service, named=NOBODY)
     assert refusal["message"].endswith(f"{ASKED_TEAMS - 5:,} more teams are owed notice."), refusal
+    refusal = client.timed("capabilities/remove", status=400, seen=board["capabilities"][0])
+    assert refusal["message"].startswith(f"{ASKED_TEAMS - 2:,} teams have yet to answer"), refusal
     client.timed("teams/disband", status=400, id=teams[-1])
     seen = {"id": service, "details": longer, "capabilities": board["capabilities"], "asked": sorted(teams)}
     client.timed("services/delete", seen=seen)
