@@ -35,7 +35,7 @@
 - So no remaining team is cut off before it has had the promised days with each replacement that it needs, under the name that the replacement has at the shutdown.
 - No asked team is cut off before its answer date, unless it stands as moved or as having said no. Registering doesn't lift that hold, and the hold doesn't change the team's deadline.
 - No silent team is cut off unless the shutdown named it.
-- After a shutdown, nothing about the service changes. So its time is never before an earlier line of the service's history.
+- After a shutdown, nothing about the service changes. So the owner can't give a time before the last line of its history.
 - The history shows who recorded a shutdown, and when they really did.
 - A service's history is never rewritten, and has a line for each change to the service, its capabilities, its registrations or its questions and their answers, other than to the service's own description.
 

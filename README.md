@@ -2,7 +2,7 @@
 
 A tracker for retiring internal services, in which a team's notice begins only when there's a replacement for everything that it uses.
 
-A service's owner lists its capabilities, and records each replacement as it becomes ready. Other teams tick what they use, and later say that they've moved. The owner can also ask teams whether they use it, and each then has the promised days to answer. Everyone sees who is silent, each team's deadline on a timeline, the earliest shutdown date, the missing replacements that are holding clocks still, and a history of who did what. Teams are mailed when their deadline changes, or something that they ticked does, and are reminded until they answer. The app records a shutdown, and doesn't switch anything off itself. NOTES.md has the rules and the open questions.
+A service's owner lists its capabilities, and records each replacement as it becomes ready. Other teams tick what they use, and later say that they've moved. The owner can also ask teams whether they use it, and each then has the promised days to answer. Everyone sees who is silent, each team's deadline on a timeline, the earliest shutdown date, the missing replacements that are holding clocks still, and a history of who did what. Teams are mailed when their deadline changes, or something that they ticked does, and are reminded until they answer. The app records a shutdown, at the time that the owner says it happened, and doesn't switch anything off itself. NOTES.md has the rules and the open questions.
 
     stet run --watch    # serves it at http://127.0.0.1:8081, and prints the mail that it would send
     stet prove          # proves the rules
@@ -12,17 +12,19 @@ It needs no settings. Create an account with the code that's printed, start a te
 
 ## What's proved
 No mutation or job can break these, including one that's added later (src/rules.stet and src/references.stet). Each is also checked on every change.
+- A shutdown's time is never in the future. If it's earlier than the moment of recording, it's no earlier than any line that the history already had. The next three rules are judged at that time.
 - No service is shut down before the promised days have passed since its announcement.
 - A service is shut down only when every registered team has said that it has moved, or has had the promised days with each replacement that it needs, under the name that it has at the shutdown. Which names count as the same is only tested.
 - No asked team is cut off before the promised days have passed since it was asked, unless it stands as moved or as having said no.
 - Only the owning team's members can ask a team, and not their own. A question is never backdated or dated again, and goes only with its service. An asked team that unregisters has said no, and none that has answered is ever silent again.
+- No team is asked about a service that lists nothing, and the last capability isn't removed while a team is silent.
 - Only a team's members can change its ticks, say that it has moved or say no for it, though the owner can rename what it ticked. Only they can change who is in it, and nobody can leave it without a member who can sign in. Staff can still disable them all.
 - Nobody is put in a team unless they started it or asked to join, and a request works only once. Nobody can ask for someone else.
 - Only the owning team's members can change a service, its capabilities or their replacements.
 - No capability is added to a service that has 200.
 - Notice is never shortened, and neither an announcement nor a replacement is ever backdated.
 - A registration's team, service and ticked capabilities can't be removed, and nor can a team that owns a service or has been asked about one.
-- After a shutdown, the service, its capabilities, its registrations, its questions and its history never change.
+- Once a shutdown is recorded, its time, the service, its capabilities, its registrations, its questions and its history never change.
 - Each change to a service, a capability, a registration or a question adds a line to the history, unless it only edits the service's own description, or deletes the service. A line has its real author and time, is never edited, and goes only with its service. Its words are only tested, and so is that each team in one request gets its own line.
 - Whenever a team's deadline changes, the new one is saved as what that team was told, and nothing else changes that. The same goes for a silent team's answer date. The functions that save those today are proved to write a letter to each member. Queueing and sending those is only tested.
 
@@ -32,9 +34,10 @@ These are proved of the server's replies, whatever rows are saved. src/promises.
 - The earliest shutdown has no date while any team is waiting. Otherwise it's the latest of the remaining teams' deadlines, the answer dates of the asked teams that haven't moved or said no, and the promised days after the announcement, or any time once all have passed. The overview lists every service once, with its own name and that same date. The rest of the overview is only tested.
 - The holdups are exactly the missing replacements that remaining teams use. Each names just the teams that it holds, and those for which it's the last one missing.
 - A shutdown goes through only if its request names exactly the registered teams that haven't moved, and exactly the silent ones. That the page shows the owner those teams is only tested.
+- A shutdown is saved with a time in the minute that its request gives, or else with the moment of recording. Once the service is clear to go, the check of that time accepts any that isn't in the future, if nobody was owed notice then and the history has no later line. Reading the time in the owner's zone, and showing it on the screens, in the letters and in the history's line, is only tested.
 - A team's page gives an outsider the same reply or refusal whether or not someone else has asked to join that team (src/privacy.stet). The other routes are only tested for that.
 
-The mutations that edit a capability and correct its replacement are proved to write to each member of each remaining team that ticked it, when its name or description changes, or its replacement gets a new name or link. What those letters name is only tested.
+The mutations that edit a capability, and correct or withdraw its replacement, are proved to write to each member of each remaining team that ticked it, when its name or description changes, or its replacement gets a new name or link or is withdrawn. What those letters name is only tested.
 
 The proofs stop at the server's replies, and don't show that an allowed request is accepted. They take Stet's store, its sign-in and the server's clock on trust. The rules cover this build's changes, so of rows that another build saved, only the references are checked, when it starts.
 
@@ -42,19 +45,21 @@ The proofs stop at the server's replies, and don't show that an allowed request 
 - Everything on the page, including the preview of a deadline and the order of each list, and signing in.
 - That allowed requests go through and save what was asked for. src/model.tests plays generated actions on the server and on a plain model, and compares the refusals, clocks, answers, holds and holdups, and how many lines of history and letters each step adds.
 - The mail: who gets it, what it says, the reminders, letters that the relay delays or refuses, and that a newer letter keeps the news of the one it replaces. The relay is simulated.
-- That a request to ask skips the teams that are registered, and needs a listed capability.
+- That a request to ask skips the teams that are registered.
+- That the minute in which the last notice ran out is accepted as a shutdown's time.
 - That a held team is given both of its dates, and what a refusal says.
 - Which teams are marked as out of reach.
 - That names are unique, and that a team doesn't register with its own service.
 - That a visitor can read nothing, and that no route lets one user act for another. src/access.tests generates requests for every route.
 - That no route tells an outsider who has asked to join a team, or someone's email address. Those tests compare outsiders' replies with the secret and without it. The tracker's other rows are meant for everyone who is signed in.
 - Screens that are out of date, people acting at once, lost replies, crashes and restarts.
-- Size. test/large_company.py runs 20 services with 150 teams each through the built server. Then one account adds 12 more, in which 150 teams tick 200 capabilities each, someone else opens their screens, and the owner edits what they all ticked. Last, an owner asks 1,200 teams at once.
+- Size. test/large_company.py runs 20 services with 150 teams each through the built server. Then one account adds 12 more, in which 150 teams tick 200 capabilities each, someone else opens their screens, and the owner edits what they all ticked. Last, an owner asks 1,200 teams at once. It can't wait for notice to run out, so its shutdowns are all refused.
 
 That only staff can set someone else's name isn't proved, but is checked on every change.
 
 ## Limits
 - The app takes the owner's word for what a name or link stands for. A different product under the same name restarts no clock, and nor does renaming a capability.
+- It also takes their word for when a service was switched off, within the rules. That time can't be before the service's last change, even a harmless one (NOTES.md). An hour that repeats when the clocks go back is read as the first of the two.
 - This is a tool for colleagues, and by default anyone who can reach it may join.
 - A service lists up to 200 capabilities, and there's no other quota. One account can add teams, services and history until the server is slow or full, and no admin can remove them.
 - Someone can take another team's name first, or imitate it, as in another alphabet.
@@ -72,7 +77,7 @@ The page uses Stet's look, data table, dialogs, tabs, menus, icons and avatars, 
 - Toasts, since each change shows where it was made.
 - Tooltips and relative times, since exact dates are the point, and are written out.
 
-The timeline is drawn by hand, since there's no part for charts.
+The shutdown's time is typed in the browser's own date and time field. The timeline is drawn by hand, since there's no part for charts.
 
 ## Putting it online
 Stet's pages are experimental.
