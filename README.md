@@ -11,38 +11,58 @@ A service's owner lists its capabilities, and records each replacement as it bec
 It needs no settings. Create an account with the code that's printed, start a team, and press "Retire a service".
 
 ## What's proved
-No mutation or job can break these, including one that's added later (src/rules.stet and src/references.stet). Each is also checked on every change.
-- A shutdown's time is never in the future. If it's earlier than the moment of recording, it's no earlier than any line that the history already had. The next three rules are judged at that time.
-- No service is shut down before the promised days have passed since its announcement.
-- A service is shut down only when every registered team has said that it has moved, or has had the promised days with each replacement that it needs, under the name that it has at the shutdown. Which names count as the same is only tested.
-- No asked team is cut off before the promised days have passed since it was asked, unless it stands as moved or as having said no.
-- Only the owning team's members can ask a team, and not their own. A question is never backdated or dated again, and goes only with its service. An asked team that unregisters has said no, and none that has answered is ever silent again.
+The proofs are about what the server saves and replies. They don't cover the page, or show that an allowed request is accepted, or that any letter is sent. They take Stet's store, its sign-in and the server's clock on trust. In data that another build saved, the only check is that no row refers to one that's gone.
+
+### What's saved
+No request or job can break these, including one that's added later (src/rules.stet and src/references.stet). Each is also checked on every change.
+
+**Shutting down**
+- A shutdown's time is never in the future. If the owner gives an earlier time, it's never before a line that the history already had. The next three rules hold at the shutdown's time.
+- The promised days have passed since the service was announced.
+- Every registered team has said that it has moved, or has had the promised days with the replacement for each thing that it ticked.
+- Every asked team has had the promised days since it was asked, unless its latest word is that it has moved or doesn't use the service.
+- Once a shutdown is recorded, nothing about the service changes: its time, details, capabilities, registrations, questions or history.
+
+**Notice**
+- A service's notice is never shortened, and no announcement, replacement or question is backdated.
+- A replacement that gets a different name counts from that moment. Which names count as the same is only tested.
+- A question keeps its date, and goes only with its service. A team that has answered is never silent again, and an asked team that unregisters has said no.
 - No team is asked about a service that lists nothing, and the last capability isn't removed while a team is silent.
-- Only a team's members can change its ticks, say that it has moved or say no for it, though the owner can rename what it ticked. Only they can change who is in it, and nobody can leave it without a member who can sign in. Staff can still disable them all.
-- Nobody is put in a team unless they started it or asked to join, and a request works only once. Nobody can ask for someone else.
-- Only the owning team's members can change a service, its capabilities or their replacements.
+- Nothing can remove a registered team, its service or a capability that it ticked. Nor can a team be removed if it owns a service or has been asked about one.
 - No capability is added to a service that has 200.
-- Notice is never shortened, and neither an announcement nor a replacement is ever backdated.
-- A registration's team, service and ticked capabilities can't be removed, and nor can a team that owns a service or has been asked about one.
-- Once a shutdown is recorded, its time, the service, its capabilities, its registrations, its questions and its history never change.
-- Each change to a service, a capability, a registration or a question adds a line to the history, unless it only edits the service's own description, or deletes the service. A line has its real author and time, is never edited, and goes only with its service. Its words are only tested, and so is that each team in one request gets its own line.
-- Whenever a team's deadline changes, the new one is saved as what that team was told, and nothing else changes that. The same goes for a silent team's answer date. The functions that save those today are proved to write a letter to each member. Queueing and sending those is only tested.
 
-These are proved of the server's replies, whatever rows are saved. src/promises.stet spells out the first four, which are about the query behind a service's screen.
-- Every registered team is listed once. One that hasn't moved has no deadline exactly when something that it uses has no replacement. Otherwise its deadline is the promised days after the last of them arrived, and it has notice left until then.
+These hold for one announcement. While no team is registered, the owner can delete the service, with its questions and history, and announce it again with less notice.
+
+**Who may do what**
+- Only the owning team's members can change a service, its capabilities or their replacements, or ask teams about it. The owning team is never asked.
+- Only a team's members can change its ticks, say that it has moved, or say no for it. The owner can still rename what it ticked, or the service itself.
+- Only a team's members can change who is in it, and nobody can leave it without a member who can sign in. Staff can still disable them all.
+- Nobody is put in a team unless they started it or asked to join, and a request works only once. Nobody can ask for someone else.
+
+**The history**
+- Each change to a service, a capability, a registration or a question adds a line, unless it only edits the service's own description, or deletes the service.
+- A line is saved with its real author and time, is never edited, and goes only with its service. Its words are only tested. So are showing it, and giving each team its own line when several are asked at once.
+
+### What the server replies
+src/promises.stet spells out the first four, which are about a service's screen.
+- Every registered team is listed once. One that hasn't moved has no deadline exactly when something that it ticked has no replacement. Otherwise its deadline is the promised days after the last of them arrived, and it has notice left until then.
 - Every asked team is listed once, with when it was asked, its answer date and its answer.
-- The earliest shutdown has no date while any team is waiting. Otherwise it's the latest of the remaining teams' deadlines, the answer dates of the asked teams that haven't moved or said no, and the promised days after the announcement, or any time once all have passed. The overview lists every service once, with its own name and that same date. The rest of the overview is only tested.
+- The earliest shutdown has no date while any team is waiting. Otherwise it's when the announcement, every remaining team and every asked team have had their days, as above, or "any time" once they all have.
 - The holdups are exactly the missing replacements that remaining teams use. Each names just the teams that it holds, and those for which it's the last one missing.
-- A shutdown goes through only if its request names exactly the registered teams that haven't moved, and exactly the silent ones. That the page shows the owner those teams is only tested.
-- A shutdown is saved with a time in the minute that its request gives, or else with the moment of recording. Once the service is clear to go, the check of that time accepts any that isn't in the future, if nobody was owed notice then and the history has no later line. Reading the time in the owner's zone, and showing it on the screens, in the letters and in the history's line, is only tested.
-- A team's page gives an outsider the same reply or refusal whether or not someone else has asked to join that team (src/privacy.stet). The other routes are only tested for that.
+- The overview lists every service once, with its own name and the same earliest shutdown. The rest of the overview is only tested.
+- A shutdown goes through only if its request names exactly the registered teams that haven't moved, and exactly the silent ones.
+- A shutdown gets a time in the minute that its request gives, or else the moment of recording. Once the service is clear to go, a time isn't refused as too early if nobody was owed notice then and the history has no later line. Showing that time is only tested, on the screens, in the letters and in the history.
+- A team's page tells an outsider nothing about who else has asked to join it (src/privacy.stet). The other routes are only tested for that.
 
-The mutations that edit a capability, and correct or withdraw its replacement, are proved to write to each member of each remaining team that ticked it, when its name or description changes, or its replacement gets a new name or link or is withdrawn. What those letters name is only tested.
+### Mail
+The proofs show that a letter is started. That it's then queued and sent, and what it says, are only tested.
+- The app saves the deadline that it last told each team, and no change can leave that out of date. Today's code for updating it starts a letter to each member.
+- Each member of a remaining team also has a letter started when something that it ticked gets a new name or description, or its replacement gets a new name or link or is withdrawn. This is proved of today's code, and not of code that's added later.
 
-The proofs stop at the server's replies, and don't show that an allowed request is accepted. They take Stet's store, its sign-in and the server's clock on trust. The rules cover this build's changes, so of rows that another build saved, only the references are checked, when it starts.
+Which letters a silent team gets, and the answer date in them, are only tested.
 
 ## What's only tested
-- Everything on the page, including the preview of a deadline and the order of each list, and signing in.
+- Everything on the page, including signing in, the preview of a deadline, the order of each list, the teams that the shutdown dialog shows, and reading a time in the owner's zone.
 - That allowed requests go through and save what was asked for. src/model.tests plays generated actions on the server and on a plain model, and compares the refusals, clocks, answers, holds and holdups, and how many lines of history and letters each step adds.
 - The mail: who gets it, what it says, the reminders, letters that the relay delays or refuses, and that a newer letter keeps the news of the one it replaces. The relay is simulated.
 - That a request to ask skips the teams that are registered.
