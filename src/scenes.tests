@@ -63,6 +63,17 @@ pub fn with_postbox() -> Retiring {
   mailer
 }
 
+// Mailer also lists Templates, which Stencil has just replaced, and Queue.
+pub fn with_stencil() -> Retiring {
+  mailer = with_postbox()
+  for name in ["Templates", "Queue"] {
+    _ = mailer.owner.client.send(Server.capabilities.add(mailer.id, capabilities.Details { name }))
+  }
+
+  mailer.replace_with("Templates", Directions { name: "Stencil" })
+  mailer
+}
+
 // It gives three days of notice, and its one capability is Read.
 pub fn small_service(owner: Lead, name: Str) -> Retiring {
   id = owner.client.send(Server.services.announce(owner.team_id, services.Details {
