@@ -32,6 +32,11 @@ pub fn record(edit db: State, edit tx: Tx, service_id: Str, deed: Str) {
 
 // Telling the teams reads every clock, so this does that just once.
 pub fn record_each(edit db: State, edit tx: Tx, service_id: Str, deeds: [Text]) {
+  claim identical(db, State { ..old db, history: db.history, told: db.told, chased: db.chased })
+  claim every key: (Text, Text) {
+    if deeds.is_empty() or key.0 != service_id { db.history.row(key) == (old db).history.row(key) }
+  }
+
   for done, deed in deeds {
     invariant db.history.count_in(:under(service_id))
       == (old db).history.count_in(:under(service_id)) + done

@@ -88,6 +88,8 @@ export mutation ask(
   var deeds = List<Text>()
   for id in team_ids {
     invariant not deeds.is_empty() or identical(db.questions, (old db).questions)
+    invariant db.questions.count_in(:under(service_id))
+      == (old db).questions.count_in(:under(service_id)) + deeds.size
     invariant every key: (Text, Text) {
       if key.0 != service_id { db.questions.row(key) == (old db).questions.row(key) }
     }

@@ -251,6 +251,32 @@ fn is_recorded(before: State, after: State, service_id: Str) -> Bool {
     or not after.services.has(service_id)
 }
 
+// No shutdown can be dated before a line, so a save that changes nothing mustn't add one.
+pub fn only_changes_are_recorded(before: State, after: State) -> Bool {
+  after.history.all_changes(
+    before.history,
+    ((id, _), _, event) => event is none or not is_as_it_was(before, after, id),
+  )
+}
+
+// The count settles it at once when many teams are asked, each with a line.
+fn is_as_it_was(before: State, after: State, id: Str) -> Bool {
+  after.services.get(id) == before.services.get(id)
+    and after.questions.count_under(id) == before.questions.count_under(id)
+    and after.capabilities.all_changes(before.capabilities, (key, _, _) => key.0 != id)
+    and after.questions.all_changes(before.questions, (key, _, _) => key.0 != id)
+    and after.registrations.all_changes(before.registrations, (key, old_row, new_row) => {
+      key.0 != id or (old_row is some(was) and new_row is some(now) and says_the_same(was, now))
+    })
+}
+
+// The order of a team's ticks means nothing.
+fn says_the_same(was: Registration, now: Registration) -> Bool {
+  was.moved_at == now.moved_at
+    and was.uses.all(id => now.uses.has(id))
+    and now.uses.all(id => was.uses.has(id))
+}
+
 // Whatever can move a team's deadline leaves that team told of the one that it now has. Its
 // reminders hang on that row, so nothing else may remove it or change its deadline.
 pub fn teams_are_told(before: State, after: State) -> Bool {

@@ -459,7 +459,11 @@ test "a shutdown is final" {
 test "history is never rewritten" {
   (rule, event) =
     ("history is never rewritten", Event { at: start, actor_id: "olga", deed: "listed Send" })
-  expect broken_rule("olga", db => db.history.put(("mailer", "1"), event)) == ""
+  expect broken_rule("olga", db => {
+    db.capabilities.put(("mailer", "more"), Capability { name: "More" })
+    db.history.put(("mailer", "1"), event)
+  }) == ""
+
   expect broken_rule("ann", db => db.history.put(("mailer", "1"), event)) == rule
   expect broken_rule("olga", now: start + 1s, db => db.history.put(("mailer", "1"), event)) == rule
 
@@ -487,6 +491,28 @@ test "each change is in the history, unless it's only to a service's description
 
   explained = Capability { ..replaced_at(start), description: "It sends one mail." }
   expect broken_rule("olga", db => db.capabilities.put(send, explained)) == rule
+}
+
+test "only a change is in the history, and the order of ticks isn't one" {
+  rule = "only a change is in the history"
+  expect broken_rule("olga", recorded_in: "mailer", db => db.services.put("mailer", mailer()))
+    == rule
+
+  var both = sample()
+  both.capabilities.put(("mailer", "more"), replaced_at(start))
+  both.registrations.put(("mailer", "billing"), Registration {
+    ..using("send"),
+    uses: ["send", "more"],
+  })
+
+  (uses, expected): (List<Text>, Str) =
+    each((["send", "more"], rule), (["more", "send"], rule), (["more"], ""))
+  expect broken_rule(
+    "ann",
+    before: both,
+    recorded_in: "mailer",
+    db => db.registrations.put(("mailer", "billing"), Registration { ..using("send"), uses }),
+  ) == expected
 }
 
 // Adds a line to Mailer's history, and tells nobody.

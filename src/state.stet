@@ -192,6 +192,12 @@ pub State is saved_state.Stored {
       tx.keeps_rule("each change is in the history", rules.changes_are_recorded(before, after))
     proved require kept_record
 
+    kept_quiet = tx.keeps_rule(
+      "only a change is in the history",
+      rules.only_changes_are_recorded(before, after),
+    )
+    proved require kept_quiet
+
     kept_told =
       tx.keeps_rule("a team is told when its deadline changes", rules.teams_are_told(before, after))
     proved require kept_told
