@@ -37,7 +37,7 @@
 - No silent team is cut off unless the shutdown named it.
 - After a shutdown, nothing about the service changes. So the owner can't give a time before the last line of its history.
 - The history shows who recorded a shutdown, and when they really did.
-- A service's history is never rewritten, and has a line for each change to the service, its capabilities, its registrations or its questions and their answers, other than to the service's own description.
+- A service's history is never rewritten, and has a line for each change to the service, its capabilities, its registrations or its questions and their answers, other than to the service's own description. A save that changes nothing adds no line, and the order of a team's ticks isn't a change.
 
 ## Other rules
 - Notice is from 1 to 730 days. A day is 24 hours, so a deadline is an instant. The page shows it in the reader's time zone, and mail and refusals in UTC. A day that has begun counts as a day left.

@@ -42,8 +42,8 @@ export mutation change_uses(
   saved = access.own_registration(db, user, service_id, team_id)
   check_not_moved(saved)
   uses = change.over(saved.uses)
-  if uses == saved.uses { return uses }
   check_ticks(db, service_id, uses)
+  if uses.all(id => saved.uses.has(id)) and saved.uses.all(id => uses.has(id)) { return saved.uses }
   db.registrations.put((service_id, team_id), rows.Registration { ..saved, uses })
   record(edit db, edit tx, service_id, team_id, "now uses {names_of(db, service_id, uses)}")
   uses
