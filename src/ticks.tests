@@ -82,3 +82,66 @@ test "a save is refused if it and a teammate's would leave no tick" with scenari
     expect mailer.board().teams[0].uses == ["Send"] and mailer.history() == history
   })
 }
+
+type Box = send | bounces | templates | queue
+
+// Ann clicks a box in her dialog, or Bo saves a change to one, and her page hears of it.
+type Turn = ann(Box) | bo(Box)
+
+type Turns = List<Turn> where it.size <= 6
+
+// Bo ticks or unticks a box, unless it's the last tick. `saved` follows that.
+fn flip_as(bo: Lead, mailer: Retiring, box: Box, edit saved: List<Bool>) {
+  if saved[Int(box)] and saved.count(it => it) == 1 { return }
+  saved[Int(box)] = not saved[Int(box)]
+  mailer.change_uses(bo, names_of(saved))
+}
+
+fn names_of(boxes: [Bool]) -> List<Text> {
+  Box.all.filter(box => boxes[Int(box)]).map(box => capability_names[Int(box)])
+}
+
+test "a save changes the ticks that were changed in the dialog, and no others" (
+  turns: Turns,
+  unheard: Box?,
+) with scenarios, test_tabs {
+  set_time_limit(2m)
+  play(() => {
+    (mailer, ann) = (with_stencil(), lead("ann", "Billing"))
+    bo = teammate(ann, "bo")
+    var saved: List<Bool> = [true, false, true, false]
+    var chosen: List<Bool?> = [none, none, none, none]
+    mailer.register(ann, names_of(saved))
+    tab = open_dialog(mailer, ann, "Billing")
+    for turn in turns {
+      match turn {
+        :ann(box) => {
+          i = Int(box)
+          tab.click(capability_names[i])
+          is_ticked = not (chosen[i] else saved[i])
+          chosen[i] = if is_ticked == saved[i] { none } else { is_ticked }
+        }
+        :bo(box) => {
+          flip_as(bo, mailer, box, edit saved)
+          wait(15s)
+        }
+      }
+
+      shown = names_of(List.filled_by(4, i => chosen[i] else saved[i]))
+      expect ticked_in(tab) == shown
+      expect tab.has_text(css("dialog"), "You'll have no deadline")
+        == (shown.has("Bounces") or shown.has("Queue"))
+    }
+
+    tab.set_network(:late_request(5s))
+    tab.click("Save")
+    if unheard is some(box) { flip_as(bo, mailer, box, edit saved) }
+    line_count = mailer.history().size
+    wait(30s)
+    wanted = names_of(List.filled_by(4, i => chosen[i] else saved[i]))
+    uses = mailer.board().teams[0].uses
+    expect uses == if wanted.is_empty() { names_of(saved) } else { wanted }
+    expect tab.count(css("dialog")) == Int(wanted.is_empty())
+    expect mailer.history().size - line_count == Int(uses != names_of(saved))
+  })
+}
