@@ -13,6 +13,7 @@
 - Nobody can leave a team unless someone who can sign in stays in it.
 - A service is owned by a team. Only its members change the service, list its capabilities, record replacements, ask teams whether they use it, and shut it down.
 - Only a team's own members say what it uses, that it has moved, or that it doesn't use a service. Neither the service's owner nor an admin can.
+- Saving a team's ticks changes only those that the person changed in the dialog, whatever a teammate has saved meanwhile.
 - Staff and admins manage accounts, and have no other powers. None speaks for a team, even one whose members have all gone.
 
 ### Notice
@@ -50,6 +51,7 @@
 - A service lists up to 200 capabilities.
 - A holdup says how many clocks it holds, and for how many it's the last one missing. It names at most five teams until the reader asks for the rest, on the overview too.
 - A team ticks at least one capability, and doesn't register with its own service.
+- The dialog of ticks shows a teammate's change once the page has heard of it, and previews the deadline that saving would bring. A box that's put back as it's saved isn't a change. A save that would leave no tick is refused.
 - A team may stop its own clock by ticking a capability that has no replacement, even after its notice has run out.
 - A team may say that it has moved while it's still waiting. Until the shutdown it may take that back, which gives it no extra days.
 - When owners ask teams, one that's already asked or registered is skipped. A request that includes the owning team, or one that's gone, is refused whole.

@@ -181,9 +181,8 @@ fn register_and_move(name: Str, service: Retiring, team: Lead) {
   client.send(Server.registrations.unregister(Seen.of(service.register(team, [name]))))
   _ = client.send(Server.capabilities.add(service.id, capabilities.Details { name: "More {name}" }))
   ticked = service.register(team, [name, "More {name}"])
-  _ = client.send(
-    Server.registrations.change_uses(service.id, team_id, Edit.of(ticked.uses, ticked.uses))
-  )
+  changes = scenes.changes_between([], ticked.uses)
+  client.send(Server.registrations.change_uses(service.id, team_id, changes))
   client.send(Server.registrations.declare_moved(Seen.of(ticked)))
   client.send(Server.registrations.take_back_move(Seen.of(service.board().teams[0].registration)))
 }

@@ -97,10 +97,10 @@ test "saving a form as it was adds no line" with scenarios {
     before = olga.send(Server.history.page(mailer.id, ""))
     same = Directions { name: "New Send" }
     _ = olga.send(Server.capabilities.correct_replacement(mailer.id, id, Edit.of(same, same)))
-    uses: List<Text> = [id]
-    _ = billing.client.send(
-      Server.registrations.change_uses(mailer.id, billing.team_id, Edit.of(uses, uses))
-    )
+    for changes in [Map<Text, Bool>(), scenes.changes_between([], [id])] {
+      billing.client.send(Server.registrations.change_uses(mailer.id, billing.team_id, changes))
+    }
+
     expect olga.send(Server.history.page(mailer.id, "")) == before
   })
 }

@@ -194,8 +194,8 @@ fn Company.act(self, action: Action, model: Model) -> Int {
     }
     :change_uses(team, a, b) => {
       Lead { client, team_id } = @leads[Int(team)]
-      change = Edit.of(@registration(team).uses, @ids(ticks(a, b)))
-      client.post_call(Server.registrations.change_uses(id, team_id, change))
+      changes = scenes.changes_between(@registration(team).uses, @ids(ticks(a, b)))
+      client.post_call(Server.registrations.change_uses(id, team_id, changes))
     }
     :declare_moved(team) | :take_back_move(team) | :unregister(team) => {
       seen = Seen.of(@registration(team))

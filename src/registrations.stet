@@ -1,6 +1,7 @@
 // A team says which of a service's capabilities it uses, and later that it has moved.
-import calls { Edit, Seen }
+import calls { Seen }
 import server/backend { Tx, User }
+import ../share/ticks
 import ./access
 import ./history
 import ./rows
@@ -31,22 +32,28 @@ export mutation register(
   record(edit db, edit tx, service_id, team_id, "uses {names_of(db, service_id, uses)}")
 }
 
+// This takes only what the person changed, so it can't undo what a teammate has saved meanwhile.
 export mutation change_uses(
   user: User,
   edit db: State,
   edit tx: Tx,
   service_id: Text,
   team_id: Text,
-  change: Edit<List<Text>>,
-) -> List<Text> {
+  changes: ticks.Changes,
+) {
+  claim if succeeds {
+    (old db).registrations.row((service_id, team_id)) is some(was)
+      and db.registrations.row((service_id, team_id)) is some(now)
+      and every id: Text { now.uses.has(id) == (changes.get(id) else was.uses.has(id)) }
+  }
+
   saved = access.own_registration(db, user, service_id, team_id)
   check_not_moved(saved)
-  uses = change.over(saved.uses)
+  if changes.all((id, is_ticked) => is_ticked == saved.uses.has(id)) { return }
+  uses = ticks.apply(saved.uses, changes)
   check_ticks(db, service_id, uses)
-  if uses.all(id => saved.uses.has(id)) and saved.uses.all(id => uses.has(id)) { return saved.uses }
   db.registrations.put((service_id, team_id), rows.Registration { ..saved, uses })
   record(edit db, edit tx, service_id, team_id, "now uses {names_of(db, service_id, uses)}")
-  uses
 }
 
 fn check_ticks(db: State, service_id: Str, uses: [Text]) {

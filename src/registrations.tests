@@ -5,7 +5,7 @@ import ./account { joined, signed_in }
 import ./capabilities
 import ./main { play }
 import ./membership
-import ./scenes { lead, listed, midway, refusal, teammate }
+import ./scenes { changes_between, lead, listed, midway, refusal, teammate }
 import ./teams
 
 test "neither the owner, an admin nor a former member can speak for a team" with scenarios {
@@ -15,7 +15,7 @@ test "neither the owner, an admin nor a former member can speak for a team" with
     members = ann.client.send(Server.membership.roster(ann.team_id)).members
     ann.client.send(Server.membership.remove(ann.team_id, members[1].id))
     billing = mailer.register(ann, ["Send"])
-    change = Edit.of(billing.uses, billing.uses)
+    change = changes_between([], billing.uses)
     for outsider in [copy mailer.owner.client, signed_in("admin"), former] {
       refusals = [
         refusal(outsider, Server.registrations.register(mailer.id, ann.team_id, billing.uses)),
@@ -45,8 +45,16 @@ test "a team has to tick capabilities that are listed, once each" with scenarios
     ])) == "A capability that you ticked has been removed."
 
     uses = mailer.register(ann, ["Send"]).uses
-    twice = Server.registrations.change_uses(mailer.id, ann.team_id, Edit.of(uses, uses + uses))
-    expect refusal(ann.client, twice) == "Tick each capability only once."
+    for (changes, told) in [
+      (changes_between(uses, []), "Tick at least one capability."),
+      (changes_between([], ["gone"]), "A capability that you ticked has been removed."),
+      (changes_between([], [mailer.capability("Bounces").id, send]), ""),
+    ] {
+      expect refusal(ann.client, Server.registrations.change_uses(mailer.id, ann.team_id, changes))
+        == told
+    }
+
+    expect mailer.seen_by(ann).value.uses == [send, mailer.capability("Bounces").id]
   })
 }
 
@@ -68,9 +76,9 @@ test "a page that's behind can't undo or overrule a teammate's ticks" with scena
     (mailer, ann) = (listed(), lead("ann", "Billing"))
     stale = mailer.register(ann, ["Send"])
     mailer.change_uses(teammate(ann, "bo"), ["Send", "Bounces"])
-    change = Edit.of(stale.uses, stale.uses)
+    ann.client.send(Server.registrations.change_uses(mailer.id, ann.team_id, Map()))
+    expect mailer.board().teams[0].uses == ["Send", "Bounces"]
     replies = [
-      ann.client.post_call(Server.registrations.change_uses(mailer.id, ann.team_id, change)),
       ann.client.post_call(Server.registrations.declare_moved(Seen.of(stale))),
       ann.client.post_call(Server.registrations.unregister(Seen.of(stale))),
     ]

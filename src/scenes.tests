@@ -151,8 +151,14 @@ pub fn Retiring.seen_by(self, person: Lead) -> Seen<Registration> {
 }
 
 pub fn Retiring.change_uses(self, person: Lead, names: [Str]) {
-  change = Edit.of(@seen_by(person).value.uses, names.map(name => @capability(name).id))
-  _ = person.client.send(Server.registrations.change_uses(@id, person.team_id, change))
+  changes = changes_between(@seen_by(person).value.uses, names.map(name => @capability(name).id))
+  person.client.send(Server.registrations.change_uses(@id, person.team_id, changes))
+}
+
+// What the dialog sends once its ticks have been changed from the first list to the second.
+pub fn changes_between(was: [Text], now: [Text]) -> Map<Text, Bool> {
+  changed = now.filter(id => not was.has(id)) + was.filter(id => not now.has(id))
+  Map.of(changed, id => (copy id, now.has(id)))
 }
 
 pub fn Retiring.declare_moved(self, person: Lead) {

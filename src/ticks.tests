@@ -1,9 +1,11 @@
 // What a save of "Change what we use" changes, and what it leaves alone.
+import tasks
 import test_tabs { BrowserTab, css }
 import time
 import server/scenarios { checkpoint, day, wait }
 import ./main { play }
 import ./scenes { Lead, Retiring, lead, teammate, with_stencil }
+import ./registrations
 
 fn open_dialog(mailer: Retiring, person: Lead, team: Str) -> BrowserTab {
   tab = mailer.open_as(person)
@@ -80,6 +82,25 @@ test "a save is refused if it and a teammate's would leave no tick" with scenari
     wait(1m)
     expect tab.is_visible("Tick at least one capability.") and ticked_in(tab).is_empty()
     expect mailer.board().teams[0].uses == ["Send"] and mailer.history() == history
+  })
+}
+
+test "of saves that arrive together, each keeps its tick, and the last tick stays" with scenarios {
+  play(() => {
+    (mailer, ann) = (with_stencil(), lead("ann", "Billing"))
+    both = [teammate(ann, "bo").client, copy ann.client]
+    mailer.register(ann, ["Send"])
+    ids = ["Bounces", "Queue"].map(name => mailer.capability(name).id)
+    for (is_ticked, statuses, count) in [(true, [200, 200], 2), (false, [200, 400], 1)] {
+      replies = tasks.map_index(2, i => {
+        changes = Map.of([ids[i]], id => (copy id, is_ticked))
+        both[i].post_call(Server.registrations.change_uses(mailer.id, ann.team_id, changes))
+      })
+
+      expect replies.map(reply => reply.status()).sorted() == statuses
+      expect mailer.board().teams[0].uses.count(name => name != "Send") == count
+      if is_ticked { mailer.change_uses(ann, ["Bounces", "Queue"]) }
+    }
   })
 }
 

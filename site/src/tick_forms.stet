@@ -1,76 +1,100 @@
 // A team ticks the capabilities that it uses, and sees what its deadline would be.
-import editing { Draft }
 import ../../share/notice
+import ../../share/ticks
 import ../../src/board { Board, TeamClock, TeamName }
 import ../../src/registrations
 import ./forms { FormButtons, FormDialog }
 import ./words
 
 pub view RegisterDialog(board: Board, team: TeamName, on.close) {
-  var draft = Draft<List<Text>>.blank()
-
   <FormDialog title="What does {team.name} use?" on.close={on.close()}>
-    <form
-      edits={edit @draft}
+    <TicksForm
       key={team.id}
-      on.submit={
-        await Server.registrations.register(board.service.id, team.id, form)
+      board={board}
+      team_id={team.id}
+      submit="Register"
+      on.save={
+        await Server.registrations.register(board.service.id, team.id, ticks.apply([], value))
         on.close()
       }
-    >
-      <Ticks board={board} team_id={team.id} uses={edit @draft}/>
-      <FormButtons submit="Register" on.cancel={on.close()}/>
-    </form>
+      on.cancel={on.close()}
+    />
   </FormDialog>
 }
 
 pub view ChangeUsesDialog(board: Board, team: TeamClock, on.close) {
-  var draft = Draft.of(team.registration.uses)
-
   <FormDialog title="What does {team.name} use?" on.close={on.close()}>
-    <form
-      edits={edit @draft}
+    <TicksForm
       key={team.id}
-      on.submit={
-        await Server.registrations.change_uses(board.service.id, team.id, form)
+      board={board}
+      team_id={team.id}
+      saved={team.registration.uses}
+      submit="Save"
+      on.save={
+        await Server.registrations.change_uses(board.service.id, team.id, value)
         on.close()
       }
-    >
-      <Ticks board={board} team_id={team.id} uses={edit @draft}/>
-      <FormButtons submit="Save" on.cancel={on.close()}/>
-    </form>
+      on.cancel={on.close()}
+    />
   </FormDialog>
 }
 
-view Ticks(board: Board, team_id: Text, edit uses: Draft<List<Text>>) {
+// This keeps only what the person changed, so each other box follows what a teammate saves. A Draft
+// would treat the whole list as one value, and make them choose between theirs and the teammate's.
+view TicksForm(
+  board: Board,
+  team_id: Text,
+  saved: [Text] = [],
+  submit: Str,
+  on.save: ticks.Changes,
+  on.cancel,
+) {
+  var changes: ticks.Changes = Map()
+  live uses = ticks.apply(saved, @changes)
   live listed_ids = board.capabilities.map(capability => capability.id)
 
   // A capability that the owner removes meanwhile has no box left to untick.
   task forget_removed {
     restart on @listed_ids
 
-    @uses.retain(id => @listed_ids.has(id.text()))
+    @changes.retain((id, _) => @listed_ids.has(id))
   }
 
-  <div class="ticks" role="group" aria-label="Capabilities">
-    for capability in board.capabilities {
-      <div class="row">
-        <label>
-          <input type="checkbox" checked={edit @uses} value={capability.id}/>
-          {capability.details.name}
-        </label>
-        if capability.replacement is some(replacement) {
-          <span class="badge success end">"Replaced {words.date(replacement.arrived_at)}"</span>
-        } else {
-          <span class="badge warning end">"No replacement yet"</span>
-        }
-        if not capability.details.description.is_blank() {
-          <small class="muted">{capability.details.description}</small>
-        }
-      </div>
+  // A box that's put back as it's saved is no longer their change.
+  fn set(id: Text, is_ticked: Bool) {
+    if is_ticked == saved.has(id) {
+      @changes.retain((other, _) => other != id)
+    } else {
+      @changes[id] = is_ticked
     }
-  </div>
-  <p class="alert" role="status">{preview(board, team_id, @uses.value() else [])}</p>
+  }
+
+  <form on.submit={await on.save(@changes)}>
+    <div class="ticks" role="group" aria-label="Capabilities">
+      for capability in board.capabilities {
+        <div class="row">
+          <label>
+            <input
+              type="checkbox"
+              checked={@uses.has(capability.id)}
+              on.change={set(capability.id, checked)}
+            />
+            {capability.details.name}
+          </label>
+          if capability.replacement is some(replacement) {
+            <span class="badge success end">"Replaced {words.date(replacement.arrived_at)}"</span>
+          } else {
+            <span class="badge warning end">"No replacement yet"</span>
+          }
+          if not capability.details.description.is_blank() {
+            <small class="muted">{capability.details.description}</small>
+          }
+        </div>
+      }
+    </div>
+    <p class="alert" role="status">{preview(board, team_id, @uses)}</p>
+    <FormButtons submit={submit} on.cancel={on.cancel()}/>
+  </form>
 }
 
 fn preview(board: Board, team_id: Str, uses: [Text]) -> Text {
