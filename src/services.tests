@@ -1,8 +1,8 @@
 import test_tabs { css }
-import server/scenarios
+import server/scenarios { day, wait }
 import ./capabilities
 import ./main { play }
-import ./scenes { announced, lead, refusal, teammate }
+import ./scenes { announced, lead, refusal, teammate, with_stencil }
 import ./teams
 import ./board
 
@@ -62,6 +62,34 @@ test "a service isn't deleted along with capabilities that the owner hasn't seen
 
     for target in ["Manage the service", "Delete the service", "Delete"] { tab.click(target) }
     expect tab.address() == "/"
+  })
+}
+
+fn still_asking(team: Str, date: Str) -> Text {
+  "{team} has until {date} at 09:00 UTC to answer, so this service can't be deleted yet."
+}
+
+test "a service isn't deleted while a silent team has time left to answer"
+    with scenarios, test_tabs {
+  is_lengthened = each(false, true)
+  play(() => {
+    (mailer, growth, search) = (with_stencil(), lead("cy", "Growth"), lead("bo", "Search"))
+    olga = copy mailer.owner.client
+    mailer.ask([growth])
+    wait(day * 2)
+    mailer.ask([search])
+    wait(day)
+    tab = mailer.open_as(mailer.owner)
+    for target in ["Manage the service", "Delete the service", "Delete"] { tab.click(target) }
+    expect tab.is_visible(still_asking("Search", "2027-03-13"))
+    tab.close()
+
+    mailer.say_no(search)
+    expect refusal(olga, mailer.deleting()) == still_asking("Growth", "2027-03-11")
+    wait(day * 8)
+    if is_lengthened { mailer.lengthen(15) }
+    expect refusal(olga, mailer.deleting())
+      == if is_lengthened { still_asking("Growth", "2027-03-16") } else { "" }
   })
 }
 
