@@ -107,6 +107,17 @@ pub fn owners_ask_once(before: State, after: State, tx: Tx) -> Bool {
   })
 }
 
+// A silent team was mailed its answer date, so not even deleting the service ends its question
+// sooner.
+pub fn questions_run_their_time(before: State, after: State, tx: Tx) -> Bool {
+  after.questions.all_changes(before.questions, (key, old_row, new_row) => {
+    (some(question), none) = (old_row, new_row) else return true
+    not before.is_silent(key)
+      or (before.services.get(key.0) is some(it)
+        and question.asked_at + 24h * it.notice_days <= tx.now)
+  })
+}
+
 // The other way to answer is to register, which `teams_speak_for_themselves` covers. An asked team
 // that unregisters has said no, so none that has answered is ever silent again.
 pub fn teams_answer_for_themselves(before: State, after: State, tx: Tx) -> Bool {

@@ -275,6 +275,19 @@ test "only its owner asks about a service, and the question stands" {
     == rule
 }
 
+test "a silent team's question stands until its answer date" {
+  (rule, end) = ("a silent team's question stands until its answer date", start + 240h)
+  (now, said_no_at, expected): (Moment, Moment?, Str) =
+    each((end - 1ms, none, rule), (end, none, ""), (start, start, ""))
+  var unused = questioned()
+  unused.registrations.remove(("mailer", "billing"))
+  unused.questions.put(("mailer", "search"), Question { asked_at: start, said_no_at })
+  expect broken_rule("olga", now: now, before: unused, db => {
+    db.services.remove("mailer")
+    db.questions.remove(("mailer", "search"))
+  }) == expected
+}
+
 test "only a team answers for itself" {
   (rule, no) = ("only a team answers for itself", Question { asked_at: start, said_no_at: start })
   (user_id, expected) = each(("bo", ""), ("olga", rule), ("ann", rule))

@@ -151,6 +151,12 @@ pub State is saved_state.Stored {
     )
     proved require kept_questions
 
+    kept_time = tx.keeps_rule(
+      "a silent team's question stands until its answer date",
+      rules.questions_run_their_time(before, after, tx),
+    )
+    proved require kept_time
+
     kept_answers = tx.keeps_rule(
       "only a team answers for itself",
       rules.teams_answer_for_themselves(before, after, tx),
