@@ -26,6 +26,7 @@
 
 ### Questions
 - A team's answer date is the promised number of days after it was asked. A question is never backdated, repeated or withdrawn, and goes only with its service. Until then the team can't be disbanded.
+- A silent team's question stands until its answer date, whatever the owner does. So its service can't be deleted before then.
 - An asked team is silent until it registers or says no. It may still register after saying no, and if it unregisters it has said no.
 - A silent team has something to tick. So no team is asked before the service lists a capability, and the last one can't be removed while any team is silent, even past its answer date.
 
@@ -63,7 +64,8 @@
 - The owner types a shutdown's time to the minute, in their own time zone. It stands for that whole minute, so a deadline's own minute is accepted, and the shutdown is then dated at the deadline. A time that's too early is refused with the last thing that was in the way, and when that was.
 - The service's screen gives the shutdown's time to the minute, its timeline ends there, and the overview shows its date and sorts by it. Each shutdown letter goes when it's recorded, and gives that time in UTC. So does the history's line, if the owner gave one.
 - A remaining or silent team whose members are all disabled is marked "Nobody in this team can be reached", on the service's screen and in the shutdown dialog, until the shutdown. Anyone signed in sees the mark. It blocks nothing, and the team's clock runs on.
-- A capability can be removed only while no team has it ticked, and a service deleted only while no team is registered, however new it is. Teams that have moved count, and questions don't. Either is refused if what would go has changed since the owner saw it, which includes who has been asked.
+- A capability can be removed only while no team has it ticked, and a service deleted only while no team is registered, however new it is. Teams that have moved count. Either is refused if what would go has changed since the owner saw it, which includes who has been asked.
+- When silent teams with time left stop a deletion, the refusal names the one with the latest answer date, and gives that date. A team that has said no, or whose date has passed, stops nothing.
 - A person may be in several teams, and any member may remove another. The last member can disband a team that owns no service, is registered with none and has been asked about none.
 - No two teams share a name, nor two services, nor two capabilities of one service. Case, spacing between words and invisible characters are ignored.
 - A remaining team's members are mailed when it gains, changes or loses a deadline, seven days and one day before that, and at the shutdown.

@@ -692,8 +692,8 @@ test "a question that's delayed past its date arrives once, and not after a dele
     set_peer("smtp", :down)
     mailer.ask([billing])
     mailer.lengthen(11)
-    if is_deleted { mailer.owner.client.send(mailer.deleting()) }
     wait(day * 11)
+    if is_deleted { mailer.owner.client.send(mailer.deleting()) }
     set_peer("smtp", :ok)
     wait(15m)
     sent = letters_to("ann", since)

@@ -101,6 +101,7 @@ test "an asked team can't be disbanded until the service is deleted" with scenar
         == "The team has been asked about a service, so it can't be disbanded."
     }
 
+    wait(day * 10)
     mailer.owner.client.send(mailer.deleting())
     expect scenarios.stored_rows("questions").is_empty()
       and scenarios.stored_rows("chased").is_empty()

@@ -1,11 +1,13 @@
 // The services that are being retired, and the notice that each one promises.
 import calls { Edit, Seen }
 import server/backend { Tx, User }
-import ../share/notice { NoticeDays, in_days }
+import ../share/notice { NoticeDays, in_days, in_utc }
 import ./access
 import ./capabilities { Capability }
 import ./history
 import ./names
+import ./promises
+import ./questions
 import ./rows { Description, Name }
 import ./state { State }
 
@@ -105,7 +107,7 @@ pub data Announcement {
 }
 
 // This is for a service that was announced by mistake.
-export mutation delete(user: User, edit db: State, seen: Seen<Announcement>) {
+export mutation delete(user: User, edit db: State, edit tx: Tx, seen: Seen<Announcement>) {
   id = seen.value.id
   details = details_of(access.own_service(db, user, id))
   if db.registrations.count_under(id) > 0 {
@@ -119,11 +121,29 @@ export mutation delete(user: User, edit db: State, seen: Seen<Announcement>) {
     asked: access.questions(db, user, id).map(((team_id, _)) => team_id),
   })
 
+  check_no_answer_is_awaited(db, user, id, details.notice_days, tx.now)
   db.services.remove(id)
   _ = db.capabilities.remove_range(:under(id))
   _ = db.questions.remove_range(:under(id))
   _ = db.chased.remove_range(:under(id))
   _ = db.history.remove_range(:under(id))
+}
+
+fn check_no_answer_is_awaited(db: State, user: User, id: Str, days: NoticeDays, now: Moment) {
+  claim if succeeds {
+    every team_id: Text {
+      if promises.is_silent(db, (id, team_id)) and db.questions.row((id, team_id)) is some(it) {
+        it.asked_at + 24h * days <= now
+      }
+    }
+  }
+
+  silent = questions.list(db, user, id, days).filter(it => it.answer is :silent)
+  if silent.max_by(it => it.answer_date) is some(last) and now < last.answer_date {
+    fail calls.invalid(
+      "{last.name} has until {in_utc(last.answer_date)} to answer, so this service can't be deleted yet."
+    )
+  }
 }
 
 fn check_name(db: State, id: Str, name: Str) {

@@ -148,6 +148,10 @@ def check_questions(client, bystander):
     assert refusal["message"].startswith(f"{ASKED_TEAMS - 2:,} teams have yet to answer"), refusal
     client.timed("teams/disband", status=400, id=teams[-1])
     seen = {"id": service, "details": longer, "capabilities": board["capabilities"], "asked": sorted(teams)}
+    refusal = client.timed("services/delete", status=400, seen=seen)
+    assert refusal["message"].endswith("to answer, so this service can't be deleted yet."), refusal
+    for team in teams[2:]:
+        client.call("questions/say_no", service_id=service, team_id=team)
     client.timed("services/delete", seen=seen)
     client.timed("teams/disband", id=teams[-1])
 
