@@ -157,7 +157,10 @@ fn Model.is_mailed(self, before: Model, step: Step, team: Team) -> Bool {
       or (@today != before.today and @hold(team) is some(date) and date - @today is 1 | 7)
   }
 
-  is_reminded = @today != before.today and @deadline(team) is some(end) and end - @today is 1 | 7
+  is_reminded = @today != before.today
+    and [@deadline(team), @held_until(team)].any(
+      date => date is some(end) and end - @today is 1 | 7
+    )
   is_news = @start(team) != before.start(team)
     or @deadline(team) != before.deadline(team)
     or @is_shut_down != before.is_shut_down

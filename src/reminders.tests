@@ -1,8 +1,9 @@
 // The reminders of a team that was asked and has registered, so that it has a deadline and a hold.
 import server/scenarios { checkpoint, day, kill, start, wait }
+import ../share/notice { in_days }
 import ./letters { letters_to }
 import ./main { play }
-import ./scenes { lead, teammate, with_stencil }
+import ./scenes { lead, listed, teammate, with_stencil }
 
 // Lets a day pass for each of these dates in March. Returns, for each person, the date and the text
 // of each letter that they got.
@@ -71,4 +72,63 @@ test "a team is reminded of both its deadline and its hold, and a waiting team o
     ]
     expect got[0].all(letter => gives_dates(letter, 11, 15)) and got[1].is_empty()
   })
+}
+
+type Notice = Int where 1 <= it <= 10
+type Days = Int where 0 <= it <= 8
+
+// The letter that's due on that date, if any. The dates are in March.
+fn reminder_on(date: Int, deadline: Int, hold: Int) -> Text? {
+  if deadline - date is 1 | 7 {
+    "{date}: Growth has {in_days(deadline - date)} to move off Mailer."
+  } else if hold >= deadline and hold - date is 1 | 7 {
+    "{date}: Growth has {in_days(hold - date)} left of its hold on Mailer."
+  } else {
+    none
+  }
+}
+
+// On one day, the replacement comes first and the answer last. So a hold that ends on the day of
+// the deadline outlasts it, by less than a second.
+fn check_reminders(notice_days: Notice, replaced_on: Int, asked_on: Int, registered_on: Int) {
+  (mailer, growth) = (listed(notice_days: notice_days), lead("cy", "Growth"))
+  settled_on = max(replaced_on, registered_on)
+  for date in 1..=settled_on {
+    if date > 1 { wait(day, jumps: 2) }
+    if date == replaced_on { mailer.replace("Send") }
+    if date == asked_on { mailer.ask([growth]) }
+    if date == registered_on { mailer.register(growth, ["Send"]) }
+  }
+
+  (deadline, hold) = (replaced_on + notice_days, asked_on + notice_days)
+  last_date = max(deadline, hold) + 1
+  var expected = List<Text>()
+  for date in settled_on + 1..=last_date {
+    if reminder_on(date, deadline, hold) is some(subject) { expected.push(subject) }
+  }
+
+  diary = diaries(["cy"], settled_on + 1, last_date)[0]
+  expect subjects(diary) == expected
+  for letter in diary {
+    days_of_hold = hold - (letter.cut(':').0.to_int() else panic("it begins with its date"))
+    expect gives_dates(letter, deadline, hold) or hold < deadline
+    expect letter.contains("has {in_days(days_of_hold)} left of its hold")
+      == (hold >= deadline and days_of_hold is 1 | 7)
+  }
+}
+
+test "whenever a team is asked and answers, it gets each reminder that's ahead, and no other" (
+  notice_days: Notice,
+  replaced_after: Days,
+  asked_after: Days,
+  answered_after: Days,
+) with scenarios {
+  set_time_limit(2m)
+  asked_on = 1 + asked_after
+  play(() => check_reminders(notice_days, 1 + replaced_after, asked_on, asked_on + answered_after))
+}
+
+test "two reminders that fall together are one letter, which gives both" with scenarios {
+  asked_on = each(1, 7)
+  play(() => check_reminders(10, 1, asked_on, asked_on))
 }
