@@ -69,5 +69,7 @@
 - A person may be in several teams, and any member may remove another. The last member can disband a team that owns no service, is registered with none and has been asked about none.
 - No two teams share a name, nor two services, nor two capabilities of one service. Case, spacing between words and invisible characters are ignored.
 - A remaining team's members are mailed when it gains, changes or loses a deadline, seven days and one day before that, and at the shutdown.
-- A silent team's members are mailed when it's asked, when its answer date moves, seven days and one day before that, and at the shutdown. Before the shutdown, each letter names the service, its owner and the date. A team that has answered is chased no more.
+- While a remaining team's hold outlasts its deadline, its members are also reminded seven days and one day before the hold ends. That letter gives both dates, and the days left of the hold. A waiting team gets none.
+- A reminder whose time has already passed when it would be set is skipped. Two that are less than a minute apart are one letter, which goes at the later time and has the deadline in its subject.
+- A silent team's members are mailed when it's asked, when its answer date moves, seven days and one day before that, and at the shutdown. Before the shutdown, each letter names the service, its owner and the date. A team that has answered is asked no more.
 - A letter waits for as long as the mail relay is down or refuses it, up to two years, and says what's true when it's sent. A newer one to the same person about the same team and service takes its place, and carries the news of both. It leaves out a capability that the team has since unticked. It's dropped if its reader has since left the team or been disabled, or if the team has moved or said no.

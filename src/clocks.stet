@@ -41,7 +41,7 @@ pub fn standing(
 }
 
 // An asked team holds the shutdown until its answer date, unless it has moved or said no.
-fn hold(db: State, key: (Text, Text), days: NoticeDays) -> Moment? {
+pub fn hold(db: State, key: (Text, Text), days: NoticeDays) -> Moment? {
   claim result == promises.hold(db, key, days)
 
   question = try db.questions.get(key)

@@ -69,8 +69,14 @@ fn word(db: State, letter: Letter, now: Moment) -> Wording? {
   var changes = List<Text>()
   if not swaps.is_empty() { changes.push(word_swaps(db, service_id, swaps)) }
   if not revisions.is_empty() { changes.push(word_revisions(db, service_id, revisions)) }
-  if news.is_of_clock {
-    return Wording { ..of_clock, body: ([of_clock.body] + changes).join("\n\n") }
+  if news.is_of_clock or news.is_of_hold {
+    var wording = of_clock
+    if news.is_of_hold and held_until is some(end) {
+      left: Text = "{team.name} has {in_days(days_left(end, now))} left of its hold on {service.name}"
+      if news.is_of_clock { wording.body += " {left}." } else { wording.subject = left }
+    }
+
+    return Wording { ..wording, body: ([wording.body] + changes).join("\n\n") }
   }
 
   if changes.is_empty() { return none }

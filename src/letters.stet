@@ -2,8 +2,9 @@
 import json { Json }
 import server/jobs
 import server/saved_state { Tx }
-import ../share/notice { day }
+import ../share/notice
 import ./clocks
+import ./reminders
 import ./rows { Told }
 import ./state { State }
 
@@ -13,11 +14,13 @@ pub data Letter { user_id: Text, service_id: Text, team_id: Text, news: News = N
 pub Letter is Json { is_saved = true }
 
 // Why a letter is sent. News of the clock is a change of deadline, a reminder or the shutdown.
-// News of a question is the same for an answer date, and lapses when the team answers. `swaps` has
-// the ids of capabilities whose replacements have new names, or were withdrawn.
+// News of a question is the same for an answer date, and lapses when the team answers. News of a
+// hold is a reminder of that date once the team has registered. `swaps` has the ids of capabilities
+// whose replacements have new names, or were withdrawn.
 pub data News {
   is_of_clock: Bool = true,
   is_of_question: Bool = false,
+  is_of_hold: Bool = false,
   revisions: List<Revision> = [],
   swaps: List<Text> = [],
 }
@@ -85,7 +88,7 @@ pub fn tell_teams(edit db: State, edit tx: Tx, service_id: Str) {
     if is_shut_down {
       write_to(db, edit tx, key, News { is_of_clock: true })
     } else if deadline != db.told.get(key)?.deadline {
-      tell(edit db, edit tx, key, deadline)
+      tell(edit db, edit tx, key, deadline, News { is_of_clock: true })
     }
   }
 }
@@ -121,27 +124,40 @@ fn tell_users(db: State, edit tx: Tx, service_id: Str, capability_id: Text, news
   }
 }
 
+// The one letter stands for each reminder that has come, as several may have while the server was
+// down.
 pub fn remind(edit db: State, edit tx: Tx, key: (Text, Text)) {
-  deadline = db.told.get(key)?.deadline
-  tell(edit db, edit tx, key, deadline)
+  some(Told { deadline, remind_at: some(due) }) = db.told.get(key) else panic("a reminder is due")
+  news = News {
+    is_of_clock: reminders.has_come(deadline, due, tx.now),
+    is_of_hold: held_until(db, key, deadline, due) is some(end)
+      and reminders.has_come(end, due, tx.now),
+  }
+
+  tell(edit db, edit tx, key, deadline, news)
+}
+
+fn held_until(db: State, key: (Text, Text), deadline: Moment, now: Moment) -> Moment? {
+  days = (try db.services.get(key.0)).notice_days
+  notice.outlasting(clocks.hold(db, key, days), deadline, now)
 }
 
 fn is_remaining(db: State, key: (Text, Text)) -> Bool {
   db.registrations.get(key) is some(team) and team.moved_at is none
 }
 
-fn tell(edit db: State, edit tx: Tx, key: (Text, Text), deadline: Moment?) {
+fn tell(edit db: State, edit tx: Tx, key: (Text, Text), deadline: Moment?, news: News) {
   claim identical(db, State { ..old db, told: db.told })
   claim db.told.differs_only_at((old db).told, key) and db.told.row(key)?.deadline == deadline
   claim write_to(key: key) called
 
-  write_to(db, edit tx, key, News { is_of_clock: true })
+  write_to(db, edit tx, key, news)
   end = deadline else return db.told.remove(key)
-  db.told.put(key, with_reminder(end, tx.now))
+  db.told.put(key, with_reminder(end, held_until(db, key, end, tx.now), tx.now))
 }
 
-fn with_reminder(end: Moment, now: Moment) -> Told {
-  Told { deadline: end, remind_at: [end - day * 7, end - day].first_where(at => at > now) }
+fn with_reminder(end: Moment, hold: Moment?, now: Moment) -> Told {
+  Told { deadline: end, remind_at: reminders.next(end, hold, now) }
 }
 
 // ## Silent teams
@@ -185,7 +201,7 @@ pub fn chase(edit db: State, edit tx: Tx, key: (Text, Text)) {
   }
 
   end = awaited_by(db, key) else return db.chased.remove(key)
-  db.chased.put(key, with_reminder(end, tx.now))
+  db.chased.put(key, with_reminder(end, none, tx.now))
 }
 
 // ## The queue
@@ -214,6 +230,7 @@ fn queue(edit tx: Tx, letter: Letter) {
 fn combined(earlier: News, later: News) -> News {
   claim result.is_of_clock == (earlier.is_of_clock or later.is_of_clock)
   claim result.is_of_question == (earlier.is_of_question or later.is_of_question)
+  claim result.is_of_hold == (earlier.is_of_hold or later.is_of_hold)
   claim every it in earlier.revisions { result.revisions.has(it) }
   claim every it in later.revisions {
     any kept in result.revisions { kept.capability_id == it.capability_id }
@@ -228,6 +245,7 @@ fn combined(earlier: News, later: News) -> News {
   News {
     is_of_clock: earlier.is_of_clock or later.is_of_clock,
     is_of_question: earlier.is_of_question or later.is_of_question,
+    is_of_hold: earlier.is_of_hold or later.is_of_hold,
     revisions: earlier.revisions + fresh,
     swaps: earlier.swaps + later.swaps.filter(id => not earlier.swaps.has(id)),
   }

@@ -2,7 +2,7 @@ import calls { Edit, Seen }
 import json
 import time
 import server/scenarios {
-  Checkpoint, PeerResponse, checkpoint, kill, last_as_reply, set_peer, start, wait,
+  Checkpoint, PeerResponse, checkpoint, day, kill, last_as_reply, set_peer, start, wait,
 }
 import ./account { signed_in }
 import ./capabilities { Details, Directions }

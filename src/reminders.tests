@@ -1,5 +1,4 @@
-// The reminders of a team that was asked and has registered, so that it has a deadline and a hold.
-import server/scenarios { checkpoint, day, kill, start, wait }
+import server/scenarios { checkpoint, kill, set_peer, start, wait }
 import ../share/notice { in_days }
 import ./letters { letters_to }
 import ./main { play }
@@ -131,4 +130,54 @@ test "whenever a team is asked and answers, it gets each reminder that's ahead, 
 test "two reminders that fall together are one letter, which gives both" with scenarios {
   asked_on = each(1, 7)
   play(() => check_reminders(10, 1, asked_on, asked_on))
+}
+
+test "reminders that are a minute or more apart don't fall together" {
+  (now, deadline) = (Moment.epoch(), Moment.epoch() + day * 2)
+  (gap, delay) = each((0s, 0s), (59s, 59s), (-59s, 0s), (1m, 0s), (-1m, -1m))
+  hold = deadline + day * 6 + gap
+  due = now + day + delay
+  expect next(deadline, hold, now) == due
+  expect (has_come(deadline, due, due) and has_come(hold, due, due)) == (-1m < gap < 1m)
+}
+
+test "after an outage of the server or the relay, one letter says what's left of both"
+    with scenarios {
+  is_server_down = each(true, false)
+  (days, subject, of_hold) = each(
+    (4, "Growth has 6 days left of its hold on Mailer.", "6 days left of its hold"),
+    (5, "Growth has 1 day to move off Mailer.", "5 days left of its hold"),
+    (11, "Growth has no notice left for Mailer.", "could be shut down at any time"),
+  )
+  play(() => {
+    (mailer, growth) = (with_stencil(), lead("cy", "Growth"))
+    wait(day * 4)
+    mailer.ask([growth])
+    mailer.register(growth, ["Send"])
+    wait(1h)
+    since = checkpoint()
+    if is_server_down { kill() } else { set_peer("smtp", :down) }
+    wait(day * days)
+    if is_server_down { start([]) } else { set_peer("smtp", :ok) }
+    wait(15m)
+    expect letters_to("cy", since) is [letter]
+      and letter.starts_with(subject)
+      and letter.contains(of_hold)
+  })
+}
+
+test "a hold's reminders follow a longer notice, and stop while the team is waiting"
+    with scenarios {
+  play(() => {
+    (mailer, growth) = (with_stencil(), lead("cy", "Growth"))
+    wait(day * 11)
+    mailer.ask([growth])
+    mailer.register(growth, ["Send"])
+    mailer.lengthen(11)
+    mailer.change_uses(growth, ["Send", "Bounces"])
+    expect diaries(["cy"], 13, 17)[0].is_empty()
+    mailer.change_uses(growth, ["Send"])
+    expect subjects(diaries(["cy"], 18, 24)[0])
+      == ["22: Growth has 1 day left of its hold on Mailer."]
+  })
 }

@@ -63,8 +63,8 @@ pub data Question { asked_at: Moment, said_no_at: Moment? = none }
 // keeps the names that things had at the time.
 pub data Event { at: Moment, actor_id: Text, deed: Text }
 
-// The deadline or answer date that a team was last mailed, and when to remind it. No decision rests
-// on this.
+// The deadline or answer date that a team was last mailed, and when to remind it of that or of its
+// hold. No decision rests on this.
 pub data Told { deadline: Moment, remind_at: Moment? }
 
 pub data ToldIndexes { reminder: store.Due }
