@@ -137,6 +137,16 @@ pub fn remind(edit db: State, edit tx: Tx, key: (Text, Text)) {
   tell(edit db, edit tx, key, deadline, news)
 }
 
+// An earlier build set no reminders for a hold, so a start sets those that are still ahead.
+pub fn set_missing_reminders(edit db: State, now: Moment) {
+  for (key, told) in db.told.all().to_list() {
+    hold = held_until(db, key, told.deadline, now) else continue
+    is_overdue = told.remind_at is some(due) and due <= now
+    wanted = with_reminder(told.deadline, hold, now)
+    if wanted != told and not is_overdue { db.told.put(key, wanted) }
+  }
+}
+
 fn held_until(db: State, key: (Text, Text), deadline: Moment, now: Moment) -> Moment? {
   days = (try db.services.get(key.0)).notice_days
   notice.outlasting(clocks.hold(db, key, days), deadline, now)

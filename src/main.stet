@@ -11,8 +11,10 @@ import server/config
 import server/earlier_pages
 import server/http
 import server/private_rows
+import server/rules
 import server/saved_state
 import ./access
+import ./letters
 import ./people
 import ./privacy
 import ./routes
@@ -31,6 +33,7 @@ fn main() {
     // After a deploy, a returning visitor then downloads only what has changed in the scripts.
     earlier_pages.remember(edit page, database.upload_folder().path)
     people.add_first_admin()
+    database.change(rules.no_caller(), (db, tx) => letters.set_missing_reminders(edit db, tx.now))
 
     // Up to four cores serve requests. They share what's provided above, and each has its own
     // copy of anything that's created inside this call (stet doc SERVICE.cores).
