@@ -88,6 +88,16 @@ pub fn replacements_keep_their_names(before: State, after: State, tx: Tx) -> Boo
   })
 }
 
+// The page can only link to an address that `safe_href` accepts. An earlier build saved others, so
+// the row's type can't say this.
+pub fn new_guides_are_links(before: State, after: State) -> Bool {
+  after.capabilities.all_new_values(
+    before.capabilities,
+    capability => capability.replacement?.guide,
+    guide => guide is not some(address) or safe_href(address) is not none,
+  )
+}
+
 pub fn teams_speak_for_themselves(before: State, after: State, tx: Tx) -> Bool {
   after.registrations.all_changes(
     before.registrations,

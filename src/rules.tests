@@ -5,7 +5,7 @@ import server/saved_state
 import ./history
 import ./roles { Role }
 import ./rows {
-  Capability, Event, JoinRequest, Question, Registration, Replacement, Service, Team, Told,
+  Capability, Event, JoinRequest, Link, Question, Registration, Replacement, Service, Team, Told,
 }
 
 const start = Moment.epoch()
@@ -206,6 +206,27 @@ test "a replacement with a new name arrives anew" {
     recorded_in: "mailer",
     db => db.capabilities.put(("mailer", "send"), renamed),
   ) == rule
+}
+
+fn guided_by(guide: Link) -> Capability {
+  Capability {
+    name: "Send",
+    replacement: Replacement { name: "Courier", guide, arrived_at: start },
+  }
+}
+
+test "a guide's new address is a link, though one that an earlier build saved may stay" {
+  (rule, saved) = ("a guide's new address is a link", "https://acme@git.example.com/courier")
+  (guide, expected): (Link, Str) =
+    each((saved, ""), ("https://wiki.example.com/courier", ""), ("https://wiki,example.com", rule))
+  var earlier = sample()
+  earlier.capabilities.put(("mailer", "send"), guided_by(saved))
+  expect broken_rule(
+    "olga",
+    before: earlier,
+    recorded_in: "mailer",
+    db => db.capabilities.put(("mailer", "send"), Capability { ..guided_by(guide), name: "Post" }),
+  ) == expected
 }
 
 test "only a team says what it uses, or that it has moved" {

@@ -139,6 +139,10 @@ pub State is saved_state.Stored {
     )
     proved require kept_names
 
+    kept_links =
+      tx.keeps_rule("a guide's new address is a link", rules.new_guides_are_links(before, after))
+    proved require kept_links
+
     kept_voices = tx.keeps_rule(
       "only a team says what it uses, or that it has moved",
       rules.teams_speak_for_themselves(before, after, tx),
