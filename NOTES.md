@@ -23,6 +23,7 @@
 - A replacement arrives when it's recorded. Nothing is backdated.
 - A replacement that gets a different name is a new one, and arrives at that moment. Case, spacing and invisible characters don't make its name different, so "Post box" is still "Postbox".
 - A team's registration is never lost because the owner removed a capability or the service.
+- Every guide that's saved can be read by the teams.
 
 ### Questions
 - A team's answer date is the promised number of days after it was asked. A question is never backdated, repeated or withdrawn, and goes only with its service. Until then the team can't be disbanded.
@@ -49,6 +50,7 @@
 - Changing only a replacement's link, or a capability's name or description, moves no deadline. Each remaining team that ticked it is mailed, even if it's waiting. The letter names the capability, by both names if it was renamed, however slightly.
 - An estimate, or a change to the case or spacing of a replacement's name, moves no deadline and sends no mail. Saving a form unchanged does nothing.
 - The form warns that a new name for a replacement restarts the clocks, and the history gives both names. Each remaining team that ticked the capability is mailed, even if it's waiting. The letter names the capability and its new replacement, or says that this was withdrawn.
+- A guide's address is refused, with the reason, unless the teams would get it as a link. So it can't have a user name, a backslash or an invalid host. One that an earlier build saved is shown as plain text, and a correction may leave it as it is.
 - A service lists up to 200 capabilities.
 - A holdup says how many clocks it holds, and for how many it's the last one missing. It names at most five teams until the reader asks for the rest, on the overview too.
 - A team ticks at least one capability, and doesn't register with its own service.

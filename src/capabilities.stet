@@ -3,6 +3,7 @@ import calls { Edit, Seen }
 import time
 import server/backend { Tx, User }
 import ./access
+import ./guides
 import ./history
 import ./letters
 import ./names
@@ -157,6 +158,7 @@ export mutation record_replacement(
     fail calls.invalid("A replacement for this has already been recorded.")
   }
 
+  guides.check_is_link(directions.guide)
   replacement = rows.Replacement {
     name: directions.name,
     guide: directions.guide,
@@ -200,6 +202,7 @@ export mutation correct_replacement(
   directions = change.over(directions_of(recorded))
   if directions == directions_of(recorded) { return directions }
   Directions { name, guide } = directions
+  if guide != recorded.guide { guides.check_is_link(guide) }
   is_new = not names.are_alike(recorded.name, name)
   arrived_at = if is_new { tx.now } else { recorded.arrived_at }
   replacement = rows.Replacement { name, guide, arrived_at }

@@ -45,3 +45,17 @@ test "an address that wouldn't be a link is refused with the reason, and stays i
     expect reader.attribute(form.replacement, "href") == link
   })
 }
+
+test "a refusal gives the reason that applies" {
+  (address, reason) = each(
+    ("https://", "host or port"),
+    ("https://wiki.example.com:99999/", "host or port"),
+    ("https://wiki,example.com/@acme?to=a@b", "host or port"),
+    ("https://acme:secret@git.example.com", "user name"),
+    (`https://wiki.example.com\postbox`, "backslash"),
+    ("https://wiki.example.com/post\tbox", "control character"),
+  )
+  expect check_is_link(Link.of(address)) fails e and e.message.contains(reason)
+}
+
+expect check_is_link(Link.of(each("http://wiki", "https://größe.example/@acme/a b "))) == ()

@@ -72,7 +72,8 @@ fn word(db: State, letter: Letter, now: Moment) -> Wording? {
   if news.is_of_clock or news.is_of_hold {
     var wording = of_clock
     if news.is_of_hold and held_until is some(end) {
-      left: Text = "{team.name} has {in_days(days_left(end, now))} left of its hold on {service.name}"
+      left: Text =
+        "{team.name} has {in_days(days_left(end, now))} left of its hold on {service.name}"
       if news.is_of_clock { wording.body += " {left}." } else { wording.subject = left }
     }
 

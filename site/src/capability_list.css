@@ -1,4 +1,5 @@
 .replaced-by { display: grid; text-align: end; overflow-wrap: anywhere }
+.replaced-by .address { max-width: 22rem }
 
 @media (max-width: 40rem) {
   .replaced-by { text-align: start }

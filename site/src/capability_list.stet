@@ -65,15 +65,21 @@ view CapabilityRow(board: Board, capability: Capability, on.record) {
 }
 
 view ReplacedBy(replacement: Replacement) {
+  live guide = replacement.directions.guide
+  live link = if @guide is some(address) { safe_href(address) } else { none }
+
   <p class="replaced-by">
     <span>
       "Use "
-      if replacement.directions.guide is some(guide) and safe_href(guide) is some(link) {
+      if @link is some(link) {
         <a href={link} target="_blank" rel="noreferrer">{replacement.directions.name}</a>
       } else {
         {replacement.directions.name}
       }
     </span>
+
+    // An earlier build saved addresses that can't be links.
+    if @link is none and @guide is some(address) { <small class="address">{address}</small> }
     <small class="muted">"Ready since {words.date(replacement.arrived_at)}"</small>
   </p>
 }
