@@ -108,7 +108,17 @@ def check_bystander(client, bystander):
         if n == 0:
             assert len(bystander.timed("board/one", id=service)["teams"]) == TEAMS + 1
     assert len(bystander.timed("overview/mine")["clocks"]) == LARGEST_SERVICES
+    check_ticks(client, service, teams[0], ids)
     check_revisions(client, service, ids)
+
+
+def check_ticks(client, service, team, ids):
+    """A team unticks all that it can, ticks it all again, and then saves the same ticks."""
+    for changed, is_ticked in [(ids[1:], False), (ids, True), (ids, True)]:
+        changes = {id: is_ticked for id in changed}
+        client.timed("registrations/change_uses", service_id=service, team_id=team, changes=changes)
+    deeds = [line["deed"] for line in client.call("history/page", service_id=service, cursor="")["lines"]]
+    assert sum("now uses" in deed for deed in deeds) == 2
 
 
 def check_revisions(client, service, ids):
