@@ -5,13 +5,15 @@ import json
 import os
 import re
 import subprocess
+import sys
 import tempfile
 import time
 import uuid
 from pathlib import Path
 
-SERVICES, CAPABILITIES, TEAMS = 20, 30, 150
-LARGEST_SERVICES = 12
+# Each service is at its full size either way. slow/whole_company.sh asks for more of them.
+SERVICES, LARGEST_SERVICES = (20, 12) if "--whole" in sys.argv else (4, 3)
+CAPABILITIES, TEAMS = 30, 150
 ASKED_TEAMS = 1200
 EMAIL, PASSWORD = "admin@example.com", uuid.uuid4().hex
 NOBODY = {"remaining": [], "silent": []}
