@@ -1,8 +1,8 @@
 # Notes
 
 ## Open questions
-- **May a shutdown be dated before a later change that harmed nobody?** Today no, since nothing about a service changes after its shutdown. So if a team whose notice is over says on Sunday that it has moved, Saturday night is refused, and the refusal gives Sunday's time. Allowing it means saving what each team was owed before it changed its ticks or unregistered.
-- **What should an owner record who really did switch a service off too soon?** Today that time is refused, since the notice rules outrank it. They can only record a later one, which the letters then give.
+- **How close do two reminders have to be to "fall together"?** Today less than a minute, since that's how exactly dates are given. So a team that's asked five minutes after its replacement arrives gets two letters five minutes apart, twice. A wider gap would hold the earlier reminder back by as much.
+- **Should a correction be refused if it leaves an old address that isn't a link?** Today no, so that the address can't stop an owner from giving the replacement a new name. The teams see it as plain text.
 
 ## Rules that always hold
 ### Who may see and do what
@@ -38,7 +38,8 @@
 - So no remaining team is cut off before it has had the promised days with each replacement that it needs, under the name that the replacement has at the shutdown.
 - No asked team is cut off before its answer date, unless it stands as moved or as having said no. Registering doesn't lift that hold, and the hold doesn't change the team's deadline.
 - No silent team is cut off unless the shutdown named it.
-- After a shutdown, nothing about the service changes. So the owner can't give a time before the last line of its history.
+- After a shutdown, nothing about the service changes. So the owner can't give a time before the last line of its history, even a harmless one.
+- An owner who switched a service off too soon can record only a time that these rules allow.
 - The history shows who recorded a shutdown, and when they really did.
 - A service's history is never rewritten, and has a line for each change to the service, its capabilities, its registrations or its questions and their answers, other than to the service's own description. A save that changes nothing adds no line, and the order of a team's ticks isn't a change.
 
@@ -50,7 +51,7 @@
 - Changing only a replacement's link, or a capability's name or description, moves no deadline. Each remaining team that ticked it is mailed, even if it's waiting. The letter names the capability, by both names if it was renamed, however slightly.
 - An estimate, or a change to the case or spacing of a replacement's name, moves no deadline and sends no mail. Saving a form unchanged does nothing.
 - The form warns that a new name for a replacement restarts the clocks, and the history gives both names. Each remaining team that ticked the capability is mailed, even if it's waiting. The letter names the capability and its new replacement, or says that this was withdrawn.
-- A guide's address is refused, with the reason, unless the teams would get it as a link. So it can't have a user name, a backslash or an invalid host. One that an earlier build saved is shown as plain text, and a correction may leave it as it is.
+- A guide's address is refused, with the reason, unless the teams would get it as a link. So it can't have a user name, a backslash or an invalid host. One that an earlier build saved is shown as plain text.
 - A service lists up to 200 capabilities.
 - A holdup says how many clocks it holds, and for how many it's the last one missing. It names at most five teams until the reader asks for the rest, on the overview too.
 - A team ticks at least one capability, and doesn't register with its own service.
