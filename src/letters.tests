@@ -12,6 +12,7 @@ import ./people
 import ./registrations
 import ./scenes {
   Lead, lead, listed, midway, on_postbox, small_service, teammate, unasked, with_postbox,
+  with_stencil,
 }
 import ./teams
 
@@ -312,6 +313,39 @@ test "one letter gives both a new deadline and a change that came before it" wit
         and letter.contains("2027-03-18")
         and letter.split_text("- Send\n").list().size == 2
     }
+  })
+}
+
+test "one letter gives the replacements that changed, then the other changes, then the clock"
+    with scenarios {
+  play(() => {
+    (mailer, growth) = (with_stencil(), lead("cy", "Growth"))
+    mailer.register(growth, ["Send", "Templates", "Bounces"])
+    wait(day)
+    since = checkpoint()
+    set_peer("smtp", :down)
+    mailer.correct("Send", Directions { name: "Courier" })
+    mailer.withdraw("Templates")
+    mailer.update("Bounces", Details { name: "Returns" })
+    set_peer("smtp", :ok)
+    wait(15m)
+    expect letters_to("cy", since) == [
+      """
+        Something that Growth uses has changed in Mailer.
+
+        The replacement has changed for:
+        - Send, now replaced by Courier
+        - Templates, whose replacement was withdrawn
+
+        The name, the description or the replacement's link has changed for:
+        - Bounces, now called Returns
+
+        Something that you use has no replacement. You'll get your full notice once it has one.
+
+        https://app.example/services/{mailer.id}
+
+        """,
+    ]
   })
 }
 

@@ -1,5 +1,6 @@
 import server/scenarios { checkpoint, kill, set_peer, start, wait }
 import ../share/notice { in_days }
+import ./capabilities { Directions }
 import ./letters { letters_to }
 import ./main { play }
 import ./scenes { lead, listed, teammate, with_stencil }
@@ -179,5 +180,106 @@ test "a hold's reminders follow a longer notice, and stop while the team is wait
     mailer.change_uses(growth, ["Send"])
     expect subjects(diaries(["cy"], 18, 24)[0])
       == ["22: Growth has 1 day left of its hold on Mailer."]
+  })
+}
+
+test "a team that takes back its move gets only the hold's reminder that's ahead" with scenarios {
+  play(() => {
+    (mailer, growth) = (with_stencil(), lead("cy", "Growth"))
+    wait(day * 11)
+    mailer.ask([growth])
+    wait(1h)
+    mailer.say_no(growth)
+    mailer.register(growth, ["Send"])
+    mailer.declare_moved(growth)
+    expect diaries(["cy"], 13, 16)[0].is_empty()
+    since = checkpoint()
+    mailer.take_back_move(growth)
+    expect letters_to("cy", since) is [letter]
+      and letter.starts_with("Growth has no notice left for Mailer.")
+      and gives_dates(letter, 11, 22)
+    expect subjects(diaries(["cy"], 17, 24)[0])
+      == ["21: Growth has 1 day left of its hold on Mailer."]
+  })
+}
+
+test "a hold's reminder that's delayed carries the news of a later change" with scenarios {
+  play(() => {
+    (mailer, growth) = (with_stencil(), lead("cy", "Growth"))
+    wait(day * 11)
+    mailer.ask([growth])
+    wait(1h)
+    mailer.register(growth, ["Send", "Templates"])
+    wait(day * 2)
+    since = checkpoint()
+    set_peer("smtp", :down)
+    wait(day * 2)
+    mailer.correct("Send", Directions { name: "Postbox", guide: "https://wiki.example/postbox" })
+    set_peer("smtp", :ok)
+    wait(15m)
+    expect letters_to("cy", since) == [
+      """
+        Growth has 6 days left of its hold on Mailer.
+
+        Your notice ran out on 2027-03-11 at 09:00 UTC. Since your team was asked, Mailer won't be shut down before 2027-03-22 at 09:00 UTC.
+
+        The name, the description or the replacement's link has changed for:
+        - Send
+
+        https://app.example/services/{mailer.id}
+
+        """,
+    ]
+  })
+}
+
+test "once a new deadline is later than a team's hold, no letter mentions the hold" with scenarios {
+  play(() => {
+    (mailer, growth) = (with_stencil(), lead("cy", "Growth"))
+    wait(day * 11)
+    mailer.ask([growth])
+    wait(1h)
+    mailer.register(growth, ["Send"])
+    wait(23h)
+    since = checkpoint()
+    mailer.correct("Send", Directions { name: "Courier" })
+    expect subjects(diaries(["cy"], 14, 24)[0])
+      == ["16: Growth has 7 days to move off Mailer.", "22: Growth has 1 day to move off Mailer."]
+    sent = letters_to("cy", since)
+    expect sent.size == 3
+    for letter in sent {
+      expect letter.contains("Please move by 2027-03-23 at 09:00 UTC.")
+      expect not ["hold", "asked", "2027-03-22"].any(word => letter.contains(word))
+    }
+  })
+}
+
+test "renaming a service mails nobody, and a silent team's reminders give the new name"
+    with scenarios {
+  play(() => {
+    (mailer, growth) = (with_stencil(), lead("cy", "Growth"))
+    mailer.ask([growth])
+    wait(day)
+    since = checkpoint()
+    mailer.rename("Old Mailer")
+    diary = diaries(["cy"], 3, 12)[0]
+    expect subjects(diary) == [
+      "4: Growth has 7 days to say whether it uses Old Mailer.",
+      "10: Growth has 1 day to say whether it uses Old Mailer.",
+    ]
+    expect diary.all(letter => letter.contains("by 2027-03-11 at 09:00 UTC"))
+    expect since.outgoing_calls("MAIL").size == 2
+  })
+}
+
+test "someone who joins a team first hears of its deadline at the next reminder" with scenarios {
+  play(() => {
+    (mailer, ann) = (with_stencil(), lead("ann", "Billing"))
+    mailer.register(ann, ["Send"])
+    wait(day * 4)
+    since = checkpoint()
+    _ = teammate(ann, "bo")
+    expect subjects(diaries(["bo"], 6, 12)[0]) == ["10: Billing has 1 day to move off Mailer."]
+    expect letters_to("bo", since).count(letter => letter.contains("Mailer")) == 1
   })
 }

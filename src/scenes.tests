@@ -112,6 +112,12 @@ pub fn Retiring.lengthen(self, notice_days: NoticeDays) {
   _ = @owner.client.send(Server.services.update(@id, change))
 }
 
+pub fn Retiring.rename(self, name: Str) {
+  details = @board().service.details
+  change = Edit.of(details, services.Details { ..details, name })
+  _ = @owner.client.send(Server.services.update(@id, change))
+}
+
 pub fn Retiring.replace(self, name: Str) { @replace_with(name, Directions { name: "New {name}" }) }
 
 pub fn Retiring.replace_with(self, name: Str, directions: Directions) {
@@ -163,6 +169,10 @@ pub fn changes_between(was: [Text], now: [Text]) -> Map<Text, Bool> {
 
 pub fn Retiring.declare_moved(self, person: Lead) {
   person.client.send(Server.registrations.declare_moved(@seen_by(person)))
+}
+
+pub fn Retiring.take_back_move(self, person: Lead) {
+  person.client.send(Server.registrations.take_back_move(@seen_by(person)))
 }
 
 pub fn Retiring.unregister(self, person: Lead) {

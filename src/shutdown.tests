@@ -5,7 +5,9 @@ import ./account { signed_in }
 import ./capabilities { Directions }
 import ./main { play }
 import ./registrations
-import ./scenes { lead, listed, midway, on_postbox, refusal, teammate, unasked, with_postbox }
+import ./scenes {
+  lead, listed, midway, on_postbox, refusal, teammate, unasked, with_postbox, with_stencil,
+}
 import ./questions
 
 test "a shutdown is refused until the last notice is over, and says who is in the way"
@@ -314,6 +316,33 @@ test "a refusal names the longest hold, however many teams are in the way" with 
     told = refusal(mailer.owner.client, mailer.shutting_down())
     expect told.contains("yet. Support was asked, and holds it until 2027-03-16")
     expect told.ends_with("1 more team is owed notice.")
+  })
+}
+
+test "the dialog lists every team that's in the way, and a refusal gives the holds first"
+    with scenarios, test_tabs {
+  play(() => {
+    (mailer, search, growth) = (with_stencil(), lead("bo", "Search"), lead("cy", "Growth"))
+    mailer.register(lead("ann", "Billing"), ["Bounces"])
+    wait(day * 2)
+    mailer.ask([search])
+    wait(day * 2)
+    mailer.ask([growth])
+    mailer.register(growth, ["Send"])
+    mailer.register(lead("di", "Support"), ["Send"])
+    mailer.register(lead("ed", "Payroll"), ["Templates"])
+    wait(day)
+    tab = mailer.open_as(mailer.owner)
+    tab.click("Shut down")
+    expect tab.texts(css("dialog strong")) == ["Growth", "Support", "Payroll", "Billing", "Search"]
+    expect refusal(mailer.owner.client, mailer.shutting_down())
+      == [
+        "It can't be shut down yet.",
+        "Growth was asked, and holds it until 2027-03-15 at 09:00 UTC.",
+        "Search was asked, and holds it until 2027-03-13 at 09:00 UTC.",
+        "Support has 5 days of notice left.",
+        "2 more teams are owed notice.",
+      ].join(" ")
   })
 }
 

@@ -68,6 +68,24 @@ test "two teammates who tick different things keep both ticks" with scenarios, t
   })
 }
 
+test "a box that's put back follows a teammate's tick, and saving it adds no line"
+    with scenarios, test_tabs {
+  play(() => {
+    (mailer, ann) = (with_stencil(), lead("ann", "Billing"))
+    bo = teammate(ann, "bo")
+    mailer.register(ann, ["Send"])
+    tab = open_dialog(mailer, ann, "Billing")
+    for _ in 0..2 { tab.click("Bounces") }
+    mailer.change_uses(bo, ["Send", "Bounces"])
+    wait(1m)
+    expect ticked_in(tab) == ["Send", "Bounces"]
+    history = mailer.history()
+    tab.click("Save")
+    expect tab.count(css("dialog")) == 0
+    expect mailer.board().teams[0].uses == ["Send", "Bounces"] and mailer.history() == history
+  })
+}
+
 test "a save is refused if it and a teammate's would leave no tick" with scenarios, test_tabs {
   play(() => {
     (mailer, ann) = (with_stencil(), lead("ann", "Billing"))
