@@ -1,4 +1,4 @@
-// Words the letters that letters.stet has queued, and sends them.
+// Words the letters that are in the outbox, and sends them.
 import error
 import logging
 import smtp
@@ -6,8 +6,8 @@ import server/jobs { Job, Queue }
 import server/mail
 import ../share/notice { Standing, day, days_left, in_days, in_utc }
 import ./clocks
-import ./letters { Letter, Outbox, Revision }
 import ./mail_settings { Mailer }
+import ./outbox { Letter, Outbox, Revision }
 import ./rows { Service, Team }
 import ./state { database, State }
 

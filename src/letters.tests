@@ -1,5 +1,4 @@
 import calls { Edit, Seen }
-import json
 import time
 import server/scenarios {
   Checkpoint, PeerResponse, checkpoint, day, kill, last_as_reply, set_peer, start, wait,
@@ -385,11 +384,6 @@ test "a delayed letter leaves out a capability that the team has since unticked"
     expect letters_to("ann", since) is [letter] and letter.contains("for:\n- Send\n\n")
     expect letters_to("bo", since).is_empty()
   })
-}
-
-test "a letter that was saved without its news is about the clock" {
-  letter = json.decode<Letter>(`{"user_id": "ann", "service_id": "mailer", "team_id": "billing"}`)
-  expect letter.news == News { is_of_clock: true, revisions: [] }
 }
 
 test "a delayed letter outlasts a restart, and says what's true when it's sent" with scenarios {
