@@ -5,7 +5,7 @@ import ./clocks
 import ./reminders
 import ./rows { Told }
 import ./state { State }
-import ./outbox { News, Revision, write_to }
+import ./outbox { News, write_to }
 
 // Whether a team was last told the deadline that it has. One that has gone has none.
 pub fn is_told(db: State, key: (Text, Text)) -> Bool {
@@ -58,9 +58,9 @@ pub fn tell_teams(edit db: State, edit tx: Tx, service_id: Str) {
     if team.moved_at is not none { continue }
     deadline = clocks.deadline(db, service_id, service.notice_days, team)
     if is_shut_down {
-      write_to(db, edit tx, key, News { is_of_clock: true })
+      write_to(db, edit tx, key, News.of_clock())
     } else if deadline != db.told.get(key)?.deadline {
-      tell(edit db, edit tx, key, deadline, News { is_of_clock: true })
+      tell(edit db, edit tx, key, deadline, News.of_clock())
     }
   }
 }
@@ -74,15 +74,13 @@ pub fn tell_of_revision(
 ) {
   claim tell_users(service_id: service_id, capability_id: capability_id) called
 
-  news = News { is_of_clock: false, revisions: [Revision { capability_id, known_as }] }
-  tell_users(db, edit tx, service_id, capability_id, news)
+  tell_users(db, edit tx, service_id, capability_id, News.of_revision(capability_id, known_as))
 }
 
 pub fn tell_of_swap(db: State, edit tx: Tx, service_id: Str, capability_id: Text) {
   claim tell_users(service_id: service_id, capability_id: capability_id) called
 
-  news = News { is_of_clock: false, swaps: [capability_id] }
-  tell_users(db, edit tx, service_id, capability_id, news)
+  tell_users(db, edit tx, service_id, capability_id, News.of_swap(capability_id))
 }
 
 // Writes to each remaining team that ticked the capability, whether or not it has a deadline.
@@ -100,11 +98,11 @@ fn tell_users(db: State, edit tx: Tx, service_id: Str, capability_id: Text, news
 // down.
 pub fn remind(edit db: State, edit tx: Tx, key: (Text, Text)) {
   some(Told { deadline, remind_at: some(due) }) = db.told.get(key) else panic("a reminder is due")
-  news = News {
-    is_of_clock: reminders.has_come(deadline, due, tx.now),
-    is_of_hold: held_until(db, key, deadline, due) is some(end)
+  news = News.of_reminder(
+    of_deadline: reminders.has_come(deadline, due, tx.now),
+    of_hold: held_until(db, key, deadline, due) is some(end)
       and reminders.has_come(end, due, tx.now),
-  }
+  )
 
   tell(edit db, edit tx, key, deadline, news)
 }
@@ -178,9 +176,7 @@ pub fn chase(edit db: State, edit tx: Tx, key: (Text, Text)) {
   claim db.chased.differs_only_at((old db).chased, key) and is_chased(db, key)
   claim if db.is_silent(key) { write_to(key: key) called } else { write_to never called }
 
-  if db.is_silent(key) {
-    write_to(db, edit tx, key, News { is_of_clock: false, is_of_question: true })
-  }
+  if db.is_silent(key) { write_to(db, edit tx, key, News.of_question()) }
 
   end = awaited_by(db, key) else return db.chased.remove(key)
   db.chased.put(key, with_reminder(end, none, tx.now))

@@ -9,17 +9,38 @@ pub data Letter { user_id: Text, service_id: Text, team_id: Text, news: News = N
 
 pub Letter is Json { is_saved = true }
 
-// Why a letter is sent. News of the clock is a change of deadline, a reminder or the shutdown.
-// News of a question is the same for an answer date, and lapses when the team answers. News of a
-// hold is a reminder of that date once the team has registered. `swaps` has the ids of capabilities
-// whose replacements have new names, or were withdrawn.
-pub data News {
-  is_of_clock: Bool = true,
-  is_of_question: Bool = false,
-  is_of_hold: Bool = false,
-  revisions: List<Revision> = [],
-  swaps: List<Text> = [],
+// Why a letter is sent. The first letters were saved with no news, and were all about the clock. So
+// that has to stay the default, and other modules make their news with the functions below.
+pub type News {
+  pub readonly is_of_clock: Bool = true,
+  pub readonly is_of_question: Bool = false,
+  pub readonly is_of_hold: Bool = false,
+  pub readonly revisions: List<Revision> = [],
+  pub readonly swaps: List<Text> = [],
 }
+
+pub News is Json
+
+const no_news = News { is_of_clock: false }
+
+// A remaining team's deadline has changed, or the service has been shut down.
+pub fn News.of_clock() -> News { News { ..no_news, is_of_clock: true } }
+
+// A silent team is told or reminded of its answer date, or hears of the shutdown. This lapses when
+// the team answers.
+pub fn News.of_question() -> News { News { ..no_news, is_of_question: true } }
+
+// A remaining team is reminded of its deadline, of the end of its hold, or of both.
+pub fn News.of_reminder(of_deadline: Bool, of_hold: Bool) -> News {
+  News { ..no_news, is_of_clock: of_deadline, is_of_hold: of_hold }
+}
+
+pub fn News.of_revision(capability_id: Text, known_as: Text) -> News {
+  News { ..no_news, revisions: [Revision { capability_id, known_as }] }
+}
+
+// The capability's replacement has a new name, or was withdrawn.
+pub fn News.of_swap(capability_id: Text) -> News { News { ..no_news, swaps: [capability_id] } }
 
 // A capability whose name, description or link has changed, under the name that the team knew.
 pub data Revision { capability_id: Text, known_as: Text }
