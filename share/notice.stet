@@ -38,6 +38,14 @@ pub fn standing(ends_at: Moment?, moved_at: Moment?, now: Moment) -> Standing {
   if now < end { :running(end) } else { :expired(end) }
 }
 
+pub fn Standing.deadline(self) -> Moment? {
+  claim every end: Moment {
+    (result == end) == (self == :running(end) or self == :expired(end))
+  }
+
+  if self is :running(end) | :expired(end) { end } else { none }
+}
+
 // When a service may be shut down. There's no date while any team is waiting.
 pub type Outlook = no_date | not_before(Moment) | any_time
 

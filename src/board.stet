@@ -123,8 +123,7 @@ fn team_clock(
       and promises.is_clock(db, service.id, service.details.notice_days, now, listed, result)
   }
 
-  days = service.details.notice_days
-  standing = clocks.standing(db, service.id, days, saved, now)
+  standing = clocks.standing(db, service.id, service.details.notice_days, saved, now)
   TeamClock {
     id,
     name: access.team(db, user, id).name,
@@ -132,7 +131,7 @@ fn team_clock(
     registration: registrations.shown(service.id, id, saved),
     registered_at: saved.registered_at,
     standing,
-    held_until: clocks.held_until(db, (service.id, id), days, standing, now),
+    held_until: clocks.held_until(db, (service.id, id), standing.deadline(), now),
     uses: names_of(listed.filter(it => saved.uses.has(it.id))),
     waiting_for: names_of(listed.filter(it => it.replacement is none and saved.uses.has(it.id))),
   }

@@ -54,24 +54,19 @@ pub fn hold(db: State, key: (Text, Text), days: NoticeDays) -> Moment? {
   if lifted_at is none { notice.answer_date(question.asked_at, days) } else { none }
 }
 
-// The second date that a registered team is given, while its hold outlasts its deadline.
-pub fn held_until(
-  db: State,
-  key: (Text, Text),
-  days: NoticeDays,
-  of_team: Standing,
-  now: Moment,
-) -> Moment? {
+// The second date that a team is given, while its hold outlasts `ends_at`, which is its first.
+pub fn held_until(db: State, key: (Text, Text), ends_at: Moment?, now: Moment) -> Moment? {
   claim result
-    == if of_team is :running(end) | :expired(end)
-        and promises.hold(db, key, days) is some(date)
+    == if ends_at is some(end)
+        and db.services.row(key.0) is some(service)
+        and promises.hold(db, key, service.notice_days) is some(date)
         and date > max(end, now) {
           some(date)
         } else {
           none
         }
 
-  (:running(end) | :expired(end)) = of_team else return none
+  (end, days) = (try ends_at, (try db.services.get(key.0)).notice_days)
   notice.outlasting(hold(db, key, days), end, now)
 }
 

@@ -29,8 +29,8 @@ test "a team that registered under an earlier build is reminded of its hold" wit
     wait(day)
     since = checkpoint()
     restart_with(db => {
-      for (key, told) in db.told.all().to_list() {
-        db.told.put(key, Told { ..told, remind_at: none })
+      for (key, told) in db.told_deadlines.all().to_list() {
+        db.told_deadlines.put(key, Told { ..told, remind_at: none })
       }
     })
 

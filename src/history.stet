@@ -27,12 +27,18 @@ export query page(user: User, db: State, service_id: Text, cursor: Text) -> Hist
 // told.
 pub fn record(edit db: State, edit tx: Tx, service_id: Str, deed: Str) {
   add_line(edit db, edit tx, service_id, deed)
-  tell(edit db, edit tx, service_id)
+  letters.tell_dates(edit db, edit tx, service_id)
 }
 
 // Telling the teams reads every clock, so this does that just once.
 pub fn record_each(edit db: State, edit tx: Tx, service_id: Str, deeds: [Text]) {
-  claim identical(db, State { ..old db, history: db.history, told: db.told, chased: db.chased })
+  claim identical(db, State {
+    ..old db,
+    history: db.history,
+    told_deadlines: db.told_deadlines,
+    told_answer_dates: db.told_answer_dates,
+  })
+
   claim every key: (Text, Text) {
     if deeds.is_empty() or key.0 != service_id { db.history.row(key) == (old db).history.row(key) }
   }
@@ -44,14 +50,9 @@ pub fn record_each(edit db: State, edit tx: Tx, service_id: Str, deeds: [Text]) 
     add_line(edit db, edit tx, service_id, deed)
   }
 
-  tell(edit db, edit tx, service_id)
+  letters.tell_dates(edit db, edit tx, service_id)
 }
 
 fn add_line(edit db: State, edit tx: Tx, service_id: Str, deed: Str) {
   db.history.insert((service_id, tx.new_id()), Event { at: tx.now, actor_id: tx.user_id, deed })
-}
-
-fn tell(edit db: State, edit tx: Tx, service_id: Str) {
-  letters.tell_teams(edit db, edit tx, service_id)
-  letters.chase_teams(edit db, edit tx, service_id)
 }

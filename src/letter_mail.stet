@@ -62,7 +62,7 @@ fn word(db: State, letter: Letter, now: Moment) -> Wording? {
   if news.is_of_question and db.is_silent(key) { return word_question(db, key, service, team, now) }
   registration = try db.registrations.get(key)
   standing = clocks.standing(db, service_id, service.notice_days, registration, now)
-  held_until = clocks.held_until(db, key, service.notice_days, standing, now)
+  held_until = clocks.held_until(db, key, standing.deadline(), now)
   of_clock = try word_clock(service, team, standing, held_until, now)
   revisions = news.revisions.filter(it => registration.uses.has(it.capability_id))
   swaps = news.swaps.filter(id => registration.uses.has(id))

@@ -2,68 +2,161 @@
 import server/saved_state { Tx }
 import ../share/notice
 import ./clocks
+import ./outbox { News, write_to }
 import ./reminders
 import ./rows { Told }
+import ./rules
 import ./state { State }
-import ./outbox { News, write_to }
 
-// Whether a team was last told the deadline that it has. One that has gone has none.
-pub fn is_told(db: State, key: (Text, Text)) -> Bool {
-  service = db.services.get(key.0) else return true
-  told = db.told.get(key)?.deadline
-  team = db.registrations.get(key) else return told is none
-  if team.moved_at is not none or service.shut_down_at is not none { return told is none }
-  told == clocks.deadline(db, key.0, service.notice_days, team)
+// ## Dates
+
+// A team is told its date whenever that changes, and is reminded before it comes. A remaining
+// team's date is its deadline, and a silent team's is its answer date.
+pub type DateKind = deadline | answer_date
+
+fn is_for(db: State, key: (Text, Text), kind: DateKind) -> Bool {
+  match kind {
+    :deadline => db.registrations.get(key) is some(team) and team.moved_at is none
+    :answer_date => db.is_silent(key)
+  }
 }
 
-// Writes to each remaining team whose deadline isn't what it was last told, or that was cut off.
-pub fn tell_teams(edit db: State, edit tx: Tx, service_id: Str) {
-  claim identical(db, State { ..old db, told: db.told })
-  claim every team_id: Text { is_told(db, (service_id, team_id)) }
+// No team has a date after a shutdown.
+fn date_of(db: State, key: (Text, Text), kind: DateKind) -> Moment? {
+  service = try db.services.get(key.0)
+  if service.shut_down_at is not none { return none }
+  match kind {
+    :deadline if db.registrations.get(key) is some(team) and team.moved_at is none =>
+      clocks.deadline(db, key.0, service.notice_days, team)
+    :answer_date if db.is_silent(key) =>
+      notice.answer_date((try db.questions.get(key)).asked_at, service.notice_days)
+    else => none
+  }
+}
+
+// Writes to each team whose date isn't what it was last told, or that was cut off.
+pub fn tell_dates(edit db: State, edit tx: Tx, service_id: Str) {
+  tell_teams(edit db, edit tx, service_id, :deadline)
+  tell_teams(edit db, edit tx, service_id, :answer_date)
+}
+
+fn tell_teams(edit db: State, edit tx: Tx, service_id: Str, kind: DateKind) {
+  claim differs_only_in_told(db, old db, kind)
+  claim every team_id: Text { is_told(db, (service_id, team_id), kind) }
   claim every other: (Text, Text) {
-    if other.0 != service_id { db.told.row(other) == (old db).told.row(other) }
+    if other.0 != service_id { is_told_the_same(db, old db, other) }
   }
 
-  service = db.services.get(service_id) else return
-  is_shut_down = service.shut_down_at is not none
-  keys = db.told.all().under(service_id).keys()
+  is_shut_down = db.services.get(service_id)?.shut_down_at is not none
+  keys = teams_to_check(db, service_id, kind)
   for done, key in keys {
-    // Any row that has to go is still to come.
-    invariant every id: Text {
-      if db.told.row((service_id, id)) is not none
-          and (is_shut_down or not is_remaining(old db, (service_id, id))) {
-        keys[done..].has((service_id, id))
+    invariant differs_only_in_told(db, old db, kind)
+    invariant every other: (Text, Text) {
+      if keys[..done].has(other) {
+        last_told(db, other, kind)?.date == date_of(old db, other, kind)
+      } else {
+        is_told_the_same(db, old db, other)
       }
     }
 
-    if is_shut_down or not is_remaining(db, key) { db.told.remove(key) }
-  }
-
-  teams = db.registrations.all().under(service_id).to_list()
-  for done, (key, team) in teams {
-    invariant every id: Text {
-      if is_shut_down or not is_remaining(old db, (service_id, id)) {
-        db.told.row((service_id, id)) is none
-      }
-    }
-
-    // Each remaining team so far has been told its deadline.
-    invariant every i in 0..done {
-      if not is_shut_down and teams[i].1.moved_at is none {
-        db.told.row(teams[i].0)?.deadline
-          == clocks.deadline(old db, service_id, service.notice_days, teams[i].1)
-      }
-    }
-
-    if team.moved_at is not none { continue }
-    deadline = clocks.deadline(db, service_id, service.notice_days, team)
-    if is_shut_down {
-      write_to(db, edit tx, key, News.of_clock())
-    } else if deadline != db.told.get(key)?.deadline {
-      tell(edit db, edit tx, key, deadline, News.of_clock())
+    date = date_of(db, key, kind)
+    if is_shut_down or date != last_told(db, key, kind)?.date {
+      news = if kind is :deadline { News.of_clock() } else { News.of_question() }
+      tell(edit db, edit tx, key, kind, date, news)
     }
   }
 }
+
+// A team that has just unregistered still has a deadline to forget.
+fn teams_to_check(db: State, service_id: Str, kind: DateKind) -> List<(Text, Text)> {
+  match kind {
+    :deadline => db.registrations.all().under(service_id).keys()
+      + db.told_deadlines.all()
+        .under(service_id)
+        .keys()
+        .filter(key => not db.registrations.has(key))
+    :answer_date => db.questions.all().under(service_id).keys()
+  }
+}
+
+// A team that has moved or answered gets no letter, and its date is just forgotten.
+fn tell(edit db: State, edit tx: Tx, key: (Text, Text), kind: DateKind, date: Moment?, news: News) {
+  claim differs_only_in_told(db, old db, kind) and last_told(db, key, kind)?.date == date
+  claim every other: (Text, Text) { other == key or is_told_the_same(db, old db, other) }
+  claim if is_for(db, key, kind) { write_to(key: key) called } else { write_to never called }
+
+  if is_for(db, key, kind) { write_to(db, edit tx, key, news) }
+  told = date.map(end => with_reminder(end, clocks.held_until(db, key, end, tx.now), tx.now))
+  match (kind, told) {
+    (:deadline, some(it)) => db.told_deadlines.put(key, it)
+    (:deadline, none) => db.told_deadlines.remove(key)
+    (:answer_date, some(it)) => db.told_answer_dates.put(key, it)
+    (:answer_date, none) => db.told_answer_dates.remove(key)
+  }
+}
+
+fn last_told(db: State, key: (Text, Text), kind: DateKind) -> Told? {
+  match kind {
+    :deadline => db.told_deadlines.get(key)
+    :answer_date => db.told_answer_dates.get(key)
+  }
+}
+
+spec fn is_told(db: State, key: (Text, Text), kind: DateKind) -> Bool {
+  match kind {
+    :deadline => rules.is_told_deadline(db, key)
+    :answer_date => rules.is_told_answer_date(db, key)
+  }
+}
+
+spec fn is_told_the_same(db: State, was: State, key: (Text, Text)) -> Bool {
+  db.told_deadlines.row(key) == was.told_deadlines.row(key)
+    and db.told_answer_dates.row(key) == was.told_answer_dates.row(key)
+}
+
+spec fn differs_only_in_told(db: State, was: State, kind: DateKind) -> Bool {
+  match kind {
+    :deadline => identical(db, State { ..was, told_deadlines: db.told_deadlines })
+    :answer_date => identical(db, State { ..was, told_answer_dates: db.told_answer_dates })
+  }
+}
+
+// ## Reminders
+
+// The one letter stands for each reminder that has come, as several may have while the server was
+// down.
+pub fn remind(edit db: State, edit tx: Tx, key: (Text, Text), kind: DateKind) {
+  claim is_told(db, key, kind)
+
+  some(Told { date, remind_at: some(due) }) =
+    last_told(db, key, kind) else panic("a reminder is due")
+  news = match kind {
+    :deadline => News.of_reminder(
+      of_deadline: reminders.has_come(date, due, tx.now),
+      of_hold: clocks.held_until(db, key, date, due) is some(end)
+        and reminders.has_come(end, due, tx.now),
+    )
+    :answer_date => News.of_question()
+  }
+
+  tell(edit db, edit tx, key, kind, date_of(db, key, kind), news)
+}
+
+// An earlier build set no reminders for a hold, so a start sets those that are still ahead.
+pub fn set_missing_reminders(edit db: State, now: Moment) {
+  for (key, told) in db.told_deadlines.all().to_list() {
+    hold = clocks.held_until(db, key, told.date, now) else continue
+    is_overdue = told.remind_at is some(due) and due <= now
+    wanted = with_reminder(told.date, hold, now)
+    if wanted != told and not is_overdue { db.told_deadlines.put(key, wanted) }
+  }
+}
+
+fn with_reminder(date: Moment, hold: Moment?, now: Moment) -> Told {
+  Told { date, remind_at: reminders.next(date, hold, now) }
+}
+
+// ## Changes to what a team ticked
 
 pub fn tell_of_revision(
   db: State,
@@ -92,92 +185,4 @@ fn tell_users(db: State, edit tx: Tx, service_id: Str, capability_id: Text, news
   for (key, team) in db.registrations.all().under(service_id).to_list() {
     if team.moved_at is none and team.uses.has(capability_id) { write_to(db, edit tx, key, news) }
   }
-}
-
-// The one letter stands for each reminder that has come, as several may have while the server was
-// down.
-pub fn remind(edit db: State, edit tx: Tx, key: (Text, Text)) {
-  some(Told { deadline, remind_at: some(due) }) = db.told.get(key) else panic("a reminder is due")
-  news = News.of_reminder(
-    of_deadline: reminders.has_come(deadline, due, tx.now),
-    of_hold: held_until(db, key, deadline, due) is some(end)
-      and reminders.has_come(end, due, tx.now),
-  )
-
-  tell(edit db, edit tx, key, deadline, news)
-}
-
-// An earlier build set no reminders for a hold, so a start sets those that are still ahead.
-pub fn set_missing_reminders(edit db: State, now: Moment) {
-  for (key, told) in db.told.all().to_list() {
-    hold = held_until(db, key, told.deadline, now) else continue
-    is_overdue = told.remind_at is some(due) and due <= now
-    wanted = with_reminder(told.deadline, hold, now)
-    if wanted != told and not is_overdue { db.told.put(key, wanted) }
-  }
-}
-
-fn held_until(db: State, key: (Text, Text), deadline: Moment, now: Moment) -> Moment? {
-  days = (try db.services.get(key.0)).notice_days
-  notice.outlasting(clocks.hold(db, key, days), deadline, now)
-}
-
-fn is_remaining(db: State, key: (Text, Text)) -> Bool {
-  db.registrations.get(key) is some(team) and team.moved_at is none
-}
-
-fn tell(edit db: State, edit tx: Tx, key: (Text, Text), deadline: Moment?, news: News) {
-  claim identical(db, State { ..old db, told: db.told })
-  claim db.told.differs_only_at((old db).told, key) and db.told.row(key)?.deadline == deadline
-  claim write_to(key: key) called
-
-  write_to(db, edit tx, key, news)
-  end = deadline else return db.told.remove(key)
-  db.told.put(key, with_reminder(end, held_until(db, key, end, tx.now), tx.now))
-}
-
-fn with_reminder(end: Moment, hold: Moment?, now: Moment) -> Told {
-  Told { deadline: end, remind_at: reminders.next(end, hold, now) }
-}
-
-// ## Silent teams
-
-// Whether an asked team was last told its answer date, if it's silent, and otherwise nothing.
-pub fn is_chased(db: State, key: (Text, Text)) -> Bool {
-  not db.questions.has(key) or db.chased.get(key)?.deadline == awaited_by(db, key)
-}
-
-// No answer is awaited after a shutdown.
-fn awaited_by(db: State, key: (Text, Text)) -> Moment? {
-  (service, question) = (try db.services.get(key.0), try db.questions.get(key))
-  if service.shut_down_at is not none or not db.is_silent(key) { return none }
-  notice.answer_date(question.asked_at, service.notice_days)
-}
-
-// Writes to each silent team whose answer date isn't what it was last told, or that was cut off.
-pub fn chase_teams(edit db: State, edit tx: Tx, service_id: Str) {
-  claim identical(db, State { ..old db, chased: db.chased })
-  claim every team_id: Text { is_chased(db, (service_id, team_id)) }
-  claim every other: (Text, Text) {
-    if other.0 != service_id { db.chased.row(other) == (old db).chased.row(other) }
-  }
-
-  keys = db.questions.all().under(service_id).keys()
-  for done, key in keys {
-    invariant every i in 0..done { is_chased(db, keys[i]) }
-
-    if not is_chased(db, key) { chase(edit db, edit tx, key) }
-  }
-}
-
-// This is also the reminder.
-pub fn chase(edit db: State, edit tx: Tx, key: (Text, Text)) {
-  claim identical(db, State { ..old db, chased: db.chased })
-  claim db.chased.differs_only_at((old db).chased, key) and is_chased(db, key)
-  claim if db.is_silent(key) { write_to(key: key) called } else { write_to never called }
-
-  if db.is_silent(key) { write_to(db, edit tx, key, News.of_question()) }
-
-  end = awaited_by(db, key) else return db.chased.remove(key)
-  db.chased.put(key, with_reminder(end, none, tx.now))
 }

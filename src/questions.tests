@@ -102,6 +102,7 @@ test "an asked team can't be disbanded until the service is deleted" with scenar
     }
 
     wait(day * 10)
+    expect scenarios.stored_rows("chased").size == 1  // the saved name of `told_answer_dates`
     mailer.owner.client.send(mailer.deleting())
     expect scenarios.stored_rows("questions").is_empty()
       and scenarios.stored_rows("chased").is_empty()

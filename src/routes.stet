@@ -49,10 +49,18 @@ pub fn add(edit router: backend.Router) {
   router.background(() => account_mail.send_links(database))
   router.background(() => letter_mail.send_letters())
   router.background(
-    () => jobs.when_due(database, db => db.told.times(it => it.reminder), letters.remind)
+    () => jobs.when_due(
+      database,
+      db => db.told_deadlines.times(it => it.reminder),
+      (db, tx, key) => letters.remind(edit db, edit tx, key, :deadline),
+    )
   )
   router.background(
-    () => jobs.when_due(database, db => db.chased.times(it => it.reminder), letters.chase)
+    () => jobs.when_due(
+      database,
+      db => db.told_answer_dates.times(it => it.reminder),
+      (db, tx, key) => letters.remind(edit db, edit tx, key, :answer_date),
+    )
   )
 }
 

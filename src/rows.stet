@@ -63,19 +63,21 @@ pub data Question { asked_at: Moment, said_no_at: Moment? = none }
 // keeps the names that things had at the time.
 pub data Event { at: Moment, actor_id: Text, deed: Text }
 
-// The deadline or answer date that a team was last mailed, and when to remind it of that or of its
+// The deadline or answer date that a team was last told, and when to remind it of that or of its
 // hold. No decision rests on this.
-pub data Told { deadline: Moment, remind_at: Moment? }
+pub data Told { date: Moment, remind_at: Moment? }
 
-pub data ToldIndexes { reminder: store.Due }
+pub Told is store.Row { date as "deadline" }
 
-pub ToldIndexes is store.Indexes<(Text, Text), Told> {
+pub data DeadlineIndexes { reminder: store.Due }
+
+pub DeadlineIndexes is store.Indexes<(Text, Text), Told> {
   fn add_keys(edit self, _key: (Text, Text), told: Told) { @reminder.add(told.remind_at) }
 }
 
 // Check can only see that each table's reminders are run if it has its own record of indexes.
-pub data ChasedIndexes { reminder: store.Due }
+pub data AnswerDateIndexes { reminder: store.Due }
 
-pub ChasedIndexes is store.Indexes<(Text, Text), Told> {
+pub AnswerDateIndexes is store.Indexes<(Text, Text), Told> {
   fn add_keys(edit self, _key: (Text, Text), told: Told) { @reminder.add(told.remind_at) }
 }

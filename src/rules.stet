@@ -1,7 +1,7 @@
 // What every change to the saved data has to keep true. `State.rules` names and enforces these.
 import server/saved_state { Tx }
 import ../share/notice { NoticeDays }
-import ./letters
+import ./clocks
 import ./names
 import ./rows { Registration, Service, most_capabilities }
 import ./state { State }
@@ -300,10 +300,10 @@ fn says_the_same(was: Registration, now: Registration) -> Bool {
 
 // Whatever can move a team's deadline leaves that team told of the one that it now has. Its
 // reminders hang on that row, so nothing else may remove it or change its deadline.
-pub fn teams_are_told(before: State, after: State) -> Bool {
-  after.registrations.all_changes(before.registrations, (key, _, _) => letters.is_told(after, key))
-    and after.told.all_changes(before.told, (key, was, now) => {
-      was?.deadline == now?.deadline or letters.is_told(after, key)
+pub fn deadlines_are_told(before: State, after: State) -> Bool {
+  after.registrations.all_changes(before.registrations, (key, _, _) => is_told_deadline(after, key))
+    and after.told_deadlines.all_changes(before.told_deadlines, (key, was, now) => {
+      was?.date == now?.date or is_told_deadline(after, key)
     })
     and after.capabilities.all_changes(before.capabilities, ((id, _), was, now) => {
       was?.replacement?.arrived_at == now?.replacement?.arrived_at or are_all_told(after, id)
@@ -315,21 +315,39 @@ pub fn teams_are_told(before: State, after: State) -> Bool {
 }
 
 fn are_all_told(db: State, service_id: Str) -> Bool {
-  db.registrations.all().under(service_id).keys().all(key => letters.is_told(db, key))
+  db.registrations.all().under(service_id).keys().all(key => is_told_deadline(db, key))
+}
+
+// Whether a team was last told the deadline that it has. One that has gone has none.
+pub fn is_told_deadline(db: State, key: (Text, Text)) -> Bool {
+  service = db.services.get(key.0) else return true
+  told = db.told_deadlines.get(key)?.date
+  team = db.registrations.get(key) else return told is none
+  if team.moved_at is not none or service.shut_down_at is not none { return told is none }
+  told == clocks.deadline(db, key.0, service.notice_days, team)
 }
 
 // The same goes for a silent team's answer date. A team that has answered has none to be told.
-pub fn silent_teams_are_chased(before: State, after: State) -> Bool {
-  after.questions.all_changes(before.questions, (key, _, _) => letters.is_chased(after, key))
+pub fn answer_dates_are_told(before: State, after: State) -> Bool {
+  after.questions.all_changes(before.questions, (key, _, _) => is_told_answer_date(after, key))
     and after.registrations.all_changes(
       before.registrations,
-      (key, _, _) => letters.is_chased(after, key),
+      (key, _, _) => is_told_answer_date(after, key),
     )
-    and after.chased.all_changes(before.chased, (key, was, now) => {
-      was?.deadline == now?.deadline or letters.is_chased(after, key)
+    and after.told_answer_dates.all_changes(before.told_answer_dates, (key, was, now) => {
+      was?.date == now?.date or is_told_answer_date(after, key)
     })
     and after.services.all_changes(before.services, (id, was, now) => {
       (was?.notice_days == now?.notice_days and was?.shut_down_at == now?.shut_down_at)
-        or after.questions.all().under(id).keys().all(key => letters.is_chased(after, key))
+        or after.questions.all().under(id).keys().all(key => is_told_answer_date(after, key))
     })
+}
+
+// Whether an asked team was last told its answer date, if it's silent, and otherwise nothing.
+pub fn is_told_answer_date(db: State, key: (Text, Text)) -> Bool {
+  question = db.questions.get(key) else return true
+  told = db.told_answer_dates.get(key)?.date
+  service = db.services.get(key.0) else return told is none
+  if not db.is_silent(key) or service.shut_down_at is not none { return told is none }
+  told == question.asked_at + 24h * service.notice_days
 }

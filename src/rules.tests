@@ -35,7 +35,7 @@ fn sample() -> State {
   db.services.put("mailer", mailer())
   db.capabilities.put(("mailer", "send"), replaced_at(start))
   db.registrations.put(("mailer", "billing"), using("send"))
-  db.told.put(("mailer", "billing"), Told { deadline: start + 240h, remind_at: none })
+  db.told_deadlines.put(("mailer", "billing"), Told { date: start + 240h, remind_at: none })
   db
 }
 
@@ -271,7 +271,7 @@ fn questioned() -> State {
   var db = sample()
   db.teams.put("search", Team { name: "Search", member_ids: ["bo"] })
   db.questions.put(("mailer", "search"), Question { asked_at: start })
-  db.chased.put(("mailer", "search"), Told { deadline: start + 240h, remind_at: none })
+  db.told_answer_dates.put(("mailer", "search"), Told { date: start + 240h, remind_at: none })
   db
 }
 
@@ -331,7 +331,7 @@ test "a silent team has something to tick" {
   rule = "a silent team has something to tick"
   var unused = questioned()
   unused.registrations.remove(("mailer", "billing"))
-  unused.told.remove(("mailer", "billing"))
+  unused.told_deadlines.remove(("mailer", "billing"))
   var answered = copy unused, longer = copy unused, empty = copy unused
   answered.questions.put(("mailer", "search"), Question { asked_at: start, said_no_at: start })
   longer.capabilities.put(("mailer", "more"), Capability { name: "More" })
@@ -357,12 +357,12 @@ test "a question has a team and a service" {
   (rule, question) = ("a question has a team and a service", Question { asked_at: start })
   var unused = questioned()
   unused.registrations.remove(("mailer", "billing"))
-  unused.chased.remove(("mailer", "search"))
+  unused.told_answer_dates.remove(("mailer", "search"))
   expect broken_rule("olga", before: unused, db => db.services.remove("mailer")) == rule
   expect broken_rule("bo", before: unused, db => db.teams.remove("search")) == rule
   expect broken_rule("olga", db => {
     db.questions.put(("mailer", "gone"), question)
-    db.chased.put(("mailer", "gone"), Told { deadline: start + 240h, remind_at: none })
+    db.told_answer_dates.put(("mailer", "gone"), Told { date: start + 240h, remind_at: none })
     note_quietly(edit db, "olga")
   }) == rule
 }
@@ -571,7 +571,7 @@ test "a team is told when its deadline changes" {
     note_quietly(edit db, "ann")
   }) == rule
 
-  expect broken_rule("", db => db.told.remove(("mailer", "billing"))) == rule
+  expect broken_rule("", db => db.told_deadlines.remove(("mailer", "billing"))) == rule
 }
 
 test "a silent team is told its answer date" {
@@ -579,7 +579,7 @@ test "a silent team is told its answer date" {
   search: (Text, Text) = ("mailer", "search")
   var unused = questioned()
   unused.registrations.remove(("mailer", "billing"))
-  unused.told.remove(("mailer", "billing"))
+  unused.told_deadlines.remove(("mailer", "billing"))
   expect broken_rule("olga", before: unused, db => {
     db.questions.put(("mailer", "billing"), Question { asked_at: start })
     note_quietly(edit db, "olga")
@@ -595,5 +595,5 @@ test "a silent team is told its answer date" {
     note_quietly(edit db, "bo")
   }) == rule
 
-  expect broken_rule("", before: unused, db => db.chased.remove(search)) == rule
+  expect broken_rule("", before: unused, db => db.told_answer_dates.remove(search)) == rule
 }

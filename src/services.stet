@@ -125,7 +125,7 @@ export mutation delete(user: User, edit db: State, edit tx: Tx, seen: Seen<Annou
   db.services.remove(id)
   _ = db.capabilities.remove_range(:under(id))
   _ = db.questions.remove_range(:under(id))
-  _ = db.chased.remove_range(:under(id))
+  _ = db.told_answer_dates.remove_range(:under(id))
   _ = db.history.remove_range(:under(id))
 }
 

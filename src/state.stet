@@ -8,8 +8,8 @@ import ./promises
 import ./references
 import ./roles { Role }
 import ./rows {
-  Capability, ChasedIndexes, Event, JoinRequest, Question, Registration, Service, Team, TeamIndexes,
-  Told, ToldIndexes,
+  AnswerDateIndexes, Capability, DeadlineIndexes, Event, JoinRequest, Question, Registration,
+  Service, Team, TeamIndexes, Told,
 }
 import ./rules
 
@@ -30,17 +30,23 @@ pub type State {
   // By service and id.
   pub capabilities: store.Table<(Text, Text), Capability> = store.Table(),
 
-  // By service and team. `told` is for teams that have a deadline, and `chased` for silent ones.
+  // By service and team.
   pub registrations: store.Table<(Text, Text), Registration> = store.Table(),
   pub questions: store.Table<(Text, Text), Question> = store.Table(),
-  pub told: store.Table<(Text, Text), Told, store.InMemory, ToldIndexes> = store.Table(),
-  pub chased: store.Table<(Text, Text), Told, store.InMemory, ChasedIndexes> = store.Table(),
+  pub told_deadlines: store.Table<(Text, Text), Told, store.InMemory, DeadlineIndexes> =
+    store.Table(),
+  pub told_answer_dates: store.Table<(Text, Text), Told, store.InMemory, AnswerDateIndexes> =
+    store.Table(),
 
   // By service and id.
   pub history: store.Table<(Text, Text), Event> = store.Table(),
 }
 
-pub State is store.Tables
+// Earlier builds saved these tables under other names.
+pub State is store.Tables {
+  told_deadlines as "told"
+  told_answer_dates as "chased"
+}
 
 pub const database = saved_state.Database<State>.new()
 
@@ -72,8 +78,8 @@ pub State is saved_state.Stored {
       capabilities: _,
       registrations: _,
       questions: _,
-      told: _,
-      chased: _,
+      told_deadlines: _,
+      told_answer_dates: _,
       history: _,
     } = after
 
@@ -208,13 +214,15 @@ pub State is saved_state.Stored {
     )
     proved require kept_quiet
 
-    kept_told =
-      tx.keeps_rule("a team is told when its deadline changes", rules.teams_are_told(before, after))
+    kept_told = tx.keeps_rule(
+      "a team is told when its deadline changes",
+      rules.deadlines_are_told(before, after),
+    )
     proved require kept_told
 
     kept_chased = tx.keeps_rule(
       "a silent team is told its answer date",
-      rules.silent_teams_are_chased(before, after),
+      rules.answer_dates_are_told(before, after),
     )
     proved require kept_chased
 

@@ -15,8 +15,7 @@ Row is fields.Fields
 fn rows_of(board: Board) -> List<Row> {
   List.filled_by(board.teams.size, place => {
     team = board.teams[place]
-    deadline = if team.standing is :running(end) | :expired(end) { some(end) } else { none }
-    Row { id: team.id, name: team.name, place, deadline }
+    Row { id: team.id, name: team.name, place, deadline: team.standing.deadline() }
   })
 }
 
