@@ -59,7 +59,7 @@ export mutation add(
   id = tx.new_id()
   check_name(db, user, service_id, id, name)
   db.capabilities.insert((service_id, id), rows.Capability { name, description, expected_on })
-  history.record(edit db, edit tx, service_id, "listed {name}")
+  history.record_and_tell(edit db, edit tx, service_id, "listed {name}")
   id
 }
 
@@ -83,16 +83,21 @@ export mutation update(
   check_name(db, user, service_id, id, name)
   db.capabilities.put((service_id, id), rows.Capability { ..saved, name, description, expected_on })
   if name != saved.name {
-    history.record(edit db, edit tx, service_id, "renamed {saved.name} to {name}")
+    history.record_and_tell(edit db, edit tx, service_id, "renamed {saved.name} to {name}")
   }
 
   if description != saved.description {
-    history.record(edit db, edit tx, service_id, "changed the description of {name}")
+    history.record_and_tell(edit db, edit tx, service_id, "changed the description of {name}")
   }
 
   if expected_on != saved.expected_on {
     estimate: Text = if expected_on is some(date) { "{date}" } else { "none" }
-    history.record(edit db, edit tx, service_id, "changed the estimate for {name} to {estimate}")
+    history.record_and_tell(
+      edit db,
+      edit tx,
+      service_id,
+      "changed the estimate for {name} to {estimate}",
+    )
   }
 
   if name != saved.name or description != saved.description {
@@ -118,7 +123,7 @@ export mutation remove(user: User, edit db: State, edit tx: Tx, seen: Seen<Capab
   db.capabilities.remove((service_id, id))
   prove db.capabilities.count_in(:under(service_id)) > 0
     or every team_id: Text { not promises.is_silent(db, (service_id, team_id)) }
-  history.record(edit db, edit tx, service_id, "removed {saved.name}")
+  history.record_and_tell(edit db, edit tx, service_id, "removed {saved.name}")
 }
 
 fn check_none_is_silent(db: State, user: User, service_id: Str) {
@@ -166,7 +171,7 @@ export mutation record_replacement(
   }
 
   db.capabilities.put((service_id, id), rows.Capability { ..saved, replacement })
-  history.record(
+  history.record_and_tell(
     edit db,
     edit tx,
     service_id,
@@ -213,7 +218,7 @@ export mutation correct_replacement(
     "corrected the replacement for {saved.name} to {name}"
   }
 
-  history.record(edit db, edit tx, service_id, deed)
+  history.record_and_tell(edit db, edit tx, service_id, deed)
   if is_new {
     letters.tell_of_swap(db, edit tx, service_id, id)
   } else if guide != recorded.guide {
@@ -238,7 +243,7 @@ export mutation withdraw_replacement(
   saved = unchanged(db, user, seen)
   withdrawn = replacement_of(saved)
   db.capabilities.put((service_id, id), rows.Capability { ..saved, replacement: none })
-  history.record(
+  history.record_and_tell(
     edit db,
     edit tx,
     service_id,

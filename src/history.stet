@@ -23,15 +23,15 @@ export query page(user: User, db: State, service_id: Text, cursor: Text) -> Hist
   HistoryPage { lines, next: found.next }
 }
 
-// Whatever can move a deadline or an answer date is recorded, so this is also where the teams are
-// told.
-pub fn record(edit db: State, edit tx: Tx, service_id: Str, deed: Str) {
+// Adds a line, and mails each team whose date has changed. Whatever can move a deadline or an
+// answer date is recorded, so no change can forget to tell them.
+pub fn record_and_tell(edit db: State, edit tx: Tx, service_id: Str, deed: Str) {
   add_line(edit db, edit tx, service_id, deed)
   letters.tell_dates(edit db, edit tx, service_id)
 }
 
 // Telling the teams reads every clock, so this does that just once.
-pub fn record_each(edit db: State, edit tx: Tx, service_id: Str, deeds: [Text]) {
+pub fn record_each_and_tell(edit db: State, edit tx: Tx, service_id: Str, deeds: [Text]) {
   claim identical(db, State {
     ..old db,
     history: db.history,

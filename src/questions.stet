@@ -100,7 +100,7 @@ export mutation ask(
     deeds.push("asked {team.name} whether it uses this service")
   }
 
-  history.record_each(edit db, edit tx, service_id, deeds)
+  history.record_each_and_tell(edit db, edit tx, service_id, deeds)
 }
 
 export mutation say_no(user: User, edit db: State, edit tx: Tx, service_id: Text, team_id: Text) {
@@ -115,5 +115,5 @@ export mutation say_no(user: User, edit db: State, edit tx: Tx, service_id: Text
 
   db.questions.put((service_id, team_id), rows.Question { ..saved, said_no_at: tx.now })
   name = access.team(db, user, team_id).name
-  history.record(edit db, edit tx, service_id, "said that {name} doesn't use this service")
+  history.record_and_tell(edit db, edit tx, service_id, "said that {name} doesn't use this service")
 }

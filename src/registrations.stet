@@ -29,7 +29,7 @@ export mutation register(
 
   check_ticks(db, service_id, uses)
   db.registrations.insert((service_id, team_id), rows.Registration { uses, registered_at: tx.now })
-  record(edit db, edit tx, service_id, team_id, "uses {names_of(db, service_id, uses)}")
+  record_and_tell(edit db, edit tx, service_id, team_id, "uses {names_of(db, service_id, uses)}")
 }
 
 // This takes only what the person changed, so it can't undo what a teammate has saved meanwhile.
@@ -53,7 +53,13 @@ export mutation change_uses(
   uses = ticks.apply(saved.uses, changes)
   check_ticks(db, service_id, uses)
   db.registrations.put((service_id, team_id), rows.Registration { ..saved, uses })
-  record(edit db, edit tx, service_id, team_id, "now uses {names_of(db, service_id, uses)}")
+  record_and_tell(
+    edit db,
+    edit tx,
+    service_id,
+    team_id,
+    "now uses {names_of(db, service_id, uses)}",
+  )
 }
 
 fn check_ticks(db: State, service_id: Str, uses: [Text]) {
@@ -75,7 +81,7 @@ export mutation declare_moved(user: User, edit db: State, edit tx: Tx, seen: See
   saved = unchanged(db, user, seen)
   check_not_moved(saved)
   db.registrations.put((service_id, team_id), rows.Registration { ..saved, moved_at: tx.now })
-  record(edit db, edit tx, service_id, team_id, "has moved")
+  record_and_tell(edit db, edit tx, service_id, team_id, "has moved")
 }
 
 // The team's deadline is what it would have been had it never said that it had moved.
@@ -87,7 +93,7 @@ export mutation take_back_move(user: User, edit db: State, edit tx: Tx, seen: Se
   }
 
   db.registrations.put((service_id, team_id), rows.Registration { ..saved, moved_at: none })
-  record(edit db, edit tx, service_id, team_id, "hasn't moved after all")
+  record_and_tell(edit db, edit tx, service_id, team_id, "hasn't moved after all")
 }
 
 // This is for a team that turns out never to have used the service. If it was asked, that's a no.
@@ -99,7 +105,7 @@ export mutation unregister(user: User, edit db: State, edit tx: Tx, seen: Seen<R
     db.questions.put((service_id, team_id), rows.Question { ..question, said_no_at: tx.now })
   }
 
-  record(edit db, edit tx, service_id, team_id, "never used this service")
+  record_and_tell(edit db, edit tx, service_id, team_id, "never used this service")
 }
 
 // Returns the saved row, if it's the user's to change and is still as they saw it.
@@ -110,9 +116,9 @@ fn unchanged(db: State, user: User, seen: Seen<Registration>) -> rows.Registrati
   saved
 }
 
-fn record(edit db: State, edit tx: Tx, service_id: Str, team_id: Str, statement: Str) {
+fn record_and_tell(edit db: State, edit tx: Tx, service_id: Str, team_id: Str, statement: Str) {
   team = db.teams.get(team_id) else panic("one of its members is making this change")
-  history.record(edit db, edit tx, service_id, "said that {team.name} {statement}")
+  history.record_and_tell(edit db, edit tx, service_id, "said that {team.name} {statement}")
 }
 
 fn names_of(db: State, service_id: Str, uses: [Text]) -> Text {

@@ -51,7 +51,10 @@ fn broken_rule(
 ) -> Text {
   var after = copy before, tx = saved_state.fake_tx(user_id, now, role.rank())
   make_edit(edit after)
-  if recorded_in is some(id) { history.record(edit after, edit tx, id, "made an edit") }
+  if recorded_in is some(id) {
+    history.record_and_tell(edit after, edit tx, id, "made an edit")
+  }
+
   saved_state.run_rules(before, after, edit tx)
   if tx.broken_rule is some(rule) { "{rule.text()}" } else { "" }
 }

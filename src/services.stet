@@ -59,7 +59,12 @@ export mutation announce(
     announced_at: tx.now,
   })
 
-  history.record(edit db, edit tx, id, "announced {name}, with {in_days(notice_days)} of notice")
+  history.record_and_tell(
+    edit db,
+    edit tx,
+    id,
+    "announced {name}, with {in_days(notice_days)} of notice",
+  )
   id
 }
 
@@ -83,11 +88,11 @@ export mutation update(
 
   db.services.put(id, rows.Service { ..saved, name, description, notice_days })
   if name != saved.name {
-    history.record(edit db, edit tx, id, "renamed {saved.name} to {name}")
+    history.record_and_tell(edit db, edit tx, id, "renamed {saved.name} to {name}")
   }
 
   if notice_days > saved.notice_days {
-    history.record(
+    history.record_and_tell(
       edit db,
       edit tx,
       id,

@@ -66,7 +66,7 @@ export mutation shut_down(
   }
 
   db.services.put(id, Service { ..service, shut_down_at: at })
-  history.record(edit db, edit tx, id, deed(service.name, switched_off_at))
+  history.record_and_tell(edit db, edit tx, id, deed(service.name, switched_off_at))
 }
 
 fn deed(service: Str, switched_off_at: Moment?) -> Text {
