@@ -6,7 +6,7 @@ import ./account { joined, signed_in }
 import ./capabilities { Directions }
 import ./main { play }
 import ./people { invited }
-import ./registrations { Registration }
+import ./registrations
 import ./scenes { Lead, Retiring, lead, listed, small_service }
 import ./services
 import ./teams

@@ -3,14 +3,15 @@ part proofs/board
 
 import time
 import server/backend { Now, User }
+import ../share/board_rows { Question, TeamClock }
 import ../share/notice { NoticeDays, Outlook, Standing }
 import ./access
 import ./capabilities { Capability }
 import ./clocks
 import ./names
 import ./promises
-import ./questions { Question }
-import ./registrations { Registration }
+import ./questions
+import ./registrations
 import ./rows
 import ./services { Service }
 import ./state { State }
@@ -25,20 +26,6 @@ pub data Board {
   outlook: Outlook,
   holdups: List<Holdup>,
   unregistered: List<TeamName>,
-}
-
-// `uses` and `waiting_for` have the names of capabilities. `held_until` is the team's answer date,
-// while that holds the shutdown past its deadline.
-pub data TeamClock {
-  key id: Text,
-  name: Text,
-  is_mine: Bool,
-  registration: Registration,
-  registered_at: Moment,
-  standing: Standing,
-  held_until: Moment?,
-  uses: List<Text>,
-  waiting_for: List<Text>,
 }
 
 // A missing replacement, the teams that it holds still, and those that need nothing else.

@@ -71,7 +71,8 @@ data Situation { service: Service, team: Text, deadline: Moment?, held_until: Mo
 // A hold's reminder has the subject to itself, unless there's news of the deadline too.
 fn word_clock(clock: Situation, news: News, changes: Changes) -> Wording {
   (subject, opening): (Text, Text) = match clock.hold_left() {
-    some(left) if news.is_of_hold and news.is_of_clock => (clock.subject(), "{clock.dates()} {left}.")
+    some(left) if news.is_of_hold and news.is_of_clock =>
+      (clock.subject(), "{clock.dates()} {left}.")
     some(left) if news.is_of_hold => (left, clock.dates())
     else => (clock.subject(), clock.dates())
   }

@@ -2,12 +2,13 @@
 // proofs would pass a server that refused too much, or saved something other than it was asked to.
 import calls { Edit, Seen }
 import server/scenarios { checkpoint, day, kill, start, wait }
+import ../share/board_rows { Registration }
 import ./capabilities { Directions }
 import ./history
 import ./main { play }
 import ./overview
 import ./questions
-import ./registrations { Registration }
+import ./registrations
 import ./scenes { Lead, Retiring, lead, listed }
 import ./services
 

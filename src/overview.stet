@@ -1,13 +1,14 @@
 // The first screen: what needs this user's attention, and how far along each service is.
 import server/backend { Now, User }
+import ../share/board_rows { Question, TeamClock }
 import ../share/notice { Outlook }
 import ./access
-import ./board { Holdup, TeamClock, TeamName }
+import ./board { Holdup, TeamName }
 import ./clocks
 import ./membership
 import ./names
 import ./promises
-import ./questions { Question }
+import ./questions
 import ./rows { Service }
 import ./state { State }
 

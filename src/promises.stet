@@ -1,10 +1,10 @@
 // What SPEC.md says that the app shows, in terms of the saved rows. Claims hold clocks.stet and
 // board.stet to this, so it calls neither of them, nor notice.stet.
+import ../share/board_rows { Question, TeamClock }
 import ../share/notice { NoticeDays, Outlook, Standing }
-import ./board { Board, Holdup, TeamClock }
+import ./board { Board, Holdup }
 import ./capabilities { Capability }
 import ./overview { Progress }
-import ./questions { Question }
 import ./rows { Registration, Service }
 import ./rules
 import ./state { State }

@@ -1,6 +1,7 @@
 // An owner asks teams whether they use a service. Each answers by registering, or by saying no.
 import calls
 import server/backend { Tx, User }
+import ../share/board_rows { Answer, Question }
 import ../share/notice { NoticeDays }
 import ./access
 import ./history
@@ -8,19 +9,6 @@ import ./names
 import ./promises
 import ./rows
 import ./state { State }
-
-// Each answer has the time that it was given.
-pub type Answer = silent | registered(Moment) | moved(Moment) | said_no(Moment)
-
-// A team that was asked. `id` and `name` are the team's.
-pub data Question {
-  key id: Text,
-  name: Text,
-  is_mine: Bool,
-  asked_at: Moment,
-  answer_date: Moment,
-  answer: Answer,
-}
 
 // The silent teams come first, with the nearest date at the top.
 pub fn list(db: State, user: User, service_id: Str, days: NoticeDays) -> List<Question> {

@@ -1,14 +1,12 @@
 // A team says which of a service's capabilities it uses, and later that it has moved.
 import calls { Seen }
 import server/backend { Tx, User }
+import ../share/board_rows { Registration }
 import ../share/ticks
 import ./access
 import ./history
 import ./rows
 import ./state { State }
-
-// `uses` has the ids of capabilities.
-pub data Registration { service_id: Text, team_id: Text, uses: List<Text>, moved_at: Moment? }
 
 pub fn shown(service_id: Str, team_id: Str, saved: rows.Registration) -> Registration {
   Registration { service_id, team_id, uses: saved.uses, moved_at: saved.moved_at }

@@ -3,13 +3,14 @@ import calls { Edit, ExportCall, Seen }
 import test_tabs { BrowserTab }
 import time
 import server/scenarios { TestClient, day, wait }
+import ../share/board_rows { Registration }
 import ../share/notice { NoticeDays }
 import ./account { joined }
 import ./board { Board }
 import ./capabilities { Capability, Directions }
 import ./membership
 import ./questions
-import ./registrations { Registration }
+import ./registrations
 import ./services
 import ./shutdown
 import ./teams

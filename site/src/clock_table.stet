@@ -2,7 +2,8 @@
 import fields
 import locale
 import extra/data_table
-import ../../src/board { Board, TeamClock }
+import ../../share/board_rows { TeamClock }
+import ../../src/board { Board }
 import ./standing { Hold, OutOfReach, StandingBadge }
 import ./timeline { Legend, Scale, Timeline }
 import ./words

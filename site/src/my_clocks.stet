@@ -4,8 +4,8 @@ import icons { Icon }
 import locale
 import widgets/dialog
 import widgets/menus
-import ../../src/board { Board, TeamClock, TeamName }
-import ../../src/questions { Question }
+import ../../share/board_rows { Question, TeamClock }
+import ../../src/board { Board, TeamName }
 import ../../src/registrations
 import ./my_questions { AnswerButtons, QuestionMark, request }
 import ./standing { StandingMark, tone }

@@ -1,9 +1,10 @@
 // A question that one of the user's teams has yet to answer.
 import icons { Icon }
 import widgets/dialog
+import ../../share/board_rows { Question }
 import ../../src/board { TeamName }
 import ../../src/overview { MyQuestion }
-import ../../src/questions { Question }
+import ../../src/questions
 import ./tick_forms { RegisterDialog }
 import ./words
 

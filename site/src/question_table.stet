@@ -2,8 +2,8 @@
 import fields
 import locale
 import extra/data_table
+import ../../share/board_rows { Question }
 import ../../src/board { Board }
-import ../../src/questions { Question }
 import ./standing { AnswerBadge, OutOfReach }
 import ./words
 

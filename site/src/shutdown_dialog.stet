@@ -1,8 +1,8 @@
 // The owner's last step. It says what is in the way, or else who would be cut off.
 import calls
 import icons { Icon }
-import ../../src/board { Board, TeamClock }
-import ../../src/questions { Question }
+import ../../share/board_rows { Question, TeamClock }
+import ../../src/board { Board }
 import ../../src/shutdown { CutOff }
 import ./forms { Field, FormDialog }
 import ./standing { AnswerBadge, Hold, OutOfReach, StandingBadge }

@@ -1,7 +1,7 @@
 // The color and the icon that go with each standing, and with each answer.
 import icons { Icon }
+import ../../share/board_rows { Answer, Question }
 import ../../share/notice { Standing }
-import ../../src/questions { Answer, Question }
 import ./words
 
 pub table tone(standing: Standing) -> Literal {

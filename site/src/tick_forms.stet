@@ -1,7 +1,8 @@
 // A team ticks the capabilities that it uses, and sees what its deadline would be.
+import ../../share/board_rows { TeamClock }
 import ../../share/notice
 import ../../share/ticks
-import ../../src/board { Board, TeamClock, TeamName }
+import ../../src/board { Board, TeamName }
 import ../../src/registrations
 import ./forms { FormButtons, FormDialog }
 import ./words

@@ -1,6 +1,7 @@
 // Draws a team's wait and its notice as bars, on a scale that all of a service's teams share.
+import ../../share/board_rows { TeamClock }
 import ../../share/notice
-import ../../src/board { Board, TeamClock }
+import ../../src/board { Board }
 import ./standing { tone }
 import ./words
 

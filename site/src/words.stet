@@ -1,7 +1,7 @@
 // How counts and dates are worded, so that every screen agrees.
 import locale
+import ../../share/board_rows { Answer }
 import ../../share/notice { Standing }
-import ../../src/questions { Answer }
 
 pub fn days_until(end: Moment, now: Moment) -> Text { notice.in_days(notice.days_left(end, now)) }
 
