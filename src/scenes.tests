@@ -4,6 +4,7 @@ import test_tabs { BrowserTab }
 import time
 import server/scenarios { TestClient, day, wait }
 import ../share/board_rows { Registration }
+import ../share/in_the_way { CutOff }
 import ../share/notice { NoticeDays }
 import ./account { joined }
 import ./board { Board }
@@ -195,10 +196,7 @@ pub fn Retiring.shutting_down(
   silent: [Lead] = [],
   at: Moment? = none,
 ) -> ExportCall<()> {
-  named = shutdown.CutOff {
-    remaining: cut_off.map(it => it.team_id),
-    silent: silent.map(it => it.team_id),
-  }
+  named = CutOff { remaining: cut_off.map(it => it.team_id), silent: silent.map(it => it.team_id) }
 
   Server.shutdown.shut_down(@id, Seen.of(named), at)
 }

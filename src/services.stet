@@ -1,6 +1,7 @@
 // The services that are being retired, and the notice that each one promises.
 import calls { Edit, Seen }
 import server/backend { Tx, User }
+import ../share/in_the_way
 import ../share/notice { NoticeDays, in_days, in_utc }
 import ./access
 import ./capabilities { Capability }
@@ -143,8 +144,8 @@ fn check_no_answer_is_awaited(db: State, user: User, id: Str, days: NoticeDays, 
     }
   }
 
-  silent = questions.list(db, user, id, days).filter(it => it.answer is :silent)
-  if silent.max_by(it => it.answer_date) is some(last) and now < last.answer_date {
+  awaited = questions.list(db, user, id, days).filter(it => in_the_way.is_awaited(it, now))
+  if awaited.max_by(it => it.answer_date) is some(last) {
     fail calls.invalid(
       "{last.name} has until {in_utc(last.answer_date)} to answer, so this service can't be deleted yet."
     )

@@ -1,6 +1,7 @@
 // Shutting a service down, once no team is owed any more notice.
 import calls { Seen }
 import server/backend { Tx, User }
+import ../share/in_the_way { CutOff }
 import ../share/notice { days_left, in_days, in_utc }
 import ./access
 import ./account
@@ -10,9 +11,6 @@ import ./history
 import ./promises
 import ./rows { Service }
 import ./state { State }
-
-// The ids of the teams whose notice is over, and of those that never answered.
-pub data CutOff { remaining: List<Text>, silent: List<Text> }
 
 // `named` has the teams that the owner was told would be cut off. So a team that has registered
 // since can't be cut off unseen, or as if it had never answered, even if its notice has run out.
@@ -55,10 +53,7 @@ export mutation shut_down(
   proof none_is_owed_notice(db, id, service, tx.now, shown)
   at = shutdown_time(db, id, service, shown, switched_off_at)
   named.check_unchanged(
-    CutOff {
-      remaining: shown.teams.filter(team => team.standing is :expired(_)).map(team => team.id),
-      silent: shown.questions.filter(it => it.answer is :silent).map(it => it.id),
-    },
+    in_the_way.cut_off(shown.teams, shown.questions, shown.now).ids(),
     message: "The teams that would be cut off have changed. Look at them again before you shut down.",
   )
   prove every team in shown.teams {
@@ -74,11 +69,14 @@ fn deed(service: Str, switched_off_at: Moment?) -> Text {
   "shut down {service}, which was switched off on {in_utc(at)}"
 }
 
-// Once the way is clear, the teams whose notice has ended are all those that remain.
+// Once the way is clear, every remaining or silent team is out of time.
 proof fn none_is_owed_notice(db: State, id: Str, service: Service, now: Moment, shown: Board) {
   require promises.is_outlook(db, id, service, now, :any_time)
   require promises.are_clocks(db, id, service.notice_days, now, shown.capabilities, shown.teams)
+  require promises.are_questions(db, id, service.notice_days, shown.questions)
+  require service.shut_down_at is none
   claim every team in shown.teams { team.standing is :expired(_) | :moved(_) }
+  claim every it in shown.questions { not in_the_way.is_awaited(it, now) }
 }
 
 const most_named = 3
@@ -112,7 +110,7 @@ fn objections(shown: Board) -> List<Text> {
 // The longest comes first, since only a few are named.
 fn holds(shown: Board) -> List<Text> {
   silent = shown.questions
-    .filter(it => it.answer is :silent and shown.now < it.answer_date)
+    .filter(it => in_the_way.is_awaited(it, shown.now))
     .map(it => (it.name, it.answer_date))
   registered = shown.teams.filter_map(team => some((team.name, try team.held_until)))
   (silent + registered)

@@ -2,6 +2,7 @@
 import icons { Icon }
 import widgets/dialog
 import ../../share/board_rows { Question }
+import ../../share/in_the_way { is_awaited }
 import ../../src/board { TeamName }
 import ../../src/overview { MyQuestion }
 import ../../src/questions
@@ -56,7 +57,7 @@ pub view QuestionMark() {
 
 pub fn request(owner: Str, question: Question, now: Moment) -> Text {
   date = words.deadline(question.answer_date)
-  if now < question.answer_date {
+  if is_awaited(question, now) {
     "{owner} asked on {words.date(question.asked_at)}. Please answer by {date}."
   } else {
     "{owner} asked for an answer by {date}, so it could be shut down without one."

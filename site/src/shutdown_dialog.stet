@@ -1,9 +1,9 @@
 // The owner's last step. It says what is in the way, or else who would be cut off.
 import calls
 import icons { Icon }
-import ../../share/board_rows { Question, TeamClock }
+import ../../share/in_the_way { Teams }
 import ../../src/board { Board }
-import ../../src/shutdown { CutOff }
+import ../../src/shutdown
 import ./forms { Field, FormDialog }
 import ./standing { AnswerBadge, Hold, OutOfReach, StandingBadge }
 import ./words
@@ -23,41 +23,28 @@ pub view ShutdownButton(board: Board, out_of_reach: [Text]) {
 
 // The decision begins when this opens, since that's when the owner is shown the teams.
 view ShutdownDialog(board: Board, out_of_reach: [Text], on.close) {
-  live cut_off = board.teams.filter(team => team.standing is :expired(_))
-  live protected = board.teams.filter(
-    team => team.standing is :waiting | :running(_) or team.held_until is not none
-  )
-  live silent = board.questions.filter(it => it.answer is :silent)
-  live overdue = @silent.filter(it => it.answer_date <= board.now)
-  live answering = @silent.filter(it => board.now < it.answer_date)
-  live decision = calls.deciding_on(CutOff {
-    remaining: @cut_off.map(team => team.id),
-    silent: @overdue.map(it => it.id),
-  })
+  live owed = in_the_way.owed_notice(board.teams, board.questions, board.now)
+  live cut_off = in_the_way.cut_off(board.teams, board.questions, board.now)
+  live decision = calls.deciding_on(@cut_off.ids())
 
   <FormDialog title="Shut down {board.service.details.name}?" on.close={on.close()}>
     <form on.submit={await Server.shutdown.shut_down(board.service.id, @decision.seen, form)}>
-      if not @protected.is_empty() or not @answering.is_empty() {
+      if @owed.size() > 0 {
         <p class="alert warning">"Not yet. These teams are still owed notice."</p>
-        <TeamList
-          teams={@protected}
-          silent={@answering}
-          out_of_reach={out_of_reach}
-          now={board.now}
-        />
+        <TeamList teams={@owed} out_of_reach={out_of_reach} now={board.now}/>
       } else if board.outlook is :not_before(date) {
         <p class="alert warning">
           "Not yet. The notice from its announcement runs until {words.deadline(date)}, so that every team has time to register."
         </p>
-      } else if not @cut_off.is_empty() or not @overdue.is_empty() {
+      } else if @cut_off.size() > 0 {
         <p class="alert danger">
-          if @overdue.is_empty() {
+          if @cut_off.silent.is_empty() {
             "These teams have no notice left, but haven't said that they've moved. A shutdown can't be undone."
           } else {
-            "This would cut off {(@cut_off.size + @overdue.size).with_noun("team", "teams")}, of which {@overdue.size} never answered. A shutdown can't be undone."
+            "This would cut off {@cut_off.size().with_noun("team", "teams")}, of which {@cut_off.silent.size} never answered. A shutdown can't be undone."
           }
         </p>
-        <TeamList teams={@cut_off} silent={@overdue} out_of_reach={out_of_reach} now={board.now}/>
+        <TeamList teams={@cut_off} out_of_reach={out_of_reach} now={board.now}/>
       } else if board.teams.is_empty() {
         <p>
           "No team has registered, so make sure that they've heard. A shutdown can't be undone."
@@ -83,9 +70,9 @@ view ShutdownDialog(board: Board, out_of_reach: [Text], on.close) {
   </FormDialog>
 }
 
-view TeamList(teams: [TeamClock], silent: [Question], out_of_reach: [Text], now: Moment) {
+view TeamList(teams: Teams, out_of_reach: [Text], now: Moment) {
   <ul class="list named">
-    for team in teams {
+    for team in teams.remaining {
       <li>
         <div>
           <strong>{team.name}</strong><small>"Registered {words.date(team.registered_at)}"</small>
@@ -95,11 +82,11 @@ view TeamList(teams: [TeamClock], silent: [Question], out_of_reach: [Text], now:
         <StandingBadge standing={team.standing} now={now}/>
       </li>
     }
-    for question in silent {
+    for question in teams.silent {
       <li>
         <div>
           <strong>{question.name}</strong><small>"Asked {words.date(question.asked_at)}"</small>
-          if now < question.answer_date { <Hold end={question.answer_date}/> }
+          if in_the_way.is_awaited(question, now) { <Hold end={question.answer_date}/> }
           if out_of_reach.has(question.id) { <OutOfReach/> }
         </div>
         <AnswerBadge question={question} now={now}/>

@@ -1,6 +1,7 @@
 // The color and the icon that go with each standing, and with each answer.
 import icons { Icon }
 import ../../share/board_rows { Answer, Question }
+import ../../share/in_the_way
 import ../../share/notice { Standing }
 import ./words
 
@@ -35,7 +36,7 @@ table answer_tone(answer: Answer, is_overdue: Bool) -> Literal {
 }
 
 pub view AnswerBadge(question: Question, now: Moment) {
-  live is_overdue = question.answer_date <= now
+  live is_overdue = in_the_way.is_overdue(question, now)
 
   <span class="badge standing {answer_tone(question.answer, @is_overdue)}">
     {words.answer(question.answer, @is_overdue)}

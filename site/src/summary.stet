@@ -1,5 +1,6 @@
 // The figures at the top of a service's screen.
 import locale
+import ../../share/in_the_way { is_awaited }
 import ../../share/notice { Outlook }
 import ../../src/board { Board }
 import ./words
@@ -63,11 +64,6 @@ fn announcement_end(board: Board) -> Moment {
   notice.announcement_end(board.service.announced_at, board.service.details.notice_days)
 }
 
-// Whether it would take more than every registered team's moving to lift the holds.
-fn is_held(board: Board) -> Bool {
-  board.questions.any(it => it.answer is :silent and board.now < it.answer_date)
-}
-
 fn reason(board: Board) -> Text {
   match board.outlook {
     :no_date => {
@@ -76,7 +72,7 @@ fn reason(board: Board) -> Text {
     }
     :not_before(date) if date == announcement_end(board) =>
       "{notice.in_days(board.service.details.notice_days)} from the announcement"
-    :not_before(date) if is_held(board) =>
+    :not_before(date) if board.questions.any(it => is_awaited(it, board.now)) =>
       "In {words.days_until(date, board.now)}, unless teams move or say no"
     :not_before(date) if board.now < announcement_end(board) =>
       "In {words.days_until(date, board.now)}, or {words.date(announcement_end(board))} if all move"
