@@ -1,0 +1,13 @@
+// A shutdown is allowed by the clocks, and names its teams from the board. This lemma links the
+// two.
+part of shutdown
+
+// Once the way is clear, every remaining or silent team is out of time.
+proof fn none_is_owed_notice(db: State, id: Str, service: Service, now: Moment, shown: Board) {
+  require promises.is_outlook(db, id, service, now, :any_time)
+  require promises.are_clocks(db, id, service.notice_days, now, shown.capabilities, shown.teams)
+  require promises.are_questions(db, id, service.notice_days, shown.questions)
+  require service.shut_down_at is none
+  claim every team in shown.teams { team.standing is :expired(_) | :moved(_) }
+  claim every it in shown.questions { not in_the_way.is_awaited(it, now) }
+}
