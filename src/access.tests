@@ -162,27 +162,21 @@ fn run_a_team(name: Str, team: Lead) {
 }
 
 fn list_a_capability(name: Str, service: Retiring) {
-  (client, details) = (copy service.owner.client, capabilities.Details { name })
-  _ = client.send(Server.capabilities.add(service.id, details))
-  client.send(Server.capabilities.remove(Seen.of(service.capability(name))))
-  id = client.send(Server.capabilities.add(service.id, details))
-  _ = client.send(Server.capabilities.update(service.id, id, Edit.of(details, details)))
-
+  service.list([name])
+  service.remove(name)
+  service.list([name])
+  service.update(name, capabilities.Details { name })
   service.replace(name)
-  directions = Directions { name: "New {name}" }
-  _ = client.send(
-    Server.capabilities.correct_replacement(service.id, id, Edit.of(directions, directions))
-  )
-  client.send(Server.capabilities.withdraw_replacement(Seen.of(service.capability(name))))
+  service.correct(name, Directions { name: "New {name}" })
+  service.withdraw(name)
 }
 
 fn register_and_move(name: Str, service: Retiring, team: Lead) {
-  Lead { client, team_id } = team
-  client.send(Server.registrations.unregister(Seen.of(service.register(team, [name]))))
-  _ = client.send(Server.capabilities.add(service.id, capabilities.Details { name: "More {name}" }))
-  ticked = service.register(team, [name, "More {name}"])
-  changes = scenes.changes_between([], ticked.uses)
-  client.send(Server.registrations.change_uses(service.id, team_id, changes))
-  client.send(Server.registrations.declare_moved(Seen.of(ticked)))
-  client.send(Server.registrations.take_back_move(Seen.of(service.board().teams[0].registration)))
+  service.register(team, [name])
+  service.unregister(team)
+  service.list(["More {name}"])
+  changes = scenes.changes_between([], service.register(team, [name, "More {name}"]).uses)
+  team.client.send(Server.registrations.change_uses(service.id, team.team_id, changes))
+  service.declare_moved(team)
+  service.take_back_move(team)
 }

@@ -45,9 +45,7 @@ test "withdrawing a replacement stops even a clock that ran out, and it restarts
   play(() => {
     mailer = midway().mailer
     wait(day * 7)
-    mailer.owner.client.send(
-      Server.capabilities.withdraw_replacement(Seen.of(mailer.capability("Send")))
-    )
+    mailer.withdraw("Send")
     expect summary(mailer.board())[0] == "Billing waits for Send"
     mailer.replace("Send")
     expect summary(mailer.board())[0] == "Billing until 2027-03-22"

@@ -16,9 +16,7 @@ test "a replacement keeps its date when it's respelled, or recorded a second tim
     directions = Directions { name }
     expect refusal(olga, Server.capabilities.record_replacement(mailer.id, id, directions))
       == "A replacement for this has already been recorded."
-    _ = olga.send(
-      Server.capabilities.correct_replacement(mailer.id, id, Edit.of(first.directions, directions))
-    )
+    mailer.correct("Send", directions)
     expect mailer.capability("Send").replacement
       == Replacement { directions, arrived_at: first.arrived_at }
   })
@@ -128,7 +126,7 @@ test "an owner is told that the last capability stays while a team is silent"
   play(() => {
     (olga, growth) = (lead("olga", "Platform"), lead("cy", "Growth"))
     reader = small_service(olga, "Reader")
-    _ = olga.client.send(Server.capabilities.add(reader.id, Details { name: "Write" }))
+    reader.list(["Write"])
     reader.ask([growth])
     tab = reader.open_as(olga)
     tab.click("Capabilities")

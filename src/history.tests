@@ -41,9 +41,9 @@ test "each thing that a team says has its line" with scenarios {
     (mailer, ann) = (listed(), lead("ann", "Billing"))
     mailer.register(ann, ["Send"])
     mailer.change_uses(ann, ["Bounces", "Templates"])
-    ann.client.send(Server.registrations.declare_moved(mailer.seen_by(ann)))
-    ann.client.send(Server.registrations.take_back_move(mailer.seen_by(ann)))
-    ann.client.send(Server.registrations.unregister(mailer.seen_by(ann)))
+    mailer.declare_moved(ann)
+    mailer.take_back_move(ann)
+    mailer.unregister(ann)
     expect latest(mailer, 5) == [
       "ann said that Billing uses Send",
       "ann said that Billing now uses Bounces, Templates",
@@ -57,14 +57,13 @@ test "each thing that a team says has its line" with scenarios {
 test "a form that changes two things adds a line for each" with scenarios {
   play(() => {
     mailer = listed()
-    (olga, send) = (copy mailer.owner.client, mailer.capability("Send"))
+    olga = copy mailer.owner.client
     lengthened = services.Details { name: "Postbox", notice_days: 15 }
     _ = olga.send(
       Server.services.update(mailer.id, Edit.of(mailer.board().service.details, lengthened))
     )
-    estimated = Details { name: "Post", expected_on: time.Date.parse("2027-04-02") }
-    _ = olga.send(Server.capabilities.update(mailer.id, send.id, Edit.of(send.details, estimated)))
-    olga.send(Server.capabilities.remove(Seen.of(mailer.capability("Post"))))
+    mailer.update("Send", Details { name: "Post", expected_on: time.Date.parse("2027-04-02") })
+    mailer.remove("Post")
     expect latest(mailer, 5) == [
       "olga renamed Mailer to Postbox",
       "olga lengthened the notice from 10 to 15 days",
@@ -78,10 +77,7 @@ test "a form that changes two things adds a line for each" with scenarios {
 test "older lines begin where the newer ones end" with scenarios, test_tabs {
   play(() => {
     mailer = announced()
-    for number in 1..=31 {
-      _ = mailer.owner.client.send(Server.capabilities.add(mailer.id, Details { name: "{number}" }))
-    }
-
+    for number in 1..=31 { mailer.list(["{number}"]) }
     tab = mailer.open_as(mailer.owner)
     tab.click("History")
     expect tab.texts(css(".deed")).last() == "olga listed 2"
@@ -92,11 +88,10 @@ test "older lines begin where the newer ones end" with scenarios, test_tabs {
 
 test "saving a form as it was adds no line" with scenarios {
   play(() => {
-    scenes.Midway { mailer, billing, .. } = midway()
+    scenes.FourTeams { mailer, billing, .. } = midway()
     (olga, id) = (copy mailer.owner.client, mailer.capability("Send").id)
     before = olga.send(Server.history.page(mailer.id, ""))
-    same = Directions { name: "New Send" }
-    _ = olga.send(Server.capabilities.correct_replacement(mailer.id, id, Edit.of(same, same)))
+    mailer.correct("Send", Directions { name: "New Send" })
     for changes in [Map<Text, Bool>(), scenes.changes_between([], [id])] {
       billing.client.send(Server.registrations.change_uses(mailer.id, billing.team_id, changes))
     }

@@ -8,7 +8,6 @@ import ./capabilities { Details, Directions }
 import ./main { play }
 import ./membership
 import ./people
-import ./registrations
 import ./scenes {
   Lead, lead, listed, midway, on_postbox, small_service, teammate, unasked, with_postbox,
   with_stencil,
@@ -53,13 +52,12 @@ test "each member hears when the clock starts, is reminded twice, and hears of t
 test "a team hears when its notice is lengthened, and when its clock stops" with scenarios {
   play(() => {
     (mailer, ann, since) = (listed(), lead("ann", "Billing"), checkpoint())
-    olga = copy mailer.owner.client
     mailer.replace("Send")
     mailer.register(ann, ["Send"])
     wait(1m)
     mailer.lengthen(15)
     wait(1m)
-    olga.send(Server.capabilities.withdraw_replacement(Seen.of(mailer.capability("Send"))))
+    mailer.withdraw("Send")
     wait(day * 20)
     expect mail_to("ann", since) == [
       "Billing has 10 days to move off Mailer.",
@@ -71,16 +69,16 @@ test "a team hears when its notice is lengthened, and when its clock stops" with
 
 test "a team hears when its own word changes its deadline, and no other team does" with scenarios {
   play(() => {
-    scenes.Midway { mailer, billing, .. } = midway()
+    scenes.FourTeams { mailer, billing, .. } = midway()
     since = checkpoint()
     for name in ["Templates", "Bounces", "Send"] {
       mailer.change_uses(billing, [name])
       wait(1m)
     }
 
-    billing.client.send(Server.registrations.declare_moved(mailer.seen_by(billing)))
+    mailer.declare_moved(billing)
     wait(day)
-    billing.client.send(Server.registrations.take_back_move(mailer.seen_by(billing)))
+    mailer.take_back_move(billing)
     expect mail_to("ann", since) == [
       "Billing has 9 days to move off Mailer.",
       "Billing no longer has a deadline for Mailer.",
@@ -95,11 +93,9 @@ test "a team that has moved or unregistered hears no more" with scenarios {
   play(() => {
     (mailer, ann, since) = (listed(), lead("ann", "Billing"), checkpoint())
     mailer.replace("Send")
-    seen = Seen.of(mailer.register(ann, ["Send"]))
+    mailer.register(ann, ["Send"])
     wait(1m)
-    ann.client.send(
-      each(Server.registrations.declare_moved(seen), Server.registrations.unregister(seen))
-    )
+    if each(true, false) { mailer.declare_moved(ann) } else { mailer.unregister(ann) }
     wait(day * 12)
     mailer.owner.client.send(mailer.shutting_down())
     expect mail_to("ann", since).size == 1
@@ -109,13 +105,11 @@ test "a team that has moved or unregistered hears no more" with scenarios {
 test "a change of case or an estimate moves no deadline, and so sends no mail" with scenarios {
   play(() => {
     mailer = midway().mailer
-    (olga, send, since) = (copy mailer.owner.client, mailer.capability("Send"), checkpoint())
-    standings = mailer.board().teams.map(team => team.standing)
-    correction = Edit.of(Directions { name: "New Send" }, Directions { name: "NEW SEND" })
-    _ = olga.send(Server.capabilities.correct_replacement(mailer.id, send.id, correction))
+    (standings, since) = (mailer.board().teams.map(team => team.standing), checkpoint())
+    mailer.correct("Send", Directions { name: "NEW SEND" })
     for it in mailer.board().capabilities {
-      estimated = capabilities.Details { ..it.details, expected_on: time.Date.parse("2027-03-02") }
-      _ = olga.send(Server.capabilities.update(mailer.id, it.id, Edit.of(it.details, estimated)))
+      estimated = Details { ..it.details, expected_on: time.Date.parse("2027-03-02") }
+      mailer.update(it.details.name, estimated)
     }
 
     wait(1m)
@@ -154,7 +148,7 @@ pub fn letters_to(name: Str, since: Checkpoint) -> List<Text> {
 
 test "a new link is mailed to each remaining team that ticked the capability" with scenarios {
   play(() => {
-    scenes.Midway { mailer, billing, .. } = on_postbox()
+    scenes.FourTeams { mailer, billing, .. } = on_postbox()
     _ = teammate(billing, "ed")
     (standings, since) = (mailer.board().teams.map(team => team.standing), checkpoint())
     mailer.correct("Send", Directions { name: "PostBox" })
@@ -229,7 +223,7 @@ test "a delayed letter gives the replacement that there is when it's sent" with 
     (true, "for:\n- Send, whose replacement was withdrawn\n\n"),
   )
   play(() => {
-    scenes.Midway { mailer, billing, .. } = on_postbox()
+    scenes.FourTeams { mailer, billing, .. } = on_postbox()
     since = checkpoint()
     set_peer("smtp", :down)
     for name in ["Courier", "Pigeon"] { mailer.correct("Send", Directions { name }) }
@@ -251,7 +245,7 @@ test "a delayed letter gives the replacement that there is when it's sent" with 
 test "a withdrawal is mailed to each remaining team that ticked the capability, waiting or not"
     with scenarios {
   play(() => {
-    scenes.Midway { mailer, billing, search, growth, support } = unasked()
+    scenes.FourTeams { mailer, billing, search, growth, support } = unasked()
     _ = (teammate(billing, "ed"), teammate(growth, "flo"))
     mailer.register(billing, ["Send"])
     mailer.register(growth, ["Send", "Bounces"])
@@ -295,7 +289,7 @@ test "a delayed letter about a withdrawal gives the replacement that has been re
 
 test "one letter gives both a new deadline and a change that came before it" with scenarios {
   play(() => {
-    scenes.Midway { mailer, billing, .. } = on_postbox()
+    scenes.FourTeams { mailer, billing, .. } = on_postbox()
     _ = teammate(billing, "ed")
     since = checkpoint()
     set_peer("smtp", :down)
@@ -378,7 +372,7 @@ test "a delayed letter leaves out a capability that the team has since unticked"
     for name in ["Send", "Bounces"] { mailer.update(name, Details { name, description: "New" }) }
     mailer.change_uses(ann, ["Send"])
     mailer.change_uses(bo, ["Templates"])
-    mailer.owner.client.send(Server.capabilities.remove(Seen.of(mailer.capability("Bounces"))))
+    mailer.remove("Bounces")
     set_peer("smtp", :ok)
     wait(15m)
     expect letters_to("ann", since) is [letter] and letter.contains("for:\n- Send\n\n")
@@ -394,7 +388,7 @@ test "a delayed letter outlasts a restart, and says what's true when it's sent" 
     mailer.replace("Send")
     mailer.register(ann, ["Send"])
     mailer.register(bo, ["Send"])
-    bo.client.send(Server.registrations.declare_moved(mailer.seen_by(bo)))
+    mailer.declare_moved(bo)
     kill()
     start([])
     wait(day * 2)
@@ -508,8 +502,8 @@ test "whatever happens in an outage, each member gets one letter about each cloc
           mailer.replace("Send")
         }
         :moved_and_back => {
-          ann.client.send(Server.registrations.declare_moved(mailer.seen_by(ann)))
-          ann.client.send(Server.registrations.take_back_move(mailer.seen_by(ann)))
+          mailer.declare_moved(ann)
+          mailer.take_back_move(ann)
         }
         :next_day => wait(day, jumps: 2)
         :restarted => {
@@ -534,7 +528,7 @@ test "whatever happens in an outage, the one letter has all of the news and no o
 ) with scenarios {
   set_time_limit(2m)
   play(() => {
-    scenes.Midway { mailer, .. } = on_postbox()
+    scenes.FourTeams { mailer, .. } = on_postbox()
     since = checkpoint()
     set_peer("smtp", :down)
     var bounces = Details { name: "Bounces" }
@@ -602,7 +596,7 @@ test "a change that's made as a letter is being sent gets a letter too" with sce
 test "each member of an asked team gets one letter, with the service, its owner and the date"
     with scenarios {
   play(() => {
-    scenes.Midway { mailer, billing, search, growth, support } = unasked()
+    scenes.FourTeams { mailer, billing, search, growth, support } = unasked()
     _ = teammate(billing, "ed")
     since = checkpoint()
     mailer.ask([billing, search, growth])
@@ -620,7 +614,7 @@ test "each member of an asked team gets one letter, with the service, its owner 
 
 test "a silent team is reminded twice, and hears of the shutdown" with scenarios {
   play(() => {
-    scenes.Midway { mailer, growth, .. } = unasked()
+    scenes.FourTeams { mailer, growth, .. } = unasked()
     mailer.ask([growth])
     wait(1m)
     kill()
@@ -645,7 +639,7 @@ test "a silent team is reminded twice, and hears of the shutdown" with scenarios
 
 test "a silent team hears when its date moves, and no more once it has answered" with scenarios {
   play(() => {
-    scenes.Midway { mailer, search, growth, .. } = unasked()
+    scenes.FourTeams { mailer, search, growth, .. } = unasked()
     mailer.ask([search, growth])
     wait(day)
     mailer.say_no(search)
@@ -681,7 +675,7 @@ test "while a hold outlasts a team's deadline, each of its letters gives both da
 
 test "a delayed letter doesn't ask a team that has answered" with scenarios {
   play(() => {
-    scenes.Midway { mailer, billing, search, growth, .. } = unasked()
+    scenes.FourTeams { mailer, billing, search, growth, .. } = unasked()
     _ = teammate(billing, "ed")
     since = checkpoint()
     set_peer("smtp", :down)
@@ -715,7 +709,7 @@ test "a question that's delayed past its date arrives once, and not after a dele
     with scenarios {
   is_deleted = each(false, true)
   play(() => {
-    scenes.Midway { mailer, billing, .. } = unasked()
+    scenes.FourTeams { mailer, billing, .. } = unasked()
     since = checkpoint()
     set_peer("smtp", :down)
     mailer.ask([billing])

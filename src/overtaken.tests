@@ -1,10 +1,8 @@
 // Someone has a dialog open when another person changes what it's about.
-import calls { Edit }
 import test_tabs { css }
 import server/scenarios { wait }
 import ./capabilities { Details, Directions }
 import ./main { play }
-import ./registrations
 import ./scenes { Lead, Retiring, lead, listed }
 
 type Change =
@@ -20,24 +18,17 @@ type Change =
   | declare_moved
 
 fn Change.make(self, mailer: Retiring, team: Lead) {
-  (olga, send) = (copy mailer.owner.client, mailer.capability("Send"))
   match self {
-    :list_more => _ = olga.send(Server.capabilities.add(mailer.id, Details { name: "Queue" }))
-    :describe => {
-      change = Edit.of(send.details, Details { ..send.details, description: "One at a time" })
-      _ = olga.send(Server.capabilities.update(mailer.id, send.id, change))
-    }
+    :list_more => mailer.list(["Queue"])
+    :describe => mailer.update("Send", Details { name: "Send", description: "One at a time" })
     :replace => for name in ["Templates", "Bounces"] { mailer.replace(name) }
-    :correct => {
-      change = Edit.of(Directions { name: "New Send" }, Directions { name: "Courier" })
-      _ = olga.send(Server.capabilities.correct_replacement(mailer.id, send.id, change))
-    }
+    :correct => mailer.correct("Send", Directions { name: "Courier" })
     :withdraw => mailer.withdraw("Send")
     :lengthen => mailer.lengthen(15)
     :ask => mailer.ask([lead("pat", "Payroll")])
     :register => mailer.register(team, ["Send"])
     :tick_more => mailer.change_uses(team, ["Send", "Bounces"])
-    :declare_moved => team.client.send(Server.registrations.declare_moved(mailer.seen_by(team)))
+    :declare_moved => mailer.declare_moved(team)
   }
 }
 

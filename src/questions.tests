@@ -19,7 +19,7 @@ fn answers(mailer: Retiring) -> List<Text> {
 
 test "a team is asked once, and one that's registered isn't asked" with scenarios {
   play(() => {
-    scenes.Midway { mailer, billing, search, growth, support } = unasked()
+    scenes.FourTeams { mailer, billing, search, growth, support } = unasked()
     mailer.register(growth, ["Send"])
     mailer.ask([search, billing, growth, search])
     wait(day)
@@ -43,7 +43,7 @@ test "a team is asked once, and one that's registered isn't asked" with scenario
 
 test "a team can register after saying no, and has said no again if it unregisters" with scenarios {
   play(() => {
-    scenes.Midway { mailer, billing, search, .. } = unasked()
+    scenes.FourTeams { mailer, billing, search, .. } = unasked()
     mailer.ask([billing, search])
     mailer.say_no(billing)
     expect answers(mailer) == ["Search has until 2027-03-15", "Billing said no 2027-03-05"]
@@ -63,7 +63,7 @@ test "a team can register after saying no, and has said no again if it unregiste
 
 test "only the owner asks, only the team answers, and a refusal leaves no trace" with scenarios {
   play(() => {
-    scenes.Midway { mailer, billing, search, growth, .. } = unasked()
+    scenes.FourTeams { mailer, billing, search, growth, .. } = unasked()
     olga = copy mailer.owner.client
     mailer.ask([billing])
     growth.client.send(Server.teams.disband(growth.team_id))
@@ -93,7 +93,7 @@ test "no team is asked until the service lists a capability" with scenarios {
 
 test "an asked team can't be disbanded until the service is deleted" with scenarios {
   play(() => {
-    scenes.Midway { mailer, billing, search, .. } = unasked()
+    scenes.FourTeams { mailer, billing, search, .. } = unasked()
     mailer.ask([billing, search])
     mailer.say_no(search)
     for team in [billing, search] {
@@ -112,7 +112,7 @@ test "an asked team can't be disbanded until the service is deleted" with scenar
 
 test "if one teammate registers as another says no, the team is registered" with scenarios {
   play(() => {
-    scenes.Midway { mailer, billing, .. } = unasked()
+    scenes.FourTeams { mailer, billing, .. } = unasked()
     mailer.ask([billing])
     uses = [mailer.capability("Send").id]
     both = [
@@ -131,7 +131,7 @@ test "if one teammate registers as another says no, the team is registered" with
 test "an owner searches for teams and asks them, and everyone sees who is silent"
     with scenarios, test_tabs {
   play(() => {
-    scenes.Midway { mailer, billing, search, support, .. } = unasked()
+    scenes.FourTeams { mailer, billing, search, support, .. } = unasked()
     tab = mailer.open_as(mailer.owner)
     tab.click("Ask teams")
     expect tab.is_visible("Pick all 4")
@@ -177,7 +177,7 @@ test "an owner asks all the teams that are left, and none is named above the dea
     with scenarios, test_tabs {
   set_time_limit(2m)
   play(() => {
-    scenes.Midway { mailer, billing, search, .. } = unasked()
+    scenes.FourTeams { mailer, billing, search, .. } = unasked()
     for number in 0..60 {
       _ = billing.client.send(Server.teams.create("Team {number}"))
     }
@@ -195,7 +195,7 @@ test "an owner asks all the teams that are left, and none is named above the dea
 
 test "a picked team that's disbanded drops out of the request" with scenarios, test_tabs {
   play(() => {
-    scenes.Midway { mailer, growth, .. } = unasked()
+    scenes.FourTeams { mailer, growth, .. } = unasked()
     tab = mailer.open_as(mailer.owner)
     for target in ["Ask teams", "Pick all 4"] { tab.click(target) }
     growth.client.send(Server.teams.disband(growth.team_id))
@@ -207,7 +207,7 @@ test "a picked team that's disbanded drops out of the request" with scenarios, t
 
 test "the screen still shows who never answered, after the shutdown" with scenarios, test_tabs {
   play(() => {
-    scenes.Midway { mailer, growth, .. } = unasked()
+    scenes.FourTeams { mailer, growth, .. } = unasked()
     mailer.ask([growth])
     wait(day * 10)
     mailer.owner.client.send(mailer.shutting_down(silent: [growth]))
@@ -222,7 +222,7 @@ test "a silent team sees the question on either screen, and gives either answer 
     with scenarios, test_tabs {
   (is_on_overview, says_no) = (each(true, false), each(true, false))
   play(() => {
-    scenes.Midway { mailer, billing, search, growth, .. } = unasked()
+    scenes.FourTeams { mailer, billing, search, growth, .. } = unasked()
     mailer.ask([billing, search])
     expect growth.client.open_tab("/").count(css("#my-questions")) == 0
     mate = teammate(billing, "ed")
@@ -272,7 +272,7 @@ test "a held team is shown both dates, until the hold is over" with scenarios, t
 
 test "a silent team can still answer after its date" with scenarios, test_tabs {
   play(() => {
-    scenes.Midway { mailer, billing, .. } = unasked()
+    scenes.FourTeams { mailer, billing, .. } = unasked()
     mailer.ask([billing])
     wait(day * 11)
     tab = billing.client.open_tab("/")

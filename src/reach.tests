@@ -19,7 +19,7 @@ fn set_disabled(team: Lead, name: Str, is_disabled: Bool) {
 test "a team is marked while its only member is disabled, and its clock runs on"
     with scenarios, test_tabs {
   play(() => {
-    scenes.Midway { mailer, billing, search, .. } = on_postbox()
+    scenes.FourTeams { mailer, billing, search, .. } = on_postbox()
     _ = teammate(search, "ed")
     set_disabled(search, "bo", true)
     set_disabled(billing, "ann", true)
@@ -39,7 +39,7 @@ test "a team is marked while its only member is disabled, and its clock runs on"
 
 test "an owner is told who can't be reached, and may still cut them off" with scenarios, test_tabs {
   play(() => {
-    scenes.Midway { mailer, billing, growth, .. } = on_postbox()
+    scenes.FourTeams { mailer, billing, growth, .. } = on_postbox()
     mailer.declare_moved(growth)
     wait(day * 9)
     tab = mailer.open_as(mailer.owner)
@@ -54,7 +54,7 @@ test "an owner is told who can't be reached, and may still cut them off" with sc
 
 test "a silent team is marked too, and one that said no isn't" with scenarios, test_tabs {
   play(() => {
-    scenes.Midway { mailer, billing, search, growth, .. } = unasked()
+    scenes.FourTeams { mailer, billing, search, growth, .. } = unasked()
     mailer.ask([billing, search, growth])
     mailer.say_no(search)
     set_disabled(search, "bo", true)

@@ -156,7 +156,7 @@ test "a late team is warned that notice has already run out" with scenarios, tes
 test "an open preview follows the promise, and shows the deadline that's then saved"
     with scenarios, test_tabs {
   play(() => {
-    scenes.Midway { mailer, growth, .. } = midway()
+    scenes.FourTeams { mailer, growth, .. } = midway()
     wait(day * 7)
     tab = mailer.open_as(growth)
     for target in ["More for Growth", "Change what we use", "Bounces"] { tab.click(target) }
@@ -186,7 +186,7 @@ test "a team registers despite a removed capability and a bad network" with scen
     mailer = listed()
     tab = mailer.open_as(lead("ann", "Billing"))
     for target in ["Tick what we use", "Send", "Bounces"] { tab.click(target) }
-    mailer.owner.client.send(Server.capabilities.remove(Seen.of(mailer.capability("Bounces"))))
+    mailer.remove("Bounces")
     wait(15s)
     tab.set_network(each(:lost_request(1), :lost_reply(1), :repeat(5s)))
     tab.click("Register")

@@ -17,6 +17,14 @@ import ./shutdown
 import ./teams
 import ./history
 
+// Returns what the person is told, or "" if the call went through.
+pub fn refusal<T: Owned>(client: TestClient, call: ExportCall<T>) -> Text {
+  _ = client.send(call) catch error { return Text(error.message) }
+  ""
+}
+
+// ## People
+
 // Someone who is signed in, and the team that they started.
 pub data Lead { client: TestClient, team_id: Text }
 
@@ -33,6 +41,8 @@ pub fn teammate(of: Lead, name: Str) -> Lead {
   Lead { client, team_id: of.team_id }
 }
 
+// ## Services
+
 // A service that's being retired, and someone who owns it.
 pub data Retiring { id: Text, owner: Lead }
 
@@ -47,20 +57,14 @@ pub fn announced(notice_days: NoticeDays = 10) -> Retiring {
 // The same, with three capabilities and no replacements.
 pub fn listed(notice_days: NoticeDays = 10) -> Retiring {
   mailer = announced(notice_days: notice_days)
-  for name in ["Send", "Templates", "Bounces"] {
-    _ = mailer.owner.client.send(Server.capabilities.add(mailer.id, capabilities.Details { name }))
-  }
-
+  mailer.list(["Send", "Templates", "Bounces"])
   mailer
 }
 
 // Mailer lists Send and Bounces, and Postbox has just replaced Send.
 pub fn with_postbox() -> Retiring {
   mailer = announced()
-  for name in ["Send", "Bounces"] {
-    _ = mailer.owner.client.send(Server.capabilities.add(mailer.id, capabilities.Details { name }))
-  }
-
+  mailer.list(["Send", "Bounces"])
   mailer.replace_with("Send", Directions { name: "Postbox" })
   mailer
 }
@@ -68,10 +72,7 @@ pub fn with_postbox() -> Retiring {
 // Mailer also lists Templates, which Stencil has just replaced, and Queue.
 pub fn with_stencil() -> Retiring {
   mailer = with_postbox()
-  for name in ["Templates", "Queue"] {
-    _ = mailer.owner.client.send(Server.capabilities.add(mailer.id, capabilities.Details { name }))
-  }
-
+  mailer.list(["Templates", "Queue"])
   mailer.replace_with("Templates", Directions { name: "Stencil" })
   mailer
 }
@@ -83,9 +84,12 @@ pub fn small_service(owner: Lead, name: Str) -> Retiring {
     notice_days: 3,
   }))
 
-  _ = owner.client.send(Server.capabilities.add(id, capabilities.Details { name: "Read" }))
-  Retiring { id, owner }
+  service = Retiring { id, owner }
+  service.list(["Read"])
+  service
 }
+
+// ## What people see and do
 
 pub fn Retiring.board(self) -> Board { @owner.client.send(Server.board.one(@id)) }
 
@@ -118,6 +122,16 @@ pub fn Retiring.rename(self, name: Str) {
   details = @board().service.details
   change = Edit.of(details, services.Details { ..details, name })
   _ = @owner.client.send(Server.services.update(@id, change))
+}
+
+pub fn Retiring.list(self, names: [Str]) {
+  for name in names {
+    _ = @owner.client.send(Server.capabilities.add(@id, capabilities.Details { name }))
+  }
+}
+
+pub fn Retiring.remove(self, name: Str) {
+  @owner.client.send(Server.capabilities.remove(Seen.of(@capability(name))))
 }
 
 pub fn Retiring.replace(self, name: Str) { @replace_with(name, Directions { name: "New {name}" }) }
@@ -215,34 +229,40 @@ pub fn Retiring.open_as(self, person: Lead) -> BrowserTab {
   person.client.open_tab("/services/{@id}")
 }
 
-pub data Midway { mailer: Retiring, billing: Lead, search: Lead, growth: Lead, support: Lead }
+// ## Mailer and four teams
+
+pub data FourTeams { mailer: Retiring, billing: Lead, search: Lead, growth: Lead, support: Lead }
+
+fn with_four_teams(mailer: Retiring) -> FourTeams {
+  (billing, search) = (lead("ann", "Billing"), lead("bo", "Search"))
+  (growth, support) = (lead("cy", "Growth"), lead("di", "Support"))
+  FourTeams { mailer, billing, search, growth, support }
+}
 
 // It's March 5. Send was replaced on the 1st and Templates on the 4th, and Bounces hasn't been.
 // So Billing has until the 11th, and Search until the 14th. Growth is waiting, and Support has
 // moved.
-pub fn midway() -> Midway {
-  mailer = listed()
-  (billing, search) = (lead("ann", "Billing"), lead("bo", "Search"))
-  (growth, support) = (lead("cy", "Growth"), lead("di", "Support"))
+pub fn midway() -> FourTeams {
+  scene = with_four_teams(listed())
+  FourTeams { mailer, billing, search, growth, support } = scene
   mailer.register(growth, ["Send", "Bounces"])
   mailer.register(search, ["Templates", "Send"])
-  ticked = mailer.register(support, ["Bounces"])
+  mailer.register(support, ["Bounces"])
   mailer.replace("Send")
   wait(day * 3)
   mailer.replace("Templates")
   mailer.register(billing, ["Send"])
-  support.client.send(Server.registrations.declare_moved(Seen.of(ticked)))
+  mailer.declare_moved(support)
   wait(day)
-  Midway { mailer, billing, search, growth, support }
+  scene
 }
 
 // It's March 5. On the 3rd, Postbox replaced Send and Stencil replaced Templates. So Billing, which
 // uses Send, and Search, which uses Templates, have until the 13th. Growth uses Send and waits for
 // Bounces. Support used Send, and has moved.
-pub fn on_postbox() -> Midway {
-  mailer = listed()
-  (billing, search) = (lead("ann", "Billing"), lead("bo", "Search"))
-  (growth, support) = (lead("cy", "Growth"), lead("di", "Support"))
+pub fn on_postbox() -> FourTeams {
+  scene = with_four_teams(listed())
+  FourTeams { mailer, billing, search, growth, support } = scene
   mailer.register(billing, ["Send"])
   mailer.register(search, ["Templates"])
   mailer.register(growth, ["Send", "Bounces"])
@@ -252,20 +272,12 @@ pub fn on_postbox() -> Midway {
   mailer.replace_with("Send", Directions { name: "Postbox" })
   mailer.replace_with("Templates", Directions { name: "Stencil" })
   wait(day * 2)
-  Midway { mailer, billing, search, growth, support }
+  scene
 }
 
 // It's March 5, and no team has registered or been asked. Postbox replaced Send on the 1st.
-pub fn unasked() -> Midway {
-  mailer = with_postbox()
-  (billing, search) = (lead("ann", "Billing"), lead("bo", "Search"))
-  (growth, support) = (lead("cy", "Growth"), lead("di", "Support"))
+pub fn unasked() -> FourTeams {
+  scene = with_four_teams(with_postbox())
   wait(day * 4)
-  Midway { mailer, billing, search, growth, support }
-}
-
-// Returns what the person is told, or "" if the call went through.
-pub fn refusal<T: Owned>(client: TestClient, call: ExportCall<T>) -> Text {
-  _ = client.send(call) catch error { return Text(error.message) }
-  ""
+  scene
 }

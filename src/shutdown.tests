@@ -48,15 +48,13 @@ test "when a team registers as the owner shuts down, just one of them succeeds" 
 test "nothing changes after a shutdown" with scenarios {
   play(() => {
     (mailer, ann) = (listed(), lead("ann", "Billing"))
-    ann.client.send(Server.registrations.declare_moved(Seen.of(mailer.register(ann, ["Send"]))))
+    mailer.register(ann, ["Send"])
+    mailer.declare_moved(ann)
     olga = copy mailer.owner.client
     wait(day * 10)
     olga.send(mailer.shutting_down())
     refusals = [
-      refusal(
-        ann.client,
-        Server.registrations.take_back_move(Seen.of(mailer.board().teams[0].registration)),
-      ),
+      refusal(ann.client, Server.registrations.take_back_move(mailer.seen_by(ann))),
       refusal(olga, Server.capabilities.remove(Seen.of(mailer.capability("Bounces")))),
       refusal(olga, mailer.deleting()),
       refusal(olga, mailer.shutting_down()),
@@ -123,7 +121,7 @@ test "a team that registers after the owner opened the page stops the shutdown"
 test "a replacement that's swapped as the owner shuts down gives its teams their notice again"
     with scenarios, test_tabs {
   play(() => {
-    scenes.Midway { mailer, growth, .. } = on_postbox()
+    scenes.FourTeams { mailer, growth, .. } = on_postbox()
     as_pat = scenes.Retiring { id: mailer.id, owner: teammate(mailer.owner, "pat") }
     mailer.declare_moved(growth)
     wait(day * 9)
@@ -216,7 +214,7 @@ test "a service that another build shut down sooner stays as it was" {
 
 test "registering doesn't lift a hold, and moving or saying no does" with scenarios {
   play(() => {
-    scenes.Midway { mailer, billing, search, .. } = unasked()
+    scenes.FourTeams { mailer, billing, search, .. } = unasked()
     mailer.ask([billing, search])
     wait(day)
     mailer.say_no(search)
@@ -275,7 +273,7 @@ test "a team that's asked as the owner shuts down holds it for the promised days
 
 test "a silent team is cut off only by a shutdown that names it" with scenarios, test_tabs {
   play(() => {
-    scenes.Midway { mailer, billing, search, growth, .. } = unasked()
+    scenes.FourTeams { mailer, billing, search, growth, .. } = unasked()
     mailer.register(billing, ["Send"])
     mailer.ask([growth])
     wait(day * 10)
@@ -297,7 +295,7 @@ test "a silent team is cut off only by a shutdown that names it" with scenarios,
 
 test "a team that answers late isn't cut off as if it never had" with scenarios {
   play(() => {
-    scenes.Midway { mailer, growth, .. } = unasked()
+    scenes.FourTeams { mailer, growth, .. } = unasked()
     mailer.ask([growth])
     wait(day * 10)
     if each(true, false) { mailer.register(growth, ["Send"]) } else { mailer.say_no(growth) }
@@ -308,7 +306,7 @@ test "a team that answers late isn't cut off as if it never had" with scenarios 
 
 test "a refusal names the longest hold, however many teams are in the way" with scenarios {
   play(() => {
-    scenes.Midway { mailer, billing, search, growth, support } = unasked()
+    scenes.FourTeams { mailer, billing, search, growth, support } = unasked()
     mailer.register(billing, ["Send"])
     mailer.ask([search, growth])
     wait(day)
