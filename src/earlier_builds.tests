@@ -2,7 +2,7 @@
 import server/rules
 import server/saved_state
 import server/scenarios { checkpoint, day, kill, main_host, start, wait }
-import ./letters { letters_to }
+import ./inbox { subjects_to }
 import ./main { play }
 import ./rows { Told }
 import ./scenes { lead, with_stencil }
@@ -35,7 +35,7 @@ test "a team that registered under an earlier build is reminded of its hold" wit
     })
 
     wait(day * 9)
-    expect letters_to("cy", since).map(letter => Text(letter.lines()[0])) == [
+    expect subjects_to("cy", since) == [
       "Growth has 7 days left of its hold on Mailer.",
       "Growth has 1 day left of its hold on Mailer.",
     ]

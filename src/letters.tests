@@ -5,6 +5,7 @@ import server/scenarios {
 }
 import ./account { signed_in }
 import ./capabilities { Details, Directions }
+import ./inbox { letters_to, subjects_to }
 import ./main { play }
 import ./membership
 import ./people
@@ -14,13 +15,6 @@ import ./scenes {
 }
 import ./teams
 
-// Returns the first line of each mail that they've been sent.
-fn mail_to(name: Str, since: Checkpoint) -> List<Text> {
-  wait(20s)
-  since.outgoing_calls("MAIL {name}@example.com")
-    .map(mail => Text(last_as_reply([mail]).body.lines()[0]))
-}
-
 test "each member hears when the clock starts, is reminded twice, and hears of the shutdown"
     with scenarios {
   play(() => {
@@ -29,17 +23,16 @@ test "each member hears when the clock starts, is reminded twice, and hears of t
     since = checkpoint()
     mailer.register(ann, ["Send", "Bounces"])
     mailer.replace("Send")
-    expect mail_to("ann", since).is_empty()
+    expect subjects_to("ann", since).is_empty()
     mailer.replace("Bounces")
     wait(1m)
-    expect last_as_reply(since.outgoing_calls("MAIL ann@example.com"))
-      .contains("2027-03-11 at 09:00 UTC")
+    expect letters_to("ann", since) is [letter] and letter.contains("2027-03-11 at 09:00 UTC")
     kill()
     start([])
     wait(day * 10)
     mailer.owner.client.send(mailer.shutting_down([ann]))
     for name in ["ann", "bo"] {
-      expect mail_to(name, since) == [
+      expect subjects_to(name, since) == [
         "Billing has 10 days to move off Mailer.",
         "Billing has 7 days to move off Mailer.",
         "Billing has 1 day to move off Mailer.",
@@ -59,7 +52,7 @@ test "a team hears when its notice is lengthened, and when its clock stops" with
     wait(1m)
     mailer.withdraw("Send")
     wait(day * 20)
-    expect mail_to("ann", since) == [
+    expect subjects_to("ann", since) == [
       "Billing has 10 days to move off Mailer.",
       "Billing has 15 days to move off Mailer.",
       "Billing no longer has a deadline for Mailer.",
@@ -79,7 +72,7 @@ test "a team hears when its own word changes its deadline, and no other team doe
     mailer.declare_moved(billing)
     wait(day)
     mailer.take_back_move(billing)
-    expect mail_to("ann", since) == [
+    expect subjects_to("ann", since) == [
       "Billing has 9 days to move off Mailer.",
       "Billing no longer has a deadline for Mailer.",
       "Billing has 6 days to move off Mailer.",
@@ -98,7 +91,7 @@ test "a team that has moved or unregistered hears no more" with scenarios {
     if each(true, false) { mailer.declare_moved(ann) } else { mailer.unregister(ann) }
     wait(day * 12)
     mailer.owner.client.send(mailer.shutting_down())
-    expect mail_to("ann", since).size == 1
+    expect subjects_to("ann", since).size == 1
   })
 }
 
@@ -131,7 +124,7 @@ test "a team that registers late gets only the reminders that are still ahead" w
     wait(day * days_late)
     mailer.register(ann, ["Send"])
     wait(day * 6)
-    expect mail_to("ann", since).join(" ") == expected
+    expect subjects_to("ann", since).join(" ") == expected
     last = last_as_reply(since.outgoing_calls("MAIL"))
     expect last.contains("2027-03-11 at 14:07 UTC")
     expect last.contains("https://app.example/services/{mailer.id}")
@@ -139,12 +132,6 @@ test "a team that registers late gets only the reminders that are still ahead" w
 }
 
 // ## Changes that move no deadline
-
-// Returns the whole text of each mail that they've been sent.
-pub fn letters_to(name: Str, since: Checkpoint) -> List<Text> {
-  wait(20s)
-  since.outgoing_calls("MAIL {name}@example.com").map(mail => Text(last_as_reply([mail]).body))
-}
 
 test "a new link is mailed to each remaining team that ticked the capability" with scenarios {
   play(() => {
@@ -175,8 +162,8 @@ test "a new description is recorded and mailed, and an estimate is only recorded
     earlier = mailer.history()
     for _ in 0..2 {
       mailer.update("Send", Details { name: "Send", description: "One at a time" })
-      expect mail_to("ann", since) == ["Something that Billing uses has changed in Mailer."]
-      expect mail_to("cy", since) == ["Something that Growth uses has changed in Mailer."]
+      expect subjects_to("ann", since) == ["Something that Billing uses has changed in Mailer."]
+      expect subjects_to("cy", since) == ["Something that Growth uses has changed in Mailer."]
     }
 
     mailer.update("Bounces", Details {
@@ -263,7 +250,7 @@ test "a withdrawal is mailed to each remaining team that ticked the capability, 
 
     expect since.outgoing_calls("MAIL").size == 4
     mailer.replace("Send")
-    expect mail_to("ann", since)[1..] == ["Billing has 10 days to move off Mailer."]
+    expect subjects_to("ann", since)[1..] == ["Billing has 10 days to move off Mailer."]
     expect since.outgoing_calls("MAIL").size == 6
   })
 }
@@ -351,13 +338,13 @@ test "a delayed letter doesn't go to someone who has since left or been disabled
     set_peer("smtp", :down)
     mailer.register(ann, ["Send"])
     mailer.replace("Send")
-    expect mail_to("ann", since).is_empty()
+    expect subjects_to("ann", since).is_empty()
 
     ann.client.send(Server.membership.remove(ann.team_id, members[1].id))
     signed_in("admin").send(Server.people.set_disabled(members[2].id, true))
     set_peer("smtp", :ok)
     wait(15m)
-    expect mail_to("ann", since) == ["Billing has 10 days to move off Mailer."]
+    expect subjects_to("ann", since) == ["Billing has 10 days to move off Mailer."]
     expect since.outgoing_calls("MAIL").size == 1
   })
 }
@@ -394,8 +381,8 @@ test "a delayed letter outlasts a restart, and says what's true when it's sent" 
     wait(day * 2)
     set_peer("smtp", :ok)
     wait(15m)
-    expect mail_to("ann", since) == ["Billing has 8 days to move off Mailer."]
-    expect mail_to("bo", since).is_empty()
+    expect subjects_to("ann", since) == ["Billing has 8 days to move off Mailer."]
+    expect subjects_to("bo", since).is_empty()
   })
 }
 
@@ -408,7 +395,7 @@ test "a letter outlasts an outage of the relay that goes on for days" with scena
     wait(day * 5)
     set_peer("smtp", :ok)
     wait(15m)
-    expect mail_to("ann", since) == ["Billing has 85 days to move off Mailer."]
+    expect subjects_to("ann", since) == ["Billing has 85 days to move off Mailer."]
   })
 }
 
@@ -418,10 +405,10 @@ test "a letter that the relay refuses is sent once the relay takes it" with scen
     set_peer("smtp", :status(550))
     mailer.register(ann, ["Send"])
     mailer.replace("Send")
-    expect mail_to("ann", since).is_empty()
+    expect subjects_to("ann", since).is_empty()
     set_peer("smtp", :ok)
     wait(15m)
-    expect mail_to("ann", since) == ["Billing has 10 days to move off Mailer."]
+    expect subjects_to("ann", since) == ["Billing has 10 days to move off Mailer."]
   })
 }
 
@@ -442,7 +429,7 @@ test "whatever goes wrong with the relay, the letter is sent once that's over" w
     since = checkpoint()
     set_peer("smtp", :ok)
     wait(30m)
-    expect mail_to("ann", since) == ["Billing has 10 days to move off Mailer."]
+    expect subjects_to("ann", since) == ["Billing has 10 days to move off Mailer."]
   })
 }
 
@@ -458,7 +445,7 @@ test "a letter is given up after two years, and no sooner" with scenarios {
     wait(day * days)
     set_peer("smtp", :ok)
     start([])
-    expect mail_to("ann", since).size == letter_count
+    expect subjects_to("ann", since).size == letter_count
     expect since.was_logged("gave up") == (letter_count == 0)
   })
 }
@@ -472,7 +459,7 @@ test "reminders that fall due in an outage don't arrive as copies of one letter"
     wait(day * 9 + 1h)
     set_peer("smtp", :ok)
     wait(15m)
-    expect mail_to("ann", since) == ["Billing has 1 day to move off Mailer."]
+    expect subjects_to("ann", since) == ["Billing has 1 day to move off Mailer."]
   })
 }
 
@@ -572,7 +559,7 @@ test "whatever happens in an outage, the one letter has all of the news and no o
 
 // Until a shutdown, a letter's first line begins with the team and ends with the service.
 fn clocks_told_to(name: Str, since: Checkpoint) -> List<Text> {
-  mail_to(name, since)
+  subjects_to(name, since)
     .map(line => Text("{line.cut(' ').0} {line.cut_last(' ').1 else ""}"))
     .sorted()
 }
@@ -586,7 +573,7 @@ test "a change that's made as a letter is being sent gets a letter too" with sce
     wait(2s)
     mailer.lengthen(15)
     wait(5m)
-    expect mail_to("ann", since)
+    expect subjects_to("ann", since)
       == ["Billing has 10 days to move off Mailer.", "Billing has 15 days to move off Mailer."]
   })
 }
@@ -633,7 +620,7 @@ test "a silent team is reminded twice, and hears of the shutdown" with scenarios
     before_shutdown = checkpoint()
     mailer.owner.client.send(mailer.shutting_down(silent: [growth]))
     wait(day * 2)
-    expect mail_to("cy", before_shutdown) == ["Mailer has been shut down."]
+    expect subjects_to("cy", before_shutdown) == ["Mailer has been shut down."]
   })
 }
 

@@ -1,7 +1,7 @@
 import server/scenarios { checkpoint, kill, set_peer, start, wait }
 import ../share/notice { in_days }
 import ./capabilities { Directions }
-import ./letters { letters_to }
+import ./inbox { letters_to, subjects }
 import ./main { play }
 import ./scenes { lead, listed, teammate, with_stencil }
 
@@ -20,8 +20,6 @@ fn diaries(names: [Str], first_date: Int, last_date: Int) -> List<List<Text>> {
 
   found
 }
-
-fn subjects(diary: [Text]) -> List<Text> { diary.map(letter => Text(letter.lines()[0])) }
 
 fn gives_dates(letter: Str, deadline: Int, hold: Int) -> Bool {
   [deadline, hold].all(date => letter.contains("2027-03-{date.zero_pad(2)} at 09:00 UTC"))

@@ -1,8 +1,9 @@
 import tasks
 import test_tabs { css }
-import server/scenarios { checkpoint, day, last_as_reply, wait }
+import server/scenarios { checkpoint, day, wait }
 import ./account { signed_in }
 import ./capabilities { Directions }
+import ./inbox { letters_to }
 import ./main { play }
 import ./registrations
 import ./scenes {
@@ -138,7 +139,7 @@ test "a replacement that's swapped as the owner shuts down gives its teams their
     expect tab.texts(css(".deadline > span")) == ["Mar 13, 2027", "Mar 24, 2027"]
     expect tab.texts(css("#earliest dd"))[0] == "Mar 24, 2027"
     expect since.outgoing_calls("MAIL").size == 1
-    expect last_as_reply(since.outgoing_calls("MAIL ann@example.com")).contains("2027-03-24")
+    expect letters_to("ann", since) is [letter] and letter.contains("2027-03-24")
   })
 }
 

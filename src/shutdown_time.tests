@@ -3,7 +3,7 @@ import tasks
 import test_tabs { css, open_blank_tab }
 import time
 import server/scenarios { checkpoint, day, kill, set_peer, start, wait }
-import ./letters { letters_to }
+import ./inbox { letters_to }
 import ./main { play }
 import ./scenes { Lead, Retiring, lead, refusal, small_service, teammate, with_postbox }
 import ./history
