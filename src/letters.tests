@@ -15,33 +15,6 @@ import ./scenes {
 }
 import ./teams
 
-test "each member hears when the clock starts, is reminded twice, and hears of the shutdown"
-    with scenarios {
-  play(() => {
-    (mailer, ann) = (listed(), lead("ann", "Billing"))
-    _ = teammate(ann, "bo")
-    since = checkpoint()
-    mailer.register(ann, ["Send", "Bounces"])
-    mailer.replace("Send")
-    expect subjects_to("ann", since).is_empty()
-    mailer.replace("Bounces")
-    wait(1m)
-    expect letters_to("ann", since) is [letter] and letter.contains("2027-03-11 at 09:00 UTC")
-    kill()
-    start([])
-    wait(day * 10)
-    mailer.owner.client.send(mailer.shutting_down([ann]))
-    for name in ["ann", "bo"] {
-      expect subjects_to(name, since) == [
-        "Billing has 10 days to move off Mailer.",
-        "Billing has 7 days to move off Mailer.",
-        "Billing has 1 day to move off Mailer.",
-        "Mailer has been shut down.",
-      ]
-    }
-  })
-}
-
 test "a team hears when its notice is lengthened, and when its clock stops" with scenarios {
   play(() => {
     (mailer, ann, since) = (listed(), lead("ann", "Billing"), checkpoint())
@@ -108,26 +81,6 @@ test "a change of case or an estimate moves no deadline, and so sends no mail" w
     wait(1m)
     expect mailer.board().teams.map(team => team.standing) == standings
     expect since.outgoing_calls("MAIL").is_empty()
-  })
-}
-
-test "a team that registers late gets only the reminders that are still ahead" with scenarios {
-  (days_late, expected) = each(
-    (5, "Billing has 5 days to move off Mailer. Billing has 1 day to move off Mailer."),
-    (9, "Billing has 1 day to move off Mailer."),
-    (10, "Billing has no notice left for Mailer."),
-  )
-  play(() => {
-    (mailer, ann, since) = (listed(), lead("ann", "Billing"), checkpoint())
-    wait(5h + 7m)
-    mailer.replace("Send")
-    wait(day * days_late)
-    mailer.register(ann, ["Send"])
-    wait(day * 6)
-    expect subjects_to("ann", since).join(" ") == expected
-    last = last_as_reply(since.outgoing_calls("MAIL"))
-    expect last.contains("2027-03-11 at 14:07 UTC")
-    expect last.contains("https://app.example/services/{mailer.id}")
   })
 }
 
@@ -450,19 +403,6 @@ test "a letter is given up after two years, and no sooner" with scenarios {
   })
 }
 
-test "reminders that fall due in an outage don't arrive as copies of one letter" with scenarios {
-  play(() => {
-    (mailer, ann, since) = (listed(), lead("ann", "Billing"), checkpoint())
-    set_peer("smtp", :down)
-    mailer.register(ann, ["Send"])
-    mailer.replace("Send")
-    wait(day * 9 + 1h)
-    set_peer("smtp", :ok)
-    wait(15m)
-    expect subjects_to("ann", since) == ["Billing has 1 day to move off Mailer."]
-  })
-}
-
 type ClockEvent = lengthened | replaced_again | moved_and_back | next_day | restarted
 type Outage = List<ClockEvent> where 1 <= it.size <= 6
 
@@ -596,31 +536,6 @@ test "each member of an asked team gets one letter, with the service, its owner 
           if name == "di" { "by 2027-03-16 at 09:00" } else { "by 2027-03-15 at 09:00" }
         )
     }
-  })
-}
-
-test "a silent team is reminded twice, and hears of the shutdown" with scenarios {
-  play(() => {
-    scenes.FourTeams { mailer, growth, .. } = unasked()
-    mailer.ask([growth])
-    wait(1m)
-    kill()
-    start([])
-    var reminded_on = List<Int>()
-    for date in 6..=15 {
-      since = checkpoint()
-      wait(day, jumps: 2)
-      for letter in letters_to("cy", since) {
-        expect letter.contains("Platform is retiring Mailer") and letter.contains("by 2027-03-15")
-        reminded_on.push(date)
-      }
-    }
-
-    expect reminded_on == [8, 14]
-    before_shutdown = checkpoint()
-    mailer.owner.client.send(mailer.shutting_down(silent: [growth]))
-    wait(day * 2)
-    expect subjects_to("cy", before_shutdown) == ["Mailer has been shut down."]
   })
 }
 

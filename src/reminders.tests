@@ -1,9 +1,10 @@
-import server/scenarios { checkpoint, kill, set_peer, start, wait }
+// The reminders that come seven days and one day before a date.
+import server/scenarios { checkpoint, kill, last_as_reply, set_peer, start, wait }
 import ../share/notice { in_days }
 import ./capabilities { Directions }
-import ./inbox { letters_to, subjects }
+import ./inbox { letters_to, subjects, subjects_to }
 import ./main { play }
-import ./scenes { lead, listed, teammate, with_stencil }
+import ./scenes { lead, listed, teammate, unasked, with_stencil }
 
 // Lets a day pass for each of these dates in March. Returns, for each person, the date and the text
 // of each letter that they got.
@@ -24,6 +25,127 @@ fn diaries(names: [Str], first_date: Int, last_date: Int) -> List<List<Text>> {
 fn gives_dates(letter: Str, deadline: Int, hold: Int) -> Bool {
   [deadline, hold].all(date => letter.contains("2027-03-{date.zero_pad(2)} at 09:00 UTC"))
 }
+
+// ## Of a deadline
+
+test "each member hears when the clock starts, is reminded twice, and hears of the shutdown"
+    with scenarios {
+  play(() => {
+    (mailer, ann) = (listed(), lead("ann", "Billing"))
+    _ = teammate(ann, "bo")
+    since = checkpoint()
+    mailer.register(ann, ["Send", "Bounces"])
+    mailer.replace("Send")
+    expect subjects_to("ann", since).is_empty()
+    mailer.replace("Bounces")
+    wait(1m)
+    expect letters_to("ann", since) is [letter] and letter.contains("2027-03-11 at 09:00 UTC")
+    kill()
+    start([])
+    wait(day * 10)
+    mailer.owner.client.send(mailer.shutting_down([ann]))
+    for name in ["ann", "bo"] {
+      expect subjects_to(name, since) == [
+        "Billing has 10 days to move off Mailer.",
+        "Billing has 7 days to move off Mailer.",
+        "Billing has 1 day to move off Mailer.",
+        "Mailer has been shut down.",
+      ]
+    }
+  })
+}
+
+test "a team that registers late gets only the reminders that are still ahead" with scenarios {
+  (days_late, expected) = each(
+    (5, "Billing has 5 days to move off Mailer. Billing has 1 day to move off Mailer."),
+    (9, "Billing has 1 day to move off Mailer."),
+    (10, "Billing has no notice left for Mailer."),
+  )
+  play(() => {
+    (mailer, ann, since) = (listed(), lead("ann", "Billing"), checkpoint())
+    wait(5h + 7m)
+    mailer.replace("Send")
+    wait(day * days_late)
+    mailer.register(ann, ["Send"])
+    wait(day * 6)
+    expect subjects_to("ann", since).join(" ") == expected
+    last = last_as_reply(since.outgoing_calls("MAIL"))
+    expect last.contains("2027-03-11 at 14:07 UTC")
+    expect last.contains("https://app.example/services/{mailer.id}")
+  })
+}
+
+test "someone who joins a team first hears of its deadline at the next reminder" with scenarios {
+  play(() => {
+    (mailer, ann) = (with_stencil(), lead("ann", "Billing"))
+    mailer.register(ann, ["Send"])
+    wait(day * 4)
+    since = checkpoint()
+    _ = teammate(ann, "bo")
+    expect subjects(diaries(["bo"], 6, 12)[0]) == ["10: Billing has 1 day to move off Mailer."]
+    expect letters_to("bo", since).count(letter => letter.contains("Mailer")) == 1
+  })
+}
+
+test "reminders that fall due in an outage don't arrive as copies of one letter" with scenarios {
+  play(() => {
+    (mailer, ann, since) = (listed(), lead("ann", "Billing"), checkpoint())
+    set_peer("smtp", :down)
+    mailer.register(ann, ["Send"])
+    mailer.replace("Send")
+    wait(day * 9 + 1h)
+    set_peer("smtp", :ok)
+    wait(15m)
+    expect subjects_to("ann", since) == ["Billing has 1 day to move off Mailer."]
+  })
+}
+
+// ## Of an answer date
+
+test "a silent team is reminded twice, and hears of the shutdown" with scenarios {
+  play(() => {
+    scenes.FourTeams { mailer, growth, .. } = unasked()
+    mailer.ask([growth])
+    wait(1m)
+    kill()
+    start([])
+    var reminded_on = List<Int>()
+    for date in 6..=15 {
+      since = checkpoint()
+      wait(day, jumps: 2)
+      for letter in letters_to("cy", since) {
+        expect letter.contains("Platform is retiring Mailer") and letter.contains("by 2027-03-15")
+        reminded_on.push(date)
+      }
+    }
+
+    expect reminded_on == [8, 14]
+    before_shutdown = checkpoint()
+    mailer.owner.client.send(mailer.shutting_down(silent: [growth]))
+    wait(day * 2)
+    expect subjects_to("cy", before_shutdown) == ["Mailer has been shut down."]
+  })
+}
+
+test "renaming a service mails nobody, and a silent team's reminders give the new name"
+    with scenarios {
+  play(() => {
+    (mailer, growth) = (with_stencil(), lead("cy", "Growth"))
+    mailer.ask([growth])
+    wait(day)
+    since = checkpoint()
+    mailer.rename("Old Mailer")
+    diary = diaries(["cy"], 3, 12)[0]
+    expect subjects(diary) == [
+      "4: Growth has 7 days to say whether it uses Old Mailer.",
+      "10: Growth has 1 day to say whether it uses Old Mailer.",
+    ]
+    expect diary.all(letter => letter.contains("by 2027-03-11 at 09:00 UTC"))
+    expect since.outgoing_calls("MAIL").size == 2
+  })
+}
+
+// ## Of a hold
 
 test "a team whose notice has run out is reminded twice of its hold, until it moves"
     with scenarios {
@@ -249,35 +371,5 @@ test "once a new deadline is later than a team's hold, no letter mentions the ho
       expect letter.contains("Please move by 2027-03-23 at 09:00 UTC.")
       expect not ["hold", "asked", "2027-03-22"].any(word => letter.contains(word))
     }
-  })
-}
-
-test "renaming a service mails nobody, and a silent team's reminders give the new name"
-    with scenarios {
-  play(() => {
-    (mailer, growth) = (with_stencil(), lead("cy", "Growth"))
-    mailer.ask([growth])
-    wait(day)
-    since = checkpoint()
-    mailer.rename("Old Mailer")
-    diary = diaries(["cy"], 3, 12)[0]
-    expect subjects(diary) == [
-      "4: Growth has 7 days to say whether it uses Old Mailer.",
-      "10: Growth has 1 day to say whether it uses Old Mailer.",
-    ]
-    expect diary.all(letter => letter.contains("by 2027-03-11 at 09:00 UTC"))
-    expect since.outgoing_calls("MAIL").size == 2
-  })
-}
-
-test "someone who joins a team first hears of its deadline at the next reminder" with scenarios {
-  play(() => {
-    (mailer, ann) = (with_stencil(), lead("ann", "Billing"))
-    mailer.register(ann, ["Send"])
-    wait(day * 4)
-    since = checkpoint()
-    _ = teammate(ann, "bo")
-    expect subjects(diaries(["bo"], 6, 12)[0]) == ["10: Billing has 1 day to move off Mailer."]
-    expect letters_to("bo", since).count(letter => letter.contains("Mailer")) == 1
   })
 }
