@@ -1,10 +1,13 @@
-// What every change to the saved data has to keep true. `State.rules` names and enforces these.
+// What every change to the saved data has to keep true. `State.rules` names and enforces these,
+// under the same headings.
 import server/saved_state { Tx }
 import ../share/notice { NoticeDays }
 import ./clocks
 import ./names
 import ./rows { Registration, Service, most_capabilities }
 import ./state { State }
+
+// ## People and teams
 
 // If an outsider could add themselves to a team, they could then declare it moved.
 pub fn members_run_teams(before: State, after: State, tx: Tx) -> Bool {
@@ -44,6 +47,8 @@ pub fn people_ask_for_themselves(before: State, after: State, tx: Tx) -> Bool {
     user_id == tx.user_id or (request is none and before.is_member(team_id, tx.user_id))
   })
 }
+
+// ## Services and their notice
 
 pub fn owners_run_services(before: State, after: State, tx: Tx) -> Bool {
   after.services.all_old_rows(before.services, it => before.is_member(it.owner_team_id, tx.user_id))
@@ -97,6 +102,8 @@ pub fn new_guides_are_links(before: State, after: State) -> Bool {
     guide => guide is not some(address) or safe_href(address) is not none,
   )
 }
+
+// ## Ticks, questions and answers
 
 pub fn teams_speak_for_themselves(before: State, after: State, tx: Tx) -> Bool {
   after.registrations.all_changes(
@@ -153,6 +160,8 @@ pub fn silent_teams_can_tick(before: State, after: State) -> Bool {
         or after.questions.all().under(service_id).keys().all(key => not after.is_silent(key))
     })
 }
+
+// ## Shutting down
 
 // This is written without clocks.stet and notice.stet, so that a mistake in those can't pass it.
 pub fn shutdowns_are_fair(before: State, after: State, tx: Tx) -> Bool {
@@ -237,6 +246,8 @@ fn is_shut_down(db: State, service_id: Str) -> Bool {
   db.services.get(service_id)?.shut_down_at is not none
 }
 
+// ## The history
+
 // A line is only added, by the person that it names, and only goes along with its service.
 pub fn history_is_honest(before: State, after: State, tx: Tx) -> Bool {
   after.history.all_changes(before.history, ((service_id, _), old_row, new_row) => {
@@ -297,6 +308,8 @@ fn says_the_same(was: Registration, now: Registration) -> Bool {
     and was.uses.all(id => now.uses.has(id))
     and now.uses.all(id => was.uses.has(id))
 }
+
+// ## Mail
 
 // Whatever can move a team's deadline leaves that team told of the one that it now has. Its
 // reminders hang on that row, so nothing else may remove it or change its deadline.

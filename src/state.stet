@@ -83,177 +83,190 @@ pub State is saved_state.Stored {
       history: _,
     } = after
 
+    // ## People and teams
+
     only_own_name = names.all_changes(before.names, (member_id, _, _) => member_id == tx.user_id)
     tx.guard_rule(
       "only staff can set someone else's name",
       only_own_name or tx.role >= Role.staff.rank(),
     )
 
-    kept_teams =
+    members_run_teams =
       tx.keeps_rule("only its members change a team", rules.members_run_teams(before, after, tx))
-    proved require kept_teams
+    proved require members_run_teams
 
-    kept_someone = tx.keeps_rule(
+    no_team_is_abandoned = tx.keeps_rule(
       "a team is left with someone who can sign in",
       rules.no_team_is_abandoned(before, after, tx),
     )
-    proved require kept_someone
+    proved require no_team_is_abandoned
 
-    kept_choice = tx.keeps_rule(
+    people_choose_their_teams = tx.keeps_rule(
       "nobody is put in a team without asking",
       rules.people_choose_their_teams(before, after, tx),
     )
-    proved require kept_choice
+    proved require people_choose_their_teams
 
-    kept_private = tx.keeps_rule(
+    requests_go_to_their_team = tx.keeps_rule(
       "a request belongs to the team that was asked",
       rules.requests_go_to_their_team(before, after),
     )
-    proved require kept_private
+    proved require requests_go_to_their_team
 
-    kept_requests = tx.keeps_rule(
+    people_ask_for_themselves = tx.keeps_rule(
       "nobody asks to join for someone else",
       rules.people_ask_for_themselves(before, after, tx),
     )
-    proved require kept_requests
+    proved require people_ask_for_themselves
 
-    kept_owners = tx.keeps_rule(
+    // ## Services and their notice
+
+    owners_run_services = tx.keeps_rule(
       "only its owner changes a service",
       rules.owners_run_services(before, after, tx),
     )
-    proved require kept_owners
+    proved require owners_run_services
 
-    kept_few = tx.keeps_rule(
+    capabilities_are_few = tx.keeps_rule(
       "a service's capabilities are limited",
       rules.capabilities_are_few(before, after),
     )
-    proved require kept_few
+    proved require capabilities_are_few
 
-    kept_promise =
+    notice_only_grows =
       tx.keeps_rule("notice is never shortened", rules.notice_only_grows(before, after))
-    proved require kept_promise
+    proved require notice_only_grows
 
-    kept_dates = tx.keeps_rule(
+    replacements_arrive_now = tx.keeps_rule(
       "a replacement is never backdated",
       rules.replacements_arrive_now(before, after, tx),
     )
-    proved require kept_dates
+    proved require replacements_arrive_now
 
-    kept_names = tx.keeps_rule(
+    replacements_keep_their_names = tx.keeps_rule(
       "a replacement with a new name arrives anew",
       rules.replacements_keep_their_names(before, after, tx),
     )
-    proved require kept_names
+    proved require replacements_keep_their_names
 
-    kept_links =
+    new_guides_are_links =
       tx.keeps_rule("a guide's new address is a link", rules.new_guides_are_links(before, after))
-    proved require kept_links
+    proved require new_guides_are_links
 
-    kept_voices = tx.keeps_rule(
+    // ## Ticks, questions and answers
+
+    teams_speak_for_themselves = tx.keeps_rule(
       "only a team says what it uses, or that it has moved",
       rules.teams_speak_for_themselves(before, after, tx),
     )
-    proved require kept_voices
+    proved require teams_speak_for_themselves
 
-    kept_questions = tx.keeps_rule(
+    owners_ask_once = tx.keeps_rule(
       "only its owner asks about a service, and the question stands",
       rules.owners_ask_once(before, after, tx),
     )
-    proved require kept_questions
+    proved require owners_ask_once
 
-    kept_time = tx.keeps_rule(
+    questions_run_their_time = tx.keeps_rule(
       "a silent team's question stands until its answer date",
       rules.questions_run_their_time(before, after, tx),
     )
-    proved require kept_time
+    proved require questions_run_their_time
 
-    kept_answers = tx.keeps_rule(
+    teams_answer_for_themselves = tx.keeps_rule(
       "only a team answers for itself",
       rules.teams_answer_for_themselves(before, after, tx),
     )
-    proved require kept_answers
+    proved require teams_answer_for_themselves
 
-    kept_notice = tx.keeps_rule(
-      "no team is cut off before its notice is over",
-      rules.shutdowns_are_fair(before, after, tx),
-    )
-    proved require kept_notice
-
-    kept_holds = tx.keeps_rule(
-      "no asked team is cut off before its answer date",
-      rules.shutdowns_wait_for_answers(before, after),
-    )
-    proved require kept_holds
-
-    kept_running = tx.keeps_rule(
-      "a service runs for the promised days after it's announced",
-      rules.announcements_give_notice(before, after, tx),
-    )
-    proved require kept_running
-
-    kept_order = tx.keeps_rule(
-      "a shutdown isn't dated before another change",
-      rules.shutdowns_come_last(before, after, tx),
-    )
-    proved require kept_order
-
-    kept_final = tx.keeps_rule("a shutdown is final", rules.shutdowns_are_final(before, after))
-    proved require kept_final
-
-    kept_history =
-      tx.keeps_rule("history is never rewritten", rules.history_is_honest(before, after, tx))
-    proved require kept_history
-
-    kept_record =
-      tx.keeps_rule("each change is in the history", rules.changes_are_recorded(before, after))
-    proved require kept_record
-
-    kept_quiet = tx.keeps_rule(
-      "only a change is in the history",
-      rules.only_changes_are_recorded(before, after),
-    )
-    proved require kept_quiet
-
-    kept_told = tx.keeps_rule(
-      "a team is told when its deadline changes",
-      rules.deadlines_are_told(before, after),
-    )
-    proved require kept_told
-
-    kept_chased = tx.keeps_rule(
-      "a silent team is told its answer date",
-      rules.answer_dates_are_told(before, after),
-    )
-    proved require kept_chased
-
-    kept_listed = tx.keeps_rule(
+    silent_teams_can_tick = tx.keeps_rule(
       "a silent team has something to tick",
       rules.silent_teams_can_tick(before, after),
     )
-    proved require kept_listed
+    proved require silent_teams_can_tick
+
+    // ## Shutting down
+
+    shutdowns_are_fair = tx.keeps_rule(
+      "no team is cut off before its notice is over",
+      rules.shutdowns_are_fair(before, after, tx),
+    )
+    proved require shutdowns_are_fair
+
+    shutdowns_wait_for_answers = tx.keeps_rule(
+      "no asked team is cut off before its answer date",
+      rules.shutdowns_wait_for_answers(before, after),
+    )
+    proved require shutdowns_wait_for_answers
+
+    announcements_give_notice = tx.keeps_rule(
+      "a service runs for the promised days after it's announced",
+      rules.announcements_give_notice(before, after, tx),
+    )
+    proved require announcements_give_notice
+
+    shutdowns_come_last = tx.keeps_rule(
+      "a shutdown isn't dated before another change",
+      rules.shutdowns_come_last(before, after, tx),
+    )
+    proved require shutdowns_come_last
+
+    shutdowns_are_final =
+      tx.keeps_rule("a shutdown is final", rules.shutdowns_are_final(before, after))
+    proved require shutdowns_are_final
+
+    // ## The history
+
+    history_is_honest =
+      tx.keeps_rule("history is never rewritten", rules.history_is_honest(before, after, tx))
+    proved require history_is_honest
+
+    changes_are_recorded =
+      tx.keeps_rule("each change is in the history", rules.changes_are_recorded(before, after))
+    proved require changes_are_recorded
+
+    only_changes_are_recorded = tx.keeps_rule(
+      "only a change is in the history",
+      rules.only_changes_are_recorded(before, after),
+    )
+    proved require only_changes_are_recorded
+
+    // ## Mail
+
+    deadlines_are_told = tx.keeps_rule(
+      "a team is told when its deadline changes",
+      rules.deadlines_are_told(before, after),
+    )
+    proved require deadlines_are_told
+
+    answer_dates_are_told = tx.keeps_rule(
+      "a silent team is told its answer date",
+      rules.answer_dates_are_told(before, after),
+    )
+    proved require answer_dates_are_told
   }
 
   // A start also tests these on the rows that another build saved.
   fn invariants(before: State, after: State, edit checks: saved_state.Checks) {
-    kept_owners =
+    services_have_owners =
       checks.keeps_rule("a service has an owner", references.services_have_owners(before, after))
-    proved require kept_owners
+    proved require services_have_owners
 
-    kept_attached = checks.keeps_rule(
+    registrations_are_attached = checks.keeps_rule(
       "a registration has a team and a service",
       references.registrations_are_attached(before, after),
     )
-    proved require kept_attached
+    proved require registrations_are_attached
 
-    kept_asked = checks.keeps_rule(
+    questions_are_attached = checks.keeps_rule(
       "a question has a team and a service",
       references.questions_are_attached(before, after),
     )
-    proved require kept_asked
+    proved require questions_are_attached
 
-    kept_ticks =
+    ticks_are_listed =
       checks.keeps_rule("a ticked capability is listed", references.ticks_are_listed(before, after))
-    proved require kept_ticks
+    proved require ticks_are_listed
   }
 }
 
