@@ -163,12 +163,24 @@ pub fn silent_teams_can_tick(before: State, after: State) -> Bool {
 
 // ## Shutting down
 
-// This is written without clocks.stet and notice.stet, so that a mistake in those can't pass it.
-pub fn shutdowns_are_fair(before: State, after: State, tx: Tx) -> Bool {
+// These are written without clocks.stet and notice.stet, so that a mistake in those can't pass
+// them.
+
+// Tests each service that this change shuts down, with its id and the shutdown's time.
+fn all_new_shutdowns(
+  before: State,
+  after: State,
+  is_allowed: fn(Str, Service, Moment) -> Bool,
+) -> Bool {
   after.services.all_changes(before.services, (id, old_row, new_row) => {
     service = new_row else return true
     at = service.shut_down_at else return true
-    if old_row?.shut_down_at is not none { return true }
+    old_row?.shut_down_at is not none or is_allowed(id, service, at)
+  })
+}
+
+pub fn shutdowns_are_fair(before: State, after: State, tx: Tx) -> Bool {
+  all_new_shutdowns(before, after, (id, service, at) => {
     teams = after.registrations.all().under(id).values()
     at <= tx.now and teams.all(team => may_cut_off(after, id, service.notice_days, team, at))
   })
@@ -187,12 +199,8 @@ pub fn may_cut_off(
   })
 }
 
-// This too is written without clocks.stet and notice.stet.
 pub fn shutdowns_wait_for_answers(before: State, after: State) -> Bool {
-  after.services.all_changes(before.services, (id, old_row, new_row) => {
-    service = new_row else return true
-    at = service.shut_down_at else return true
-    if old_row?.shut_down_at is not none { return true }
+  all_new_shutdowns(before, after, (id, service, at) => {
     after.questions.all().under(id).to_list().all(((key, question)) => {
       registration = after.registrations.get(key)
       question.asked_at + 24h * service.notice_days <= at
@@ -215,13 +223,10 @@ pub fn announcements_give_notice(before: State, after: State, tx: Tx) -> Bool {
 // The rules above read today's rows. Each change to those is in the history, so this makes them the
 // rows of the shutdown's time too. Otherwise a team that moved on Sunday would count on Saturday.
 pub fn shutdowns_come_last(before: State, after: State, tx: Tx) -> Bool {
-  after.services.all_changes(before.services, (id, old_row, new_row) => {
-    at = new_row?.shut_down_at else return true
-    if old_row?.shut_down_at is not none or at == tx.now { return true }
+  all_new_shutdowns(before, after, (id, _, at) => {
+    if at == tx.now { return true }
     before.history.all().under(id).values().all(event => event.at <= at)
-      and after.registrations.all_changes(before.registrations, (key, _, _) => key.0 != id)
-      and after.questions.all_changes(before.questions, (key, _, _) => key.0 != id)
-      and after.capabilities.all_changes(before.capabilities, (key, _, _) => key.0 != id)
+      and rows_are_unchanged(before, after, id, may_reorder_ticks: false)
   })
 }
 
@@ -295,10 +300,19 @@ pub fn only_changes_are_recorded(before: State, after: State) -> Bool {
 fn is_as_it_was(before: State, after: State, id: Str) -> Bool {
   after.services.get(id) == before.services.get(id)
     and after.questions.count_under(id) == before.questions.count_under(id)
-    and after.capabilities.all_changes(before.capabilities, (key, _, _) => key.0 != id)
+    and rows_are_unchanged(before, after, id, may_reorder_ticks: true)
+}
+
+// Whether a change leaves a service's capabilities, questions and registrations alone.
+fn rows_are_unchanged(before: State, after: State, id: Str, may_reorder_ticks: Bool) -> Bool {
+  after.capabilities.all_changes(before.capabilities, (key, _, _) => key.0 != id)
     and after.questions.all_changes(before.questions, (key, _, _) => key.0 != id)
     and after.registrations.all_changes(before.registrations, (key, old_row, new_row) => {
-      key.0 != id or (old_row is some(was) and new_row is some(now) and says_the_same(was, now))
+      if key.0 != id { return true }
+      may_reorder_ticks
+        and old_row is some(was)
+        and new_row is some(now)
+        and says_the_same(was, now)
     })
 }
 
@@ -322,9 +336,12 @@ pub fn deadlines_are_told(before: State, after: State) -> Bool {
       was?.replacement?.arrived_at == now?.replacement?.arrived_at or are_all_told(after, id)
     })
     and after.services.all_changes(before.services, (id, was, now) => {
-      (was?.notice_days == now?.notice_days and was?.shut_down_at == now?.shut_down_at)
-        or are_all_told(after, id)
+      moves_no_date(was, now) or are_all_told(after, id)
     })
+}
+
+fn moves_no_date(was: Service?, now: Service?) -> Bool {
+  was?.notice_days == now?.notice_days and was?.shut_down_at == now?.shut_down_at
 }
 
 fn are_all_told(db: State, service_id: Str) -> Bool {
@@ -351,7 +368,7 @@ pub fn answer_dates_are_told(before: State, after: State) -> Bool {
       was?.date == now?.date or is_told_answer_date(after, key)
     })
     and after.services.all_changes(before.services, (id, was, now) => {
-      (was?.notice_days == now?.notice_days and was?.shut_down_at == now?.shut_down_at)
+      moves_no_date(was, now)
         or after.questions.all().under(id).keys().all(key => is_told_answer_date(after, key))
     })
 }
