@@ -39,6 +39,13 @@ fn sample() -> State {
   db
 }
 
+// Takes away Billing's registration, so that no team uses Mailer.
+fn without_billing(take db: State) -> State {
+  db.registrations.remove(("mailer", "billing"))
+  db.told_deadlines.remove(("mailer", "billing"))
+  db
+}
+
 // Returns the name of the rule that stops `user_id` from making this edit, or "" if none does.
 // `recorded_in` is the service in whose history the edit is recorded, as a mutation's would be.
 fn broken_rule(
@@ -59,6 +66,8 @@ fn broken_rule(
   if tx.broken_rule is some(rule) { "{rule.text()}" } else { "" }
 }
 
+// ## People and teams
+
 test "only staff can set someone else's name" {
   expect broken_rule("ann", db => db.names.put("ann", "Ann")) == ""
   expect broken_rule("bo", role: :staff, db => db.names.put("ann", "Ann")) == ""
@@ -67,7 +76,7 @@ test "only staff can set someone else's name" {
 }
 
 // Olga has asked to join Billing.
-fn asked() -> State {
+fn with_join_request() -> State {
   var db = sample()
   db.join_requests.put(("billing", "olga"), Private("billing", JoinRequest {
     email: "olga@example.com",
@@ -87,8 +96,8 @@ fn let_olga_in(edit db: State) {
 
 test "only its members change a team" {
   rule = "only its members change a team"
-  expect broken_rule("ann", before: asked(), let_olga_in) == ""
-  expect broken_rule("olga", role: :admin, before: asked(), let_olga_in) == rule
+  expect broken_rule("ann", before: with_join_request(), let_olga_in) == ""
+  expect broken_rule("olga", role: :admin, before: with_join_request(), let_olga_in) == rule
   expect broken_rule("olga", db => db.teams.remove("billing")) == rule
 }
 
@@ -104,12 +113,14 @@ test "nobody is put in a team without asking" {
   rule = "nobody is put in a team without asking"
   expect broken_rule("ann", let_olga_in) == rule
   expect broken_rule("ann", db => set_members(edit db, "new", ["ann"])) == ""
-  expect broken_rule("ann", before: asked(), db => set_members(edit db, "new", ["ann", "olga"]))
-    == rule
+  expect broken_rule("ann", before: with_join_request(), db => set_members(edit db, "new", [
+    "ann", "olga",
+  ])) == rule
 
   // This leaves the request open, to be used again.
-  expect broken_rule("ann", before: asked(), db => set_members(edit db, "billing", ["ann", "olga"]))
-    == rule
+  expect broken_rule("ann", before: with_join_request(), db => set_members(edit db, "billing", [
+    "ann", "olga",
+  ])) == rule
 }
 
 test "a request belongs to the team that was asked" {
@@ -120,8 +131,11 @@ test "a request belongs to the team that was asked" {
 
 test "only the team or whoever asked can close a request" {
   (user_id, rule) = each(("ann", ""), ("olga", ""), ("bo", "nobody asks to join for someone else"))
-  expect broken_rule(user_id, before: asked(), db => db.join_requests.remove(("billing", "olga")))
-    == rule
+  expect broken_rule(
+    user_id,
+    before: with_join_request(),
+    db => db.join_requests.remove(("billing", "olga")),
+  ) == rule
 }
 
 test "nobody asks to join for someone else" {
@@ -130,6 +144,8 @@ test "nobody asks to join for someone else" {
   expect broken_rule("ann", db => db.join_requests.put(("billing", "bo"), request))
     == "nobody asks to join for someone else"
 }
+
+// ## Services and their notice
 
 test "only its owner changes a service" {
   rule = "only its owner changes a service"
@@ -174,10 +190,6 @@ test "notice is never shortened" {
     ..mailer(),
     notice_days: 9,
   })) == "notice is never shortened"
-}
-
-test "a service has an owner" {
-  expect broken_rule("olga", db => db.teams.remove("platform")) == "a service has an owner"
 }
 
 test "a replacement is never backdated" {
@@ -232,6 +244,8 @@ test "a guide's new address is a link, though one that an earlier build saved ma
   ) == expected
 }
 
+// ## Ticks, questions and answers
+
 test "only a team says what it uses, or that it has moved" {
   rule = "only a team says what it uses, or that it has moved"
   moved = Registration { ..using("send"), moved_at: start }
@@ -248,29 +262,8 @@ test "only a team says what it uses, or that it has moved" {
   expect broken_rule("olga", db => db.registrations.remove(("mailer", "billing"))) == rule
 }
 
-test "a registration has a team and a service" {
-  rule = "a registration has a team and a service"
-  expect broken_rule("olga", db => db.services.remove("mailer")) == rule
-  expect broken_rule("ann", db => db.teams.remove("billing")) == rule
-  expect broken_rule("ann", db => db.registrations.put(("other", "billing"), using("send"))) == rule
-}
-
-test "a ticked capability is listed" {
-  rule = "a ticked capability is listed"
-  expect broken_rule(
-    "olga",
-    recorded_in: "mailer",
-    db => db.capabilities.remove(("mailer", "send")),
-  ) == rule
-  expect broken_rule(
-    "ann",
-    recorded_in: "mailer",
-    db => db.registrations.put(("mailer", "billing"), using("other")),
-  ) == rule
-}
-
 // Search, which is Bo, has been asked about Mailer.
-fn questioned() -> State {
+fn with_silent_team() -> State {
   var db = sample()
   db.teams.put("search", Team { name: "Search", member_ids: ["bo"] })
   db.questions.put(("mailer", "search"), Question { asked_at: start })
@@ -291,20 +284,22 @@ test "only its owner asks about a service, and the question stands" {
     user_id,
     role: :admin,
     now: now,
-    before: questioned(),
+    before: with_silent_team(),
     recorded_in: "mailer",
     db => db.questions.put(("mailer", team_id), Question { asked_at }),
   ) == expected
-  expect broken_rule(user_id, before: questioned(), db => db.questions.remove(("mailer", "search")))
-    == rule
+  expect broken_rule(
+    user_id,
+    before: with_silent_team(),
+    db => db.questions.remove(("mailer", "search")),
+  ) == rule
 }
 
 test "a silent team's question stands until its answer date" {
   (rule, end) = ("a silent team's question stands until its answer date", start + 240h)
   (now, said_no_at, expected): (Moment, Moment?, Str) =
     each((end - 1ms, none, rule), (end, none, ""), (start, start, ""))
-  var unused = questioned()
-  unused.registrations.remove(("mailer", "billing"))
+  var unused = without_billing(with_silent_team())
   unused.questions.put(("mailer", "search"), Question { asked_at: start, said_no_at })
   expect broken_rule("olga", now: now, before: unused, db => {
     db.services.remove("mailer")
@@ -318,13 +313,13 @@ test "only a team answers for itself" {
   expect broken_rule(
     user_id,
     role: :admin,
-    before: questioned(),
+    before: with_silent_team(),
     recorded_in: "mailer",
     db => db.questions.put(("mailer", "search"), no),
   ) == expected
   expect broken_rule("olga", db => db.questions.put(("mailer", "billing"), no)) == rule
 
-  var registered = questioned()
+  var registered = with_silent_team()
   registered.registrations.put(("mailer", "search"), using("send"))
   expect broken_rule("bo", before: registered, db => db.registrations.remove(("mailer", "search")))
     == rule
@@ -332,9 +327,7 @@ test "only a team answers for itself" {
 
 test "a silent team has something to tick" {
   rule = "a silent team has something to tick"
-  var unused = questioned()
-  unused.registrations.remove(("mailer", "billing"))
-  unused.told_deadlines.remove(("mailer", "billing"))
+  var unused = without_billing(with_silent_team())
   var answered = copy unused, longer = copy unused, empty = copy unused
   answered.questions.put(("mailer", "search"), Question { asked_at: start, said_no_at: start })
   longer.capabilities.put(("mailer", "more"), Capability { name: "More" })
@@ -356,19 +349,7 @@ test "a silent team has something to tick" {
   ) == rule
 }
 
-test "a question has a team and a service" {
-  (rule, question) = ("a question has a team and a service", Question { asked_at: start })
-  var unused = questioned()
-  unused.registrations.remove(("mailer", "billing"))
-  unused.told_answer_dates.remove(("mailer", "search"))
-  expect broken_rule("olga", before: unused, db => db.services.remove("mailer")) == rule
-  expect broken_rule("bo", before: unused, db => db.teams.remove("search")) == rule
-  expect broken_rule("olga", db => {
-    db.questions.put(("mailer", "gone"), question)
-    db.told_answer_dates.put(("mailer", "gone"), Told { date: start + 240h, remind_at: none })
-    note_quietly(edit db, "olga")
-  }) == rule
-}
+// ## Shutting down
 
 fn shut_down(edit db: State, at: Moment) {
   db.services.put("mailer", Service { ..mailer(), shut_down_at: at })
@@ -394,7 +375,7 @@ test "no asked team is cut off before its answer date" {
     (moved, none, ""),
     (none, start, ""),
   )
-  var db = questioned()
+  var db = with_silent_team()
   db.questions.put(("mailer", "search"), Question { asked_at: start + 48h, said_no_at })
   if registration is some(it) { db.registrations.put(("mailer", "search"), it) }
   for now in [end - 1ms, end] {
@@ -410,8 +391,7 @@ test "no asked team is cut off before its answer date" {
 
 test "a service runs for the promised days after it's announced" {
   (rule, end) = ("a service runs for the promised days after it's announced", start + 240h)
-  var unused = sample()
-  unused.registrations.remove(("mailer", "billing"))
+  var unused = without_billing(sample())
   for (now, expected) in [(start, rule), (end - 1ms, rule), (end, "")] {
     expect broken_rule(
       "olga",
@@ -438,13 +418,16 @@ fn broken_by_dating(before: State, at: Moment) -> Text {
 }
 
 test "a shutdown is judged at its own time, which is never in the future" {
-  var held = questioned(), unused = sample()
+  var held = with_silent_team()
   held.questions.put(("mailer", "search"), Question { asked_at: start + 48h })
-  unused.registrations.remove(("mailer", "billing"))
   for (db, earliest, rule) in [
     (sample(), start + 240h, "no team is cut off before its notice is over"),
     (held, start + 288h, "no asked team is cut off before its answer date"),
-    (unused, start + 240h, "a service runs for the promised days after it's announced"),
+    (
+      without_billing(sample()),
+      start + 240h,
+      "a service runs for the promised days after it's announced",
+    ),
   ] {
     expect broken_by_dating(db, earliest - 1ms) == rule
     expect broken_by_dating(db, earliest) == ""
@@ -455,7 +438,7 @@ test "a shutdown is judged at its own time, which is never in the future" {
 
 test "a shutdown isn't dated before another change" {
   (rule, at) = ("a shutdown isn't dated before another change", start + 300h)
-  var changed = questioned()
+  var changed = with_silent_team()
   changed.history.put(("mailer", "1"), Event { at, actor_id: "olga", deed: "listed Send" })
   expect broken_by_dating(changed, at) == "" and broken_by_dating(changed, at - 1ms) == rule
 
@@ -492,6 +475,8 @@ test "a shutdown is final" {
   ) == rule
   expect broken_rule("olga", before: closed, db => note_quietly(edit db, "olga")) == rule
 }
+
+// ## The history
 
 test "history is never rewritten" {
   (rule, event) =
@@ -552,6 +537,8 @@ test "only a change is in the history, and the order of ticks isn't one" {
   ) == expected
 }
 
+// ## Mail
+
 // Adds a line to Mailer's history, and tells nobody.
 fn note_quietly(edit db: State, actor_id: Str) {
   db.history.put(("mailer", "1"), Event { at: start, actor_id, deed: "made an edit" })
@@ -580,9 +567,7 @@ test "a team is told when its deadline changes" {
 test "a silent team is told its answer date" {
   rule = "a silent team is told its answer date"
   search: (Text, Text) = ("mailer", "search")
-  var unused = questioned()
-  unused.registrations.remove(("mailer", "billing"))
-  unused.told_deadlines.remove(("mailer", "billing"))
+  var unused = without_billing(with_silent_team())
   expect broken_rule("olga", before: unused, db => {
     db.questions.put(("mailer", "billing"), Question { asked_at: start })
     note_quietly(edit db, "olga")
@@ -599,4 +584,44 @@ test "a silent team is told its answer date" {
   }) == rule
 
   expect broken_rule("", before: unused, db => db.told_answer_dates.remove(search)) == rule
+}
+
+// ## References
+
+test "a service has an owner" {
+  expect broken_rule("olga", db => db.teams.remove("platform")) == "a service has an owner"
+}
+
+test "a registration has a team and a service" {
+  rule = "a registration has a team and a service"
+  expect broken_rule("olga", db => db.services.remove("mailer")) == rule
+  expect broken_rule("ann", db => db.teams.remove("billing")) == rule
+  expect broken_rule("ann", db => db.registrations.put(("other", "billing"), using("send"))) == rule
+}
+
+test "a question has a team and a service" {
+  (rule, question) = ("a question has a team and a service", Question { asked_at: start })
+  var unused = without_billing(with_silent_team())
+  unused.told_answer_dates.remove(("mailer", "search"))
+  expect broken_rule("olga", before: unused, db => db.services.remove("mailer")) == rule
+  expect broken_rule("bo", before: unused, db => db.teams.remove("search")) == rule
+  expect broken_rule("olga", db => {
+    db.questions.put(("mailer", "gone"), question)
+    db.told_answer_dates.put(("mailer", "gone"), Told { date: start + 240h, remind_at: none })
+    note_quietly(edit db, "olga")
+  }) == rule
+}
+
+test "a ticked capability is listed" {
+  rule = "a ticked capability is listed"
+  expect broken_rule(
+    "olga",
+    recorded_in: "mailer",
+    db => db.capabilities.remove(("mailer", "send")),
+  ) == rule
+  expect broken_rule(
+    "ann",
+    recorded_in: "mailer",
+    db => db.registrations.put(("mailer", "billing"), using("other")),
+  ) == rule
 }
