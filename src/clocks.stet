@@ -1,28 +1,12 @@
-// Reads each team's clock from the saved rows. No deadline is ever saved, so none can go stale.
+// Reads each team's clock from the saved rows. A deadline is worked out afresh, so none goes stale.
 import ../share/notice { NoticeDays, Outlook, Standing }
 import ./promises
 import ./rows { Registration, Service }
 import ./state { State }
 
 pub fn deadline(db: State, service_id: Str, days: NoticeDays, team: Registration) -> Moment? {
-  // No team is given a deadline while something that it uses has no replacement.
-  claim (result is none)
-    == (any id in team.uses { db.capabilities.row((service_id, id))?.replacement is none })
-
-  // Otherwise it has all of its days with every replacement, and no more than that with the last.
-  claim if result is some(end) {
-    every id in team.uses {
-      db.capabilities.row((service_id, id))?.replacement is some(it)
-        and it.arrived_at + 24h * days <= end
-    }
-  }
-
-  claim if result is some(end) {
-    any id in team.uses {
-      db.capabilities.row((service_id, id))?.replacement is some(it)
-        and it.arrived_at + 24h * days == end
-    }
-  }
+  claim (result is none) == (any id in team.uses { promises.is_missing(db, service_id, id) })
+  claim if result is some(end) { promises.is_deadline(db, service_id, days, team, end) }
 
   arrivals = team.uses.map(id => db.capabilities.get((service_id, id))?.replacement?.arrived_at)
   notice.deadline(arrivals, days)
@@ -73,8 +57,10 @@ pub fn held_until(db: State, key: (Text, Text), ends_at: Moment?, now: Moment) -
 // When the announcement's notice and every hold are over.
 fn last_hold(db: State, service_id: Str, service: Service) -> Moment {
   claim service.announced_at + 24h * service.notice_days <= result
-  claim every id: Text {
-    if promises.hold(db, (service_id, id), service.notice_days) is some(end) { end <= result }
+  claim every key: (Text, Text) {
+    if key.0 == service_id and promises.hold(db, key, service.notice_days) is some(end) {
+      end <= result
+    }
   }
 
   claim result == service.announced_at + 24h * service.notice_days
@@ -87,15 +73,19 @@ fn last_hold(db: State, service_id: Str, service: Service) -> Moment {
 }
 
 pub fn outlook(db: State, service_id: Str, service: Service, now: Moment) -> Outlook {
-  // The rules would hold if every shutdown were refused, so this claims exactly when one isn't.
-  claim (result is :any_time) == promises.may_shut_down(db, service_id, service, now)
-  claim if result is :not_before(date) { promises.may_shut_down(db, service_id, service, date) }
   claim promises.is_outlook(db, service_id, service, now, result)
+
+  // The rules would hold if every shutdown were refused.
+  claim if promises.may_shut_down(db, service_id, service, now) { result is :any_time }
 
   days = service.notice_days
   teams = db.registrations.all().under(service_id).values()
-  prove every id: Text {
-    if db.registrations.row((service_id, id)) is some(team) { teams.has(team) }
+  prove every key: (Text, Text) {
+    if key.0 == service_id and db.registrations.row(key) is some(team) { teams.has(team) }
+  }
+
+  prove every team in teams {
+    any key: (Text, Text) { key.0 == service_id and db.registrations.row(key) == team }
   }
 
   of_teams = notice.outlook(teams.map(team => standing(db, service_id, days, team, now)))

@@ -1,8 +1,11 @@
 // Decides when a team is mailed, since notice is only fair if the team hears of it.
+part proofs/letters
+
 import server/saved_state { Tx }
 import ../share/notice
 import ./clocks
 import ./outbox { News, write_to }
+import ./promises
 import ./reminders
 import ./rows { Told }
 import ./rules
@@ -14,7 +17,13 @@ import ./state { State }
 // team's date is its deadline, and a silent team's is its answer date.
 pub type DateKind = deadline | answer_date
 
-fn is_for(db: State, key: (Text, Text), kind: DateKind) -> Bool {
+fn is_written_to(db: State, key: (Text, Text), kind: DateKind) -> Bool {
+  // `tell` and its claim both call this, so only this claim would notice a mistake in it.
+  claim result == match kind {
+    :deadline => db.registrations.row(key) is some(team) and team.moved_at is none
+    :answer_date => promises.is_silent(db, key)
+  }
+
   match kind {
     :deadline => db.registrations.get(key) is some(team) and team.moved_at is none
     :answer_date => db.is_silent(key)
@@ -36,6 +45,19 @@ fn date_of(db: State, key: (Text, Text), kind: DateKind) -> Moment? {
 
 // Writes to each team whose date isn't what it was last told, or that was cut off.
 pub fn tell_dates(edit db: State, edit tx: Tx, service_id: Str) {
+  // These sum up the two calls' claims, without which the rules aren't proved of a shutdown.
+  claim identical(db, State {
+    ..old db,
+    told_deadlines: db.told_deadlines,
+    told_answer_dates: db.told_answer_dates,
+  })
+
+  claim every team_id: Text { rules.is_told_deadline(db, (service_id, team_id)) }
+  claim every team_id: Text { rules.is_told_answer_date(db, (service_id, team_id)) }
+  claim every other: (Text, Text) {
+    if other.0 != service_id { is_told_the_same(db, old db, other) }
+  }
+
   tell_teams(edit db, edit tx, service_id, :deadline)
   tell_teams(edit db, edit tx, service_id, :answer_date)
 }
@@ -83,9 +105,9 @@ fn teams_to_check(db: State, service_id: Str, kind: DateKind) -> List<(Text, Tex
 fn tell(edit db: State, edit tx: Tx, key: (Text, Text), kind: DateKind, date: Moment?, news: News) {
   claim differs_only_in_told(db, old db, kind) and last_told(db, key, kind)?.date == date
   claim every other: (Text, Text) { other == key or is_told_the_same(db, old db, other) }
-  claim if is_for(db, key, kind) { write_to(key: key) called } else { write_to never called }
+  claim if is_written_to(db, key, kind) { write_to(key: key) called } else { write_to never called }
 
-  if is_for(db, key, kind) { write_to(db, edit tx, key, news) }
+  if is_written_to(db, key, kind) { write_to(db, edit tx, key, news) }
   told = date.map(end => with_reminder(end, clocks.held_until(db, key, end, tx.now), tx.now))
   match (kind, told) {
     (:deadline, some(it)) => db.told_deadlines.put(key, it)
@@ -99,25 +121,6 @@ fn last_told(db: State, key: (Text, Text), kind: DateKind) -> Told? {
   match kind {
     :deadline => db.told_deadlines.get(key)
     :answer_date => db.told_answer_dates.get(key)
-  }
-}
-
-spec fn is_told(db: State, key: (Text, Text), kind: DateKind) -> Bool {
-  match kind {
-    :deadline => rules.is_told_deadline(db, key)
-    :answer_date => rules.is_told_answer_date(db, key)
-  }
-}
-
-spec fn is_told_the_same(db: State, was: State, key: (Text, Text)) -> Bool {
-  db.told_deadlines.row(key) == was.told_deadlines.row(key)
-    and db.told_answer_dates.row(key) == was.told_answer_dates.row(key)
-}
-
-spec fn differs_only_in_told(db: State, was: State, kind: DateKind) -> Bool {
-  match kind {
-    :deadline => identical(db, State { ..was, told_deadlines: db.told_deadlines })
-    :answer_date => identical(db, State { ..was, told_answer_dates: db.told_answer_dates })
   }
 }
 

@@ -14,7 +14,7 @@ pub spec fn is_missing(db: State, service_id: Str, capability_id: Str) -> Bool {
 }
 
 // The team has all of its days with every replacement, and no more than that with the last.
-spec fn is_deadline(
+pub spec fn is_deadline(
   db: State,
   service_id: Str,
   days: NoticeDays,
@@ -49,7 +49,7 @@ pub spec fn is_standing(
   }
 }
 
-pub spec fn is_announcement_over(service: Service, at: Moment) -> Bool {
+spec fn is_announcement_over(service: Service, at: Moment) -> Bool {
   service.shut_down_at is not none or service.announced_at + 24h * service.notice_days <= at
 }
 
@@ -66,9 +66,9 @@ pub spec fn hold(db: State, key: (Text, Text), days: NoticeDays) -> Moment? {
   if has_moved or has_said_no { none } else { some(question.asked_at + 24h * days) }
 }
 
-pub spec fn are_holds_over(db: State, service_id: Str, service: Service, at: Moment) -> Bool {
-  service.shut_down_at is not none or every id: Text {
-    if hold(db, (service_id, id), service.notice_days) is some(end) { end <= at }
+spec fn are_holds_over(db: State, service_id: Str, service: Service, at: Moment) -> Bool {
+  service.shut_down_at is not none or every key: (Text, Text) {
+    if key.0 == service_id and hold(db, key, service.notice_days) is some(end) { end <= at }
   }
 }
 
@@ -88,11 +88,11 @@ pub spec fn is_outlook(
   days = service.notice_days
   match outlook {
     :no_date => any_team_is(db, service_id, days, now, :waiting)
-    :not_before(date) => is_clear(db, service_id, service, date)
+    :not_before(date) => may_shut_down(db, service_id, service, date)
       and (any_team_is(db, service_id, days, now, :running(date))
         or (now < date and is_a_hold(db, service_id, days, date))
         or (date == service.announced_at + 24h * days and not is_announcement_over(service, now)))
-    :any_time => is_clear(db, service_id, service, now)
+    :any_time => may_shut_down(db, service_id, service, now)
   }
 }
 
@@ -108,22 +108,14 @@ spec fn any_team_is(
   }
 }
 
-spec fn is_clear(db: State, service_id: Str, service: Service, at: Moment) -> Bool {
-  is_announcement_over(service, at)
-    and are_holds_over(db, service_id, service, at)
-    and every id: Text {
-      if db.registrations.row((service_id, id)) is some(team) {
-        rules.may_cut_off(db, service_id, service.notice_days, team, at)
-      }
-    }
-}
-
-// This is `is_clear` over a walk of the teams, which is how the rules put it.
+// Nobody is owed notice at that time.
 pub spec fn may_shut_down(db: State, service_id: Str, service: Service, at: Moment) -> Bool {
   is_announcement_over(service, at)
     and are_holds_over(db, service_id, service, at)
-    and every team in db.registrations.all().under(service_id).values() {
-      rules.may_cut_off(db, service_id, service.notice_days, team, at)
+    and every key: (Text, Text) {
+      if key.0 == service_id and db.registrations.row(key) is some(team) {
+        rules.may_cut_off(db, service_id, service.notice_days, team, at)
+      }
     }
 }
 

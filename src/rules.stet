@@ -4,7 +4,7 @@ import server/saved_state { Tx }
 import ../share/notice { NoticeDays }
 import ./clocks
 import ./names
-import ./rows { Registration, Service, most_capabilities }
+import ./rows { Question, Registration, Service, most_capabilities }
 import ./state { State }
 
 // ## People and teams
@@ -201,13 +201,22 @@ pub fn may_cut_off(
 
 pub fn shutdowns_wait_for_answers(before: State, after: State) -> Bool {
   all_new_shutdowns(before, after, (id, service, at) => {
-    after.questions.all().under(id).to_list().all(((key, question)) => {
-      registration = after.registrations.get(key)
-      question.asked_at + 24h * service.notice_days <= at
-        or registration?.moved_at is not none
-        or (registration is none and question.said_no_at is not none)
-    })
+    asked = after.questions.all().under(id).to_list()
+    asked.all(((key, question)) => may_cut_off_asked(after, key, question, service.notice_days, at))
   })
+}
+
+pub fn may_cut_off_asked(
+  db: State,
+  key: (Text, Text),
+  question: Question,
+  days: NoticeDays,
+  at: Moment,
+) -> Bool {
+  registration = db.registrations.get(key)
+  question.asked_at + 24h * days <= at
+    or registration?.moved_at is not none
+    or (registration is none and question.said_no_at is not none)
 }
 
 // A team that has yet to register is owed the promised days too.

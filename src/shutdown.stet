@@ -11,6 +11,7 @@ import ./clocks
 import ./history
 import ./promises
 import ./rows { Service }
+import ./rules
 import ./shutdown_refusals
 import ./state { State }
 
@@ -62,6 +63,7 @@ export mutation shut_down(
     team.standing is :moved(_) or named.value.remaining.has(team.id)
   }
 
+  proof rules_allow(db, id, service, at)
   db.services.put(id, Service { ..service, shut_down_at: at })
   history.record_and_tell(edit db, edit tx, id, deed(service.name, switched_off_at))
 }
