@@ -1,4 +1,4 @@
-import calls { Seen }
+import calls
 import test_tabs { BrowserTab, css }
 import server/scenarios { anonymous, day, kill, start, wait }
 import ./main { play }

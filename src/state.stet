@@ -13,7 +13,6 @@ import ./rows {
 }
 import ./rules
 
-// A form shows the message that follows each `where`.
 pub type UserName = Text
   where not it.is_blank() and it.char_count() <= 100, "Enter a name of up to 100 characters."
 
