@@ -1,102 +1,96 @@
 # Fair Notice
 
-A tracker for retiring internal services, in which a team's notice begins only when there's a replacement for everything that it uses.
+Fair Notice is a web app for retiring a company's internal services without stranding the teams that use them. Every team is promised the same number of days to move, and its days begin only when there's a replacement for everything that it uses.
 
-A service's owner lists its capabilities, and records each replacement as it becomes ready. Other teams tick what they use, and later say that they've moved. The owner can also ask teams whether they use it, and each then has the promised days to answer. Everyone sees who is silent, each team's deadline on a timeline, the earliest shutdown date, the missing replacements that are holding clocks still, and a history of who did what. Teams are mailed when their deadline changes, or something that they ticked does, and are reminded before their time runs out. The app records a shutdown, at the time that the owner says it happened, and doesn't switch anything off itself. NOTES.md has the rules and the open questions.
+The team that owns an old service lists what it does, and records each replacement as it becomes ready. Other teams tick what they use, and later say that they've moved. Everyone can see each team's deadline, what's still missing and how soon the service can go. The app mails teams their deadlines and reminds them, and it refuses a shutdown while any team is still owed time. It only records the shutdown, and doesn't switch anything off itself.
 
-    stet run --watch    # serves it at http://127.0.0.1:8081, and prints the mail that it would send
-    stet prove          # proves the rules
+## Try it
+Run this in the project's folder. It needs no settings, saves its data in data/, and prints each mail instead of sending it.
+
+    stet run --watch
+
+When it says to, open http://127.0.0.1:8081. In this example you play both the team that retires a service and a team that uses it.
+
+1. Press "Create an account". Enter ann@example.com as the email, Ann as the name and a-password as the password, and press "Join". The terminal prints the mail "Your code to join". Enter its code, and press "Join" again.
+2. Open "Teams" and press "Start a team". Name it Platform, and press "Start team". Start a second team named Billing in the same way.
+3. Open "Overview" and press "Retire a service". Name it Mailer, give it 10 days of notice, choose Platform under "Owned by", and press "Announce".
+4. Type Send in the field at the foot of the page, and press "Add capability". Add Bounces in the same way.
+5. Beside "Does Billing use this?", press "Tick what we use". Tick Send and Bounces, and press "Register". The page says "Billing: no deadline", since neither has a replacement.
+6. Press "Record replacement" beside Send. Enter Postbox, and press "Record as ready". Billing still has no deadline, because it needs Bounces too.
+7. Record Catcher as the replacement for Bounces. The page now says "Billing: 10 days left" and gives the deadline, and the terminal prints the mail "Billing has 10 days to move off Mailer".
+
+From here, Billing presses "We've moved" when it has, and Platform presses "Shut down" once the ten days are over. In real use each person has their own account, and asks to join their team on its page.
+
+## The words that it uses
+- A **capability** is one thing that a service does. A team **registers** by ticking the capabilities that it uses.
+- A registered team is **remaining** until it says that it has moved.
+- A remaining team is **waiting** while something that it ticked has no replacement. Its clock stands still, and it has no deadline. Otherwise its **deadline** is the promised days after the last of its replacements arrived.
+- A **holdup** is a missing replacement that remaining teams are waiting for.
+- The owner can also ask teams whether they use the service. An asked team is **silent** until it registers or says no, and its **answer date** is the promised days after it was asked.
+- An asked team has a **hold**, which keeps the service from being shut down before that date. Saying no or moving lifts the hold. Registering doesn't, and the hold doesn't change the team's deadline.
+- The **earliest shutdown** is when every remaining team's deadline and every hold have passed, and so have the promised days since the announcement. It has no date while any team is waiting.
+
+NOTES.md has the rules in full.
+
+## What's proved and what's tested
+    stet prove          # proves the claims
     stet test --scripts # runs the tests, which need Node 22.15 or later, Python 3 and Chromium
 
-It needs no settings. Create an account with the code that's printed, start a team, and press "Retire a service".
+The proofs are about what the server saves and replies. They take Stet's store, its sign-in and the server's clock on trust. In data that another build saved, the only check is that no row refers to one that's gone.
 
-## What's proved
-The proofs are about what the server saves and replies. They don't cover the page, or show that an allowed request is accepted, or that any letter is sent. They take Stet's store, its sign-in and the server's clock on trust. In data that another build saved, the only check is that no row refers to one that's gone.
+**It's proved that no request or job can break these rules,** including one that's added later. Each is also checked on every change (src/rules.stet and src/references.stet).
+- No service is shut down before its earliest shutdown, and no shutdown is dated in the future. One that's recorded late isn't dated before a line of the history. Afterwards, nothing about the service changes.
+- Notice is never shortened, and no announcement, replacement or question is backdated. A replacement with a different name counts from when it got that name.
+- A question keeps its date, and a silent team's isn't removed before its answer date. A silent team is left with something to tick, and a team that has answered is never silent again.
+- Nothing removes a registered team, its service or a capability that it ticked.
+- Only the owning team changes a service or asks about it. Only a team's members change its ticks, its answers or who is in it, and nobody is put in a team that they didn't start or ask to join.
+- Every change to a service adds a line to its history, unless it only edits the service's description or deletes the service. A save that changes nothing adds none. A line has its real author and time, and is never edited.
+- The app's record of the date that it last told each team is never left out of date.
 
-### What's saved
-No request or job can break these, including one that's added later (src/rules.stet and src/references.stet). Each is also checked on every change.
+**These are proved of today's code** (src/promises.stet, and the claims beside each function).
+- A service's screen is sent every registered and asked team, with the right deadline, answer date and answer, and the right holdups and earliest shutdown. The overview is sent every service, with the same earliest shutdown.
+- A shutdown goes through only if its request names exactly the remaining teams and the silent ones.
+- A save of a team's ticks sets those that its request names, and leaves the others alone.
+- The code that updates the record of what a remaining or silent team was told starts a letter to each member. One is also started to each member of a remaining team when something that the team ticked is renamed or described anew, or its replacement gets a different name or link or is withdrawn.
+- Given a team's dates, its next reminder is set for seven days or one day before one of them, and none that's ahead is passed over by a minute or more.
+- A team's page tells an outsider nothing about who else has asked to join it.
 
-**Shutting down**
-- A shutdown's time is never in the future. If the owner gives an earlier time, it's never before a line that the history already had. The next three rules hold at the shutdown's time.
-- The promised days have passed since the service was announced.
-- Every registered team has said that it has moved, or has had the promised days with the replacement for each thing that it ticked.
-- Every asked team has had the promised days since it was asked, unless its latest word is that it has moved or doesn't use the service.
-- Once a shutdown is recorded, nothing about the service changes: its time, details, capabilities, registrations, questions or history.
-
-**Notice**
-- A service's notice is never shortened, and no announcement, replacement or question is backdated.
-- A replacement that gets a different name counts from that moment. Which names count as the same is only tested.
-- A question keeps its date, and goes only with its service. A team that has answered is never silent again, and an asked team that unregisters has said no.
-- A silent team's question isn't removed before its answer date, even by deleting the service.
-- No team is asked about a service that lists nothing, and the last capability isn't removed while a team is silent.
-- Nothing can remove a registered team, its service or a capability that it ticked. Nor can a team be removed if it owns a service or has been asked about one.
-- No capability is added to a service that has 200.
-- A guide is only given an address that Stet accepts as a link. Showing that link is only tested, and so is showing an earlier build's other addresses as text.
-
-These hold for one announcement. While no team is registered, and no silent team has time left, the owner can delete the service, with its questions and history, and announce it again with less notice.
-
-**Who may do what**
-- Only the owning team's members can change a service, its capabilities or their replacements, or ask teams about it. The owning team is never asked.
-- Only a team's members can change its ticks, say that it has moved, or say no for it. The owner can still rename what it ticked, or the service itself.
-- Only a team's members can change who is in it, and nobody can leave it without a member who can sign in. Staff can still disable them all.
-- Nobody is put in a team unless they started it or asked to join, and a request works only once. Nobody can ask for someone else.
-
-**The history**
-- Each change to a service, a capability, a registration or a question adds a line, unless it only edits the service's own description, or deletes the service.
-- A save that changes none of those adds no line, and the same ticks in another order aren't a change.
-- A line is saved with its real author and time, is never edited, and goes only with its service. Its words are only tested. So are showing it, and giving each team its own line when several are asked at once.
-
-### What the server replies
-src/promises.stet spells out the first four, which are about a service's screen.
-- Every registered team is listed once. One that hasn't moved has no deadline exactly when something that it ticked has no replacement. Otherwise its deadline is the promised days after the last of them arrived, and it has notice left until then.
-- Every asked team is listed once, with when it was asked, its answer date and its answer.
-- The earliest shutdown has no date while any team is waiting. Otherwise it's when the announcement, every remaining team and every asked team have had their days, as above, or "any time" once they all have.
-- The holdups are exactly the missing replacements that remaining teams use. Each names just the teams that it holds, and those for which it's the last one missing.
-- The overview lists every service once, with its own name and the same earliest shutdown. The rest of the overview is only tested.
-- A shutdown goes through only if its request names exactly the registered teams that haven't moved, and exactly the silent ones.
-- A shutdown gets a time in the minute that its request gives, or else the moment of recording. Once the service is clear to go, a time isn't refused as too early if nobody was owed notice then and the history has no later line. Showing that time is only tested, on the screens, in the letters and in the history.
-- A save of a team's ticks sets each one that its request names, and leaves every other as it was. That the dialog names just those that the person changed is only tested.
-- A team's page tells an outsider nothing about who else has asked to join it (src/privacy.stet). The other routes are only tested for that.
-
-### Mail
-The proofs show that a letter is started. That it's then queued and sent, and what it says, are only tested.
-- The app saves the deadline that it last told each team, and no change can leave that out of date. Today's code for updating it starts a letter to each member.
-- Each member of a remaining team also has a letter started when something that it ticked gets a new name or description, or its replacement gets a new name or link or is withdrawn. This is proved of today's code, and not of code that's added later.
-- Given a team's dates, the time for its next reminder is seven days or one day before one of them, and is less than a minute after the first such time that's ahead. Finding those dates, and acting at that time, are only tested.
-
-Which letters a silent team gets, and the answer date in them, are only tested.
-
-## What's only tested
-- Everything on the page, including signing in, the preview of a deadline, the order of each list, the teams that the shutdown dialog shows, and reading a time in the owner's zone.
-- That allowed requests go through and save what was asked for. src/model.tests plays generated actions on the server and on a plain model, and compares the refusals, clocks, answers, holds and holdups, and how many lines of history and letters each step adds.
-- The mail: who gets it, what it says, the reminders of a deadline, a question and a hold, letters that the relay delays or refuses, and that a newer letter keeps the news of the one it replaces. The relay is simulated.
-- That a request to ask skips the teams that are registered.
-- That the minute in which the last notice ran out is accepted as a shutdown's time.
-- That a held team is given both of its dates, and what a refusal says.
-- Which teams are marked as out of reach.
-- That names are unique, and that a team doesn't register with its own service.
-- That a visitor can read nothing, and that no route lets one user act for another. src/access.tests generates requests for every route.
-- That no route tells an outsider who has asked to join a team, or someone's email address. Those tests compare outsiders' replies with the secret and without it. The tracker's other rows are meant for everyone who is signed in.
-- That a start sets the hold reminders which an earlier build didn't.
-- Screens that are out of date, people acting at once, lost replies, crashes and restarts.
-- Size. test/large_company.py runs 4 services with 150 teams each through the built server. Then one account adds 3 more, in which 150 teams tick 200 capabilities each, someone else opens their screens, a team changes all of its ticks, and the owner edits what they all ticked. Last, an owner asks 1,200 teams at once, and deletes the service once they've answered. It can't wait for notice to run out, so its shutdowns are all refused. slow/whole_company.sh runs it with 20 and 12 services.
-
-That only staff can set someone else's name isn't proved, but is checked on every change.
+**These are only tested.**
+- Everything on the page is only tested, including the example above.
+- So is that allowed requests go through and save what was asked for. src/model.tests plays generated actions on the server and on a plain model, and compares the two.
+- So are the words of letters, refusals and the history, which names count as the same, and that names are unique.
+- So is the rest of the mail: that a letter is queued and sent, that a reminder goes at its time, and what happens when the relay fails. The relay is simulated.
+- So is that a visitor can read nothing, and that no other route gives away an email address or a request to join.
+- So are screens that are out of date, people acting at once, lost replies, crashes and restarts.
+- So is size. test/large_company.py runs the built server with 150 teams that tick 200 capabilities each, and asks 1,200 teams at once. slow/whole_company.sh runs it with more services.
 
 ## Limits
-- The app takes the owner's word for what a name or link stands for. A different product under the same name restarts no clock, and nor does renaming a capability.
-- It also takes their word for when a service was switched off, within the rules. That time can't be before the service's last change, even a harmless one (NOTES.md). An hour that repeats when the clocks go back is read as the first of the two.
-- This is a tool for colleagues, and by default anyone who can reach it may join.
-- A service lists up to 200 capabilities, and there's no other quota. One account can add teams, services and history until the server is slow or full, and no admin can remove them.
-- Someone can take another team's name first, or imitate it, as in another alphabet.
+**It takes people's word**
+- The app can't tell what a name or a link stands for. A different product under the same name restarts no clock, and nor does renaming a capability.
+- Renaming a service keeps its notice and its answers, and mails nobody. Its old name can then be announced again, with less notice. So can a service that was deleted, which is allowed while no team is registered and no silent team has time left.
+- Renaming a team changes how the record of a service that has been shut down reads.
+- A capability that's listed late gives nobody time to tick it.
+- The app takes the owner's word for when a service was switched off, within the rules. So it refuses a time that was too soon, or that's before the service's last change, even a harmless one.
+
+**Mail**
 - Only the teams that are asked or registered are mailed. The app can't tell who else uses a service.
-- Nobody can act for a team whose members are all disabled. Its notice and its time to answer still run out, but if it's waiting, it holds the shutdown until there's a replacement and its notice is over. A service that it owns can't be changed.
-- Someone who is enabled again isn't sent the letters that they missed. They hear at the next change or reminder, if there is one.
+- The owner can't tell that a letter was never sent. A team is marked as out of reach only if its members are all disabled, so an address that refuses mail, or that nobody reads, isn't noticed.
+- Someone who joins a team isn't mailed its deadline until the team's next letter. Nor is someone who is enabled again sent the letters that they missed.
+- Any account can mail any team, by announcing a service and asking that team about it.
+
+**People**
+- This is a tool for colleagues, and by default anyone who can reach it may join. Someone can take another team's name first, or imitate it, as in another alphabet.
+- Changes to who is in a team leave no trace.
+- Nobody can act for a team whose members are all disabled. Its notice and its time to answer still run out, but if it's waiting, the service can't be shut down until there's a replacement and its notice is over. A service that it owns can't be changed.
+- A service lists up to 200 capabilities, and there's no other quota. One account can add teams, services and history until the server is slow or full, and no admin can remove them.
+
+**Time**
+- A wrong clock on the server does lasting harm, since what was dated or mailed by it isn't corrected afterwards.
+- A shutdown's time that the clocks skip when they go forward is saved as an hour later. One that repeats when they go back is read as the first of the two.
 - A replacement that an earlier build renamed keeps its date, and so may give its teams fewer days under the new name. The history shows such corrections, and an owner can restart the clocks by withdrawing the replacement and recording it again.
-- A team is marked as out of reach only by its accounts. An address that refuses mail, or that nobody reads, isn't noticed.
 
 ## Reading the code
-Start with share/notice.stet, which counts notice. In src/, rows.stet and state.stet have the data, rules.stet has the rules, promises.stet says what the screens have to be told, and access.stet says who may do what. Most other files there export what the screens in site/src/ call.
+AGENTS.md says where things are, and how to change them.
 
 The page uses Stet's look, data table, dialogs, tabs, menus, icons and avatars, and MultiSelect for the teams to ask. It leaves out these:
 - MultiSelect for a team's ticks, since it should see every capability and its replacement.
